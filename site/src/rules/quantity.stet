@@ -1,0 +1,106 @@
+// What a phrase such as "at most one" says, and what several such phrases add up to.
+
+pub type Limit = Int where it >= 1
+
+// `several` means more than one, and leaves open whether there's a limit.
+pub type Most = up_to(Limit) | several | unlimited
+
+// A phrase often gives only one bound. The other is then none, and is never assumed.
+pub data Quantity { least: Size? = none, most: Most? = none } where are_in_order(least, most)
+
+pub const exactly_one = Quantity { least: 1, most: :up_to(1) }
+pub const none_or_one = Quantity { least: 0, most: :up_to(1) }
+
+pub fn are_in_order(least: Size?, most: Most?) -> Bool {
+  not (least is some(fewest) and most is some(:up_to(limit)) and fewest > limit)
+}
+
+pub fn Quantity.says_required(self) -> Bool { @least is some(least) and least >= 1 }
+
+pub fn Quantity.says_optional(self) -> Bool { @least == 0 }
+
+pub fn Quantity.says_single(self) -> Bool { @most == :up_to(1) }
+
+pub fn Quantity.says_several(self) -> Bool {
+  (@least is some(least) and least >= 2) or (@most is some(most) and most != :up_to(1))
+}
+
+// The upper bound, if the phrase commits itself to one.
+fn Quantity.ceiling(self) -> Most? {
+  if @most == :several { none } else { @most }
+}
+
+pub spec fn allows(quantity: Quantity, count: Int) -> Bool {
+  is_enough = count >= (quantity.least else 0)
+  is_enough and not (quantity.most is some(:up_to(limit)) and count > limit)
+}
+
+pub fn disagree(a: Quantity, b: Quantity) -> Bool {
+  // Two phrases that are let through can both be true, and point to the same design.
+  spec fewest = max(a.least else 0, b.least else 0)
+  claim result or (allows(a, fewest) and allows(b, fewest))
+  claim result or not (a.says_single() and b.says_several())
+  claim result or not (a.says_optional() and b.says_required())
+  claim result or not (a.most is some(:up_to(x)) and b.most is some(:up_to(y)) and x != y)
+  claim if a == b { not result }
+
+  rules_out(a, b) or rules_out(b, a)
+}
+
+fn rules_out(a: Quantity, b: Quantity) -> Bool {
+  if a.least is some(mine) and b.least is some(theirs) and mine != theirs { return true }
+  if a.ceiling() is some(mine) and b.ceiling() is some(theirs) and mine != theirs { return true }
+  (a.says_single() and b.says_several()) or not are_in_order(a.least, b.most)
+}
+
+// All that's known about one count. An answer is none if nothing gives it, or if it's disputed.
+pub data Tally { is_required: Bool?, is_several: Bool?, is_disputed: Bool }
+
+pub fn tally(said: [Quantity]) -> Tally {
+  claim (result.is_several == true) == are_several(said)
+  claim (result.is_several == false) == are_single(said)
+  claim (result.is_required == true) == are_required(said)
+  claim (result.is_required == false) == are_optional(said)
+  claim result.is_disputed == any a in said {
+    any b in said { disagree(a, b) }
+  }
+
+  Tally {
+    is_required: verdict(said.any(q => q.says_required()), said.any(q => q.says_optional())),
+    is_several: verdict(said.any(q => q.says_several()), said.any(q => q.says_single())),
+    is_disputed: said.any(a => said.any(b => disagree(a, b))),
+  }
+}
+
+fn verdict(is_affirmed: Bool, is_denied: Bool) -> Bool? {
+  if is_affirmed == is_denied { none } else { is_affirmed }
+}
+
+pub fn Tally.is_settled(self) -> Bool {
+  not @is_disputed and @is_required is not none and @is_several is not none
+}
+
+// Each of these holds when some phrase says so and none says the opposite.
+pub spec fn are_several(said: [Quantity]) -> Bool {
+  (any q in said { q.says_several() }) and (every q in said { not q.says_single() })
+}
+
+pub spec fn are_single(said: [Quantity]) -> Bool {
+  (any q in said { q.says_single() }) and (every q in said { not q.says_several() })
+}
+
+pub spec fn are_required(said: [Quantity]) -> Bool {
+  (any q in said { q.says_required() }) and (every q in said { not q.says_optional() })
+}
+
+pub spec fn are_optional(said: [Quantity]) -> Bool {
+  (any q in said { q.says_optional() }) and (every q in said { not q.says_required() })
+}
+
+// The one quantity that says all that these do, or none if they disagree.
+pub fn combined(said: [Quantity]) -> Quantity? {
+  if tally(said).is_disputed { return none }
+  least = said.filter_map(q => q.least).first()
+  most = said.filter_map(q => q.ceiling()).first() else said.filter_map(q => q.most).first()
+  Quantity { least, most }
+}

@@ -1,0 +1,105 @@
+// Reads a quantity from the client's words, and puts one into words again.
+import ./quantity { Limit, Most, Quantity, are_in_order }
+
+const number_names: List<Text> = [
+  "zero", "one", "two", "three", "four", "five", "six", "seven", "eight", "nine", "ten", "eleven",
+  "twelve",
+]
+
+// Returns none for words that it doesn't know, so that the person has to say what they mean.
+pub fn read(phrase: Str) -> Quantity? {
+  var shape = List<Text>(), numbers = List<Size>()
+  for word in phrase.lower_ascii().words() {
+    if number(word) is some(n) {
+      numbers.push(n)
+      shape.push("#")
+    } else {
+      shape.push(word)
+    }
+  }
+
+  match numbers {
+    [] => without_number(shape.join(" "))
+    [n] => with_number(shape.join(" "), n)
+    [low, high] => with_numbers(shape.join(" "), low, high)
+    else => none
+  }
+}
+
+fn number(word: Str) -> Size? {
+  Size.of(try (number_names.find_where(name => name == word) else word.to_int()))
+}
+
+fn without_number(shape: Str) -> Quantity? {
+  match shape {
+    "a single" | "just the" => quantity.exactly_one
+    "several" | "many" | "multiple" | "lots of" | "a few" => Quantity { most: :several }
+    "any number" | "any number of" => Quantity { least: 0, most: :unlimited }
+    "as many" | "no limit" | "unlimited" => Quantity { most: :unlimited }
+    "optional" | "optionally" | "may" | "might" | "if any" | "none" => Quantity { least: 0 }
+    "must" | "always" | "required" | "mandatory" => Quantity { least: 1 }
+    else => none
+  }
+}
+
+fn with_number(shape: Str, n: Size) -> Quantity? {
+  match shape {
+    "#" | "exactly #" | "just #" => between(n, n)
+    "at most #" | "up to #" | "only #" | "no more than #" | "never more than #" => up_to(n)
+    "not more than #" | "a maximum of #" | "# at most" | "# or fewer" => up_to(n)
+    "fewer than #" | "less than #" => up_to(n - 1)
+    "at least #" | "no fewer than #" | "a minimum of #" => Quantity { least: n }
+    "# or more" => Quantity { least: n, most: :several }
+    "none or #" if n == 1 => between(0, 1)
+    "more than #" if n == 1 => Quantity { most: :several }
+    else => none
+  }
+}
+
+fn with_numbers(shape: Str, low: Size, high: Size) -> Quantity? {
+  match shape {
+    "# to #" | "# or #" | "from # to #" | "between # and #" | "# and only #" => between(low, high)
+    else => none
+  }
+}
+
+fn up_to(n: Int) -> Quantity? { Quantity { most: :up_to(try Limit.of(n)) } }
+
+fn between(least: Size, n: Int) -> Quantity? {
+  most = Most.up_to(try Limit.of(n))
+  if are_in_order(least, most) { Quantity { least, most } } else { none }
+}
+
+fn spelled(n: Int) -> Text { number_names.get(n) else "{n}" }
+
+// Words that can stand by themselves as the answer to "How many?".
+pub fn describe(quantity: Quantity) -> Text {
+  match (quantity.least, quantity.most) {
+    (none, none) => "not said"
+    (none, some(:up_to(limit))) => "at most {spelled(limit)}"
+    (none, some(:several)) => "possibly several"
+    (none, some(:unlimited)) => "no limit"
+    (some(0), none) => "possibly none"
+    (some(0), some(:up_to(1))) => "none or one"
+    (some(0), some(:up_to(limit))) => "none, or up to {spelled(limit)}"
+    (some(0), some(:several)) => "none, one or several"
+    (some(0), some(:unlimited)) => "any number"
+    (some(least), none) => "at least {spelled(least)}"
+    (some(least), some(:up_to(limit))) if least == limit => "exactly {spelled(limit)}"
+    (some(least), some(:up_to(limit))) => "from {spelled(least)} to {spelled(limit)}"
+    (some(least), some(:several)) => "{spelled(least)} or more"
+    (some(least), some(:unlimited)) => "{spelled(least)} or more, with no limit"
+  }
+}
+
+// The diagram's notation, such as "0..5", where a question mark is a bound that nobody has given.
+pub fn notation(quantity: Quantity) -> Text {
+  least = quantity.least.map(n => "{n}") else "?"
+  most = match quantity.most {
+    some(:up_to(limit)) => "{limit}"
+    some(_) => "*"
+    none => if quantity.says_several() { "*" } else { "?" }
+  }
+
+  if least == most { least } else { "{least}..{most}" }
+}
