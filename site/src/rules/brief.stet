@@ -1,0 +1,126 @@
+// A client's letter, with all that has been marked in it.
+import ./letter { Sentence, Span }
+import ./meaning { Concept, Meaning, Property, Topic, ValueType }
+import ./quantity { Quantity, disagree }
+import ./renaming { Renaming }
+
+pub data Mark { span: Span, meaning: Meaning }
+
+// What the client said when asked. It sets aside only the marks that it was chosen over, so a mark
+// that's made or changed later can still raise a new question.
+pub data Answer { topic: Topic, quantity: Quantity, overrules: List<Mark> }
+
+pub type Refusal = outside_letter | overlapping
+
+pub type Brief {
+  pub title: Text,
+  pub readonly sentences: List<Sentence>,
+  pub readonly marks: List<Mark> = [],
+  pub readonly answers: List<Answer> = [],
+}
+  // Every mark is on words that are really in the letter, and no word has two marks.
+  claim every mark in @marks { mark.span.fits(@sentences) }
+  claim every i in 0..@marks.size {
+    every j in 0..i { not @marks[i].span.overlaps(@marks[j].span) }
+  }
+
+pub fn Brief.new(title: Str, text: Str) -> Brief { Brief { title, sentences: letter.split(text) } }
+
+// Adds a later message from the client. Earlier sentences keep their numbers and their marks.
+pub fn Brief.add_text(edit self, text: Str) { @sentences.append(letter.split(text)) }
+
+pub fn Brief.phrase(self, span: Span) -> Text {
+  @sentences[span.sentence].phrase(span.first, span.last)
+}
+
+pub fn Brief.mark_at(self, span: Span) -> Mark? { @marks.first_where(mark => mark.span == span) }
+
+pub fn Brief.is_free(self, span: Span) -> Bool {
+  span.fits(@sentences) and not @marks.any(mark => mark.span.overlaps(span))
+}
+
+pub fn Brief.marks_of(self, concept: Concept) -> List<Mark> {
+  @marks.filter(mark => mark.meaning.concept() == concept)
+}
+
+// Marks are kept in the order of the letter.
+pub fn Brief.add_mark(edit self, span: Span, meaning: Meaning) {
+  claim succeeds == old @is_free(span)
+  claim if succeeds { @marks.has(Mark { span, meaning }) }
+  claim every mark in old @marks { @marks.has(mark) }
+
+  if not span.fits(@sentences) { fail Refusal.outside_letter }
+  if not @is_free(span) { fail Refusal.overlapping }
+  place = (span.sentence, span.first)
+  later = @marks.find_where(mark => (mark.span.sentence, mark.span.first) > place)
+  @marks.insert(later else @marks.size, Mark { span, meaning })
+}
+
+pub fn Brief.remove_mark(edit self, span: Span) {
+  if @marks.find_where(mark => mark.span == span) is some(index) { @marks.remove(index) }
+}
+
+// If this is a concept's only mark, all that was said about the concept follows it to its new name.
+pub fn Brief.change_mark(edit self, span: Span, meaning: Meaning) {
+  index = @marks.find_where(mark => mark.span == span) else return
+  before = copy @marks[index].meaning
+  is_only_mark = before.concept() is some(concept) and @marks_of(concept).size == 1
+  if is_only_mark and renaming.between(before, meaning) is some(change) { @rename(change) }
+  @marks[index].meaning = meaning
+}
+
+pub fn Brief.rename(edit self, change: Renaming) {
+  // Merging synonyms never loses a mark or an answer.
+  claim @marks.size == old @marks.size and @answers.size == old @answers.size
+  claim every i in 0..@marks.size { @marks[i].span == (old @marks)[i].span }
+
+  @marks = @marks.map(mark => renamed(mark, change))
+  @answers = @answers.map(answer => Answer {
+    topic: change.of_topic(answer.topic),
+    quantity: answer.quantity,
+    overrules: answer.overrules.map(mark => renamed(mark, change)),
+  })
+}
+
+fn renamed(mark: Mark, change: Renaming) -> Mark {
+  Mark { span: mark.span, meaning: change.of_meaning(mark.meaning) }
+}
+
+// A column has one type, so all of a property's marks are given the latest choice.
+pub fn Brief.set_type(edit self, property: Property, value_type: ValueType) {
+  @marks = @marks.map(mark => {
+    is_chosen = mark.meaning is :property(marked, _) and marked == property
+    Mark { ..mark, meaning: if is_chosen { :property(property, value_type) } else { mark.meaning } }
+  })
+}
+
+// The answer wins over the marks that disagree with it, and replaces any such earlier answer.
+pub fn Brief.answer(edit self, topic: Topic, quantity: Quantity) {
+  overrules = @marks.filter(mark => {
+    mark.quantity_of(topic) is some(marked) and disagree(marked, quantity)
+  })
+
+  @answers.retain(earlier => earlier.topic != topic or not disagree(earlier.quantity, quantity))
+  @answers.push_unique(Answer { topic, quantity, overrules })
+}
+
+pub fn Brief.withdraw(edit self, answer: Answer) { @answers.retain(other => other != answer) }
+
+pub fn Mark.quantity_of(self, topic: Topic) -> Quantity? {
+  if @meaning is :quantity(counted, quantity) and counted == topic { quantity } else { none }
+}
+
+pub fn Brief.is_overruled(self, mark: Mark) -> Bool {
+  @answers.any(answer => answer.overrules.has(mark))
+}
+
+// All that the letter and the client's answers say about one count.
+pub fn Brief.said(self, topic: Topic) -> List<Quantity> {
+  @marks.filter_map(mark => @standing_quantity(mark, topic))
+    + @answers.filter(answer => answer.topic == topic).map(answer => answer.quantity)
+}
+
+fn Brief.standing_quantity(self, mark: Mark, topic: Topic) -> Quantity? {
+  quantity = try mark.quantity_of(topic)
+  if @is_overruled(mark) { none } else { quantity }
+}

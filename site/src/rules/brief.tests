@@ -1,0 +1,86 @@
+import ./helpers { at, borrowing, count, library, marked, phone }
+import ./meaning { Relationship }
+import ./quantity_words { describe }
+
+fn said(brief: Brief, topic: Topic) -> List<Text> { brief.said(topic).map(describe) }
+
+test "marks stay in the order of the letter, and can't overlap or run past it" {
+  var brief = Brief("Library", "Members borrow library books.")
+  brief.add_mark(Span { sentence: 0, first: 2, last: 3 }, :thing("book"))
+  brief.add_mark(at(0), :thing("member"))
+  expect brief.marks.map(mark => brief.phrase(mark.span)) == ["Members", "library books"]
+  expect brief.add_mark(Span { sentence: 0, first: 1, last: 2 }, :thing("x")) fails :overlapping
+  expect brief.add_mark(at(1), :thing("x")) fails :outside_letter
+}
+
+test "merging two things brings along their properties, links and answers" {
+  reading = Relationship { ..borrowing, from: "reader" }
+  var brief = library([
+    :thing("reader"),
+    :property(Property { owner: :thing("reader"), name: "phone" }, :text),
+    :relationship(reading),
+    count(:forward(reading), "several"),
+  ])
+
+  brief.answer(:backward(reading), helpers.quantity("one"))
+  brief.rename(:thing("reader", "member"))
+  expect brief.marks_of(:thing("member")).size == 2 and brief.marks_of(:property(phone)).size == 1
+  expect said(brief, :forward(borrowing)) == ["possibly several"]
+  expect said(brief, :backward(borrowing)) == ["exactly one"]
+}
+
+test "merging a relationship into its reverse keeps each quantity at its own end" {
+  lending = Relationship { from: "book", verb: "be lent to", to: "member" }
+  var brief = library([:relationship(lending), count(:forward(lending), "at most one")])
+  brief.rename(:relationship(lending, borrowing))
+  expect said(brief, :backward(borrowing)) == ["at most one"]
+  expect said(brief, :forward(borrowing)).is_empty()
+}
+
+test "renaming a thing's only mark takes its properties along, but renaming one of two doesn't" {
+  var only = library([:property(phone, :text)])
+  var one_of_two = library([:property(phone, :text), :thing("member")])
+  only.change_mark(at(0), :thing("reader"))
+  one_of_two.change_mark(at(0), :thing("reader"))
+  expect only.marks_of(:property(Property { ..phone, owner: :thing("reader") })).size == 1
+  expect one_of_two.marks_of(:property(phone)).size == 1
+}
+
+test "a relationship that's moved to another thing leaves its quantities behind" {
+  var brief = library([count(:forward(borrowing), "several"), :thing("film")])
+  films = Relationship { ..borrowing, to: "film" }
+  brief.change_mark(at(2), :relationship(films))
+  expect said(brief, :forward(films)).is_empty()
+}
+
+test "an answer sets aside the marks that disagree, until it's withdrawn" {
+  books = Topic.forward(borrowing)
+  var brief = library([count(books, "up to 3"), count(books, "up to 5"), count(books, "must")])
+  brief.answer(books, helpers.quantity("up to 5"))
+  expect said(brief, books) == ["at most five", "at least one", "at most five"]
+  brief.withdraw(copy brief.answers[0])
+  expect said(brief, books) == ["at most three", "at most five", "at least one"]
+}
+
+test "an answer doesn't set aside a mark that was changed afterward" {
+  books = Topic.forward(borrowing)
+  var brief = library([count(books, "up to 3")])
+  brief.answer(books, helpers.quantity("up to 5"))
+  brief.change_mark(at(3), count(books, "up to 4"))
+  expect said(brief, books) == ["at most four", "at most five"]
+}
+
+test "a new answer replaces an earlier one that it contradicts" {
+  var brief = library([])
+  for phrase in ["must", "up to 3", "up to 5"] {
+    brief.answer(:forward(borrowing), helpers.quantity(phrase))
+  }
+
+  expect said(brief, :forward(borrowing)) == ["at least one", "at most five"]
+}
+
+test "all of a property's marks share a type" {
+  var brief = marked([:property(phone, :text), :property(phone, :date)])
+  brief.set_type(phone, :number)
+  expect brief.marks.all(mark => mark.meaning == :property(phone, :number))
+}

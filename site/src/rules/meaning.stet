@@ -1,0 +1,72 @@
+// What a marked phrase can mean. Everything is known by its name, so two phrases that are given the
+// same name are synonyms, and stand for one table, column or link.
+import ./quantity { Quantity }
+
+// It reads as "members borrow books".
+pub data Relationship { from: Text, verb: Text, to: Text }
+
+// A due date belongs to neither the member nor the book, but to the borrowing.
+pub type Owner = thing(Text) | relationship(Relationship)
+
+pub data Property { owner: Owner, name: Text }
+
+pub type Concept = thing(Text) | property(Property) | relationship(Relationship)
+
+// What a quantity counts. For "members borrow books", `forward` is the books that one member has,
+// and `backward` is the members that one book has.
+pub type Topic = forward(Relationship) | backward(Relationship) | property(Property)
+
+pub table ValueType | label: Str      | sql: Str {
+  text              | "text"          | "TEXT"
+  number            | "whole number"  | "INTEGER"
+  decimal           | "decimal"       | "NUMERIC"
+  date              | "date"          | "DATE"
+  moment            | "date and time" | "TIMESTAMP"
+  flag              | "yes or no"     | "BOOLEAN"
+}
+
+pub type Meaning =
+  | thing(Text)
+  | property(Property, ValueType)
+  | relationship(Relationship)
+  | quantity(Topic, Quantity)
+
+pub table Kind | label: Str {
+  thing        | "Thing"
+  property     | "Property"
+  relationship | "Relationship"
+  quantity     | "Quantity"
+}
+
+pub fn Meaning.kind(self) -> Kind {
+  match self {
+    :thing(_) => :thing
+    :property(_, _) => :property
+    :relationship(_) => :relationship
+    :quantity(_, _) => :quantity
+  }
+}
+
+// The concept that a phrase names. A quantity names none of its own.
+pub fn Meaning.concept(self) -> Concept? {
+  match self {
+    :thing(name) => :thing(name)
+    :property(property, _) => :property(property)
+    :relationship(relationship) => :relationship(relationship)
+    :quantity(_, _) => none
+  }
+}
+
+pub fn Owner.concept(self) -> Concept {
+  match self {
+    :thing(name) => :thing(name)
+    :relationship(relationship) => :relationship(relationship)
+  }
+}
+
+pub fn Topic.concept(self) -> Concept {
+  match self {
+    :forward(relationship) | :backward(relationship) => :relationship(relationship)
+    :property(property) => :property(property)
+  }
+}

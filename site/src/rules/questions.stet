@@ -1,0 +1,69 @@
+// Which counts the client has to be asked about.
+import ./brief { Brief }
+import ./meaning { Topic }
+import ./outline { has_topic }
+import ./quantity { Most, Quantity, Tally, disagree, tally }
+
+pub data Question { key topic: Topic, tally: Tally }
+
+pub fn questions(brief: Brief) -> List<Question> {
+  // Every missing or conflicting quantity is asked about, and nothing else is.
+  claim every topic: Topic {
+    if has_topic(brief, topic) and is_open(brief.said(topic)) {
+      any question in result { question.topic == topic }
+    }
+  }
+
+  claim every question in result {
+    has_topic(brief, question.topic) and is_open(brief.said(question.topic))
+  }
+
+  var found = List<Question>()
+  topics = outline.topics(brief)
+  for at, topic in topics {
+    invariant every seen in topics[..at] {
+      if is_open(brief.said(seen)) {
+        any question in found { question.topic == seen }
+      }
+    }
+
+    known = tally(brief.said(topic))
+    if not known.is_settled() { found.push(Question { topic, tally: known }) }
+  }
+
+  found
+}
+
+spec fn is_open(said: [Quantity]) -> Bool {
+  lacks_fewest = every q in said { not q.says_required() and not q.says_optional() }
+  lacks_most = every q in said { not q.says_several() and not q.says_single() }
+  lacks_fewest or lacks_most or any a in said {
+    any b in said { disagree(a, b) }
+  }
+}
+
+// The answers to offer. They're the sides of a dispute, or else the ways to fill in what's missing.
+pub fn choices(brief: Brief, question: Question) -> List<Quantity> {
+  var offered = List<Quantity>()
+  if question.tally.is_disputed {
+    said = brief.said(question.topic)
+    for quantity in said {
+      if said.any(other => disagree(quantity, other)) { offered.push_unique(quantity) }
+    }
+
+    return offered
+  }
+
+  leasts: List<Size?> = if question.tally.is_required is none { [1, 0] } else { [none] }
+  mosts: List<Most?> = if question.tally.is_several is none {
+    [:up_to(1), :several]
+  } else {
+    [none]
+  }
+
+  for most in mosts {
+    for least in leasts { offered.push(Quantity { least, most }) }
+  }
+
+  offered
+}

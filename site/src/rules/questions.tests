@@ -1,0 +1,61 @@
+import ./helpers { at, borrowing, count, library, phone }
+import ./quantity_words { describe }
+import ./wording
+
+const books = Topic.forward(borrowing)
+const members = Topic.backward(borrowing)
+
+fn asked(brief: Brief) -> List<Text> { questions(brief).map(wording.question) }
+
+fn offered(brief: Brief) -> List<Text> { choices(brief, questions(brief)[0]).map(describe) }
+
+test "both ends of a relationship and every property are asked about" {
+  brief = library([:property(phone, :text), :relationship(borrowing)])
+  expect asked(brief) == [
+    "How many books can one member borrow? Can it be none?",
+    "How many members can borrow the same book? Can it be none?",
+    "How many phones can one member have? Can it be none?",
+  ]
+  expect offered(brief) == ["exactly one", "none or one", "one or more", "none, one or several"]
+}
+
+test "only the missing bound is asked for" {
+  brief = library([count(books, "up to five"), count(members, "at least one")])
+  expect asked(brief) == [
+    "Must every member borrow at least one book?",
+    "Can more than one member borrow the same book?",
+  ]
+  expect offered(brief) == ["at least one", "possibly none"]
+}
+
+test "sentences that disagree are asked about, though nothing is missing" {
+  var brief = library([
+    count(books, "up to five"),
+    count(books, "may"),
+    count(books, "at most three"),
+    count(members, "none or one"),
+  ])
+
+  expect asked(brief) == ["How many books can one member borrow?"]
+  expect offered(brief) == ["at most five", "at most three"]
+  brief.answer(books, helpers.quantity("at most three"))
+  expect asked(brief).is_empty()
+}
+
+test "nothing is asked about a relationship that has lost one of its things" {
+  var brief = library([count(books, "several")])
+  brief.remove_mark(at(1))
+  expect asked(brief).is_empty()
+  expect brief.marks.map(mark => outline.is_loose(brief, mark)) == [false, true, true]
+}
+
+test "taking any offered answer each time leads to an end" (said: List<Quantity>, pick: u8) {
+  var brief = library(said.first_items(5).map(quantity => :quantity(books, quantity)))
+  for _ in 0..8 {
+    question = copy (questions(brief).first() else break)
+    options = choices(brief, question)
+    brief.answer(question.topic, options[Int(pick) % options.size])
+  }
+
+  expect questions(brief).is_empty()
+}

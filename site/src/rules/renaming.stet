@@ -1,0 +1,66 @@
+// Renaming a concept changes every meaning that mentions it. If the new name is already in use,
+// that merges the two.
+import ./meaning { Meaning, Owner, Property, Relationship, Topic }
+
+pub type Renaming =
+  | thing(Text, Text)
+  | property(Property, Property)
+  | relationship(Relationship, Relationship)
+
+// The renaming that takes one meaning to another, if they're the same concept under two names.
+// A relationship between other things is a new one, and mustn't inherit the old one's quantities.
+pub fn between(before: Meaning, after: Meaning) -> Renaming? {
+  match (before, after) {
+    (:thing(a), :thing(b)) => :thing(a, b)
+    (:property(a, _), :property(b, _)) if a.owner == b.owner => :property(a, b)
+    (:relationship(a), :relationship(b)) if join_same_things(a, b) => :relationship(a, b)
+    else => none
+  }
+}
+
+pub fn join_same_things(a: Relationship, b: Relationship) -> Bool {
+  (a.from == b.from and a.to == b.to) or (a.from == b.to and a.to == b.from)
+}
+
+pub fn Renaming.of_meaning(self, meaning: Meaning) -> Meaning {
+  match meaning {
+    :thing(name) => :thing(@of_thing(name))
+    :property(property, value_type) => :property(@of_property(property), value_type)
+    :relationship(relationship) => :relationship(@of_relationship(relationship))
+    :quantity(topic, quantity) => :quantity(@of_topic(topic), quantity)
+  }
+}
+
+pub fn Renaming.of_topic(self, topic: Topic) -> Topic {
+  match topic {
+    :forward(link) if @reverses(link) => :backward(@of_relationship(link))
+    :backward(link) if @reverses(link) => :forward(@of_relationship(link))
+    :forward(link) => :forward(@of_relationship(link))
+    :backward(link) => :backward(@of_relationship(link))
+    :property(property) => :property(@of_property(property))
+  }
+}
+
+// When "books are lent to members" joins "members borrow books", its two ends change places.
+fn Renaming.reverses(self, relationship: Relationship) -> Bool {
+  self is :relationship(before, after) and relationship == before and before.from != after.from
+}
+
+fn Renaming.of_thing(self, name: Str) -> Text {
+  if self is :thing(before, after) and name == before { after } else { name }
+}
+
+fn Renaming.of_relationship(self, link: Relationship) -> Relationship {
+  if self is :relationship(before, after) and link == before { return after }
+  Relationship { from: @of_thing(link.from), verb: link.verb, to: @of_thing(link.to) }
+}
+
+fn Renaming.of_property(self, property: Property) -> Property {
+  if self is :property(before, after) and property == before { return after }
+  owner: Owner = match property.owner {
+    :thing(name) => :thing(@of_thing(name))
+    :relationship(link) => :relationship(@of_relationship(link))
+  }
+
+  Property { owner, name: property.name }
+}

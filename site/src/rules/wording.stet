@@ -1,0 +1,77 @@
+// Puts concepts and questions into words that a client would follow.
+import ./brief { Brief, Mark }
+import ./english { capitalized, plural }
+import ./meaning { Concept, Meaning, Owner, Relationship, Topic }
+import ./quantity_words { describe }
+import ./questions { Question }
+
+pub fn relationship(link: Relationship) -> Text {
+  "{plural(link.from)} {english.present(link.verb)} {plural(link.to)}"
+}
+
+pub fn owner(holder: Owner) -> Text {
+  match holder {
+    :thing(name) => name
+    :relationship(link) => "{link.from}–{link.to} pair"
+  }
+}
+
+pub fn concept(named: Concept) -> Text {
+  match named {
+    :thing(name) => name
+    :property(property) => "{owner(property.owner)}’s {property.name}"
+    :relationship(link) => relationship(link)
+  }
+}
+
+pub fn meaning(meant: Meaning) -> Text {
+  match meant {
+    :thing(name) => name
+    :property(property, _) => concept(:property(property))
+    :relationship(link) => relationship(link)
+    :quantity(topic, quantity) => "{how_many(topic)} {capitalized(describe(quantity))}."
+  }
+}
+
+pub fn how_many(topic: Topic) -> Text {
+  match topic {
+    :forward(link) => "How many {plural(link.to)} can one {link.from} {link.verb}?"
+    :backward(link) => "How many {plural(link.from)} can {link.verb} the same {link.to}?"
+    :property(it) => "How many {plural(it.name)} can one {owner(it.owner)} have?"
+  }
+}
+
+fn can_be_several(topic: Topic) -> Text {
+  match topic {
+    :forward(link) => "Can one {link.from} {link.verb} more than one {link.to}?"
+    :backward(link) => "Can more than one {link.from} {link.verb} the same {link.to}?"
+    :property(it) => "Can one {owner(it.owner)} have more than one {it.name}?"
+  }
+}
+
+fn must_there_be_one(topic: Topic) -> Text {
+  match topic {
+    :forward(link) => "Must every {link.from} {link.verb} at least one {link.to}?"
+    :backward(link) =>
+      "For every {link.to}, must at least one {link.from} {link.verb} that {link.to}?"
+    :property(it) => "Must every {owner(it.owner)} have at least one {it.name}?"
+  }
+}
+
+// It asks only for what isn't known yet.
+pub fn question(asked: Question) -> Text {
+  known = asked.tally
+  if known.is_disputed { return how_many(asked.topic) }
+  if known.is_several is not none { return must_there_be_one(asked.topic) }
+  if known.is_required is not none { return can_be_several(asked.topic) }
+  "{how_many(asked.topic)} Can it be none?"
+}
+
+// What has been said about a count so far, as in "Sentence 4 says “up to five”."
+pub fn evidence(brief: Brief, topic: Topic) -> List<Text> {
+  marks =
+    brief.marks.filter(mark => mark.quantity_of(topic) is not none and not brief.is_overruled(mark))
+  answers = brief.answers.filter(answer => answer.topic == topic)
+  marks.map(mark => "Sentence {mark.span.number()} says “{brief.phrase(mark.span)}”.")
+    + answers.map(answer => "The client answered “{describe(answer.quantity)}”.")
+}
