@@ -1,0 +1,187 @@
+// Derives the tables from a brief's marks.
+import ./brief { Brief }
+import ./meaning { Concept, Owner, Property, Relationship, Topic }
+import ./outline { has_property, has_relationship, has_thing, is_marked }
+import ./quantity { Tally, are_optional, are_required, are_several, are_single, tally }
+import ./schema { Column, Role, Rule, Table }
+
+pub fn tables(brief: Brief) -> List<Table> {
+  // Every table and column traces to a marked phrase, and rests on no guess about a quantity.
+  claim every table in result { is_founded(brief, table) }
+
+  // A many-to-many relationship always gets a linking table, which points at both of its things.
+  claim every link: Relationship {
+    if has_relationship(brief, link) and is_many_to_many(brief, link) {
+      any table in result { is_linking_table(table, link) }
+    }
+  }
+
+  // Every marked thing gets a table.
+  claim every name: Text {
+    if has_thing(brief, name) {
+      any table in result { table.concept == :thing(name) }
+    }
+  }
+
+  links = outline.relationships(brief)
+  properties = outline.properties(brief)
+  linked = links.filter(link => shape(brief, link) == :linking_table)
+  for_things = outline.things(brief).map(name => thing_table(brief, name, links, properties))
+  for_links = linked.map(link => linking_table(brief, link, properties))
+  for_values = value_tables(brief, properties)
+  prove every table in for_things { is_founded(brief, table) }
+  prove every table in for_links { is_founded(brief, table) }
+  for_things + for_links + for_values
+}
+
+spec fn is_many_to_many(brief: Brief, link: Relationship) -> Bool {
+  are_several(brief.said(:forward(link))) and are_several(brief.said(:backward(link)))
+}
+
+spec fn is_linking_table(table: Table, link: Relationship) -> Bool {
+  table.concept == :relationship(link)
+    and (any column in table.columns { column.role == :from_end(link) })
+    and (any column in table.columns { column.role == :to_end(link) })
+}
+
+spec fn is_founded(brief: Brief, table: Table) -> Bool {
+  is_marked(brief, table.concept)
+    and every column in table.columns { is_founded_column(brief, table.concept, column) }
+}
+
+spec fn is_founded_column(brief: Brief, home: Concept, column: Column) -> Bool {
+  is_marked(brief, column.concept()) and match column.role {
+    :id(concept) => concept == home
+    :owner(property) => home == :property(property) and are_several(brief.said(:property(property)))
+    :value(property) => home == :property(property)
+      or (home == property.owner.concept()
+        and not are_several(brief.said(:property(property)))
+        and requires_as_said(brief, column, :property(property)))
+    :to_end(link) => is_unique_as_said(brief, column, :backward(link))
+      and (home == :relationship(link) or holds_one(brief, home, column, link.from, :forward(link)))
+    :from_end(link) => is_unique_as_said(brief, column, :forward(link))
+      and (home == :relationship(link) or holds_one(brief, home, column, link.to, :backward(link)))
+  }
+}
+
+// A foreign key has room for one partner, so it's used only where one is said to be the most.
+spec fn holds_one(brief: Brief, home: Concept, column: Column, thing: Str, topic: Topic) -> Bool {
+  home is :thing(name)
+    and name == thing
+    and are_single(brief.said(topic))
+    and requires_as_said(brief, column, topic)
+}
+
+spec fn requires_as_said(brief: Brief, column: Column, topic: Topic) -> Bool {
+  (column.is_required == true) == are_required(brief.said(topic))
+    and (column.is_required == false) == are_optional(brief.said(topic))
+}
+
+spec fn is_unique_as_said(brief: Brief, column: Column, topic: Topic) -> Bool {
+  (column.is_unique == true) == are_single(brief.said(topic))
+    and (column.is_unique == false) == are_several(brief.said(topic))
+}
+
+pub fn known(brief: Brief, topic: Topic) -> Tally { tally(brief.said(topic)) }
+
+// How a relationship is stored. While it's undecided, it's given no column at all.
+pub type Shape = undecided | linking_table | key_in_from | key_in_to
+
+pub fn shape(brief: Brief, link: Relationship) -> Shape {
+  claim if is_many_to_many(brief, link) { result == :linking_table }
+  claim if result == :key_in_from { are_single(brief.said(:forward(link))) }
+  claim if result == :key_in_to { are_single(brief.said(:backward(link))) }
+
+  if has_details(brief, link) { return :linking_table }
+  (forward, backward) = (known(brief, :forward(link)), known(brief, :backward(link)))
+  only_to_needs_one = backward.is_required == true and forward.is_required != true
+  shape_for(forward.is_several, backward.is_several, only_to_needs_one)
+}
+
+// One end that's single is enough for a foreign key, whatever the other end turns out to be.
+table shape_for(forward_several: Bool?, backward_several: Bool?, only_to_needs_one: Bool) -> Shape {
+  some(true)  | some(true)  | _    => :linking_table
+  some(false) | some(false) | true => :key_in_to
+  some(false) | _           | _    => :key_in_from
+  _           | some(false) | _    => :key_in_to
+  _           | _           | _    => :undecided
+}
+
+fn has_details(brief: Brief, link: Relationship) -> Bool {
+  brief.marks.any(mark => mark.meaning is :property(it, _) and it.owner == :relationship(link))
+}
+
+fn thing_table(brief: Brief, name: Str, links: [Relationship], properties: [Property]) -> Table {
+  proved require has_thing(brief, name)
+  proved require every link in links { has_relationship(brief, link) }
+  proved require every property in properties { has_property(brief, property) }
+  claim result.concept is :thing(named) and named == name
+  claim is_founded(brief, result)
+
+  outward = links.filter(link => link.from == name and shape(brief, link) == :key_in_from)
+  inward = links.filter(link => link.to == name and shape(brief, link) == :key_in_to)
+  columns = [id_column(:thing(name), :own_id)]
+    + value_columns(brief, :thing(name), properties)
+    + outward.map(
+      link => to_key(brief, link, :foreign_key, known(brief, :forward(link)).is_required)
+    )
+    + inward.map(
+      link => from_key(brief, link, :foreign_key, known(brief, :backward(link)).is_required)
+    )
+
+  Table { concept: :thing(name), rule: none, columns }
+}
+
+fn linking_table(brief: Brief, link: Relationship, properties: [Property]) -> Table {
+  proved require has_relationship(brief, link)
+  proved require every property in properties { has_property(brief, property) }
+  claim is_linking_table(result, link) and is_founded(brief, result)
+
+  rule: Rule = if has_details(brief, link) { :pair_details } else { :linking_table }
+  var columns = List<Column>()
+  if rule == :pair_details { columns.push(id_column(:relationship(link), rule)) }
+  columns.push(from_key(brief, link, rule, true))
+  columns.push(to_key(brief, link, rule, true))
+  columns.append(value_columns(brief, :relationship(link), properties))
+  Table { concept: :relationship(link), rule, columns }
+}
+
+fn value_tables(brief: Brief, properties: [Property]) -> List<Table> {
+  proved require every property in properties { has_property(brief, property) }
+  claim every table in result { is_founded(brief, table) }
+
+  properties.filter(it => known(brief, :property(it)).is_several == true).map(it => value_table(it))
+}
+
+fn value_table(property: Property) -> Table {
+  owner = Column { role: :owner(property), rule: :value_table, is_required: true }
+  value = Column { role: :value(property), rule: :value_table, is_required: true }
+  Table { concept: :property(property), rule: :value_table, columns: [owner, value] }
+}
+
+fn id_column(concept: Concept, rule: Rule) -> Column {
+  Column { role: :id(concept), rule, is_required: true }
+}
+
+fn value_columns(brief: Brief, owner: Owner, properties: [Property]) -> List<Column> {
+  proved require every property in properties { has_property(brief, property) }
+  claim every column in result { is_founded_column(brief, owner.concept(), column) }
+
+  properties
+    .filter(it => it.owner == owner and known(brief, :property(it)).is_several != true)
+    .map(it => Column {
+      role: :value(it),
+      rule: :one_column,
+      is_required: known(brief, :property(it)).is_required,
+    })
+}
+
+fn to_key(brief: Brief, link: Relationship, rule: Rule, is_required: Bool?) -> Column {
+  Column { role: :to_end(link), rule, is_required, is_unique: is_single(brief, :backward(link)) }
+}
+
+fn from_key(brief: Brief, link: Relationship, rule: Rule, is_required: Bool?) -> Column {
+  Column { role: :from_end(link), rule, is_required, is_unique: is_single(brief, :forward(link)) }
+}
+
+fn is_single(brief: Brief, topic: Topic) -> Bool? { not try known(brief, topic).is_several }

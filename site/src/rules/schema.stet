@@ -1,0 +1,50 @@
+// The parts of a table design, and the design rules that account for what no phrase asks for.
+import ./meaning { Concept, Property, Relationship }
+
+pub table Rule  | title: Str          | text: Str {
+  own_id        | "Own id"            | "A thing's table gets an id, so that its rows can be told apart and pointed at."
+  foreign_key   | "Foreign key"       | "Where each row has at most one partner, the row points at it. If that's so both ways, the side that must have one does the pointing."
+  linking_table | "Linking table"     | "Where both sides can have several, the pairs go in a table of their own."
+  pair_details  | "Details of a pair" | "A relationship that has properties gets a linking table with an id, which holds them."
+  value_table   | "Several values"    | "A property that can have several values gets a table, with a row for each value."
+  one_column    | "One column"        | "Any other property is one column. It's flagged for as long as its count is an open question."
+}
+
+// `from_end` and `to_end` point at the things that a relationship runs from and to. `owner` points
+// from a table of values at the row that they belong to.
+pub type Role =
+  | id(Concept)
+  | value(Property)
+  | owner(Property)
+  | from_end(Relationship)
+  | to_end(Relationship)
+
+// A constraint is none while the letter leaves it open.
+pub data Column { role: Role, rule: Rule, is_required: Bool?, is_unique: Bool? = false }
+
+// A thing's table needs no rule, since its mark accounts for it.
+pub data Table { key concept: Concept, rule: Rule?, columns: List<Column> }
+
+// The concept whose marks this column traces to.
+pub fn Column.concept(self) -> Concept {
+  match @role {
+    :id(concept) => concept
+    :value(property) | :owner(property) => :property(property)
+    :from_end(link) | :to_end(link) => :relationship(link)
+  }
+}
+
+// The table that this column points at, if it's a foreign key.
+pub fn Column.target(self) -> Concept? {
+  match @role {
+    :id(_) | :value(_) => none
+    :owner(property) => property.owner.concept()
+    :from_end(link) => :thing(link.from)
+    :to_end(link) => :thing(link.to)
+  }
+}
+
+// A table that has no id is keyed by all of its columns.
+pub fn Table.is_key(self, column: Column) -> Bool {
+  column.role is :id(_) or not @columns.any(other => other.role is :id(_))
+}
