@@ -1,4 +1,5 @@
 // A client's letter, with all that has been marked in it.
+import json { Json }
 import ./letter { Sentence, Span }
 import ./meaning { Concept, Meaning, Property, Topic, ValueType }
 import ./quantity { Quantity, disagree }
@@ -23,6 +24,8 @@ pub type Brief {
   claim every i in 0..@marks.size {
     every j in 0..i { not @marks[i].span.overlaps(@marks[j].span) }
   }
+
+pub Brief is Json
 
 pub fn Brief.new(title: Str, text: Str) -> Brief { Brief { title, sentences: letter.split(text) } }
 
