@@ -102,7 +102,7 @@ fn mark(edit brief: Brief, number: Int, phrase: Str, meaning: Meaning) {
   brief.add_mark(span, meaning) catch _ { panic("the example's marks overlap") }
 }
 
-fn find(brief: Brief, sentence: Size, phrase: Str) -> Span? {
+pub fn find(brief: Brief, sentence: Size, phrase: Str) -> Span? {
   extra_words = phrase.count(" ")
   for last in extra_words..brief.sentences[sentence].words.size {
     span = Span { sentence, first: last - extra_words, last }

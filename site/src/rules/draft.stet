@@ -1,0 +1,142 @@
+// A mark as it's being filled in. It has every kind's fields, so changing the kind loses nothing.
+import ./brief { Brief }
+import ./english
+import ./meaning { Kind, Meaning, Owner, Property, Relationship, Topic, ValueType }
+import ./outline
+import ./quantity { Limit, Most, Quantity, are_in_order }
+
+pub table LeastChoice | label: Str {
+  unsaid              | "Not said"
+  zero                | "Can be none"
+  one                 | "At least one"
+  number              | "At least…"
+}
+
+pub table MostChoice | label: Str {
+  unsaid             | "Not said"
+  one                | "Only one"
+  several            | "Can be several"
+  number             | "Up to…"
+  unlimited          | "No limit"
+}
+
+pub data Bounds {
+  least: LeastChoice = :unsaid,
+  least_number: Int? = none,
+  most: MostChoice = :unsaid,
+  most_number: Int? = none,
+}
+
+pub data Draft {
+  kind: Kind,
+  name: Text,
+  owner: Owner?,
+  value_type: ValueType,
+  from: Text?,
+  verb: Text,
+  to: Text?,
+  topic: Topic?,
+  bounds: Bounds,
+}
+
+// What's wrong with a draft, in words for the person who's filling it in.
+pub data Problem { text: Text }
+
+pub fn Bounds.of(quantity: Quantity) -> Bounds {
+  var bounds = Bounds {}
+  match quantity.least {
+    none => {}
+    some(0) => bounds.least = :zero
+    some(1) => bounds.least = :one
+    some(n) => (bounds.least, bounds.least_number) = (:number, n)
+  }
+
+  match quantity.most {
+    none => {}
+    some(:up_to(1)) => bounds.most = :one
+    some(:up_to(n)) => (bounds.most, bounds.most_number) = (:number, n)
+    some(:several) => bounds.most = :several
+    some(:unlimited) => bounds.most = :unlimited
+  }
+
+  bounds
+}
+
+pub fn Bounds.quantity(self) -> Quantity {
+  least: Size? = match @least {
+    :unsaid => none
+    :zero => 0
+    :one => 1
+    :number => Size.of(@least_number else -1)
+      else fail Problem { text: "Give the fewest as a number." }
+  }
+
+  most: Most? = match @most {
+    :unsaid => none
+    :one => :up_to(1)
+    :several => :several
+    :number => :up_to(Limit.of(@most_number else 0)
+      else fail Problem { text: "Give the most as a number, from 1 up." })
+    :unlimited => :unlimited
+  }
+
+  if least is none and most is none {
+    fail Problem { text: "Choose the fewest, the most or both." }
+  }
+
+  if not are_in_order(least, most) {
+    fail Problem { text: "The fewest can't be more than the most." }
+  }
+
+  Quantity { least, most }
+}
+
+// Fills in the fields for a meaning that's already known, and keeps the others.
+pub fn Draft.show(edit self, meaning: Meaning) {
+  @kind = meaning.kind()
+  match meaning {
+    :thing(name) => @name = name
+    :property(it, value_type) => (@name, @owner, @value_type) = (it.name, it.owner, value_type)
+    :relationship(link) => (@from, @verb, @to) = (link.from, english.present(link.verb), link.to)
+    :quantity(topic, quantity) => (@topic, @bounds) = (topic, Bounds.of(quantity))
+  }
+}
+
+pub fn Draft.meaning(self, brief: Brief) -> Meaning {
+  match @kind {
+    :thing => :thing(@tidy_name())
+    :property => :property(@property(brief), @value_type)
+    :relationship => :relationship(@relationship(brief))
+    :quantity => :quantity(@counted(brief), @bounds.quantity())
+  }
+}
+
+fn Draft.tidy_name(self) -> Text {
+  name = english.tidy(@name)
+  if name.is_empty() { fail Problem { text: "Give it a name." } }
+  name
+}
+
+fn Draft.property(self, brief: Brief) -> Property {
+  if @owner is some(owner) and outline.has_owner(brief, owner) {
+    return Property { owner, name: @tidy_name() }
+  }
+
+  fail Problem { text: "Choose what it belongs to." }
+}
+
+fn Draft.relationship(self, brief: Brief) -> Relationship {
+  verb = english.verb(@verb)
+  if verb.is_empty() { fail Problem { text: "Give it a verb." } }
+  Relationship { from: marked_thing(brief, @from), verb, to: marked_thing(brief, @to) }
+}
+
+fn marked_thing(brief: Brief, chosen: Text?) -> Text {
+  if chosen is some(name) and outline.has_thing(brief, name) { return name }
+  fail Problem { text: "Choose the things at both ends." }
+}
+
+fn Draft.counted(self, brief: Brief) -> Topic {
+  if @topic is some(topic) and outline.has_topic(brief, topic) { return topic }
+  fail Problem { text: "Choose what it counts." }
+}
