@@ -1,11 +1,30 @@
-import icons { Icon }
+import widgets/shortcuts
+import widgets/tooltips
+import ./state/work
 import ./views/letter_sheet { LetterSheet }
+import ./views/top_bar { TopBar }
+
+type Command = undo | redo
+
+const commands = [
+  shortcuts.Command { id: Command.undo, label: "Undo", keys: "mod+z" },
+  shortcuts.Command { id: Command.redo, label: "Redo", keys: "mod+shift+z" },
+]
 
 view Page() {
-  <div class="app">
-    <header class="top-bar">
-      <h1><Icon name={icons.highlighter}/><span>"From Brief to Data Model"</span></h1>
-    </header>
+  var listener = shortcuts.Listener()
+
+  fn press_key(event: KeyEvent) {
+    command = @listener.press(event, commands) else return
+    match command {
+      :undo => work.undo_change()
+      :redo => work.redo_change()
+    }
+  }
+
+  <div class="app" on.keydown={press_key(event)}>
+    <TopBar/>
     <main><LetterSheet/></main>
+    <tooltips.Tooltips/>
   </div>
 }

@@ -59,6 +59,12 @@ pub fn Brief.add_mark(edit self, span: Span, meaning: Meaning) {
   @marks.insert(later else @marks.size, Mark { span, meaning })
 }
 
+// Marks a phrase, or changes the mark that it has.
+pub fn Brief.put_mark(edit self, span: Span, meaning: Meaning) {
+  if @mark_at(span) is none { @add_mark(span, meaning) } else { @change_mark(span, meaning) }
+  if meaning is :property(property, value_type) { @set_type(property, value_type) }
+}
+
 pub fn Brief.remove_mark(edit self, span: Span) {
   if @marks.find_where(mark => mark.span == span) is some(index) { @marks.remove(index) }
 }

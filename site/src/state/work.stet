@@ -1,8 +1,46 @@
 // The briefs, which are saved in the browser, and all that's derived from the open one.
 import storage
+import extra/undo
+import /site/src/rules/brief { Brief }
+import /site/src/rules/mentions
+import /site/src/rules/outline
 import /site/src/rules/shelf { Shelf }
+import ./selection
 
-live store = storage.slot("briefs", Shelf())
+live store = storage.slot("briefs", Shelf(), on.outside_change: forget_past())
+pub var history = undo.History<Brief>.new(200)
 
 pub live shelf = @store.value
 pub live brief = @shelf.briefs[@shelf.open]
+pub live things = outline.things(@brief)
+pub live relationships = outline.relationships(@brief)
+pub live topics = outline.topics(@brief)
+pub live vocabulary = mentions.vocabulary(@brief)
+
+// Every change to the open brief goes through here, so that it's saved and can be undone.
+pub fn change<E>(make_change: fn(edit Brief) fails E) fails E {
+  var changed = copy @brief
+  @history.change(edit changed, make_change)
+  save(changed)
+}
+
+pub fn undo_change() {
+  var earlier = copy @brief
+  if @history.undo(edit earlier) { save(earlier) }
+}
+
+pub fn redo_change() {
+  var later = copy @brief
+  if @history.redo(edit later) { save(later) }
+}
+
+fn save(changed: Brief) {
+  @store.change(saved => saved.replace_open(changed))
+  selection.close_form()
+}
+
+// Undo would otherwise erase what another tab has done, or bring back a different brief.
+fn forget_past() {
+  @history.clear()
+  selection.clear()
+}

@@ -1,6 +1,7 @@
 .desk {
   height: 100%;
   overflow: auto;
+  scroll-padding: 4rem;
   padding: 0 1.25rem 1.25rem;
   background: var(--desk);
 }
@@ -35,6 +36,7 @@
   border-radius: 3px;
   font: 1.06rem/1.85 var(--font-letter);
   overflow-wrap: anywhere;
+  user-select: none;
   background: var(--paper);
   box-shadow: 0 1px 2px #0002, 0 6px 20px #0001;
 }
@@ -58,3 +60,21 @@ mark {
   text-decoration-skip-ink: none;
   box-decoration-break: clone;
 }
+
+mark, .word { cursor: pointer; }
+.word { border-radius: 2px; }
+.word:hover { background: color-mix(in srgb, var(--foreground) 9%, transparent); }
+
+.mention {
+  text-decoration: underline solid color-mix(in srgb, var(--ink) 45%, transparent) 1.5px;
+  text-underline-offset: 0.28em;
+}
+
+/* Once the form has closed, the selection is only shown as the keyboard's cursor. */
+:is(.selecting, :focus-visible) .selected {
+  color: var(--primary-foreground);
+  background: var(--primary);
+}
+
+.desk:focus-visible { outline-offset: -2px; }
+.how { margin: 0 0 0.7rem; text-align: center; font-size: 0.85rem; color: var(--muted-foreground); }

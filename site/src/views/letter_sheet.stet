@@ -1,12 +1,24 @@
-// The client's letter, with its marks.
-import /site/src/rules/letter { Sentence }
+// The client's letter, with its marks. Words are selected by the pointer or by the arrow keys.
 import /site/src/rules/meaning { Kind }
+import /site/src/rules/mentions
 import /site/src/rules/pieces { Piece }
+import /site/src/rules/wording
+import /site/src/state/selection
 import /site/src/state/work
+import ./mark_form { MarkPanel }
 
 pub view LetterSheet() {
-  <section class="desk" aria-label="The client's letter">
+  <section
+    id="letter"
+    class="desk"
+    class.selecting={selection.stage != :resting}
+    aria-label="The client's letter"
+    aria-describedby="letter-keys"
+    tabindex="0"
+    on.keydown={if event.target_is_self { press_key(event) }}
+  >
     <Legend/>
+    <p class="how">"Click a word, or drag across a phrase, to mark it."</p>
     <article class="sheet">
       for number, paragraph in pieces.paragraphs(work.brief) key number {
         <p>
@@ -14,7 +26,37 @@ pub view LetterSheet() {
         </p>
       }
     </article>
+    <p id="letter-keys" class="sr-only">
+      "The arrow keys move through the words, Shift selects several, and Enter marks them."
+    </p>
+    <p class="sr-only" role="status">{spoken_cursor()}</p>
   </section>
+  if selection.stage == :marking and selection.span is some(span) {
+    <MarkPanel key={"{span.sentence} {span.first} {span.last}"} span={span}/>
+  }
+}
+
+fn press_key(event: KeyEvent) {
+  match event.key {
+    "ArrowRight" if event.shift => selection.extend_by(1)
+    "ArrowLeft" if event.shift => selection.extend_by(-1)
+    "ArrowRight" => selection.step(:next)
+    "ArrowLeft" => selection.step(:previous)
+    "ArrowDown" => selection.step(:next_sentence)
+    "ArrowUp" => selection.step(:previous_sentence)
+    "Enter" | " " => selection.open_form(selection.span else return)
+    "Escape" => selection.close_form()
+    else => return
+  }
+
+  event.prevent_default()
+}
+
+fn spoken_cursor() -> Text {
+  span = selection.span else return ""
+  if not span.fits(work.brief.sentences) { return "" }
+  mark = work.brief.mark_at(span) else return work.brief.phrase(span)
+  "{work.brief.phrase(span)}. {mark.meaning.kind().label}: {wording.meaning(mark.meaning)}"
 }
 
 view Legend() {
@@ -30,23 +72,55 @@ view Legend() {
 
 view SentenceText(index: Size) {
   live parts = pieces.of_sentence(work.brief, index)
+  live mentioned = mentions.in_sentence(work.brief, work.vocabulary, index).map(it => it.span)
+  live selected = if selection.span?.sentence == index { selection.span } else { none }
 
   sentence = work.brief.sentences.get(index) else return
 
   <span class="sentence" id="sentence-{index}">
     <sup>{index + 1}</sup>
-    for piece in @parts key piece.span.first { <PieceText sentence={sentence} piece={piece}/> }
+    for piece in @parts key piece.span.first {
+      is_selected = @selected is some(span) and span.overlaps(piece.span)
+      <span class.selected={is_selected and @selected?.first != piece.span.first}>
+        {sentence.words[piece.span.first].before}
+      </span>
+      <PieceText
+        piece={piece}
+        text={sentence.phrase(piece.span.first, piece.span.last)}
+        is_selected={is_selected}
+        is_mention={@mentioned.any(span => span.overlaps(piece.span))}
+      />
+    }
     "{sentence.ending} "
   </span>
 }
 
-view PieceText(sentence: Sentence, piece: Piece) {
+view PieceText(piece: Piece, text: Str, is_selected: Bool, is_mention: Bool) {
   span = piece.span
 
-  {sentence.words[span.first].before}
   if piece.mark is some(mark) {
-    <mark class="ink-{mark.meaning.kind().name}">{sentence.phrase(span.first, span.last)}</mark>
+    <mark
+      id={selection.element_id(span)}
+      class="ink-{mark.meaning.kind().name}"
+      class.selected={is_selected}
+      on.pointerenter={selection.drag_over(span)}
+      on.click={selection.open_form(span)}
+    >
+      {text}
+    </mark>
   } else {
-    <span class="word">{sentence.words[span.first].text}</span>
+    <span
+      id={selection.element_id(span)}
+      class="word ink-thing"
+      class.selected={is_selected}
+      class.mention={is_mention}
+      on.pointerdown={
+        if event.button == 0 and not event.touch { selection.start_drag(span, event.shift) }
+      }
+      on.pointerenter={selection.drag_over(span)}
+      on.click={if selection.stage == :resting or not is_selected { selection.open_form(span) }}
+    >
+      {text}
+    </span>
   }
 }

@@ -1,0 +1,23 @@
+import test_tabs { BrowserTab, css }
+
+// An unmarked word or a marked phrase, in the sentence that has this number.
+pub fn word(sentence: Int, text: Str) -> Text { css("#sentence-{sentence - 1} .word", text: text) }
+
+pub fn marked(sentence: Int, text: Str) -> Text { css("#sentence-{sentence - 1} mark", text: text) }
+
+pub fn marks(tab: BrowserTab, sentence: Int) -> List<Text> {
+  tab.texts(css("#sentence-{sentence - 1} mark"))
+}
+
+pub fn select(tab: BrowserTab, sentence: Int, first: Str, last: Str) {
+  tab.hover(word(sentence, first))
+  tab.pointer_down()
+  tab.hover(word(sentence, last))
+  tab.pointer_up()
+}
+
+// Marks a word with what the form suggests.
+pub fn mark_word(tab: BrowserTab, sentence: Int, text: Str) {
+  tab.click(word(sentence, text))
+  tab.click("Mark it")
+}

@@ -1,0 +1,218 @@
+// The form that floats beside a phrase, to mark it or to change its mark.
+import icons { Icon }
+import widgets/floating
+import /site/src/rules/draft { Draft }
+import /site/src/rules/english
+import /site/src/rules/guess
+import /site/src/rules/letter { Span }
+import /site/src/rules/meaning { Kind, Owner, ValueType }
+import /site/src/rules/pieces
+import /site/src/rules/wording
+import /site/src/state/selection
+import /site/src/state/work
+import ./fields { BoundsFields, Choice }
+
+pub view MarkPanel(span: Span) {
+  var draft = guess.draft(work.brief, span)
+
+  if not span.fits(work.brief.sentences) { return }
+  <floating.Panel
+    id="mark-panel"
+    popup_class="mark-panel"
+    anchor={:element("#{selection.element_id(span)}")}
+    placement={floating.Placement { align: :center, gap: 8, window_padding: 10 }}
+    on.placed={Window.focus("kind-{@draft.kind.name}")}
+  >
+    <div
+      role="dialog"
+      aria-label="Mark a phrase"
+      class="ink-{@draft.kind.name}"
+      on.keydown.escape={close()}
+    >
+      <Heading span={span}/>
+      <MarkForm span={span} draft={edit @draft}/>
+    </div>
+  </floating.Panel>
+}
+
+fn close() {
+  selection.close_form()
+  Window.focus("letter")
+}
+
+// A finger can't drag across words, since that scrolls. These buttons take the place of a drag.
+view Heading(span: Span) {
+  with_earlier = pieces.reach(work.brief, span, span.sentence, span.first - 1)
+  with_later = pieces.reach(work.brief, span, span.sentence, span.last + 1)
+
+  <header>
+    <h2>"“{work.brief.phrase(span)}”"</h2>
+    if work.brief.is_free(span) {
+      <button
+        class="ghost icon small"
+        aria-label="Add the word before"
+        data-tip="Add the word before"
+        disabled={with_earlier == span}
+        on.click={selection.open_form(with_earlier)}
+      >
+        <Icon name={icons.arrow_left_to_line}/>
+      </button>
+      <button
+        class="ghost icon small"
+        aria-label="Add the word after"
+        data-tip="Add the word after"
+        disabled={with_later == span}
+        on.click={selection.open_form(with_later)}
+      >
+        <Icon name={icons.arrow_right_to_line}/>
+      </button>
+    }
+    <button class="ghost icon small" aria-label="Close" on.click={close()}>
+      <Icon name={icons.x}/>
+    </button>
+  </header>
+}
+
+view MarkForm(span: Span, edit draft: Draft) {
+  // The problem is shown only for as long as the draft that had it is unchanged.
+  var refused: (Draft, Text)? = none
+  live is_new = work.brief.is_free(span)
+
+  fn save() {
+    meant = @draft.meaning(work.brief) catch problem {
+      @refused = (@draft, problem.text)
+      return
+    }
+
+    work.change(brief => brief.put_mark(span, meant)) catch _ {
+      panic("a selection is free or a mark")
+    }
+
+    close()
+  }
+
+  fn remove() {
+    work.change(brief => brief.remove_mark(span))
+    close()
+  }
+
+  <form on.submit={save()}>
+    <div class="kinds" role="radiogroup" aria-label="Kind of mark">
+      for kind in Kind.all {
+        <label class="ink-{kind.name}">
+          <input
+            type="radio"
+            name="kind"
+            id="kind-{kind.name}"
+            checked={@draft.kind == kind}
+            on.change={@draft.kind = kind}
+          />
+          {kind.label}
+        </label>
+      }
+    </div>
+    match @draft.kind {
+      :thing => <ThingFields draft={edit @draft}/>
+      :property => <PropertyFields draft={edit @draft}/>
+      :relationship => <RelationshipFields draft={edit @draft}/>
+      :quantity => <QuantityFields draft={edit @draft}/>
+    }
+    if @refused is some((tried, problem)) and tried == @draft {
+      <p class="danger" role="alert">{problem}</p>
+    }
+    <footer>
+      if not @is_new {
+        <button type="button" class="ghost danger" on.click={remove()}>"Remove mark"</button>
+      }
+      <button class="primary">
+        if @is_new { "Mark it" } else { "Save" }
+      </button>
+    </footer>
+  </form>
+}
+
+view ThingFields(edit draft: Draft) {
+  <p class="hint">"Something that the client keeps a list of. It becomes a table."</p>
+  <label>"Name" <input autocomplete="off" value={edit @draft.name}/></label>
+  if not work.things.is_empty() {
+    <div class="same-as" role="group" aria-label="Same as">
+      "Same as"
+      for thing in work.things {
+        <button
+          type="button"
+          class="plain"
+          aria-pressed={english.tidy(@draft.name) == thing}
+          on.click={@draft.name = thing}
+        >
+          {thing}
+        </button>
+      }
+    </div>
+  }
+}
+
+view PropertyFields(edit draft: Draft) {
+  live owners = work.things.map(thing => Owner.thing(thing))
+    + work.relationships.map(link => Owner.relationship(link))
+
+  <p class="hint">
+    if @owners.is_empty() {
+      "First mark the thing that this belongs to."
+    } else {
+      "A detail about something. It becomes a column."
+    }
+  </p>
+  <div class="field-pair">
+    <label>"Name" <input autocomplete="off" value={edit @draft.name}/></label>
+    <label>
+      "Type"
+      <select value={edit @draft.value_type}>
+        for choice in ValueType.all {
+          <option value={choice.name}>{choice.label}</option>
+        }
+      </select>
+    </label>
+  </div>
+  <Choice
+    label="Belongs to"
+    items={@owners}
+    describe={owner => wording.concept(owner.concept())}
+    chosen={edit @draft.owner}
+  />
+}
+
+view RelationshipFields(edit draft: Draft) {
+  <p class="hint">"A link between two things. Mark both of them first."</p>
+  <div class="field-trio">
+    <Choice
+      label="From"
+      items={work.things}
+      describe={thing => english.plural(thing)}
+      chosen={edit @draft.from}
+    />
+    <label>"Verb" <input autocomplete="off" value={edit @draft.verb}/></label>
+    <Choice
+      label="To"
+      items={work.things}
+      describe={thing => english.plural(thing)}
+      chosen={edit @draft.to}
+    />
+  </div>
+}
+
+view QuantityFields(edit draft: Draft) {
+  <p class="hint">
+    if work.topics.is_empty() {
+      "First mark the relationship or the property that this counts."
+    } else {
+      "Give only what the words say. The rest becomes a question."
+    }
+  </p>
+  <Choice
+    label="It answers"
+    items={work.topics}
+    describe={topic => wording.how_many(topic)}
+    chosen={edit @draft.topic}
+  />
+  <BoundsFields bounds={edit @draft.bounds}/>
+}
