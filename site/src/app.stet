@@ -1,7 +1,7 @@
 import widgets/shortcuts
 import widgets/tooltips
 import ./state/work
-import ./views/letter_sheet { LetterSheet }
+import ./views/workbench { Workbench }
 import ./views/top_bar { TopBar }
 
 type Command = undo | redo
@@ -24,7 +24,7 @@ view Page() {
 
   <div class="app" on.keydown={press_key(event)}>
     <TopBar/>
-    <main><LetterSheet/></main>
+    <main><Workbench/></main>
     <tooltips.Tooltips/>
   </div>
 }

@@ -21,3 +21,14 @@ pub fn mark_word(tab: BrowserTab, sentence: Int, text: Str) {
   tab.click(word(sentence, text))
   tab.click("Mark it")
 }
+
+pub fn table_names(tab: BrowserTab) -> List<Text> { tab.texts(css(".table-card .heading text")) }
+
+pub fn columns(tab: BrowserTab, table: Str) -> List<Text> {
+  tab.texts(css("[data-table={table}] .name"))
+}
+
+// The counts at the start and the end of a line, such as "class to teacher".
+pub fn ends(tab: BrowserTab, line: Str) -> List<Text> {
+  tab.texts(css("[data-line='{line}'] .end text"))
+}

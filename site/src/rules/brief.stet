@@ -95,6 +95,14 @@ fn renamed(mark: Mark, change: Renaming) -> Mark {
   Mark { span: mark.span, meaning: change.of_meaning(mark.meaning) }
 }
 
+pub fn Brief.type_of(self, property: Property) -> ValueType {
+  for mark in @marks {
+    if mark.meaning is :property(marked, value_type) and marked == property { return value_type }
+  }
+
+  panic("only a marked property has a column")
+}
+
 // A column has one type, so all of a property's marks are given the latest choice.
 pub fn Brief.set_type(edit self, property: Property, value_type: ValueType) {
   @marks = @marks.map(mark => {

@@ -57,6 +57,14 @@ pub fn Meaning.concept(self) -> Concept? {
   }
 }
 
+pub fn Concept.kind(self) -> Kind {
+  match self {
+    :thing(_) => :thing
+    :property(_) => :property
+    :relationship(_) => :relationship
+  }
+}
+
 pub fn Owner.concept(self) -> Concept {
   match self {
     :thing(name) => :thing(name)

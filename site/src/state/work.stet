@@ -2,6 +2,8 @@
 import storage
 import extra/undo
 import /site/src/rules/brief { Brief }
+import /site/src/drawing/picture
+import /site/src/rules/design
 import /site/src/rules/mentions
 import /site/src/rules/outline
 import /site/src/rules/shelf { Shelf }
@@ -15,6 +17,8 @@ pub live brief = @shelf.briefs[@shelf.open]
 pub live things = outline.things(@brief)
 pub live relationships = outline.relationships(@brief)
 pub live topics = outline.topics(@brief)
+pub live tables = design.tables(@brief)
+pub live diagram = picture.draw(@brief, @tables)
 pub live vocabulary = mentions.vocabulary(@brief)
 
 // Every change to the open brief goes through here, so that it's saved and can be undone.

@@ -1,0 +1,66 @@
+import test_tabs { css, open_tab }
+import ./page_helpers { columns, ends, mark_word, marked, select, table_names, word }
+
+with test_tabs
+
+test "the worked example's tables and columns are all drawn" {
+  tab = open_tab("/")
+  expect table_names(tab)
+    == ["pupil", "class", "teacher", "tutor", "instrument", "pupil_class", "pupil_phone_number"]
+  expect columns(tab, "pupil") == ["id", "name", "instrument_id"]
+  expect tab.texts(css("[data-table=pupil] .detail")).last() == "optional"
+  expect columns(tab, "class") == ["id", "title"]
+  expect columns(tab, "pupil_class") == ["id", "pupil_id", "class_id", "grade"]
+  expect tab.texts(css("[data-table=pupil_phone_number] .keys")) == ["PK FK", "PK"]
+  expect tab.texts(css(".column.open .name")) == ["title", "email_address", "serial_number"]
+}
+
+test "each count is at its own end of its line, and a dispute leaves the line undecided" {
+  tab = open_tab("/")
+  expect ends(tab, "pupils attend classes to pupil") == ["?..3", "1"]
+  expect ends(tab, "pupils attend classes to class") == ["4..*", "1"]
+  expect ends(tab, "pupil’s phone number to pupil") == ["1..*", "1"]
+  expect ends(tab, "pupil to instrument") == ["?", "0..1"]
+  expect ends(tab, "class to teacher") == ["0..*", "!"]
+  expect tab.attribute(css(".undecided"), "data-line") == "class to teacher"
+}
+
+test "no symbol is drawn for a bound that nobody has given" {
+  tab = open_tab("/")
+  line = "[data-line='pupil to instrument']"
+  expect tab.count(css("{line} .open :is(path, circle)")) == 0
+  expect tab.count(css("{line} .settled :is(.single, .optional)")) == 2
+}
+
+test "marking a sentence grows a table, a column, a dashed line and then a foreign key" {
+  tab = open_tab("/")
+  tab.click(css("#word-9-5"))
+  tab.click("Mark it")
+  mark_word(tab, 10, "name")
+  expect columns(tab, "room") == ["id", "name"]
+
+  select(tab, 10, "meet", "in")
+  tab.click("Mark it")
+  expect ends(tab, "class to room") == ["?", "?"] and columns(tab, "class") == ["id", "title"]
+
+  mark_word(tab, 10, "one")
+  expect ends(tab, "class to room") == ["?", "1"]
+  expect columns(tab, "class") == ["id", "title", "room_id"]
+}
+
+test "a key that's in the second thing's table keeps its counts the right way round" {
+  tab = open_tab("/")
+  tab.click(marked(9, "at most one"))
+  tab.type("It answers", "How many pupils can borrow the same instrument?")
+  tab.click("Save")
+  expect columns(tab, "instrument") == ["id", "serial_number", "pupil_id"]
+  expect ends(tab, "instrument to pupil") == ["0..?", "?..1"]
+}
+
+test "a thing that's marked as the same as another gets no table of its own" {
+  tab = open_tab("/")
+  tab.click(word(14, "Marguerite"))
+  tab.click(css(".same-as button", text: "teacher"))
+  tab.click("Mark it")
+  expect table_names(tab).size == 7 and tab.is_visible(marked(14, "Marguerite"))
+}

@@ -1,0 +1,161 @@
+// Turns a design into the cards and lines of its diagram.
+import unicode
+import /site/src/rules/brief { Brief }
+import /site/src/rules/design
+import /site/src/rules/meaning { Concept, Relationship, Topic }
+import /site/src/rules/names
+import /site/src/rules/outline
+import /site/src/rules/quantity
+import /site/src/rules/quantity_words
+import /site/src/rules/schema { Column, Table }
+import ./layout { Extent, Frame, Point }
+import ./placement { Link }
+
+pub const heading_height = 30
+pub const row_height = 22
+const longest_name = 30
+
+pub type Status = settled | open | disputed
+
+pub data Row { concept: Concept, keys: Text, name: Text, detail: Text, status: Status }
+pub data Card { key concept: Concept, name: Text, rows: List<Row> }
+
+// How many rows there can be at one end of a line, for each row at the other.
+pub data End { label: Text, is_required: Bool?, is_several: Bool?, status: Status }
+
+// A line starts at the table that has the foreign key. An undecided one has no key yet.
+pub data Line {
+  concept: Concept,
+  from: Concept,
+  to: Concept,
+  start: End,
+  end: End,
+  verb: Text = "",
+  reads_from_start: Bool = true,
+  is_undecided: Bool = false,
+}
+
+pub data Picture { size: Extent, cards: List<(Card, Frame)>, lines: List<(Line, List<Point>)> }
+
+const exactly_one = End { label: "1", is_required: true, is_several: false, status: :settled }
+
+pub fn draw(brief: Brief, tables: [Table]) -> Picture {
+  titles = names.of_tables(tables)
+  cards = List.filled_by(tables.size, i => card(brief, tables[i], titles[i]))
+  undecided = outline.relationships(brief).filter(link => design.shape(brief, link) == :undecided)
+  lines = tables.flat_map(
+    table => table.columns.filter_map(column => key_line(brief, table, column))
+  ) + undecided.map(link => Line { ..direct_line(brief, link), is_undecided: true })
+
+  links =
+    lines.map(line => Link { from: position(tables, line.from), to: position(tables, line.to) })
+  placed = layout.arrange(cards.map(extent), links)
+  Picture {
+    size: placed.size,
+    cards: List.filled_by(cards.size, i => (cards[i], placed.frames[i])),
+    lines: List.filled_by(lines.size, i => (lines[i], placed.routes[i])),
+  }
+}
+
+fn position(tables: [Table], concept: Concept) -> Size {
+  tables.find_where(table => table.concept == concept) else panic("a line ends at a table")
+}
+
+fn card(brief: Brief, table: Table, name: Str) -> Card {
+  labels = names.of_columns(table)
+  rows = List.filled_by(labels.size, i => row(brief, table, table.columns[i], labels[i]))
+  Card { concept: table.concept, name: unicode.truncate(name, longest_name), rows }
+}
+
+fn row(brief: Brief, table: Table, column: Column, name: Str) -> Row {
+  var keys = List<Text>(), details = List<Text>(), state = Status.settled
+  if table.is_key(column) { keys.push("PK") }
+  if column.target() is not none { keys.push("FK") }
+  if column.role is :value(property) {
+    details.push(brief.type_of(property).sql.lower_ascii())
+    state = status(brief, :property(property))
+  }
+
+  if column.is_required == false { details.push("optional") }
+  if column.is_unique == true { details.push("unique") }
+  Row {
+    concept: column.concept(),
+    keys: keys.join(" "),
+    name: unicode.truncate(name, longest_name),
+    detail: details.join(", "),
+    status: state,
+  }
+}
+
+// The names are in a monospaced font, so their widths are known without measuring.
+fn extent(card: Card) -> Extent {
+  widths = card.rows.map(row => 72 + unicode.display_width(row.name) * 15 / 2 + row.detail.size * 6)
+  width = max(widths.max() else 0, 30 + unicode.display_width(card.name) * 17 / 2)
+  Extent { width: max(width, 130), height: heading_height + row_height * card.rows.size + 8 }
+}
+
+fn key_line(brief: Brief, table: Table, column: Column) -> Line? {
+  target = try column.target()
+  is_linking = table.concept is :relationship(_)
+  spoke = Line {
+    concept: column.concept(),
+    from: table.concept,
+    to: target,
+    start: exactly_one,
+    end: exactly_one,
+  }
+
+  match column.role {
+    :id(_) | :value(_) => none
+    :owner(property) => Line { ..spoke, start: end(brief, :property(property)) }
+    :from_end(link) if is_linking => Line {
+      ..spoke,
+      start: end(brief, :forward(link)),
+      verb: verb(link),
+      reads_from_start: false,
+    }
+    :to_end(link) if is_linking => Line { ..spoke, start: end(brief, :backward(link)) }
+    :to_end(link) => direct_line(brief, link)
+    :from_end(link) => reversed(direct_line(brief, link))
+  }
+}
+
+fn direct_line(brief: Brief, link: Relationship) -> Line {
+  Line {
+    concept: :relationship(link),
+    from: :thing(link.from),
+    to: :thing(link.to),
+    start: end(brief, :backward(link)),
+    end: end(brief, :forward(link)),
+    verb: verb(link),
+  }
+}
+
+fn reversed(line: Line) -> Line {
+  Line {
+    ..line,
+    from: line.to,
+    to: line.from,
+    start: line.end,
+    end: line.start,
+    reads_from_start: false,
+  }
+}
+
+fn verb(link: Relationship) -> Text { unicode.truncate(link.verb.trim_prefix("be "), 14) }
+
+fn end(brief: Brief, topic: Topic) -> End {
+  known = design.known(brief, topic)
+  notation = quantity.combined(brief.said(topic)).map(quantity_words.notation)
+  End {
+    label: notation else "!",
+    is_required: known.is_required,
+    is_several: known.is_several,
+    status: status(brief, topic),
+  }
+}
+
+fn status(brief: Brief, topic: Topic) -> Status {
+  known = design.known(brief, topic)
+  if known.is_disputed { :disputed } else if known.is_settled() { :settled } else { :open }
+}
