@@ -70,3 +70,14 @@
 .bound { display: flex; align-items: end; gap: 0.25rem; }
 .bound label { flex: 1; min-width: 0; }
 .bound.bound input { flex: none; width: 3.2rem; }
+
+/* The questions, the mentor's notes and the glossary are all lists of this kind. */
+.notes-list { margin: 0; padding: 0; list-style: none; outline: none; }
+.notes-list > li { display: flex; align-items: start; gap: 0.75rem; margin: 0; padding: 0.65rem 0; }
+.notes-list > li + li { border-top: 1px solid var(--border); }
+.notes-list > li > div { flex: 1; min-width: 0; overflow-wrap: anywhere; }
+.notes-list h3 { margin: 0; font-size: 0.98rem; font-weight: 600; line-height: 1.5rem; }
+.notes-list p { margin: 0; }
+.evidence { font-size: 0.87rem; color: var(--muted-foreground); }
+.nothing { display: flex; justify-content: center; align-items: center; gap: 0.5rem; margin: 2rem 0; text-align: center; }
+.nothing:not(.success) { color: var(--muted-foreground); }

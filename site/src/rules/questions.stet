@@ -1,11 +1,12 @@
 // Which counts the client has to be asked about.
-import ./brief { Brief }
+import ./brief { Brief, Mark }
 import ./meaning { Topic }
 import ./outline { has_topic }
 import ./quantity { Most, Quantity, Tally, disagree, tally }
 
 pub data Question { key topic: Topic, tally: Tally }
 
+// Disputes come first.
 pub fn questions(brief: Brief) -> List<Question> {
   // Every missing or conflicting quantity is asked about, and nothing else is.
   claim every topic: Topic {
@@ -31,7 +32,7 @@ pub fn questions(brief: Brief) -> List<Question> {
     if not known.is_settled() { found.push(Question { topic, tally: known }) }
   }
 
-  found
+  found.sorted_by(question => not question.tally.is_disputed)
 }
 
 spec fn is_open(said: [Quantity]) -> Bool {
@@ -66,4 +67,14 @@ pub fn choices(brief: Brief, question: Question) -> List<Quantity> {
   }
 
   offered
+}
+
+// How a mark stands in the design, which the letter shows.
+pub type Standing = sound | loose | overruled | disputed
+
+pub fn standing(brief: Brief, mark: Mark) -> Standing {
+  if outline.is_loose(brief, mark) { return :loose }
+  :quantity(topic, quantity) = mark.meaning else return :sound
+  if brief.is_overruled(mark) { return :overruled }
+  if brief.said(topic).any(other => disagree(quantity, other)) { :disputed } else { :sound }
 }

@@ -6,6 +6,7 @@ import /site/src/drawing/picture
 import /site/src/rules/design
 import /site/src/rules/mentions
 import /site/src/rules/outline
+import /site/src/rules/questions
 import /site/src/rules/shelf { Shelf }
 import ./selection
 
@@ -18,6 +19,7 @@ pub live things = outline.things(@brief)
 pub live relationships = outline.relationships(@brief)
 pub live topics = outline.topics(@brief)
 pub live tables = design.tables(@brief)
+pub live open_questions = questions.questions(@brief)
 pub live diagram = picture.draw(@brief, @tables)
 pub live vocabulary = mentions.vocabulary(@brief)
 

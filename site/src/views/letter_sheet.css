@@ -78,3 +78,7 @@ mark, .word { cursor: pointer; }
 
 .desk:focus-visible { outline-offset: -2px; }
 .how { margin: 0 0 0.7rem; text-align: center; font-size: 0.85rem; color: var(--muted-foreground); }
+
+mark.disputed { box-shadow: 0 0 0 2px var(--disputed); }
+mark.overruled { text-decoration: line-through solid var(--foreground) 1px; opacity: 0.65; }
+mark.loose { background: none; text-decoration: underline wavy var(--disputed) 1px; }

@@ -2,9 +2,11 @@
 import /site/src/rules/meaning { Kind }
 import /site/src/rules/mentions
 import /site/src/rules/pieces { Piece }
+import /site/src/rules/questions
 import /site/src/rules/wording
 import /site/src/state/selection
 import /site/src/state/work
+import ./answer_list { AnswerList }
 import ./mark_form { MarkPanel }
 
 pub view LetterSheet() {
@@ -26,6 +28,7 @@ pub view LetterSheet() {
         </p>
       }
     </article>
+    <AnswerList/>
     <p id="letter-keys" class="sr-only">
       "The arrow keys move through the words, Shift selects several, and Enter marks them."
     </p>
@@ -101,7 +104,7 @@ view PieceText(piece: Piece, text: Str, is_selected: Bool, is_mention: Bool) {
   if piece.mark is some(mark) {
     <mark
       id={selection.element_id(span)}
-      class="ink-{mark.meaning.kind().name}"
+      class="ink-{mark.meaning.kind().name} {questions.standing(work.brief, mark).name}"
       class.selected={is_selected}
       on.pointerenter={selection.drag_over(span)}
       on.click={selection.open_form(span)}

@@ -1,0 +1,80 @@
+import test_tabs { BrowserTab, css, in_row, open_tab, role }
+import ./page_helpers { columns, ends, marked, table_names }
+
+with test_tabs
+
+const teachers = "How many teachers can one class be taught by?"
+
+fn asked(tab: BrowserTab) -> List<Text> { tab.texts(css(".question h3")) }
+
+test "the worked example asks about its dispute first, and then about each gap" {
+  tab = open_tab("/")
+  expect asked(tab) == [
+    teachers,
+    "Must every pupil attend at least one class?",
+    "How many pupils can borrow the same instrument? Can it be none?",
+    "How many titles can one class have? Can it be none?",
+    "How many email addresses can one tutor have? Can it be none?",
+    "How many serial numbers can one instrument have? Can it be none?",
+  ]
+  expect tab.is_visible("Questions 6")
+  expect tab.texts(css(".question.disputed .evidence"))
+    == ["These disagree. Sentence 6 says “exactly one”. Sentence 11 says “several”."]
+  expect tab.texts(css("mark.disputed")) == ["exactly one", "several"]
+}
+
+test "answering 'several' makes a linking table, and withdrawing the answer takes it away" {
+  tab = open_tab("/")
+  tab.click(in_row(teachers, "possibly several"))
+  expect columns(tab, "class_teacher") == ["class_id", "teacher_id"]
+  expect tab.texts(css("mark.overruled")) == ["exactly one"]
+    and tab.count(css("mark.disputed")) == 0
+  expect tab.texts(css(".slip li span")) == ["{teachers} Possibly several."]
+  expect asked(tab).has("Must every class be taught by at least one teacher?")
+
+  tab.click("Withdraw")
+  expect not table_names(tab).has("class_teacher") and asked(tab)[0] == teachers
+}
+
+test "answering 'exactly one' makes a foreign key instead" {
+  tab = open_tab("/")
+  tab.click(in_row(teachers, "exactly one"))
+  expect columns(tab, "class") == ["id", "title", "teacher_id"] and asked(tab).size == 5
+}
+
+test "an answer that fills one bound keeps the letter's other one" {
+  tab = open_tab("/")
+  tab.click(in_row("Must every pupil attend at least one class?", "possibly none"))
+  expect ends(tab, "pupils attend classes to pupil") == ["0..3", "1"]
+}
+
+test "another answer can be written in, once it makes sense" {
+  tab = open_tab("/")
+  tab.click(in_row(teachers, "Other…"))
+  tab.click("Record answer")
+  expect tab.texts(role(:alert)) == ["Choose the fewest, the most or both."]
+  tab.type("Fewest", "At least one")
+  tab.type("Most", "Up to…")
+  tab.type("Most, as a number", "2")
+  tab.click("Record answer")
+  expect ends(tab, "classes are taught by teachers to class") == ["1..2", "1"]
+}
+
+test "answering everything leaves no flag in the diagram" {
+  tab = open_tab("/")
+  while asked(tab).first() is some(question) {
+    tab.click(css(".question:first-child .answers button:first-of-type"))
+    expect not asked(tab).has(question)
+  }
+
+  expect tab.is_visible("Every quantity in what you've marked is settled.")
+  expect tab.count(css(".diagram :is(.open, .disputed, .undecided)")) == 0
+}
+
+test "unmarking a thing shows what hung from it as loose, and drops its questions" {
+  tab = open_tab("/")
+  tab.click(marked(8, "instruments"))
+  tab.click("Remove mark")
+  expect tab.texts(css("mark.loose")) == ["serial numbers", "may", "borrow", "at most one"]
+  expect asked(tab).size == 4
+}
