@@ -38,6 +38,22 @@
   --stroke: dashed;
 }
 
+/* Each kind has its own underline as well, for those who can't tell the colors apart. */
+mark {
+  padding: 0.1em 0.15em;
+  border-radius: 3px;
+  color: inherit;
+  background: var(--wash);
+  text-decoration: underline var(--stroke) var(--ink) 1.5px;
+  text-underline-offset: 0.28em;
+  text-decoration-skip-ink: none;
+  box-decoration-break: clone;
+}
+
+mark.disputed { box-shadow: 0 0 0 2px var(--disputed); }
+mark.overruled { text-decoration: line-through solid var(--foreground) 1px; opacity: 0.65; }
+mark.loose { background: none; text-decoration: underline wavy var(--disputed) 1px; }
+
 .app {
   display: grid;
   grid-template: auto minmax(0, 1fr) / minmax(0, 1fr);

@@ -57,6 +57,16 @@ pub fn Meaning.concept(self) -> Concept? {
   }
 }
 
+// The concept that a phrase names or counts.
+pub fn Meaning.subject(self) -> Concept {
+  match self {
+    :thing(name) => :thing(name)
+    :property(property, _) => :property(property)
+    :relationship(relationship) => :relationship(relationship)
+    :quantity(topic, _) => topic.concept()
+  }
+}
+
 pub fn Concept.kind(self) -> Kind {
   match self {
     :thing(_) => :thing

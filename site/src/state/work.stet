@@ -8,7 +8,9 @@ import /site/src/rules/mentions
 import /site/src/rules/outline
 import /site/src/rules/questions
 import /site/src/rules/shelf { Shelf }
+import /site/src/rules/trace
 import ./selection
+import ./spotlight
 
 live store = storage.slot("briefs", Shelf(), on.outside_change: forget_past())
 pub var history = undo.History<Brief>.new(200)
@@ -20,6 +22,7 @@ pub live relationships = outline.relationships(@brief)
 pub live topics = outline.topics(@brief)
 pub live tables = design.tables(@brief)
 pub live open_questions = questions.questions(@brief)
+pub live origins = trace.origins(@tables)
 pub live diagram = picture.draw(@brief, @tables)
 pub live vocabulary = mentions.vocabulary(@brief)
 
@@ -43,10 +46,14 @@ pub fn redo_change() {
 fn save(changed: Brief) {
   @store.change(saved => saved.replace_open(changed))
   selection.close_form()
+
+  // What the pointer was on may have gone, and then it never hears the pointer leave.
+  spotlight.hover(none)
 }
 
 // Undo would otherwise erase what another tab has done, or bring back a different brief.
 fn forget_past() {
   @history.clear()
   selection.clear()
+  spotlight.stop_following()
 }

@@ -34,3 +34,9 @@ text { fill: var(--foreground); }
 @media (prefers-reduced-motion: reduce) {
   .table-card, .column, .connector { transition: none; animation: none; }
 }
+
+.heading, .column, .connector { cursor: pointer; }
+.reach { stroke: transparent; stroke-width: 16; }
+.table-card.lit .edge { stroke: var(--ink); stroke-width: 2.5; }
+.column.lit rect { fill: var(--wash); }
+.connector.lit { stroke: var(--ink); stroke-width: 2.4; }

@@ -1,7 +1,9 @@
 // Draws the tables as an entity-relationship diagram, in crow's foot notation.
 import /site/src/drawing/layout { Frame, Point }
 import /site/src/drawing/picture { Card, End, Line, Row, heading_height, row_height }
+import /site/src/rules/meaning { Concept }
 import /site/src/rules/wording
+import /site/src/state/spotlight
 import /site/src/state/work
 
 pub view Diagram() {
@@ -27,17 +29,31 @@ pub view Diagram() {
   </svg>
 }
 
+// A part of the diagram that lights up its marks when it's pointed at, and is traced by a click.
+view Traceable(concept: Concept, children: view(), ...g) {
+  <g
+    ...
+    class.lit={spotlight.lit == concept}
+    on.pointerenter={spotlight.hover(concept)}
+    on.pointerleave={spotlight.hover(none)}
+    on.click={spotlight.follow(concept)}
+  >
+    children()
+  </g>
+}
+
 view TableCard(card: Card, frame: Frame) {
   <g
     class="table-card ink-{card.concept.kind().name}"
+    class.lit={spotlight.lit == card.concept}
     data-table={card.name}
     style.transform="translate({frame.x}px, {frame.y}px)"
   >
     <rect class="body" width={frame.width} height={frame.height} rx="7"/>
-    <g class="heading">
+    <Traceable class="heading" concept={card.concept}>
       <path d="M0 {heading_height}V7Q0 0 7 0H{frame.width - 7}q7 0 7 7V{heading_height}Z"/>
       <text x="10" y="20">{card.name}</text>
-    </g>
+    </Traceable>
     for index, row in card.rows key index {
       <ColumnRow row={row} top={heading_height + 4 + index * row_height} width={frame.width}/>
     }
@@ -46,7 +62,11 @@ view TableCard(card: Card, frame: Frame) {
 }
 
 view ColumnRow(row: Row, top: Int, width: Int) {
-  <g class="column {row.status.name}" transform="translate(0 {top})">
+  <Traceable
+    concept={row.concept}
+    class="column {row.status.name} ink-{row.concept.kind().name}"
+    transform="translate(0 {top})"
+  >
     <rect width={width} height={row_height}/>
     <text class="keys" x="8" y="14.5">{row.keys}</text>
     <text class="name" x="38" y="15">{row.name}</text>
@@ -59,7 +79,7 @@ view ColumnRow(row: Row, top: Int, width: Int) {
         if row.status == :open { "?" } else { "!" }
       </text>
     }
-  </g>
+  </Traceable>
 }
 
 view Connector(line: Line, route: List<Point>) {
@@ -67,17 +87,19 @@ view Connector(line: Line, route: List<Point>) {
   (last, before_last) = (route[route.size - 1], route[route.size - 2])
   points = route.map(point => "{point.x},{point.y}").join(" ")
 
-  <g
-    class="connector"
+  <Traceable
+    concept={line.concept}
+    class="connector ink-{line.concept.kind().name}"
     class.undecided={line.is_undecided}
     data-line="{wording.concept(line.from)} to {wording.concept(line.to)}"
   >
     <title>{wording.concept(line.concept)}</title>
+    <polyline class="reach" points={points}/>
     <polyline class="wire" points={points}/>
     <LineEnd end={line.start} at={first} toward={second}/>
     <LineEnd end={line.end} at={last} toward={before_last}/>
     if not line.verb.is_empty() { <Verb line={line} route={route}/> }
-  </g>
+  </Traceable>
 }
 
 // The symbols are drawn along the x axis, and then turned to face the way that the line leaves.

@@ -49,18 +49,6 @@ sup {
   color: var(--muted-foreground);
 }
 
-/* Each kind has its own underline as well, for those who can't tell the colors apart. */
-mark {
-  padding: 0.1em 0.15em;
-  border-radius: 3px;
-  color: inherit;
-  background: var(--wash);
-  text-decoration: underline var(--stroke) var(--ink) 1.5px;
-  text-underline-offset: 0.28em;
-  text-decoration-skip-ink: none;
-  box-decoration-break: clone;
-}
-
 mark, .word { cursor: pointer; }
 .word { border-radius: 2px; }
 .word:hover { background: color-mix(in srgb, var(--foreground) 9%, transparent); }
@@ -78,7 +66,6 @@ mark, .word { cursor: pointer; }
 
 .desk:focus-visible { outline-offset: -2px; }
 .how { margin: 0 0 0.7rem; text-align: center; font-size: 0.85rem; color: var(--muted-foreground); }
-
-mark.disputed { box-shadow: 0 0 0 2px var(--disputed); }
-mark.overruled { text-decoration: line-through solid var(--foreground) 1px; opacity: 0.65; }
-mark.loose { background: none; text-decoration: underline wavy var(--disputed) 1px; }
+mark { transition: box-shadow 0.15s, background 0.15s; }
+mark.lit:not(.disputed) { box-shadow: 0 0 0 2px var(--ink); }
+.tracing mark:not(.lit) { --wash: transparent; box-shadow: none; }

@@ -5,6 +5,7 @@ import /site/src/rules/pieces { Piece }
 import /site/src/rules/questions
 import /site/src/rules/wording
 import /site/src/state/selection
+import /site/src/state/spotlight
 import /site/src/state/work
 import ./answer_list { AnswerList }
 import ./mark_form { MarkPanel }
@@ -14,6 +15,7 @@ pub view LetterSheet() {
     id="letter"
     class="desk"
     class.selecting={selection.stage != :resting}
+    class.tracing={spotlight.traced is not none}
     aria-label="The client's letter"
     aria-describedby="letter-keys"
     tabindex="0"
@@ -106,7 +108,12 @@ view PieceText(piece: Piece, text: Str, is_selected: Bool, is_mention: Bool) {
       id={selection.element_id(span)}
       class="ink-{mark.meaning.kind().name} {questions.standing(work.brief, mark).name}"
       class.selected={is_selected}
-      on.pointerenter={selection.drag_over(span)}
+      class.lit={spotlight.lit == mark.meaning.subject()}
+      on.pointerenter={
+        selection.drag_over(span)
+        spotlight.hover(mark.meaning.subject())
+      }
+      on.pointerleave={spotlight.hover(none)}
       on.click={selection.open_form(span)}
     >
       {text}

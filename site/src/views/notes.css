@@ -1,3 +1,3 @@
-.notes { display: flex; flex-direction: column; height: 100%; background: var(--card); }
+.notes { display: flex; flex-direction: column; height: 100%; background: var(--card); --background: var(--card); }
 .notes :global([role="tablist"]) { flex: none; margin: 0; padding: 0 1rem; overflow-x: auto; }
 .notes :global([role="tabpanel"]) { flex: 1; min-height: 0; margin: 0; padding: 0.3rem 1rem 1rem; overflow: auto; }

@@ -1,13 +1,9 @@
 // The tabs under the diagram.
 import widgets/tabs
+import /site/src/state/spotlight { Tab }
 import /site/src/state/work
 import ./question_list { QuestionList }
-
-table Tab   | label: Str {
-  questions | "Questions"
-}
-
-var selected = Tab.questions
+import ./trace_panel { TracePanel }
 
 pub view Notes() {
   <section class="notes" aria-label="Notes">
@@ -15,17 +11,18 @@ pub view Notes() {
       id="notes"
       aria-label="Notes"
       items={Tab.all}
-      selected={@selected}
-      on.select={@selected = value}
+      selected={spotlight.tab}
+      on.select={spotlight.show_tab(value)}
     >
       view label(tab) {
         {tab.label}
         if count(tab) > 0 { " " <span class="badge">{count(tab)}</span> }
       }
     </tabs.Tabs>
-    <tabs.Panel id="notes" key={@selected.name}>
-      match @selected {
+    <tabs.Panel id="notes" key={spotlight.tab.name}>
+      match spotlight.tab {
         :questions => <QuestionList/>
+        :trace => <TracePanel/>
       }
     </tabs.Panel>
   </section>
@@ -34,5 +31,6 @@ pub view Notes() {
 fn count(tab: Tab) -> Int {
   match tab {
     :questions => work.open_questions.size
+    :trace => 0
   }
 }

@@ -5,6 +5,7 @@ import /site/src/rules/quantity { Quantity }
 import /site/src/rules/quantity_words { describe }
 import /site/src/rules/questions { Question }
 import /site/src/rules/wording
+import /site/src/state/spotlight
 import /site/src/state/work
 import ./fields { BoundsFields }
 
@@ -35,7 +36,12 @@ view QuestionCard(number: Int, question: Question) {
   is_disputed = question.tally.is_disputed
   evidence = wording.evidence(work.brief, question.topic)
 
-  <li class="question" class.disputed={is_disputed}>
+  <li
+    class="question"
+    class.disputed={is_disputed}
+    on.pointerenter={if not event.touch { spotlight.hover(question.topic.concept()) }}
+    on.pointerleave={spotlight.hover(none)}
+  >
     <span class="counter" aria-hidden="true">{number}</span>
     <div>
       <h3>{wording.question(question)}</h3>

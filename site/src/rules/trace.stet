@@ -1,0 +1,38 @@
+// Says where each table and column came from.
+import ./brief { Brief, Mark }
+import ./meaning { Concept }
+import ./names
+import ./schema { Rule, Table }
+
+// `part` is a name such as "pupil" for a table, or "pupil.name" for a column.
+pub data Origin { key part: Text, concept: Concept, rule: Rule? }
+
+pub fn origins(tables: [Table]) -> List<Origin> {
+  var found = List<Origin>()
+  for index, title in names.of_tables(tables) {
+    table = tables[index]
+    found.push(Origin { part: title, concept: table.concept, rule: table.rule })
+    for position, name in names.of_columns(table) {
+      column = table.columns[position]
+      found.push(Origin { part: "{title}.{name}", concept: column.concept(), rule: column.rule })
+    }
+  }
+
+  found
+}
+
+// The marks that name a concept or count it.
+pub fn marks_about(brief: Brief, concept: Concept) -> List<Mark> {
+  brief.marks.filter(mark => mark.meaning.subject() == concept)
+}
+
+// The phrases that a concept rests on, as in "“attend” (4), “at least four” (5)".
+pub fn citations(brief: Brief, concept: Concept) -> Text {
+  standing = marks_about(brief, concept).filter(mark => not brief.is_overruled(mark))
+  var cited = standing.map(mark => "“{brief.phrase(mark.span)}” ({mark.span.number()})")
+  if brief.answers.any(answer => answer.topic.concept() == concept) {
+    cited.push("the client's answer")
+  }
+
+  cited.join(", ")
+}

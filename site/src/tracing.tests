@@ -1,0 +1,58 @@
+import test_tabs { BrowserTab, css, in_row, open_tab, role }
+import ./page_helpers { marked }
+
+with test_tabs
+
+fn column(table: Str, name: Str) -> Text { css("[data-table={table}] .name", text: name) }
+
+test "every table and column in the diagram is listed with its phrases and its rule" {
+  tab = open_tab("/")
+  tab.click(role(:tab, "Trace"))
+  rows = tab.texts(css("tbody tr"))
+  expect rows.size == tab.count(css(".table-card")) + tab.count(css(".column"))
+  expect rows[..4] == [
+    "pupil “pupil” (3), “student” (9)",
+    "pupil.id “pupil” (3), “student” (9) Own id",
+    "pupil.name “a single” (3), “name” (3) One column",
+    "pupil.instrument_id “may” (9), “borrow” (9), “at most one” (9) Foreign key",
+  ]
+  expect rows.has("pupil_class “attend” (4), “up to three” (4), “at least four” (5) Linking table")
+}
+
+test "clicking a column quotes its sentences, and lights them up in the letter" {
+  tab = open_tab("/")
+  tab.click(column("pupil_class", "class_id"))
+  expect tab.texts(css("blockquote small")) == ["4", "5"]
+  expect tab.texts(css(".parts code"))
+    == ["pupil_class", "pupil_class.id", "pupil_class.pupil_id", "pupil_class.class_id"]
+  expect tab.texts(css(".rules dt")) == ["Linking table", "Details of a pair"]
+  expect tab.texts(css(".sheet .lit")) == ["attend", "up to three", "at least four"]
+
+  tab.click("Trace everything")
+  expect tab.count(css(".sheet .lit")) == 0
+}
+
+test "pointing at a mark lights up what it became" {
+  tab = open_tab("/")
+  tab.hover(marked(9, "borrow"))
+  expect tab.texts(css(".column.lit .name")) == ["instrument_id"]
+  expect tab.attribute(css(".connector.lit"), "data-line") == "pupil to instrument"
+}
+
+test "a trace cites the client's answer in place of the phrase that it overruled" {
+  tab = open_tab("/")
+  tab.click(in_row("How many teachers can one class be taught by?", "exactly one"))
+  tab.click(role(:tab, "Trace"))
+  expect tab.texts(css("tbody tr", showing: "class.teacher_id")) == [
+    "class.teacher_id “is taught by” (6), “exactly one” (6), “any number of” (7), the client's answer Foreign key",
+  ]
+}
+
+test "the trace of a column goes when its mark is removed" {
+  tab = open_tab("/")
+  tab.click(column("class", "title"))
+  expect tab.is_visible("Class’s title")
+  tab.click(marked(5, "title"))
+  tab.click("Remove mark")
+  expect not tab.is_visible("Class’s title") and tab.is_visible("The design rules")
+}
