@@ -8,6 +8,7 @@ import ./meaning { Kind, Owner, Relationship, Topic, ValueType }
 import ./mentions { Mention }
 import ./outline
 import ./quantity_words
+import ./synonyms
 
 const common_verbs: List<Text> = [
   "be", "have", "own", "belong", "buy", "borrow", "attend", "teach", "contain", "include", "meet",
@@ -20,9 +21,11 @@ pub fn draft(brief: Brief, span: Span) -> Draft {
   nearby = mentions.in_sentence(brief, terms, span.sentence)
   before = thing_before(brief, terms, span)
   noun = english.noun(phrase)
+  known =
+    terms.get(noun) else outline.things(brief).first_where(thing => synonyms.are_alike(thing, noun))
   var guessed = Draft {
-    kind: if terms.has(noun) { :thing } else { kind_of(phrase) },
-    name: terms.get(noun) else noun,
+    kind: if known is not none { :thing } else { kind_of(phrase) },
+    name: known else noun,
     owner: before.map(thing => Owner.thing(thing)),
     value_type: value_type_of(noun) else :text,
     from: before,

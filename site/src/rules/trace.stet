@@ -26,10 +26,14 @@ pub fn marks_about(brief: Brief, concept: Concept) -> List<Mark> {
   brief.marks.filter(mark => mark.meaning.subject() == concept)
 }
 
+pub fn citation(brief: Brief, mark: Mark) -> Text {
+  "“{brief.phrase(mark.span)}” ({mark.span.number()})"
+}
+
 // The phrases that a concept rests on, as in "“attend” (4), “at least four” (5)".
 pub fn citations(brief: Brief, concept: Concept) -> Text {
   standing = marks_about(brief, concept).filter(mark => not brief.is_overruled(mark))
-  var cited = standing.map(mark => "“{brief.phrase(mark.span)}” ({mark.span.number()})")
+  var cited = standing.map(mark => citation(brief, mark))
   if brief.answers.any(answer => answer.topic.concept() == concept) {
     cited.push("the client's answer")
   }

@@ -7,6 +7,7 @@ import ./work
 pub table Tab | label: Str {
   questions   | "Questions"
   trace       | "Trace"
+  glossary    | "Glossary"
 }
 
 pub var tab = Tab.questions

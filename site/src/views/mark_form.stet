@@ -112,7 +112,7 @@ view MarkForm(span: Span, edit draft: Draft) {
       }
     </div>
     match @draft.kind {
-      :thing => <ThingFields draft={edit @draft}/>
+      :thing => <ThingFields span={span} draft={edit @draft}/>
       :property => <PropertyFields draft={edit @draft}/>
       :relationship => <RelationshipFields draft={edit @draft}/>
       :quantity => <QuantityFields draft={edit @draft}/>
@@ -131,7 +131,9 @@ view MarkForm(span: Span, edit draft: Draft) {
   </form>
 }
 
-view ThingFields(edit draft: Draft) {
+view ThingFields(span: Span, edit draft: Draft) {
+  (name, noun) = (english.tidy(@draft.name), english.noun(work.brief.phrase(span)))
+
   <p class="hint">"Something that the client keeps a list of. It becomes a table."</p>
   <label>"Name" <input autocomplete="off" value={edit @draft.name}/></label>
   if not work.things.is_empty() {
@@ -141,13 +143,19 @@ view ThingFields(edit draft: Draft) {
         <button
           type="button"
           class="plain"
-          aria-pressed={english.tidy(@draft.name) == thing}
+          aria-pressed={name == thing}
           on.click={@draft.name = thing}
         >
           {thing}
         </button>
       }
     </div>
+  }
+  if name != noun and work.brief.marks_of(:thing(name)).any(mark => mark.span != span) {
+    <p class="hint">
+      <span>"This is merged with “{name}”."</span>" "
+      <button type="button" class="link" on.click={@draft.name = noun}>"Keep it apart"</button>
+    </p>
   }
 }
 

@@ -2,6 +2,7 @@
 import widgets/tabs
 import /site/src/state/spotlight { Tab }
 import /site/src/state/work
+import ./glossary { Glossary }
 import ./question_list { QuestionList }
 import ./trace_panel { TracePanel }
 
@@ -23,6 +24,7 @@ pub view Notes() {
       match spotlight.tab {
         :questions => <QuestionList/>
         :trace => <TracePanel/>
+        :glossary => <Glossary/>
       }
     </tabs.Panel>
   </section>
@@ -31,6 +33,6 @@ pub view Notes() {
 fn count(tab: Tab) -> Int {
   match tab {
     :questions => work.open_questions.size
-    :trace => 0
+    :trace | :glossary => 0
   }
 }
