@@ -18,6 +18,8 @@ pub type Brief {
   pub readonly sentences: List<Sentence>,
   pub readonly marks: List<Mark> = [],
   pub readonly answers: List<Answer> = [],
+  // The ids of the mentor's remarks that have been dismissed.
+  pub dismissed: List<Text> = [],
 }
   // Every mark is on words that are really in the letter, and no word has two marks.
   claim every mark in @marks { mark.span.fits(@sentences) }

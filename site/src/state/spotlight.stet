@@ -6,6 +6,7 @@ import ./work
 
 pub table Tab | label: Str {
   questions   | "Questions"
+  mentor      | "Mentor"
   trace       | "Trace"
   glossary    | "Glossary"
 }

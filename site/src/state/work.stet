@@ -5,6 +5,7 @@ import /site/src/rules/brief { Brief }
 import /site/src/drawing/picture
 import /site/src/rules/design
 import /site/src/rules/mentions
+import /site/src/rules/mentor
 import /site/src/rules/outline
 import /site/src/rules/questions
 import /site/src/rules/shelf { Shelf }
@@ -23,6 +24,7 @@ pub live topics = outline.topics(@brief)
 pub live tables = design.tables(@brief)
 pub live open_questions = questions.questions(@brief)
 pub live origins = trace.origins(@tables)
+pub live advice = mentor.advice(@brief)
 pub live diagram = picture.draw(@brief, @tables)
 pub live vocabulary = mentions.vocabulary(@brief)
 

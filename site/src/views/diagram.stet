@@ -30,9 +30,11 @@ pub view Diagram() {
 }
 
 // A part of the diagram that lights up its marks when it's pointed at, and is traced by a click.
+// The keyboard reaches the same parts through the Trace tab.
 view Traceable(concept: Concept, children: view(), ...g) {
   <g
     ...
+    role="presentation"
     class.lit={spotlight.lit == concept}
     on.pointerenter={spotlight.hover(concept)}
     on.pointerleave={spotlight.hover(none)}

@@ -100,11 +100,13 @@ view SentenceText(index: Size) {
   </span>
 }
 
+// Words aren't controls of their own. The letter as a whole takes the keys.
 view PieceText(piece: Piece, text: Str, is_selected: Bool, is_mention: Bool) {
   span = piece.span
 
   if piece.mark is some(mark) {
     <mark
+      role="presentation"
       id={selection.element_id(span)}
       class="ink-{mark.meaning.kind().name} {questions.standing(work.brief, mark).name}"
       class.selected={is_selected}
@@ -120,6 +122,7 @@ view PieceText(piece: Piece, text: Str, is_selected: Bool, is_mention: Bool) {
     </mark>
   } else {
     <span
+      role="presentation"
       id={selection.element_id(span)}
       class="word ink-thing"
       class.selected={is_selected}

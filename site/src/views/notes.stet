@@ -3,6 +3,7 @@ import widgets/tabs
 import /site/src/state/spotlight { Tab }
 import /site/src/state/work
 import ./glossary { Glossary }
+import ./mentor_panel { MentorPanel }
 import ./question_list { QuestionList }
 import ./trace_panel { TracePanel }
 
@@ -23,6 +24,7 @@ pub view Notes() {
     <tabs.Panel id="notes" key={spotlight.tab.name}>
       match spotlight.tab {
         :questions => <QuestionList/>
+        :mentor => <MentorPanel/>
         :trace => <TracePanel/>
         :glossary => <Glossary/>
       }
@@ -33,6 +35,7 @@ pub view Notes() {
 fn count(tab: Tab) -> Int {
   match tab {
     :questions => work.open_questions.size
+    :mentor => work.advice.size
     :trace | :glossary => 0
   }
 }

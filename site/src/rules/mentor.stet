@@ -1,0 +1,140 @@
+// The page's own mentor, which points out the mistakes that a reviewer would look for first.
+// These are rules of thumb. None of them changes the design unless the person agrees.
+import ./brief { Brief, Mark }
+import ./english { plural }
+import ./guess
+import ./letter { Span }
+import ./meaning { Property, Relationship }
+import ./mentions
+import ./outline
+import ./quantity { Quantity, disagree }
+import ./quantity_words { describe }
+import ./renaming { Renaming }
+import ./synonyms
+import ./wording
+
+pub data Advice { span: Span, text: Text, merge: Renaming? = none }
+
+const hedges: List<Text> = ["usually", "normally", "generally", "typically", "mostly", "often"]
+const computed_words: List<Text> = ["age", "total", "average", "balance", "subtotal"]
+const longest_quantity = 4
+
+// What a brief remembers a dismissed piece of advice by.
+pub fn Advice.id(self) -> Text { "{@span.sentence}.{@span.first} {@text}" }
+
+pub fn advice(brief: Brief) -> List<Advice> {
+  terms = mentions.vocabulary(brief)
+  var found = brief.marks.filter_map(mark => on_mark(brief, mark))
+  for sentence in 0..brief.sentences.size {
+    mention = mentions.in_sentence(brief, terms, sentence).first()?.span else continue
+    if on_sentence(brief, mention) is some(remark) { found.push(remark) }
+  }
+
+  found.filter(remark => not brief.dismissed.has(remark.id()))
+}
+
+// A mark gets only its most pressing remark, and a concept gets one only at its first mark.
+fn on_mark(brief: Brief, mark: Mark) -> Advice? {
+  span = mark.span
+  if outline.is_loose(brief, mark) {
+    text = "What this hangs from is no longer marked, so it's left out of the design. Point it at something else, or remove it."
+    return Advice { span, text }
+  }
+
+  if mark.meaning.concept() is some(concept) and brief.marks_of(concept)[0].span != span {
+    return none
+  }
+
+  match mark.meaning {
+    :thing(name) => on_thing(brief, span, name)
+    :property(property, _) => Advice { span, text: try on_property(brief, property) }
+    :relationship(link) => on_relationship(brief, span, link)
+    :quantity(_, quantity) => Advice { span, text: try on_quantity(brief, span, quantity) }
+  }
+}
+
+fn on_thing(brief: Brief, span: Span, name: Str) -> Advice? {
+  things = outline.things(brief)
+  earlier = things[..things.find_where(thing => thing == name) else 0]
+  if earlier.first_where(other => synonyms.are_alike(other, name)) is some(other) {
+    text =
+      "Are {plural(name)} and {plural(other)} the same? Clients often use two words for one thing."
+    return Advice { span, text, merge: :thing(name, other) }
+  }
+
+  Advice { span, text: try on_bare_thing(brief, name) }
+}
+
+fn on_bare_thing(brief: Brief, name: Str) -> Text? {
+  has_properties = outline.properties(brief).any(property => property.owner == :thing(name))
+  links = outline.relationships(brief)
+  if not has_properties and guess.value_type_of(name) is not none {
+    return "This sounds like a detail of something else. Would it be better as a property?"
+  }
+
+  // Until the first relationship is marked, it's too early to complain about any one thing.
+  if links.is_empty() { return none }
+  if not links.any(link => link.from == name or link.to == name) {
+    return "Nothing links {plural(name)} to the rest of the design. Look for a verb that does, or ask why the client mentions them."
+  }
+
+  if has_properties {
+    none
+  } else {
+    "This table has only keys so far. What does the client need to know about each {name}?"
+  }
+}
+
+fn on_property(brief: Brief, property: Property) -> Text? {
+  if outline.has_thing(brief, property.name) {
+    return "There's already a table of {plural(property.name)}. A relationship to it would avoid keeping the same fact twice."
+  }
+
+  if property.name.words().any(word => computed_words.has(word)) {
+    return "This can probably be worked out from other facts, and a stored copy goes stale. Ask what it's calculated from."
+  }
+
+  none
+}
+
+fn on_relationship(brief: Brief, span: Span, link: Relationship) -> Advice? {
+  other = try outline.relationships(brief).first_where(it => renaming.join_same_things(it, link))
+  if other == link { return none }
+  text = "Is “{wording.relationship(link)}” another way to say “{wording.relationship(other)}”? If so, merge them, so that their quantities are compared."
+  Advice { span, text, merge: :relationship(link, other) }
+}
+
+fn on_quantity(brief: Brief, span: Span, marked: Quantity) -> Text? {
+  if quantity_words.read(brief.phrase(span)) is some(written) and disagree(written, marked) {
+    return "You've marked this as “{describe(marked)}”, but I read it as “{describe(written)}”."
+  }
+
+  words = brief.sentences[span.sentence].words.map(word => word.text.lower_ascii())
+  hedge = try words.first_where(word => hedges.has(word))
+  "The sentence says “{hedge}”, so there are exceptions, and the tables have to hold those too. Ask about them."
+}
+
+// This is only asked of a sentence that mentions one of the design's things.
+fn on_sentence(brief: Brief, mention: Span) -> Advice? {
+  if unmarked_quantity(brief, mention.sentence) is some(span) {
+    return Advice {
+      span,
+      text: "This looks like a quantity, and it isn't marked. What does it count?",
+    }
+  }
+
+  if brief.marks.any(mark => mark.span.sentence == mention.sentence) { return none }
+  Advice { span: mention, text: "Nothing in this sentence is marked. Does it say anything new?" }
+}
+
+fn unmarked_quantity(brief: Brief, sentence: Size) -> Span? {
+  size = brief.sentences[sentence].words.size
+  for first in 0..size {
+    for last in reverse first..min(first + longest_quantity, size) {
+      span = Span { sentence, first, last }
+      if quantity_words.read(brief.phrase(span)) is not none and brief.is_free(span) { return span }
+    }
+  }
+
+  none
+}

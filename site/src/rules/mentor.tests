@@ -1,0 +1,67 @@
+import ./helpers { at, borrowing, count, library, phone }
+import ./samples
+
+// The start of each remark, after the number of its sentence.
+fn remarks(brief: Brief) -> List<Text> {
+  advice(brief).map(it => "{it.span.number()} {it.text.words().list()[..4].join(" ")}")
+}
+
+fn remark_on(brief: Brief, sentence: Size) -> Text {
+  advice(brief).first_where(it => it.span.sentence == sentence)?.text else ""
+}
+
+test "the worked example has the loose ends that it was left with" {
+  expect remarks(samples.worked_example())
+    == ["6 This table has only", "7 Are tutors and teachers", "10 This looks like a"]
+}
+
+test "a letter with no marks gets no advice" {
+  expect advice(Brief("Vets", samples.Practice.vets.text)).is_empty()
+}
+
+test "a thing that sounds like a property, or that's linked to nothing, is pointed out" {
+  brief = library([:thing("email address"), :thing("shelf")])
+  expect remark_on(brief, 3).starts_with("This sounds like a detail")
+  expect remark_on(brief, 4).starts_with("Nothing links shelves")
+}
+
+test "a property that repeats a table, or that can be worked out, is pointed out" {
+  brief = library([
+    :property(Property { ..phone, name: "book" }, :text),
+    :property(Property { ..phone, name: "age" }, :number),
+    :property(phone, :text),
+  ])
+
+  expect remark_on(brief, 3).starts_with("There's already a table of books")
+  expect remark_on(brief, 4).starts_with("This can probably be worked out")
+  expect remark_on(brief, 5) == ""
+}
+
+test "the second of two relationships between the same things is offered a merge" {
+  lending = Relationship { from: "book", verb: "go to", to: "member" }
+  merges = advice(library([:relationship(lending)])).filter_map(it => it.merge)
+  expect merges == [:relationship(lending, borrowing)]
+}
+
+test "a quantity that's misread or hedged is pointed out" {
+  var brief = library([])
+  brief.add_text("Several are lent. One is usually enough.")
+  brief.add_mark(at(3), count(:forward(borrowing), "at most one"))
+  brief.add_mark(at(4), count(:forward(borrowing), "one"))
+  expect remark_on(brief, 3)
+    == "You've marked this as “at most one”, but I read it as “possibly several”."
+  expect remark_on(brief, 4).starts_with("The sentence says “usually”")
+}
+
+test "the whole of an unmarked quantity is found, and so is a sentence that was skipped" {
+  var brief = library([])
+  brief.add_text("Members take no more than three. Books are heavy. We have two cats.")
+  later = advice(brief).filter(it => it.span.sentence >= 3)
+  expect later.map(it => brief.phrase(it.span)) == ["no more than three", "Books"]
+}
+
+test "any marks at all can be advised on, and each remark can be dismissed" (picks: helpers.Picks) {
+  var brief = helpers.generated(picks)
+  brief.dismissed = advice(brief).map(it => it.id())
+  expect advice(brief).is_empty()
+}
