@@ -11,6 +11,9 @@ pub data Mark { span: Span, meaning: Meaning }
 // that's made or changed later can still raise a new question.
 pub data Answer { topic: Topic, quantity: Quantity, overrules: List<Mark> }
 
+// A comment outlasts its mark, since it may be the very reason that the mark was removed.
+pub data Comment { span: Span, author: Text, text: Text }
+
 pub type Refusal = outside_letter | overlapping
 
 pub type Brief {
@@ -18,14 +21,14 @@ pub type Brief {
   pub readonly sentences: List<Sentence>,
   pub readonly marks: List<Mark> = [],
   pub readonly answers: List<Answer> = [],
+  pub readonly comments: List<Comment> = [],
   // The ids of the mentor's remarks that have been dismissed.
   pub dismissed: List<Text> = [],
 }
-  // Every mark is on words that are really in the letter, and no word has two marks.
+  // Every mark is on words that are really in the letter, and ends before the next one starts.
   claim every mark in @marks { mark.span.fits(@sentences) }
-  claim every i in 0..@marks.size {
-    every j in 0..i { not @marks[i].span.overlaps(@marks[j].span) }
-  }
+  claim every comment in @comments { comment.span.fits(@sentences) }
+  claim every i in 1..@marks.size { @marks[i - 1].span.is_before(@marks[i].span) }
 
 pub Brief is Json
 
@@ -48,7 +51,6 @@ pub fn Brief.marks_of(self, concept: Concept) -> List<Mark> {
   @marks.filter(mark => mark.meaning.concept() == concept)
 }
 
-// Marks are kept in the order of the letter.
 pub fn Brief.add_mark(edit self, span: Span, meaning: Meaning) {
   claim succeeds == old @is_free(span)
   claim if succeeds { @marks.has(Mark { span, meaning }) }
@@ -56,8 +58,7 @@ pub fn Brief.add_mark(edit self, span: Span, meaning: Meaning) {
 
   if not span.fits(@sentences) { fail Refusal.outside_letter }
   if not @is_free(span) { fail Refusal.overlapping }
-  place = (span.sentence, span.first)
-  later = @marks.find_where(mark => (mark.span.sentence, mark.span.first) > place)
+  later = @marks.find_where(mark => span.is_before(mark.span))
   @marks.insert(later else @marks.size, Mark { span, meaning })
 }
 
@@ -124,6 +125,19 @@ pub fn Brief.answer(edit self, topic: Topic, quantity: Quantity) {
 }
 
 pub fn Brief.withdraw(edit self, answer: Answer) { @answers.retain(other => other != answer) }
+
+pub fn Brief.add_comment(edit self, comment: Comment) {
+  if not comment.span.fits(@sentences) { fail Refusal.outside_letter }
+  @comments.push(comment)
+}
+
+pub fn Brief.resolve(edit self, comment: Comment) {
+  if @comments.find(comment) is some(index) { @comments.remove(index) }
+}
+
+pub fn Brief.comments_on(self, span: Span) -> List<Comment> {
+  @comments.filter(comment => comment.span.overlaps(span))
+}
 
 pub fn Mark.quantity_of(self, topic: Topic) -> Quantity? {
   if @meaning is :quantity(counted, quantity) and counted == topic { quantity } else { none }

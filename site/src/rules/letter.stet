@@ -14,12 +14,12 @@ const abbreviations: List<Text> = ["mr", "mrs", "ms", "dr", "prof", "st", "e.g",
 // A mail program only breaks a line by itself once it's about this long.
 const shortest_wrapped_line = 50
 
-pub fn Span.has(self, sentence: Int, word: Int) -> Bool {
-  sentence == @sentence and @first <= word <= @last
-}
-
 pub fn Span.overlaps(self, other: Span) -> Bool {
   @sentence == other.sentence and @first <= other.last and other.first <= @last
+}
+
+pub fn Span.is_before(self, other: Span) -> Bool {
+  @sentence < other.sentence or (@sentence == other.sentence and @last < other.first)
 }
 
 pub fn Span.fits(self, sentences: [Sentence]) -> Bool {

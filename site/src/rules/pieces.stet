@@ -68,8 +68,8 @@ pub fn step(brief: Brief, cursor: Span?, direction: Step) -> Span? {
   spans = all_spans(brief)
   from = cursor else return spans.first()
   found = match direction {
-    :next => spans.first_where(it => (it.sentence, it.first) > (from.sentence, from.last))
-    :previous => spans.last_where(it => (it.sentence, it.last) < (from.sentence, from.first))
+    :next => spans.first_where(it => from.is_before(it))
+    :previous => spans.last_where(it => it.is_before(from))
     :next_sentence => spans.first_where(it => it.sentence > from.sentence)
     :previous_sentence => spans.last_where(it => it.sentence < from.sentence and it.first == 0)
   }

@@ -1,5 +1,5 @@
 // The worked example that a first visit opens on, and some letters to practice on.
-import ./brief { Brief }
+import ./brief { Brief, Comment }
 import ./letter { Span }
 import ./meaning { Meaning, Owner, Property, Relationship, Topic, ValueType }
 import ./quantity_words
@@ -85,7 +85,21 @@ pub fn worked_example() -> Brief {
   mark(edit brief, 9, "borrow", :relationship(borrowing))
   count(edit brief, 9, "at most one", :forward(borrowing))
   count(edit brief, 11, "several", :forward(teaching))
+  comment(
+    edit brief,
+    5,
+    "at least four",
+    "Good catch. But can a class be on the books before it has four? This may be a rule for running one, and not for storing one.",
+  )
   brief
+}
+
+fn comment(edit brief: Brief, number: Int, phrase: Str, text: Str) {
+  span =
+    find(brief, number - 1, phrase) else panic("the example comments on words that aren't there")
+  brief.add_comment(Comment { span, author: "Priya", text }) catch _ {
+    panic("the words were found")
+  }
 }
 
 fn text_of(thing: Str, property: Str) -> Meaning {

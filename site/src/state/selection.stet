@@ -57,17 +57,22 @@ pub fn step(direction: Step) {
 }
 
 pub fn open_form(chosen: Span) {
-  select(chosen)
+  phrase = snapped(chosen) else return
+  select(phrase)
   @stage = :marking
-  Window.scroll_into_view(element_id(chosen))
+  Window.scroll_into_view(element_id(phrase))
 }
 
-// The cursor goes to the whole of a mark, since Undo may have put one where it was.
 pub fn close_form() {
   @stage = :resting
-  cursor = @span else return
-  covering = work.brief.marks.first_where(mark => mark.span.overlaps(cursor))
-  select(if cursor.fits(work.brief.sentences) { covering?.span else cursor } else { none })
+  select(snapped(@span else return))
+}
+
+// A selection is either free words or one whole mark. The marks may have changed since these words
+// were chosen, and Undo may even have taken their sentence away.
+fn snapped(words: Span) -> Span? {
+  if not words.fits(work.brief.sentences) { return none }
+  work.brief.marks.first_where(mark => mark.span.overlaps(words))?.span else words
 }
 
 pub fn clear() {

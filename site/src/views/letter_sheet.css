@@ -69,3 +69,15 @@ mark, .word { cursor: pointer; }
 mark { transition: box-shadow 0.15s, background 0.15s; }
 mark.lit:not(.disputed) { box-shadow: 0 0 0 2px var(--ink); }
 .tracing mark:not(.lit) { --wash: transparent; box-shadow: none; }
+
+/* A small speech bubble. */
+mark.commented::after {
+  content: "";
+  display: inline-block;
+  width: 0.62em;
+  height: 0.52em;
+  margin: 0 -0.3em 0 0.1em;
+  border-radius: 0.3em 0.3em 0.3em 0;
+  vertical-align: 0.65em;
+  background: var(--primary-text);
+}

@@ -110,6 +110,7 @@ view PieceText(piece: Piece, text: Str, is_selected: Bool, is_mention: Bool) {
       id={selection.element_id(span)}
       class="ink-{mark.meaning.kind().name} {questions.standing(work.brief, mark).name}"
       class.selected={is_selected}
+      class.commented={not work.brief.comments_on(span).is_empty()}
       class.lit={spotlight.lit == mark.meaning.subject()}
       on.pointerenter={
         selection.drag_over(span)

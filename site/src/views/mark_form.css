@@ -1,7 +1,7 @@
 [role="dialog"] {
   display: grid;
   gap: 0.6rem;
-  padding: 0.6rem 0.9rem 0.9rem;
+  padding: 0.6rem 0.9rem 0;
   border-top: 4px solid var(--ink);
   font: 0.93rem/1.4 var(--font-sans);
 }
@@ -17,7 +17,19 @@ h2 {
 
 form { display: grid; gap: 0.6rem; }
 form p { margin: 0; }
-footer { display: flex; justify-content: end; gap: 0.5rem; margin: 0; }
+
+/* The buttons stay in sight when the panel has to scroll. */
+footer {
+  position: sticky;
+  bottom: 0;
+  display: flex;
+  justify-content: end;
+  gap: 0.5rem;
+  margin: 0;
+  padding: 0.6rem 0 0.8rem;
+  background: var(--popover);
+}
+
 .hint { color: var(--muted-foreground); font-size: 0.85rem; }
 .kinds { display: flex; gap: 0.3rem; }
 

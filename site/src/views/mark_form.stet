@@ -1,15 +1,17 @@
 // The form that floats beside a phrase, to mark it or to change its mark.
 import icons { Icon }
 import widgets/floating
+import /site/src/rules/brief { Comment }
 import /site/src/rules/draft { Draft }
 import /site/src/rules/english
 import /site/src/rules/guess
 import /site/src/rules/letter { Span }
-import /site/src/rules/meaning { Kind, Owner, ValueType }
+import /site/src/rules/meaning { Kind, Meaning, Owner, ValueType }
 import /site/src/rules/pieces
 import /site/src/rules/wording
 import /site/src/state/selection
 import /site/src/state/work
+import ./comments
 import ./fields { BoundsFields, Choice }
 
 pub view MarkPanel(span: Span) {
@@ -73,27 +75,40 @@ view Heading(span: Span) {
   </header>
 }
 
+// A mark that's left as it was isn't checked again, so that even a loose one can be commented on.
+fn chosen_meaning(span: Span, draft: Draft) -> Meaning {
+  if work.brief.mark_at(span) is some(mark) and draft == guess.draft(work.brief, span) {
+    return mark.meaning
+  }
+
+  draft.meaning(work.brief)
+}
+
+// Saves the mark, or removes it if there's no meaning, in one step with any comment.
+fn finish(span: Span, meaning: Meaning?, comment: Comment?) {
+  work.change(brief => {
+    if meaning is some(meant) { brief.put_mark(span, meant) } else { brief.remove_mark(span) }
+    if comment is some(written) { brief.add_comment(written) }
+  }) catch _ {
+    panic("a selection is free words or a whole mark")
+  }
+
+  close()
+}
+
 view MarkForm(span: Span, edit draft: Draft) {
   // The problem is shown only for as long as the draft that had it is unchanged.
   var refused: (Draft, Text)? = none
+  var remark = ""
   live is_new = work.brief.is_free(span)
 
   fn save() {
-    meant = @draft.meaning(work.brief) catch problem {
+    meant = chosen_meaning(span, @draft) catch problem {
       @refused = (@draft, problem.text)
       return
     }
 
-    work.change(brief => brief.put_mark(span, meant)) catch _ {
-      panic("a selection is free or a mark")
-    }
-
-    close()
-  }
-
-  fn remove() {
-    work.change(brief => brief.remove_mark(span))
-    close()
+    finish(span, meant, comments.written(span, @remark))
   }
 
   <form on.submit={save()}>
@@ -120,9 +135,16 @@ view MarkForm(span: Span, edit draft: Draft) {
     if @refused is some((tried, problem)) and tried == @draft {
       <p class="danger" role="alert">{problem}</p>
     }
+    <comments.Thread span={span} text={edit @remark}/>
     <footer>
       if not @is_new {
-        <button type="button" class="ghost danger" on.click={remove()}>"Remove mark"</button>
+        <button
+          type="button"
+          class="ghost danger"
+          on.click={finish(span, none, comments.written(span, @remark))}
+        >
+          "Remove mark"
+        </button>
       }
       <button class="primary">
         if @is_new { "Mark it" } else { "Save" }

@@ -1,5 +1,7 @@
-// What the mentor has to say about the marks.
+// What people and the built-in mentor have to say about the marks.
+import avatar { Avatar }
 import icons { Icon }
+import /site/src/rules/brief { Comment }
 import /site/src/rules/letter { Span }
 import /site/src/rules/mentor { Advice }
 import /site/src/state/selection
@@ -7,6 +9,7 @@ import /site/src/state/work
 
 pub view MentorPanel() {
   <ul class="notes-list" tabindex="-1">
+    for index, comment in work.brief.comments key index { <CommentEntry comment={comment}/> }
     for advice in work.advice key advice.id() { <AdviceEntry advice={advice}/> }
   </ul>
   if work.brief.marks.is_empty() {
@@ -21,6 +24,19 @@ pub view MentorPanel() {
       "Bring back dismissed advice"
     </button>
   }
+}
+
+view CommentEntry(comment: Comment) {
+  <li class="comment">
+    <Avatar name={comment.author}/>
+    <div>
+      <Subject span={comment.span}/>
+      <p><b>{comment.author}</b>" {comment.text}"</p>
+    </div>
+    <button class="small ghost" on.click={work.change(brief => brief.resolve(comment))}>
+      "Resolve"
+    </button>
+  </li>
 }
 
 view AdviceEntry(advice: Advice) {

@@ -35,7 +35,7 @@ pub view Notes() {
 fn count(tab: Tab) -> Int {
   match tab {
     :questions => work.open_questions.size
-    :mentor => work.advice.size
+    :mentor => work.brief.comments.size + work.advice.size
     :trace | :glossary => 0
   }
 }
