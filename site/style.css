@@ -97,3 +97,6 @@ mark.loose { background: none; text-decoration: underline wavy var(--disputed) 1
 .evidence { font-size: 0.87rem; color: var(--muted-foreground); }
 .nothing { display: flex; justify-content: center; align-items: center; gap: 0.5rem; margin: 2rem 0; text-align: center; }
 .nothing:not(.success) { color: var(--muted-foreground); }
+
+.brief-title { min-width: 0; max-width: 18rem; font-weight: 600; }
+.brief-title span { overflow: hidden; text-overflow: ellipsis; white-space: nowrap; }

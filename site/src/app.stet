@@ -1,3 +1,4 @@
+import widgets/dialog
 import widgets/shortcuts
 import widgets/tooltips
 import ./state/work
@@ -25,6 +26,7 @@ view Page() {
   <div class="app" on.keydown={press_key(event)}>
     <TopBar/>
     <main><Workbench/></main>
+    <dialog.ConfirmDialog/>
     <tooltips.Tooltips/>
   </div>
 }

@@ -32,3 +32,15 @@ pub fn columns(tab: BrowserTab, table: Str) -> List<Text> {
 pub fn ends(tab: BrowserTab, line: Str) -> List<Text> {
   tab.texts(css("[data-line='{line}'] .end text"))
 }
+
+pub fn paste_letter(tab: BrowserTab, letter: Str) {
+  tab.click("New brief")
+  tab.paste("The client's letter", letter)
+  tab.click("Start marking")
+}
+
+// Picks an item from the menu of briefs.
+pub fn choose(tab: BrowserTab, item: Str) {
+  tab.click(css("#brief-menu"))
+  tab.click(css("[role^=menuitem]", text: item))
+}

@@ -49,7 +49,7 @@ fn column_name(column: Column, table: Table) -> Text {
 
 fn action(link: Relationship) -> Str { link.verb.trim_prefix("be ") }
 
-fn identifier(name: Str) -> Text {
+pub fn identifier(name: Str) -> Text {
   parts = unicode.split_where(name, c => not unicode.is_word_char(c))
   joined = parts.filter(part => not part.is_empty()).map(part => "{part}").join("_")
   if joined.is_empty() { "unnamed" } else { joined }

@@ -11,3 +11,30 @@ pub Shelf is Json
 pub fn Shelf.new() -> Shelf { Shelf { briefs: [samples.worked_example()], open: 0 } }
 
 pub fn Shelf.replace_open(edit self, take brief: Brief) { @briefs[@open] = brief }
+
+// A title that's in use is numbered, since a mentor's copy comes back with the same one.
+pub fn Shelf.add(edit self, take brief: Brief) {
+  claim @briefs.size == old @briefs.size + 1 and @open == old @briefs.size
+
+  var title = copy brief.title, number = 1
+  while @briefs.any(other => other.title == title) {
+    number += 1
+    title = "{brief.title} {number}"
+  }
+
+  brief.title = title
+  @briefs.push(brief)
+  @open = @briefs.size - 1
+}
+
+pub fn Shelf.turn_to(edit self, index: Size) {
+  if index < @briefs.size { @open = index }
+}
+
+// The worked example comes back in place of the last brief.
+pub fn Shelf.remove_open(edit self) {
+  if @briefs.size == 1 { return @replace_open(samples.worked_example()) }
+  removed = @open
+  @open = max(removed - 1, 0)
+  @briefs.remove(removed)
+}

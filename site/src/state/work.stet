@@ -53,6 +53,22 @@ fn save(changed: Brief) {
   spotlight.hover(none)
 }
 
+pub fn add_brief(added: Brief) {
+  @store.change(saved => saved.add(added))
+  forget_past()
+}
+
+pub fn turn_to(index: Size) {
+  if index == @shelf.open { return }
+  @store.change(saved => saved.turn_to(index))
+  forget_past()
+}
+
+pub fn delete_brief() {
+  @store.change(saved => saved.remove_open())
+  forget_past()
+}
+
 // Undo would otherwise erase what another tab has done, or bring back a different brief.
 fn forget_past() {
   @history.clear()

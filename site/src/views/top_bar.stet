@@ -1,26 +1,88 @@
 import icons { Icon }
+import widgets/dialog
+import widgets/menus
+import /site/src/state/files
+import /site/src/state/selection
 import /site/src/state/work
+import ./brief_dialogs { AddReply, NewBrief, Rename }
+
+type Form = new_brief | add_reply | rename
+
+var open_form: Form? = none
+
+fn show(form: Form) {
+  selection.close_form()
+  @open_form = form
+}
 
 pub view TopBar() {
   <header class="top-bar">
     <h1><Icon name={icons.highlighter}/><span>"From Brief to Data Model"</span></h1>
-    <button
-      class="ghost icon end"
-      aria-label="Undo"
-      data-tip="Undo"
-      disabled={not work.history.can_undo()}
-      on.click={work.undo_change()}
-    >
-      <Icon name={icons.undo_2}/>
+    <BriefMenu/>
+    <button aria-label="New brief" on.click={show(:new_brief)}>
+      <Icon name={icons.clipboard_paste}/><span class="wide-only">"New brief"</span>
     </button>
-    <button
-      class="ghost icon"
-      aria-label="Redo"
-      data-tip="Redo"
-      disabled={not work.history.can_redo()}
-      on.click={work.redo_change()}
-    >
-      <Icon name={icons.redo_2}/>
-    </button>
+    <UndoButtons/>
   </header>
+  match @open_form {
+    some(:new_brief) => <NewBrief on.close={@open_form = none}/>
+    some(:add_reply) => <AddReply on.close={@open_form = none}/>
+    some(:rename) => <Rename key={work.shelf.open} on.close={@open_form = none}/>
+    none => {}
+  }
+}
+
+view BriefMenu() {
+  <menus.Menu class="ghost brief-title" id="brief-menu" popup_label="Briefs">
+    view label() {
+      <span>{work.brief.title}</span><Icon name={icons.chevron_down}/>
+    }
+    for index, brief in work.shelf.briefs key index {
+      <menus.RadioItem checked={index == work.shelf.open} on.click={work.turn_to(index)}>
+        {brief.title}
+      </menus.RadioItem>
+    }
+    <hr/>
+    <menus.MenuItem on.click={show(:add_reply)}>"Add a later message…"</menus.MenuItem>
+    <menus.MenuItem on.click={files.download_brief()}>"Save as a file for a mentor"</menus.MenuItem>
+    <menus.MenuItem on.click={show(:rename)}>"Rename…"</menus.MenuItem>
+    <menus.MenuItem class="danger" on.click={ask_to_delete()}>"Delete…"</menus.MenuItem>
+  </menus.Menu>
+}
+
+action ask_to_delete() {
+  skip if running
+
+  asked_about = copy work.brief
+  detail = "Its letter, marks and comments will be gone for good."
+  is_sure = await dialog.confirm(
+    "Delete “{asked_about.title}”?",
+    detail: detail,
+    accept: "Delete",
+    is_destructive: true,
+  )
+
+  // Another tab may have opened a different brief while the question was showing.
+  if is_sure and work.brief == asked_about { work.delete_brief() }
+}
+
+view UndoButtons() {
+  <button
+    class="ghost icon end"
+    aria-label="Undo"
+    data-tip="Undo"
+    disabled={not work.history.can_undo()}
+    on.click={work.undo_change()}
+  >
+    <Icon name={icons.undo_2}/>
+  </button>
+  <button
+    class="ghost icon"
+    aria-label="Redo"
+    data-tip="Redo"
+    disabled={not work.history.can_redo()}
+    on.click={work.redo_change()}
+  >
+    <Icon name={icons.redo_2}/>
+  </button>
 }
