@@ -7,7 +7,7 @@ import /site/src/rules/names
 import /site/src/rules/outline
 import /site/src/rules/quantity
 import /site/src/rules/quantity_words
-import /site/src/rules/schema { Column, Table }
+import /site/src/rules/schema { Column, Table, position }
 import ./layout { Extent, Frame, Point }
 import ./placement { Link }
 
@@ -55,10 +55,6 @@ pub fn draw(brief: Brief, tables: [Table]) -> Picture {
     cards: List.filled_by(cards.size, i => (cards[i], placed.frames[i])),
     lines: List.filled_by(lines.size, i => (lines[i], placed.routes[i])),
   }
-}
-
-fn position(tables: [Table], concept: Concept) -> Size {
-  tables.find_where(table => table.concept == concept) else panic("a line ends at a table")
 }
 
 fn card(brief: Brief, table: Table, name: Str) -> Card {

@@ -75,6 +75,14 @@ pub fn Concept.kind(self) -> Kind {
   }
 }
 
+pub fn Concept.topics(self) -> List<Topic> {
+  match self {
+    :thing(_) => []
+    :property(property) => [:property(property)]
+    :relationship(link) => [:forward(link), :backward(link)]
+  }
+}
+
 pub fn Owner.concept(self) -> Concept {
   match self {
     :thing(name) => :thing(name)

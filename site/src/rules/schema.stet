@@ -44,7 +44,11 @@ pub fn Column.target(self) -> Concept? {
   }
 }
 
+pub fn Table.has_id(self) -> Bool { @columns.any(column => column.role is :id(_)) }
+
 // A table that has no id is keyed by all of its columns.
-pub fn Table.is_key(self, column: Column) -> Bool {
-  column.role is :id(_) or not @columns.any(other => other.role is :id(_))
+pub fn Table.is_key(self, column: Column) -> Bool { column.role is :id(_) or not @has_id() }
+
+pub fn position(tables: [Table], concept: Concept) -> Size {
+  tables.find_where(table => table.concept == concept) else panic("a link ends at a table")
 }

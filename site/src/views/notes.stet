@@ -5,6 +5,7 @@ import /site/src/state/work
 import ./glossary { Glossary }
 import ./mentor_panel { MentorPanel }
 import ./question_list { QuestionList }
+import ./sql_panel { SqlPanel }
 import ./trace_panel { TracePanel }
 
 pub view Notes() {
@@ -27,6 +28,7 @@ pub view Notes() {
         :mentor => <MentorPanel/>
         :trace => <TracePanel/>
         :glossary => <Glossary/>
+        :sql => <SqlPanel/>
       }
     </tabs.Panel>
   </section>
@@ -36,6 +38,6 @@ fn count(tab: Tab) -> Int {
   match tab {
     :questions => work.open_questions.size
     :mentor => work.brief.comments.size + work.advice.size
-    :trace | :glossary => 0
+    :trace | :glossary | :sql => 0
   }
 }

@@ -1,0 +1,134 @@
+// Writes a design as PostgreSQL. Each line cites its phrases, and what's still open stays a
+// comment.
+import unicode
+import ./brief { Brief }
+import ./design
+import ./meaning { Concept, Topic }
+import ./names
+import ./outline
+import ./quantity
+import ./questions
+import ./schema { Column, Rule, Table }
+import ./trace
+import ./wording
+
+const reserved_words = """
+  all analyse analyze and any array as asc asymmetric authorization binary both case cast check
+  collate collation column concurrently constraint create cross current_catalog current_date
+  current_role current_schema current_time current_timestamp current_user default deferrable desc
+  distinct do else end except false fetch for foreign freeze from full grant group having ilike in
+  initially inner intersect into is isnull join lateral leading left like limit localtime
+  localtimestamp natural not notnull null offset on only or order outer overlaps placing primary
+  references returning right select session_user similar some symmetric system_user table
+  tablesample then to trailing true union unique user using variadic verbose when where window with
+  """
+
+// A line of a table's definition, and the comment that goes after its comma.
+data Line { code: Text, note: Text = "" }
+
+pub fn script(brief: Brief, tables: [Table]) -> Text {
+  titles = names.of_tables(tables).map(name => quoted(name))
+  var blocks = List.filled_by(tables.size, index => create_table(brief, tables, titles, index))
+  blocks.push(foreign_keys(tables, titles).join("\n"))
+  blocks.push(listing("The application has to check these itself:", unenforced(brief, tables)))
+  blocks.push(listing("Still to ask the client:", questions.questions(brief).map(wording.question)))
+  blocks.filter(block => not block.is_empty()).join("\n\n") + "\n"
+}
+
+fn create_table(brief: Brief, tables: [Table], titles: [Text], index: Size) -> Text {
+  table = tables[index]
+  labels = names.of_columns(table).map(name => quoted(name))
+  var lines = List.filled_by(labels.size, i => column_line(brief, table.columns[i], labels[i]))
+  if not table.has_id() {
+    lines.push(Line { code: "PRIMARY KEY ({labels.join(", ")})" })
+  }
+
+  width = lines.map(line => unicode.display_width(line.code)).max() else 0
+  var text = "{comment(source(brief, table.concept, table.rule))}\nCREATE TABLE {titles[index]} (\n"
+  for position, line in lines {
+    code = if position < lines.size - 1 { "{line.code}," } else { line.code }
+    noted = if line.note.is_empty() {
+      code
+    } else {
+      "{unicode.pad_end(code, width + 1)}  {comment(line.note)}"
+    }
+
+    text.add("  {noted}\n")
+  }
+
+  text + ");"
+}
+
+fn column_line(brief: Brief, column: Column, name: Str) -> Line {
+  if column.role is :id(_) {
+    return Line { code: "{name} SERIAL PRIMARY KEY", note: "Rule: {column.rule.title}" }
+  }
+
+  var code =
+    "{name} {if column.role is :value(property) { brief.type_of(property).sql } else { "INTEGER" }}"
+  if column.is_required == true { code.add(" NOT NULL") }
+  if column.is_unique == true { code.add(" UNIQUE") }
+  is_open = column.concept().topics().any(topic => not design.known(brief, topic).is_settled())
+  cited = trace.citations(brief, column.concept())
+  Line { code, note: if is_open { "OPEN: {cited}" } else { cited } }
+}
+
+fn source(brief: Brief, concept: Concept, rule: Rule?) -> Text {
+  cited = trace.citations(brief, concept)
+  if rule is some(applied) { "{cited}. Rule: {applied.title}" } else { cited }
+}
+
+// These come after all the tables, since two tables may point at each other.
+fn foreign_keys(tables: [Table], titles: [Text]) -> List<Text> {
+  var statements = List<Text>()
+  for index, table in tables {
+    for position, name in names.of_columns(table) {
+      target = table.columns[position].target() else continue
+      parent = titles[schema.position(tables, target)]
+      statements.push(
+        "ALTER TABLE {titles[index]} ADD FOREIGN KEY ({quoted(name)}) REFERENCES {parent} (id);"
+      )
+    }
+  }
+
+  statements
+}
+
+// The counts that no column can express, such as "up to three", or "at least one" in another table.
+fn unenforced(brief: Brief, tables: [Table]) -> List<Text> {
+  outline.topics(brief).filter_map(topic => {
+    count = try quantity.combined(brief.said(topic))
+    has_limit = count.most is some(:up_to(limit)) and limit > 1
+    needs_rows = count.says_required() and not is_one_column(tables, topic)
+    if has_limit or needs_rows { wording.meaning(:quantity(topic, count)) } else { none }
+  })
+}
+
+fn is_one_column(tables: [Table], topic: Topic) -> Bool {
+  role: schema.Role = match topic {
+    :forward(link) => :to_end(link)
+    :backward(link) => :from_end(link)
+    :property(property) => :value(property)
+  }
+
+  tables.any(table => table.concept != topic.concept() and table.columns.any(it => it.role == role))
+}
+
+fn listing(heading: Str, items: [Text]) -> Text {
+  if items.is_empty() { return "" }
+  var lines = [comment(heading)].list()
+  for index, item in items { lines.push(comment("{index + 1}. {item}")) }
+  lines.join("\n")
+}
+
+// A brief can come from someone else's file, and a line break would end the comment early.
+fn comment(text: Str) -> Text { "-- {text.replace("\n", " ").replace("\r", " ")}" }
+
+fn quoted(name: Str) -> Text {
+  is_plain = name.bytes.all(c => c is 'a'..='z' | '0'..='9' | '_') and not name[0].is_digit()
+  if is_plain and not reserved_words.words().any(word => word == name) {
+    name
+  } else {
+    "\"{name}\""
+  }
+}
