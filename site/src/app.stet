@@ -1,5 +1,6 @@
 import widgets/dialog
 import widgets/shortcuts
+import widgets/toasts
 import widgets/tooltips
 import ./state/work
 import ./views/workbench { Workbench }
@@ -27,6 +28,7 @@ view Page() {
     <TopBar/>
     <main><Workbench/></main>
     <dialog.ConfirmDialog/>
+    <toasts.ToastList/>
     <tooltips.Tooltips/>
   </div>
 }

@@ -1,4 +1,5 @@
 import test_tabs { css, in_row, open_tab, role }
+import ./page_helpers { mark_word, paste_letter }
 
 with test_tabs
 
@@ -19,4 +20,41 @@ test "the SQL follows the client's answers, and is what's downloaded" {
   expect file.text().contains("teacher_id INTEGER NOT NULL")
   expect file.text()
     .contains("ALTER TABLE class ADD FOREIGN KEY (teacher_id) REFERENCES teacher (id);")
+}
+
+test "the result has the diagram and the questions, and copies them as an email" {
+  tab = open_tab("/")
+  tab.click("Result")
+  expect tab.is_visible("7 tables · 6 open questions") and tab.count(css("dialog .table-card")) == 7
+  expect tab.count(css("dialog ol li")) == 6
+  tab.click("Copy as an email")
+  expect tab.copied() == """
+    Hello,
+
+    Thank you for your letter. Before we build anything, could you help us with these?
+
+    1. {teachers}
+       We may have misunderstood, since you told us “Every class is taught by exactly one teacher.” and “Oh, and the big Saturday classes are shared by several teachers.”
+
+    2. Must every pupil attend at least one class?
+
+    3. How many pupils can borrow the same instrument? Can it be none?
+
+    4. How many titles can one class have? Can it be none?
+
+    5. How many email addresses can one tutor have? Can it be none?
+
+    6. How many serial numbers can one instrument have? Can it be none?
+
+    Many thanks!
+    """
+}
+
+test "there's no result until there's a table, and no email until there's a question" {
+  tab = open_tab("/")
+  paste_letter(tab, "We sell hats.")
+  expect tab.is_disabled("Result")
+  mark_word(tab, 1, "hats")
+  tab.click("Result")
+  expect tab.is_visible("1 table · 0 open questions") and tab.is_disabled("Copy as an email")
 }

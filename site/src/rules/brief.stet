@@ -143,6 +143,10 @@ pub fn Mark.quantity_of(self, topic: Topic) -> Quantity? {
   if @meaning is :quantity(counted, quantity) and counted == topic { quantity } else { none }
 }
 
+pub fn Brief.answers_on(self, topic: Topic) -> List<Answer> {
+  @answers.filter(answer => answer.topic == topic)
+}
+
 pub fn Brief.is_overruled(self, mark: Mark) -> Bool {
   @answers.any(answer => answer.overrules.has(mark))
 }
@@ -150,7 +154,7 @@ pub fn Brief.is_overruled(self, mark: Mark) -> Bool {
 // All that the letter and the client's answers say about one count.
 pub fn Brief.said(self, topic: Topic) -> List<Quantity> {
   @marks.filter_map(mark => @standing_quantity(mark, topic))
-    + @answers.filter(answer => answer.topic == topic).map(answer => answer.quantity)
+    + @answers_on(topic).map(answer => answer.quantity)
 }
 
 fn Brief.standing_quantity(self, mark: Mark, topic: Topic) -> Quantity? {

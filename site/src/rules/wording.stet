@@ -71,7 +71,7 @@ pub fn question(asked: Question) -> Text {
 pub fn evidence(brief: Brief, topic: Topic) -> List<Text> {
   marks =
     brief.marks.filter(mark => mark.quantity_of(topic) is not none and not brief.is_overruled(mark))
-  answers = brief.answers.filter(answer => answer.topic == topic)
+  answers = brief.answers_on(topic)
   marks.map(mark => "Sentence {mark.span.number()} says “{brief.phrase(mark.span)}”.")
     + answers.map(answer => "The client answered “{describe(answer.quantity)}”.")
 }

@@ -3,16 +3,19 @@ import widgets/dialog
 import widgets/menus
 import /site/src/state/files
 import /site/src/state/selection
+import /site/src/state/spotlight
 import /site/src/state/work
 import ./brief_dialogs { AddReply, NewBrief, Rename }
+import ./handover { Handover }
 
-type Form = new_brief | add_reply | rename
+type Overlay = new_brief | add_reply | rename | handover
 
-var open_form: Form? = none
+var overlay: Overlay? = none
 
-fn show(form: Form) {
+fn show(wanted: Overlay) {
   selection.close_form()
-  @open_form = form
+  spotlight.stop_following()
+  @overlay = wanted
 }
 
 pub view TopBar() {
@@ -23,11 +26,15 @@ pub view TopBar() {
       <Icon name={icons.clipboard_paste}/><span class="wide-only">"New brief"</span>
     </button>
     <UndoButtons/>
+    <button class="primary" aria-label="Result" disabled={work.tables.is_empty()} on.click={show(:handover)}>
+      <Icon name={icons.send}/><span class="wide-only">"Result"</span>
+    </button>
   </header>
-  match @open_form {
-    some(:new_brief) => <NewBrief on.close={@open_form = none}/>
-    some(:add_reply) => <AddReply on.close={@open_form = none}/>
-    some(:rename) => <Rename key={work.shelf.open} on.close={@open_form = none}/>
+  match @overlay {
+    some(:new_brief) => <NewBrief on.close={@overlay = none}/>
+    some(:add_reply) => <AddReply on.close={@overlay = none}/>
+    some(:rename) => <Rename key={work.shelf.open} on.close={@overlay = none}/>
+    some(:handover) => <Handover on.close={@overlay = none}/>
     none => {}
   }
 }
