@@ -92,7 +92,7 @@ mark.loose { background: none; text-decoration: underline wavy var(--disputed) 1
 .notes-list > li { display: flex; align-items: start; gap: 0.75rem; margin: 0; padding: 0.65rem 0; }
 .notes-list > li + li { border-top: 1px solid var(--border); }
 .notes-list > li > div { flex: 1; min-width: 0; overflow-wrap: anywhere; }
-.notes-list h3 { margin: 0; font-size: 0.98rem; font-weight: 600; line-height: 1.5rem; }
+.notes-list h3 { margin: 0; font-size: 0.98rem; font-weight: 600; line-height: 1.5rem; text-wrap: wrap; }
 .notes-list p { margin: 0; }
 .evidence { font-size: 0.87rem; color: var(--muted-foreground); }
 .nothing { display: flex; justify-content: center; align-items: center; gap: 0.5rem; margin: 2rem 0; text-align: center; }
@@ -100,3 +100,10 @@ mark.loose { background: none; text-decoration: underline wavy var(--disputed) 1
 
 .brief-title { min-width: 0; max-width: 18rem; font-weight: 600; }
 .brief-title span { overflow: hidden; text-overflow: ellipsis; white-space: nowrap; }
+
+/* The page's name gives way to the brief's. */
+@media (max-width: 800px) {
+  .top-bar { gap: 0.2rem; padding-inline: 0.75rem; }
+  .top-bar h1 { margin: 0; }
+  .top-bar h1 span { position: absolute; clip-path: inset(50%); }
+}

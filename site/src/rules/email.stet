@@ -6,14 +6,18 @@ import ./quantity_words { describe }
 import ./questions { Question }
 import ./wording
 
-const greeting = "Thank you for your letter. Before we build anything, could you help us with these?"
+const greeting =
+  "Thank you for your letter. Before we build anything, could you help us with these?"
 
 // Why the client is asked, which only needs saying when two statements disagree.
 pub fn background(brief: Brief, question: Question) -> Text? {
   if not question.tally.is_disputed { return none }
   var statements = List<Text>()
   for mark in brief.marks {
-    if mark.quantity_of(question.topic) is none or questions.standing(brief, mark) != :disputed { continue }
+    if mark.quantity_of(question.topic) is none or questions.standing(brief, mark) != :disputed {
+      continue
+    }
+
     statements.push_unique("“{brief.sentences[mark.span.sentence].text()}”")
   }
 

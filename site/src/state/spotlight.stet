@@ -9,7 +9,7 @@ pub table Tab | label: Str {
   mentor      | "Mentor"
   trace       | "Trace"
   glossary    | "Glossary"
-  sql | "SQL"
+  sql         | "SQL"
 }
 
 pub var tab = Tab.questions

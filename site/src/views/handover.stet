@@ -13,12 +13,18 @@ pub view Handover(on.close) {
     <header>
       <hgroup>
         <h2>{work.brief.title}</h2>
-        <p>"{work.tables.size.with_noun("table", "tables")} · {work.open_questions.size.with_noun("open question", "open questions")}"</p>
+        <p>
+          "{work.tables.size.with_noun("table", "tables")} · {work.open_questions.size.with_noun("open question", "open questions")}"
+        </p>
       </hgroup>
       <div class="actions">
-        <button class="primary" disabled={work.open_questions.is_empty()} on.click={copy_email()}><Icon name={icons.mail}/>"Copy as an email"</button>
+        <button class="primary" disabled={work.open_questions.is_empty()} on.click={copy_email()}>
+          <Icon name={icons.mail}/>"Copy as an email"
+        </button>
         <button on.click={Window.print()}><Icon name={icons.printer}/>"Print"</button>
-        <button class="ghost icon" aria-label="Close" on.click={on.close()}><Icon name={icons.x}/></button>
+        <button class="ghost icon" aria-label="Close" on.click={on.close()}>
+          <Icon name={icons.x}/>
+        </button>
       </div>
     </header>
     <figure>
@@ -33,7 +39,9 @@ pub view Handover(on.close) {
       for question in work.open_questions {
         <li>
           {wording.question(question)}
-          if email.background(work.brief, question) is some(reason) { <p class="muted">{reason}</p> }
+          if email.background(work.brief, question) is some(reason) {
+            <p class="muted">{reason}</p>
+          }
         </li>
       }
     </ol>

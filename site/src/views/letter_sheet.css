@@ -81,3 +81,9 @@ mark.commented::after {
   vertical-align: 0.65em;
   background: var(--primary-text);
 }
+
+@media (max-width: 500px) {
+  .desk { padding-inline: 0.6rem; }
+  .legend { gap: 0.25rem; }
+  .sheet { padding: 1rem; line-height: 2; }
+}

@@ -2,8 +2,8 @@
   display: grid;
   flex: none;
   place-items: center;
-  width: 32px;
-  height: 32px;
+  width: 34px;
+  height: 34px;
   border-radius: 50%;
   color: var(--primary-text);
   background: color-mix(in srgb, var(--primary) 14%, transparent);

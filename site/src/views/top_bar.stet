@@ -26,7 +26,12 @@ pub view TopBar() {
       <Icon name={icons.clipboard_paste}/><span class="wide-only">"New brief"</span>
     </button>
     <UndoButtons/>
-    <button class="primary" aria-label="Result" disabled={work.tables.is_empty()} on.click={show(:handover)}>
+    <button
+      class="primary"
+      aria-label="Result"
+      disabled={work.tables.is_empty()}
+      on.click={show(:handover)}
+    >
       <Icon name={icons.send}/><span class="wide-only">"Result"</span>
     </button>
   </header>
