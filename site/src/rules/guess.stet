@@ -91,9 +91,11 @@ fn topic_for(brief: Brief, nearby: [Mention], span: Span) -> Topic? {
   if link.to == counted { :forward(link) } else { :backward(link) }
 }
 
-// Prefers a relationship that's marked in this sentence, and then one whose things are both in it.
-fn closeness(brief: Brief, nearby: [Mention], span: Span, link: Relationship) -> (Bool, Int) {
-  is_here = brief.marks_of(:relationship(link)).any(mark => mark.span.sentence == span.sentence)
+// Prefers the relationship that's marked nearest in this sentence, and then one whose things are
+// both in it.
+fn closeness(brief: Brief, nearby: [Mention], span: Span, link: Relationship) -> (Int, Int) {
+  here = brief.marks_of(:relationship(link)).filter(mark => mark.span.sentence == span.sentence)
+  distance = here.map(mark => (mark.span.last - span.first).abs()).min() else Int.max_value()
   ends = [link.from, link.to].count(end => nearby.any(mention => mention.thing == end))
-  (is_here, ends)
+  (-distance, ends)
 }

@@ -25,9 +25,10 @@ pub fn Advice.id(self) -> Text { "{@span.sentence}.{@span.first} {@text}" }
 pub fn advice(brief: Brief) -> List<Advice> {
   terms = mentions.vocabulary(brief)
   var found = brief.marks.filter_map(mark => on_mark(brief, mark))
-  for sentence in 0..brief.sentences.size {
-    mention = mentions.in_sentence(brief, terms, sentence).first()?.span else continue
-    if on_sentence(brief, mention) is some(remark) { found.push(remark) }
+
+  // What's unmarked isn't worth mentioning until the person has got as far as the relationships.
+  if not outline.relationships(brief).is_empty() {
+    for sentence in 0..brief.sentences.size { found.append(on_sentence(brief, terms, sentence)) }
   }
 
   found.filter(remark => not brief.dismissed.has(remark.id()))
@@ -56,10 +57,11 @@ fn on_mark(brief: Brief, mark: Mark) -> Advice? {
 fn on_thing(brief: Brief, span: Span, name: Str) -> Advice? {
   things = outline.things(brief)
   earlier = things[..things.find_where(thing => thing == name) else 0]
-  if earlier.first_where(other => synonyms.are_alike(other, name)) is some(other) {
+  for other in earlier.filter(other => synonyms.are_alike(other, name)) {
     text =
       "Are {plural(name)} and {plural(other)} the same? Clients often use two words for one thing."
-    return Advice { span, text, merge: :thing(name, other) }
+    remark = Advice { span, text, merge: :thing(name, other) }
+    if not brief.dismissed.has(remark.id()) { return remark }
   }
 
   Advice { span, text: try on_bare_thing(brief, name) }
@@ -114,27 +116,31 @@ fn on_quantity(brief: Brief, span: Span, marked: Quantity) -> Text? {
   "The sentence says “{hedge}”, so there are exceptions, and the tables have to hold those too. Ask about them."
 }
 
-// This is only asked of a sentence that mentions one of the design's things.
-fn on_sentence(brief: Brief, mention: Span) -> Advice? {
-  if unmarked_quantity(brief, mention.sentence) is some(span) {
-    return Advice {
-      span,
-      text: "This looks like a quantity, and it isn't marked. What does it count?",
-    }
+// A contradiction often hides in a sentence that was skipped.
+fn on_sentence(brief: Brief, terms: Map<Text, Text>, sentence: Size) -> List<Advice> {
+  text = "This looks like a quantity, and it isn't marked. What does it count?"
+  remarks = unmarked_quantities(brief, sentence).map(span => Advice { span, text })
+  if not remarks.is_empty() or brief.marks.any(mark => mark.span.sentence == sentence) {
+    return remarks
   }
 
-  if brief.marks.any(mark => mark.span.sentence == mention.sentence) { return none }
-  Advice { span: mention, text: "Nothing in this sentence is marked. Does it say anything new?" }
+  span = mentions.in_sentence(brief, terms, sentence).first()?.span else return []
+  [Advice { span, text: "Nothing in this sentence is marked. Does it say anything new?" }]
 }
 
-fn unmarked_quantity(brief: Brief, sentence: Size) -> Span? {
+fn unmarked_quantities(brief: Brief, sentence: Size) -> List<Span> {
   size = brief.sentences[sentence].words.size
+  var found = List<Span>()
   for first in 0..size {
+    if found.last() is some(previous) and first <= previous.last { continue }
     for last in reverse first..min(first + longest_quantity, size) {
       span = Span { sentence, first, last }
-      if quantity_words.read(brief.phrase(span)) is not none and brief.is_free(span) { return span }
+      if quantity_words.read(brief.phrase(span)) is not none and brief.is_free(span) {
+        found.push(span)
+        break
+      }
     }
   }
 
-  none
+  found
 }

@@ -57,11 +57,17 @@ test "the whole of an unmarked quantity is found, and so is a sentence that was 
   var brief = library([])
   brief.add_text("Members take no more than three. Books are heavy. We have two cats.")
   later = advice(brief).filter(it => it.span.sentence >= 3)
-  expect later.map(it => brief.phrase(it.span)) == ["no more than three", "Books"]
+  expect later.map(it => brief.phrase(it.span)) == ["no more than three", "Books", "two"]
 }
 
 test "any marks at all can be advised on, and each remark can be dismissed" (picks: helpers.Picks) {
   var brief = helpers.generated(picks)
   brief.dismissed = advice(brief).map(it => it.id())
   expect advice(brief).is_empty()
+}
+
+test "a thing that's kept apart from its synonym is then advised on by itself" {
+  var brief = samples.worked_example()
+  brief.dismissed = advice(brief).map(it => it.id())
+  expect remarks(brief) == ["7 Nothing links tutors to"]
 }
