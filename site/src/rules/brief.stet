@@ -116,6 +116,13 @@ pub fn Brief.set_type(edit self, property: Property, value_type: ValueType) {
 
 // The answer wins over the marks that disagree with it, and replaces any such earlier answer.
 pub fn Brief.answer(edit self, topic: Topic, quantity: Quantity) {
+  claim identical(@marks, old @marks)
+  claim every mark in @marks {
+    if @is_overruled(mark) and not old @is_overruled(mark) {
+      mark.meaning is :quantity(counted, marked) and counted == topic and disagree(marked, quantity)
+    }
+  }
+
   overrules = @marks.filter(mark => {
     mark.quantity_of(topic) is some(marked) and disagree(marked, quantity)
   })
@@ -153,6 +160,19 @@ pub fn Brief.is_overruled(self, mark: Mark) -> Bool {
 
 // All that the letter and the client's answers say about one count.
 pub fn Brief.said(self, topic: Topic) -> List<Quantity> {
+  // No marked quantity is dropped unless an answer overruled it, and none is made up.
+  claim every mark in @marks {
+    if mark.meaning is :quantity(counted, quantity) and counted == topic {
+      result.has(quantity) or any answer in @answers { answer.overrules.has(mark) }
+    }
+  }
+
+  claim every answer in @answers { answer.topic != topic or result.has(answer.quantity) }
+  claim every quantity in result {
+    (any mark in @marks { mark.meaning == :quantity(topic, quantity) })
+      or any answer in @answers { answer.topic == topic and answer.quantity == quantity }
+  }
+
   @marks.filter_map(mark => @standing_quantity(mark, topic))
     + @answers_on(topic).map(answer => answer.quantity)
 }

@@ -9,19 +9,33 @@ pub type Most = up_to(Limit) | several | unlimited
 pub data Quantity { least: Size? = none, most: Most? = none } where are_in_order(least, most)
 
 pub const exactly_one = Quantity { least: 1, most: :up_to(1) }
-pub const none_or_one = Quantity { least: 0, most: :up_to(1) }
 
 pub fn are_in_order(least: Size?, most: Most?) -> Bool {
   not (least is some(fewest) and most is some(:up_to(limit)) and fewest > limit)
 }
 
-pub fn Quantity.says_required(self) -> Bool { @least is some(least) and least >= 1 }
+pub fn Quantity.says_required(self) -> Bool {
+  claim result == not allows(self, 0)
 
-pub fn Quantity.says_optional(self) -> Bool { @least == 0 }
+  @least is some(least) and least >= 1
+}
 
-pub fn Quantity.says_single(self) -> Bool { @most == :up_to(1) }
+pub fn Quantity.says_optional(self) -> Bool {
+  claim result == (@least is not none and allows(self, 0))
+
+  @least == 0
+}
+
+pub fn Quantity.says_single(self) -> Bool {
+  claim result == not allows(self, max(2, @least else 0))
+
+  @most == :up_to(1)
+}
 
 pub fn Quantity.says_several(self) -> Bool {
+  // Leaving out the upper bound isn't a way of saying that there can be several.
+  claim result == (not @says_single() and (@most is not none or not allows(self, 1)))
+
   (@least is some(least) and least >= 2) or (@most is some(most) and most != :up_to(1))
 }
 
