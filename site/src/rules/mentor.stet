@@ -100,7 +100,7 @@ fn on_property(brief: Brief, property: Property) -> Text? {
 }
 
 fn on_relationship(brief: Brief, span: Span, link: Relationship) -> Advice? {
-  other = try outline.relationships(brief).first_where(it => renaming.join_same_things(it, link))
+  other = try outline.relationships(brief).first_where(it => renaming.can_merge(it, link))
   if other == link { return none }
   text = "Is “{wording.relationship(link)}” another way to say “{wording.relationship(other)}”? If so, merge them, so that their quantities are compared."
   Advice { span, text, merge: :relationship(link, other) }

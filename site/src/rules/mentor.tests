@@ -71,3 +71,12 @@ test "a thing that's kept apart from its synonym is then advised on by itself" {
   brief.dismissed = advice(brief).map(it => it.id())
   expect remarks(brief) == ["7 Nothing links tutors to"]
 }
+
+test "two links from a thing to itself aren't offered a merge, since they may run opposite ways" {
+  sponsoring = Relationship { from: "member", verb: "sponsor", to: "member" }
+  brief = library([
+    :relationship(sponsoring),
+    :relationship(Relationship { ..sponsoring, verb: "report to" }),
+  ])
+  expect advice(brief).all(it => it.merge is none)
+}

@@ -41,7 +41,7 @@ view ThingEntry(name: Str) {
 
 view RelationshipEntry(link: Relationship) {
   live others =
-    work.relationships.filter(other => other != link and renaming.join_same_things(link, other))
+    work.relationships.filter(other => other != link and renaming.can_merge(link, other))
 
   fn merge_into(other: Relationship) {
     work.change(brief => brief.rename(:relationship(link, other)))
