@@ -26,7 +26,8 @@ view Page() {
 
   <div class="app" on.keydown={press_key(event)}>
     <TopBar/>
-    <main><Workbench/></main>
+    // Each brief starts with its own scroll and zoom.
+    <main><Workbench key={work.shelf.open}/></main>
     <dialog.ConfirmDialog/>
     <toasts.ToastList/>
     <tooltips.Tooltips/>

@@ -1,4 +1,5 @@
-import test_tabs { css, open_blank_tab, open_tab }
+import test_tabs { css, open_blank_tab, open_tab, role }
+import ./page_helpers { mark_word, marks }
 
 with test_tabs
 
@@ -28,4 +29,27 @@ test "on a phone the letter and the design take turns, and a mentor's remark lea
   expect panel.x >= 0.0 and panel.x + panel.width <= 390.0
   tab.click("Close")
   expect tab.is_visible(css(".diagram"))
+}
+
+test "the example says how to go on, until it has been changed" {
+  tab = open_tab("/")
+  expect tab.has_text(css(".how"), "Click “room” in sentence 10")
+  mark_word(tab, 14, "Okafor")
+  expect tab.has_text(css(".how"), "Click a word")
+}
+
+test "saved briefs that can't be read are reported, and aren't thrown away" {
+  tab = open_blank_tab()
+  tab.store(:local, "briefs", `{"briefs":[],"open":3}`)
+  tab.visit("/")
+  expect tab.has_text(role(:alert), "couldn't be read")
+  mark_word(tab, 14, "Okafor")
+  expect tab.stored(:local, "briefs.unread") == `{"briefs":[],"open":3}`
+}
+
+test "the page says so when it can't save, and the work goes on" {
+  tab = open_tab("/")
+  tab.set_storage_full(true)
+  mark_word(tab, 14, "Okafor")
+  expect tab.has_text(role(:alert), "save") and marks(tab, 14) == ["Okafor"]
 }

@@ -20,7 +20,9 @@ pub fn between(before: Meaning, after: Meaning) -> Renaming? {
 
 // Between a thing and itself, "manages" and "reports to" may run opposite ways, and nothing here
 // could tell. Merging those might put each quantity at the wrong end.
-pub fn can_merge(a: Relationship, b: Relationship) -> Bool { join_same_things(a, b) and a.from != a.to }
+pub fn can_merge(a: Relationship, b: Relationship) -> Bool {
+  join_same_things(a, b) and a.from != a.to
+}
 
 fn join_same_things(a: Relationship, b: Relationship) -> Bool {
   (a.from == b.from and a.to == b.to) or (a.from == b.to and a.to == b.from)

@@ -8,16 +8,21 @@ import /site/src/rules/mentions
 import /site/src/rules/mentor
 import /site/src/rules/outline
 import /site/src/rules/questions
+import /site/src/rules/samples
 import /site/src/rules/shelf { Shelf }
 import /site/src/rules/trace
 import ./selection
 import ./spotlight
+
+const example = samples.worked_example()
 
 live store = storage.slot("briefs", Shelf(), on.outside_change: forget_past())
 pub var history = undo.History<Brief>.new(200)
 
 pub live shelf = @store.value
 pub live brief = @shelf.briefs[@shelf.open]
+pub live is_storage_unreadable = @store.is_unreadable
+pub live is_untouched_example = @brief == example
 pub live things = outline.things(@brief)
 pub live relationships = outline.relationships(@brief)
 pub live topics = outline.topics(@brief)

@@ -20,6 +20,8 @@
   background: var(--desk);
 }
 
+.legend::before { content: "Marks"; padding: 0.1rem 0.2rem; font-size: 0.8rem; color: var(--muted-foreground); }
+
 .legend li {
   margin: 0;
   padding: 0.1rem 0.6rem;
@@ -65,7 +67,7 @@ mark, .word { cursor: pointer; }
 }
 
 .desk:focus-visible { outline-offset: -2px; }
-.how { margin: 0 0 0.7rem; text-align: center; font-size: 0.85rem; color: var(--muted-foreground); }
+.how { margin: 0 auto 0.7rem; max-width: 28rem; text-wrap: balance; text-align: center; font-size: 0.85rem; color: var(--muted-foreground); }
 mark { transition: box-shadow 0.15s, background 0.15s; }
 mark.lit:not(.disputed) { box-shadow: 0 0 0 2px var(--ink); }
 .tracing mark:not(.lit) { --wash: transparent; box-shadow: none; }
@@ -85,5 +87,6 @@ mark.commented::after {
 @media (max-width: 500px) {
   .desk { padding-inline: 0.6rem; }
   .legend { gap: 0.25rem; }
+  .legend::before { display: none; }
   .sheet { padding: 1rem; line-height: 2; }
 }

@@ -22,7 +22,7 @@ pub view LetterSheet() {
     on.keydown={if event.target_is_self { press_key(event) }}
   >
     <Legend/>
-    <p class="how">"Click a word, or drag across a phrase, to mark it."</p>
+    <Guidance/>
     <article class="sheet">
       for number, paragraph in pieces.paragraphs(work.brief) key number {
         <p>
@@ -62,6 +62,21 @@ fn spoken_cursor() -> Text {
   if not span.fits(work.brief.sentences) { return "" }
   mark = work.brief.mark_at(span) else return work.brief.phrase(span)
   "{work.brief.phrase(span)}. {mark.meaning.kind().label}: {wording.meaning(mark.meaning)}"
+}
+
+view Guidance() {
+  if work.is_storage_unreadable {
+    <p class="alert danger" role="alert">
+      "The briefs that were saved in this browser couldn't be read, so this is the example instead."
+    </p>
+  }
+  <p class="how">
+    if work.is_untouched_example {
+      "This example is half done. Click “room” in sentence 10 to go on, or any part of the diagram to see where it came from."
+    } else {
+      "Click a word, or drag across a phrase, to mark it. Click a mark to change it or to comment on it."
+    }
+  </p>
 }
 
 view Legend() {
