@@ -30,6 +30,7 @@ test "no symbol is drawn for a bound that nobody has given" {
   line = "[data-line='pupil to instrument']"
   expect tab.count(css("{line} .open :is(path, circle)")) == 0
   expect tab.count(css("{line} .settled :is(.single, .optional)")) == 2
+  expect tab.count(css(".undecided .disputed :is(path, circle)")) == 0
 }
 
 test "marking a sentence grows a table, a column, a dashed line and then a foreign key" {
@@ -63,4 +64,32 @@ test "a thing that's marked as the same as another gets no table of its own" {
   tab.click(css(".same-as button", text: "teacher"))
   tab.click("Mark it")
   expect table_names(tab).size == 7 and tab.is_visible(marked(14, "Marguerite"))
+}
+
+test "each symbol and arrow agrees with its count and its verb" {
+  tab = open_tab("/")
+  four_or_more = "[data-line='pupils attend classes to class'] .end:first-of-type"
+  expect tab.count(css("{four_or_more} :is(.several, .required)")) == 2
+  expect tab.count(css("{four_or_more} :is(.single, .optional)")) == 0
+
+  // A verb's arrow points away from its subject, wherever the two tables have been put.
+  for (subject, line) in [
+    ("pupil", "pupils attend classes to pupil"),
+    ("pupil", "pupil to instrument"),
+    ("class", "class to teacher"),
+  ] {
+    verb = css("[data-line='{line}'] .verb")
+    (card, label) = (tab.bounding_box(css("[data-table={subject}]")), tab.bounding_box(verb))
+    arrow = if label.x > card.x + card.width {
+      "→"
+    } else if label.x < card.x {
+      "←"
+    } else if label.y > card.y {
+      "↓"
+    } else {
+      "↑"
+    }
+
+    expect tab.has_text(verb, arrow)
+  }
 }

@@ -112,7 +112,10 @@ view LineEnd(end: End, at: Point, toward: Point) {
     <g transform="rotate({heading.degrees})">
       if end.is_several == true { <path class="several" d="M0 -6L11 0L0 6"/> }
       if end.is_several == false { <path class="single" d="M7 -6V6"/> }
-      if end.is_required == true { <path class="required" d="M13 -6V6"/> }
+      // A bar by itself would be read as "one", which nobody has said.
+      if end.is_required == true and end.is_several is not none {
+        <path class="required" d="M13 -6V6"/>
+      }
       if end.is_required == false { <circle class="optional" cx="16" r="4"/> }
     </g>
     <text x={heading.label_x} y={heading.label_y}>{end.label}</text>

@@ -47,7 +47,11 @@ view QuestionCard(number: Int, question: Question) {
       <h3>{wording.question(question)}</h3>
       <p class="evidence">
         if is_disputed { <strong>"These disagree. "</strong> }
-        if evidence.is_empty() { "No marked phrase says." } else { {evidence.join(" ")} }
+        if evidence.is_empty() {
+          "Nothing that's marked says how many."
+        } else {
+          {evidence.join(" ")}
+        }
       </p>
       if @is_writing {
         <OtherAnswer on.answer={record(value)} on.cancel={@is_writing = false}/>

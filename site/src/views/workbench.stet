@@ -11,7 +11,11 @@ const columns = [
   Pane { label: "Design", least: 420 },
 ]
 
-const rows = [Pane { label: "Diagram", least: 160 }, Pane { label: "Notes", size: 310, least: 120 }]
+// The notes start with about a third of the window, and the diagram has the rest.
+var rows = [
+  Pane { label: "Diagram", least: 160 },
+  Pane { label: "Notes", size: (Window.size().1 * 35 / 100).clamp(200, 440), least: 120 },
+]
 
 const narrow = "(max-width: 800px)"
 
@@ -60,7 +64,7 @@ view SideBySide() {
 }
 
 view Design() {
-  <Panes panes={rows} is_stacked={true}>
+  <Panes panes={@rows} is_stacked={true}>
     view pane(index) {
       if index == 0 { <Board/> } else { <Notes/> }
     }
