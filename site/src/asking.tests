@@ -31,6 +31,9 @@ test "answering 'several' makes a linking table, and withdrawing the answer take
     and tab.count(css("mark.disputed")) == 0
   expect tab.texts(css(".slip li span")) == ["{teachers} Possibly several."]
   expect asked(tab).has("Must every class be taught by at least one teacher?")
+  expect tab.texts(css(".question", showing: "at least one teacher"))
+    .join("")
+    .contains("teacher? Sentence 11 says “several”. The client answered “possibly several”.")
 
   tab.click("Withdraw")
   expect not table_names(tab).has("class_teacher") and asked(tab)[0] == teachers

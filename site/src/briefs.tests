@@ -104,3 +104,14 @@ test "a file whose mark points past the letter is refused" {
   open_file(tab, damaged.bytes)
   expect tab.texts(role(:alert)) == ["That file isn't a brief that this page saved."]
 }
+
+test "deleting the first brief keeps the others, and deleting the last brings back the example" {
+  tab = open_tab("/")
+  paste_letter(tab, "We sell hats.")
+  choose(tab, "Music school")
+  for remaining in ["Untitled brief", "Music school"] {
+    choose(tab, "Delete…")
+    tab.click("Delete")
+    expect title(tab) == remaining
+  }
+}

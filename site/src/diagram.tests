@@ -93,3 +93,13 @@ test "each symbol and arrow agrees with its count and its verb" {
     expect tab.has_text(verb, arrow)
   }
 }
+
+test "a property that's marked twice is one column, with the type that was chosen last" {
+  tab = open_tab("/")
+  tab.click(word(10, "name"))
+  tab.type("Belongs to", "pupil")
+  tab.type("Type", "date")
+  tab.click("Mark it")
+  expect columns(tab, "pupil") == ["id", "name", "instrument_id"]
+  expect tab.texts(css("[data-table=pupil] .detail")).has("date")
+}

@@ -46,6 +46,10 @@ test "a trace cites the client's answer in place of the phrase that it overruled
   expect tab.texts(css("tbody tr", showing: "class.teacher_id")) == [
     "class.teacher_id “is taught by” (6), “exactly one” (6), “any number of” (7), the client's answer Foreign key",
   ]
+
+  tab.click("class.teacher_id")
+  expect tab.texts(css("blockquote small")) == ["6", "7", "11", "Answer"]
+  expect tab.texts(css("blockquote .overruled")) == ["several"]
 }
 
 test "the trace of a column goes when its mark is removed" {
