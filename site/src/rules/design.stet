@@ -45,6 +45,7 @@ spec fn is_linking_table(table: Table, link: Relationship) -> Bool {
 }
 
 spec fn is_founded(brief: Brief, table: Table) -> Bool {
+  opaque
   is_marked(brief, table.concept)
     and every column in table.columns { is_founded_column(brief, table.concept, column) }
 }
@@ -122,12 +123,8 @@ fn thing_table(brief: Brief, name: Str, links: [Relationship], properties: [Prop
   inward = links.filter(link => link.to == name and shape(brief, link) == :key_in_to)
   columns = [id_column(:thing(name), :own_id)]
     + value_columns(brief, :thing(name), properties)
-    + outward.map(
-      link => to_key(brief, link, :foreign_key, known(brief, :forward(link)).is_required)
-    )
-    + inward.map(
-      link => from_key(brief, link, :foreign_key, known(brief, :backward(link)).is_required)
-    )
+    + outward.map(link => to_key(brief, link, :foreign_key, is_needed(brief, :forward(link))))
+    + inward.map(link => from_key(brief, link, :foreign_key, is_needed(brief, :backward(link))))
 
   Table { concept: :thing(name), rule: none, columns }
 }
@@ -152,10 +149,14 @@ fn value_tables(brief: Brief, properties: [Property]) -> List<Table> {
   proved require every property in properties { has_property(brief, property) }
   claim every table in result { is_founded(brief, table) }
 
-  properties.filter(it => known(brief, :property(it)).is_several == true).map(it => value_table(it))
+  listed = properties.filter(it => known(brief, :property(it)).is_several == true)
+  listed.map(property => value_table(brief, property))
 }
 
-fn value_table(property: Property) -> Table {
+fn value_table(brief: Brief, property: Property) -> Table {
+  proved require has_property(brief, property) and are_several(brief.said(:property(property)))
+  claim is_founded(brief, result)
+
   owner = Column { role: :owner(property), rule: :value_table, is_required: true }
   value = Column { role: :value(property), rule: :value_table, is_required: true }
   Table { concept: :property(property), rule: :value_table, columns: [owner, value] }
@@ -174,7 +175,7 @@ fn value_columns(brief: Brief, owner: Owner, properties: [Property]) -> List<Col
     .map(it => Column {
       role: :value(it),
       rule: :one_column,
-      is_required: known(brief, :property(it)).is_required,
+      is_required: is_needed(brief, :property(it)),
     })
 }
 
@@ -185,5 +186,7 @@ fn to_key(brief: Brief, link: Relationship, rule: Rule, is_required: Bool?) -> C
 fn from_key(brief: Brief, link: Relationship, rule: Rule, is_required: Bool?) -> Column {
   Column { role: :from_end(link), rule, is_required, is_unique: is_single(brief, :forward(link)) }
 }
+
+fn is_needed(brief: Brief, topic: Topic) -> Bool? { known(brief, topic).is_required }
 
 fn is_single(brief: Brief, topic: Topic) -> Bool? { not try known(brief, topic).is_several }

@@ -28,14 +28,21 @@ pub fn questions(brief: Brief) -> List<Question> {
       }
     }
 
-    known = tally(brief.said(topic))
-    if not known.is_settled() { found.push(Question { topic, tally: known }) }
+    if unsettled(brief.said(topic)) is some(known) { found.push(Question { topic, tally: known }) }
   }
 
   found.sorted_by(question => not question.tally.is_disputed)
 }
 
+fn unsettled(said: [Quantity]) -> Tally? {
+  claim (result is not none) == is_open(said)
+
+  known = tally(said)
+  if known.is_settled() { none } else { known }
+}
+
 spec fn is_open(said: [Quantity]) -> Bool {
+  opaque
   lacks_fewest = every q in said { not q.says_required() and not q.says_optional() }
   lacks_most = every q in said { not q.says_several() and not q.says_single() }
   lacks_fewest or lacks_most or any a in said {

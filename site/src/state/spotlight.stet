@@ -17,13 +17,7 @@ var hovered: Concept? = none
 var chosen: Concept? = none
 
 // The concept that the Trace tab explains, for as long as it's still marked.
-pub live traced: Concept? = if @tab == :trace
-    and @chosen is some(concept)
-    and not work.brief.marks_of(concept).is_empty() {
-  concept
-} else {
-  none
-}
+pub live traced = if @tab == :trace { still_marked(@chosen) } else { none }
 
 live being_marked: Concept? = if selection.stage == :marking and selection.span is some(span) {
   work.brief.mark_at(span).map(mark => mark.meaning.subject())
@@ -32,6 +26,10 @@ live being_marked: Concept? = if selection.stage == :marking and selection.span 
 }
 
 pub live lit = @hovered else @being_marked else @traced
+
+fn still_marked(concept: Concept?) -> Concept? {
+  if work.brief.marks_of(try concept).is_empty() { none } else { concept }
+}
 
 pub fn show_tab(wanted: Tab) { @tab = wanted }
 
