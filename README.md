@@ -22,10 +22,10 @@ Briefs are saved in the browser.
 
 ## The rules that it keeps
 
-These are proved for every brief, in site/src/rules:
+These are proved for every brief, in site/src/rules. What has been "said" is every marked quantity that no answer has overruled, and the client's answers.
 
-- **Every table and column traces to a marked phrase.** Each one stands for a thing, a property or a relationship that has a mark, and every mark is on words that are in the letter. A column's type also makes it name one of the six design rules in the Trace tab. That it names the right one is only tested.
-- **A many-to-many relationship always gets a linking table,** with a key to each of its things. It's many-to-many when each end is said to have several, and nothing that still stands says otherwise. Every marked thing gets a table too.
+- **Every table and column traces to a marked phrase.** Each one stands for a thing, a property or a relationship that has a mark, and every mark is on words that are in the letter. Each column also names one of the six design rules that the Trace tab lists, though that it names the right one is only tested.
+- **A many-to-many relationship always gets a linking table,** with a key to each of its things. It's many-to-many when each end is said to have several, and neither is said to have only one. Every marked thing gets a table too.
 - **Missing or conflicting quantities become questions.** Both ends of each relationship, and each property, are asked about exactly when the fewest or the most hasn't been given, or two statements disagree. Two statements disagree at least when no count fits both, when they give different limits, when one says one and the other several, and when one says optional and the other required.
 - **They're never silently filled in.** A relationship becomes a plain foreign key only where "one" has been said and "several" hasn't. Such a key, or a property's column, is required or optional only as was said, and a key is unique only as was said. A marked quantity is set aside only by an answer, and recording an answer sets aside only marks that disagree with it.
 
