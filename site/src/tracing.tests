@@ -16,7 +16,9 @@ test "every table and column in the diagram is listed with its phrases and its r
     "pupil.name “a single” (3), “name” (3) One column",
     "pupil.instrument_id “may” (9), “borrow” (9), “at most one” (9) Foreign key",
   ]
-  expect rows.has("pupil_class “attend” (4), “up to three” (4), “at least four” (5) Linking table")
+  expect rows.has(
+    "pupil_class “attend” (4), “up to three” (4), “at least four” (5) Details of a pair"
+  )
 }
 
 test "clicking a column quotes its sentences, and lights them up in the letter" {
@@ -25,11 +27,20 @@ test "clicking a column quotes its sentences, and lights them up in the letter" 
   expect tab.texts(css("blockquote small")) == ["4", "5"]
   expect tab.texts(css(".parts code"))
     == ["pupil_class", "pupil_class.id", "pupil_class.pupil_id", "pupil_class.class_id"]
-  expect tab.texts(css(".rules dt")) == ["Linking table", "Details of a pair"]
+  expect tab.texts(css(".rules dt")) == ["Details of a pair"]
   expect tab.texts(css(".sheet .lit")) == ["attend", "up to three", "at least four"]
 
   tab.click("Trace everything")
   expect tab.count(css(".sheet .lit")) == 0
+}
+
+test "a linking table cites the rule of each pair once, when it has no details to hold" {
+  tab = open_tab("/")
+  tab.click(marked(4, "grade"))
+  tab.click("Remove mark")
+  tab.click(column("pupil_class", "class_id"))
+  expect tab.texts(css(".rules dt")) == ["Linking table"]
+  expect tab.texts(css("[data-table=pupil_class] .keys")) == ["PK FK", "PK FK"]
 }
 
 test "pointing at a mark lights up what it became" {

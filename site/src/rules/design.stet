@@ -134,11 +134,9 @@ fn linking_table(brief: Brief, link: Relationship, properties: [Property]) -> Ta
   proved require every property in properties { has_property(brief, property) }
   claim is_linking_table(result, link) and is_founded(brief, result)
 
-  is_many_each_way =
-    [Topic.forward(link), :backward(link)].all(end => known(brief, end).is_several == true)
-  rule: Rule = if is_many_each_way { :linking_table } else { :pair_details }
+  rule: Rule = if has_details(brief, link) { :pair_details } else { :linking_table }
   var columns = List<Column>()
-  if has_details(brief, link) { columns.push(id_column(:relationship(link), :pair_details)) }
+  if rule == :pair_details { columns.push(id_column(:relationship(link), rule)) }
   columns.push(from_key(brief, link, rule, true))
   columns.push(to_key(brief, link, rule, true))
   columns.append(value_columns(brief, :relationship(link), properties))

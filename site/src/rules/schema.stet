@@ -5,7 +5,7 @@ pub table Rule  | title: Str          | text: Str {
   own_id        | "Own id"            | "A thing's table gets an id, so that its rows can be told apart and pointed at."
   foreign_key   | "Foreign key"       | "Where each row has at most one partner, the row points at it. If that's so both ways, the side that must have one does the pointing."
   linking_table | "Linking table"     | "Where both sides can have several, the pairs go in a table of their own, once each."
-  pair_details  | "Details of a pair" | "A relationship that has properties gets a linking table to hold them, with an id so that a pair can recur."
+  pair_details  | "Details of a pair" | "A relationship that has properties gets a linking table to hold them, with an id. A pair can then recur, unless one side is said to have only one."
   value_table   | "Several values"    | "A property that can have several values gets a table, with a row for each different value."
   one_column    | "One column"        | "Any other property is one column. It's flagged for as long as its count is an open question."
 }

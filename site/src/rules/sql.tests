@@ -1,5 +1,5 @@
 import ./helpers { borrowing, count, library, marked, phone }
-import ./meaning { Property }
+import ./meaning { Property, Relationship }
 
 fn written(brief: Brief) -> Text { script(brief, design.tables(brief)) }
 
@@ -69,4 +69,21 @@ test "no name can break out of its quotes or its comment" (name: Text) {
     expect not line.cut_text("--").0.contains("DROP TABLE")
       and line.cut_text("--").0.count("\"") % 2 == 0
   }
+}
+
+test "a linking table that lets a pair recur doesn't cite the rule that has each pair once" {
+  containing = Relationship { from: "order", verb: "contain", to: "tool" }
+  text = written(marked([
+    :thing("order"),
+    :thing("tool"),
+    :relationship(containing),
+    count(:forward(containing), "several"),
+    count(:backward(containing), "several"),
+    :property(Property { owner: :relationship(containing), name: "quantity" }, :number),
+  ]))
+
+  expect text.contains(
+    "Rule: Details of a pair\nCREATE TABLE order_tool (\n  id SERIAL PRIMARY KEY"
+  )
+  expect not text.contains("Linking table")
 }
