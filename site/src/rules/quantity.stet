@@ -58,7 +58,28 @@ pub fn disagree(a: Quantity, b: Quantity) -> Bool {
   claim result or not (a.most is some(:up_to(x)) and b.most is some(:up_to(y)) and x != y)
   claim if a == b { not result }
 
+  // These are the only ways to disagree.
+  claim result
+    == (not (allows(a, fewest) and allows(b, fewest))
+      or give_different_bounds(a, b)
+      or (a.says_single() and b.says_several())
+      or (a.says_several() and b.says_single()))
+
+  // Nobody is troubled over "may" and "at most one", or over a phrase that repeats part of another.
+  claim if a.most is none and b.least is none and allows(b, fewest) { not result }
+  claim if (a.least is none or a.least == b.least) and (a.most is none or a.most == b.most) {
+    not result
+  }
+
   rules_out(a, b) or rules_out(b, a)
+}
+
+// "No limit" gives a most, but "several" doesn't.
+spec fn give_different_bounds(a: Quantity, b: Quantity) -> Bool {
+  (a.least is not none and b.least is not none and a.least != b.least)
+    or (a.most is some(:up_to(_) | :unlimited)
+      and b.most is some(:up_to(_) | :unlimited)
+      and a.most != b.most)
 }
 
 fn rules_out(a: Quantity, b: Quantity) -> Bool {
@@ -75,9 +96,7 @@ pub fn tally(said: [Quantity]) -> Tally {
   claim (result.is_several == false) == are_single(said)
   claim (result.is_required == true) == are_required(said)
   claim (result.is_required == false) == are_optional(said)
-  claim result.is_disputed == any a in said {
-    any b in said { disagree(a, b) }
-  }
+  claim result.is_disputed == are_disputed(said)
 
   Tally {
     is_required: verdict(said.any(q => q.says_required()), said.any(q => q.says_optional())),
@@ -111,10 +130,29 @@ pub spec fn are_optional(said: [Quantity]) -> Bool {
   (any q in said { q.says_optional() }) and (every q in said { not q.says_required() })
 }
 
+pub spec fn are_disputed(said: [Quantity]) -> Bool {
+  any a in said {
+    any b in said { disagree(a, b) }
+  }
+}
+
 // The one quantity that says all that these do, or none if they disagree.
 pub fn combined(said: [Quantity]) -> Quantity? {
+  claim (result is none) == are_disputed(said)
+  claim if result is some(whole) { is_sum_of(whole, said) }
+
   if tally(said).is_disputed { return none }
   least = said.filter_map(q => q.least).first()
   most = said.filter_map(q => q.ceiling()).first() else said.filter_map(q => q.most).first()
   Quantity { least, most }
+}
+
+// No bound is made up, and none is lost, except that "several" gives way to a limit.
+pub spec fn is_sum_of(whole: Quantity, said: [Quantity]) -> Bool {
+  (whole.least is none or any q in said { q.least == whole.least })
+    and (whole.most is none or any q in said { q.most == whole.most })
+    and (every q in said { q.least is none or q.least == whole.least })
+    and every q in said {
+      q.most is none or q.most == whole.most or (q.most == :several and whole.says_several())
+    }
 }

@@ -17,6 +17,9 @@ test clash {
   "several", "up to five"         => false
   "at least one", "at most one"   => false
   "one or more", "no limit"       => false
+  "may", "at most one"            => false
+  "must", "up to five"            => false
+  "must", "at least four"         => true
 }
 
 test "silence settles nothing" {
