@@ -116,22 +116,39 @@ pub fn Brief.set_type(edit self, property: Property, value_type: ValueType) {
 
 // The answer wins over the marks that disagree with it, and replaces any such earlier answer.
 pub fn Brief.answer(edit self, topic: Topic, quantity: Quantity) {
-  claim identical(@marks, old @marks)
+  claim identical(self, Brief { ..old self, answers: @answers })
   claim every mark in @marks {
     if @is_overruled(mark) and not old @is_overruled(mark) {
       mark.meaning is :quantity(counted, marked) and counted == topic and disagree(marked, quantity)
     }
   }
 
-  overrules = @marks.filter(mark => {
-    mark.quantity_of(topic) is some(marked) and disagree(marked, quantity)
-  })
+  // The answer is now among what's said, and nothing that's left disagrees with it.
+  claim is_said(self, topic, quantity)
+  claim every other: Quantity {
+    if is_said(self, topic, other) { not disagree(other, quantity) }
+  }
 
+  // No other answer is lost, and none is made up.
+  claim every earlier in old @answers {
+    @answers.has(earlier) or (earlier.topic == topic and disagree(earlier.quantity, quantity))
+  }
+
+  claim every it in @answers {
+    (old @answers).has(it) or (it.topic == topic and it.quantity == quantity)
+  }
+
+  overrules = @marks.filter(mark => mark.defies(topic, quantity))
   @answers.retain(earlier => earlier.topic != topic or not disagree(earlier.quantity, quantity))
   @answers.push_unique(Answer { topic, quantity, overrules })
 }
 
-pub fn Brief.withdraw(edit self, answer: Answer) { @answers.retain(other => other != answer) }
+// The marks that it overruled come back, since only the answer held them aside.
+pub fn Brief.withdraw(edit self, answer: Answer) {
+  claim identical(self, Brief { ..old self, answers: (old @answers).filter(it => it != answer) })
+
+  @answers.retain(other => other != answer)
+}
 
 pub fn Brief.add_comment(edit self, comment: Comment) {
   if not comment.span.fits(@sentences) { fail Refusal.outside_letter }
@@ -154,24 +171,46 @@ pub fn Brief.answers_on(self, topic: Topic) -> List<Answer> {
   @answers.filter(answer => answer.topic == topic)
 }
 
+// A brief can come from someone else's file, whose answers might list any mark at all.
 pub fn Brief.is_overruled(self, mark: Mark) -> Bool {
-  @answers.any(answer => answer.overrules.has(mark))
+  claim result == any answer in @answers { sets_aside(answer, mark) }
+
+  @answers.any(answer => answer.overrules.has(mark) and mark.defies(answer.topic, answer.quantity))
+}
+
+fn Mark.defies(self, topic: Topic, quantity: Quantity) -> Bool {
+  @quantity_of(topic) is some(marked) and disagree(marked, quantity)
+}
+
+pub spec fn sets_aside(answer: Answer, mark: Mark) -> Bool {
+  answer.overrules.has(mark)
+    and mark.meaning is :quantity(counted, marked)
+    and counted == answer.topic
+    and disagree(marked, answer.quantity)
+}
+
+// Whether the client has answered this, or a mark says it that no answer has set aside.
+pub spec fn is_said(brief: Brief, topic: Topic, quantity: Quantity) -> Bool {
+  (any answer in brief.answers { answer.topic == topic and answer.quantity == quantity })
+    or any mark in brief.marks {
+      mark.meaning == :quantity(topic, quantity)
+        and every answer in brief.answers { not sets_aside(answer, mark) }
+    }
 }
 
 // All that the letter and the client's answers say about one count.
 pub fn Brief.said(self, topic: Topic) -> List<Quantity> {
-  // No marked quantity is dropped unless an answer overruled it, and none is made up.
+  // No marked quantity is dropped unless an answer overruled it, and no answer is dropped.
   claim every mark in @marks {
     if mark.meaning is :quantity(counted, quantity) and counted == topic {
-      result.has(quantity) or any answer in @answers { answer.overrules.has(mark) }
+      result.has(quantity) or any answer in @answers { sets_aside(answer, mark) }
     }
   }
 
   claim every answer in @answers { answer.topic != topic or result.has(answer.quantity) }
-  claim every quantity in result {
-    (any mark in @marks { mark.meaning == :quantity(topic, quantity) })
-      or any answer in @answers { answer.topic == topic and answer.quantity == quantity }
-  }
+
+  // Nothing is made up, and what an answer overruled is left out.
+  claim every quantity in result { is_said(self, topic, quantity) }
 
   @marks.filter_map(mark => @standing_quantity(mark, topic))
     + @answers_on(topic).map(answer => answer.quantity)

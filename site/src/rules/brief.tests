@@ -79,6 +79,19 @@ test "a new answer replaces an earlier one that it contradicts" {
   expect said(brief, :forward(borrowing)) == ["at least one", "at most five"]
 }
 
+test "an answer from a file can't set aside a mark that agrees with it, or is on another count" {
+  (books, members) = (Topic.forward(borrowing), Topic.backward(borrowing))
+  var brief = library([count(books, "may"), count(members, "several"), count(books, "many")])
+  brief.answers.push(Answer {
+    topic: books,
+    quantity: helpers.quantity("at most one"),
+    overrules: brief.marks,
+  })
+
+  expect said(brief, books) == ["possibly none", "at most one"]
+  expect said(brief, members) == ["possibly several"]
+}
+
 test "all of a property's marks share a type" {
   var brief = marked([:property(phone, :text), :property(phone, :date)])
   brief.set_type(phone, :number)
