@@ -76,6 +76,8 @@ pub fn Concept.kind(self) -> Kind {
 }
 
 pub fn Concept.topics(self) -> List<Topic> {
+  claim every topic: Topic { result.has(topic) == (topic.concept() == self) }
+
   match self {
     :thing(_) => []
     :property(property) => [:property(property)]
@@ -84,6 +86,9 @@ pub fn Concept.topics(self) -> List<Topic> {
 }
 
 pub fn Owner.concept(self) -> Concept {
+  claim if self is :thing(name) { result == :thing(name) }
+  claim if self is :relationship(link) { result == :relationship(link) }
+
   match self {
     :thing(name) => :thing(name)
     :relationship(relationship) => :relationship(relationship)
@@ -91,6 +96,9 @@ pub fn Owner.concept(self) -> Concept {
 }
 
 pub fn Topic.concept(self) -> Concept {
+  claim if self is :forward(link) | :backward(link) { result == :relationship(link) }
+  claim if self is :property(property) { result == :property(property) }
+
   match self {
     :forward(relationship) | :backward(relationship) => :relationship(relationship)
     :property(property) => :property(property)

@@ -3,7 +3,29 @@ import ./brief { Brief, Mark }
 import ./meaning { Concept, Meaning, Owner, Property, Relationship, Topic }
 
 pub spec fn is_marked(brief: Brief, concept: Concept) -> Bool {
-  any mark in brief.marks { mark.meaning.concept() == concept }
+  any mark in brief.marks {
+    match concept {
+      :thing(name) => mark.meaning == :thing(name)
+      :property(property) => mark.meaning is :property(marked, _) and marked == property
+      :relationship(link) => mark.meaning == :relationship(link)
+    }
+  }
+}
+
+// A concept has a part in the design while it's marked, and so is all that it hangs from.
+pub spec fn is_in_design(brief: Brief, concept: Concept) -> Bool {
+  is_marked(brief, concept) and match concept {
+    :thing(_) => true
+    :relationship(link) => are_ends_marked(brief, link)
+    :property(property) => match property.owner {
+      :thing(name) => is_marked(brief, :thing(name))
+      :relationship(link) => is_marked(brief, :relationship(link)) and are_ends_marked(brief, link)
+    }
+  }
+}
+
+spec fn are_ends_marked(brief: Brief, link: Relationship) -> Bool {
+  is_marked(brief, :thing(link.from)) and is_marked(brief, :thing(link.to))
 }
 
 pub fn has_thing(brief: Brief, name: Str) -> Bool {
@@ -14,10 +36,7 @@ pub fn has_thing(brief: Brief, name: Str) -> Bool {
 
 // A relationship counts while it and the things at both of its ends are marked.
 pub fn has_relationship(brief: Brief, link: Relationship) -> Bool {
-  claim result
-    == (is_marked(brief, :relationship(link))
-      and is_marked(brief, :thing(link.from))
-      and is_marked(brief, :thing(link.to)))
+  claim result == is_in_design(brief, :relationship(link))
 
   brief.marks.any(mark => mark.meaning == :relationship(link))
     and has_thing(brief, link.from)
@@ -25,6 +44,8 @@ pub fn has_relationship(brief: Brief, link: Relationship) -> Bool {
 }
 
 pub fn has_owner(brief: Brief, owner: Owner) -> Bool {
+  claim result == is_in_design(brief, owner.concept())
+
   match owner {
     :thing(name) => has_thing(brief, name)
     :relationship(link) => has_relationship(brief, link)
@@ -33,11 +54,15 @@ pub fn has_owner(brief: Brief, owner: Owner) -> Bool {
 
 // A property counts while it and its owner are marked.
 pub fn has_property(brief: Brief, property: Property) -> Bool {
+  claim result == is_in_design(brief, :property(property))
+
   brief.marks.any(mark => mark.meaning.concept() == :property(property))
     and has_owner(brief, property.owner)
 }
 
 pub fn has_topic(brief: Brief, topic: Topic) -> Bool {
+  claim result == is_in_design(brief, topic.concept())
+
   match topic {
     :forward(link) | :backward(link) => has_relationship(brief, link)
     :property(property) => has_property(brief, property)
@@ -46,6 +71,8 @@ pub fn has_topic(brief: Brief, topic: Topic) -> Bool {
 
 // A mark is loose if what it hangs from is no longer marked. It then has no part in the design.
 pub fn is_loose(brief: Brief, mark: Mark) -> Bool {
+  claim if brief.marks.has(mark) { result == not is_in_design(brief, mark.meaning.subject()) }
+
   match mark.meaning {
     :thing(_) => false
     :property(property, _) => not has_owner(brief, property.owner)
@@ -55,6 +82,7 @@ pub fn is_loose(brief: Brief, mark: Mark) -> Bool {
 }
 
 pub fn things(brief: Brief) -> List<Text> {
+  claim result.all_distinct(name => name)
   claim every name in result { has_thing(brief, name) }
   claim every name: Text {
     if has_thing(brief, name) { result.has(name) }
@@ -69,6 +97,7 @@ pub fn things(brief: Brief) -> List<Text> {
 }
 
 pub fn relationships(brief: Brief) -> List<Relationship> {
+  claim result.all_distinct(link => link)
   claim every link in result { has_relationship(brief, link) }
   claim every link: Relationship {
     if has_relationship(brief, link) { result.has(link) }
@@ -89,6 +118,7 @@ pub fn relationships(brief: Brief) -> List<Relationship> {
 }
 
 pub fn properties(brief: Brief) -> List<Property> {
+  claim result.all_distinct(property => property)
   claim every property in result { has_property(brief, property) }
   claim every property: Property {
     if has_property(brief, property) { result.has(property) }
@@ -112,11 +142,32 @@ pub fn properties(brief: Brief) -> List<Property> {
 
 // Every count that the design depends on: both ends of each relationship, and each property.
 pub fn topics(brief: Brief) -> List<Topic> {
+  claim result.all_distinct(topic => topic)
   claim every topic in result { has_topic(brief, topic) }
   claim every topic: Topic {
     if has_topic(brief, topic) { result.has(topic) }
   }
 
-  ends = relationships(brief).flat_map(link => [Topic.forward(link), :backward(link)])
-  ends + properties(brief).map(property => Topic.property(property))
+  ends(relationships(brief)) + properties(brief).map(property => Topic.property(property))
+}
+
+fn ends(links: [Relationship]) -> List<Topic> {
+  proved require links.all_distinct(link => link)
+  claim result.all_distinct(topic => topic)
+  claim every link in links { result.has(:forward(link)) and result.has(:backward(link)) }
+  claim every topic in result {
+    topic is :forward(link) | :backward(link) and links.has(link)
+  }
+
+  var found = List<Topic>()
+  for at, link in links {
+    invariant every topic in found {
+      topic is :forward(seen) | :backward(seen) and links[..at].has(seen)
+    }
+
+    found.push(:forward(link))
+    found.push(:backward(link))
+  }
+
+  found
 }

@@ -2,7 +2,7 @@
 import ./brief { Brief, Mark }
 import ./meaning { Topic }
 import ./outline { has_topic }
-import ./quantity { Most, Quantity, Tally, disagree, tally }
+import ./quantity { Most, Quantity, Tally, are_disputed, disagree, tally }
 
 pub data Question { key topic: Topic, tally: Tally }
 
@@ -19,6 +19,10 @@ pub fn questions(brief: Brief) -> List<Question> {
     has_topic(brief, question.topic) and is_open(brief.said(question.topic))
   }
 
+  // Each is asked once, and carries what has been said about its own count.
+  claim result.all_distinct(question => question.topic)
+  claim every question in result { question.tally == tally(brief.said(question.topic)) }
+
   var found = List<Question>()
   topics = outline.topics(brief)
   for at, topic in topics {
@@ -28,6 +32,9 @@ pub fn questions(brief: Brief) -> List<Question> {
       }
     }
 
+    invariant found.all_distinct(question => question.topic)
+    invariant every question in found { topics[..at].has(question.topic) }
+
     if unsettled(brief.said(topic)) is some(known) { found.push(Question { topic, tally: known }) }
   }
 
@@ -36,18 +43,17 @@ pub fn questions(brief: Brief) -> List<Question> {
 
 fn unsettled(said: [Quantity]) -> Tally? {
   claim (result is not none) == is_open(said)
+  claim result is none or result == tally(said)
 
   known = tally(said)
   if known.is_settled() { none } else { known }
 }
 
-spec fn is_open(said: [Quantity]) -> Bool {
+pub spec fn is_open(said: [Quantity]) -> Bool {
   opaque
   lacks_fewest = every q in said { not q.says_required() and not q.says_optional() }
   lacks_most = every q in said { not q.says_several() and not q.says_single() }
-  lacks_fewest or lacks_most or any a in said {
-    any b in said { disagree(a, b) }
-  }
+  lacks_fewest or lacks_most or are_disputed(said)
 }
 
 // The answers to offer. They're the sides of a dispute, or else the ways to fill in what's missing.
@@ -80,6 +86,14 @@ pub fn choices(brief: Brief, question: Question) -> List<Quantity> {
 pub type Standing = sound | loose | overruled | disputed
 
 pub fn standing(brief: Brief, mark: Mark) -> Standing {
+  // A mark is shown as disputed just when it stands, and something else that's said disagrees.
+  claim (result == :disputed)
+    == (mark.meaning is :quantity(topic, quantity)
+      and has_topic(brief, topic)
+      and not brief.is_overruled(mark)
+      and any other in brief.said(topic) { disagree(quantity, other) })
+  claim (result == :overruled) == (brief.is_overruled(mark) and not outline.is_loose(brief, mark))
+
   if outline.is_loose(brief, mark) { return :loose }
   :quantity(topic, quantity) = mark.meaning else return :sound
   if brief.is_overruled(mark) { return :overruled }
