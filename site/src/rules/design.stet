@@ -1,12 +1,17 @@
 // Derives the tables from a brief's marks.
 import ./brief { Brief }
+import ./design_spec {
+  has_own_property, is_founded, is_founded_column, is_kept_by_from, is_kept_by_to, is_linking_table,
+  is_many_to_many, keeps_its_rule,
+}
 import ./meaning { Concept, Owner, Property, Relationship, Topic }
 import ./outline { has_property, has_relationship, has_thing, is_marked }
 import ./quantity { Tally, are_optional, are_required, are_several, are_single, tally }
 import ./schema { Column, Role, Rule, Table }
 
 pub fn tables(brief: Brief) -> List<Table> {
-  // Every table and column traces to a marked phrase, and rests on no guess about a quantity.
+  // Every table and column traces to a marked phrase, keeps the rule that it cites, and rests on no
+  // guess about a quantity.
   claim every table in result { is_founded(brief, table) }
 
   // A many-to-many relationship always gets a linking table, which points at both of its things.
@@ -34,64 +39,16 @@ pub fn tables(brief: Brief) -> List<Table> {
   for_things + for_links + for_values
 }
 
-spec fn is_many_to_many(brief: Brief, link: Relationship) -> Bool {
-  are_several(brief.said(:forward(link))) and are_several(brief.said(:backward(link)))
-}
-
-spec fn is_linking_table(table: Table, link: Relationship) -> Bool {
-  table.concept == :relationship(link)
-    and (any column in table.columns { column.role == :from_end(link) })
-    and (any column in table.columns { column.role == :to_end(link) })
-}
-
-spec fn is_founded(brief: Brief, table: Table) -> Bool {
-  opaque
-  is_marked(brief, table.concept)
-    and every column in table.columns { is_founded_column(brief, table.concept, column) }
-}
-
-spec fn is_founded_column(brief: Brief, home: Concept, column: Column) -> Bool {
-  is_marked(brief, column.concept()) and match column.role {
-    :id(concept) => concept == home
-    :owner(property) => home == :property(property) and are_several(brief.said(:property(property)))
-    :value(property) => home == :property(property)
-      or (home == property.owner.concept()
-        and not are_several(brief.said(:property(property)))
-        and requires_as_said(brief, column, :property(property)))
-    :to_end(link) => is_unique_as_said(brief, column, :backward(link))
-      and (home == :relationship(link) or holds_one(brief, home, column, link.from, :forward(link)))
-    :from_end(link) => is_unique_as_said(brief, column, :forward(link))
-      and (home == :relationship(link) or holds_one(brief, home, column, link.to, :backward(link)))
-  }
-}
-
-// A foreign key has room for one partner, so it's used only where one is said to be the most.
-spec fn holds_one(brief: Brief, home: Concept, column: Column, thing: Str, topic: Topic) -> Bool {
-  home is :thing(name)
-    and name == thing
-    and are_single(brief.said(topic))
-    and requires_as_said(brief, column, topic)
-}
-
-spec fn requires_as_said(brief: Brief, column: Column, topic: Topic) -> Bool {
-  (column.is_required == true) == are_required(brief.said(topic))
-    and (column.is_required == false) == are_optional(brief.said(topic))
-}
-
-spec fn is_unique_as_said(brief: Brief, column: Column, topic: Topic) -> Bool {
-  (column.is_unique == true) == are_single(brief.said(topic))
-    and (column.is_unique == false) == are_several(brief.said(topic))
-}
-
 pub fn known(brief: Brief, topic: Topic) -> Tally { tally(brief.said(topic)) }
 
 // How a relationship is stored. While it's undecided, it's given no column at all.
 pub type Shape = undecided | linking_table | key_in_from | key_in_to
 
 pub fn shape(brief: Brief, link: Relationship) -> Shape {
-  claim if is_many_to_many(brief, link) { result == :linking_table }
-  claim if result == :key_in_from { are_single(brief.said(:forward(link))) }
-  claim if result == :key_in_to { are_single(brief.said(:backward(link))) }
+  claim (result == :linking_table)
+    == (is_many_to_many(brief, link) or has_own_property(brief, link))
+  claim (result == :key_in_from) == is_kept_by_from(brief, link)
+  claim (result == :key_in_to) == is_kept_by_to(brief, link)
 
   if has_details(brief, link) { return :linking_table }
   (forward, backward) = (known(brief, :forward(link)), known(brief, :backward(link)))
@@ -109,6 +66,8 @@ table shape_for(forward_several: Bool?, backward_several: Bool?, only_to_needs_o
 }
 
 fn has_details(brief: Brief, link: Relationship) -> Bool {
+  claim result == has_own_property(brief, link)
+
   brief.marks.any(mark => mark.meaning is :property(it, _) and it.owner == :relationship(link))
 }
 
@@ -130,17 +89,41 @@ fn thing_table(brief: Brief, name: Str, links: [Relationship], properties: [Prop
 }
 
 fn linking_table(brief: Brief, link: Relationship, properties: [Property]) -> Table {
-  proved require has_relationship(brief, link)
+  proved require has_relationship(brief, link) and shape(brief, link) == :linking_table
   proved require every property in properties { has_property(brief, property) }
   claim is_linking_table(result, link) and is_founded(brief, result)
 
-  rule: Rule = if has_details(brief, link) { :pair_details } else { :linking_table }
-  var columns = List<Column>()
-  if rule == :pair_details { columns.push(id_column(:relationship(link), rule)) }
-  columns.push(from_key(brief, link, rule, true))
-  columns.push(to_key(brief, link, rule, true))
-  columns.append(value_columns(brief, :relationship(link), properties))
-  Table { concept: :relationship(link), rule, columns }
+  if has_details(brief, link) {
+    details_table(brief, link, properties)
+  } else {
+    Table {
+      concept: :relationship(link),
+      rule: :linking_table,
+      columns: pair(brief, link, :linking_table),
+    }
+  }
+}
+
+fn details_table(brief: Brief, link: Relationship, properties: [Property]) -> Table {
+  proved require has_relationship(brief, link) and has_own_property(brief, link)
+  proved require every property in properties { has_property(brief, property) }
+  claim is_linking_table(result, link) and is_founded(brief, result)
+
+  columns = [id_column(:relationship(link), :pair_details)]
+    + pair(brief, link, :pair_details)
+    + value_columns(brief, :relationship(link), properties)
+
+  prove columns[1].role == :from_end(link) and columns[2].role == :to_end(link)
+  Table { concept: :relationship(link), rule: :pair_details, columns }
+}
+
+fn pair(brief: Brief, link: Relationship, rule: Rule) -> List<Column> {
+  proved require has_relationship(brief, link)
+  proved require rule == if has_own_property(brief, link) { :pair_details } else { :linking_table }
+  claim result is [from, to] and from.role == :from_end(link) and to.role == :to_end(link)
+  claim every column in result { is_founded_column(brief, :relationship(link), column) }
+
+  [from_key(brief, link, rule, true), to_key(brief, link, rule, true)]
 }
 
 fn value_tables(brief: Brief, properties: [Property]) -> List<Table> {
@@ -167,6 +150,7 @@ fn id_column(concept: Concept, rule: Rule) -> Column {
 fn value_columns(brief: Brief, owner: Owner, properties: [Property]) -> List<Column> {
   proved require every property in properties { has_property(brief, property) }
   claim every column in result { is_founded_column(brief, owner.concept(), column) }
+  claim every column in result { column.role is :value(_) }
 
   properties
     .filter(it => it.owner == owner and known(brief, :property(it)).is_several != true)

@@ -44,7 +44,11 @@ pub fn Column.target(self) -> Concept? {
   }
 }
 
-pub fn Table.has_id(self) -> Bool { @columns.any(column => column.role is :id(_)) }
+pub fn Table.has_id(self) -> Bool {
+  claim result == any column in @columns { column.role is :id(_) }
+
+  @columns.any(column => column.role is :id(_))
+}
 
 // A table that has no id is keyed by all of its columns.
 pub fn Table.is_key(self, column: Column) -> Bool { column.role is :id(_) or not @has_id() }

@@ -1,0 +1,170 @@
+// What a design has to be, in terms of the marks and answers alone. design.stet is proved against
+// this, and shares none of its decisions with it.
+import ./brief { Brief }
+import ./meaning { Concept, Property, Relationship, Topic }
+import ./outline { is_in_design }
+import ./quantity { are_optional, are_required, are_several, are_single }
+import ./schema { Column, Role, Table }
+
+pub spec fn is_many_to_many(brief: Brief, link: Relationship) -> Bool {
+  are_several(brief.said(:forward(link))) and are_several(brief.said(:backward(link)))
+}
+
+pub spec fn has_own_property(brief: Brief, link: Relationship) -> Bool {
+  any mark in brief.marks {
+    mark.meaning is :property(property, _) and property.owner == :relationship(link)
+  }
+}
+
+// A foreign key has room for one partner, so it's used only where one is said to be the most.
+pub spec fn is_kept_by_from(brief: Brief, link: Relationship) -> Bool {
+  are_single(brief.said(:forward(link)))
+    and not has_own_property(brief, link)
+    and not is_kept_by_to(brief, link)
+}
+
+// If it's one each way, the side that must have a partner does the pointing.
+pub spec fn is_kept_by_to(brief: Brief, link: Relationship) -> Bool {
+  (forward, backward) = (brief.said(:forward(link)), brief.said(:backward(link)))
+  are_single(backward)
+    and not has_own_property(brief, link)
+    and (not are_single(forward) or (are_required(backward) and not are_required(forward)))
+}
+
+pub spec fn has_role(table: Table, role: Role) -> Bool {
+  any column in table.columns { column.role == role }
+}
+
+pub spec fn is_linking_table(table: Table, link: Relationship) -> Bool {
+  table.concept == :relationship(link)
+    and has_role(table, :from_end(link))
+    and has_role(table, :to_end(link))
+}
+
+// The table and its columns stand for what's marked, keep the rules that they cite, and rest on no
+// guess about a quantity.
+pub spec fn is_founded(brief: Brief, table: Table) -> Bool {
+  opaque
+  is_in_design(brief, table.concept)
+    and keeps_its_rule(brief, table)
+    and every column in table.columns { is_founded_column(brief, table.concept, column) }
+}
+
+pub spec fn keeps_its_rule(brief: Brief, table: Table) -> Bool {
+  match table.concept {
+    :thing(_) => table.rule is none and is_keyed_by_id(table)
+    :relationship(link) => if has_own_property(brief, link) {
+      table.rule == :pair_details and is_linking_table(table, link) and is_keyed_by_id(table)
+    } else {
+      table.rule == :linking_table
+        and is_many_to_many(brief, link)
+        and has_each_once(table, :from_end(link), :to_end(link))
+    }
+    :property(property) => table.rule == :value_table
+      and are_several(brief.said(:property(property)))
+      and has_each_once(table, :owner(property), :value(property))
+  }
+}
+
+// The id comes first, so that no other column can take its name.
+spec fn is_keyed_by_id(table: Table) -> Bool {
+  table.columns.first()?.role == :id(table.concept)
+    and every column in table.columns { table.is_key(column) == (column.role is :id(_)) }
+}
+
+// The two columns are the whole of the table and its key, so a pair can't recur.
+spec fn has_each_once(table: Table, first: Role, second: Role) -> Bool {
+  table.columns is [a, b]
+    and a.role == first
+    and b.role == second
+    and table.is_key(a)
+    and table.is_key(b)
+}
+
+// `home` is what the column's table stands for.
+pub spec fn is_founded_column(brief: Brief, home: Concept, column: Column) -> Bool {
+  opaque
+  is_in_design(brief, column.concept()) and match column.role {
+    :id(concept) => concept == home
+      and column.concept() == home
+      and column.target() is none
+      and column.rule == (if home is :thing(_) { :own_id } else { :pair_details })
+      and is_plain_and_required(column)
+    :owner(property) =>
+      is_in_value_table(home, column, property) and column.target() == property.owner.concept()
+    :value(property) => column.target() is none
+      and if are_several(brief.said(:property(property))) {
+        is_in_value_table(home, column, property)
+      } else {
+        is_one_column(brief, home, column, property)
+      }
+    :to_end(link) => points(brief, column, link, link.to, :backward(link))
+      and (is_in_linking_table(brief, home, column, link)
+        or (is_kept_by_from(brief, link)
+          and is_foreign_key(brief, home, column, link.from, :forward(link))))
+    :from_end(link) => points(brief, column, link, link.from, :forward(link))
+      and (is_in_linking_table(brief, home, column, link)
+        or (is_kept_by_to(brief, link)
+          and is_foreign_key(brief, home, column, link.to, :backward(link))))
+  }
+}
+
+spec fn is_plain_and_required(column: Column) -> Bool {
+  column.is_required == true and column.is_unique == false
+}
+
+spec fn is_in_value_table(home: Concept, column: Column, property: Property) -> Bool {
+  home == :property(property)
+    and column.concept() == home
+    and column.rule == :value_table
+    and is_plain_and_required(column)
+}
+
+spec fn is_one_column(brief: Brief, home: Concept, column: Column, property: Property) -> Bool {
+  home == property.owner.concept()
+    and column.concept() == :property(property)
+    and column.rule == :one_column
+    and column.is_unique == false
+    and requires_as_said(brief, column, :property(property))
+}
+
+// `partners` counts how many rows may point at the same thing.
+spec fn points(
+  brief: Brief,
+  column: Column,
+  link: Relationship,
+  at: Text,
+  partners: Topic,
+) -> Bool {
+  column.concept() == :relationship(link)
+    and column.target() == :thing(at)
+    and (column.is_unique == true) == are_single(brief.said(partners))
+    and (column.is_unique == false) == are_several(brief.said(partners))
+}
+
+// Half a pair would mean nothing, so both keys are required.
+spec fn is_in_linking_table(
+  brief: Brief,
+  home: Concept,
+  column: Column,
+  link: Relationship,
+) -> Bool {
+  home == :relationship(link)
+    and column.is_required == true
+    and column.rule == (if has_own_property(brief, link) { :pair_details } else { :linking_table })
+}
+
+spec fn is_foreign_key(
+  brief: Brief,
+  home: Concept,
+  column: Column,
+  thing: Text,
+  topic: Topic,
+) -> Bool {
+  home == :thing(thing) and column.rule == :foreign_key and requires_as_said(brief, column, topic)
+}
+
+spec fn requires_as_said(brief: Brief, column: Column, topic: Topic) -> Bool {
+  (column.is_required == true) == are_required(brief.said(topic))
+    and (column.is_required == false) == are_optional(brief.said(topic))
+}
