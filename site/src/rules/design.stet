@@ -1,41 +1,71 @@
 // Derives the tables from a brief's marks.
 import ./brief { Brief }
 import ./design_spec {
-  has_own_property, is_founded, is_founded_column, is_kept_by_from, is_kept_by_to, is_linking_table,
-  is_many_to_many, keeps_its_rule,
+  has_column, has_own_property, has_role, holds_keys, holds_values, home_of, is_founded,
+  is_founded_column, is_kept_by_from, is_kept_by_to, is_linking_table, is_many_to_many,
 }
 import ./meaning { Concept, Owner, Property, Relationship, Topic }
-import ./outline { has_property, has_relationship, has_thing, is_marked }
-import ./quantity { Tally, are_optional, are_required, are_several, are_single, tally }
-import ./schema { Column, Role, Rule, Table }
+import ./outline { has_property, has_relationship, has_thing }
+import ./quantity { Tally, are_several, tally }
+import ./schema { Column, Rule, Table }
 
 pub fn tables(brief: Brief) -> List<Table> {
-  // Every table and column traces to a marked phrase, keeps the rule that it cites, and rests on no
-  // guess about a quantity.
+  // Every table and column traces to a marked phrase, keeps the rule that it cites, and rests on
+  // no guess about a quantity.
   claim every table in result { is_founded(brief, table) }
 
-  // A many-to-many relationship always gets a linking table, which points at both of its things.
+  // A many-to-many relationship always gets a linking table, and so does one with properties.
   claim every link: Relationship {
-    if has_relationship(brief, link) and is_many_to_many(brief, link) {
+    if has_relationship(brief, link)
+        and (is_many_to_many(brief, link) or has_own_property(brief, link)) {
       any table in result { is_linking_table(table, link) }
     }
   }
 
   // Every marked thing gets a table.
   claim every name: Text {
-    if has_thing(brief, name) {
-      any table in result { table.concept == :thing(name) }
+    if has_thing(brief, name) { has_column(result, :thing(name), :id(:thing(name))) }
+  }
+
+  // Any other relationship that's decided gets its foreign key.
+  claim every link: Relationship {
+    if has_relationship(brief, link) and is_kept_by_from(brief, link) {
+      has_column(result, :thing(link.from), :to_end(link))
     }
   }
 
+  claim every link: Relationship {
+    if has_relationship(brief, link) and is_kept_by_to(brief, link) {
+      has_column(result, :thing(link.to), :from_end(link))
+    }
+  }
+
+  // Every property gets a column, which is in a table of its own if it has several values.
+  claim every property: Property {
+    if has_property(brief, property) {
+      has_column(result, home_of(brief, property), :value(property))
+    }
+  }
+
+  // Nothing gets two tables.
+  claim result.all_distinct(table => table.concept)
+
   links = outline.relationships(brief)
   properties = outline.properties(brief)
-  linked = links.filter(link => shape(brief, link) == :linking_table)
-  for_things = outline.things(brief).map(name => thing_table(brief, name, links, properties))
-  for_links = linked.map(link => linking_table(brief, link, properties))
+  for_things = thing_tables(brief, links, properties)
+  for_links = linking_tables(brief, links, properties)
   for_values = value_tables(brief, properties)
-  prove every table in for_things { is_founded(brief, table) }
-  prove every table in for_links { is_founded(brief, table) }
+  prove every property in properties {
+    match home_of(brief, property) {
+      :thing(name) =>
+        has_thing(brief, name) and has_column(for_things, :thing(name), :value(property))
+      :relationship(link) => links.has(link)
+        and has_own_property(brief, link)
+        and has_column(for_links, :relationship(link), :value(property))
+      :property(_) => has_column(for_values, :property(property), :value(property))
+    }
+  }
+
   for_things + for_links + for_values
 }
 
@@ -71,12 +101,31 @@ fn has_details(brief: Brief, link: Relationship) -> Bool {
   brief.marks.any(mark => mark.meaning is :property(it, _) and it.owner == :relationship(link))
 }
 
+fn thing_tables(brief: Brief, links: [Relationship], properties: [Property]) -> List<Table> {
+  proved require every link in links { has_relationship(brief, link) }
+  proved require every property in properties { has_property(brief, property) }
+  claim result.all_distinct(table => table.concept)
+  claim every table in result {
+    table.concept is :thing(_)
+      and is_founded(brief, table)
+      and holds_values(brief, table, properties)
+      and holds_keys(brief, table, links)
+  }
+
+  claim every name: Text {
+    if has_thing(brief, name) { has_column(result, :thing(name), :id(:thing(name))) }
+  }
+
+  outline.things(brief).map(name => thing_table(brief, name, links, properties))
+}
+
 fn thing_table(brief: Brief, name: Str, links: [Relationship], properties: [Property]) -> Table {
   proved require has_thing(brief, name)
   proved require every link in links { has_relationship(brief, link) }
   proved require every property in properties { has_property(brief, property) }
   claim result.concept is :thing(named) and named == name
-  claim is_founded(brief, result)
+  claim is_founded(brief, result) and holds_values(brief, result, properties)
+  claim has_role(result, :id(:thing(name))) and holds_keys(brief, result, links)
 
   outward = links.filter(link => link.from == name and shape(brief, link) == :key_in_from)
   inward = links.filter(link => link.to == name and shape(brief, link) == :key_in_to)
@@ -88,10 +137,32 @@ fn thing_table(brief: Brief, name: Str, links: [Relationship], properties: [Prop
   Table { concept: :thing(name), rule: none, columns }
 }
 
+fn linking_tables(brief: Brief, links: [Relationship], properties: [Property]) -> List<Table> {
+  proved require every link in links { has_relationship(brief, link) }
+  proved require links.all_distinct(link => link)
+  proved require every property in properties { has_property(brief, property) }
+  claim result.all_distinct(table => table.concept)
+  claim every table in result {
+    table.concept is :relationship(_)
+      and is_founded(brief, table)
+      and holds_values(brief, table, properties)
+  }
+
+  claim every link in links {
+    if is_many_to_many(brief, link) or has_own_property(brief, link) {
+      any table in result { is_linking_table(table, link) }
+    }
+  }
+
+  linked = links.filter(link => shape(brief, link) == :linking_table)
+  linked.map(link => linking_table(brief, link, properties))
+}
+
 fn linking_table(brief: Brief, link: Relationship, properties: [Property]) -> Table {
   proved require has_relationship(brief, link) and shape(brief, link) == :linking_table
   proved require every property in properties { has_property(brief, property) }
   claim is_linking_table(result, link) and is_founded(brief, result)
+  claim holds_values(brief, result, properties)
 
   if has_details(brief, link) {
     details_table(brief, link, properties)
@@ -108,6 +179,7 @@ fn details_table(brief: Brief, link: Relationship, properties: [Property]) -> Ta
   proved require has_relationship(brief, link) and has_own_property(brief, link)
   proved require every property in properties { has_property(brief, property) }
   claim is_linking_table(result, link) and is_founded(brief, result)
+  claim holds_values(brief, result, properties)
 
   columns = [id_column(:relationship(link), :pair_details)]
     + pair(brief, link, :pair_details)
@@ -128,7 +200,14 @@ fn pair(brief: Brief, link: Relationship, rule: Rule) -> List<Column> {
 
 fn value_tables(brief: Brief, properties: [Property]) -> List<Table> {
   proved require every property in properties { has_property(brief, property) }
-  claim every table in result { is_founded(brief, table) }
+  proved require properties.all_distinct(property => property)
+  claim every table in result { is_founded(brief, table) and table.concept is :property(_) }
+  claim result.all_distinct(table => table.concept)
+  claim every property in properties {
+    if are_several(brief.said(:property(property))) {
+      has_column(result, :property(property), :value(property))
+    }
+  }
 
   listed = properties.filter(it => known(brief, :property(it)).is_several == true)
   listed.map(property => value_table(brief, property))
@@ -137,6 +216,7 @@ fn value_tables(brief: Brief, properties: [Property]) -> List<Table> {
 fn value_table(brief: Brief, property: Property) -> Table {
   proved require has_property(brief, property) and are_several(brief.said(:property(property)))
   claim is_founded(brief, result)
+  claim result.concept == :property(property) and has_role(result, :value(property))
 
   owner = Column { role: :owner(property), rule: :value_table, is_required: true }
   value = Column { role: :value(property), rule: :value_table, is_required: true }
@@ -151,6 +231,11 @@ fn value_columns(brief: Brief, owner: Owner, properties: [Property]) -> List<Col
   proved require every property in properties { has_property(brief, property) }
   claim every column in result { is_founded_column(brief, owner.concept(), column) }
   claim every column in result { column.role is :value(_) }
+  claim every property in properties {
+    if home_of(brief, property) == owner.concept() {
+      any column in result { column.role == :value(property) }
+    }
+  }
 
   properties
     .filter(it => it.owner == owner and known(brief, :property(it)).is_several != true)

@@ -31,8 +31,41 @@ pub spec fn is_kept_by_to(brief: Brief, link: Relationship) -> Bool {
     and (not are_single(forward) or (are_required(backward) and not are_required(forward)))
 }
 
+// What the table that holds a property's values stands for.
+pub spec fn home_of(brief: Brief, property: Property) -> Concept {
+  if are_several(brief.said(:property(property))) {
+    :property(property)
+  } else {
+    property.owner.concept()
+  }
+}
+
 pub spec fn has_role(table: Table, role: Role) -> Bool {
   any column in table.columns { column.role == role }
+}
+
+pub spec fn has_column(tables: [Table], home: Concept, role: Role) -> Bool {
+  any table in tables { table.concept == home and has_role(table, role) }
+}
+
+// The table has a column for each of these properties that belongs in it.
+pub spec fn holds_values(brief: Brief, table: Table, properties: [Property]) -> Bool {
+  every property in properties {
+    if home_of(brief, property) == table.concept { has_role(table, :value(property)) }
+  }
+}
+
+pub spec fn holds_keys(brief: Brief, table: Table, links: [Relationship]) -> Bool {
+  (every link in links {
+    if table.concept == :thing(link.from) and is_kept_by_from(brief, link) {
+      has_role(table, :to_end(link))
+    }
+  })
+    and every link in links {
+      if table.concept == :thing(link.to) and is_kept_by_to(brief, link) {
+        has_role(table, :from_end(link))
+      }
+    }
 }
 
 pub spec fn is_linking_table(table: Table, link: Relationship) -> Bool {
