@@ -1,4 +1,4 @@
-import ./helpers { Picks, at, borrowing, count, library, marked, phone }
+import ./helpers { Changes, Picks, at, borrowing, count, library, marked, phone }
 import ./meaning { Meaning }
 import ./names
 
@@ -88,14 +88,28 @@ test "names that would collide are numbered" {
   expect sketch(brief) == ["e_mail(id! id_2?)", "e_mail_2(id!)"]
 }
 
+test "names that would collide only in PostgreSQL are numbered too" {
+  long = "a".repeat(63)
+  brief = marked([
+    :thing("{long} home"),
+    :thing("{long} work"),
+    :property(Property { owner: :thing("{long} home"), name: "xmin" }, :number),
+  ])
+
+  expect sketch(brief) == ["{long}(id! xmin_2?)", "{"a".repeat(61)}_2(id!)"]
+}
+
 test "unmarking a thing takes away all that hung from it" {
   var brief = library([:property(phone, :text), count(:backward(borrowing), "one")])
   brief.remove_mark(at(0))
   expect sketch(brief) == ["book(id!)"]
 }
 
-test "every property and decided link is stored, and every key points at a table" (picks: Picks) {
-  brief = helpers.generated(picks)
+test "every property and decided link is stored, and every key points at a table" (
+  picks: Picks,
+  changes: Changes,
+) {
+  brief = helpers.worked_on(picks, changes)
   designed = tables(brief)
   columns = designed.flat_map(table => table.columns)
   for property in outline.properties(brief) {

@@ -1,6 +1,7 @@
 import ./brief { Brief }
 import ./letter { Span }
-import ./meaning { Meaning, Owner, Property, Relationship, Topic }
+import ./meaning { Meaning, Owner, Property, Relationship, Topic, ValueType }
+import ./outline
 import ./quantity { Quantity }
 import ./quantity_words
 
@@ -18,12 +19,15 @@ pub fn at(sentence: Size) -> Span { Span { sentence, first: 0, last: 0 } }
 
 // A brief that has one sentence for each meaning.
 pub fn marked(meanings: [Meaning]) -> Brief {
-  var brief = Brief("Test", "Some words here. ".repeat(meanings.size))
-  for index, meaning in meanings {
-    brief.add_mark(at(index), meaning) catch _ { panic("each sentence has room for a mark") }
-  }
-
+  var brief = Brief("Test", "")
+  for meaning in meanings { add_sentence(edit brief, meaning) }
   brief
+}
+
+fn add_sentence(edit brief: Brief, meaning: Meaning) {
+  index = brief.sentences.size
+  brief.add_text("Some words here{index + 1}.")
+  brief.add_mark(at(index), meaning) catch _ { panic("each sentence has room for a mark") }
 }
 
 // Members borrow books. That takes three sentences, so the fourth has the first of `more`.
@@ -35,7 +39,18 @@ pub fn library(more: [Meaning]) -> Brief {
 
 // With so few names, generated marks often mention the same things.
 pub type Noun = cat | dog | vet | pen
-pub type Bound = one | several | none_or_one | may | up_to_two
+
+pub type Bound =
+  | one
+  | several
+  | none_or_one
+  | may
+  | up_to_two
+  | must
+  | at_most_one
+  | at_least_two
+  | any_number
+
 pub data Link { from: Noun, is_liking: Bool, to: Noun }
 
 pub type Pick =
@@ -74,10 +89,62 @@ fn Link.relationship(self) -> Relationship {
 
 fn counts(topic: Topic, bound: Bound?) -> List<Meaning> {
   chosen = bound else return []
-  [count(topic, chosen.name.replace("_", " "))]
+  [Meaning.quantity(topic, chosen.quantity())]
 }
+
+fn Bound.quantity(self) -> Quantity { quantity(@name.replace("_", " ")) }
 
 fn property(owner: Owner, name: Noun, bound: Bound?) -> List<Meaning> {
   named = Property { owner, name: name.name }
-  [Meaning.property(named, :text)] + counts(:property(named), bound)
+  [Meaning.property(named, ValueType.all[Int(name)])] + counts(:property(named), bound)
+}
+
+// Names that are keywords, that collide once they're written as SQL, or that are too long for it.
+pub table Awkward | text: Str {
+  keyword         | "order"
+  id              | "id"
+  key             | "cat id"
+  pair            | "cat dog"
+  hyphened        | "cat-dog"
+  accented        | "2nd café"
+  system          | "xmin"
+  long            | "telephone number of the person to ring in an emergency when at home"
+  also_long       | "telephone number of the person to ring in an emergency when at work"
+}
+
+// What's done after the first marks. Each number picks one of what the brief has by then.
+pub type Change =
+  | restate(u8, Bound)
+  | answer(u8, Bound)
+  | withdraw(u8)
+  | unmark(u8)
+  | rename_thing(u8, Awkward)
+  | rename_property(u8, Awkward)
+
+pub type Changes = List<Change> where it.size <= 12
+
+pub fn worked_on(picks: Picks, changes: Changes) -> Brief {
+  var brief = generated(picks)
+  for change in changes {
+    topics = outline.topics(brief)
+    match change {
+      :restate(n, bound) =>
+        add_sentence(edit brief, :quantity(nth(topics, n) else continue, bound.quantity()))
+      :answer(n, bound) => brief.answer(nth(topics, n) else continue, bound.quantity())
+      :withdraw(n) => brief.withdraw(nth(brief.answers, n) else continue)
+      :unmark(n) => brief.remove_mark(nth(brief.marks, n)?.span else continue)
+      :rename_thing(n, name) =>
+        brief.rename(:thing(nth(outline.things(brief), n) else continue, name.text))
+      :rename_property(n, name) => {
+        before = nth(outline.properties(brief), n) else continue
+        brief.rename(:property(before, Property { ..before, name: name.text }))
+      }
+    }
+  }
+
+  brief
+}
+
+fn nth<T: Copy>(items: [T], n: u8) -> T? {
+  if items.is_empty() { none } else { items[Int(n) % items.size] }
 }

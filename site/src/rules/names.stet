@@ -3,12 +3,25 @@ import unicode
 import ./meaning { Concept, Relationship }
 import ./schema { Column, Table }
 
+// PostgreSQL cuts a name to this many bytes, and gives every table these columns of its own.
+const longest_name = 63
+const system_columns: List<Text> = ["tableoid", "xmin", "cmin", "xmax", "cmax", "ctid"]
+
 pub fn of_tables(tables: [Table]) -> List<Text> {
-  made_unique(tables.map(table => table_name(table.concept, tables)))
+  claim result.size == tables.size and stay_apart(result)
+
+  made_unique(tables.map(table => table_name(table.concept, tables)), [])
 }
 
 pub fn of_columns(table: Table) -> List<Text> {
-  made_unique(table.columns.map(column => column_name(column, table)))
+  claim result.size == table.columns.size and stay_apart(result)
+
+  made_unique(table.columns.map(column => column_name(column, table)), system_columns)
+}
+
+// The names differ, and are short enough that they still do in the database.
+pub spec fn stay_apart(names: [Text]) -> Bool {
+  names.all_distinct(name => name) and every name in names { name.size <= 63 }
 }
 
 // Where two linking tables join the same things, their verbs tell them apart.
@@ -55,18 +68,18 @@ pub fn identifier(name: Str) -> Text {
   if joined.is_empty() { "unnamed" } else { joined }
 }
 
-fn made_unique(wanted: [Text]) -> List<Text> {
-  claim result.size == wanted.size
-  claim every i in 0..result.size {
-    every j in 0..i { result[i] != result[j] }
-  }
+fn made_unique(wanted: [Text], taken: [Text]) -> List<Text> {
+  claim result.size == wanted.size and stay_apart(result)
+  claim every name in result { not taken.has(name) }
 
   var given = List<Text>()
   for name in wanted {
-    var candidate = name, number = 1
-    while given.has(candidate) {
+    var candidate: Text = name.first_bytes(longest_name)
+    var number = 1
+    while given.has(candidate) or taken.has(candidate) {
       number += 1
-      candidate = "{name}_{number}"
+      suffix = "_{number}"
+      candidate = "{name.first_bytes(longest_name - suffix.size)}{suffix}"
     }
 
     given.push(candidate)

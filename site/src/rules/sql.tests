@@ -1,5 +1,6 @@
-import ./helpers { borrowing, count, library, marked, phone }
+import ./helpers { Changes, Picks, borrowing, count, library, marked, phone }
 import ./meaning { Property, Relationship }
+import ./sql_reader
 
 fn written(brief: Brief) -> Text { script(brief, design.tables(brief)) }
 
@@ -86,4 +87,84 @@ test "a linking table that lets a pair recur doesn't cite the rule that has each
     "Rule: Details of a pair\nCREATE TABLE order_tool (\n  id SERIAL PRIMARY KEY"
   )
   expect not text.contains("Linking table")
+}
+
+test "the script reads back as the design's tables, keys and questions" (
+  picks: Picks,
+  changes: Changes,
+) {
+  brief = helpers.worked_on(picks, changes)
+  tables = design.tables(brief)
+  asked = questions.questions(brief)
+  database = sql_reader.read(script(brief, tables))
+  titles = names.of_tables(tables)
+  expect database.tables.map(table => table.name) == titles
+  expect database.to_ask == asked.map(wording.question)
+  for index, table in tables {
+    stored = database.tables[index]
+    expect stored.rule == table.rule?.title
+    expect stored.columns.map(column => column.name) == names.of_columns(table)
+    for position, column in table.columns {
+      found = stored.columns[position]
+      if column.role is :value(property) {
+        expect brief.marks.any(
+          mark => mark.meaning is :property(marked, chosen)
+            and marked == property
+            and chosen.sql == found.type_name
+        )
+      }
+
+      expect found.is_key == table.is_key(column)
+      expect found.is_required == (column.is_required == true)
+      expect found.is_unique == (column.is_unique == true)
+      expect found.references.map(name => tables[titles.find(name) else -1].concept)
+        == column.target()
+      expect found.is_open
+        == (column.role is not :id(_) and asked.any(it => it.topic.concept() == column.concept()))
+    }
+  }
+}
+
+test "each count that was given is kept by a constraint, or is listed for the application" (
+  picks: Picks,
+  changes: Changes,
+) {
+  brief = helpers.worked_on(picks, changes)
+  tables = design.tables(brief)
+  database = sql_reader.read(script(brief, tables))
+  var left_over = List<Text>()
+  for topic in outline.topics(brief) {
+    said = quantity.combined(brief.said(topic)) else continue
+    (fewest, is_single) = kept(tables, database, topic)
+    expect fewest <= (said.least else 0)
+    if said.most == :up_to(1) { expect is_single }
+    if said.says_several() { expect not is_single }
+    if fewest < (said.least else 0) or (said.most is some(:up_to(_)) and not is_single) {
+      left_over.push(wording.meaning(:quantity(topic, said)))
+    }
+  }
+
+  expect database.to_check == left_over
+}
+
+// The fewest that the database insists on for a count, and whether it allows only one.
+fn kept(tables: [Table], database: sql_reader.Database, topic: Topic) -> (Int, Bool) {
+  (partner, counter): (schema.Role, schema.Role) = match topic {
+    :forward(link) => (:to_end(link), :from_end(link))
+    :backward(link) => (:from_end(link), :to_end(link))
+    :property(property) => (:value(property), :owner(property))
+  }
+
+  for index, table in tables {
+    columns = database.tables[index].columns
+    if table.columns.find_where(it => it.role == counter) is some(at) {
+      return (0, columns[at].is_unique)
+    }
+
+    if table.columns.find_where(it => it.role == partner) is some(at) {
+      return (if columns[at].is_required { 1 } else { 0 }, true)
+    }
+  }
+
+  (0, false)
 }
