@@ -9,11 +9,14 @@ import /site/src/rules/quantity
 import /site/src/rules/quantity_words
 import /site/src/rules/schema { Column, Table, position }
 import ./layout { Extent, Frame, Point }
+import ./picture_spec {
+  is_flagged_as_asked, is_key_line, is_undecided_line, shows_column, shows_count, shows_links,
+  shows_table,
+}
 import ./placement { Link }
 
 pub const heading_height = 30
 pub const row_height = 22
-const longest_name = 30
 
 pub type Status = settled | open | disputed
 
@@ -40,13 +43,18 @@ pub data Picture { size: Extent, cards: List<(Card, Frame)>, lines: List<(Line, 
 const exactly_one = End { label: "1", is_required: true, is_several: false, status: :settled }
 
 pub fn draw(brief: Brief, tables: [Table]) -> Picture {
+  // Each table has a card, under the name that it has in the SQL.
+  claim result.cards.size == tables.size
+  claim every i in 0..tables.size {
+    shows_table(brief, result.cards[i].0, tables[i], names.of_tables(tables)[i])
+  }
+
+  // Each key and each undecided relationship has a line, and there are no others.
+  claim shows_links(brief, result.lines.map(drawn => drawn.0), tables)
+
   titles = names.of_tables(tables)
   cards = List.filled_by(tables.size, i => card(brief, tables[i], titles[i]))
-  undecided = outline.relationships(brief).filter(link => design.shape(brief, link) == :undecided)
-  lines = tables.flat_map(
-    table => table.columns.filter_map(column => key_line(brief, table, column))
-  ) + undecided.map(link => Line { ..direct_line(brief, link), is_undecided: true })
-
+  lines = all_lines(brief, tables)
   links =
     lines.map(line => Link { from: position(tables, line.from), to: position(tables, line.to) })
   placed = layout.arrange(cards.map(extent), links)
@@ -57,13 +65,51 @@ pub fn draw(brief: Brief, tables: [Table]) -> Picture {
   }
 }
 
+fn all_lines(brief: Brief, tables: [Table]) -> List<Line> {
+  claim shows_links(brief, result, tables)
+
+  undecided = outline.relationships(brief).filter(link => design.shape(brief, link) == :undecided)
+  tables.flat_map(table => key_lines(brief, table))
+    + undecided.map(link => undecided_line(brief, link))
+}
+
+fn key_lines(brief: Brief, table: Table) -> List<Line> {
+  claim every column in table.columns {
+    column.target() is none or any line in result { is_key_line(brief, line, table, column) }
+  }
+
+  claim every line in result {
+    any column in table.columns { is_key_line(brief, line, table, column) }
+  }
+
+  table.columns.filter_map(column => key_line(brief, table, column))
+}
+
+fn undecided_line(brief: Brief, link: Relationship) -> Line {
+  claim is_undecided_line(brief, result, link)
+
+  Line {
+    concept: :relationship(link),
+    from: :thing(link.from),
+    to: :thing(link.to),
+    start: end(brief, :backward(link)),
+    end: end(brief, :forward(link)),
+    verb: verb(link),
+    is_undecided: true,
+  }
+}
+
 fn card(brief: Brief, table: Table, name: Str) -> Card {
+  claim shows_table(brief, result, table, name)
+
   labels = names.of_columns(table)
   rows = List.filled_by(labels.size, i => row(brief, table, table.columns[i], labels[i]))
-  Card { concept: table.concept, name: unicode.truncate(name, longest_name), rows }
+  Card { concept: table.concept, name, rows }
 }
 
 fn row(brief: Brief, table: Table, column: Column, name: Str) -> Row {
+  claim shows_column(brief, result, table, column, name)
+
   var keys = List<Text>(), details = List<Text>(), state = Status.settled
   if table.is_key(column) { keys.push("PK") }
   if column.target() is not none { keys.push("FK") }
@@ -77,7 +123,7 @@ fn row(brief: Brief, table: Table, column: Column, name: Str) -> Row {
   Row {
     concept: column.concept(),
     keys: keys.join(" "),
-    name: unicode.truncate(name, longest_name),
+    name,
     detail: details.join(", "),
     status: state,
   }
@@ -91,6 +137,9 @@ fn extent(card: Card) -> Extent {
 }
 
 fn key_line(brief: Brief, table: Table, column: Column) -> Line? {
+  claim (result is none) == (column.target() is none)
+  claim if result is some(line) { is_key_line(brief, line, table, column) }
+
   target = try column.target()
   is_linking = table.concept is :relationship(_)
   spoke = Line {
@@ -111,36 +160,27 @@ fn key_line(brief: Brief, table: Table, column: Column) -> Line? {
       reads_from_start: false,
     }
     :to_end(link) if is_linking => Line { ..spoke, start: end(brief, :backward(link)) }
-    :to_end(link) => direct_line(brief, link)
-    :from_end(link) => reversed(direct_line(brief, link))
-  }
-}
-
-fn direct_line(brief: Brief, link: Relationship) -> Line {
-  Line {
-    concept: :relationship(link),
-    from: :thing(link.from),
-    to: :thing(link.to),
-    start: end(brief, :backward(link)),
-    end: end(brief, :forward(link)),
-    verb: verb(link),
-  }
-}
-
-fn reversed(line: Line) -> Line {
-  Line {
-    ..line,
-    from: line.to,
-    to: line.from,
-    start: line.end,
-    end: line.start,
-    reads_from_start: false,
+    :to_end(link) => Line {
+      ..spoke,
+      start: end(brief, :backward(link)),
+      end: end(brief, :forward(link)),
+      verb: verb(link),
+    }
+    :from_end(link) => Line {
+      ..spoke,
+      start: end(brief, :forward(link)),
+      end: end(brief, :backward(link)),
+      verb: verb(link),
+      reads_from_start: false,
+    }
   }
 }
 
 fn verb(link: Relationship) -> Text { unicode.truncate(link.verb.trim_prefix("be "), 14) }
 
 fn end(brief: Brief, topic: Topic) -> End {
+  claim shows_count(brief, result, topic)
+
   known = design.known(brief, topic)
   notation = quantity.combined(brief.said(topic)).map(quantity_words.notation)
   End {
@@ -152,6 +192,8 @@ fn end(brief: Brief, topic: Topic) -> End {
 }
 
 fn status(brief: Brief, topic: Topic) -> Status {
+  claim is_flagged_as_asked(brief, result, topic)
+
   known = design.known(brief, topic)
   if known.is_disputed { :disputed } else if known.is_settled() { :settled } else { :open }
 }

@@ -94,6 +94,15 @@ pub fn describe(quantity: Quantity) -> Text {
 
 // The diagram's notation, such as "0..5", where a question mark is a bound that nobody has given.
 pub fn notation(quantity: Quantity) -> Text {
+  claim result.starts_with("?") == (quantity.least is none)
+  claim result.ends_with("?") == not (quantity.says_single() or quantity.says_several())
+  claim if quantity.least is some(least) { result == "{least}" or result.starts_with("{least}..") }
+  claim if quantity.most is some(:up_to(limit)) {
+    if quantity.least == limit { result == "{limit}" } else { result.ends_with("..{limit}") }
+  } else if quantity.says_several() {
+    result.ends_with("..*")
+  }
+
   least = quantity.least.map(n => "{n}") else "?"
   most = match quantity.most {
     some(:up_to(limit)) => "{limit}"
