@@ -2,6 +2,7 @@
 // client has never seen them numbered.
 import ./brief { Brief }
 import ./english
+import ./quantity { disagree }
 import ./quantity_words { describe }
 import ./questions { Question }
 import ./wording
@@ -11,6 +12,8 @@ const greeting =
 
 // Why the client is asked, which only needs saying when two statements disagree.
 pub fn background(brief: Brief, question: Question) -> Text? {
+  claim (result is not none) == question.tally.is_disputed
+
   if not question.tally.is_disputed { return none }
   var statements = List<Text>()
   for mark in brief.marks {
@@ -21,20 +24,34 @@ pub fn background(brief: Brief, question: Question) -> Text? {
     statements.push_unique("“{brief.sentences[mark.span.sentence].text()}”")
   }
 
+  said = brief.said(question.topic)
   for answer in brief.answers_on(question.topic) {
-    statements.push("“{describe(answer.quantity)}”")
+    if said.any(other => disagree(answer.quantity, other)) {
+      statements.push_unique("“{describe(answer.quantity)}”")
+    }
   }
 
   "We may have misunderstood, since you told us {english.listed(statements)}"
 }
 
 pub fn text(brief: Brief, asked: [Question]) -> Text {
-  var paragraphs: List<Text> = ["Hello,", greeting]
+  // No question is left out, and nor is the reason for one.
+  claim every index, question in asked { result.contains(item(brief, index, question)) }
+
+  var written = "Hello,\n\n{greeting}\n\n"
   for index, question in asked {
-    reason = background(brief, question).map(it => "\n   {it}") else ""
-    paragraphs.push("{index + 1}. {wording.question(question)}{reason}")
+    invariant every i in 0..index { written.contains(item(brief, i, asked[i])) }
+
+    written.add(item(brief, index, question))
   }
 
-  paragraphs.push("Many thanks!")
-  paragraphs.join("\n\n")
+  written + "Many thanks!"
+}
+
+fn item(brief: Brief, index: Size, question: Question) -> Text {
+  claim result.starts_with("{index + 1}. {wording.question(question)}\n")
+  claim if background(brief, question) is some(reason) { result.ends_with("{reason}\n\n") }
+
+  asked = "{index + 1}. {wording.question(question)}\n"
+  if background(brief, question) is some(reason) { "{asked}   {reason}\n\n" } else { "{asked}\n" }
 }

@@ -33,11 +33,16 @@ pub fn meaning(meant: Meaning) -> Text {
   }
 }
 
+// The same two things may be paired by more than one relationship.
+fn setting(holder: Owner) -> Text {
+  if holder is :relationship(link) { ", where {relationship(link)}" } else { "" }
+}
+
 pub fn how_many(topic: Topic) -> Text {
   match topic {
     :forward(link) => "How many {plural(link.to)} can one {link.from} {link.verb}?"
     :backward(link) => "How many {plural(link.from)} can {link.verb} the same {link.to}?"
-    :property(it) => "How many {plural(it.name)} can one {owner(it.owner)} have?"
+    :property(it) => "How many {plural(it.name)} can one {owner(it.owner)} have{setting(it.owner)}?"
   }
 }
 
@@ -45,7 +50,7 @@ fn can_be_several(topic: Topic) -> Text {
   match topic {
     :forward(link) => "Can one {link.from} {link.verb} more than one {link.to}?"
     :backward(link) => "Can more than one {link.from} {link.verb} the same {link.to}?"
-    :property(it) => "Can one {owner(it.owner)} have more than one {it.name}?"
+    :property(it) => "Can one {owner(it.owner)} have more than one {it.name}{setting(it.owner)}?"
   }
 }
 
@@ -54,17 +59,30 @@ fn must_there_be_one(topic: Topic) -> Text {
     :forward(link) => "Must every {link.from} {link.verb} at least one {link.to}?"
     :backward(link) =>
       "For every {link.to}, must at least one {link.from} {link.verb} that {link.to}?"
-    :property(it) => "Must every {owner(it.owner)} have at least one {it.name}?"
+    :property(it) => "Must every {owner(it.owner)} have at least one {it.name}{setting(it.owner)}?"
   }
 }
 
 // It asks only for what isn't known yet.
 pub fn question(asked: Question) -> Text {
+  // The words ask for each bound that's missing, and ask afresh about a count that's disputed.
+  claim if asked.tally.is_required is none {
+    result.ends_with(" Can it be none?") or result == must_there_be_one(asked.topic)
+  }
+
+  claim if asked.tally.is_several is none {
+    result.starts_with(how_many(asked.topic)) or result == can_be_several(asked.topic)
+  }
+
+  claim if asked.tally.is_disputed { result.starts_with(how_many(asked.topic)) }
+
   known = asked.tally
-  if known.is_disputed { return how_many(asked.topic) }
-  if known.is_several is not none { return must_there_be_one(asked.topic) }
-  if known.is_required is not none { return can_be_several(asked.topic) }
-  "{how_many(asked.topic)} Can it be none?"
+  if not known.is_disputed {
+    if known.is_several is not none { return must_there_be_one(asked.topic) }
+    if known.is_required is not none { return can_be_several(asked.topic) }
+  }
+
+  if known.is_required is none { "{how_many(asked.topic)} Can it be none?" } else { how_many(asked.topic) }
 }
 
 // What has been said about a count so far, as in "Sentence 4 says “up to five”."
