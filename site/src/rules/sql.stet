@@ -60,6 +60,13 @@ fn create_table(brief: Brief, tables: [Table], titles: [Text], index: Size) -> T
 }
 
 fn column_line(brief: Brief, column: Column, name: Str) -> Line {
+  // The column has the design's constraints and no others, and says so if it has an open question.
+  claim result.code == definition(brief, column, name)
+  claim if column.role is not :id(_)
+      and (any topic in column.concept().topics() { questions.is_open(brief.said(topic)) }) {
+    result.note.starts_with("OPEN: ")
+  }
+
   if column.role is :id(_) {
     return Line { code: "{name} SERIAL PRIMARY KEY", note: "Rule: {column.rule.title}" }
   }
@@ -73,6 +80,16 @@ fn column_line(brief: Brief, column: Column, name: Str) -> Line {
   Line { code, note: if is_open { "OPEN: {cited}" } else { cited } }
 }
 
+spec fn definition(brief: Brief, column: Column, name: Str) -> [u8] {
+  required = if column.is_required == true { " NOT NULL" } else { "" }
+  unique = if column.is_unique == true { " UNIQUE" } else { "" }
+  match column.role {
+    :id(_) => "{name} SERIAL PRIMARY KEY"
+    :value(property) => "{name} {brief.type_of(property).sql}{required}{unique}"
+    else => "{name} INTEGER{required}{unique}"
+  }
+}
+
 fn source(brief: Brief, concept: Concept, rule: Rule?) -> Text {
   cited = trace.citations(brief, concept)
   if rule is some(applied) { "{cited}. Rule: {applied.title}" } else { cited }
@@ -83,15 +100,26 @@ fn foreign_keys(tables: [Table], titles: [Text]) -> List<Text> {
   var statements = List<Text>()
   for index, table in tables {
     for position, name in names.of_columns(table) {
-      target = table.columns[position].target() else continue
-      parent = titles[schema.position(tables, target)]
-      statements.push(
-        "ALTER TABLE {titles[index]} ADD FOREIGN KEY ({quoted(name)}) REFERENCES {parent} (id);"
-      )
+      if foreign_key(tables, titles, titles[index], table.columns[position], name)
+          is some(statement) {
+        statements.push(statement)
+      }
     }
   }
 
   statements
+}
+
+fn foreign_key(tables: [Table], titles: [Text], child: Str, column: Column, name: Str) -> Text? {
+  // A key refers to the table that the design points it at.
+  claim (result is none) == (column.target() is none)
+  claim result is none or any parent, title in titles {
+    tables.get(parent)?.concept == column.target()
+      and result == "ALTER TABLE {child} ADD FOREIGN KEY ({quoted(name)}) REFERENCES {title} (id);"
+  }
+
+  parent = titles[schema.position(tables, try column.target())]
+  "ALTER TABLE {child} ADD FOREIGN KEY ({quoted(name)}) REFERENCES {parent} (id);"
 }
 
 // The counts that no column can express, such as "up to three", or "at least one" in another table.
@@ -122,7 +150,11 @@ fn listing(heading: Str, items: [Text]) -> Text {
 }
 
 // A brief can come from someone else's file, and a line break would end the comment early.
-fn comment(text: Str) -> Text { "-- {text.replace("\n", " ").replace("\r", " ")}" }
+fn comment(text: Str) -> Text {
+  claim result.starts_with("-- ") and not result.has('\n') and not result.has('\r')
+
+  "-- {text.replace("\n", " ").replace("\r", " ")}"
+}
 
 fn quoted(name: Str) -> Text {
   is_plain = name.bytes.all(c => c is 'a'..='z' | '0'..='9' | '_') and not name[0].is_digit()

@@ -102,7 +102,6 @@ test "the script reads back as the design's tables, keys and questions" (
   expect database.to_ask == asked.map(wording.question)
   for index, table in tables {
     stored = database.tables[index]
-    expect stored.rule == table.rule?.title
     expect stored.columns.map(column => column.name) == names.of_columns(table)
     for position, column in table.columns {
       found = stored.columns[position]
@@ -119,10 +118,54 @@ test "the script reads back as the design's tables, keys and questions" (
       expect found.is_unique == (column.is_unique == true)
       expect found.references.map(name => tables[titles.find(name) else -1].concept)
         == column.target()
-      expect found.is_open
+      expect found.note.starts_with("OPEN: ")
         == (column.role is not :id(_) and asked.any(it => it.topic.concept() == column.concept()))
     }
   }
+}
+
+test "each table and column cites the sentences that name it, and its own rule" (
+  picks: Picks,
+  changes: Changes,
+) {
+  brief = helpers.worked_on(picks, changes)
+  tables = design.tables(brief)
+  database = sql_reader.read(script(brief, tables))
+  var parts = List<trace.Origin>()
+  for index, table in tables {
+    stored = database.tables[index]
+    expect cites(stored.note, brief, table.concept)
+    expect stored.note.cut_text(". Rule: ").1 == table.rule?.title
+    parts.push(trace.Origin { part: stored.name, concept: table.concept, rule: table.rule })
+    for position, column in table.columns {
+      found = stored.columns[position]
+      expect if column.role is :id(_) {
+        found.note == "Rule: {column.rule.title}"
+      } else {
+        cites(found.note, brief, column.concept())
+      }
+
+      parts.push(trace.Origin {
+        part: "{stored.name}.{found.name}",
+        concept: column.concept(),
+        rule: column.rule,
+      })
+    }
+  }
+
+  // The Trace tab lists the same parts.
+  expect trace.origins(tables) == parts
+}
+
+fn cites(note: Str, brief: Brief, concept: Concept) -> Bool {
+  naming = brief.marks_of(concept)
+  counting = brief.marks.filter(
+    mark => concept.topics().any(topic => mark.quantity_of(topic) is not none)
+      and not brief.is_overruled(mark)
+  )
+  not naming.is_empty()
+    and note.count("“") == naming.size + counting.size
+    and (naming + counting).all(mark => note.contains("“Some” ({mark.span.sentence + 1})"))
 }
 
 test "each count that was given is kept by a constraint, or is listed for the application" (

@@ -8,10 +8,10 @@ pub data Column {
   is_required: Bool,
   is_unique: Bool,
   references: Text? = none,
-  is_open: Bool,
+  note: Text,
 }
 
-pub data Table { name: Text, rule: Text?, columns: List<Column> = [] }
+pub data Table { name: Text, note: Text, columns: List<Column> = [] }
 
 // `to_check` and `to_ask` are the numbered comments at the end.
 pub data Database { tables: List<Table> = [], to_check: List<Text> = [], to_ask: List<Text> = [] }
@@ -45,11 +45,7 @@ fn Database.create_table(edit self, lines: [Str]) {
   name = identifier(between(lines[1], "CREATE TABLE ", " ("))
   if @tables.any(table => table.name == name) { panic("the table {name} already exists") }
   if lines.last() != ");" { panic("the table {name} isn't closed") }
-  var table = Table {
-    name,
-    rule: between(lines[0], "-- ", "").cut_text(". Rule: ").1.map(it => "{it}"),
-  }
-
+  var table = Table { name, note: between(lines[0], "-- ", "") }
   body = lines[2..lines.size - 1]
   for index, line in body {
     (code, note) = line.cut_text(" -- ")
@@ -92,7 +88,7 @@ fn Table.define(edit self, code: Str, note: Str) {
     is_key: constraints == "PRIMARY KEY",
     is_required: constraints == "PRIMARY KEY" or constraints.contains("NOT NULL"),
     is_unique: constraints.contains("UNIQUE"),
-    is_open: note.starts_with("OPEN: "),
+    note,
   })
 }
 

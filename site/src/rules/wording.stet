@@ -82,7 +82,11 @@ pub fn question(asked: Question) -> Text {
     if known.is_required is not none { return can_be_several(asked.topic) }
   }
 
-  if known.is_required is none { "{how_many(asked.topic)} Can it be none?" } else { how_many(asked.topic) }
+  if known.is_required is none {
+    "{how_many(asked.topic)} Can it be none?"
+  } else {
+    how_many(asked.topic)
+  }
 }
 
 // What has been said about a count so far, as in "Sentence 4 says “up to five”."
