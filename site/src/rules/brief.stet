@@ -35,7 +35,12 @@ pub Brief is Json
 pub fn Brief.new(title: Str, text: Str) -> Brief { Brief { title, sentences: letter.split(text) } }
 
 // Adds a later message from the client. Earlier sentences keep their numbers and their marks.
-pub fn Brief.add_text(edit self, text: Str) { @sentences.append(letter.split(text)) }
+pub fn Brief.add_text(edit self, text: Str) {
+  claim identical(self, Brief { ..old self, sentences: @sentences })
+  claim every i, sentence in old @sentences { @sentences.get(i) == sentence }
+
+  @sentences.append(letter.split(text))
+}
 
 pub fn Brief.phrase(self, span: Span) -> Text {
   @sentences[span.sentence].phrase(span.first, span.last)
@@ -69,6 +74,11 @@ pub fn Brief.put_mark(edit self, span: Span, meaning: Meaning) {
 }
 
 pub fn Brief.remove_mark(edit self, span: Span) {
+  // What hung from the mark stays marked, and so do the answers about it.
+  claim identical(self, Brief { ..old self, marks: @marks })
+  claim every mark in old @marks { mark.span == span or @marks.has(mark) }
+  claim every mark in @marks { (old @marks).has(mark) }
+
   if @marks.find_where(mark => mark.span == span) is some(index) { @marks.remove(index) }
 }
 
@@ -85,6 +95,21 @@ pub fn Brief.rename(edit self, change: Renaming) {
   // Merging synonyms never loses a mark or an answer.
   claim @marks.size == old @marks.size and @answers.size == old @answers.size
   claim every i in 0..@marks.size { @marks[i].span == (old @marks)[i].span }
+
+  // Nor does it change a quantity, or bring back one that an answer set aside.
+  claim every i, mark in old @marks {
+    if mark.meaning is :quantity(topic, quantity) {
+      @marks[i].meaning == :quantity(change.of_topic(topic), quantity)
+    }
+  }
+
+  claim every i, answer in old @answers {
+    @answers[i].topic == change.of_topic(answer.topic) and @answers[i].quantity == answer.quantity
+  }
+
+  claim every i, mark in old @marks {
+    if old @is_overruled(mark) { @is_overruled(@marks[i]) }
+  }
 
   @marks = @marks.map(mark => renamed(mark, change))
   @answers = @answers.map(answer => Answer {
@@ -108,6 +133,15 @@ pub fn Brief.type_of(self, property: Property) -> ValueType {
 
 // A column has one type, so all of a property's marks are given the latest choice.
 pub fn Brief.set_type(edit self, property: Property, value_type: ValueType) {
+  claim @marks.size == old @marks.size
+  claim every i, mark in old @marks {
+    if mark.meaning.concept() == :property(property) {
+      @marks[i] == Mark { span: mark.span, meaning: :property(property, value_type) }
+    } else {
+      @marks[i] == mark
+    }
+  }
+
   @marks = @marks.map(mark => {
     is_chosen = mark.meaning is :property(marked, _) and marked == property
     Mark { ..mark, meaning: if is_chosen { :property(property, value_type) } else { mark.meaning } }

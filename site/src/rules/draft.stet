@@ -63,6 +63,10 @@ pub fn Bounds.of(quantity: Quantity) -> Bounds {
 }
 
 pub fn Bounds.quantity(self) -> Quantity {
+  // A bound that's left as "Not said" isn't filled in.
+  claim if succeeds { (result.least is none) == (@least == :unsaid) }
+  claim if succeeds { (result.most is none) == (@most == :unsaid) }
+
   least: Size? = match @least {
     :unsaid => none
     :zero => 0
@@ -89,6 +93,12 @@ pub fn Bounds.quantity(self) -> Quantity {
   }
 
   Quantity { least, most }
+}
+
+pub proof fn a_quantity_survives_the_form(quantity: Quantity) {
+  require quantity.least is not none or quantity.most is not none
+
+  claim Bounds.of(quantity).quantity() == quantity
 }
 
 // Fills in the fields for a meaning that's already known, and keeps the others.

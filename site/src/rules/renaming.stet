@@ -10,6 +10,8 @@ pub type Renaming =
 // The renaming that takes one meaning to another, if they're the same concept under two names.
 // A relationship between other things is a new one, and mustn't inherit the old one's quantities.
 pub fn between(before: Meaning, after: Meaning) -> Renaming? {
+  claim if result is some(:relationship(a, b)) { join_same_things(a, b) }
+
   match (before, after) {
     (:thing(a), :thing(b)) => :thing(a, b)
     (:property(a, _), :property(b, _)) if a.owner == b.owner => :property(a, b)
@@ -25,6 +27,10 @@ pub fn can_merge(a: Relationship, b: Relationship) -> Bool {
 }
 
 fn join_same_things(a: Relationship, b: Relationship) -> Bool {
+  claim result
+    == (ends_of(:forward(a)) == ends_of(:forward(b))
+      or ends_of(:forward(a)) == ends_of(:backward(b)))
+
   (a.from == b.from and a.to == b.to) or (a.from == b.to and a.to == b.from)
 }
 
@@ -38,12 +44,35 @@ pub fn Renaming.of_meaning(self, meaning: Meaning) -> Meaning {
 }
 
 pub fn Renaming.of_topic(self, topic: Topic) -> Topic {
+  // "Books for each member" never turns into "members for each book".
+  claim if ends_of(topic) is some((each, counted)) {
+    match self {
+      :thing(before, after) => ends_of(result)
+        == (
+          if each == before { after } else { each },
+          if counted == before { after } else { counted },
+        )
+      :relationship(before, after) =>
+        not join_same_things(before, after) or ends_of(result) == (each, counted)
+      :property(_, _) => result == topic
+    }
+  }
+
   match topic {
     :forward(link) if @reverses(link) => :backward(@of_relationship(link))
     :backward(link) if @reverses(link) => :forward(@of_relationship(link))
     :forward(link) => :forward(@of_relationship(link))
     :backward(link) => :backward(@of_relationship(link))
     :property(property) => :property(@of_property(property))
+  }
+}
+
+// The thing that a count is for each of, and the thing that it counts.
+spec fn ends_of(topic: Topic) -> (Text, Text)? {
+  match topic {
+    :forward(link) => (link.from, link.to)
+    :backward(link) => (link.to, link.from)
+    :property(_) => none
   }
 }
 
