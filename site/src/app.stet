@@ -6,6 +6,9 @@ import ./state/work
 import ./views/workbench { Workbench }
 import ./views/top_bar { TopBar }
 
+// Deleting a brief can't be undone.
+claim before work.delete_brief() { dialog.confirm returned true }
+
 type Command = undo | redo
 
 const commands = [
