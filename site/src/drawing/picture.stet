@@ -43,7 +43,7 @@ pub data Picture { size: Extent, cards: List<(Card, Frame)>, lines: List<(Line, 
 const exactly_one = End { label: "1", is_required: true, is_several: false, status: :settled }
 
 pub fn draw(brief: Brief, tables: [Table]) -> Picture {
-  // Each table has a card, under the name that it has in the SQL.
+  // Each table has a card, under its whole name.
   claim result.cards.size == tables.size
   claim every i in 0..tables.size {
     shows_table(brief, result.cards[i].0, tables[i], names.of_tables(tables)[i])

@@ -185,7 +185,6 @@ fn details_table(brief: Brief, link: Relationship, properties: [Property]) -> Ta
     + pair(brief, link, :pair_details)
     + value_columns(brief, :relationship(link), properties)
 
-  prove columns[1].role == :from_end(link) and columns[2].role == :to_end(link)
   Table { concept: :relationship(link), rule: :pair_details, columns }
 }
 

@@ -1,13 +1,11 @@
 // What must never happen to someone who builds from the design, whatever the design rules say.
 import ./brief { Brief }
 import ./design
-import ./design_spec {
-  has_column, has_own_property, has_role, is_founded, is_founded_column, keeps_its_rule,
-}
+import ./design_spec { has_column, has_own_property, has_role, is_founded, is_founded_column }
 import ./meaning { Concept, Relationship, Topic }
-import ./outline { has_relationship, has_thing, has_topic, is_in_design }
+import ./outline { has_relationship, is_in_design }
 import ./quantity { are_optional, are_required, are_several, are_single }
-import ./questions { is_open }
+import ./questions
 import ./schema { Column, Table }
 
 spec fn is_asked_about(brief: Brief, concept: Concept) -> Bool {
@@ -19,9 +17,7 @@ pub proof fn no_key_points_at_nothing(brief: Brief, table: Table, column: Column
 
   claim if column.target() is some(target) { has_column(design.tables(brief), target, :id(target)) }
 
-  prove is_founded(brief, table)
   prove is_founded_column(brief, table.concept, column)
-  prove if column.target() is some(:thing(name)) { has_thing(brief, name) }
   prove if column.target() is some(:relationship(link)) {
     has_relationship(brief, link) and has_own_property(brief, link)
   }
@@ -32,8 +28,6 @@ pub proof fn no_key_points_at_nothing(brief: Brief, table: Table, column: Column
     }
   } by {
     prove is_founded(brief, other)
-    prove keeps_its_rule(brief, other)
-    prove other.columns[0].role == :id(other.concept)
   }
 }
 
@@ -52,7 +46,6 @@ pub proof fn no_open_constraint_goes_unasked(brief: Brief, table: Table, column:
     is_asked_about(brief, column.concept())
   }
 
-  prove is_founded(brief, table)
   prove is_founded_column(brief, table.concept, column)
 
   if column.is_required is none or column.is_unique is none {
@@ -73,9 +66,5 @@ proof fn asked_unless_given(brief: Brief, topic: Topic) {
 
   spec said = brief.said(topic)
   claim is_asked_about(brief, topic.concept())
-    or ((are_required(said) or are_optional(said)) and (are_single(said) or are_several(said)))
-
-  prove has_topic(brief, topic)
-  prove is_open(said)
     or ((are_required(said) or are_optional(said)) and (are_single(said) or are_several(said)))
 }

@@ -160,11 +160,7 @@ fn ends(links: [Relationship]) -> List<Topic> {
   }
 
   var found = List<Topic>()
-  for at, link in links {
-    invariant every topic in found {
-      topic is :forward(seen) | :backward(seen) and links[..at].has(seen)
-    }
-
+  for link in links {
     found.push(:forward(link))
     found.push(:backward(link))
   }
