@@ -22,19 +22,40 @@ Briefs are saved in the browser.
 
 ## The rules that it keeps
 
-These are proved for every brief, in site/src/rules. What has been "said" is every marked quantity that no answer has overruled, and the client's answers.
+What has been "said" is the client's answers, and every marked quantity that no answer has overruled. A mark counts while all that it hangs from is marked too.
 
-- **Every table and column traces to a marked phrase.** Each one stands for a thing, a property or a relationship that has a mark, and every mark is on words that are in the letter. Each column also names one of the six design rules that the Trace tab lists, though that it names the right one is only tested.
-- **A many-to-many relationship always gets a linking table,** with a key to each of its things. It's many-to-many when each end is said to have several, and neither is said to have only one. Every marked thing gets a table too.
-- **Missing or conflicting quantities become questions.** Both ends of each relationship, and each property, are asked about exactly when the fewest or the most hasn't been given, or two statements disagree. Two statements disagree at least when no count fits both, when they give different limits, when one says one and the other several, and when one says optional and the other required.
-- **They're never silently filled in.** A relationship becomes a plain foreign key only where "one" has been said and "several" hasn't. Such a key, or a property's column, is required or optional only as was said, and a key is unique only as was said. A marked quantity is set aside only by an answer, and recording an answer sets aside only marks that disagree with it.
+### Proved of the design, for every brief
 
-The rest is only tested: splitting a letter, reading "at most one", what merging does to each mark, the suggestions, the mentor, that every property and decided relationship gets its column, the SQL, the email, the layout, and all that the page draws and saves. The SQL hasn't been run on a real database.
+- **Every table and column traces to a marked phrase.** Each one stands for a thing, a property or a relationship that has a mark, and every mark is on words that are in the letter.
+- **Each keeps the design rule that it cites,** of the six that the Trace tab lists. So "Linking table" and "Several values" are keyed by their two columns, and "Details of a pair" by an id. The rules' English text is matched to these claims by hand, in site/src/rules/design_spec.stet.
+- **A many-to-many relationship always gets a linking table,** with a required key that points at each of its things. It's many-to-many when each end is said to have several, and neither is said to have only one.
+- **Nothing is left out.** Every thing gets one table, every property a column, and every decided relationship its keys. A relationship that has no key has a question. Every key points at a table that's there and has an id.
+- **Missing or conflicting quantities become questions.** Both ends of each relationship, and each property, are asked about exactly when the fewest or the most hasn't been given, or two statements disagree. Each is asked once, and records which of those is the matter.
+- **Two statements disagree exactly when** no count fits both, they give a different fewest or a different most, or one says one and the other several. "No limit" gives a most, and "several" doesn't.
+- **Quantities are never silently filled in.** A relationship becomes a plain foreign key only where "one" has been said and "several" hasn't. Such a key, or a property's one column, is required or optional only as was said, and a key is unique only as was said. A constraint that's left open has a question. The form leaves "Not said" unsaid.
+- **An answer settles what it answers.** Nothing that disagrees with it is still said once it's recorded. A marked quantity is set aside only by an answer on the same count that disagrees with it, even in a file from someone else, and only until that answer is withdrawn or replaced.
+- **Editing loses nothing by the way.** Merging keeps every mark, answer and quantity, and doesn't move a count from one thing to the other. Unmarking takes no other mark, a later message changes no earlier sentence, and a brief is deleted only once that's confirmed.
+
+### What's taken away
+
+| | Proved, for every brief | Only tested, on generated briefs and examples |
+|-|-|-|
+| The diagram | It has a card for each table, with a row for each column and its PK and FK. It has a line from each key to its table, a dashed one for each undecided relationship, and no other kind. Each end has the bounds that were said for that end, and "?" for those that weren't, or else "!" for a dispute. An end or a property is flagged exactly when it has a question. | A row's type, "optional" and "unique". The layout, and the SVG that's drawn from all this. That its names and keys are the SQL's. |
+| The email | It has every question that it's given, and a reason with each dispute. Each bound that's missing gets the words that ask for it. | That those words are the right English, that no two questions read alike, and which sentences the reason quotes. |
+| The SQL | A column's line has the design's NOT NULL and UNIQUE and no others, and says OPEN if it has a question, unless it's an id. A foreign key's statement names the table that the design points at. Names differ, and fit PostgreSQL's 63 bytes. A comment stays on its line. | Putting those lines together, the primary keys, the types, the citations, quoting, and the list of questions. That each undisputed count is kept by a constraint or listed for the application. |
+
+The SQL's tests read the script back with a strict reader of their own. It hasn't been run on a real database. That the page shows, copies and downloads these for the open brief is tested on generated briefs too.
+
+The rest is only tested: that no column comes twice, splitting a letter, reading "at most one", which marks a merge renames, saving a changed mark, the answers that are offered, the suggestions, the mentor, the Trace tab, and all else that the page draws and saves.
+
+The proofs are about calls that return. That deriving the diagram and the SQL never panics is only tested. A brief that's read from a file or from storage is checked as it's read, and is refused if a mark is outside its letter or overlaps another.
 
 ## What was decided where the brief is silent
 
 - "At most one" doesn't say whether there can be none, and "a" says neither bound, so those are asked about.
-- A relationship is a dashed line with no column until one end is known to be single or both are known to have several. One that has properties of its own always gets a linking table to hold them.
+- A relationship is a dashed line with no column until one end is known to be single or both are known to have several. One that has properties of its own always gets a linking table to hold them. That table has an id, and cites "Details of a pair" even if it's many-to-many, since the same pair may recur with other details.
+- "Must" and "at least four" give a different fewest, and so are asked about, as "up to three" and "up to five" are.
+- A name is cut to the 63 bytes that PostgreSQL keeps, and is numbered if it's taken or is one of PostgreSQL's own columns, such as xmin.
 - A property whose count is open is drawn as one column, flagged, under a stated design rule. It gets a table once it's said to have several values.
 - An answer overrules only the marks that it was chosen over, which are then struck out. Withdrawing it brings them back.
 - Unmarking a thing leaves what hung from it marked but out of the design, with a wavy line, until it's pointed at something else.
@@ -44,6 +65,6 @@ The rest is only tested: splitting a letter, reading "at most one", what merging
 
 ## The code
 
-site/src/rules has the rules, and site/src/drawing lays out the diagram. Neither knows about the page. site/src/state has what's saved and selected, and site/src/views draws it.
+site/src/rules has the rules, and site/src/drawing lays out the diagram. Neither knows about the page. The design and the diagram are proved against design_spec.stet and picture_spec.stet, and harms.stet has what must never happen under any design rule. site/src/state has what's saved and selected, and site/src/views draws it.
 
 The page uses Stet's look, panes, zoomable, data_table, code_view, undo, dialogs, menus, tabs, toasts, tooltips, shortcuts, floating panels, avatars, icons and file button. It leaves out the combobox, since its lists are short enough for a select. The glossary and the questions aren't data tables, since they're short lists of controls with nothing to sort.
