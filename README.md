@@ -46,7 +46,7 @@ What has been "said" is the client's answers, and every marked quantity that no 
 
 The SQL's tests read the script back with a strict reader of their own. It hasn't been run on a real database. That the page shows, copies and downloads these for the open brief is tested on generated briefs too.
 
-The rest is only tested: that no column comes twice, splitting a letter, reading "at most one", which marks a merge renames, saving a changed mark, the answers that are offered, the suggestions, the mentor, the Trace tab, and all else that the page draws and saves.
+The rest is only tested: that no column comes twice, splitting a letter, reading "at most one", which merges are offered and which marks they rename, saving a changed mark, the answers that are offered, the suggestions, the mentor, the Trace tab, and all else that the page draws and saves.
 
 The proofs are about calls that return. That deriving the diagram and the SQL never panics is only tested. A brief that's read from a file or from storage is checked as it's read, and is refused if a mark is outside its letter or overlaps another.
 
