@@ -89,6 +89,19 @@ test "a linking table that lets a pair recur doesn't cite the rule that has each
   expect not text.contains("Linking table")
 }
 
+test "one grade for each pair is listed for the application, since a pair can recur" {
+  grade = Property { owner: :relationship(borrowing), name: "grade" }
+  brief = library([
+    count(:forward(borrowing), "any number of"),
+    count(:backward(borrowing), "any number of"),
+    :property(grade, :text),
+    count(:property(grade), "one"),
+  ])
+
+  expect sql_reader.read(written(brief)).to_check
+    == ["How many grades can one member–book pair have, where members borrow books? Exactly one."]
+}
+
 test "the script reads back as the design's tables, keys and questions" (
   picks: Picks,
   changes: Changes,
