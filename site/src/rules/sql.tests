@@ -193,7 +193,8 @@ test "each count that was given is kept by a constraint, or is listed for the ap
     said = quantity.combined(brief.said(topic)) else continue
     (fewest, is_single) = kept(tables, database, topic)
     expect fewest <= (said.least else 0)
-    if said.most == :up_to(1) { expect is_single }
+    is_of_a_pair = topic is :property(property) and property.owner is :relationship(_)
+    if said.most == :up_to(1) and not is_of_a_pair { expect is_single }
     if said.says_several() { expect not is_single }
     if fewest < (said.least else 0) or (said.most is some(:up_to(_)) and not is_single) {
       left_over.push(wording.meaning(:quantity(topic, said)))
@@ -218,9 +219,16 @@ fn kept(tables: [Table], database: sql_reader.Database, topic: Topic) -> (Int, B
     }
 
     if table.columns.find_where(it => it.role == partner) is some(at) {
-      return (if columns[at].is_required { 1 } else { 0 }, true)
+      return (if columns[at].is_required { 1 } else { 0 }, has_one_row_each(table, columns))
     }
   }
 
   (0, false)
+}
+
+// A column has one value for each row. A thing is its row, but a pair is known by its foreign keys,
+// so the database has to stop those from coming again.
+fn has_one_row_each(table: Table, columns: [sql_reader.Column]) -> Bool {
+  pair = columns.filter(it => it.references is not none)
+  table.concept is :thing(_) or pair.any(it => it.is_unique) or pair.all(it => it.is_key)
 }
