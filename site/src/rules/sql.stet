@@ -126,10 +126,19 @@ fn foreign_key(tables: [Table], titles: [Text], child: Str, column: Column, name
 fn unenforced(brief: Brief, tables: [Table]) -> List<Text> {
   outline.topics(brief).filter_map(topic => {
     count = try quantity.combined(brief.said(topic))
-    has_limit = count.most is some(:up_to(limit)) and limit > 1
+    has_limit =
+      count.most is some(:up_to(limit)) and (limit > 1 or is_of_recurring_pair(brief, topic))
     needs_rows = count.says_required() and not is_one_column(tables, topic)
     if has_limit or needs_rows { wording.meaning(:quantity(topic, count)) } else { none }
   })
+}
+
+// One column allows one value in each row, but such a pair can have many rows.
+fn is_of_recurring_pair(brief: Brief, topic: Topic) -> Bool {
+  topic is :property(property)
+    and property.owner is :relationship(link)
+    and design.known(brief, :forward(link)).is_several != false
+    and design.known(brief, :backward(link)).is_several != false
 }
 
 fn is_one_column(tables: [Table], topic: Topic) -> Bool {
