@@ -53,6 +53,16 @@ test "a relationship that's moved to another thing leaves its quantities behind"
   expect said(brief, :forward(films)).is_empty()
 }
 
+test "a link from a thing to itself leaves its quantities behind when its verb is changed" {
+  managing = Relationship { from: "member", verb: "manage", to: "member" }
+  reporting = Relationship { ..managing, verb: "report to" }
+  var brief =
+    library([:relationship(managing), :relationship(reporting), count(:forward(reporting), "one")])
+  brief.change_mark(at(4), :relationship(managing))
+  expect said(brief, :forward(managing)).is_empty()
+  expect said(brief, :forward(reporting)) == ["exactly one"]
+}
+
 test "an answer sets aside the marks that disagree, until it's withdrawn" {
   books = Topic.forward(borrowing)
   var brief = library([count(books, "up to 3"), count(books, "up to 5"), count(books, "must")])
