@@ -2,16 +2,19 @@
 // that merges the two.
 import ./meaning { Meaning, Owner, Property, Relationship, Topic }
 
-pub type Renaming =
+pub type OldAndNew =
   | thing(Text, Text)
   | property(Property, Property)
   | relationship(Relationship, Relationship)
 
+// However it's asked for, one relationship only becomes another whose ends can be matched to its
+// own.
+pub type Renaming = OldAndNew
+  where it is not :relationship(before, after) or can_merge(before, after)
+
 // The renaming that takes one meaning to another, if they're the same concept under two names.
 // A relationship between other things is a new one, and mustn't inherit the old one's quantities.
 pub fn between(before: Meaning, after: Meaning) -> Renaming? {
-  claim if result is some(:relationship(a, b)) { join_same_things(a, b) }
-
   match (before, after) {
     (:thing(a), :thing(b)) => :thing(a, b)
     (:property(a, _), :property(b, _)) if a.owner == b.owner => :property(a, b)
@@ -52,8 +55,8 @@ pub fn Renaming.of_topic(self, topic: Topic) -> Topic {
           if each == before { after } else { each },
           if counted == before { after } else { counted },
         )
-      :relationship(before, after) =>
-        not join_same_things(before, after) or ends_of(result) == (each, counted)
+      :relationship(_, _) =>
+        ends_of(result) == (each, counted) and (each != counted or result == topic)
       :property(_, _) => result == topic
     }
   }
