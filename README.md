@@ -59,6 +59,7 @@ The proofs are about calls that return. That deriving the diagram and the SQL ne
 - A property whose count is open is drawn as one column, flagged, under a stated design rule. It gets a table once it's said to have several values.
 - An answer overrules only the marks that it was chosen over, which are then struck out. Withdrawing it brings them back.
 - Unmarking a thing leaves what hung from it marked but out of the design, with a wavy line, until it's pointed at something else.
+- Two verbs from a thing to itself may run opposite ways, as "manages" and "reports to" do. So no merge is offered, and retyping such a verb leaves its quantities and properties loose, to be pointed at the right end.
 - Sentences are only compared through their marks, though the mentor points out quantities that aren't marked. It knows only English, by rules of thumb.
 - A letter can't be edited once it's pasted, so that no mark loses its words. Later messages can be added to its end.
 - Tabs of one browser share the open brief. Undo starts afresh when another tab changes it.

@@ -13,12 +13,12 @@ pub type Renaming = OldAndNew
   where it is not :relationship(before, after) or can_merge(before, after)
 
 // The renaming that takes one meaning to another, if they're the same concept under two names.
-// A relationship between other things is a new one, and mustn't inherit the old one's quantities.
+// A relationship that can't be merged with the old one is new, and mustn't inherit its quantities.
 pub fn between(before: Meaning, after: Meaning) -> Renaming? {
   match (before, after) {
     (:thing(a), :thing(b)) => :thing(a, b)
     (:property(a, _), :property(b, _)) if a.owner == b.owner => :property(a, b)
-    (:relationship(a), :relationship(b)) if join_same_things(a, b) => :relationship(a, b)
+    (:relationship(a), :relationship(b)) if can_merge(a, b) => :relationship(a, b)
     else => none
   }
 }
