@@ -1,4 +1,4 @@
-import test_tabs { css, open_tab, role }
+import test_tabs { BrowserTab, css, open_tab, role }
 import ./page_helpers { columns, ends, marked, select, table_names, word }
 
 with test_tabs
@@ -50,4 +50,49 @@ test "two relationships between the same things are merged into one line" {
   tab.click("Merge classes are shared by teachers into")
   tab.click(role(:menuitem, "classes are taught by teachers"))
   expect ends(tab, "class to teacher") == ["0..*", "!"]
+}
+
+fn teacher_types(tab: BrowserTab) -> List<Text> {
+  tab.texts(css("[data-table=teacher] .detail")).filter(detail => detail != "")
+}
+
+// The tutors have an email address already, which is text.
+fn give_teachers_a_date(tab: BrowserTab) {
+  tab.click(word(6, "Every"))
+  tab.click(role(:radio, "Property"))
+  tab.type("Name", "email address")
+  tab.type("Belongs to", "teacher")
+  tab.type("Type", "date")
+  tab.click("Mark it")
+}
+
+test "marking a property again keeps its column's type, unless another is picked" {
+  tab = open_tab("/")
+  give_teachers_a_date(tab)
+  tab.click(word(10, "name"))
+  tab.type("Name", "email address")
+  tab.type("Belongs to", "teacher")
+  expect tab.value("Type") == "date"
+  tab.click("Mark it")
+  expect teacher_types(tab) == ["date"]
+
+  tab.click(marked(10, "name"))
+  tab.type("Type", "text")
+  tab.click("Save")
+  expect teacher_types(tab) == ["text"]
+}
+
+test "commenting on a property that was merged doesn't change its column's type" {
+  tab = open_tab("/")
+  give_teachers_a_date(tab)
+  tab.click(role(:tab, "Glossary"))
+  tab.click("Merge tutor into")
+  tab.click(role(:menuitem, "teacher"))
+  expect teacher_types(tab) == ["date"]
+
+  tab.click(marked(7, "email address"))
+  tab.click("Add a comment")
+  tab.type("Comment", "Is this a date?")
+  tab.click("Save")
+  expect teacher_types(tab) == ["date"]
 }
