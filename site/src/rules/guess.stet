@@ -4,7 +4,7 @@ import ./brief { Brief }
 import ./draft { Bounds, Draft }
 import ./english
 import ./letter { Span }
-import ./meaning { Kind, Owner, Relationship, Topic, ValueType }
+import ./meaning { Kind, Meaning, Owner, Relationship, Topic, ValueType }
 import ./mentions { Mention }
 import ./outline
 import ./quantity_words
@@ -37,6 +37,13 @@ pub fn draft(brief: Brief, span: Span) -> Draft {
 
   if brief.mark_at(span) is some(mark) { guessed.show(mark.meaning) }
   guessed
+}
+
+// What to save from the form. A mark that's left as it was isn't checked again, so that even a
+// loose one can be commented on.
+pub fn accepted(brief: Brief, span: Span, filled: Draft) -> Meaning {
+  if brief.mark_at(span) is some(mark) and filled == draft(brief, span) { return mark.meaning }
+  filled.meaning(brief)
 }
 
 fn kind_of(phrase: Str) -> Kind {

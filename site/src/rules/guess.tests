@@ -1,4 +1,5 @@
 import ./draft { Problem }
+import ./helpers { Changes, Picks }
 import ./quantity { Quantity }
 import ./samples
 import ./wording
@@ -44,6 +45,37 @@ test "reopening a mark and saving it changes nothing" {
   brief = samples.worked_example()
   for mark in brief.marks {
     expect draft(brief, mark.span).meaning(brief) == mark.meaning
+  }
+}
+
+test "whichever phrase is saved as a property, its column keeps its type if none is picked" (
+  picks: Picks,
+  changes: Changes,
+  n: u8,
+  is_free: Bool,
+) {
+  brief = helpers.worked_on(picks, changes)
+  word = if is_free { 1 } else { 0 }
+  span = Span { sentence: Int(n) % brief.sentences.size, first: word, last: word }
+  for property in outline.properties(brief) {
+    filled = Draft {
+      ..draft(brief, span),
+      kind: :property,
+      name: property.name,
+      owner: property.owner,
+    }
+
+    expect accepted(brief, span, filled) == :property(property, brief.type_of(property))
+  }
+}
+
+// Merging can leave one property's marks with different types.
+test "saving any mark's form as it opened changes no column's type" (types: List<ValueType>) {
+  before = helpers.library(types.first_items(4).map(it => :property(helpers.phone, it)))
+  for mark in before.marks {
+    var after = copy before
+    after.put_mark(mark.span, accepted(before, mark.span, draft(before, mark.span)))
+    expect outline.properties(before).all(it => after.type_of(it) == before.type_of(it))
   }
 }
 

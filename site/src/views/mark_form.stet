@@ -75,15 +75,6 @@ view Heading(span: Span) {
   </header>
 }
 
-// A mark that's left as it was isn't checked again, so that even a loose one can be commented on.
-fn chosen_meaning(span: Span, draft: Draft) -> Meaning {
-  if work.brief.mark_at(span) is some(mark) and draft == guess.draft(work.brief, span) {
-    return mark.meaning
-  }
-
-  draft.meaning(work.brief)
-}
-
 // Saves the mark, or removes it if there's no meaning, in one step with any comment.
 fn finish(span: Span, meaning: Meaning?, comment: Comment?) {
   work.change(brief => {
@@ -103,7 +94,7 @@ view MarkForm(span: Span, edit draft: Draft) {
   live is_new = work.brief.is_free(span)
 
   fn save() {
-    meant = chosen_meaning(span, @draft) catch problem {
+    meant = guess.accepted(work.brief, span, @draft) catch problem {
       @refused = (@draft, problem.text)
       return
     }
