@@ -31,7 +31,8 @@ pub data Draft {
   kind: Kind,
   name: Text,
   owner: Owner?,
-  value_type: ValueType,
+  suggested_type: ValueType,
+  picked_type: ValueType? = none,
   from: Text?,
   verb: Text,
   to: Text?,
@@ -106,7 +107,7 @@ pub fn Draft.show(edit self, meaning: Meaning) {
   @kind = meaning.kind()
   match meaning {
     :thing(name) => @name = name
-    :property(it, value_type) => (@name, @owner, @value_type) = (it.name, it.owner, value_type)
+    :property(it, value_type) => (@name, @owner, @suggested_type) = (it.name, it.owner, value_type)
     :relationship(link) => (@from, @verb, @to) = (link.from, english.present(link.verb), link.to)
     :quantity(topic, quantity) => (@topic, @bounds) = (topic, Bounds.of(quantity))
   }
@@ -115,10 +116,17 @@ pub fn Draft.show(edit self, meaning: Meaning) {
 pub fn Draft.meaning(self, brief: Brief) -> Meaning {
   match @kind {
     :thing => :thing(@tidy_name())
-    :property => :property(@property(brief), @value_type)
+    :property => :property(@property(brief), @value_type(brief))
     :relationship => :relationship(@relationship(brief))
     :quantity => :quantity(@counted(brief), @bounds.quantity())
   }
+}
+
+// Saving sets the type of the whole column, so one that it already has comes before a suggestion.
+pub fn Draft.value_type(self, brief: Brief) -> ValueType {
+  if @picked_type is some(picked) { return picked }
+  property = Property { owner: @owner else return @suggested_type, name: english.tidy(@name) }
+  if brief.marks_of(:property(property)).is_empty() { @suggested_type } else { brief.type_of(property) }
 }
 
 fn Draft.tidy_name(self) -> Text {

@@ -27,7 +27,7 @@ pub fn draft(brief: Brief, span: Span) -> Draft {
     kind: if known is not none { :thing } else { kind_of(phrase) },
     name: known else noun,
     owner: before.map(thing => Owner.thing(thing)),
-    value_type: value_type_of(noun) else :text,
+    suggested_type: value_type_of(noun) else :text,
     from: before,
     verb: english.present(english.verb(phrase)),
     to: nearby.first_where(mention => mention.span.first > span.last)?.thing,
@@ -42,8 +42,9 @@ pub fn draft(brief: Brief, span: Span) -> Draft {
 // What to save from the form. A mark that's left as it was isn't checked again, so that even a
 // loose one can be commented on.
 pub fn accepted(brief: Brief, span: Span, filled: Draft) -> Meaning {
-  if brief.mark_at(span) is some(mark) and filled == draft(brief, span) { return mark.meaning }
-  filled.meaning(brief)
+  mark = brief.mark_at(span) else return filled.meaning(brief)
+  if filled != draft(brief, span) { return filled.meaning(brief) }
+  if mark.meaning is :property(it, _) { :property(it, brief.type_of(it)) } else { mark.meaning }
 }
 
 fn kind_of(phrase: Str) -> Kind {

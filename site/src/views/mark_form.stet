@@ -187,7 +187,7 @@ view PropertyFields(edit draft: Draft) {
     <label>"Name" <input autocomplete="off" value={edit @draft.name}/></label>
     <label>
       "Type"
-      <select value={edit @draft.value_type}>
+      <select value={@draft.value_type(work.brief)} on.change={@draft.picked_type = value}>
         for choice in ValueType.all {
           <option value={choice.name}>{choice.label}</option>
         }
