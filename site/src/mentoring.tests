@@ -86,3 +86,14 @@ test "a loose mark can be commented on without being mended" {
   tab.click("Save")
   expect tab.count(css("mark.loose.commented")) == 1
 }
+
+test "a comment that's being typed goes with its phrase when a word is added" {
+  tab = open_mentor()
+  tab.click(word(10, "seat"))
+  write_comment(tab, "Or standing room?")
+  tab.click("Add the word after")
+  tab.click(role(:radio, "Thing"))
+  tab.click("Mark it")
+  expect tab.texts(css(".comment p"))[1..] == ["Anonymous Or standing room?"]
+  expect tab.texts(css("mark.commented")) == ["at least four", "seat count"]
+}
