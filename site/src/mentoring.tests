@@ -1,5 +1,5 @@
 import test_tabs { BrowserTab, css, in_row, open_tab, role }
-import ./page_helpers { columns, marked, marks, table_names, word }
+import ./page_helpers { choose, columns, mark_word, marked, marks, paste_letter, table_names, word }
 
 with test_tabs
 
@@ -96,4 +96,65 @@ test "a comment that's being typed goes with its phrase when a word is added" {
   tab.click("Mark it")
   expect tab.texts(css(".comment p"))[1..] == ["Anonymous Or standing room?"]
   expect tab.texts(css("mark.commented")) == ["at least four", "seat count"]
+}
+
+// All that closes the form, or draws it afresh, without saving it.
+type Interruption =
+  | escape
+  | other_mark
+  | other_word
+  | diagram
+  | result
+  | undo
+  | other_brief
+  | other_tab
+  | narrow_window
+
+fn interrupt(tab: BrowserTab, interruption: Interruption) {
+  match interruption {
+    :escape => tab.press("escape")
+    :other_mark => tab.click(marked(3, "pupil"))
+    :other_word => mark_word(tab, 1, "team")
+    :diagram => tab.click(css("[data-table=class] .heading text"))
+    :result => {
+      tab.click("Result")
+      tab.press("escape")
+    }
+    :undo => tab.click("Undo")
+    :other_brief => {
+      paste_letter(tab, "We sell hats.")
+      choose(tab, "Music school")
+    }
+    :other_tab => mark_word(open_tab("/"), 1, "team")
+    :narrow_window => tab.resize(700, 800)
+  }
+}
+
+test "whatever interrupts a comment, it waits at its own mark until it's saved" {
+  set_time_limit(3m)
+  tab = open_tab("/")
+  mark_word(tab, 2, "register")
+  tab.click(marked(5, "title"))
+  write_comment(tab, "Are titles unique?")
+  interrupt(tab, each(Interruption.all))
+  expect tab.texts(css("mark.commented")) == ["at least four"]
+
+  tab.click(marked(5, "title"))
+  expect tab.value("Comment") == "Are titles unique?"
+  tab.click("Save")
+  tab.click(marked(5, "title"))
+  expect tab.texts(css(".remark")) == ["Anonymous Are titles unique?"]
+  expect tab.is_visible("Add a comment")
+}
+
+test "a comment that's being typed doesn't turn up in another copy of the letter" {
+  tab = open_tab("/")
+  for _ in 0..2 {
+    tab.click("New brief")
+    tab.click("Vet surgery")
+    tab.click(word(3, "customer"))
+    write_comment(tab, "Or client?")
+  }
+
+  expect tab.value("Comment") == "Or client?"
 }
