@@ -63,6 +63,7 @@ The proofs are about calls that return. That deriving the diagram and the SQL ne
 - Two verbs from a thing to itself may run opposite ways, as "manages" and "reports to" do. So no merge is offered, and retyping such a verb leaves its quantities and properties loose, to be pointed at the right end.
 - Sentences are only compared through their marks, though the mentor points out quantities that aren't marked. It knows only English, by rules of thumb.
 - A letter can't be edited once it's pasted, so that no mark loses its words. Later messages can be added to its end.
+- A comment that's typed and not saved waits in its phrase's form, until the page is reloaded or the brief is renamed.
 - Tabs of one browser share the open brief. Undo starts afresh when another tab changes it.
 
 ## The code

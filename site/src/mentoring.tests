@@ -113,7 +113,11 @@ type Interruption =
 fn interrupt(tab: BrowserTab, interruption: Interruption) {
   match interruption {
     :escape => tab.press("escape")
-    :other_mark => tab.click(marked(3, "pupil"))
+    :other_mark => {
+      tab.click(marked(3, "pupil"))
+      expect tab.is_visible("Add a comment")
+      tab.click("Close")
+    }
     :other_word => mark_word(tab, 1, "team")
     :diagram => tab.click(css("[data-table=class] .heading text"))
     :result => {

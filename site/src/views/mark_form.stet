@@ -1,7 +1,6 @@
 // The form that floats beside a phrase, to mark it or to change its mark.
 import icons { Icon }
 import widgets/floating
-import /site/src/rules/brief { Comment }
 import /site/src/rules/draft { Draft }
 import /site/src/rules/english
 import /site/src/rules/guess
@@ -76,7 +75,8 @@ view Heading(span: Span) {
 }
 
 // Saves the mark, or removes it if there's no meaning, in one step with any comment.
-fn finish(span: Span, meaning: Meaning?, comment: Comment?) {
+fn finish(span: Span, meaning: Meaning?) {
+  comment = comments.take_written(span)
   work.change(brief => {
     if meaning is some(meant) { brief.put_mark(span, meant) } else { brief.remove_mark(span) }
     if comment is some(written) { brief.add_comment(written) }
@@ -90,7 +90,6 @@ fn finish(span: Span, meaning: Meaning?, comment: Comment?) {
 view MarkForm(span: Span, edit draft: Draft) {
   // The problem is shown only for as long as the draft that had it is unchanged.
   var refused: (Draft, Text)? = none
-  var remark = ""
   live is_new = work.brief.is_free(span)
 
   fn save() {
@@ -99,7 +98,7 @@ view MarkForm(span: Span, edit draft: Draft) {
       return
     }
 
-    finish(span, meant, comments.written(span, @remark))
+    finish(span, meant)
   }
 
   <form on.submit={save()}>
@@ -126,13 +125,13 @@ view MarkForm(span: Span, edit draft: Draft) {
     if @refused is some((tried, problem)) and tried == @draft {
       <p class="danger" role="alert">{problem}</p>
     }
-    <comments.Thread span={span} text={edit @remark}/>
+    <comments.Thread span={span}/>
     <footer>
       if not @is_new {
         <button
           type="button"
           class="ghost danger"
-          on.click={finish(span, none, comments.written(span, @remark))}
+          on.click={finish(span, none)}
         >
           "Remove mark"
         </button>
