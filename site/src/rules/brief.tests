@@ -89,6 +89,17 @@ test "a new answer replaces an earlier one that it contradicts" {
   expect said(brief, :forward(borrowing)) == ["at least one", "at most five"]
 }
 
+test "an answer that's given again is one answer, and is withdrawn at once" {
+  books = Topic.forward(borrowing)
+  var brief = library([count(books, "up to 3"), count(books, "may")])
+  brief.answer(books, helpers.quantity("up to 5"))
+  brief.change_mark(at(4), count(books, "up to 4"))
+  brief.answer(books, helpers.quantity("up to 5"))
+  expect said(brief, books) == ["at most five"]
+  brief.withdraw(copy brief.answers[0])
+  expect said(brief, books) == ["at most three", "at most four"]
+}
+
 test "an answer from a file can't set aside a mark that agrees with it, or is on another count" {
   (books, members) = (Topic.forward(borrowing), Topic.backward(borrowing))
   var brief = library([count(books, "may"), count(members, "several"), count(books, "many")])
