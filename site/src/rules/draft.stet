@@ -126,7 +126,11 @@ pub fn Draft.meaning(self, brief: Brief) -> Meaning {
 pub fn Draft.value_type(self, brief: Brief) -> ValueType {
   if @picked_type is some(picked) { return picked }
   property = Property { owner: @owner else return @suggested_type, name: english.tidy(@name) }
-  if brief.marks_of(:property(property)).is_empty() { @suggested_type } else { brief.type_of(property) }
+  if brief.marks_of(:property(property)).is_empty() {
+    @suggested_type
+  } else {
+    brief.type_of(property)
+  }
 }
 
 fn Draft.tidy_name(self) -> Text {

@@ -7,16 +7,19 @@ import /site/src/state/work
 
 live author = storage.slot("author", "")
 
-// A comment that's been typed and not yet saved. The title and the sentence say which brief it's in.
+// A comment that's been typed and not yet saved. The title and the sentence say which brief it's
+// in.
 data Unsent { title: Text, sentence: Sentence, span: Span, text: Text }
 
 // These outlast the form, which a stray click or another tab can close.
 var unsent: List<Unsent> = []
 
 fn position(span: Span) -> Size? {
-  @unsent.find_where(it => it.title == work.brief.title
-    and it.span.overlaps(span)
-    and work.brief.sentences.get(span.sentence) == it.sentence)
+  @unsent.find_where(
+    it => it.title == work.brief.title
+      and it.span.overlaps(span)
+      and work.brief.sentences.get(span.sentence) == it.sentence
+  )
 }
 
 fn typed(span: Span) -> Text { @unsent[position(span) else return ""].text }

@@ -128,11 +128,7 @@ view MarkForm(span: Span, edit draft: Draft) {
     <comments.Thread span={span}/>
     <footer>
       if not @is_new {
-        <button
-          type="button"
-          class="ghost danger"
-          on.click={finish(span, none)}
-        >
+        <button type="button" class="ghost danger" on.click={finish(span, none)}>
           "Remove mark"
         </button>
       }
