@@ -163,9 +163,14 @@ pub fn Brief.answer(edit self, topic: Topic, quantity: Quantity) {
     if is_said(self, topic, other) { not disagree(other, quantity) }
   }
 
+  // It's there once, so that withdrawing it is the end of it.
+  claim @answers.count(it => it.topic == topic and it.quantity == quantity) == 1
+
   // No other answer is lost, and none is made up.
   claim every earlier in old @answers {
-    @answers.has(earlier) or (earlier.topic == topic and disagree(earlier.quantity, quantity))
+    @answers.has(earlier)
+      or (earlier.topic == topic
+        and (earlier.quantity == quantity or disagree(earlier.quantity, quantity)))
   }
 
   claim every it in @answers {
