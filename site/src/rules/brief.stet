@@ -148,7 +148,8 @@ pub fn Brief.set_type(edit self, property: Property, value_type: ValueType) {
   })
 }
 
-// The answer wins over the marks that disagree with it, and replaces any such earlier answer.
+// The answer wins over the marks that disagree with it, and replaces any earlier answer that
+// disagrees or is the same.
 pub fn Brief.answer(edit self, topic: Topic, quantity: Quantity) {
   claim identical(self, Brief { ..old self, answers: @answers })
   claim every mark in @marks {
@@ -178,8 +179,11 @@ pub fn Brief.answer(edit self, topic: Topic, quantity: Quantity) {
   }
 
   overrules = @marks.filter(mark => mark.defies(topic, quantity))
-  @answers.retain(earlier => earlier.topic != topic or not disagree(earlier.quantity, quantity))
-  @answers.push_unique(Answer { topic, quantity, overrules })
+  @answers.retain(
+    earlier => earlier.topic != topic
+      or (earlier.quantity != quantity and not disagree(earlier.quantity, quantity))
+  )
+  @answers.push(Answer { topic, quantity, overrules })
 }
 
 // The marks that it overruled come back, since only the answer held them aside.
