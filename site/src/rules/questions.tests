@@ -42,6 +42,11 @@ test "sentences that disagree are asked about, though nothing is missing" {
   expect asked(brief).is_empty()
 }
 
+test "a statement that agrees with all the others isn't listed as part of a dispute" {
+  brief = library([count(books, "up to five"), count(books, "may"), count(books, "at most three")])
+  expect wording.evidence(brief, books) == ["Sentence 4 says “Some”.", "Sentence 6 says “Some”."]
+}
+
 test "nothing is asked about a relationship that has lost one of its things" {
   var brief = library([count(books, "several")])
   brief.remove_mark(at(1))
