@@ -1,4 +1,5 @@
-import ./helpers { at, borrowing, count, library, phone }
+import ./email
+import ./helpers { Changes, Picks, at, borrowing, count, library, phone }
 import ./quantity_words { describe }
 import ./wording
 
@@ -63,4 +64,26 @@ test "taking any offered answer each time leads to an end" (said: List<Quantity>
   }
 
   expect questions(brief).is_empty()
+}
+
+test "a dispute's evidence is what the email quotes, and any other's is all that's said" (
+  picks: Picks,
+  changes: Changes,
+) {
+  brief = helpers.worked_on(picks, changes)
+  for question in questions(brief) {
+    evidence = wording.evidence(brief, question.topic)
+    if email.background(brief, question) is some(reason) {
+      for index, sentence in brief.sentences {
+        expect evidence.has("Sentence {index + 1} says “Some”.") == reason.contains(sentence.text())
+      }
+
+      for answer in brief.answers_on(question.topic) {
+        quoted = "“{describe(answer.quantity)}”"
+        expect evidence.has("The client answered {quoted}.") == reason.contains(quoted)
+      }
+    } else {
+      expect evidence.size == brief.said(question.topic).size
+    }
+  }
 }
