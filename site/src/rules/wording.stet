@@ -2,6 +2,7 @@
 import ./brief { Brief, Mark }
 import ./english { capitalized, plural }
 import ./meaning { Concept, Meaning, Owner, Relationship, Topic }
+import ./quantity { disagree }
 import ./quantity_words { describe }
 import ./questions { Question }
 
@@ -89,11 +90,18 @@ pub fn question(asked: Question) -> Text {
   }
 }
 
-// What has been said about a count so far, as in "Sentence 4 says “up to five”."
+// What has been said about a count so far, as in "Sentence 4 says “up to five”." In a dispute, it's
+// just the statements that disagree.
 pub fn evidence(brief: Brief, topic: Topic) -> List<Text> {
-  marks =
-    brief.marks.filter(mark => mark.quantity_of(topic) is not none and not brief.is_overruled(mark))
-  answers = brief.answers_on(topic)
+  said = brief.said(topic)
+  sides = said.filter(one => said.any(other => disagree(one, other)))
+  shown = if sides.is_empty() { said } else { sides }
+  marks = brief.marks.filter(
+    mark => mark.quantity_of(topic) is some(marked)
+      and shown.has(marked)
+      and not brief.is_overruled(mark)
+  )
+  answers = brief.answers_on(topic).filter(answer => shown.has(answer.quantity))
   marks.map(mark => "Sentence {mark.span.number()} says “{brief.phrase(mark.span)}”.")
     + answers.map(answer => "The client answered “{describe(answer.quantity)}”.")
 }
