@@ -71,3 +71,11 @@ test "the trace of a column goes when its mark is removed" {
   tab.click("Remove mark")
   expect not tab.is_visible("Class’s title") and tab.is_visible("The design rules")
 }
+
+test "a relationship that has no column yet can be traced with the keyboard" {
+  tab = open_tab("/")
+  tab.click(role(:tab, "Trace"))
+  tab.press_in("classes are taught by teachers", "enter")
+  expect tab.texts(css("blockquote small")) == ["6", "7", "11"]
+  expect tab.texts(css(".parts")) == ["No column yet. That waits for the client's answer."]
+}
