@@ -1,4 +1,13 @@
-import test_tabs { BrowserTab, css }
+import json
+import test_tabs { BrowserTab, css, open_blank_tab }
+import ./rules/brief { Brief }
+
+pub fn open_with(brief: Brief) -> BrowserTab {
+  tab = open_blank_tab()
+  tab.store(:local, "briefs", "\{\"briefs\":[{json.encode(brief)}],\"open\":0}")
+  tab.visit("/")
+  tab
+}
 
 // An unmarked word or a marked phrase, in the sentence that has this number.
 pub fn word(sentence: Int, text: Str) -> Text { css("#sentence-{sentence - 1} .word", text: text) }

@@ -1,7 +1,7 @@
 // What the page hands over for a generated brief, read back and compared with the proved rules.
-import json
-import test_tabs { BrowserTab, css, open_blank_tab, role }
+import test_tabs { BrowserTab, css, role }
 import ./drawing/picture { End, Picture }
+import ./page_helpers { open_with }
 import ./rules/brief { Brief }
 import ./rules/design
 import ./rules/email
@@ -11,13 +11,6 @@ import ./rules/sql
 import ./rules/wording
 
 with test_tabs
-
-fn open_with(brief: Brief) -> BrowserTab {
-  tab = open_blank_tab()
-  tab.store(:local, "briefs", "\{\"briefs\":[{json.encode(brief)}],\"open\":0}")
-  tab.visit("/")
-  tab
-}
 
 fn expect_takeaways(brief: Brief) {
   (tables, asked) = (design.tables(brief), questions.questions(brief))

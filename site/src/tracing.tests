@@ -1,5 +1,10 @@
 import test_tabs { BrowserTab, css, in_row, open_tab, role }
-import ./page_helpers { marked }
+import ./drawing/picture
+import ./page_helpers { marked, open_with }
+import ./rules/design
+import ./rules/english
+import ./rules/helpers { Pick }
+import ./rules/wording
 
 with test_tabs
 
@@ -78,4 +83,24 @@ test "a relationship that has no column yet can be traced with the keyboard" {
   tab.press_in("classes are taught by teachers", "enter")
   expect tab.texts(css("blockquote small")) == ["6", "7", "11"]
   expect tab.texts(css(".parts")) == ["No column yet. That waits for the client's answer."]
+}
+
+test "the keyboard can trace just what a mouse can click in the diagram" (a: Pick, b: Pick) {
+  set_time_limit(3m)
+  brief = helpers.generated([a, b])
+  drawn = picture.draw(brief, design.tables(brief))
+  clickable = drawn.cards.flat_map(it => it.0.rows.map(row => row.concept))
+    + drawn.cards.map(it => it.0.concept)
+    + drawn.lines.map(it => it.0.concept)
+
+  tab = open_with(brief)
+  tab.click(role(:tab, "Trace"))
+  var reached = Set<Text>()
+  for label in tab.texts(css(".notes button.link")) {
+    tab.press_in(css(".notes button.link", text: label), "enter")
+    reached.add(tab.texts(css(".notes h3")).join(""))
+    tab.press_in("Trace everything", "enter")
+  }
+
+  expect reached == Set.of(clickable.map(it => english.capitalized(wording.concept(it))))
 }
