@@ -14,7 +14,7 @@ The page opens on a half-done example. **New brief** takes a letter of your own,
 
 1. **Mark.** Click a word or drag across a phrase, and say what it is. With the keyboard, use the arrows, Shift and Enter. The form suggests a meaning, which you accept or change.
 2. **Merge.** Phrases with the same name are one thing. Plurals and common synonyms are matched as you mark them, and the **Glossary** merges or renames the rest.
-3. **Trace.** Click any part of the diagram to see its sentences and the design rule that made it.
+3. **Trace.** Click any part of the diagram to see its sentences and the design rule that made it. With the keyboard, use the **Trace** tab.
 4. **Review.** A built-in **Mentor** points out likely mistakes. A person can comment on any mark too: save the brief as a file from the menu under its title, and have them open it in **New brief**.
 5. **Ask.** **Result** has the diagram and the questions, to print or to copy as an email. Record each answer under **Questions**, and the design follows. The **SQL** tab has it as PostgreSQL.
 

@@ -20,6 +20,7 @@ pub view TracePanel() {
     <Story concept={concept}/>
   } else {
     <Origins/>
+    <Undecided/>
     <h3>"The design rules"</h3>
     <Rules rules={Rule.all}/>
   }
@@ -58,6 +59,23 @@ view Origins() {
     }
   </data_table.Table>
   <data_table.Footer table={@table}/>
+}
+
+// The diagram's dashed lines, which have no table or column to be listed under.
+view Undecided() {
+  live concepts = work.diagram.lines.filter(it => it.0.is_undecided).map(it => it.0.concept)
+
+  if @concepts.is_empty() { return }
+  <h3>"No column yet"</h3>
+  <ul>
+    for concept in @concepts key concept {
+      <li>
+        <button class="link" on.click={spotlight.follow(concept)}>
+          {wording.concept(concept)}
+        </button>
+      </li>
+    }
+  </ul>
 }
 
 view Rules(rules: [Rule]) {
