@@ -77,6 +77,15 @@ test "the trace of a column goes when its mark is removed" {
   expect not tab.is_visible("Class’s title") and tab.is_visible("The design rules")
 }
 
+test "the trace of a column goes when its table's mark is removed" {
+  tab = open_tab("/")
+  tab.click(column("instrument", "serial_number"))
+  expect tab.is_visible("Instrument’s serial number")
+  tab.click(marked(8, "instruments"))
+  tab.click("Remove mark")
+  expect not tab.is_visible("Instrument’s serial number") and tab.is_visible("The design rules")
+}
+
 test "a relationship that has no column yet can be traced with the keyboard" {
   tab = open_tab("/")
   tab.click(role(:tab, "Trace"))
