@@ -1,5 +1,6 @@
 // The concept that's lit up in both the letter and the diagram, and the tab that's open under them.
 import /site/src/rules/meaning { Concept }
+import /site/src/rules/outline
 import /site/src/rules/trace
 import ./selection
 import ./work
@@ -28,6 +29,8 @@ live being_marked: Concept? = if selection.stage == :marking and selection.span 
 pub live lit = @hovered else @being_marked else @traced
 
 fn still_marked(concept: Concept?) -> Concept? {
+  claim if concept is some(it) { (result == it) == outline.is_in_design(work.brief, it) }
+
   if work.brief.marks_of(try concept).is_empty() { none } else { concept }
 }
 
