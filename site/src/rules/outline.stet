@@ -60,6 +60,16 @@ pub fn has_property(brief: Brief, property: Property) -> Bool {
     and has_owner(brief, property.owner)
 }
 
+pub fn has_concept(brief: Brief, concept: Concept) -> Bool {
+  claim result == is_in_design(brief, concept)
+
+  match concept {
+    :thing(name) => has_thing(brief, name)
+    :property(property) => has_property(brief, property)
+    :relationship(link) => has_relationship(brief, link)
+  }
+}
+
 pub fn has_topic(brief: Brief, topic: Topic) -> Bool {
   claim result == is_in_design(brief, topic.concept())
 

@@ -17,8 +17,8 @@ pub var tab = Tab.questions
 var hovered: Concept? = none
 var chosen: Concept? = none
 
-// The concept that the Trace tab explains, for as long as it's still marked.
-pub live traced = if @tab == :trace { still_marked(@chosen) } else { none }
+// The concept that the Trace tab explains, for as long as it's in the design.
+pub live traced = if @tab == :trace { still_in_design(@chosen) } else { none }
 
 live being_marked: Concept? = if selection.stage == :marking and selection.span is some(span) {
   work.brief.mark_at(span).map(mark => mark.meaning.subject())
@@ -28,10 +28,10 @@ live being_marked: Concept? = if selection.stage == :marking and selection.span 
 
 pub live lit = @hovered else @being_marked else @traced
 
-fn still_marked(concept: Concept?) -> Concept? {
+fn still_in_design(concept: Concept?) -> Concept? {
   claim if concept is some(it) { (result == it) == outline.is_in_design(work.brief, it) }
 
-  if work.brief.marks_of(try concept).is_empty() { none } else { concept }
+  if outline.has_concept(work.brief, try concept) { concept } else { none }
 }
 
 pub fn show_tab(wanted: Tab) { @tab = wanted }
