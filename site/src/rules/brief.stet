@@ -60,6 +60,8 @@ pub fn Brief.add_mark(edit self, span: Span, meaning: Meaning) {
   claim succeeds == old @is_free(span)
   claim if succeeds { @marks.has(Mark { span, meaning }) }
   claim every mark in old @marks { @marks.has(mark) }
+  claim every mark in @marks { (old @marks).has(mark) or mark == Mark { span, meaning } }
+  claim identical(self, Brief { ..old self, marks: @marks })
 
   if not span.fits(@sentences) { fail Refusal.outside_letter }
   if not @is_free(span) { fail Refusal.overlapping }
@@ -78,6 +80,7 @@ pub fn Brief.remove_mark(edit self, span: Span) {
   claim identical(self, Brief { ..old self, marks: @marks })
   claim every mark in old @marks { mark.span == span or @marks.has(mark) }
   claim every mark in @marks { (old @marks).has(mark) }
+  claim @marks.size == old @marks.size - (if old @mark_at(span) is none { 0 } else { 1 })
 
   if @marks.find_where(mark => mark.span == span) is some(index) { @marks.remove(index) }
 }
@@ -92,9 +95,12 @@ pub fn Brief.change_mark(edit self, span: Span, meaning: Meaning) {
 }
 
 pub fn Brief.rename(edit self, change: Renaming) {
-  // Merging synonyms never loses a mark or an answer.
+  // Merging synonyms never loses a mark, an answer or a comment.
+  claim identical(self, Brief { ..old self, marks: @marks, answers: @answers })
   claim @marks.size == old @marks.size and @answers.size == old @answers.size
-  claim every i in 0..@marks.size { @marks[i].span == (old @marks)[i].span }
+  claim every i, mark in old @marks {
+    @marks[i].span == mark.span and @marks[i].meaning == change.of_meaning(mark.meaning)
+  }
 
   // Nor does it change a quantity, or bring back one that an answer set aside.
   claim every i, mark in old @marks {

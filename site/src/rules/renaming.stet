@@ -70,6 +70,13 @@ pub fn Renaming.of_topic(self, topic: Topic) -> Topic {
   }
 }
 
+// A count is never left behind by the property or the relationship that it counts.
+pub proof fn a_count_follows_its_concept(change: Renaming, named: Meaning, topic: Topic) {
+  require named.concept() == topic.concept()
+
+  claim change.of_meaning(named).concept() == change.of_topic(topic).concept()
+}
+
 // The thing that a count is for each of, and the thing that it counts.
 spec fn ends_of(topic: Topic) -> (Text, Text)? {
   match topic {
