@@ -43,6 +43,11 @@ test "sentences that disagree are asked about, though nothing is missing" {
   expect asked(brief).is_empty()
 }
 
+test "a dispute over the fewest asks for the fewest" {
+  brief = library([count(books, "at least two"), count(books, "at least four")])
+  expect asked(brief)[0] == "How many books can one member borrow? What's the fewest?"
+}
+
 test "a statement that agrees with all the others isn't listed as part of a dispute" {
   brief = library([count(books, "up to five"), count(books, "may"), count(books, "at most three")])
   expect wording.evidence(brief, books) == ["Sentence 4 says “Some”.", "Sentence 6 says “Some”."]
