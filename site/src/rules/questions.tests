@@ -92,3 +92,19 @@ test "a dispute's evidence is what the email quotes, and any other's is all that
     }
   }
 }
+
+test "a client who gives just the bounds that the words ask for ends a dispute" (
+  picks: Picks,
+  changes: Changes,
+) {
+  var brief = helpers.worked_on(picks, changes)
+  for question in questions(brief).filter(it => it.tally.is_disputed) {
+    words = wording.question(question)
+    brief.answer(question.topic, Quantity {
+      least: if words.ends_with("none?") or words.ends_with("fewest?") { 1 } else { none },
+      most: if words.starts_with("How many") { :unlimited } else { none },
+    })
+  }
+
+  expect questions(brief).all(it => not it.tally.is_disputed)
+}
