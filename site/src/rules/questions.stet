@@ -4,7 +4,7 @@ import ./meaning { Topic }
 import ./outline { has_topic }
 import ./quantity { Most, Quantity, Tally, are_disputed, disagree, tally }
 
-pub data Question { key topic: Topic, tally: Tally }
+pub data Question { key topic: Topic, tally: Tally, is_fewest_disputed: Bool }
 
 // Disputes come first.
 pub fn questions(brief: Brief) -> List<Question> {
@@ -35,7 +35,10 @@ pub fn questions(brief: Brief) -> List<Question> {
     invariant found.all_distinct(question => question.topic)
     invariant every question in found { topics[..at].has(question.topic) }
 
-    if unsettled(brief.said(topic)) is some(known) { found.push(Question { topic, tally: known }) }
+    said = brief.said(topic)
+    if unsettled(said) is some(known) {
+      found.push(Question { topic, tally: known, is_fewest_disputed: differ_on_fewest(said) })
+    }
   }
 
   found.sorted_by(question => not question.tally.is_disputed)
@@ -47,6 +50,11 @@ fn unsettled(said: [Quantity]) -> Tally? {
 
   known = tally(said)
   if known.is_settled() { none } else { known }
+}
+
+fn differ_on_fewest(said: [Quantity]) -> Bool {
+  leasts = said.filter_map(quantity => quantity.least)
+  leasts.any(least => least != leasts[0])
 }
 
 pub spec fn is_open(said: [Quantity]) -> Bool {

@@ -85,6 +85,8 @@ pub fn question(asked: Question) -> Text {
 
   if known.is_required is none {
     "{how_many(asked.topic)} Can it be none?"
+  } else if asked.is_fewest_disputed {
+    "{how_many(asked.topic)} What's the fewest?"
   } else {
     how_many(asked.topic)
   }
