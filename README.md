@@ -8,6 +8,13 @@ It's a web page with no server, written in Stet. Stet's pages are experimental, 
     stet test
     stet prove
 
+## Open questions for the owner
+
+- **Can the same pair come twice** when a relationship has properties? Today it can, which suits loans. So "one grade in each class" is listed in the SQL for the application to check, and no constraint keeps it. The alternatives are a UNIQUE over the two keys, or asking the client.
+- **Do "must" and "at least four" disagree?** Today they do, and the client is asked for the fewest, though both can be true. The alternative is to take the stricter one unasked.
+- **Should "several" be followed by "is there a limit?"** Today it isn't, since no table depends on it, and the diagram shows "*" either way.
+- **Should a property's questions avoid its plural?** Today a name that doesn't end in its noun reads badly, as in "How many reason for visits", and a yes-or-no property is asked "how many" too. The alternative is a stiffer form for all of them, such as "How many values of “reason for visit”".
+
 ## Using it
 
 The page opens on a half-done example. **New brief** takes a letter of your own, or one to practice on.
@@ -30,23 +37,23 @@ What has been "said" is the client's answers, and every marked quantity that no 
 - **Each keeps the design rule that it cites,** of the six that the Trace tab lists. So "Linking table" and "Several values" are keyed by their two columns, and "Details of a pair" by an id. The rules' English text is matched to these claims by hand, in site/src/rules/design_spec.stet.
 - **A many-to-many relationship always gets a linking table,** with a required key that points at each of its things. It's many-to-many when each end is said to have several, and neither is said to have only one.
 - **Nothing is left out.** Every thing gets one table, every property a column, and every decided relationship its keys. A relationship that has no key has a question. Every key points at a table that's there and has an id.
-- **Missing or conflicting quantities become questions.** Both ends of each relationship, and each property, are asked about exactly when the fewest or the most hasn't been given, or two statements disagree. Each is asked once, and records which of those is the matter.
+- **Missing or conflicting quantities become questions.** Both ends of each relationship, and each property, are asked about exactly when nobody has given the fewest, or nobody has said whether there can be more than one, or two statements disagree. Each is asked once, and records which of those is the matter.
 - **Two statements disagree exactly when** no count fits both, they give a different fewest or a different most, or one says one and the other several. "No limit" gives a most, and "several" doesn't.
 - **Quantities are never silently filled in.** A relationship becomes a plain foreign key only where "one" has been said and "several" hasn't. Such a key, or a property's one column, is required or optional only as was said, and a key is unique only as was said. A constraint that's left open has a question. The form leaves "Not said" unsaid.
-- **An answer settles what it answers.** Nothing that disagrees with it is still said once it's recorded. A marked quantity is set aside only by an answer on the same count that disagrees with it, even in a file from someone else, and only until that answer is withdrawn or replaced.
-- **Editing loses nothing by the way.** Merging keeps every mark, answer and quantity, and doesn't move a count from one thing to the other. Unmarking takes no other mark, a later message changes no earlier sentence, and a brief is deleted only once that's confirmed.
+- **An answer settles what it answers.** Once it's recorded, it's there just once, and nothing that disagrees with it is still said. A marked quantity is set aside only by an answer on the same count that disagrees with it, even in a file from someone else, and only until that answer is withdrawn or replaced.
+- **Editing loses nothing by the way.** Merging keeps every mark, answer, comment and quantity. A count follows what it counts, and doesn't move from one thing to the other. That two relationships' ends can be matched is checked on every merge. Marking free words changes nothing else, unmarking takes just that mark, and a later message changes no earlier sentence. Saving, adding or deleting a brief leaves the others as they were, and Delete runs only once it's confirmed. That the page calls these on the right brief is only tested.
 
 ### What's taken away
 
 | | Proved, for every brief | Only tested, on generated briefs and examples |
 |-|-|-|
-| The diagram | It has a card for each table, with a row for each column and its PK and FK. It has a line from each key to its table, a dashed one for each undecided relationship, and no other kind. Each end has the bounds that were said for that end, and "?" for those that weren't, or else "!" for a dispute. An end or a property is flagged exactly when it has a question. | A row's type, "optional" and "unique". The layout, and the SVG that's drawn from all this. That its names and keys are the SQL's. |
-| The email | It has every question that it's given, and a reason with each dispute. Each bound that's missing gets the words that ask for it. | That those words are the right English, that no two questions read alike, and which sentences the reason quotes. |
+| The diagram | It has a card for each table, with a row for each column and its PK and FK. It has a line from each key to its table, a dashed one for each undecided relationship, and no other kind. Each end has the bounds that were said for that end, with "*" for several and "?" for what wasn't said, or else "!" for a dispute. An end or a property is flagged exactly when it has a question. | A row's type, "optional" and "unique". The layout, and the SVG that's drawn from all this. That its names and keys are the SQL's. |
+| The email | It has every question that it's given, and a reason with each dispute. Each bound that's missing gets the words that ask for it. | That those words are the right English, that they ask for a fewest that's disputed, that no two questions read alike, and which sentences the reason quotes. |
 | The SQL | A column's line has the design's NOT NULL and UNIQUE and no others, and says OPEN if it has a question, unless it's an id. A foreign key's statement names the table that the design points at. Names differ, and fit PostgreSQL's 63 bytes. A comment stays on its line. | Putting those lines together, the primary keys, the types, the citations, quoting, and the list of questions. That each undisputed count is kept by a constraint or listed for the application. |
 
 The SQL's tests read the script back with a strict reader of their own. It hasn't been run on a real database. That the page shows, copies and downloads these for the open brief is tested on generated briefs too.
 
-The rest is only tested: that no column comes twice, splitting a letter, reading "at most one", which merges are offered and which marks they rename, saving a changed mark, the answers that are offered, the suggestions, the mentor, the Trace tab, and all else that the page draws and saves.
+The rest is only tested: that no column comes twice, splitting a letter, reading "at most one", which merges are offered and which marks they rename, saving a changed mark, that a column keeps its type, that a half-typed comment waits, the statements listed under a question, the answers that are offered, the suggestions, the mentor, the Trace tab, and all else that the page draws and saves.
 
 The proofs are about calls that return. That deriving the diagram and the SQL never panics is only tested. A brief that's read from a file or from storage is checked as it's read, and is refused if a mark is outside its letter or overlaps another.
 
