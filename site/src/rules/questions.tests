@@ -99,12 +99,23 @@ test "a client who gives just the bounds that the words ask for ends a dispute" 
 ) {
   var brief = helpers.worked_on(picks, changes)
   for question in questions(brief).filter(it => it.tally.is_disputed) {
-    words = wording.question(question)
+    (words, before) = (wording.question(question), brief.said(question.topic))
     brief.answer(question.topic, Quantity {
       least: if words.ends_with("none?") or words.ends_with("fewest?") { 1 } else { none },
       most: if words.starts_with("How many") { :unlimited } else { none },
     })
-  }
 
-  expect questions(brief).all(it => not it.tally.is_disputed)
+    // A mark that a replaced answer had set aside comes back, and may start a dispute of its own.
+    expect not tally(brief.said(question.topic).filter(it => before.has(it))).is_disputed
+  }
+}
+
+test "a mark that comes back when an answer is replaced is asked about if it disagrees" {
+  var brief = library([count(books, "any number"), :thing("shelf")])
+  brief.answer(books, helpers.quantity("at most one"))
+  brief.put_mark(at(4), count(books, "must"))
+  expect not tally(brief.said(books)).is_disputed
+  brief.answer(books, helpers.quantity("no limit"))
+  expect asked(brief)[0] == "How many books can one member borrow? Can it be none?"
+  expect offered(brief) == ["any number", "at least one"]
 }
