@@ -70,7 +70,7 @@ test "a practice letter is marked from the suggestions, and its contradictions c
   expect columns(tab, "pet") == ["id", "name", "age"]
 
   tab.click(css("[role=tab]", showing: "Questions"))
-  tab.click(in_row("How many customers can own the same pet?", "Other…"))
+  tab.click(in_row("How many customers can own the same pet? What's the fewest?", "Other…"))
   tab.type("Fewest", "At least one")
   tab.type("Most", "Can be several")
   tab.click("Record answer")

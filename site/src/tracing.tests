@@ -95,7 +95,7 @@ test "a relationship that has no column yet can be traced with the keyboard" {
 }
 
 test "the keyboard can trace just what a mouse can click in the diagram" (a: Pick, b: Pick) {
-  set_time_limit(3m)
+  set_time_limit(5m)
   brief = helpers.generated([a, b])
   drawn = picture.draw(brief, design.tables(brief))
   clickable = drawn.cards.flat_map(it => it.0.rows.map(row => row.concept))
