@@ -64,7 +64,7 @@ The proofs are about calls that return. That deriving the diagram and the SQL ne
 - "Must" and "at least four" give a different fewest, and so are asked about, as "up to three" and "up to five" are.
 - A name is cut to the 63 bytes that PostgreSQL keeps, and is numbered if it's taken or is one of PostgreSQL's own columns, such as xmin.
 - A property whose count is open is drawn as one column, flagged, under a stated design rule. It gets a table once it's said to have several values.
-- A column keeps its type until another is picked in the form. If two properties are merged, the one that's marked first in the letter gives the type.
+- A column keeps its type until another is picked in the form. If a merge in the Glossary or by the mentor brings two properties together, the one that's marked first in the letter gives the type.
 - An answer overrules only the marks that it was chosen over, which are then struck out. Withdrawing it brings them back.
 - Unmarking a thing leaves what hung from it marked but out of the design, with a wavy line, until it's pointed at something else.
 - Two verbs from a thing to itself may run opposite ways, as "manages" and "reports to" do. So no merge is offered, and retyping such a verb leaves its quantities and properties loose, to be pointed at the right end.
