@@ -11,8 +11,6 @@ It's a web page with no server, written in Stet. Stet's pages are experimental, 
 ## Open questions for the owner
 
 - **Can the same pair come twice** when a relationship has properties? Today it can, which suits loans. So "one grade in each class" is listed in the SQL for the application to check, and no constraint keeps it. The alternatives are a UNIQUE over the two keys, or asking the client.
-- **Do "must" and "at least four" disagree?** Today they do, and the client is asked for the fewest, though both can be true. The alternative is to take the stricter one unasked.
-- **Should "several" be followed by "is there a limit?"** Today it isn't, since no table depends on it, and the diagram shows "*" either way.
 - **Should a property's questions avoid its plural?** Today a name that doesn't end in its noun reads badly, as in "How many reason for visits", and a yes-or-no property is asked "how many" too. The alternative is a stiffer form for all of them, such as "How many values of “reason for visit”".
 
 ## Using it
@@ -61,7 +59,8 @@ The proofs are about calls that return. That deriving the diagram and the SQL ne
 
 - "At most one" doesn't say whether there can be none, and "a" says neither bound, so those are asked about.
 - A relationship is a dashed line with no column until one end is known to be single or both are known to have several. One that has properties of its own always gets a linking table to hold them. That table has an id, and cites "Details of a pair" even if it's many-to-many, since the same pair may recur with other details.
-- "Must" and "at least four" give a different fewest, and so are asked about, as "up to three" and "up to five" are.
+- "Must" and "at least four" give a different fewest, and so are a dispute, as "up to three" and "up to five" are. Both can be true, but taking either would be choosing for the client.
+- "Several" isn't followed by a question about a limit. No table depends on one, and the diagram shows "*" either way.
 - A name is cut to the 63 bytes that PostgreSQL keeps, and is numbered if it's taken or is one of PostgreSQL's own columns, such as xmin.
 - A property whose count is open is drawn as one column, flagged, under a stated design rule. It gets a table once it's said to have several values.
 - A column keeps its type until another is picked in the form. If a merge in the Glossary or by the mentor brings two properties together, the one that's marked first in the letter gives the type.
