@@ -1,5 +1,5 @@
 import test_tabs { BrowserTab, css, open_blank_tab, open_tab, role }
-import ./page_helpers { mark_word, marked, marks, select, word }
+import ./page_helpers { mark_word, marked, marks, paste_letter, select, word }
 
 with test_tabs
 
@@ -99,4 +99,27 @@ test "two tabs see each other's marks, and neither can undo the other's" {
   mark_word(second, 14, "Marguerite")
   expect marks(first, 14) == ["Marguerite", "Okafor"] and marks(second, 14) == marks(first, 14)
   expect first.is_disabled("Undo") and phrase(first).is_empty()
+}
+
+test "a verb that's accepted as the form shows it is saved as shown" {
+  question = "How many pages can one video embed in? Can it be none?"
+  tab = open_tab("/")
+  paste_letter(tab, "A video embeds in a page.")
+  mark_word(tab, 1, "video")
+  mark_word(tab, 1, "page")
+  select(tab, 1, "embeds", "in")
+  tab.click(role(:radio, "Relationship"))
+  expect tab.value("Verb") == "embed in"
+  tab.click("Mark it")
+  expect tab.texts(css(".question h3"))[0] == question
+
+  tab.click(marked(1, "embeds in"))
+  tab.click("Save")
+  expect tab.texts(css(".question h3"))[0] == question
+
+  // It also stays while another field is changed.
+  tab.click(marked(1, "embeds in"))
+  tab.type("To", "videos")
+  tab.click("Save")
+  expect tab.texts(css(".question h3"))[0] == question.replace("pages", "videos")
 }
