@@ -48,6 +48,48 @@ test "reopening a mark and saving it changes nothing" {
   }
 }
 
+// Words that the guesses at a name or a verb drop or change, or that are turned into such words.
+type Word = embeds | shed | wills | can | to | is_ | be | has | owned | kept | biases | the | lenses
+type Phrase = List<Word> where 1 <= it.size <= 3
+
+fn spelled(phrase: Phrase) -> Text { phrase.map(word => word.name.replace("_", "")).join(" ") }
+
+// The library, and then a sentence that's just this phrase.
+fn library_with(phrase: Phrase) -> (Brief, Span) {
+  var brief = helpers.library([])
+  brief.add_text(spelled(phrase))
+  (brief, Span { sentence: 3, first: 0, last: phrase.size - 1 })
+}
+
+// Picks a kind and what the mark hangs from, types nothing, and saves.
+fn expect_saved_as_shown(edit brief: Brief, span: Span, kind: Kind, thing: Text) {
+  shown = Draft { ..draft(brief, span), kind, owner: :thing(thing), from: "member", to: thing }
+  brief.put_mark(span, accepted(brief, span, shown))
+  match brief.mark_at(span)?.meaning else panic("it has just been marked") {
+    :thing(name) => expect name == shown.name
+    :property(property, _) => expect property.name == shown.name
+    :relationship(link) => expect english.present(link.verb) == shown.verb
+    :quantity(_, _) => panic("a quantity has no words of its own")
+  }
+}
+
+test "whatever name or verb the form shows for a new mark is what's saved" (phrase: Phrase) {
+  kind = each(Kind.thing, Kind.property, Kind.relationship)
+  var (brief, span) = library_with(phrase)
+  expect_saved_as_shown(edit brief, span, kind, "book")
+}
+
+test "whatever verb an old mark has is kept while its ends are changed" (
+  phrase: Phrase,
+  verb: Phrase,
+) {
+  var (brief, span) = library_with(phrase)
+  brief.put_mark(span, :relationship(Relationship { ..helpers.borrowing, verb: spelled(verb) }))
+  expect_saved_as_shown(edit brief, span, :relationship, "member")
+  expect brief.mark_at(span)?.meaning
+    == :relationship(Relationship { from: "member", verb: spelled(verb), to: "member" })
+}
+
 test "whichever phrase is saved as a property, its column keeps its type if none is picked" (
   picks: Picks,
   changes: Changes,
