@@ -51,7 +51,7 @@ What has been "said" is the client's answers, and every marked quantity that no 
 
 The SQL's tests read the script back with a strict reader of their own. It hasn't been run on a real database. That the page shows, copies and downloads these for the open brief is tested on generated briefs too.
 
-The rest is only tested: that no column comes twice, splitting a letter, reading "at most one", which merges are offered and which marks they rename, saving a changed mark, that a column keeps its type, that a half-typed comment waits, the statements listed under a question, the answers that are offered, the suggestions, the mentor, the Trace tab, and all else that the page draws and saves.
+The rest is only tested: that no column comes twice, splitting a letter, reading "at most one", which merges are offered and which marks they rename, saving a changed mark, that a column keeps its type, that a verb is saved as shown, that a half-typed comment waits, the statements listed under a question, the answers that are offered, the suggestions, the mentor, the Trace tab, and all else that the page draws and saves.
 
 The proofs are about calls that return. That deriving the diagram and the SQL never panics is only tested. A brief that's read from a file or from storage is checked as it's read, and is refused if a mark is outside its letter or overlaps another.
 
@@ -67,6 +67,7 @@ The proofs are about calls that return. That deriving the diagram and the SQL ne
 - An answer overrules only the marks that it was chosen over, which are then struck out. Withdrawing it brings them back.
 - Unmarking a thing leaves what hung from it marked but out of the design, with a wavy line, until it's pointed at something else.
 - Two verbs from a thing to itself may run opposite ways, as "manages" and "reports to" do. So no merge is offered, and retyping such a verb leaves its quantities and properties loose, to be pointed at the right end.
+- A verb that's accepted as the form shows it is saved as shown. One that's typed is guessed at, and a first word that ends in "ed" and has more after it is taken for a participle. So typing "embed in" gives "be embed in", where "embeds in" gives "embed in".
 - Sentences are only compared through their marks, though the mentor points out quantities that aren't marked. It knows only English, by rules of thumb.
 - A letter can't be edited once it's pasted, so that no mark loses its words. Later messages can be added to its end.
 - A comment that's typed and not saved waits in its phrase's form, until the page is reloaded or the brief is renamed.

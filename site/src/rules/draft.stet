@@ -34,6 +34,8 @@ pub data Draft {
   suggested_type: ValueType,
   picked_type: ValueType? = none,
   from: Text?,
+  // `suggested_verb` is as it's saved, such as "be taught by", and `verb` is what's in the field.
+  suggested_verb: Text,
   verb: Text,
   to: Text?,
   topic: Topic?,
@@ -108,7 +110,10 @@ pub fn Draft.show(edit self, meaning: Meaning) {
   match meaning {
     :thing(name) => @name = name
     :property(it, value_type) => (@name, @owner, @suggested_type) = (it.name, it.owner, value_type)
-    :relationship(link) => (@from, @verb, @to) = (link.from, english.present(link.verb), link.to)
+    :relationship(link) => {
+      (@from, @to) = (link.from, link.to)
+      (@suggested_verb, @verb) = (link.verb, english.present(link.verb))
+    }
     :quantity(topic, quantity) => (@topic, @bounds) = (topic, Bounds.of(quantity))
   }
 }
@@ -148,7 +153,9 @@ fn Draft.property(self, brief: Brief) -> Property {
 }
 
 fn Draft.relationship(self, brief: Brief) -> Relationship {
-  verb = english.verb(@verb)
+  // Only a verb that's typed is guessed at, since a second guess can change the first.
+  is_as_shown = english.tidy(@verb) == english.tidy(english.present(@suggested_verb))
+  verb = if is_as_shown { @suggested_verb } else { english.verb(@verb) }
   if verb.is_empty() { fail Problem { text: "Give it a verb." } }
   Relationship { from: marked_thing(brief, @from), verb, to: marked_thing(brief, @to) }
 }

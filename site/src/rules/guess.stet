@@ -20,7 +20,7 @@ pub fn draft(brief: Brief, span: Span) -> Draft {
   terms = mentions.vocabulary(brief)
   nearby = mentions.in_sentence(brief, terms, span.sentence)
   before = thing_before(brief, terms, span)
-  noun = english.noun(phrase)
+  (noun, verb) = (english.noun(phrase), english.verb(phrase))
   known =
     terms.get(noun) else outline.things(brief).first_where(thing => synonyms.are_alike(thing, noun))
   var guessed = Draft {
@@ -29,7 +29,8 @@ pub fn draft(brief: Brief, span: Span) -> Draft {
     owner: before.map(thing => Owner.thing(thing)),
     suggested_type: value_type_of(noun) else :text,
     from: before,
-    verb: english.present(english.verb(phrase)),
+    suggested_verb: verb,
+    verb: english.present(verb),
     to: nearby.first_where(mention => mention.span.first > span.last)?.thing,
     topic: topic_for(brief, nearby, span),
     bounds: quantity_words.read(phrase).map(quantity => Bounds.of(quantity)) else Bounds {},

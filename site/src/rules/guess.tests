@@ -90,6 +90,13 @@ test "whatever verb an old mark has is kept while its ends are changed" (
     == :relationship(Relationship { from: "member", verb: spelled(verb), to: "member" })
 }
 
+test "a verb that's typed in place of the one shown is still put in the form that follows can" {
+  (brief, span) = library_with([:embeds])
+  filled = Draft { ..draft(brief, span), kind: :relationship, from: "book", to: "member" }
+  expect accepted(brief, span, Draft { ..filled, verb: "Owned by" })
+    == :relationship(Relationship { from: "book", verb: "be owned by", to: "member" })
+}
+
 test "whichever phrase is saved as a property, its column keeps its type if none is picked" (
   picks: Picks,
   changes: Changes,
