@@ -1,5 +1,7 @@
 import test_tabs { BrowserTab, css, in_row, open_tab, role }
-import ./page_helpers { columns, ends, marked, table_names }
+import ./page_helpers { columns, ends, marked, open_with, table_names, word }
+import ./rules/helpers
+import ./rules/meaning { Property, ValueType }
 
 with test_tabs
 
@@ -80,4 +82,53 @@ test "unmarking a thing shows what hung from it as loose, and drops its question
   tab.click("Remove mark")
   expect tab.texts(css("mark.loose")) == ["serial numbers", "may", "borrow", "at most one"]
   expect asked(tab).size == 4
+}
+
+fn open_appointments() -> BrowserTab {
+  details = [("reason for visit", ValueType.text), ("paid", :flag), ("date of birth", :date)]
+  open_with(
+    helpers.marked(
+      [:thing("appointment")] + details.map(
+        ((name, value_type)) => :property(
+          Property { owner: :thing("appointment"), name },
+          value_type,
+        )
+      )
+    )
+  )
+}
+
+test "a property whose plural would read badly is counted in values" {
+  tab = open_appointments()
+  expect asked(tab) == [
+    "How many values of “reason for visit” can one appointment have? Can it be none?",
+    "How many values of “paid” can one appointment have? Can it be none?",
+    "How many dates of birth can one appointment have? Can it be none?",
+  ]
+
+  tab.click(in_row(asked(tab)[1], "Other…"))
+  tab.type("Most", "Only one")
+  tab.click("Record answer")
+  expect asked(tab)[1] == "Must every appointment have at least one value of “paid”?"
+}
+
+test "so it is in the answers, the trace, the form and what's read aloud" {
+  paid = "How many values of “paid” can one appointment have?"
+  tab = open_appointments()
+  tab.click(in_row(asked(tab)[1], "exactly one"))
+  expect tab.texts(css(".slip li span")) == ["{paid} Exactly one."]
+  tab.click(css("[data-table=appointment] .name", text: "paid"))
+  expect tab.texts(css("blockquote")).last() == "Answer{paid} Exactly one."
+
+  tab.click(word(3, "words"))
+  tab.click(role(:radio, "Quantity"))
+  tab.type("It answers", paid)
+  tab.type("Most", "Only one")
+  tab.click("Mark it")
+  expect tab.texts(css("#letter [role=status]")) == ["words. Quantity: {paid} At most one."]
+
+  // A property's type goes with its last mark, and its answer is still listed.
+  tab.click(marked(3, "Some"))
+  tab.click("Remove mark")
+  expect tab.has_text(css(".slip li"), "Exactly one. This is no longer in the design.")
 }
