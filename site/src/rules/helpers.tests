@@ -92,7 +92,7 @@ fn counts(topic: Topic, bound: Bound?) -> List<Meaning> {
   [Meaning.quantity(topic, chosen.quantity())]
 }
 
-fn Bound.quantity(self) -> Quantity { quantity(@name.replace("_", " ")) }
+pub fn Bound.quantity(self) -> Quantity { quantity(@name.replace("_", " ")) }
 
 fn property(owner: Owner, name: Noun, bound: Bound?) -> List<Meaning> {
   named = Property { owner, name: name.name }
