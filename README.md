@@ -11,7 +11,6 @@ It's a web page with no server, written in Stet. Stet's pages are experimental, 
 ## Open questions for the owner
 
 - **Can the same pair come twice** when a relationship has properties? Today it can, which suits loans. So "one grade in each class" is listed in the SQL for the application to check, and no constraint keeps it. The alternatives are a UNIQUE over the two keys, or asking the client.
-- **Should a property's questions avoid its plural?** Today a name that doesn't end in its noun reads badly, as in "How many reason for visits", and a yes-or-no property is asked "how many" too. The alternative is a stiffer form for all of them, such as "How many values of “reason for visit”".
 
 ## Using it
 
@@ -63,6 +62,7 @@ The proofs are about calls that return. That deriving the diagram and the SQL ne
 - "Several" isn't followed by a question about a limit. No table depends on one, and the diagram shows "*" either way.
 - A name is cut to the 63 bytes that PostgreSQL keeps, and is numbered if it's taken or is one of PostgreSQL's own columns, such as xmin.
 - A property whose count is open is drawn as one column, flagged, under a stated design rule. It gets a table once it's said to have several values.
+- A property is counted in "values of “…”" if it's yes-or-no, or if its name has one of the words for, in, on, at, to, by, per, from or with. Any other name gets a plural by rule of thumb, so "date paid" and "notes about diet" still read badly, and so does a thing with such a name. A type goes with its property's last mark, so an answer that outlasts the mark is worded by the name alone.
 - A column keeps its type until another is picked in the form. If a merge in the Glossary or by the mentor brings two properties together, the one that's marked first in the letter gives the type.
 - An answer overrules only the marks that it was chosen over, which are then struck out. Withdrawing it brings them back.
 - Unmarking a thing leaves what hung from it marked but out of the design, with a wavy line, until it's pointed at something else.

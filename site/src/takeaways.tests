@@ -15,7 +15,7 @@ with test_tabs
 fn expect_takeaways(brief: Brief) {
   (tables, asked) = (design.tables(brief), questions.questions(brief))
   tab = open_with(brief)
-  expect tab.texts(css(".question h3")) == asked.map(wording.question)
+  expect tab.texts(css(".question h3")) == asked.map(it => wording.question(brief, it))
   expect tab.count(css(".question.disputed")) == asked.count(it => it.tally.is_disputed)
   if tables.is_empty() { return }
 
@@ -30,7 +30,7 @@ fn expect_takeaways(brief: Brief) {
   printed = tab.texts(css("dialog ol li"))
   expect printed.size == asked.size
   for index, question in asked {
-    expect printed[index].starts_with(wording.question(question))
+    expect printed[index].starts_with(wording.question(brief, question))
     expect printed[index].ends_with(email.background(brief, question) else "?")
   }
 

@@ -137,6 +137,11 @@ pub fn Brief.type_of(self, property: Property) -> ValueType {
   panic("only a marked property has a column")
 }
 
+// An answer or a quantity can outlast its property's marks, and the type goes with those.
+pub fn Brief.is_yes_or_no(self, property: Property) -> Bool {
+  not @marks_of(:property(property)).is_empty() and @type_of(property) == :flag
+}
+
 // A column has one type, so all of a property's marks are given the latest choice.
 pub fn Brief.set_type(edit self, property: Property, value_type: ValueType) {
   claim @marks.size == old @marks.size

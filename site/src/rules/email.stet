@@ -49,9 +49,9 @@ pub fn text(brief: Brief, asked: [Question]) -> Text {
 }
 
 fn item(brief: Brief, index: Size, question: Question) -> Text {
-  claim result.starts_with("{index + 1}. {wording.question(question)}\n")
+  claim result.starts_with("{index + 1}. {wording.question(brief, question)}\n")
   claim if background(brief, question) is some(reason) { result.ends_with("{reason}\n\n") }
 
-  asked = "{index + 1}. {wording.question(question)}\n"
+  asked = "{index + 1}. {wording.question(brief, question)}\n"
   if background(brief, question) is some(reason) { "{asked}   {reason}\n\n" } else { "{asked}\n" }
 }

@@ -18,7 +18,7 @@ test "the email has each question, and quotes just the statements that disagree"
   expect written.size == asked.size
   for index, question in asked {
     (first_line, reason) = written[index].cut('\n')
-    expect first_line == "{index + 1}. {wording.question(question)}"
+    expect first_line == "{index + 1}. {wording.question(brief, question)}"
 
     said = brief.said(question.topic)
     var quotes = List<Text>()
@@ -42,7 +42,8 @@ test "the email has each question, and quotes just the statements that disagree"
 }
 
 test "no two questions read alike" (picks: Picks, changes: Changes) {
-  asked = questions.questions(helpers.worked_on(picks, changes)).map(wording.question)
+  brief = helpers.worked_on(picks, changes)
+  asked = questions.questions(brief).map(it => wording.question(brief, it))
   expect Set.of(asked).size == asked.size
 }
 
@@ -77,8 +78,10 @@ test "an earlier answer is quoted only if it's part of the dispute" {
 }
 
 fn asked_after(topic: Topic, phrase: Str) -> Text {
-  asked = questions.questions(library([:property(phone, :text), count(topic, phrase)]))
-  asked.first_where(question => question.topic == topic).map(wording.question) else ""
+  brief = library([:property(phone, :text), count(topic, phrase)])
+  asked = questions.questions(brief)
+  asked.first_where(question => question.topic == topic).map(it => wording.question(brief, it))
+    else ""
 }
 
 test asked_after {

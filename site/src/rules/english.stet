@@ -17,6 +17,8 @@ const determiners: List<Text> = [
 
 const helping_words: List<Text> = ["can", "may", "must", "will", "should", "might", "also", "to"]
 
+const prepositions: List<Text> = ["for", "in", "on", "at", "to", "by", "per", "from", "with"]
+
 // The form in which a name is kept and compared: lower case, with single spaces.
 pub fn tidy(name: Str) -> Text { words_of(name).join(" ") }
 
@@ -40,6 +42,10 @@ pub fn plural(name: Str) -> Text {
   words[head] = plural_word(words[head])
   words.join(" ")
 }
+
+// There's no telling which word of such a name takes the plural. It's the first in "reason for
+// visit", and the last in "sign in time".
+pub fn has_preposition(name: Str) -> Bool { words_of(name).any(word => prepositions.has(word)) }
 
 // The word that takes the plural, which is "date" in both "due date" and "date of birth".
 fn head_position(words: [Text]) -> Int {

@@ -10,7 +10,7 @@ fn suggestion(number: Int, phrase: Str) -> Text {
   span = samples.find(brief, number - 1, phrase) else panic("the phrase is in the example")
   brief.remove_mark(span)
   meant = draft(brief, span).meaning(brief) catch problem { return problem.text }
-  "{meant.kind().label}: {wording.meaning(meant)}"
+  "{meant.kind().label}: {wording.meaning(brief, meant)}"
 }
 
 test suggestion {

@@ -6,7 +6,7 @@ import ./wording
 const books = Topic.forward(borrowing)
 const members = Topic.backward(borrowing)
 
-fn asked(brief: Brief) -> List<Text> { questions(brief).map(wording.question) }
+fn asked(brief: Brief) -> List<Text> { questions(brief).map(it => wording.question(brief, it)) }
 
 fn offered(brief: Brief) -> List<Text> { choices(brief, questions(brief)[0]).map(describe) }
 
@@ -99,7 +99,7 @@ test "a client who gives just the bounds that the words ask for ends a dispute" 
 ) {
   var brief = helpers.worked_on(picks, changes)
   for question in questions(brief).filter(it => it.tally.is_disputed) {
-    (words, before) = (wording.question(question), brief.said(question.topic))
+    (words, before) = (wording.question(brief, question), brief.said(question.topic))
     brief.answer(question.topic, Quantity {
       least: if words.ends_with("none?") or words.ends_with("fewest?") { 1 } else { none },
       most: if words.starts_with("How many") { :unlimited } else { none },

@@ -31,7 +31,8 @@ pub fn script(brief: Brief, tables: [Table]) -> Text {
   var blocks = List.filled_by(tables.size, index => create_table(brief, tables, titles, index))
   blocks.push(foreign_keys(tables, titles).join("\n"))
   blocks.push(listing("The application has to check these itself:", unenforced(brief, tables)))
-  blocks.push(listing("Still to ask the client:", questions.questions(brief).map(wording.question)))
+  asked = questions.questions(brief).map(question => wording.question(brief, question))
+  blocks.push(listing("Still to ask the client:", asked))
   blocks.filter(block => not block.is_empty()).join("\n\n") + "\n"
 }
 
@@ -129,7 +130,7 @@ fn unenforced(brief: Brief, tables: [Table]) -> List<Text> {
     has_limit =
       count.most is some(:up_to(limit)) and (limit > 1 or is_of_recurring_pair(brief, topic))
     needs_rows = count.says_required() and not is_one_column(tables, topic)
-    if has_limit or needs_rows { wording.meaning(:quantity(topic, count)) } else { none }
+    if has_limit or needs_rows { wording.meaning(brief, :quantity(topic, count)) } else { none }
   })
 }
 

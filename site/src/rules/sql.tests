@@ -112,7 +112,7 @@ test "the script reads back as the design's tables, keys and questions" (
   database = sql_reader.read(script(brief, tables))
   titles = names.of_tables(tables)
   expect database.tables.map(table => table.name) == titles
-  expect database.to_ask == asked.map(wording.question)
+  expect database.to_ask == asked.map(it => wording.question(brief, it))
   for index, table in tables {
     stored = database.tables[index]
     expect stored.columns.map(column => column.name) == names.of_columns(table)
@@ -197,7 +197,7 @@ test "each count that was given is kept by a constraint, or is listed for the ap
     if said.most == :up_to(1) and not is_of_a_pair { expect is_single }
     if said.says_several() { expect not is_single }
     if fewest < (said.least else 0) or (said.most is some(:up_to(_)) and not is_single) {
-      left_over.push(wording.meaning(:quantity(topic, said)))
+      left_over.push(wording.meaning(brief, :quantity(topic, said)))
     }
   }
 

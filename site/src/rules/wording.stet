@@ -1,7 +1,7 @@
 // Puts concepts and questions into words that a client would follow.
 import ./brief { Brief, Mark }
 import ./english { capitalized, plural }
-import ./meaning { Concept, Meaning, Owner, Relationship, Topic }
+import ./meaning { Concept, Meaning, Owner, Property, Relationship, Topic }
 import ./quantity { disagree }
 import ./quantity_words { describe }
 import ./questions { Question }
@@ -25,12 +25,12 @@ pub fn concept(named: Concept) -> Text {
   }
 }
 
-pub fn meaning(meant: Meaning) -> Text {
+pub fn meaning(brief: Brief, meant: Meaning) -> Text {
   match meant {
     :thing(name) => name
     :property(property, _) => concept(:property(property))
     :relationship(link) => relationship(link)
-    :quantity(topic, quantity) => "{how_many(topic)} {capitalized(describe(quantity))}."
+    :quantity(topic, quantity) => "{how_many(brief, topic)} {capitalized(describe(quantity))}."
   }
 }
 
@@ -39,56 +39,71 @@ fn setting(holder: Owner) -> Text {
   if holder is :relationship(link) { ", where {relationship(link)}" } else { "" }
 }
 
-pub fn how_many(topic: Topic) -> Text {
+// What a property's count is of. "Paids" and "reason for visits" couldn't be sent to a client.
+data Unit { one: Text, many: Text }
+
+fn unit(brief: Brief, property: Property) -> Unit {
+  name = property.name
+  if brief.is_yes_or_no(property) or english.has_preposition(name) {
+    Unit { one: "value of “{name}”", many: "values of “{name}”" }
+  } else {
+    Unit { one: name, many: plural(name) }
+  }
+}
+
+pub fn how_many(brief: Brief, topic: Topic) -> Text {
   match topic {
     :forward(link) => "How many {plural(link.to)} can one {link.from} {link.verb}?"
     :backward(link) => "How many {plural(link.from)} can {link.verb} the same {link.to}?"
-    :property(it) => "How many {plural(it.name)} can one {owner(it.owner)} have{setting(it.owner)}?"
+    :property(it) =>
+      "How many {unit(brief, it).many} can one {owner(it.owner)} have{setting(it.owner)}?"
   }
 }
 
-fn can_be_several(topic: Topic) -> Text {
+fn can_be_several(brief: Brief, topic: Topic) -> Text {
   match topic {
     :forward(link) => "Can one {link.from} {link.verb} more than one {link.to}?"
     :backward(link) => "Can more than one {link.from} {link.verb} the same {link.to}?"
-    :property(it) => "Can one {owner(it.owner)} have more than one {it.name}{setting(it.owner)}?"
+    :property(it) =>
+      "Can one {owner(it.owner)} have more than one {unit(brief, it).one}{setting(it.owner)}?"
   }
 }
 
-fn must_there_be_one(topic: Topic) -> Text {
+fn must_there_be_one(brief: Brief, topic: Topic) -> Text {
   match topic {
     :forward(link) => "Must every {link.from} {link.verb} at least one {link.to}?"
     :backward(link) =>
       "For every {link.to}, must at least one {link.from} {link.verb} that {link.to}?"
-    :property(it) => "Must every {owner(it.owner)} have at least one {it.name}{setting(it.owner)}?"
+    :property(it) =>
+      "Must every {owner(it.owner)} have at least one {unit(brief, it).one}{setting(it.owner)}?"
   }
 }
 
 // It asks only for what isn't known yet.
-pub fn question(asked: Question) -> Text {
+pub fn question(brief: Brief, asked: Question) -> Text {
   // The words ask for each bound that's missing, and ask afresh about a count that's disputed.
   claim if asked.tally.is_required is none {
-    result.ends_with(" Can it be none?") or result == must_there_be_one(asked.topic)
+    result.ends_with(" Can it be none?") or result == must_there_be_one(brief, asked.topic)
   }
 
   claim if asked.tally.is_several is none {
-    result.starts_with(how_many(asked.topic)) or result == can_be_several(asked.topic)
+    result.starts_with(how_many(brief, asked.topic)) or result == can_be_several(brief, asked.topic)
   }
 
-  claim if asked.tally.is_disputed { result.starts_with(how_many(asked.topic)) }
+  claim if asked.tally.is_disputed { result.starts_with(how_many(brief, asked.topic)) }
 
   known = asked.tally
   if not known.is_disputed {
-    if known.is_several is not none { return must_there_be_one(asked.topic) }
-    if known.is_required is not none { return can_be_several(asked.topic) }
+    if known.is_several is not none { return must_there_be_one(brief, asked.topic) }
+    if known.is_required is not none { return can_be_several(brief, asked.topic) }
   }
 
   if known.is_required is none {
-    "{how_many(asked.topic)} Can it be none?"
+    "{how_many(brief, asked.topic)} Can it be none?"
   } else if asked.is_fewest_disputed {
-    "{how_many(asked.topic)} What's the fewest?"
+    "{how_many(brief, asked.topic)} What's the fewest?"
   } else {
-    how_many(asked.topic)
+    how_many(brief, asked.topic)
   }
 }
 

@@ -11,7 +11,7 @@ pub view AnswerList() {
       for index, answer in work.brief.answers key index {
         <li>
           <span>
-            {wording.meaning(:quantity(answer.topic, answer.quantity))}
+            {wording.meaning(work.brief, :quantity(answer.topic, answer.quantity))}
             if not outline.has_topic(work.brief, answer.topic) {
               <small>" This is no longer in the design."</small>
             }

@@ -38,7 +38,7 @@ pub view Handover(on.close) {
     <ol>
       for question in work.open_questions {
         <li>
-          {wording.question(question)}
+          {wording.question(work.brief, question)}
           if email.background(work.brief, question) is some(reason) {
             <p class="muted">{reason}</p>
           }

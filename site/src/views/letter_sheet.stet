@@ -61,7 +61,7 @@ fn spoken_cursor() -> Text {
   span = selection.span else return ""
   if not span.fits(work.brief.sentences) { return "" }
   mark = work.brief.mark_at(span) else return work.brief.phrase(span)
-  "{work.brief.phrase(span)}. {mark.meaning.kind().label}: {wording.meaning(mark.meaning)}"
+  "{work.brief.phrase(span)}. {mark.meaning.kind().label}: {wording.meaning(work.brief, mark.meaning)}"
 }
 
 view Guidance() {

@@ -227,7 +227,7 @@ view QuantityFields(edit draft: Draft) {
   <Choice
     label="It answers"
     items={work.topics}
-    describe={topic => wording.how_many(topic)}
+    describe={topic => wording.how_many(work.brief, topic)}
     chosen={edit @draft.topic}
   />
   <BoundsFields bounds={edit @draft.bounds}/>

@@ -44,7 +44,7 @@ view QuestionCard(number: Int, question: Question) {
   >
     <span class="counter" aria-hidden="true">{number}</span>
     <div>
-      <h3>{wording.question(question)}</h3>
+      <h3>{wording.question(work.brief, question)}</h3>
       <p class="evidence">
         if is_disputed { <strong>"These disagree. "</strong> }
         if evidence.is_empty() {
