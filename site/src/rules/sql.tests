@@ -1,5 +1,5 @@
 import ./helpers { Changes, Picks, borrowing, count, library, marked, phone }
-import ./meaning { Property, Relationship }
+import ./meaning { Meaning, Property, Relationship }
 import ./sql_reader
 
 fn written(brief: Brief) -> Text { script(brief, design.tables(brief)) }
@@ -100,6 +100,63 @@ test "one grade for each pair is listed for the application, since a pair can re
 
   expect sql_reader.read(written(brief)).to_check
     == ["How many grades can one member–book pair have, where members borrow books? Exactly one."]
+}
+
+// Each of `from` has this many of `to`.
+fn needing(from: Str, verb: Str, how_many: Str, to: Str) -> List<Meaning> {
+  link = Relationship { from, verb, to }
+  [:thing(from), :thing(to), :relationship(link), count(:forward(link), how_many)]
+}
+
+fn alterations(brief: Brief) -> List<Text> {
+  written(brief).lines().filter(line => line.starts_with("ALTER")).map(line => "{line}")
+}
+
+const deferred = " DEFERRABLE INITIALLY DEFERRED;  -- Rule: Ring of keys"
+
+test "two tables that require each other have both keys deferred, until one key is optional" {
+  working = needing("employee", "work in", "exactly one", "department")
+  brief = marked(working + needing("department", "be run by", "exactly one", "employee"))
+  expect written(brief).contains("department_id INTEGER NOT NULL")
+  expect written(brief).contains("employee_id INTEGER NOT NULL")
+  expect alterations(brief) == [
+    "ALTER TABLE employee ADD FOREIGN KEY (department_id) REFERENCES department (id){deferred}",
+    "ALTER TABLE department ADD FOREIGN KEY (employee_id) REFERENCES employee (id){deferred}",
+  ]
+
+  loosened = marked(working + needing("department", "be run by", "none or one", "employee"))
+  expect alterations(loosened) == [
+    "ALTER TABLE employee ADD FOREIGN KEY (department_id) REFERENCES department (id);",
+    "ALTER TABLE department ADD FOREIGN KEY (employee_id) REFERENCES employee (id);",
+  ]
+}
+
+test "a ring through three tables is deferred, and a key that only leads into it isn't" {
+  brief = marked(
+    needing("team", "have", "exactly one", "coach")
+      + needing("coach", "join", "exactly one", "club")
+      + needing("club", "field", "exactly one", "team")
+      + needing("player", "play for", "exactly one", "team")
+  )
+
+  expect alterations(brief) == [
+    "ALTER TABLE team ADD FOREIGN KEY (coach_id) REFERENCES coach (id){deferred}",
+    "ALTER TABLE coach ADD FOREIGN KEY (club_id) REFERENCES club (id){deferred}",
+    "ALTER TABLE club ADD FOREIGN KEY (team_id) REFERENCES team (id){deferred}",
+    "ALTER TABLE player ADD FOREIGN KEY (team_id) REFERENCES team (id);",
+  ]
+}
+
+test "a required key to its own table is deferred, and an optional one beside it isn't" {
+  brief = marked(
+    needing("clerk", "obey", "exactly one", "clerk")
+      + needing("clerk", "help", "at most one", "clerk")
+  )
+
+  expect alterations(brief) == [
+    "ALTER TABLE clerk ADD FOREIGN KEY (obey_clerk_id) REFERENCES clerk (id){deferred}",
+    "ALTER TABLE clerk ADD FOREIGN KEY (help_clerk_id) REFERENCES clerk (id);",
+  ]
 }
 
 test "the script reads back as the design's tables, keys and questions" (
