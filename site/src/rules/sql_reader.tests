@@ -8,6 +8,9 @@ pub data Column {
   is_required: Bool,
   is_unique: Bool,
   references: Text? = none,
+  is_deferred: Bool = false,
+  // The comment on its foreign key's statement.
+  key_note: Text? = none,
   note: Text,
 }
 
@@ -93,8 +96,11 @@ fn Table.define(edit self, code: Str, note: Str) {
 }
 
 fn Database.add_foreign_key(edit self, line: Str) {
-  ["ALTER", "TABLE", child, "ADD", "FOREIGN", "KEY", key, "REFERENCES", parent, "(id);"] =
-    line.words().list() else panic("{line} can't be read")
+  (code, note) = line.cut_text(" -- ")
+  statement = between(code.trim(), "", ";")
+  plain = statement.trim_suffix(" DEFERRABLE INITIALLY DEFERRED")
+  ["ALTER", "TABLE", child, "ADD", "FOREIGN", "KEY", key, "REFERENCES", parent, "(id)"] =
+    plain.words().list() else panic("{line} can't be read")
   target = copy @tables[@position(identifier(parent))]
   if target.columns.filter(it => it.is_key).map(it => it.name) != ["id"] {
     panic("{parent} isn't keyed by its id")
@@ -107,6 +113,8 @@ fn Database.add_foreign_key(edit self, line: Str) {
   }
 
   column.references = target.name
+  column.is_deferred = plain != statement
+  column.key_note = note.map(text => "{text}")
 }
 
 fn Database.position(self, name: Str) -> Size {
