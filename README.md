@@ -31,7 +31,7 @@ What has been "said" is the client's answers, and every marked quantity that no 
 ### Proved of the design, for every brief
 
 - **Every table and column traces to a marked phrase.** Each one stands for a thing, a property or a relationship that has a mark, and every mark is on words that are in the letter.
-- **Each keeps the design rule that it cites,** of the six that the Trace tab lists. So "Linking table" and "Several values" are keyed by their two columns, and "Details of a pair" by an id. The rules' English text is matched to these claims by hand, in site/src/rules/design_spec.stet.
+- **Each keeps the design rule that it cites,** of the seven that the Trace tab lists. So "Linking table" and "Several values" are keyed by their two columns, and "Details of a pair" by an id. The rules' English text is matched to these claims by hand, in site/src/rules/design_spec.stet.
 - **A many-to-many relationship always gets a linking table,** with a required key that points at each of its things. It's many-to-many when each end is said to have several, and neither is said to have only one.
 - **Nothing is left out.** Every thing gets one table, every property a column, and every decided relationship its keys. A relationship that has no key has a question. Every key points at a table that's there and has an id.
 - **Missing or conflicting quantities become questions.** Both ends of each relationship, and each property, are asked about exactly when nobody has given the fewest, or nobody has said whether there can be more than one, or two statements disagree. Each is asked once, and records which of those is the matter.
@@ -46,7 +46,7 @@ What has been "said" is the client's answers, and every marked quantity that no 
 |-|-|-|
 | The diagram | It has a card for each table, with a row for each column and its PK and FK. It has a line from each key to its table, a dashed one for each undecided relationship, and no other kind. Each end has the bounds that were said for that end, with "*" for several and "?" for what wasn't said, or else "!" for a dispute. An end or a property is flagged exactly when it has a question. | A row's type, "optional" and "unique". The layout, and the SVG that's drawn from all this. That its names and keys are the SQL's. |
 | The email | It has every question that it's given, and a reason with each dispute. Each bound that's missing gets the words that ask for it. | That those words are the right English, that they ask for a fewest that's disputed, that no two questions read alike, and which sentences the reason quotes. |
-| The SQL | A column's line has the design's NOT NULL and UNIQUE and no others, and says OPEN if it has a question, unless it's an id. A foreign key's statement names the table that the design points at. Names differ, and fit PostgreSQL's 63 bytes. A comment stays on its line. | Putting those lines together, the primary keys, the types, the citations, quoting, and the list of questions. That each undisputed count is kept by a constraint or listed for the application. |
+| The SQL | A column's line has the design's NOT NULL and UNIQUE and no others, and says OPEN if it has a question, unless it's an id. A foreign key's statement names the table that the design points at. It's DEFERRABLE INITIALLY DEFERRED, and cites "Ring of keys", exactly when the key is required and required keys lead back from there to its own table. Names differ, and fit PostgreSQL's 63 bytes. A comment stays on its line. | Putting those lines together, the primary keys, the types, the citations, quoting, and the list of questions. That each undisputed count is kept by a constraint or listed for the application, and that every table can take a first row. |
 
 The SQL's tests read the script back with a strict reader of their own. It hasn't been run on a real database. That the page shows, copies and downloads these for the open brief is tested on generated briefs too.
 

@@ -3,7 +3,7 @@ import ./drawing/picture
 import ./page_helpers { marked, open_with }
 import ./rules/design
 import ./rules/english
-import ./rules/helpers { Pick }
+import ./rules/helpers { Link, Pick }
 import ./rules/wording
 
 with test_tabs
@@ -46,6 +46,21 @@ test "a linking table cites the rule of each pair once, when it has no details t
   tab.click(column("pupil_class", "class_id"))
   expect tab.texts(css(".rules dt")) == ["Linking table"]
   expect tab.texts(css("[data-table=pupil_class] .keys")) == ["PK FK", "PK FK"]
+}
+
+test "a key on a ring cites the rule that defers it" {
+  seeing = Link { from: :cat, is_liking: false, to: :dog }
+  tab = open_with(helpers.generated([
+    :link(seeing, :one, none),
+    :link(Link { ..seeing, from: :dog, to: :cat }, :one, none),
+    :link(Link { ..seeing, from: :vet }, :one, none),
+  ]))
+
+  tab.click(column("cat", "dog_id"))
+  expect tab.texts(css(".parts code")) == ["cat.dog_id", "cat.dog_id DEFERRED"]
+  expect tab.texts(css(".rules dt")) == ["Foreign key", "Ring of keys"]
+  tab.click(column("vet", "dog_id"))
+  expect tab.texts(css(".rules dt")) == ["Foreign key"]
 }
 
 test "pointing at a mark lights up what it became" {

@@ -8,6 +8,7 @@ pub table Rule  | title: Str          | text: Str {
   pair_details  | "Details of a pair" | "A relationship that has properties gets a linking table to hold them, with an id. A pair can then recur, unless one side is said to have only one."
   value_table   | "Several values"    | "A property that can have several values gets a table, with a row for each different value."
   one_column    | "One column"        | "Any other property is one column. It's flagged for as long as its count is an open question."
+  ring_of_keys  | "Ring of keys"      | "Where required keys lead from a table back to itself, no row could be the first. So each key on the ring is checked at the end of the transaction, and stays required."
 }
 
 // `from_end` and `to_end` point at the things that a relationship runs from and to. `owner` points

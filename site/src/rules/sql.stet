@@ -8,6 +8,7 @@ import ./names
 import ./outline
 import ./quantity
 import ./questions
+import ./rings
 import ./schema { Column, Rule, Table }
 import ./trace
 import ./wording
@@ -101,8 +102,7 @@ fn foreign_keys(tables: [Table], titles: [Text]) -> List<Text> {
   var statements = List<Text>()
   for index, table in tables {
     for position, name in names.of_columns(table) {
-      if foreign_key(tables, titles, titles[index], table.columns[position], name)
-          is some(statement) {
+      if foreign_key(tables, titles, index, table.columns[position], name) is some(statement) {
         statements.push(statement)
       }
     }
@@ -111,16 +111,28 @@ fn foreign_keys(tables: [Table], titles: [Text]) -> List<Text> {
   statements
 }
 
-fn foreign_key(tables: [Table], titles: [Text], child: Str, column: Column, name: Str) -> Text? {
-  // A key refers to the table that the design points it at.
+fn foreign_key(tables: [Table], titles: [Text], child: Size, column: Column, name: Str) -> Text? {
+  // A key refers to the table that the design points it at, and is deferred just if it's on a ring.
+  spec ending = if rings.is_on_ring(tables, tables[child].concept, column) {
+    " DEFERRABLE INITIALLY DEFERRED;  -- Rule: {Rule.ring_of_keys.title}"
+  } else {
+    ";"
+  }
+
   claim (result is none) == (column.target() is none)
   claim result is none or any parent, title in titles {
     tables.get(parent)?.concept == column.target()
-      and result == "ALTER TABLE {child} ADD FOREIGN KEY ({quoted(name)}) REFERENCES {title} (id);"
+      and result
+        == "ALTER TABLE {titles[child]} ADD FOREIGN KEY ({quoted(name)}) REFERENCES {title} (id){ending}"
   }
 
   parent = titles[schema.position(tables, try column.target())]
-  "ALTER TABLE {child} ADD FOREIGN KEY ({quoted(name)}) REFERENCES {parent} (id);"
+  code = "ALTER TABLE {titles[child]} ADD FOREIGN KEY ({quoted(name)}) REFERENCES {parent} (id)"
+  if rings.is_deferred(tables, tables[child].concept, column) {
+    "{code} DEFERRABLE INITIALLY DEFERRED;  -- Rule: {Rule.ring_of_keys.title}"
+  } else {
+    "{code};"
+  }
 }
 
 // The counts that no column can express, such as "up to three", or "at least one" in another table.

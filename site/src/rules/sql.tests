@@ -220,6 +220,11 @@ test "each table and column cites the sentences that name it, and its own rule" 
         concept: column.concept(),
         rule: column.rule,
       })
+
+      if found.is_deferred {
+        part = "{stored.name}.{found.name} DEFERRED"
+        parts.push(trace.Origin { part, concept: column.concept(), rule: :ring_of_keys })
+      }
     }
   }
 

@@ -2,9 +2,11 @@
 import ./brief { Brief, Mark }
 import ./meaning { Concept }
 import ./names
+import ./rings
 import ./schema { Rule, Table }
 
-// `part` is a name such as "pupil" for a table, or "pupil.name" for a column.
+// `part` is a name such as "pupil" for a table, or "pupil.name" for a column. A constraint that has
+// a reason of its own is a part too, such as "team.coach_id DEFERRED".
 pub data Origin { key part: Text, concept: Concept, rule: Rule? }
 
 pub fn origins(tables: [Table]) -> List<Origin> {
@@ -15,6 +17,10 @@ pub fn origins(tables: [Table]) -> List<Origin> {
     for position, name in names.of_columns(table) {
       column = table.columns[position]
       found.push(Origin { part: "{title}.{name}", concept: column.concept(), rule: column.rule })
+      if rings.is_deferred(tables, table.concept, column) {
+        part = "{title}.{name} DEFERRED"
+        found.push(Origin { part, concept: column.concept(), rule: :ring_of_keys })
+      }
     }
   }
 
