@@ -8,10 +8,6 @@ It's a web page with no server, written in Stet. Stet's pages are experimental, 
     stet test
     stet prove
 
-## Open questions for the owner
-
-- **Can the same pair come twice** when a relationship has properties? Today it can, which suits loans. So "one grade in each class" is listed in the SQL for the application to check, and no constraint keeps it. The alternatives are a UNIQUE over the two keys, or asking the client.
-
 ## Using it
 
 The page opens on a half-done example. **New brief** takes a letter of your own, or one to practice on.
@@ -58,6 +54,8 @@ The proofs are about calls that return. That deriving the diagram and the SQL ne
 
 - "At most one" doesn't say whether there can be none, and "a" says neither bound, so those are asked about.
 - A relationship is a dashed line with no column until one end is known to be single or both are known to have several. One that has properties of its own always gets a linking table to hold them. That table has an id, and cites "Details of a pair" even if it's many-to-many, since the same pair may recur with other details.
+- Whether such a pair can recur is a count of its own, while neither end is known to be single. It's "only once" or "more than once", and has no fewest. While it's unsaid or disputed, it's asked about and the table is flagged. With "only once" said and undisputed, the table keeps its id and gains a UNIQUE over its two keys. A linking table with no properties has each pair once, unasked.
+- If a relationship's last property goes, or an end becomes single, what was said about recurring is kept, and shown as out of the design until it applies again.
 - "Must" and "at least four" give a different fewest, and so are a dispute, as "up to three" and "up to five" are. Both can be true, but taking either would be choosing for the client.
 - "Several" isn't followed by a question about a limit. No table depends on one, and the diagram shows "*" either way.
 - A name is cut to the 63 bytes that PostgreSQL keeps, and is numbered if it's taken or is one of PostgreSQL's own columns, such as xmin.
