@@ -266,6 +266,18 @@ test "each count that was given is kept by a constraint, or is listed for the ap
   expect database.to_check == left_over
 }
 
+test "the database takes a pair twice only if the client is asked whether it may" (picks: Picks) {
+  brief = helpers.generated(picks)
+  tables = design.tables(brief)
+  database = sql_reader.read(script(brief, tables))
+  for index, table in tables {
+    :relationship(link) = table.concept else continue
+    question = "Can the same {link.from} {link.verb} the same {link.to} more than once?"
+    expect database.to_ask.has(question)
+      == not has_one_row_each(table, database.tables[index].columns)
+  }
+}
+
 // The fewest that the database insists on for a count, and whether it allows only one.
 fn kept(tables: [Table], database: sql_reader.Database, topic: Topic) -> (Int, Bool) {
   (partner, counter): (schema.Role, schema.Role) = match topic {
