@@ -18,8 +18,9 @@ test "the worked example asks about its dispute first, and then about each gap" 
     "How many titles can one class have? Can it be none?",
     "How many email addresses can one tutor have? Can it be none?",
     "How many serial numbers can one instrument have? Can it be none?",
+    "Can the same pupil attend the same class more than once?",
   ]
-  expect tab.is_visible("Questions 6")
+  expect tab.is_visible("Questions 7")
   expect tab.texts(css(".question.disputed .evidence"))
     == ["These disagree. Sentence 6 says “exactly one”. Sentence 11 says “several”."]
   expect tab.texts(css("mark.disputed")) == ["exactly one", "several"]
@@ -44,7 +45,7 @@ test "answering 'several' makes a linking table, and withdrawing the answer take
 test "answering 'exactly one' makes a foreign key instead" {
   tab = open_tab("/")
   tab.click(in_row(teachers, "exactly one"))
-  expect columns(tab, "class") == ["id", "title", "teacher_id"] and asked(tab).size == 5
+  expect columns(tab, "class") == ["id", "title", "teacher_id"] and asked(tab).size == 6
 }
 
 test "an answer that fills one bound keeps the letter's other one" {
@@ -81,7 +82,7 @@ test "unmarking a thing shows what hung from it as loose, and drops its question
   tab.click(marked(8, "instruments"))
   tab.click("Remove mark")
   expect tab.texts(css("mark.loose")) == ["serial numbers", "may", "borrow", "at most one"]
-  expect asked(tab).size == 4
+  expect asked(tab).size == 5
 }
 
 fn open_appointments() -> BrowserTab {

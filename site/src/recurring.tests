@@ -1,5 +1,7 @@
 // Whether a pair that has properties can come more than once.
-import test_tabs { BrowserTab, css, open_tab }
+import test_tabs { BrowserTab, css, in_row, open_tab, role }
+import ./page_helpers { columns }
+import ./rules/sql_reader
 
 with test_tabs
 
@@ -7,7 +9,56 @@ const attending = "Can the same pupil attend the same class more than once?"
 
 fn asked(tab: BrowserTab) -> List<Text> { tab.texts(css(".question h3")) }
 
+// The SQL tab's script, as a database would read it.
+fn database(tab: BrowserTab) -> sql_reader.Database {
+  tab.click(role(:tab, "SQL"))
+  tab.click("Download")
+  tab.click(css("[role=tab]", showing: "Questions"))
+  sql_reader.read(tab.downloads().last()?.text() else panic("the script was downloaded"))
+}
+
+// Each UNIQUE over several columns, with what it cites.
+fn uniques(script: sql_reader.Database) -> List<Text> {
+  script.tables.flat_map(
+    table => table.uniques.map(it => "{table.name} ({it.columns.join(", ")}): {it.note}")
+  )
+}
+
 test "the example asks whether a pupil can attend the same class again" {
   tab = open_tab("/")
   expect asked(tab).size == 7 and asked(tab).last() == attending
+}
+
+test "answering 'only once' adds a UNIQUE that keeps one grade, until the answer is withdrawn" {
+  tab = open_tab("/")
+  at_first = database(tab)
+  expect at_first.to_ask == asked(tab) and uniques(at_first).is_empty()
+  expect tab.texts(css(".question:last-child button")) == ["only once", "more than once"]
+
+  tab.click(in_row(attending, "only once"))
+  expect asked(tab) == at_first.to_ask[..6]
+  expect tab.texts(css(".slip li span")) == ["{attending} Only once."]
+  expect columns(tab, "pupil_class") == ["id", "pupil_id", "class_id", "grade"]
+  answered = database(tab)
+  expect uniques(answered) == ["pupil_class (pupil_id, class_id): the client's answer"]
+  expect answered.to_check.size == 3
+  expect answered.to_check == at_first.to_check.filter(item => not item.contains("grade"))
+
+  tab.click("Withdraw")
+  expect database(tab) == at_first and asked(tab) == at_first.to_ask
+}
+
+test "answering 'more than once' ends the question, and leaves one grade to the application" {
+  tab = open_tab("/")
+  tab.click(in_row(attending, "more than once"))
+  expect asked(tab).size == 6 and not asked(tab).has(attending)
+  expect tab.texts(css(".slip li span")) == ["{attending} More than once."]
+  answered = database(tab)
+  expect uniques(answered).is_empty()
+  expect answered.to_check == [
+    "How many classes can one pupil attend? At most three.",
+    "How many pupils can attend the same class? At least four.",
+    "How many phone numbers can one pupil have? One or more.",
+    "How many grades can one pupil–class pair have, where pupils attend classes? Exactly one.",
+  ]
 }

@@ -25,8 +25,8 @@ test "the SQL follows the client's answers, and is what's downloaded" {
 test "the result has the diagram and the questions, and copies them as an email" {
   tab = open_tab("/")
   tab.click("Result")
-  expect tab.is_visible("7 tables · 6 open questions") and tab.count(css("dialog .table-card")) == 7
-  expect tab.count(css("dialog ol li")) == 6
+  expect tab.is_visible("7 tables · 7 open questions") and tab.count(css("dialog .table-card")) == 7
+  expect tab.count(css("dialog ol li")) == 7
   tab.click("Copy as an email")
   expect tab.copied() == """
     Hello,
@@ -45,6 +45,8 @@ test "the result has the diagram and the questions, and copies them as an email"
     5. How many email addresses can one tutor have? Can it be none?
 
     6. How many serial numbers can one instrument have? Can it be none?
+
+    7. Can the same pupil attend the same class more than once?
 
     Many thanks!
     """

@@ -195,5 +195,5 @@ fn status(brief: Brief, topic: Topic) -> Status {
   claim is_flagged_as_asked(brief, result, topic)
 
   known = design.known(brief, topic)
-  if known.is_disputed { :disputed } else if known.is_settled() { :settled } else { :open }
+  if known.is_disputed { :disputed } else if topic.is_settled_by(known) { :settled } else { :open }
 }

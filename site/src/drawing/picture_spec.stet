@@ -125,6 +125,6 @@ spec fn shows_one(end: End) -> Bool {
 
 // There's a flag just when there's a question, and it says whether that's a dispute.
 pub spec fn is_flagged_as_asked(brief: Brief, status: Status, topic: Topic) -> Bool {
-  (status != :settled) == is_open(brief.said(topic))
+  (status != :settled) == is_open(topic, brief.said(topic))
     and (status == :disputed) == are_disputed(brief.said(topic))
 }

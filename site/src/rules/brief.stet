@@ -6,10 +6,12 @@ import ./quantity { Quantity, disagree }
 import ./renaming { Renaming }
 
 pub data Mark { span: Span, meaning: Meaning }
+  where meaning is not :quantity(topic, quantity) or topic.admits(quantity)
 
 // What the client said when asked. It sets aside only the marks that it was chosen over, so a mark
 // that's made or changed later can still raise a new question.
 pub data Answer { topic: Topic, quantity: Quantity, overrules: List<Mark> }
+  where topic.admits(quantity)
 
 // A comment outlasts its mark, since it may be the very reason that the mark was removed.
 pub data Comment { span: Span, author: Text, text: Text }

@@ -1,11 +1,11 @@
 // Derives the tables from a brief's marks.
 import ./brief { Brief }
 import ./design_spec {
-  has_column, has_own_property, has_role, holds_keys, holds_values, home_of, is_founded,
-  is_founded_column, is_kept_by_from, is_kept_by_to, is_linking_table, is_many_to_many,
+  has_column, has_role, holds_keys, holds_values, home_of, is_founded, is_founded_column,
+  is_kept_by_from, is_kept_by_to, is_linking_table, is_many_to_many,
 }
 import ./meaning { Concept, Owner, Property, Relationship, Topic }
-import ./outline { has_property, has_relationship, has_thing }
+import ./outline { has_details, has_own_property, has_property, has_relationship, has_thing }
 import ./quantity { Tally, are_several, tally }
 import ./schema { Column, Rule, Table }
 
@@ -95,12 +95,6 @@ table shape_for(forward_several: Bool?, backward_several: Bool?, only_to_needs_o
   _           | _           | _    => :undecided
 }
 
-fn has_details(brief: Brief, link: Relationship) -> Bool {
-  claim result == has_own_property(brief, link)
-
-  brief.marks.any(mark => mark.meaning is :property(it, _) and it.owner == :relationship(link))
-}
-
 fn thing_tables(brief: Brief, links: [Relationship], properties: [Property]) -> List<Table> {
   proved require every link in links { has_relationship(brief, link) }
   proved require every property in properties { has_property(brief, property) }
@@ -185,7 +179,9 @@ fn details_table(brief: Brief, link: Relationship, properties: [Property]) -> Ta
     + pair(brief, link, :pair_details)
     + value_columns(brief, :relationship(link), properties)
 
-  Table { concept: :relationship(link), rule: :pair_details, columns }
+  has_unique_pair =
+    outline.applies(brief, :recurrence(link)) and is_single(brief, :recurrence(link)) == true
+  Table { concept: :relationship(link), rule: :pair_details, columns, has_unique_pair }
 }
 
 fn pair(brief: Brief, link: Relationship, rule: Rule) -> List<Column> {

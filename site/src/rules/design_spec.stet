@@ -2,18 +2,12 @@
 // this, and shares none of its decisions with it.
 import ./brief { Brief }
 import ./meaning { Concept, Property, Relationship, Topic }
-import ./outline { is_in_design }
+import ./outline { has_own_property, is_in_design, makes_a_difference }
 import ./quantity { are_optional, are_required, are_several, are_single }
 import ./schema { Column, Role, Table }
 
 pub spec fn is_many_to_many(brief: Brief, link: Relationship) -> Bool {
   are_several(brief.said(:forward(link))) and are_several(brief.said(:backward(link)))
-}
-
-pub spec fn has_own_property(brief: Brief, link: Relationship) -> Bool {
-  any mark in brief.marks {
-    mark.meaning is :property(property, _) and property.owner == :relationship(link)
-  }
 }
 
 // A foreign key has room for one partner, so it's used only where one is said to be the most.
@@ -80,7 +74,14 @@ pub spec fn is_founded(brief: Brief, table: Table) -> Bool {
   opaque
   is_in_design(brief, table.concept)
     and keeps_its_rule(brief, table)
+    and table.has_unique_pair == is_said_to_come_once(brief, table.concept)
     and every column in table.columns { is_founded_column(brief, table.concept, column) }
+}
+
+spec fn is_said_to_come_once(brief: Brief, concept: Concept) -> Bool {
+  concept is :relationship(link)
+    and makes_a_difference(brief, :recurrence(link))
+    and are_single(brief.said(:recurrence(link)))
 }
 
 pub spec fn keeps_its_rule(brief: Brief, table: Table) -> Bool {

@@ -3,7 +3,7 @@ import ./brief { Brief }
 import ./english
 import ./meaning { Kind, Meaning, Owner, Property, Relationship, Topic, ValueType }
 import ./outline
-import ./quantity { Limit, Most, Quantity, are_in_order }
+import ./quantity { Limit, Most, Quantity, are_in_order, more_than_once, only_once }
 
 pub table LeastChoice | label: Str {
   unsaid              | "Not said"
@@ -18,6 +18,13 @@ pub table MostChoice | label: Str {
   several            | "Can be several"
   number             | "Up to…"
   unlimited          | "No limit"
+}
+
+// How often the same pair can come.
+pub table TimesChoice | label: Str {
+  unsaid              | "Not said"
+  once                | "Only once"
+  more                | "More than once"
 }
 
 pub data Bounds {
@@ -40,6 +47,7 @@ pub data Draft {
   to: Text?,
   topic: Topic?,
   bounds: Bounds,
+  times: TimesChoice = :unsaid,
 }
 
 // What's wrong with a draft, in words for the person who's filling it in.
@@ -104,6 +112,21 @@ pub proof fn a_quantity_survives_the_form(quantity: Quantity) {
   claim Bounds.of(quantity).quantity() == quantity
 }
 
+pub fn TimesChoice.of(quantity: Quantity) -> TimesChoice {
+  if quantity.says_single() { :once } else { :more }
+}
+
+fn TimesChoice.quantity(self) -> Quantity {
+  claim fails == (self == :unsaid)
+  claim if succeeds { TimesChoice.of(result) == self }
+
+  match self {
+    :unsaid => fail Problem { text: "Choose how often the same pair can come." }
+    :once => only_once
+    :more => more_than_once
+  }
+}
+
 // Fills in the fields for a meaning that's already known, and keeps the others.
 pub fn Draft.show(edit self, meaning: Meaning) {
   @kind = meaning.kind()
@@ -114,6 +137,8 @@ pub fn Draft.show(edit self, meaning: Meaning) {
       (@from, @to) = (link.from, link.to)
       (@suggested_verb, @verb) = (link.verb, english.present(link.verb))
     }
+    :quantity(topic, quantity) if topic is :recurrence(_) =>
+      (@topic, @times) = (topic, TimesChoice.of(quantity))
     :quantity(topic, quantity) => (@topic, @bounds) = (topic, Bounds.of(quantity))
   }
 }
@@ -123,6 +148,7 @@ pub fn Draft.meaning(self, brief: Brief) -> Meaning {
     :thing => :thing(@tidy_name())
     :property => :property(@property(brief), @value_type(brief))
     :relationship => :relationship(@relationship(brief))
+    :quantity if @topic is some(:recurrence(_)) => :quantity(@counted(brief), @times.quantity())
     :quantity => :quantity(@counted(brief), @bounds.quantity())
   }
 }

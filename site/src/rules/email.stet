@@ -3,7 +3,6 @@
 import ./brief { Brief }
 import ./english
 import ./quantity { disagree }
-import ./quantity_words { describe }
 import ./questions { Question }
 import ./wording
 
@@ -27,7 +26,7 @@ pub fn background(brief: Brief, question: Question) -> Text? {
   said = brief.said(question.topic)
   for answer in brief.answers_on(question.topic) {
     if said.any(other => disagree(answer.quantity, other)) {
-      statements.push_unique("“{describe(answer.quantity)}”")
+      statements.push_unique("“{wording.count(answer.topic, answer.quantity)}”")
     }
   }
 

@@ -31,7 +31,7 @@ test "the email has each question, and quotes just the statements that disagree"
 
     for answer in brief.answers_on(question.topic) {
       if said.any(other => disagree(answer.quantity, other)) {
-        quotes.push_unique("“{describe(answer.quantity)}”")
+        quotes.push_unique("“{wording.count(answer.topic, answer.quantity)}”")
       }
     }
 
@@ -58,6 +58,8 @@ test "a question about a pair's property says which relationship it means" {
   expect items(brief)[4..] == [
     "5. How many dates can one member–book pair have, where members borrow books? Can it be none?",
     "6. How many dates can one member–book pair have, where members reserve books? Can it be none?",
+    "7. Can the same member borrow the same book more than once?",
+    "8. Can the same member reserve the same book more than once?",
   ]
 }
 

@@ -1,9 +1,9 @@
 // What must never happen to someone who builds from the design, whatever the design rules say.
 import ./brief { Brief }
 import ./design
-import ./design_spec { has_column, has_own_property, has_role, is_founded, is_founded_column }
+import ./design_spec { has_column, has_role, is_founded, is_founded_column }
 import ./meaning { Concept, Relationship, Topic }
-import ./outline { has_relationship, is_in_design }
+import ./outline { has_own_property, has_relationship, is_in_design }
 import ./quantity { are_optional, are_required, are_several, are_single }
 import ./questions
 import ./schema { Column, Table }
@@ -62,7 +62,7 @@ pub proof fn no_open_constraint_goes_unasked(brief: Brief, table: Table, column:
 
 // A bound that's missing or disputed always has its question.
 proof fn asked_unless_given(brief: Brief, topic: Topic) {
-  require is_in_design(brief, topic.concept())
+  require is_in_design(brief, topic.concept()) and topic is not :recurrence(_)
 
   spec said = brief.said(topic)
   claim is_asked_about(brief, topic.concept())

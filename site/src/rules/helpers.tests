@@ -2,7 +2,7 @@ import ./brief { Brief }
 import ./letter { Span }
 import ./meaning { Meaning, Owner, Property, Relationship, Topic, ValueType }
 import ./outline
-import ./quantity { Quantity }
+import ./quantity { Quantity, more_than_once, only_once }
 import ./quantity_words
 
 pub const borrowing = Relationship { from: "member", verb: "borrow", to: "book" }
@@ -58,6 +58,7 @@ pub type Pick =
   | count(Link, Bound)
   | property(Noun, Noun, Bound?)
   | pair_property(Link, Noun, Bound?)
+  | recurrence(Link, Noun, Bound, Bound?)
 
 pub type Picks = List<Pick> where it.size <= 12
 
@@ -77,6 +78,12 @@ pub fn generated(picks: Picks) -> Brief {
         meanings.push(:relationship(link.relationship()))
         meanings.append(property(:relationship(link.relationship()), name, bound))
       }
+      :recurrence(link, name, first, second) => {
+        meanings.push(:relationship(link.relationship()))
+        meanings.append(property(:relationship(link.relationship()), name, :one))
+        meanings.append(counts(:recurrence(link.relationship()), first))
+        meanings.append(counts(:recurrence(link.relationship()), second))
+      }
     }
   }
 
@@ -89,10 +96,16 @@ fn Link.relationship(self) -> Relationship {
 
 fn counts(topic: Topic, bound: Bound?) -> List<Meaning> {
   chosen = bound else return []
-  [Meaning.quantity(topic, chosen.quantity())]
+  [Meaning.quantity(topic, chosen.said_of(topic))]
 }
 
 pub fn Bound.quantity(self) -> Quantity { quantity(@name.replace("_", " ")) }
+
+// Only two things can be said of how often a pair comes.
+fn Bound.said_of(self, topic: Topic) -> Quantity {
+  if topic is not :recurrence(_) { return @quantity() }
+  if @quantity().says_several() { more_than_once } else { only_once }
+}
 
 fn property(owner: Owner, name: Noun, bound: Bound?) -> List<Meaning> {
   named = Property { owner, name: name.name }
@@ -128,9 +141,14 @@ pub fn worked_on(picks: Picks, changes: Changes) -> Brief {
   for change in changes {
     topics = outline.topics(brief)
     match change {
-      :restate(n, bound) =>
-        add_sentence(edit brief, :quantity(nth(topics, n) else continue, bound.quantity()))
-      :answer(n, bound) => brief.answer(nth(topics, n) else continue, bound.quantity())
+      :restate(n, bound) => {
+        topic = nth(topics, n) else continue
+        add_sentence(edit brief, :quantity(topic, bound.said_of(topic)))
+      }
+      :answer(n, bound) => {
+        topic = nth(topics, n) else continue
+        brief.answer(topic, bound.said_of(topic))
+      }
       :withdraw(n) => brief.withdraw(nth(brief.answers, n) else continue)
       :unmark(n) => brief.remove_mark(nth(brief.marks, n)?.span else continue)
       :rename_thing(n, name) =>

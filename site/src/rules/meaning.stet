@@ -1,6 +1,6 @@
 // What a marked phrase can mean. Everything is known by its name, so two phrases that are given the
 // same name are synonyms, and stand for one table, column or link.
-import ./quantity { Quantity }
+import ./quantity { Quantity, Tally, more_than_once, only_once }
 
 // It reads as "members borrow books".
 pub data Relationship { from: Text, verb: Text, to: Text }
@@ -13,8 +13,13 @@ pub data Property { owner: Owner, name: Text }
 pub type Concept = thing(Text) | property(Property) | relationship(Relationship)
 
 // What a quantity counts. For "members borrow books", `forward` is the books that one member has,
-// and `backward` is the members that one book has.
-pub type Topic = forward(Relationship) | backward(Relationship) | property(Property)
+// `backward` is the members that one book has, and `recurrence` is the times that the same member
+// borrows the same book.
+pub type Topic =
+  | forward(Relationship)
+  | backward(Relationship)
+  | property(Property)
+  | recurrence(Relationship)
 
 pub table ValueType | label: Str      | sql: Str {
   text              | "text"          | "TEXT"
@@ -81,7 +86,7 @@ pub fn Concept.topics(self) -> List<Topic> {
   match self {
     :thing(_) => []
     :property(property) => [:property(property)]
-    :relationship(link) => [:forward(link), :backward(link)]
+    :relationship(link) => [:forward(link), :backward(link), :recurrence(link)]
   }
 }
 
@@ -96,11 +101,24 @@ pub fn Owner.concept(self) -> Concept {
 }
 
 pub fn Topic.concept(self) -> Concept {
-  claim if self is :forward(link) | :backward(link) { result == :relationship(link) }
+  claim if self is :forward(link) | :backward(link) | :recurrence(link) {
+    result == :relationship(link)
+  }
+
   claim if self is :property(property) { result == :property(property) }
 
   match self {
-    :forward(relationship) | :backward(relationship) => :relationship(relationship)
+    :forward(link) | :backward(link) | :recurrence(link) => :relationship(link)
     :property(property) => :property(property)
   }
+}
+
+// A pair comes only once or more than once, and nothing else can be said of that.
+pub fn Topic.admits(self, quantity: Quantity) -> Bool {
+  self is not :recurrence(_) or quantity == only_once or quantity == more_than_once
+}
+
+pub fn Topic.is_settled_by(self, known: Tally) -> Bool {
+  lacks_fewest = known.is_required is none and self is not :recurrence(_)
+  not known.is_disputed and not lacks_fewest and known.is_several is not none
 }

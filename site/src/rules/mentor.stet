@@ -4,11 +4,11 @@ import ./brief { Brief, Mark }
 import ./english { plural }
 import ./guess
 import ./letter { Span }
-import ./meaning { Property, Relationship }
+import ./meaning { Property, Relationship, Topic }
 import ./mentions
 import ./outline
 import ./quantity { Quantity, disagree }
-import ./quantity_words { describe }
+import ./quantity_words
 import ./renaming { Renaming }
 import ./synonyms
 import ./wording
@@ -50,7 +50,10 @@ fn on_mark(brief: Brief, mark: Mark) -> Advice? {
     :thing(name) => on_thing(brief, span, name)
     :property(property, _) => Advice { span, text: try on_property(brief, property) }
     :relationship(link) => on_relationship(brief, span, link)
-    :quantity(_, quantity) => Advice { span, text: try on_quantity(brief, span, quantity) }
+    :quantity(topic, quantity) => Advice {
+      span,
+      text: try on_quantity(brief, span, topic, quantity),
+    }
   }
 }
 
@@ -106,9 +109,9 @@ fn on_relationship(brief: Brief, span: Span, link: Relationship) -> Advice? {
   Advice { span, text, merge: :relationship(link, other) }
 }
 
-fn on_quantity(brief: Brief, span: Span, marked: Quantity) -> Text? {
+fn on_quantity(brief: Brief, span: Span, topic: Topic, marked: Quantity) -> Text? {
   if quantity_words.read(brief.phrase(span)) is some(written) and disagree(written, marked) {
-    return "You've marked this as “{describe(marked)}”, but I read it as “{describe(written)}”."
+    return "You've marked this as “{wording.count(topic, marked)}”, but I read it as “{wording.count(topic, written)}”."
   }
 
   words = brief.sentences[span.sentence].words.map(word => word.text.lower_ascii())

@@ -19,6 +19,16 @@ pub fn of_columns(table: Table) -> List<Text> {
   made_unique(table.columns.map(column => column_name(column, table)), system_columns)
 }
 
+// The two keys of a linking table.
+pub fn of_pair(table: Table) -> List<Text> {
+  var found = List<Text>()
+  for position, name in of_columns(table) {
+    if table.columns[position].target() is not none { found.push(name) }
+  }
+
+  found
+}
+
 // The names differ, and are short enough that they still do in the database.
 pub spec fn stay_apart(names: [Text]) -> Bool {
   names.all_distinct(name => name) and every name in names { name.size <= 63 }

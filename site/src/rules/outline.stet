@@ -1,6 +1,7 @@
 // What a brief's marks add up to, with synonyms counted once.
 import ./brief { Brief, Mark }
 import ./meaning { Concept, Meaning, Owner, Property, Relationship, Topic }
+import ./quantity { are_single, tally }
 
 pub spec fn is_marked(brief: Brief, concept: Concept) -> Bool {
   any mark in brief.marks {
@@ -26,6 +27,26 @@ pub spec fn is_in_design(brief: Brief, concept: Concept) -> Bool {
 
 spec fn are_ends_marked(brief: Brief, link: Relationship) -> Bool {
   is_marked(brief, :thing(link.from)) and is_marked(brief, :thing(link.to))
+}
+
+pub spec fn has_own_property(brief: Brief, link: Relationship) -> Bool {
+  any mark in brief.marks {
+    mark.meaning is :property(property, _) and property.owner == :relationship(link)
+  }
+}
+
+// A count has a part in the design while its concept does, and while it makes a difference.
+pub spec fn is_counted(brief: Brief, topic: Topic) -> Bool {
+  is_in_design(brief, topic.concept()) and makes_a_difference(brief, topic)
+}
+
+// A pair that has no properties comes once in any case, and so does one that has a single end.
+pub spec fn makes_a_difference(brief: Brief, topic: Topic) -> Bool {
+  if topic is :recurrence(link) {
+    has_own_property(brief, link)
+      and not are_single(brief.said(:forward(link)))
+      and not are_single(brief.said(:backward(link)))
+  }
 }
 
 pub fn has_thing(brief: Brief, name: Str) -> Bool {
@@ -70,18 +91,40 @@ pub fn has_concept(brief: Brief, concept: Concept) -> Bool {
   }
 }
 
+pub fn has_details(brief: Brief, link: Relationship) -> Bool {
+  claim result == has_own_property(brief, link)
+
+  brief.marks.any(mark => mark.meaning is :property(it, _) and it.owner == :relationship(link))
+}
+
+// Whether a count applies, given that its concept is in the design.
+pub fn applies(brief: Brief, topic: Topic) -> Bool {
+  claim result == makes_a_difference(brief, topic)
+
+  :recurrence(link) = topic else return true
+  has_details(brief, link)
+    and tally(brief.said(:forward(link))).is_several != false
+    and tally(brief.said(:backward(link))).is_several != false
+}
+
 pub fn has_topic(brief: Brief, topic: Topic) -> Bool {
-  claim result == is_in_design(brief, topic.concept())
+  claim result == is_counted(brief, topic)
 
   match topic {
     :forward(link) | :backward(link) => has_relationship(brief, link)
+    :recurrence(link) => applies(brief, topic) and has_relationship(brief, link)
     :property(property) => has_property(brief, property)
   }
 }
 
-// A mark is loose if what it hangs from is no longer marked. It then has no part in the design.
+// A mark is loose if what it hangs from is no longer marked, or if what it counts no longer
+// applies. It then has no part in the design.
 pub fn is_loose(brief: Brief, mark: Mark) -> Bool {
-  claim if brief.marks.has(mark) { result == not is_in_design(brief, mark.meaning.subject()) }
+  claim if mark.meaning is :quantity(topic, _) {
+    result == not is_counted(brief, topic)
+  } else if brief.marks.has(mark) {
+    result == not is_in_design(brief, mark.meaning.subject())
+  }
 
   match mark.meaning {
     :thing(_) => false
@@ -150,7 +193,8 @@ pub fn properties(brief: Brief) -> List<Property> {
   found
 }
 
-// Every count that the design depends on: both ends of each relationship, and each property.
+// Every count that the design depends on: both ends of each relationship, each property, and
+// whether a pair that has properties can recur.
 pub fn topics(brief: Brief) -> List<Topic> {
   claim result.all_distinct(topic => topic)
   claim every topic in result { has_topic(brief, topic) }
@@ -158,7 +202,10 @@ pub fn topics(brief: Brief) -> List<Topic> {
     if has_topic(brief, topic) { result.has(topic) }
   }
 
-  ends(relationships(brief)) + properties(brief).map(property => Topic.property(property))
+  links = relationships(brief)
+  ends(links)
+    + properties(brief).map(property => Topic.property(property))
+    + links.filter(link => applies(brief, :recurrence(link))).map(link => Topic.recurrence(link))
 }
 
 fn ends(links: [Relationship]) -> List<Topic> {

@@ -9,6 +9,8 @@ pub type Most = up_to(Limit) | several | unlimited
 pub data Quantity { least: Size? = none, most: Most? = none } where are_in_order(least, most)
 
 pub const exactly_one = Quantity { least: 1, most: :up_to(1) }
+pub const only_once = Quantity { most: :up_to(1) }
+pub const more_than_once = Quantity { most: :several }
 
 pub fn are_in_order(least: Size?, most: Most?) -> Bool {
   not (least is some(fewest) and most is some(:up_to(limit)) and fewest > limit)
@@ -107,10 +109,6 @@ pub fn tally(said: [Quantity]) -> Tally {
 
 fn verdict(is_affirmed: Bool, is_denied: Bool) -> Bool? {
   if is_affirmed == is_denied { none } else { is_affirmed }
-}
-
-pub fn Tally.is_settled(self) -> Bool {
-  not @is_disputed and @is_required is not none and @is_several is not none
 }
 
 // Each of these holds when some phrase says so and none says the opposite.

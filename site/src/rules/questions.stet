@@ -2,7 +2,9 @@
 import ./brief { Brief, Mark }
 import ./meaning { Topic }
 import ./outline { has_topic }
-import ./quantity { Most, Quantity, Tally, are_disputed, disagree, tally }
+import ./quantity {
+  Most, Quantity, Tally, are_disputed, disagree, more_than_once, only_once, tally,
+}
 
 pub data Question { key topic: Topic, tally: Tally, is_fewest_disputed: Bool }
 
@@ -10,13 +12,13 @@ pub data Question { key topic: Topic, tally: Tally, is_fewest_disputed: Bool }
 pub fn questions(brief: Brief) -> List<Question> {
   // Every missing or conflicting quantity is asked about, and nothing else is.
   claim every topic: Topic {
-    if has_topic(brief, topic) and is_open(brief.said(topic)) {
+    if has_topic(brief, topic) and is_open(topic, brief.said(topic)) {
       any question in result { question.topic == topic }
     }
   }
 
   claim every question in result {
-    has_topic(brief, question.topic) and is_open(brief.said(question.topic))
+    has_topic(brief, question.topic) and is_open(question.topic, brief.said(question.topic))
   }
 
   // Each is asked once, and carries what has been said about its own count.
@@ -27,7 +29,7 @@ pub fn questions(brief: Brief) -> List<Question> {
   topics = outline.topics(brief)
   for at, topic in topics {
     invariant every seen in topics[..at] {
-      if is_open(brief.said(seen)) {
+      if is_open(seen, brief.said(seen)) {
         any question in found { question.topic == seen }
       }
     }
@@ -36,7 +38,7 @@ pub fn questions(brief: Brief) -> List<Question> {
     invariant every question in found { topics[..at].has(question.topic) }
 
     said = brief.said(topic)
-    if unsettled(said) is some(known) {
+    if unsettled(topic, said) is some(known) {
       found.push(Question { topic, tally: known, is_fewest_disputed: differ_on_fewest(said) })
     }
   }
@@ -44,12 +46,12 @@ pub fn questions(brief: Brief) -> List<Question> {
   found.sorted_by(question => not question.tally.is_disputed)
 }
 
-fn unsettled(said: [Quantity]) -> Tally? {
-  claim (result is not none) == is_open(said)
+fn unsettled(topic: Topic, said: [Quantity]) -> Tally? {
+  claim (result is not none) == is_open(topic, said)
   claim result is none or result == tally(said)
 
   known = tally(said)
-  if known.is_settled() { none } else { known }
+  if topic.is_settled_by(known) { none } else { known }
 }
 
 fn differ_on_fewest(said: [Quantity]) -> Bool {
@@ -57,15 +59,17 @@ fn differ_on_fewest(said: [Quantity]) -> Bool {
   leasts.any(least => least != leasts[0])
 }
 
-pub spec fn is_open(said: [Quantity]) -> Bool {
+// No fewest is asked for of the times that a pair comes.
+pub spec fn is_open(topic: Topic, said: [Quantity]) -> Bool {
   opaque
   lacks_fewest = every q in said { not q.says_required() and not q.says_optional() }
   lacks_most = every q in said { not q.says_several() and not q.says_single() }
-  lacks_fewest or lacks_most or are_disputed(said)
+  (lacks_fewest and topic is not :recurrence(_)) or lacks_most or are_disputed(said)
 }
 
 // The answers to offer. They're the sides of a dispute, or else the ways to fill in what's missing.
 pub fn choices(brief: Brief, question: Question) -> List<Quantity> {
+  if question.topic is :recurrence(_) { return [only_once, more_than_once] }
   var offered = List<Quantity>()
   if question.tally.is_disputed {
     said = brief.said(question.topic)

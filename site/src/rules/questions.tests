@@ -84,7 +84,7 @@ test "a dispute's evidence is what the email quotes, and any other's is all that
       }
 
       for answer in brief.answers_on(question.topic) {
-        quoted = "“{describe(answer.quantity)}”"
+        quoted = "“{wording.count(answer.topic, answer.quantity)}”"
         expect evidence.has("The client answered {quoted}.") == reason.contains(quoted)
       }
     } else {
@@ -102,7 +102,13 @@ test "a client who gives just the bounds that the words ask for ends a dispute" 
     (words, before) = (wording.question(brief, question), brief.said(question.topic))
     brief.answer(question.topic, Quantity {
       least: if words.ends_with("none?") or words.ends_with("fewest?") { 1 } else { none },
-      most: if words.starts_with("How many") { :unlimited } else { none },
+      most: if words.starts_with("How many") {
+        :unlimited
+      } else if words.ends_with("more than once?") {
+        :several
+      } else {
+        none
+      },
     })
 
     // A mark that a replaced answer had set aside comes back, and may start a dispute of its own.

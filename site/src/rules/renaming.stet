@@ -47,6 +47,8 @@ pub fn Renaming.of_meaning(self, meaning: Meaning) -> Meaning {
 }
 
 pub fn Renaming.of_topic(self, topic: Topic) -> Topic {
+  claim (result is :recurrence(_)) == (topic is :recurrence(_))
+
   // "Books for each member" never turns into "members for each book".
   claim if ends_of(topic) is some((each, counted)) {
     match self {
@@ -67,6 +69,7 @@ pub fn Renaming.of_topic(self, topic: Topic) -> Topic {
     :forward(link) => :forward(@of_relationship(link))
     :backward(link) => :backward(@of_relationship(link))
     :property(property) => :property(@of_property(property))
+    :recurrence(link) => :recurrence(@of_relationship(link))
   }
 }
 
@@ -82,7 +85,7 @@ spec fn ends_of(topic: Topic) -> (Text, Text)? {
   match topic {
     :forward(link) => (link.from, link.to)
     :backward(link) => (link.to, link.from)
-    :property(_) => none
+    :property(_) | :recurrence(_) => none
   }
 }
 

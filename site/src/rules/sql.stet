@@ -45,6 +45,14 @@ fn create_table(brief: Brief, tables: [Table], titles: [Text], index: Size) -> T
     lines.push(Line { code: "PRIMARY KEY ({labels.join(", ")})" })
   }
 
+  if table.has_unique_pair {
+    pair = names.of_pair(table).map(name => quoted(name)).join(", ")
+    lines.push(Line {
+      code: "UNIQUE ({pair})",
+      note: trace.citations_of_pair(brief, table.concept),
+    })
+  }
+
   width = lines.map(line => unicode.display_width(line.code)).max() else 0
   var text = "{comment(source(brief, table.concept, table.rule))}\nCREATE TABLE {titles[index]} (\n"
   for position, line in lines {
@@ -65,7 +73,9 @@ fn column_line(brief: Brief, column: Column, name: Str) -> Line {
   // The column has the design's constraints and no others, and says so if it has an open question.
   claim result.code == definition(brief, column, name)
   claim if column.role is not :id(_)
-      and (any topic in column.concept().topics() { questions.is_open(brief.said(topic)) }) {
+      and (any topic in column.concept().topics() {
+        outline.makes_a_difference(brief, topic) and questions.is_open(topic, brief.said(topic))
+      }) {
     result.note.starts_with("OPEN: ")
   }
 
@@ -77,7 +87,11 @@ fn column_line(brief: Brief, column: Column, name: Str) -> Line {
     "{name} {if column.role is :value(property) { brief.type_of(property).sql } else { "INTEGER" }}"
   if column.is_required == true { code.add(" NOT NULL") }
   if column.is_unique == true { code.add(" UNIQUE") }
-  is_open = column.concept().topics().any(topic => not design.known(brief, topic).is_settled())
+  is_open = column.concept()
+    .topics()
+    .any(
+      topic => outline.applies(brief, topic) and not topic.is_settled_by(design.known(brief, topic))
+    )
   cited = trace.citations(brief, column.concept())
   Line { code, note: if is_open { "OPEN: {cited}" } else { cited } }
 }
@@ -150,8 +164,8 @@ fn unenforced(brief: Brief, tables: [Table]) -> List<Text> {
 fn is_of_recurring_pair(brief: Brief, topic: Topic) -> Bool {
   topic is :property(property)
     and property.owner is :relationship(link)
-    and design.known(brief, :forward(link)).is_several != false
-    and design.known(brief, :backward(link)).is_several != false
+    and outline.applies(brief, :recurrence(link))
+    and design.known(brief, :recurrence(link)).is_several != false
 }
 
 fn is_one_column(tables: [Table], topic: Topic) -> Bool {
@@ -159,6 +173,7 @@ fn is_one_column(tables: [Table], topic: Topic) -> Bool {
     :forward(link) => :to_end(link)
     :backward(link) => :from_end(link)
     :property(property) => :value(property)
+    :recurrence(_) => return false
   }
 
   tables.any(table => table.concept != topic.concept() and table.columns.any(it => it.role == role))

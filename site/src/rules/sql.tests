@@ -102,6 +102,29 @@ test "one grade for each pair is listed for the application, since a pair can re
     == ["How many grades can one member–book pair have, where members borrow books? Exactly one."]
 }
 
+test "a pair that comes only once has a UNIQUE, which cites just what says so while it applies" {
+  grade = Property { owner: :relationship(borrowing), name: "grade" }
+  var brief = library([
+    :property(grade, :text),
+    count(:property(grade), "one"),
+    :quantity(:recurrence(borrowing), quantity.only_once),
+  ])
+
+  expect written(brief).contains("""
+    CREATE TABLE member_book (
+      id SERIAL PRIMARY KEY,        -- Rule: Details of a pair
+      member_id INTEGER NOT NULL,   -- OPEN: “Some” (3), “Some” (6)
+      book_id INTEGER NOT NULL,     -- OPEN: “Some” (3), “Some” (6)
+      grade TEXT NOT NULL,          -- “Some” (4), “Some” (5)
+      UNIQUE (member_id, book_id)   -- “Some” (6)
+    );
+    """)
+  expect sql_reader.read(written(brief)).to_check.is_empty()
+
+  brief.answer(:backward(borrowing), helpers.quantity("at most one"))
+  expect not written(brief).contains("UNIQUE (") and not written(brief).contains("(6)")
+}
+
 // Each of `from` has this many of `to`.
 fn needing(from: Str, verb: Str, how_many: Str, to: Str) -> List<Meaning> {
   link = Relationship { from, verb, to }
@@ -173,6 +196,9 @@ test "the script reads back as the design's tables, keys and questions" (
   for index, table in tables {
     stored = database.tables[index]
     expect stored.columns.map(column => column.name) == names.of_columns(table)
+    keys = stored.columns.filter(it => it.references is not none).map(it => it.name)
+    expect stored.uniques.map(it => it.columns)
+      == if table.has_unique_pair { [keys].list() } else { [] }
     for position, column in table.columns {
       found = stored.columns[position]
       if column.role is :value(property) {
@@ -237,6 +263,7 @@ fn cites(note: Str, brief: Brief, concept: Concept) -> Bool {
   counting = brief.marks.filter(
     mark => concept.topics().any(topic => mark.quantity_of(topic) is not none)
       and not brief.is_overruled(mark)
+      and not outline.is_loose(brief, mark)
   )
   not naming.is_empty()
     and note.count("“") == naming.size + counting.size
@@ -255,8 +282,10 @@ test "each count that was given is kept by a constraint, or is listed for the ap
     said = quantity.combined(brief.said(topic)) else continue
     (fewest, is_single) = kept(tables, database, topic)
     expect fewest <= (said.least else 0)
-    is_of_a_pair = topic is :property(property) and property.owner is :relationship(_)
-    if said.most == :up_to(1) and not is_of_a_pair { expect is_single }
+    can_recur = topic is :property(property)
+      and property.owner is :relationship(link)
+      and not is_said_to_come_once(brief, link)
+    if said.most == :up_to(1) and not can_recur { expect is_single }
     if said.says_several() { expect not is_single }
     if fewest < (said.least else 0) or (said.most is some(:up_to(_)) and not is_single) {
       left_over.push(wording.meaning(brief, :quantity(topic, said)))
@@ -266,16 +295,30 @@ test "each count that was given is kept by a constraint, or is listed for the ap
   expect database.to_check == left_over
 }
 
-test "the database takes a pair twice only if the client is asked whether it may" (picks: Picks) {
-  brief = helpers.generated(picks)
+test "the database takes a pair twice just when the client has said that it may, or is asked" (
+  picks: Picks,
+  changes: Changes,
+) {
+  brief = helpers.worked_on(picks, changes)
   tables = design.tables(brief)
   database = sql_reader.read(script(brief, tables))
   for index, table in tables {
     :relationship(link) = table.concept else continue
     question = "Can the same {link.from} {link.verb} the same {link.to} more than once?"
-    expect database.to_ask.has(question)
-      == not has_one_row_each(table, database.tables[index].columns)
+    is_held = has_one_row_each(table, database.tables[index])
+    expect is_held == (not table.has_id() or is_said_to_come_once(brief, link))
+    said = brief.said(:recurrence(link))
+    is_allowed = not said.is_empty() and said.all(it => it == quantity.more_than_once)
+    expect database.to_ask.has(question) == not (is_held or is_allowed)
   }
+}
+
+// "Only once" says so, and so does "only one" at either end, if nothing says otherwise.
+fn is_said_to_come_once(brief: Brief, link: Relationship) -> Bool {
+  [Topic.forward(link), :backward(link), :recurrence(link)].any(topic => {
+    said = brief.said(topic)
+    said.any(it => it.most == :up_to(1)) and not said.any(it => it.says_several())
+  })
 }
 
 // The fewest that the database insists on for a count, and whether it allows only one.
@@ -284,6 +327,10 @@ fn kept(tables: [Table], database: sql_reader.Database, topic: Topic) -> (Int, B
     :forward(link) => (:to_end(link), :from_end(link))
     :backward(link) => (:from_end(link), :to_end(link))
     :property(property) => (:value(property), :owner(property))
+    :recurrence(link) => {
+      at = schema.position(tables, :relationship(link))
+      return (0, has_one_row_each(tables[at], database.tables[at]))
+    }
   }
 
   for index, table in tables {
@@ -293,7 +340,10 @@ fn kept(tables: [Table], database: sql_reader.Database, topic: Topic) -> (Int, B
     }
 
     if table.columns.find_where(it => it.role == partner) is some(at) {
-      return (if columns[at].is_required { 1 } else { 0 }, has_one_row_each(table, columns))
+      return (
+        if columns[at].is_required { 1 } else { 0 },
+        has_one_row_each(table, database.tables[index]),
+      )
     }
   }
 
@@ -302,7 +352,10 @@ fn kept(tables: [Table], database: sql_reader.Database, topic: Topic) -> (Int, B
 
 // A column has one value for each row. A thing is its row, but a pair is known by its foreign keys,
 // so the database has to stop those from coming again.
-fn has_one_row_each(table: Table, columns: [sql_reader.Column]) -> Bool {
-  pair = columns.filter(it => it.references is not none)
-  table.concept is :thing(_) or pair.any(it => it.is_unique) or pair.all(it => it.is_key)
+fn has_one_row_each(table: Table, stored: sql_reader.Table) -> Bool {
+  pair = stored.columns.filter(it => it.references is not none)
+  table.concept is :thing(_)
+    or pair.any(it => it.is_unique)
+    or pair.all(it => it.is_key)
+    or stored.uniques.any(unique => unique.columns == pair.map(it => it.name))
 }

@@ -14,7 +14,10 @@ pub data Column {
   note: Text,
 }
 
-pub data Table { name: Text, note: Text, columns: List<Column> = [] }
+// A UNIQUE over several columns.
+pub data Unique { columns: List<Text>, note: Text }
+
+pub data Table { name: Text, note: Text, columns: List<Column> = [], uniques: List<Unique> = [] }
 
 // `to_check` and `to_ask` are the numbered comments at the end.
 pub data Database { tables: List<Table> = [], to_check: List<Text> = [], to_ask: List<Text> = [] }
@@ -70,6 +73,16 @@ fn Table.define(edit self, code: Str, note: Str) {
     for name in between(code, "PRIMARY KEY (", ")").split_text(", ") {
       @columns[@position(identifier(name))].is_key = true
     }
+
+    return
+  }
+
+  if code.starts_with("UNIQUE") {
+    listed = between(code, "UNIQUE (", ")").split_text(", ").list()
+    @uniques.push(Unique {
+      columns: listed.map(name => @columns[@position(identifier(name))].name),
+      note,
+    })
 
     return
   }

@@ -1,7 +1,8 @@
 // Says where each table and column came from.
 import ./brief { Brief, Mark }
-import ./meaning { Concept }
+import ./meaning { Concept, Topic }
 import ./names
+import ./outline
 import ./rings
 import ./schema { Rule, Table }
 
@@ -38,11 +39,21 @@ pub fn citation(brief: Brief, mark: Mark) -> Text {
 
 // The phrases that a concept rests on, as in "“attend” (4), “at least four” (5)".
 pub fn citations(brief: Brief, concept: Concept) -> Text {
-  standing = marks_about(brief, concept).filter(mark => not brief.is_overruled(mark))
-  var cited = standing.map(mark => citation(brief, mark))
-  if brief.answers.any(answer => answer.topic.concept() == concept) {
-    cited.push("the client's answer")
-  }
+  topics = concept.topics().filter(topic => outline.applies(brief, topic))
+  marks = marks_about(brief, concept)
+    .filter(mark => mark.meaning is not :quantity(topic, _) or topics.has(topic))
+  cite(brief, marks, topics)
+}
 
+// The phrases that the UNIQUE over a linking table's two keys rests on.
+pub fn citations_of_pair(brief: Brief, concept: Concept) -> Text {
+  :relationship(link) = concept else panic("only a linking table has pairs")
+  topic = Topic.recurrence(link)
+  cite(brief, brief.marks.filter(mark => mark.quantity_of(topic) is not none), [topic])
+}
+
+fn cite(brief: Brief, marks: [Mark], topics: [Topic]) -> Text {
+  var cited = marks.filter(mark => not brief.is_overruled(mark)).map(mark => citation(brief, mark))
+  if brief.answers.any(answer => topics.has(answer.topic)) { cited.push("the client's answer") }
   cited.join(", ")
 }

@@ -2,8 +2,8 @@
 import ./brief { Brief, Mark }
 import ./english { capitalized, plural }
 import ./meaning { Concept, Meaning, Owner, Property, Relationship, Topic }
-import ./quantity { disagree }
-import ./quantity_words { describe }
+import ./quantity { Quantity, disagree }
+import ./quantity_words
 import ./questions { Question }
 
 pub fn relationship(link: Relationship) -> Text {
@@ -30,8 +30,14 @@ pub fn meaning(brief: Brief, meant: Meaning) -> Text {
     :thing(name) => name
     :property(property, _) => concept(:property(property))
     :relationship(link) => relationship(link)
-    :quantity(topic, quantity) => "{how_many(brief, topic)} {capitalized(describe(quantity))}."
+    :quantity(topic, quantity) => "{how_many(brief, topic)} {capitalized(count(topic, quantity))}."
   }
+}
+
+// Words that can stand by themselves as the answer to a count's question.
+pub fn count(topic: Topic, quantity: Quantity) -> Text {
+  if topic is not :recurrence(_) { return quantity_words.describe(quantity) }
+  if quantity.says_single() { "only once" } else { "more than once" }
 }
 
 // The same two things may be paired by more than one relationship.
@@ -57,6 +63,7 @@ pub fn how_many(brief: Brief, topic: Topic) -> Text {
     :backward(link) => "How many {plural(link.from)} can {link.verb} the same {link.to}?"
     :property(it) =>
       "How many {unit(brief, it).many} can one {owner(it.owner)} have{setting(it.owner)}?"
+    :recurrence(_) => can_be_several(brief, topic)
   }
 }
 
@@ -66,6 +73,7 @@ fn can_be_several(brief: Brief, topic: Topic) -> Text {
     :backward(link) => "Can more than one {link.from} {link.verb} the same {link.to}?"
     :property(it) =>
       "Can one {owner(it.owner)} have more than one {unit(brief, it).one}{setting(it.owner)}?"
+    :recurrence(link) => "Can the same {link.from} {link.verb} the same {link.to} more than once?"
   }
 }
 
@@ -76,13 +84,16 @@ fn must_there_be_one(brief: Brief, topic: Topic) -> Text {
       "For every {link.to}, must at least one {link.from} {link.verb} that {link.to}?"
     :property(it) =>
       "Must every {owner(it.owner)} have at least one {unit(brief, it).one}{setting(it.owner)}?"
+    :recurrence(_) => panic("the times that a pair comes have no fewest")
   }
 }
 
 // It asks only for what isn't known yet.
 pub fn question(brief: Brief, asked: Question) -> Text {
   // The words ask for each bound that's missing, and ask afresh about a count that's disputed.
-  claim if asked.tally.is_required is none {
+  claim if asked.topic is :recurrence(_) {
+    result == can_be_several(brief, asked.topic)
+  } else if asked.tally.is_required is none {
     result.ends_with(" Can it be none?") or result == must_there_be_one(brief, asked.topic)
   }
 
@@ -92,6 +103,7 @@ pub fn question(brief: Brief, asked: Question) -> Text {
 
   claim if asked.tally.is_disputed { result.starts_with(how_many(brief, asked.topic)) }
 
+  if asked.topic is :recurrence(_) { return can_be_several(brief, asked.topic) }
   known = asked.tally
   if not known.is_disputed {
     if known.is_several is not none { return must_there_be_one(brief, asked.topic) }
@@ -120,5 +132,5 @@ pub fn evidence(brief: Brief, topic: Topic) -> List<Text> {
   )
   answers = brief.answers_on(topic).filter(answer => shown.has(answer.quantity))
   marks.map(mark => "Sentence {mark.span.number()} says “{brief.phrase(mark.span)}”.")
-    + answers.map(answer => "The client answered “{describe(answer.quantity)}”.")
+    + answers.map(answer => "The client answered “{count(topic, answer.quantity)}”.")
 }

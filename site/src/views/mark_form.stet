@@ -1,7 +1,7 @@
 // The form that floats beside a phrase, to mark it or to change its mark.
 import icons { Icon }
 import widgets/floating
-import /site/src/rules/draft { Draft }
+import /site/src/rules/draft { Draft, TimesChoice }
 import /site/src/rules/english
 import /site/src/rules/guess
 import /site/src/rules/letter { Span }
@@ -230,5 +230,16 @@ view QuantityFields(edit draft: Draft) {
     describe={topic => wording.how_many(work.brief, topic)}
     chosen={edit @draft.topic}
   />
-  <BoundsFields bounds={edit @draft.bounds}/>
+  if @draft.topic is some(:recurrence(_)) {
+    <label>
+      "How often"
+      <select value={edit @draft.times}>
+        for choice in TimesChoice.all {
+          <option value={choice.name}>{choice.label}</option>
+        }
+      </select>
+    </label>
+  } else {
+    <BoundsFields bounds={edit @draft.bounds}/>
+  }
 }

@@ -2,7 +2,6 @@
 import icons { Icon }
 import /site/src/rules/draft { Bounds }
 import /site/src/rules/quantity { Quantity }
-import /site/src/rules/quantity_words { describe }
 import /site/src/rules/questions { Question }
 import /site/src/rules/wording
 import /site/src/state/spotlight
@@ -34,6 +33,7 @@ view QuestionCard(number: Int, question: Question) {
   }
 
   is_disputed = question.tally.is_disputed
+  is_about_recurring = question.topic is :recurrence(_)
   evidence = wording.evidence(work.brief, question.topic)
 
   <li
@@ -48,7 +48,7 @@ view QuestionCard(number: Int, question: Question) {
       <p class="evidence">
         if is_disputed { <strong>"These disagree. "</strong> }
         if evidence.is_empty() {
-          "Nothing that's marked says how many."
+          "Nothing that's marked says how {if is_about_recurring { "often" } else { "many" }}."
         } else {
           {evidence.join(" ")}
         }
@@ -58,10 +58,14 @@ view QuestionCard(number: Int, question: Question) {
       } else {
         <div class="answers" role="group" aria-label="The client's answer">
           "Client says"
-          for choice in questions.choices(work.brief, question) key describe(choice) {
-            <button class="small" on.click={record(choice)}>{describe(choice)}</button>
+          for choice in questions.choices(work.brief, question) key choice {
+            <button class="small" on.click={record(choice)}>
+              {wording.count(question.topic, choice)}
+            </button>
           }
-          <button class="small ghost" on.click={@is_writing = true}>"Other…"</button>
+          if not is_about_recurring {
+            <button class="small ghost" on.click={@is_writing = true}>"Other…"</button>
+          }
         </div>
       }
     </div>

@@ -104,7 +104,8 @@ view Story(concept: Concept) {
       for index, answer in work.brief.answers key index {
         if answer.topic.concept() != concept { continue }
         <blockquote>
-          <small>"Answer"</small>{wording.meaning(work.brief, :quantity(answer.topic, answer.quantity))}
+          <small>"Answer"</small>
+          {wording.meaning(work.brief, :quantity(answer.topic, answer.quantity))}
         </blockquote>
       }
     </section>
