@@ -9,6 +9,10 @@ const attending = "Can the same pupil attend the same class more than once?"
 
 fn asked(tab: BrowserTab) -> List<Text> { tab.texts(css(".question h3")) }
 
+fn flags(tab: BrowserTab, table: Str) -> List<Text> {
+  tab.texts(css("[data-table={table}] .recurring .flag"))
+}
+
 // The SQL tab's script, as a database would read it.
 fn database(tab: BrowserTab) -> sql_reader.Database {
   tab.click(role(:tab, "SQL"))
@@ -27,6 +31,7 @@ fn uniques(script: sql_reader.Database) -> List<Text> {
 test "the example asks whether a pupil can attend the same class again" {
   tab = open_tab("/")
   expect asked(tab).size == 7 and asked(tab).last() == attending
+  expect flags(tab, "pupil_class") == ["?"] and tab.count(css(".recurring")) == 1
 }
 
 test "answering 'only once' adds a UNIQUE that keeps one grade, until the answer is withdrawn" {
@@ -38,7 +43,10 @@ test "answering 'only once' adds a UNIQUE that keeps one grade, until the answer
   tab.click(in_row(attending, "only once"))
   expect asked(tab) == at_first.to_ask[..6]
   expect tab.texts(css(".slip li span")) == ["{attending} Only once."]
-  expect columns(tab, "pupil_class") == ["id", "pupil_id", "class_id", "grade"]
+  expect columns(tab, "pupil_class")
+    == ["id", "pupil_id", "class_id", "grade", "(pupil_id, class_id)"]
+  expect tab.texts(css("[data-table=pupil_class] .detail")).last() == "unique"
+  expect flags(tab, "pupil_class").is_empty()
   answered = database(tab)
   expect uniques(answered) == ["pupil_class (pupil_id, class_id): the client's answer"]
   expect answered.to_check.size == 3
@@ -46,6 +54,19 @@ test "answering 'only once' adds a UNIQUE that keeps one grade, until the answer
 
   tab.click("Withdraw")
   expect database(tab) == at_first and asked(tab) == at_first.to_ask
+  expect columns(tab, "pupil_class").size == 4 and flags(tab, "pupil_class") == ["?"]
+}
+
+test "the UNIQUE traces to the answer, from the diagram and from the Trace tab" {
+  unique = "pupil_class UNIQUE (pupil_id, class_id)"
+  tab = open_tab("/")
+  tab.click(in_row(attending, "only once"))
+  tab.click(css("[data-table=pupil_class] .name", text: "(pupil_id, class_id)"))
+  expect tab.texts(css("blockquote")).last() == "Answer{attending} Only once."
+  expect tab.texts(css(".parts code")).last() == unique
+  tab.click("Trace everything")
+  expect tab.texts(css("tbody tr", showing: unique))
+    == ["{unique} the client's answer Details of a pair"]
 }
 
 test "answering 'more than once' ends the question, and leaves one grade to the application" {
@@ -53,6 +74,7 @@ test "answering 'more than once' ends the question, and leaves one grade to the 
   tab.click(in_row(attending, "more than once"))
   expect asked(tab).size == 6 and not asked(tab).has(attending)
   expect tab.texts(css(".slip li span")) == ["{attending} More than once."]
+  expect columns(tab, "pupil_class").size == 4 and flags(tab, "pupil_class").is_empty()
   answered = database(tab)
   expect uniques(answered).is_empty()
   expect answered.to_check == [

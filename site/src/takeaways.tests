@@ -43,13 +43,13 @@ fn expect_cards(tab: BrowserTab, drawn: Picture) {
   expect tab.texts(css("dialog .heading text")) == drawn.cards.map(it => it.0.name)
   for (card, _) in drawn.cards {
     within = "dialog [data-table='{card.name}']"
-    expect tab.texts(css("{within} .name")) == card.rows.map(row => row.name)
-    expect written(tab, "{within} .keys") == card.rows.map(row => row.keys).filter(it => it != "")
-    expect written(tab, "{within} .detail")
-      == card.rows.map(row => row.detail).filter(it => it != "")
+    rows = card.drawn_rows()
+    expect tab.texts(css("{within} .name")) == rows.map(row => row.name)
+    expect written(tab, "{within} .keys") == rows.map(row => row.keys).filter(it => it != "")
+    expect written(tab, "{within} .detail") == rows.map(row => row.detail).filter(it => it != "")
     expect tab.texts(css("{within} .flag")).join("")
-      == card.rows
-        .map(row => match row.status {
+      == ([card.status] + rows.map(row => row.status))
+        .map(status => match status {
           :settled => ""
           :open => "?"
           :disputed => "!"
@@ -104,6 +104,8 @@ test "they are for a brief that has some of everything" {
     :link(Link { ..seeing, to: :cat }, :one, :may),
     :count(Link { ..seeing, to: :cat }, :several),
     :pair_property(Link { ..seeing, from: :vet }, :pen, :up_to_two),
+    :recurrence(Link { ..seeing, from: :vet, is_liking: true }, :pen, :one, none),
+    :recurrence(Link { ..seeing, from: :vet, to: :vet }, :pen, :one, :several),
     :property(:dog, :pen, :may),
     :property(:vet, :pen, :one),
     :property(:vet, :pen, :several),

@@ -21,7 +21,9 @@ pub const row_height = 22
 pub type Status = settled | open | disputed
 
 pub data Row { concept: Concept, keys: Text, name: Text, detail: Text, status: Status }
-pub data Card { key concept: Concept, name: Text, rows: List<Row> }
+
+// `status` is that of whether a pair can recur, and `unique` has the two keys of one that can't.
+pub data Card { key concept: Concept, name: Text, rows: List<Row>, status: Status, unique: Text? }
 
 // How many rows there can be at one end of a line, for each row at the other.
 pub data End { label: Text, is_required: Bool?, is_several: Bool?, status: Status }
@@ -104,7 +106,23 @@ fn card(brief: Brief, table: Table, name: Str) -> Card {
 
   labels = names.of_columns(table)
   rows = List.filled_by(labels.size, i => row(brief, table, table.columns[i], labels[i]))
-  Card { concept: table.concept, name, rows }
+  unique = if table.has_unique_pair { "({names.of_pair(table).join(", ")})" } else { none }
+  Card { concept: table.concept, name, rows, status: recurring(brief, table.concept), unique }
+}
+
+fn recurring(brief: Brief, concept: Concept) -> Status {
+  :relationship(link) = concept else return :settled
+  if outline.applies(brief, :recurrence(link)) {
+    status(brief, :recurrence(link))
+  } else {
+    :settled
+  }
+}
+
+// The UNIQUE over a pair is drawn as one more row, under the columns.
+pub fn Card.drawn_rows(self) -> List<Row> {
+  name = @unique else return @rows
+  @rows + [Row { concept: @concept, keys: "", name, detail: "unique", status: :settled }]
 }
 
 fn row(brief: Brief, table: Table, column: Column, name: Str) -> Row {
@@ -131,9 +149,11 @@ fn row(brief: Brief, table: Table, column: Column, name: Str) -> Row {
 
 // The names are in a monospaced font, so their widths are known without measuring.
 fn extent(card: Card) -> Extent {
-  widths = card.rows.map(row => 72 + unicode.display_width(row.name) * 15 / 2 + row.detail.size * 6)
-  width = max(widths.max() else 0, 30 + unicode.display_width(card.name) * 17 / 2)
-  Extent { width: max(width, 130), height: heading_height + row_height * card.rows.size + 8 }
+  rows = card.drawn_rows()
+  widths = rows.map(row => 72 + unicode.display_width(row.name) * 15 / 2 + row.detail.size * 6)
+  margins = if card.status == :settled { 30 } else { 48 }
+  width = max(widths.max() else 0, margins + unicode.display_width(card.name) * 17 / 2)
+  Extent { width: max(width, 130), height: heading_height + row_height * rows.size + 8 }
 }
 
 fn key_line(brief: Brief, table: Table, column: Column) -> Line? {

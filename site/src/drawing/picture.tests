@@ -17,6 +17,8 @@ test "the diagram and the SQL have the same tables, columns and keys" (
   for index, (card, _) in drawn.cards {
     stored = database.tables[index].columns
     expect card.rows.map(row => row.name) == stored.map(column => column.name)
+    expect card.drawn_rows()[stored.size..].map(row => "{row.detail} {row.name}")
+      == database.tables[index].uniques.map(it => "unique ({it.columns.join(", ")})")
     for at, row in card.rows {
       column = tables[index].columns[at]
       expect row.keys.contains("PK") == stored[at].is_key

@@ -3,7 +3,7 @@ import /site/src/rules/brief { Brief }
 import /site/src/rules/design
 import /site/src/rules/meaning { Relationship, Topic }
 import /site/src/rules/names
-import /site/src/rules/outline { has_relationship }
+import /site/src/rules/outline { has_relationship, makes_a_difference }
 import /site/src/rules/quantity {
   are_disputed, are_optional, are_required, are_several, are_single, combined,
 }
@@ -16,10 +16,21 @@ pub spec fn shows_table(brief: Brief, card: Card, table: Table, name: Str) -> Bo
   opaque
   card.concept == table.concept
     and card.name == name
+    and (card.unique is not none) == table.has_unique_pair
+    and shows_recurring(brief, card)
     and card.rows.size == table.columns.size
     and every i in 0..card.rows.size {
       shows_column(brief, card.rows[i], table, table.columns[i], names.of_columns(table)[i])
     }
+}
+
+// A table is flagged just when the client is asked whether its pair can recur.
+spec fn shows_recurring(brief: Brief, card: Card) -> Bool {
+  if card.concept is :relationship(link) and makes_a_difference(brief, :recurrence(link)) {
+    is_flagged_as_asked(brief, card.status, :recurrence(link))
+  } else {
+    card.status == :settled
+  }
 }
 
 // A key's counts are flagged on its line, and a property's on its row.

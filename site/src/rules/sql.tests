@@ -252,10 +252,35 @@ test "each table and column cites the sentences that name it, and its own rule" 
         parts.push(trace.Origin { part, concept: column.concept(), rule: :ring_of_keys })
       }
     }
+
+    for unique in stored.uniques {
+      part = "{stored.name} UNIQUE ({unique.columns.join(", ")})"
+      origin = trace.Origin {
+        part,
+        concept: table.concept,
+        rule: :pair_details,
+        is_unique_pair: true,
+      }
+
+      expect unique.note == origin.phrases(brief)
+        and cites_only_once(unique.note, brief, table.concept)
+      parts.push(origin)
+    }
   }
 
   // The Trace tab lists the same parts.
   expect trace.origins(tables) == parts
+}
+
+fn cites_only_once(note: Str, brief: Brief, concept: Concept) -> Bool {
+  :relationship(link) = concept else return false
+  saying = brief.marks.filter(
+    mark => mark.meaning == :quantity(:recurrence(link), quantity.only_once)
+      and not brief.is_overruled(mark)
+  )
+  cited = saying.map(mark => "“Some” ({mark.span.sentence + 1})")
+    + brief.answers_on(:recurrence(link)).map(_ => "the client's answer")
+  not cited.is_empty() and note == cited.join(", ")
 }
 
 fn cites(note: Str, brief: Brief, concept: Concept) -> Bool {

@@ -8,7 +8,7 @@ import ./schema { Rule, Table }
 
 // `part` is a name such as "pupil" for a table, or "pupil.name" for a column. A constraint that has
 // a reason of its own is a part too, such as "team.coach_id DEFERRED".
-pub data Origin { key part: Text, concept: Concept, rule: Rule? }
+pub data Origin { key part: Text, concept: Concept, rule: Rule?, is_unique_pair: Bool = false }
 
 pub fn origins(tables: [Table]) -> List<Origin> {
   var found = List<Origin>()
@@ -23,9 +23,18 @@ pub fn origins(tables: [Table]) -> List<Origin> {
         found.push(Origin { part, concept: column.concept(), rule: :ring_of_keys })
       }
     }
+
+    if table.has_unique_pair {
+      part = "{title} UNIQUE ({names.of_pair(table).join(", ")})"
+      found.push(Origin { part, concept: table.concept, rule: table.rule, is_unique_pair: true })
+    }
   }
 
   found
+}
+
+pub fn Origin.phrases(self, brief: Brief) -> Text {
+  if @is_unique_pair { citations_of_pair(brief, @concept) } else { citations(brief, @concept) }
 }
 
 // The marks that name a concept or count it.

@@ -12,11 +12,12 @@ text { fill: var(--foreground); }
 
 .column { animation: appear 0.6s; }
 .column rect { fill: transparent; }
-.column circle { fill: var(--flag); }
 .column .name { font: 12.5px var(--font-code); }
 .column .keys { font-size: 8.5px; font-weight: 700; fill: var(--muted-foreground); }
 .column .detail { font-size: 11px; text-anchor: end; fill: var(--muted-foreground); }
-.column .flag { font-size: 11px; font-weight: 700; text-anchor: middle; fill: var(--card); }
+
+.disc { fill: var(--flag); }
+.flag { font-size: 11px; font-weight: 700; text-anchor: middle; fill: var(--card); }
 
 .connector { fill: none; stroke: var(--line); stroke-width: 1.4; stroke-linejoin: round; animation: appear 0.6s; }
 .undecided .wire { stroke-dasharray: 5 4; stroke: var(--open); }
@@ -35,7 +36,7 @@ text { fill: var(--foreground); }
   .table-card, .column, .connector { transition: none; animation: none; }
 }
 
-.heading, .column, .connector { cursor: pointer; }
+.heading, .recurring, .column, .connector { cursor: pointer; }
 .reach { stroke: transparent; stroke-width: 16; }
 .table-card.lit .edge { stroke: var(--ink); stroke-width: 2.5; }
 .column.lit rect { fill: var(--wash); }

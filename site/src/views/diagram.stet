@@ -1,6 +1,6 @@
 // Draws the tables as an entity-relationship diagram, in crow's foot notation.
 import /site/src/drawing/layout { Frame, Point }
-import /site/src/drawing/picture { Card, End, Line, Row, heading_height, row_height }
+import /site/src/drawing/picture { Card, End, Line, Row, Status, heading_height, row_height }
 import /site/src/rules/meaning { Concept }
 import /site/src/rules/wording
 import /site/src/state/spotlight
@@ -56,7 +56,13 @@ view TableCard(card: Card, frame: Frame) {
       <path d="M0 {heading_height}V7Q0 0 7 0H{frame.width - 7}q7 0 7 7V{heading_height}Z"/>
       <text x="10" y="20">{card.name}</text>
     </Traceable>
-    for index, row in card.rows key index {
+    if card.status != :settled and card.concept is :relationship(link) {
+      <Traceable class="recurring {card.status.name}" concept={card.concept}>
+        <title>{wording.how_many(work.brief, :recurrence(link))}</title>
+        <Flag status={card.status} x={frame.width - 15} y={heading_height / 2}/>
+      </Traceable>
+    }
+    for index, row in card.drawn_rows() key index {
       <ColumnRow row={row} top={heading_height + 4 + index * row_height} width={frame.width}/>
     }
     <rect class="edge" width={frame.width} height={frame.height} rx="7"/>
@@ -76,12 +82,16 @@ view ColumnRow(row: Row, top: Int, width: Int) {
       {row.detail}
     </text>
     if row.status != :settled {
-      <circle cx={width - 15} cy="11" r="7"/>
-      <text class="flag" x={width - 15} y="15">
-        if row.status == :open { "?" } else { "!" }
-      </text>
+      <Flag status={row.status} x={width - 15} y={row_height / 2}/>
     }
   </Traceable>
+}
+
+view Flag(status: Status, x: Int, y: Int) {
+  <circle class="disc" cx={x} cy={y} r="7"/>
+  <text class="flag" x={x} y={y + 4}>
+    if status == :open { "?" } else { "!" }
+  </text>
 }
 
 view Connector(line: Line, route: List<Point>) {

@@ -29,7 +29,7 @@ pub view TracePanel() {
 view Origins() {
   live entries = work.origins.map(origin => Entry {
     part: origin.part,
-    phrases: trace.citations(work.brief, origin.concept),
+    phrases: origin.phrases(work.brief),
     rule: origin.rule?.title else "",
   })
 
