@@ -1,11 +1,12 @@
 // Whether a pair that has properties can come more than once.
 import test_tabs { BrowserTab, css, in_row, open_tab, role }
-import ./page_helpers { columns }
+import ./page_helpers { columns, mark_word, marked, paste_letter, select, word }
 import ./rules/sql_reader
 
 with test_tabs
 
 const attending = "Can the same pupil attend the same class more than once?"
+const borrowing = "Can the same member borrow the same book more than once?"
 
 fn asked(tab: BrowserTab) -> List<Text> { tab.texts(css(".question h3")) }
 
@@ -83,4 +84,57 @@ test "answering 'more than once' ends the question, and leaves one grade to the 
     "How many phone numbers can one pupil have? One or more.",
     "How many grades can one pupil–class pair have, where pupils attend classes? Exactly one.",
   ]
+}
+
+// Every mark is as the form suggests it, apart from whose the due date is.
+fn open_library() -> BrowserTab {
+  tab = open_tab("/")
+  paste_letter(
+    tab,
+    "Members borrow many books, each with a due date. A book goes to many members. A member gets a book only once. Regulars take the same book again.",
+  )
+  for (sentence, text) in [(1, "Members"), (1, "books"), (1, "borrow"), (1, "many"), (2, "many")] {
+    mark_word(tab, sentence, text)
+  }
+
+  select(tab, 1, "due", "date")
+  tab.type("Belongs to", "members borrow books")
+  tab.click("Mark it")
+  select(tab, 3, "only", "once")
+  tab.click("Mark it")
+  mark_word(tab, 4, "again")
+  tab
+}
+
+test "'only once' and 'again' are a dispute, which an answer settles" {
+  set_time_limit(2m)
+  tab = open_library()
+  expect tab.texts(css(".question.disputed h3")) == [borrowing]
+  expect tab.texts(css(".question.disputed .evidence"))
+    == ["These disagree. Sentence 3 says “only once”. Sentence 4 says “again”."]
+  expect flags(tab, "member_book") == ["!"] and uniques(database(tab)).is_empty()
+
+  tab.click(in_row(borrowing, "only once"))
+  expect tab.texts(css("mark.overruled")) == ["again"] and not asked(tab).has(borrowing)
+  expect uniques(database(tab))
+    == ["member_book (member_id, book_id): “only once” (3), the client's answer"]
+}
+
+test "any phrase can say how often a pair comes, and the form fills in neither answer" {
+  tab = open_tab("/")
+  tab.click(word(4, "term"))
+  tab.click(role(:radio, "Quantity"))
+  tab.type("It answers", attending)
+  expect not tab.is_visible("Fewest")
+  tab.click("Mark it")
+  expect tab.texts(role(:alert)) == ["Choose how often the same pair can come."]
+  tab.type("How often", "Only once")
+  tab.click("Mark it")
+  expect uniques(database(tab)) == ["pupil_class (pupil_id, class_id): “term” (4)"]
+
+  tab.click(marked(4, "term"))
+  expect tab.value("How often") == "once"
+  tab.type("How often", "More than once")
+  tab.click("Save")
+  expect uniques(database(tab)).is_empty() and not asked(tab).has(attending)
 }

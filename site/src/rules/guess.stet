@@ -1,7 +1,7 @@
 // Suggests what a phrase means, from the words around it. It's only ever shown in the form, and the
 // person has to accept it before it becomes a mark.
 import ./brief { Brief }
-import ./draft { Bounds, Draft }
+import ./draft { Bounds, Draft, TimesChoice }
 import ./english
 import ./letter { Span }
 import ./meaning { Kind, Meaning, Owner, Relationship, Topic, ValueType }
@@ -21,6 +21,7 @@ pub fn draft(brief: Brief, span: Span) -> Draft {
   nearby = mentions.in_sentence(brief, terms, span.sentence)
   before = thing_before(brief, terms, span)
   (noun, verb) = (english.noun(phrase), english.verb(phrase))
+  times = quantity_words.read_times(phrase)
   known =
     terms.get(noun) else outline.things(brief).first_where(thing => synonyms.are_alike(thing, noun))
   var guessed = Draft {
@@ -32,8 +33,13 @@ pub fn draft(brief: Brief, span: Span) -> Draft {
     suggested_verb: verb,
     verb: english.present(verb),
     to: nearby.first_where(mention => mention.span.first > span.last)?.thing,
-    topic: topic_for(brief, nearby, span),
+    topic: if times is none {
+      topic_for(brief, nearby, span)
+    } else {
+      recurrence_for(brief, nearby, span)
+    },
     bounds: quantity_words.read(phrase).map(quantity => Bounds.of(quantity)) else Bounds {},
+    times: times.map(quantity => TimesChoice.of(quantity)) else :unsaid,
   }
 
   if brief.mark_at(span) is some(mark) { guessed.show(mark.meaning) }
@@ -49,7 +55,9 @@ pub fn accepted(brief: Brief, span: Span, filled: Draft) -> Meaning {
 }
 
 fn kind_of(phrase: Str) -> Kind {
-  if quantity_words.read(phrase) is not none or english.tidy(phrase) is "a" | "an" {
+  if quantity_words.read(phrase) is not none
+      or quantity_words.read_times(phrase) is not none
+      or english.tidy(phrase) is "a" | "an" {
     return :quantity
   }
 
@@ -98,6 +106,11 @@ fn topic_for(brief: Brief, nearby: [Mention], span: Span) -> Topic? {
   links = outline.relationships(brief).filter(link => link.from == counted or link.to == counted)
   link = try links.max_by(link => closeness(brief, nearby, span, link))
   if link.to == counted { :forward(link) } else { :backward(link) }
+}
+
+fn recurrence_for(brief: Brief, nearby: [Mention], span: Span) -> Topic? {
+  links = outline.relationships(brief).filter(link => outline.applies(brief, :recurrence(link)))
+  :recurrence(try links.max_by(link => closeness(brief, nearby, span, link)))
 }
 
 // Prefers the relationship that's marked nearest in this sentence, and then one whose things are

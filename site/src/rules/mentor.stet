@@ -110,7 +110,14 @@ fn on_relationship(brief: Brief, span: Span, link: Relationship) -> Advice? {
 }
 
 fn on_quantity(brief: Brief, span: Span, topic: Topic, marked: Quantity) -> Text? {
-  if quantity_words.read(brief.phrase(span)) is some(written) and disagree(written, marked) {
+  phrase = brief.phrase(span)
+  reading = if topic is :recurrence(_) {
+    quantity_words.read_times(phrase)
+  } else {
+    quantity_words.read(phrase)
+  }
+
+  if reading is some(written) and disagree(written, marked) {
     return "You've marked this as “{wording.count(topic, marked)}”, but I read it as “{wording.count(topic, written)}”."
   }
 

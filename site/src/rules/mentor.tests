@@ -53,6 +53,14 @@ test "a quantity that's misread or hedged is pointed out" {
   expect remark_on(brief, 4).starts_with("The sentence says “usually”")
 }
 
+test "so is a misreading of how often a pair comes" {
+  var brief = library([:property(Property { owner: :relationship(borrowing), name: "due" }, :date)])
+  brief.add_text("Again they come.")
+  brief.add_mark(at(4), count(:recurrence(borrowing), "at most one"))
+  expect remark_on(brief, 4)
+    == "You've marked this as “only once”, but I read it as “more than once”."
+}
+
 test "the whole of an unmarked quantity is found, and so is a sentence that was skipped" {
   var brief = library([])
   brief.add_text("Members take no more than three. Books are heavy. We have two cats.")

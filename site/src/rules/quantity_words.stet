@@ -26,6 +26,15 @@ pub fn read(phrase: Str) -> Quantity? {
   }
 }
 
+// The same, for words that say how often a pair comes.
+pub fn read_times(phrase: Str) -> Quantity? {
+  match phrase.lower_ascii().words().list().join(" ") {
+    "once" | "only once" | "once only" | "just once" | "at most once" => quantity.only_once
+    "more than once" | "again" | "several times" | "many times" => quantity.more_than_once
+    else => none
+  }
+}
+
 fn number(word: Str) -> Size? {
   Size.of(try (number_names.find_where(name => name == word) else word.to_int()))
 }
