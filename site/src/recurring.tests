@@ -138,3 +138,40 @@ test "any phrase can say how often a pair comes, and the form fills in neither a
   tab.click("Save")
   expect uniques(database(tab)).is_empty() and not asked(tab).has(attending)
 }
+
+fn expect_out_of_the_design(tab: BrowserTab) {
+  expect not asked(tab).has(borrowing) and flags(tab, "member_book").is_empty()
+  expect uniques(database(tab)).is_empty()
+  expect tab.texts(css(".sheet mark.loose")) == ["only once", "again"]
+  expect tab.texts(css(".slip li span"))
+    == ["{borrowing} Only once. This is no longer in the design."]
+}
+
+test "what was said about recurring waits while there's no property, or an end is single" {
+  set_time_limit(2m)
+  tab = open_library()
+  tab.click(in_row(borrowing, "only once"))
+  answered = database(tab)
+
+  tab.click(marked(1, "due date"))
+  tab.click("Remove mark")
+  expect tab.texts(css("[data-table=member_book] .keys")) == ["PK FK", "PK FK"]
+  expect_out_of_the_design(tab)
+  expect database(tab).tables[2].note == "“borrow” (1), “many” (1), “many” (2). Rule: Linking table"
+
+  tab.click("Undo")
+  expect database(tab) == answered and tab.count(css("mark.loose")) == 0
+  expect columns(tab, "member_book")
+    == ["id", "member_id", "book_id", "due_date", "(member_id, book_id)"]
+
+  tab.click(marked(2, "many"))
+  tab.type("Most", "Only one")
+  tab.click("Save")
+  expect database(tab).tables[2].columns.filter(it => it.is_unique).map(it => it.name)
+    == ["book_id"]
+  expect_out_of_the_design(tab)
+  tab.click(css("[data-table=member_book] .name", text: "book_id"))
+  expect tab.texts(css("blockquote .loose")) == ["only once", "again"]
+  expect tab.texts(css("blockquote")).last()
+    == "Answer{borrowing} Only once. This is no longer in the design."
+}

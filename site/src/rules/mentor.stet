@@ -37,11 +37,7 @@ pub fn advice(brief: Brief) -> List<Advice> {
 // A mark gets only its most pressing remark, and a concept gets one only at its first mark.
 fn on_mark(brief: Brief, mark: Mark) -> Advice? {
   span = mark.span
-  if outline.is_loose(brief, mark) {
-    text = "What this hangs from is no longer marked, so it's left out of the design. Point it at something else, or remove it."
-    return Advice { span, text }
-  }
-
+  if outline.is_loose(brief, mark) { return Advice { span, text: on_loose(brief, mark) } }
   if mark.meaning.concept() is some(concept) and brief.marks_of(concept)[0].span != span {
     return none
   }
@@ -54,6 +50,14 @@ fn on_mark(brief: Brief, mark: Mark) -> Advice? {
       span,
       text: try on_quantity(brief, span, topic, quantity),
     }
+  }
+}
+
+fn on_loose(brief: Brief, mark: Mark) -> Text {
+  if outline.has_concept(brief, mark.meaning.subject()) {
+    "This is out of the design for now. A pair can only recur while its relationship has a property, and neither side has only one."
+  } else {
+    "What this hangs from is no longer marked, so it's left out of the design. Point it at something else, or remove it."
   }
 }
 

@@ -61,6 +61,13 @@ test "so is a misreading of how often a pair comes" {
     == "You've marked this as “only once”, but I read it as “more than once”."
 }
 
+test "a count of recurring that's out of the design is given the true reason" {
+  var brief = library([count(:recurrence(borrowing), "several")])
+  expect remark_on(brief, 3).starts_with("This is out of the design for now")
+  brief.remove_mark(at(2))
+  expect remark_on(brief, 3).starts_with("What this hangs from is no longer marked")
+}
+
 test "the whole of an unmarked quantity is found, and so is a sentence that was skipped" {
   var brief = library([])
   brief.add_text("Members take no more than three. Books are heavy. We have two cats.")

@@ -1,4 +1,5 @@
 // What the client has answered so far, which is shown as a slip under the letter.
+import /site/src/rules/brief { Answer }
 import /site/src/rules/outline
 import /site/src/rules/wording
 import /site/src/state/work
@@ -10,12 +11,7 @@ pub view AnswerList() {
     <ul>
       for index, answer in work.brief.answers key index {
         <li>
-          <span>
-            {wording.meaning(work.brief, :quantity(answer.topic, answer.quantity))}
-            if not outline.has_topic(work.brief, answer.topic) {
-              <small>" This is no longer in the design."</small>
-            }
-          </span>
+          <span><AnswerText answer={answer}/></span>
           <button class="small ghost" on.click={work.change(brief => brief.withdraw(answer))}>
             "Withdraw"
           </button>
@@ -23,4 +19,11 @@ pub view AnswerList() {
       }
     </ul>
   </section>
+}
+
+pub view AnswerText(answer: Answer) {
+  {wording.meaning(work.brief, :quantity(answer.topic, answer.quantity))}
+  if not outline.has_topic(work.brief, answer.topic) {
+    <small>" This is no longer in the design."</small>
+  }
 }

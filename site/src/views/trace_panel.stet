@@ -11,6 +11,7 @@ import /site/src/rules/trace
 import /site/src/rules/wording
 import /site/src/state/spotlight
 import /site/src/state/work
+import ./answer_list { AnswerText }
 
 data Entry { part: Text, phrases: Text, rule: Text }
 Entry is fields.Fields
@@ -104,8 +105,7 @@ view Story(concept: Concept) {
       for index, answer in work.brief.answers key index {
         if answer.topic.concept() != concept { continue }
         <blockquote>
-          <small>"Answer"</small>
-          {wording.meaning(work.brief, :quantity(answer.topic, answer.quantity))}
+          <small>"Answer"</small><AnswerText answer={answer}/>
         </blockquote>
       }
     </section>
