@@ -1,4 +1,4 @@
-import test_tabs { BrowserTab, css, open_tab, role }
+import test_tabs { BrowserTab, css, open_blank_tab, open_tab, role }
 import ./page_helpers { choose, mark_word, marks, paste_letter, table_names }
 
 with test_tabs
@@ -95,6 +95,37 @@ test "a saved file opens in a mentor's browser with all its marks and comments" 
   open_file(mentor, file.body)
   expect marks(mentor, 14) == ["Okafor"] and mentor.count(css("mark.commented")) == 1
   expect title(mentor) == "Music school 2"
+}
+
+// As the page wrote it before it asked whether a pair can recur.
+const earlier_brief = """
+  \{"title":"Old","sentences":[\{"words":[\{"before":"","text":"Members"},
+  \{"before":" ","text":"borrow"},\{"before":" ","text":"books"},\{"before":", ","text":"due"},
+  \{"before":" ","text":"soon"}],"ending":".","starts_paragraph":true}],"marks":[
+  \{"span":\{"sentence":0,"first":0,"last":0},"meaning":\{"thing":"member"}},
+  \{"span":\{"sentence":0,"first":1,"last":1},
+  "meaning":\{"relationship":\{"from":"member","verb":"borrow","to":"book"}}},
+  \{"span":\{"sentence":0,"first":2,"last":2},"meaning":\{"thing":"book"}},
+  \{"span":\{"sentence":0,"first":3,"last":3},"meaning":\{"property":[
+  \{"owner":\{"relationship":\{"from":"member","verb":"borrow","to":"book"}},"name":"due"},"date"]}}],
+  "answers":[\{"topic":\{"forward":\{"from":"member","verb":"borrow","to":"book"}},
+  "quantity":\{"least":0,"most":"unlimited"},"overrules":[]}],"comments":[],"dismissed":[]}
+  """
+
+test "a brief that an earlier page saved opens from storage or a file, and gains its question" {
+  stored = open_blank_tab()
+  stored.store(:local, "briefs", "\{\"briefs\":[{earlier_brief}],\"open\":0}")
+  stored.visit("/")
+  mentor = open_tab("/", browser: "mentor")
+  open_file(mentor, earlier_brief.bytes)
+  for tab in [stored, mentor] {
+    expect title(tab) == "Old" and marks(tab, 1) == ["Members", "borrow", "books", "due"]
+    expect tab.texts(css(".question h3")) == [
+      "How many members can borrow the same book? Can it be none?",
+      "How many dues can one member–book pair have, where members borrow books? Can it be none?",
+      "Can the same member borrow the same book more than once?",
+    ]
+  }
 }
 
 test "a file whose mark points past the letter is refused" {

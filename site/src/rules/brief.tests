@@ -37,6 +37,29 @@ test "merging a relationship into its reverse keeps each quantity at its own end
   expect said(brief, :forward(borrowing)).is_empty()
 }
 
+test "merging brings together what was said about recurring, whichever way each verb runs" {
+  lending = Relationship { from: "book", verb: "be lent to", to: "reader" }
+  var brief =
+    library([:thing("reader"), :relationship(lending), count(:recurrence(lending), "several")])
+  brief.answer(:recurrence(borrowing), quantity.only_once)
+  brief.rename(:thing("reader", "member"))
+  brief.rename(:relationship(Relationship { ..lending, to: "member" }, borrowing))
+  expect brief.said(:recurrence(borrowing)) == [quantity.more_than_once, quantity.only_once]
+}
+
+test "a file can say only once or more than once of a pair, and nothing else" (said: Quantity) {
+  var answered = library([])
+  answered.answer(:forward(borrowing), said)
+  brief = each(answered, library([:quantity(:forward(borrowing), said)]))
+  file = json.encode(brief).replace(`"forward"`, `"recurrence"`)
+  expect json.try_decode<Brief>(file)?.said(:recurrence(borrowing))
+    == if said == quantity.only_once or said == quantity.more_than_once {
+      [said].list()
+    } else {
+      none
+    }
+}
+
 test "renaming a thing's only mark takes its properties along, but renaming one of two doesn't" {
   var only = library([:property(phone, :text)])
   var one_of_two = library([:property(phone, :text), :thing("member")])
