@@ -3,13 +3,17 @@ import ./brief { Brief }
 import ./design
 import ./design_spec { has_column, has_role, is_founded, is_founded_column }
 import ./meaning { Concept, Relationship, Topic }
-import ./outline { has_own_property, has_relationship, is_in_design }
-import ./quantity { are_optional, are_required, are_several, are_single }
+import ./outline { has_own_property, has_relationship, is_counted, is_in_design }
+import ./quantity { Quantity, are_optional, are_required, are_several, are_single }
 import ./questions
 import ./schema { Column, Table }
 
 spec fn is_asked_about(brief: Brief, concept: Concept) -> Bool {
   any question in questions.questions(brief) { question.topic.concept() == concept }
+}
+
+spec fn is_asked(brief: Brief, topic: Topic) -> Bool {
+  any question in questions.questions(brief) { question.topic == topic }
 }
 
 pub proof fn no_key_points_at_nothing(brief: Brief, table: Table, column: Column) {
@@ -37,6 +41,9 @@ pub proof fn no_relationship_vanishes(brief: Brief, link: Relationship) {
   claim is_asked_about(brief, :relationship(link)) or any table in design.tables(brief) {
     any column in table.columns { column.concept() == :relationship(link) }
   }
+
+  asked_unless_given(brief, :forward(link))
+  asked_unless_given(brief, :backward(link))
 }
 
 pub proof fn no_open_constraint_goes_unasked(brief: Brief, table: Table, column: Column) {
@@ -60,11 +67,38 @@ pub proof fn no_open_constraint_goes_unasked(brief: Brief, table: Table, column:
   }
 }
 
+// Someone who builds from the design neither turns away a second loan that the client may want, nor
+// lets in a second enrolment that nobody has allowed or been asked about.
+pub proof fn no_pair_recurs_by_default(brief: Brief, table: Table, link: Relationship) {
+  require design.tables(brief).has(table) and table.concept == :relationship(link)
+  require has_own_property(brief, link)
+
+  spec times = brief.said(:recurrence(link))
+  spec is_held_to_one_row = table.has_unique_pair
+    or any column in table.columns { column.is_unique == true }
+  claim is_held_to_one_row
+    == (are_single(times)
+      or are_single(brief.said(:forward(link)))
+      or are_single(brief.said(:backward(link))))
+  claim is_held_to_one_row or are_several(times) or is_asked(brief, :recurrence(link))
+
+  prove is_founded(brief, table)
+  prove every column in table.columns { is_founded_column(brief, table.concept, column) }
+  if not is_held_to_one_row { asked_unless_given(brief, :recurrence(link)) }
+}
+
 // A bound that's missing or disputed always has its question.
 proof fn asked_unless_given(brief: Brief, topic: Topic) {
-  require is_in_design(brief, topic.concept()) and topic is not :recurrence(_)
+  require is_counted(brief, topic)
 
   spec said = brief.said(topic)
-  claim is_asked_about(brief, topic.concept())
-    or ((are_required(said) or are_optional(said)) and (are_single(said) or are_several(said)))
+  spec has_fewest = topic is :recurrence(_) or are_required(said) or are_optional(said)
+  claim is_asked(brief, topic) or (has_fewest and (are_single(said) or are_several(said)))
+
+  open_unless_given(topic, said)
+}
+
+proof fn open_unless_given(topic: Topic, said: [Quantity]) {
+  spec has_fewest = topic is :recurrence(_) or are_required(said) or are_optional(said)
+  claim questions.is_open(topic, said) or (has_fewest and (are_single(said) or are_several(said)))
 }

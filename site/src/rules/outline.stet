@@ -197,15 +197,40 @@ pub fn properties(brief: Brief) -> List<Property> {
 // whether a pair that has properties can recur.
 pub fn topics(brief: Brief) -> List<Topic> {
   claim result.all_distinct(topic => topic)
-  claim every topic in result { has_topic(brief, topic) }
+  claim every topic in result { is_counted(brief, topic) }
   claim every topic: Topic {
-    if has_topic(brief, topic) { result.has(topic) }
+    if is_counted(brief, topic) { result.has(topic) }
   }
 
   links = relationships(brief)
-  ends(links)
-    + properties(brief).map(property => Topic.property(property))
-    + links.filter(link => applies(brief, :recurrence(link))).map(link => Topic.recurrence(link))
+  of_ends = ends(links)
+  of_properties = properties(brief).map(property => Topic.property(property))
+  of_pairs = recurrences(brief, links)
+  prove every topic: Topic {
+    if is_counted(brief, topic) {
+      match topic {
+        :forward(link) | :backward(link) => links.has(link) and of_ends.has(topic)
+        :property(_) => of_properties.has(topic)
+        :recurrence(link) => links.has(link) and of_pairs.has(topic)
+      }
+    }
+  }
+
+  of_ends + of_properties + of_pairs
+}
+
+fn recurrences(brief: Brief, links: [Relationship]) -> List<Topic> {
+  proved require links.all_distinct(link => link)
+  claim result.all_distinct(topic => topic)
+  claim every link in links {
+    if makes_a_difference(brief, :recurrence(link)) { result.has(:recurrence(link)) }
+  }
+
+  claim every topic in result {
+    topic is :recurrence(link) and links.has(link) and makes_a_difference(brief, topic)
+  }
+
+  links.map(link => Topic.recurrence(link)).filter(topic => applies(brief, topic))
 }
 
 fn ends(links: [Relationship]) -> List<Topic> {

@@ -1,7 +1,7 @@
 // Which counts the client has to be asked about.
 import ./brief { Brief, Mark }
 import ./meaning { Topic }
-import ./outline { has_topic }
+import ./outline { is_counted }
 import ./quantity {
   Most, Quantity, Tally, are_disputed, disagree, more_than_once, only_once, tally,
 }
@@ -12,13 +12,13 @@ pub data Question { key topic: Topic, tally: Tally, is_fewest_disputed: Bool }
 pub fn questions(brief: Brief) -> List<Question> {
   // Every missing or conflicting quantity is asked about, and nothing else is.
   claim every topic: Topic {
-    if has_topic(brief, topic) and is_open(topic, brief.said(topic)) {
+    if is_counted(brief, topic) and is_open(topic, brief.said(topic)) {
       any question in result { question.topic == topic }
     }
   }
 
   claim every question in result {
-    has_topic(brief, question.topic) and is_open(question.topic, brief.said(question.topic))
+    is_counted(brief, question.topic) and is_open(question.topic, brief.said(question.topic))
   }
 
   // Each is asked once, and carries what has been said about its own count.
@@ -101,7 +101,7 @@ pub fn standing(brief: Brief, mark: Mark) -> Standing {
   // A mark is shown as disputed just when it stands, and something else that's said disagrees.
   claim (result == :disputed)
     == (mark.meaning is :quantity(topic, quantity)
-      and has_topic(brief, topic)
+      and is_counted(brief, topic)
       and not brief.is_overruled(mark)
       and any other in brief.said(topic) { disagree(quantity, other) })
   claim (result == :overruled) == (brief.is_overruled(mark) and not outline.is_loose(brief, mark))

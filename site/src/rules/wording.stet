@@ -78,6 +78,8 @@ fn can_be_several(brief: Brief, topic: Topic) -> Text {
 }
 
 fn must_there_be_one(brief: Brief, topic: Topic) -> Text {
+  proved require topic is not :recurrence(_)
+
   match topic {
     :forward(link) => "Must every {link.from} {link.verb} at least one {link.to}?"
     :backward(link) =>
