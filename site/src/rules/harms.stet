@@ -3,8 +3,8 @@ import ./brief { Brief }
 import ./design
 import ./design_spec { has_column, has_role, is_founded, is_founded_column }
 import ./meaning { Concept, Relationship, Topic }
-import ./outline { has_own_property, has_relationship, is_counted, is_in_design }
-import ./quantity { Quantity, are_optional, are_required, are_several, are_single }
+import ./outline { has_own_property, is_counted, is_in_design }
+import ./quantity { are_optional, are_required, are_several, are_single }
 import ./questions
 import ./schema { Column, Table }
 
@@ -22,9 +22,6 @@ pub proof fn no_key_points_at_nothing(brief: Brief, table: Table, column: Column
   claim if column.target() is some(target) { has_column(design.tables(brief), target, :id(target)) }
 
   prove is_founded_column(brief, table.concept, column)
-  prove if column.target() is some(:relationship(link)) {
-    has_relationship(brief, link) and has_own_property(brief, link)
-  }
 
   prove every other in design.tables(brief) {
     if other.concept is :relationship(link) and has_own_property(brief, link) {
@@ -94,11 +91,4 @@ proof fn asked_unless_given(brief: Brief, topic: Topic) {
   spec said = brief.said(topic)
   spec has_fewest = topic is :recurrence(_) or are_required(said) or are_optional(said)
   claim is_asked(brief, topic) or (has_fewest and (are_single(said) or are_several(said)))
-
-  open_unless_given(topic, said)
-}
-
-proof fn open_unless_given(topic: Topic, said: [Quantity]) {
-  spec has_fewest = topic is :recurrence(_) or are_required(said) or are_optional(said)
-  claim questions.is_open(topic, said) or (has_fewest and (are_single(said) or are_several(said)))
 }

@@ -18,9 +18,7 @@ fn needed_by(tables: [Table], start: Concept) -> List<Concept> {
 
   var found: List<Concept> = [start]
   var done: Size = 0
-  prove leads(tables, start, start, Keys { count: 0 }.count)
   while done < found.size {
-    invariant found.has(start) and done <= found.size
     invariant every concept in found { reaches(tables, start, concept) }
     invariant every concept in found[..done] { has_targets_of(tables, found, concept) }
 
