@@ -27,12 +27,13 @@ What has been "said" is the client's answers, and every marked quantity that no 
 ### Proved of the design, for every brief
 
 - **Every table and column traces to a marked phrase.** Each one stands for a thing, a property or a relationship that has a mark, and every mark is on words that are in the letter.
-- **Each keeps the design rule that it cites,** of the seven that the Trace tab lists. So "Linking table" and "Several values" are keyed by their two columns, and "Details of a pair" by an id. The rules' English text is matched to these claims by hand, in site/src/rules/design_spec.stet.
+- **Each keeps the design rule that it cites,** of those that the Trace tab lists. So "Linking table" and "Several values" are keyed by their two columns, and "Details of a pair" by an id. The rules' English text is matched to these claims by hand, in site/src/rules/design_spec.stet.
 - **A many-to-many relationship always gets a linking table,** with a required key that points at each of its things. It's many-to-many when each end is said to have several, and neither is said to have only one.
 - **Nothing is left out.** Every thing gets one table, every property a column, and every decided relationship its keys. A relationship that has no key has a question. Every key points at a table that's there and has an id.
-- **Missing or conflicting quantities become questions.** Both ends of each relationship, and each property, are asked about exactly when nobody has given the fewest, or nobody has said whether there can be more than one, or two statements disagree. Each is asked once, and records which of those is the matter.
+- **Missing or conflicting quantities become questions.** Both ends of each relationship, and each property, are asked about exactly when nobody has given the fewest, or nobody has said whether there can be more than one, or two statements disagree. Whether a pair can recur is asked exactly when its relationship has a property, neither end is known to be single, and it's unsaid or disputed. Each is asked once, and records which of those is the matter.
 - **Two statements disagree exactly when** no count fits both, they give a different fewest or a different most, or one says one and the other several. "No limit" gives a most, and "several" doesn't.
 - **Quantities are never silently filled in.** A relationship becomes a plain foreign key only where "one" has been said and "several" hasn't. Such a key, or a property's one column, is required or optional only as was said, and a key is unique only as was said. A constraint that's left open has a question. The form leaves "Not said" unsaid.
+- **A pair with properties is held to one row just when what was said requires it:** "only once", or "only one" at either end, with nothing said against it. Any other such pair has been said to come more than once, or has a question.
 - **An answer settles what it answers.** Once it's recorded, it's there just once, and nothing that disagrees with it is still said. A marked quantity is set aside only by an answer on the same count that disagrees with it, even in a file from someone else, and only until that answer is withdrawn or replaced.
 - **Editing loses nothing by the way.** Merging keeps every mark, answer, comment and quantity. A count follows what it counts, and doesn't move from one thing to the other. That two relationships' ends can be matched is checked on every merge. Marking free words changes nothing else, unmarking takes just that mark, and a later message changes no earlier sentence. Saving, adding or deleting a brief leaves the others as they were, and Delete runs only once it's confirmed. That the page calls these on the right brief is only tested.
 
@@ -40,15 +41,15 @@ What has been "said" is the client's answers, and every marked quantity that no 
 
 | | Proved, for every brief | Only tested, on generated briefs and examples |
 |-|-|-|
-| The diagram | It has a card for each table, with a row for each column and its PK and FK. It has a line from each key to its table, a dashed one for each undecided relationship, and no other kind. Each end has the bounds that were said for that end, with "*" for several and "?" for what wasn't said, or else "!" for a dispute. An end or a property is flagged exactly when it has a question. | A row's type, "optional" and "unique". The layout, and the SVG that's drawn from all this. That its names and keys are the SQL's. |
-| The email | It has every question that it's given, and a reason with each dispute. Each bound that's missing gets the words that ask for it. | That those words are the right English, that they ask for a fewest that's disputed, that no two questions read alike, and which sentences the reason quotes. |
-| The SQL | A column's line has the design's NOT NULL and UNIQUE and no others, and says OPEN if it has a question, unless it's an id. A foreign key's statement names the table that the design points at. It's DEFERRABLE INITIALLY DEFERRED, and cites "Ring of keys", exactly when the key is required and required keys lead back from there to its own table. Names differ, and fit PostgreSQL's 63 bytes. A comment stays on its line. | Putting those lines together, the primary keys, the types, the citations, quoting, and the list of questions. That each undisputed count is kept by a constraint or listed for the application, and that every table can take a first row. |
+| The diagram | It has a card for each table, with a row for each column and its PK and FK. It has a line from each key to its table, a dashed one for each undecided relationship, and no other kind. Each end has the bounds that were said for that end, with "*" for several and "?" for what wasn't said, or else "!" for a dispute. An end or a property is flagged exactly when it has a question, and a table exactly when it's asked whether its pair can recur. A card has a UNIQUE over a pair exactly when its table does. | A row's type, "optional" and "unique", and the keys that a UNIQUE names. The layout, and the SVG that's drawn from all this. That its names and keys are the SQL's. |
+| The email | It has every question that it's given, and a reason with each dispute. Each bound that's missing gets the words that ask for it. | That those words are the right English, that they ask for a fewest that's disputed, which properties are counted in values, that no two questions read alike, and which sentences the reason quotes. |
+| The SQL | A column's line has the design's NOT NULL and UNIQUE and no others, and says OPEN if it has a question, unless it's an id. A foreign key's statement names the table that the design points at. It's DEFERRABLE INITIALLY DEFERRED, and cites "Ring of keys", exactly when the key is required and required keys lead back from there to its own table. Names differ, and fit PostgreSQL's 63 bytes. A comment stays on its line. | Putting those lines together, the primary keys, the UNIQUE over a pair, the types, the citations, quoting, and the list of questions. That each undisputed count is kept by a constraint or listed for the application, and that every table can take a first row. |
 
-The SQL's tests read the script back with a strict reader of their own. It hasn't been run on a real database. That the page shows, copies and downloads these for the open brief is tested on generated briefs too.
+The SQL's tests read the script back with a strict reader of their own. It hasn't been run on PostgreSQL. A ring of two keys and a pair's UNIQUE were tried once by hand on SQLite, with the keys moved into the tables. That the page shows, copies and downloads these for the open brief is tested on generated briefs too.
 
 The rest is only tested: that no column comes twice, splitting a letter, reading "at most one", which merges are offered and which marks they rename, saving a changed mark, that a column keeps its type, that a verb is saved as shown, that a half-typed comment waits, the statements listed under a question, the answers that are offered, the suggestions, the mentor, the Trace tab, and all else that the page draws and saves.
 
-The proofs are about calls that return. That deriving the diagram and the SQL never panics is only tested. A brief that's read from a file or from storage is checked as it's read, and is refused if a mark is outside its letter or overlaps another.
+The proofs are about calls that return. That deriving the diagram and the SQL never panics is only tested. A brief that's read from a file or from storage is checked as it's read, and is refused if a mark is outside its letter or overlaps another, or if it says anything of a pair's recurring but "only once" or "more than once".
 
 ## What was decided where the brief is silent
 
@@ -63,16 +64,17 @@ The proofs are about calls that return. That deriving the diagram and the SQL ne
 - A property is counted in "values of “…”" if it's yes-or-no, or if its name has one of the words for, in, on, at, to, by, per, from or with. Any other name gets a plural by rule of thumb, so "date paid" and "notes about diet" still read badly, and so does a thing with such a name. A type goes with its property's last mark, so an answer that outlasts the mark is worded by the name alone.
 - A column keeps its type until another is picked in the form. If a merge in the Glossary or by the mentor brings two properties together, the one that's marked first in the letter gives the type.
 - An answer overrules only the marks that it was chosen over, which are then struck out. Withdrawing it brings them back.
+- A required key to its own table is a ring too, and is deferred. A key that's optional, or whose count is open, is on no ring.
 - Unmarking a thing leaves what hung from it marked but out of the design, with a wavy line, until it's pointed at something else.
 - Two verbs from a thing to itself may run opposite ways, as "manages" and "reports to" do. So no merge is offered, and retyping such a verb leaves its quantities and properties loose, to be pointed at the right end.
 - A verb that's accepted as the form shows it is saved as shown. One that's typed is guessed at, and a first word that ends in "ed" and has more after it is taken for a participle. So typing "embed in" gives "be embed in", where "embeds in" gives "embed in".
-- Sentences are only compared through their marks, though the mentor points out quantities that aren't marked. It knows only English, by rules of thumb.
+- Sentences are only compared through their marks, though the mentor points out quantities that aren't marked, apart from words such as "once" and "again". It knows only English, by rules of thumb.
 - A letter can't be edited once it's pasted, so that no mark loses its words. Later messages can be added to its end.
 - A comment that's typed and not saved waits in its phrase's form, until the page is reloaded or the brief is renamed.
 - Tabs of one browser share the open brief. Undo starts afresh when another tab changes it.
 
 ## The code
 
-site/src/rules has the rules, and site/src/drawing lays out the diagram. Neither knows about the page. The design and the diagram are proved against design_spec.stet and picture_spec.stet, and harms.stet has what must never happen under any design rule. site/src/state has what's saved and selected, and site/src/views draws it.
+site/src/rules has the rules, and site/src/drawing lays out the diagram. Neither knows about the page. The design and the diagram are proved against design_spec.stet and picture_spec.stet, rings.stet finds the keys to defer, and harms.stet has what must never happen under any design rule. site/src/state has what's saved and selected, and site/src/views draws it.
 
 The page uses Stet's look, panes, zoomable, data_table, code_view, undo, dialogs, menus, tabs, toasts, tooltips, shortcuts, floating panels, avatars, icons and file button. It leaves out the combobox, since its lists are short enough for a select. The glossary and the questions aren't data tables, since they're short lists of controls with nothing to sort.
