@@ -17,12 +17,19 @@ The page opens on a half-done example. **New brief** takes a letter of your own,
 3. **Trace.** Click any part of the diagram to see its sentences and the design rule that made it. With the keyboard, use the **Trace** tab.
 4. **Review.** A built-in **Mentor** points out likely mistakes. A person can comment on any mark too: save the brief as a file from the menu under its title, and have them open it in **New brief**.
 5. **Ask.** **Result** has the diagram and the questions, to print or to copy as an email. Record each answer under **Questions**, and the design follows. The **SQL** tab has it as PostgreSQL.
+6. **Assume.** A question that isn't worth sending can be given an assumption instead, and one button assumes "exactly one" for the properties. The email states them for the client to correct. They're listed under the questions, to confirm, answer otherwise or drop.
 
 Briefs are saved in the browser.
 
 ## The rules that it keeps
 
 What has been "said" is the client's answers, and every marked quantity that no answer has overruled. A mark counts while all that it hangs from is marked too.
+
+An assumption is the developer's, and is never "said". It's **in force** while its count is in the design and undisputed, it gives a bound that nothing said gives, and it disagrees with nothing said and with no other assumption on that count. "Only one" at an end also disagrees with that pair's "more than once". Otherwise it's kept, does nothing, and is shown as set aside, with the reason. These must always hold:
+
+- An assumption never overrules or hides anything that the client said, and never settles or makes a dispute, even in someone else's file.
+- Every missing quantity reaches the client, as a question or as a stated assumption. Whatever rests on an assumption is labelled so.
+- Confirming changes no table, column or constraint. With no assumption in force, the design and the questions follow from what's said alone.
 
 ### Proved of the design, for every brief
 
@@ -64,6 +71,10 @@ The proofs are about calls that return. That deriving the diagram and the SQL ne
 - A property is counted in "values of “…”" if it's yes-or-no, or if its name has one of the words for, in, on, at, to, by, per, from or with. Any other name gets a plural by rule of thumb, so "date paid" and "notes about diet" still read badly, and so does a thing with such a name. A type goes with its property's last mark, so an answer that outlasts the mark is worded by the name alone.
 - A column keeps its type until another is picked in the form. If a merge in the Glossary or by the mentor brings two properties together, the one that's marked first in the letter gives the type.
 - An answer overrules only the marks that it was chosen over, which are then struck out. Withdrawing it brings them back.
+- A new assumption has to give a bound that the client would be asked for: the fewest, or whether there can be more than one. So a limit alone can't be assumed once "several" is said. But "several" gives no limit, so "from one to five" stays in force if the client later says "one or more".
+- An end that's assumed to be single ends the question of whether its pair can recur, as that answer would, and sets aside any assumption about that. What the client says of recurring can still be marked, and is still cited. Their "more than once" counts against "only one" even while it's out of the design.
+- Two assumptions that a merge makes the same are listed, counted, confirmed and dropped as one.
+- The diagram puts "A" on a count if either of its bounds is assumed. The email states just the assumed part, and the application's list names that part. A key that's deferred only because of an assumption says so, even if its own count was said.
 - A required key to its own table is a ring too, and is deferred. A key that's optional, or whose count is open, is on no ring.
 - Unmarking a thing leaves what hung from it marked but out of the design, with a wavy line, until it's pointed at something else.
 - Two verbs from a thing to itself may run opposite ways, as "manages" and "reports to" do. So no merge is offered, and retyping such a verb leaves its quantities and properties loose, to be pointed at the right end.
