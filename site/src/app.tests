@@ -1,4 +1,4 @@
-import test_tabs { css, open_blank_tab, open_tab, role }
+import test_tabs { css, in_row, open_blank_tab, open_tab, role }
 import ./page_helpers { mark_word, marks }
 
 with test_tabs
@@ -52,4 +52,17 @@ test "the page says so when it can't save, and the work goes on" {
   tab.set_storage_full(true)
   mark_word(tab, 14, "Okafor")
   expect tab.has_text(role(:alert), "save") and marks(tab, 14) == ["Okafor"]
+}
+
+test "only the panes scroll, even once an answer has made the letter's pane longer" {
+  tab = open_blank_tab()
+  tab.resize(1400, 900)
+  tab.visit("/")
+  tab.click(in_row("How many teachers can one class be taught by?", "exactly one"))
+  tab.scroll_by(css("html"), 0, 500)
+  expect tab.bounding_box(css(".top-bar")).y == 0.0
+
+  top = tab.bounding_box(css(".sheet")).y
+  tab.scroll_by(css("#letter"), 0, 500)
+  expect tab.bounding_box(css(".sheet")).y < top and tab.bounding_box(css(".top-bar")).y == 0.0
 }

@@ -1,4 +1,6 @@
+/* It's positioned so that the text for screen readers scrolls in it, and doesn't stretch the page. */
 .desk {
+  position: relative;
   height: 100%;
   overflow: auto;
   scroll-padding: 4rem;
