@@ -13,6 +13,9 @@ pub data Mark { span: Span, meaning: Meaning }
 pub data Answer { topic: Topic, quantity: Quantity, overrules: List<Mark> }
   where topic.admits(quantity)
 
+// What the developer takes a count to be, until the client says. It's never part of what's said.
+pub data Assumption { topic: Topic, quantity: Quantity } where topic.admits(quantity)
+
 // A comment outlasts its mark, since it may be the very reason that the mark was removed.
 pub data Comment { span: Span, author: Text, text: Text }
 
@@ -23,6 +26,7 @@ pub type Brief {
   pub readonly sentences: List<Sentence>,
   pub readonly marks: List<Mark> = [],
   pub readonly answers: List<Answer> = [],
+  pub readonly assumptions: List<Assumption> = [],
   pub readonly comments: List<Comment> = [],
   // The ids of the mentor's remarks that have been dismissed.
   pub dismissed: List<Text> = [],
@@ -97,8 +101,15 @@ pub fn Brief.change_mark(edit self, span: Span, meaning: Meaning) {
 }
 
 pub fn Brief.rename(edit self, change: Renaming) {
-  // Merging synonyms never loses a mark, an answer or a comment.
-  claim identical(self, Brief { ..old self, marks: @marks, answers: @answers })
+  // Merging synonyms never loses a mark, an answer, an assumption or a comment.
+  claim identical(self, Brief {
+    ..old self,
+    marks: @marks,
+    answers: @answers,
+    assumptions: @assumptions,
+  })
+
+  claim @assumptions.size == old @assumptions.size
   claim @marks.size == old @marks.size and @answers.size == old @answers.size
   claim every i, mark in old @marks {
     @marks[i].span == mark.span and @marks[i].meaning == change.of_meaning(mark.meaning)
@@ -115,6 +126,10 @@ pub fn Brief.rename(edit self, change: Renaming) {
     @answers[i].topic == change.of_topic(answer.topic) and @answers[i].quantity == answer.quantity
   }
 
+  claim every i, it in old @assumptions {
+    @assumptions[i].topic == change.of_topic(it.topic) and @assumptions[i].quantity == it.quantity
+  }
+
   claim every i, mark in old @marks {
     if old @is_overruled(mark) { @is_overruled(@marks[i]) }
   }
@@ -125,6 +140,8 @@ pub fn Brief.rename(edit self, change: Renaming) {
     quantity: answer.quantity,
     overrules: answer.overrules.map(mark => renamed(mark, change)),
   })
+
+  @assumptions = @assumptions.map(it => Assumption { ..it, topic: change.of_topic(it.topic) })
 }
 
 fn renamed(mark: Mark, change: Renaming) -> Mark {
@@ -204,6 +221,34 @@ pub fn Brief.withdraw(edit self, answer: Answer) {
   claim identical(self, Brief { ..old self, answers: (old @answers).filter(it => it != answer) })
 
   @answers.retain(other => other != answer)
+}
+
+// It replaces any on its count that's the same or disagrees.
+pub fn Brief.put_assumption(edit self, made: Assumption) {
+  claim identical(self, Brief { ..old self, assumptions: @assumptions })
+  claim @assumptions.count(it => it == made) == 1
+  claim every it: Assumption {
+    @assumptions.has(it)
+      == (it == made
+        or ((old @assumptions).has(it)
+          and not (it.topic == made.topic and disagree(it.quantity, made.quantity))))
+  }
+
+  @assumptions.retain(it => it != made and not it.rivals(made))
+  @assumptions.push(made)
+}
+
+pub fn Assumption.rivals(self, other: Assumption) -> Bool {
+  @topic == other.topic and disagree(@quantity, other.quantity)
+}
+
+pub fn Brief.drop_assumption(edit self, dropped: Assumption) {
+  claim identical(self, Brief {
+    ..old self,
+    assumptions: (old @assumptions).filter(it => it != dropped),
+  })
+
+  @assumptions.retain(other => other != dropped)
 }
 
 pub fn Brief.add_comment(edit self, comment: Comment) {

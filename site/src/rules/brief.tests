@@ -141,3 +141,37 @@ test "all of a property's marks share a type" {
   brief.set_type(phone, :number)
   expect brief.marks.all(mark => mark.meaning == :property(phone, :number))
 }
+
+test "an assumption replaces any on its count that's the same or disagrees, and is never said" {
+  (forward, backward) = (Topic.forward(borrowing), Topic.backward(borrowing))
+  var brief = library([])
+  brief.put_assumption(helpers.assumption(backward, "one"))
+  for phrase in ["must", "at most one", "several", "must"] {
+    brief.put_assumption(helpers.assumption(forward, phrase))
+  }
+
+  expect brief.assumptions.map(it => describe(it.quantity))
+    == ["exactly one", "possibly several", "at least one"]
+  expect said(brief, forward).is_empty()
+  brief.drop_assumption(helpers.assumption(forward, "several"))
+  expect brief.assumptions.map(it => describe(it.quantity)) == ["exactly one", "at least one"]
+}
+
+test "an assumption follows a merge, and changes ends if the verbs run opposite ways" {
+  lending = Relationship { from: "book", verb: "be lent to", to: "reader" }
+  var brief = library([:thing("reader"), :relationship(lending)])
+  brief.put_assumption(helpers.assumption(:forward(lending), "one"))
+  brief.rename(:thing("reader", "member"))
+  brief.rename(:relationship(Relationship { ..lending, to: "member" }, borrowing))
+  expect brief.assumptions == [helpers.assumption(:backward(borrowing), "one")]
+}
+
+test "a file carries its assumptions, and one from before there were any still opens" {
+  var brief = library([])
+  older = json.encode(brief).replace(`"assumptions":[],`, "")
+  expect not older.contains("assumptions") and json.try_decode<Brief>(older) == brief
+
+  brief.put_assumption(helpers.assumption(:forward(borrowing), "one"))
+  expect json.try_decode<Brief>(json.encode(brief)) == brief
+  expect json.try_decode<Brief>(json.encode(brief).replace(`"forward"`, `"recurrence"`)) is none
+}

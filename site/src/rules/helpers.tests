@@ -1,4 +1,4 @@
-import ./brief { Brief }
+import ./brief { Assumption, Brief }
 import ./letter { Span }
 import ./meaning { Meaning, Owner, Property, Relationship, Topic, ValueType }
 import ./outline
@@ -13,6 +13,10 @@ pub fn quantity(phrase: Str) -> Quantity {
 }
 
 pub fn count(topic: Topic, phrase: Str) -> Meaning { :quantity(topic, quantity(phrase)) }
+
+pub fn assumption(topic: Topic, phrase: Str) -> Assumption {
+  Assumption { topic, quantity: quantity(phrase) }
+}
 
 // The first word of a sentence, which is where `marked` puts its marks.
 pub fn at(sentence: Size) -> Span { Span { sentence, first: 0, last: 0 } }
