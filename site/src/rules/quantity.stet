@@ -42,7 +42,7 @@ pub fn Quantity.says_several(self) -> Bool {
 }
 
 // The upper bound, if the phrase commits itself to one.
-fn Quantity.ceiling(self) -> Most? {
+pub fn Quantity.ceiling(self) -> Most? {
   if @most == :several { none } else { @most }
 }
 

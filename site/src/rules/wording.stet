@@ -1,5 +1,6 @@
 // Puts concepts and questions into words that a client would follow.
-import ./brief { Brief, Mark }
+import ./assumptions { Objection }
+import ./brief { Assumption, Brief, Mark }
 import ./english { capitalized, plural }
 import ./meaning { Concept, Meaning, Owner, Property, Relationship, Topic }
 import ./quantity { Quantity, disagree }
@@ -126,7 +127,11 @@ pub fn question(brief: Brief, asked: Question) -> Text {
 pub fn evidence(brief: Brief, topic: Topic) -> List<Text> {
   said = brief.said(topic)
   sides = said.filter(one => said.any(other => disagree(one, other)))
-  shown = if sides.is_empty() { said } else { sides }
+  statements(brief, topic, if sides.is_empty() { said } else { sides })
+}
+
+// The sentences and answers that give any of these quantities for a count.
+fn statements(brief: Brief, topic: Topic, shown: [Quantity]) -> List<Text> {
   marks = brief.marks.filter(
     mark => mark.quantity_of(topic) is some(marked)
       and shown.has(marked)
@@ -135,4 +140,22 @@ pub fn evidence(brief: Brief, topic: Topic) -> List<Text> {
   answers = brief.answers_on(topic).filter(answer => shown.has(answer.quantity))
   marks.map(mark => "Sentence {mark.span.number()} says “{brief.phrase(mark.span)}”.")
     + answers.map(answer => "The client answered “{count(topic, answer.quantity)}”.")
+}
+
+// Why an assumption is refused, or set aside.
+pub fn objection(brief: Brief, assumed: Assumption, reason: Objection) -> Text {
+  match reason {
+    :out_of_design => "Its count is out of the design."
+    :disputed => "Its count is disputed, and only the client can settle that."
+    :needless => "It gives no bound that's missing from what the client said."
+    :contradicted => {
+      topic = assumptions.contradicted_on(brief, assumed) else panic("something contradicts it")
+      against = brief.said(topic).filter(said => disagree(said, assumed.quantity))
+      "It disagrees with what's said. {statements(brief, topic, against).join(" ")}"
+    }
+    :rivaled => {
+      rival = brief.assumptions.first_where(it => it.rivals(assumed)) else panic("it has a rival")
+      "It disagrees with the assumption “{count(rival.topic, rival.quantity)}”."
+    }
+  }
 }
