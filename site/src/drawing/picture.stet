@@ -1,5 +1,6 @@
 // Turns a design into the cards and lines of its diagram.
 import unicode
+import /site/src/rules/assumptions { given, matters }
 import /site/src/rules/brief { Brief }
 import /site/src/rules/design
 import /site/src/rules/meaning { Concept, Relationship, Topic }
@@ -112,11 +113,7 @@ fn card(brief: Brief, table: Table, name: Str) -> Card {
 
 fn recurring(brief: Brief, concept: Concept) -> Status {
   :relationship(link) = concept else return :settled
-  if outline.applies(brief, :recurrence(link)) {
-    status(brief, :recurrence(link))
-  } else {
-    :settled
-  }
+  if matters(brief, :recurrence(link)) { status(brief, :recurrence(link)) } else { :settled }
 }
 
 // The UNIQUE over a pair is drawn as one more row, under the columns.
@@ -202,7 +199,7 @@ fn end(brief: Brief, topic: Topic) -> End {
   claim shows_count(brief, result, topic)
 
   known = design.known(brief, topic)
-  notation = quantity.combined(brief.said(topic)).map(quantity_words.notation)
+  notation = quantity.combined(given(brief, topic)).map(quantity_words.notation)
   End {
     label: notation else "!",
     is_required: known.is_required,

@@ -1,9 +1,10 @@
 // What a diagram has to show of a design. picture.stet is proved against this.
+import /site/src/rules/assumptions { given, matters }
 import /site/src/rules/brief { Brief }
 import /site/src/rules/design
 import /site/src/rules/meaning { Relationship, Topic }
 import /site/src/rules/names
-import /site/src/rules/outline { has_relationship, makes_a_difference }
+import /site/src/rules/outline { has_relationship }
 import /site/src/rules/quantity {
   are_disputed, are_optional, are_required, are_several, are_single, combined,
 }
@@ -26,7 +27,7 @@ pub spec fn shows_table(brief: Brief, card: Card, table: Table, name: Str) -> Bo
 
 // A table is flagged just when the client is asked whether its pair can recur.
 spec fn shows_recurring(brief: Brief, card: Card) -> Bool {
-  if card.concept is :relationship(link) and makes_a_difference(brief, :recurrence(link)) {
+  if card.concept is :relationship(link) and matters(brief, :recurrence(link)) {
     is_flagged_as_asked(brief, card.status, :recurrence(link))
   } else {
     card.status == :settled
@@ -121,13 +122,13 @@ pub spec fn is_undecided_line(brief: Brief, line: Line, link: Relationship) -> B
 // An end has a symbol for a bound just when that bound was given.
 pub spec fn shows_count(brief: Brief, end: End, topic: Topic) -> Bool {
   opaque
-  said = brief.said(topic)
-  (end.is_required == true) == are_required(said)
-    and (end.is_required == false) == are_optional(said)
-    and (end.is_several == true) == are_several(said)
-    and (end.is_several == false) == are_single(said)
+  known = given(brief, topic)
+  (end.is_required == true) == are_required(known)
+    and (end.is_required == false) == are_optional(known)
+    and (end.is_several == true) == are_several(known)
+    and (end.is_several == false) == are_single(known)
     and is_flagged_as_asked(brief, end.status, topic)
-    and if combined(said) is some(whole) { end.label == notation(whole) } else { end.label == "!" }
+    and if combined(known) is some(whole) { end.label == notation(whole) } else { end.label == "!" }
 }
 
 spec fn shows_one(end: End) -> Bool {
@@ -136,6 +137,6 @@ spec fn shows_one(end: End) -> Bool {
 
 // There's a flag just when there's a question, and it says whether that's a dispute.
 pub spec fn is_flagged_as_asked(brief: Brief, status: Status, topic: Topic) -> Bool {
-  (status != :settled) == is_open(topic, brief.said(topic))
+  (status != :settled) == is_open(topic, given(brief, topic))
     and (status == :disputed) == are_disputed(brief.said(topic))
 }

@@ -2,15 +2,72 @@
 // so one that's set aside comes back by itself, and nothing in a file can force one through.
 import ./assumption_spec {
   gives_first_limit, gives_missing_bound, goes_against_client, is_assumed_single, is_in_force,
-  is_unopposed,
+  is_unopposed, rests_on_assumption,
 }
 import ./brief { Assumption, Brief }
 import ./meaning { Topic }
-import ./outline { is_counted }
-import ./quantity { Quantity, are_disputed, disagree, tally }
+import ./outline { has_own_property, is_counted }
+import ./quantity { Quantity, are_disputed, are_single, disagree, tally }
 
 // Why an assumption is refused, or set aside.
 pub type Objection = out_of_design | disputed | contradicted | needless | rivaled
+
+// What the design goes by for one count: all that's said, and then the assumptions in force.
+pub fn given(brief: Brief, topic: Topic) -> List<Quantity> {
+  claim every quantity in brief.said(topic) { result.has(quantity) }
+  claim every it in brief.assumptions {
+    if it.topic == topic and is_in_force(brief, it) { result.has(it.quantity) }
+  }
+
+  claim every quantity in result {
+    brief.said(topic).has(quantity) or any it in brief.assumptions {
+      it.topic == topic and it.quantity == quantity and is_in_force(brief, it)
+    }
+  }
+
+  claim rests_on_assumption(brief, topic) or result == brief.said(topic)
+
+  brief.said(topic) + in_force_on(brief, topic).map(it => it.quantity)
+}
+
+// Whether a count that's in the design still makes a difference to it, with what's assumed.
+pub fn matters(brief: Brief, topic: Topic) -> Bool {
+  claim result
+    == if topic is :recurrence(link) {
+      has_own_property(brief, link)
+        and not are_single(given(brief, :forward(link)))
+        and not are_single(given(brief, :backward(link)))
+    }
+
+  :recurrence(link) = topic else return true
+  outline.has_details(brief, link)
+    and tally(given(brief, :forward(link))).is_several != false
+    and tally(given(brief, :backward(link))).is_several != false
+}
+
+pub fn in_force_on(brief: Brief, topic: Topic) -> List<Assumption> {
+  claim result.all_distinct(it => it)
+  claim every it in result {
+    brief.assumptions.has(it) and it.topic == topic and is_in_force(brief, it)
+  }
+
+  claim every it in brief.assumptions {
+    if it.topic == topic and is_in_force(brief, it) { result.has(it) }
+  }
+
+  once_each(brief.assumptions.filter(it => it.topic == topic and objection(brief, it) is none))
+}
+
+// A merge can make two assumptions the same.
+fn once_each(listed: [Assumption]) -> List<Assumption> {
+  claim result.all_distinct(it => it)
+  claim every it in listed { result.has(it) }
+  claim every it in result { listed.has(it) }
+
+  var found = List<Assumption>()
+  for it in listed { found.push_unique(it) }
+  found
+}
 
 // This is none for an assumption that's in force.
 pub fn objection(brief: Brief, assumed: Assumption) -> Objection? {

@@ -1,6 +1,8 @@
-import ./helpers { assumption, at, borrowing, count, library, phone }
+import ./design
+import ./helpers { Changes, Guesses, Picks, assumption, at, borrowing, count, library, phone }
 import ./meaning { Property }
 import ./quantity { more_than_once, only_once }
+import ./questions
 import ./wording
 
 const books = Topic.forward(borrowing)
@@ -86,4 +88,31 @@ test "two that disagree after a merge are both set aside" {
   ]
   brief.remove_mark(at(0))
   expect reasons(brief) == ["Its count is out of the design.", "Its count is out of the design."]
+}
+
+test "those in force shape the design and the questions as answers would, and no others do" (
+  picks: Picks,
+  changes: Changes,
+  guesses: Guesses,
+) {
+  brief = helpers.guessed_at(picks, changes, guesses)
+  var answered = brief.without_assumptions()
+  for it in brief.assumptions {
+    if objection(brief, it) is none { answered.answer(it.topic, it.quantity) }
+  }
+
+  expect design.tables(brief) == design.tables(answered)
+  expect questions.questions(brief) == questions.questions(answered)
+}
+
+test "no assumption makes or settles a dispute, or changes how a mark stands" (
+  picks: Picks,
+  changes: Changes,
+  guesses: Guesses,
+) {
+  brief = helpers.guessed_at(picks, changes, guesses)
+  plain = brief.without_assumptions()
+  expect questions.questions(brief).filter(it => it.tally.is_disputed)
+    == questions.questions(plain).filter(it => it.tally.is_disputed)
+  expect brief.marks.all(it => questions.standing(brief, it) == questions.standing(plain, it))
 }

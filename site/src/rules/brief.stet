@@ -251,6 +251,8 @@ pub fn Brief.drop_assumption(edit self, dropped: Assumption) {
   @assumptions.retain(other => other != dropped)
 }
 
+pub fn Brief.without_assumptions(self) -> Brief { Brief { ..self, assumptions: [] } }
+
 pub fn Brief.add_comment(edit self, comment: Comment) {
   if not comment.span.fits(@sentences) { fail Refusal.outside_letter }
   @comments.push(comment)

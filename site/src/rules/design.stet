@@ -1,4 +1,5 @@
 // Derives the tables from a brief's marks.
+import ./assumptions { given, matters }
 import ./brief { Brief }
 import ./design_spec {
   has_column, has_role, holds_keys, holds_values, home_of, is_founded, is_founded_column,
@@ -11,7 +12,7 @@ import ./schema { Column, Rule, Table }
 
 pub fn tables(brief: Brief) -> List<Table> {
   // Every table and column traces to a marked phrase, keeps the rule that it cites, and rests on
-  // no guess about a quantity.
+  // no unstated guess about a quantity.
   claim every table in result { is_founded(brief, table) }
 
   // A many-to-many relationship always gets a linking table, and so does one with properties.
@@ -69,7 +70,7 @@ pub fn tables(brief: Brief) -> List<Table> {
   for_things + for_links + for_values
 }
 
-pub fn known(brief: Brief, topic: Topic) -> Tally { tally(brief.said(topic)) }
+pub fn known(brief: Brief, topic: Topic) -> Tally { tally(given(brief, topic)) }
 
 // How a relationship is stored. While it's undecided, it's given no column at all.
 pub type Shape = undecided | linking_table | key_in_from | key_in_to
@@ -180,7 +181,7 @@ fn details_table(brief: Brief, link: Relationship, properties: [Property]) -> Ta
     + value_columns(brief, :relationship(link), properties)
 
   has_unique_pair =
-    outline.applies(brief, :recurrence(link)) and is_single(brief, :recurrence(link)) == true
+    matters(brief, :recurrence(link)) and is_single(brief, :recurrence(link)) == true
   Table { concept: :relationship(link), rule: :pair_details, columns, has_unique_pair }
 }
 
@@ -199,7 +200,7 @@ fn value_tables(brief: Brief, properties: [Property]) -> List<Table> {
   claim every table in result { is_founded(brief, table) and table.concept is :property(_) }
   claim result.all_distinct(table => table.concept)
   claim every property in properties {
-    if are_several(brief.said(:property(property))) {
+    if are_several(given(brief, :property(property))) {
       has_column(result, :property(property), :value(property))
     }
   }
@@ -209,7 +210,7 @@ fn value_tables(brief: Brief, properties: [Property]) -> List<Table> {
 }
 
 fn value_table(brief: Brief, property: Property) -> Table {
-  proved require has_property(brief, property) and are_several(brief.said(:property(property)))
+  proved require has_property(brief, property) and are_several(given(brief, :property(property)))
   claim is_founded(brief, result)
   claim result.concept == :property(property) and has_role(result, :value(property))
 

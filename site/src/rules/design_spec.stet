@@ -1,25 +1,26 @@
-// What a design has to be, in terms of the marks and answers alone. design.stet is proved against
-// this, and shares none of its decisions with it.
+// What a design has to be, in terms of the marks, the answers and the assumptions in force.
+// design.stet is proved against this, and shares none of its decisions with it.
+import ./assumptions { given, matters }
 import ./brief { Brief }
 import ./meaning { Concept, Property, Relationship, Topic }
-import ./outline { has_own_property, is_in_design, makes_a_difference }
+import ./outline { has_own_property, is_in_design }
 import ./quantity { are_optional, are_required, are_several, are_single }
 import ./schema { Column, Role, Table }
 
 pub spec fn is_many_to_many(brief: Brief, link: Relationship) -> Bool {
-  are_several(brief.said(:forward(link))) and are_several(brief.said(:backward(link)))
+  are_several(given(brief, :forward(link))) and are_several(given(brief, :backward(link)))
 }
 
-// A foreign key has room for one partner, so it's used only where one is said to be the most.
+// A foreign key has room for one partner, so it's used only where one is given as the most.
 pub spec fn is_kept_by_from(brief: Brief, link: Relationship) -> Bool {
-  are_single(brief.said(:forward(link)))
+  are_single(given(brief, :forward(link)))
     and not has_own_property(brief, link)
     and not is_kept_by_to(brief, link)
 }
 
 // If it's one each way, the side that must have a partner does the pointing.
 pub spec fn is_kept_by_to(brief: Brief, link: Relationship) -> Bool {
-  (forward, backward) = (brief.said(:forward(link)), brief.said(:backward(link)))
+  (forward, backward) = (given(brief, :forward(link)), given(brief, :backward(link)))
   are_single(backward)
     and not has_own_property(brief, link)
     and (not are_single(forward) or (are_required(backward) and not are_required(forward)))
@@ -27,7 +28,7 @@ pub spec fn is_kept_by_to(brief: Brief, link: Relationship) -> Bool {
 
 // What the table that holds a property's values stands for.
 pub spec fn home_of(brief: Brief, property: Property) -> Concept {
-  if are_several(brief.said(:property(property))) {
+  if are_several(given(brief, :property(property))) {
     :property(property)
   } else {
     property.owner.concept()
@@ -69,19 +70,19 @@ pub spec fn is_linking_table(table: Table, link: Relationship) -> Bool {
 }
 
 // The table and its columns stand for what's marked, keep the rules that they cite, and rest on no
-// guess about a quantity.
+// unstated guess about a quantity.
 pub spec fn is_founded(brief: Brief, table: Table) -> Bool {
   opaque
   is_in_design(brief, table.concept)
     and keeps_its_rule(brief, table)
-    and table.has_unique_pair == is_said_to_come_once(brief, table.concept)
+    and table.has_unique_pair == is_given_as_once(brief, table.concept)
     and every column in table.columns { is_founded_column(brief, table.concept, column) }
 }
 
-spec fn is_said_to_come_once(brief: Brief, concept: Concept) -> Bool {
+spec fn is_given_as_once(brief: Brief, concept: Concept) -> Bool {
   concept is :relationship(link)
-    and makes_a_difference(brief, :recurrence(link))
-    and are_single(brief.said(:recurrence(link)))
+    and matters(brief, :recurrence(link))
+    and are_single(given(brief, :recurrence(link)))
 }
 
 pub spec fn keeps_its_rule(brief: Brief, table: Table) -> Bool {
@@ -95,7 +96,7 @@ pub spec fn keeps_its_rule(brief: Brief, table: Table) -> Bool {
         and has_each_once(table, :from_end(link), :to_end(link))
     }
     :property(property) => table.rule == :value_table
-      and are_several(brief.said(:property(property)))
+      and are_several(given(brief, :property(property)))
       and has_each_once(table, :owner(property), :value(property))
   }
 }
@@ -127,7 +128,7 @@ pub spec fn is_founded_column(brief: Brief, home: Concept, column: Column) -> Bo
     :owner(property) =>
       is_in_value_table(home, column, property) and column.target() == property.owner.concept()
     :value(property) => column.target() is none
-      and if are_several(brief.said(:property(property))) {
+      and if are_several(given(brief, :property(property))) {
         is_in_value_table(home, column, property)
       } else {
         is_one_column(brief, home, column, property)
@@ -159,7 +160,7 @@ spec fn is_one_column(brief: Brief, home: Concept, column: Column, property: Pro
     and column.concept() == :property(property)
     and column.rule == :one_column
     and column.is_unique == false
-    and requires_as_said(brief, column, :property(property))
+    and requires_as_given(brief, column, :property(property))
 }
 
 // `partners` counts how many rows may point at the same thing.
@@ -172,8 +173,8 @@ spec fn points(
 ) -> Bool {
   column.concept() == :relationship(link)
     and column.target() == :thing(at)
-    and (column.is_unique == true) == are_single(brief.said(partners))
-    and (column.is_unique == false) == are_several(brief.said(partners))
+    and (column.is_unique == true) == are_single(given(brief, partners))
+    and (column.is_unique == false) == are_several(given(brief, partners))
 }
 
 // Half a pair would mean nothing, so both keys are required.
@@ -195,10 +196,10 @@ spec fn is_foreign_key(
   thing: Text,
   topic: Topic,
 ) -> Bool {
-  home == :thing(thing) and column.rule == :foreign_key and requires_as_said(brief, column, topic)
+  home == :thing(thing) and column.rule == :foreign_key and requires_as_given(brief, column, topic)
 }
 
-spec fn requires_as_said(brief: Brief, column: Column, topic: Topic) -> Bool {
-  (column.is_required == true) == are_required(brief.said(topic))
-    and (column.is_required == false) == are_optional(brief.said(topic))
+spec fn requires_as_given(brief: Brief, column: Column, topic: Topic) -> Bool {
+  (column.is_required == true) == are_required(given(brief, topic))
+    and (column.is_required == false) == are_optional(given(brief, topic))
 }

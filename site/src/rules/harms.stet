@@ -1,4 +1,5 @@
 // What must never happen to someone who builds from the design, whatever the design rules say.
+import ./assumptions { given, matters }
 import ./brief { Brief }
 import ./design
 import ./design_spec { has_column, has_role, is_founded, is_founded_column }
@@ -70,13 +71,13 @@ pub proof fn no_pair_recurs_by_default(brief: Brief, table: Table, link: Relatio
   require design.tables(brief).has(table) and table.concept == :relationship(link)
   require has_own_property(brief, link)
 
-  spec times = brief.said(:recurrence(link))
+  spec times = given(brief, :recurrence(link))
   spec is_held_to_one_row = table.has_unique_pair
     or any column in table.columns { column.is_unique == true }
   claim is_held_to_one_row
     == (are_single(times)
-      or are_single(brief.said(:forward(link)))
-      or are_single(brief.said(:backward(link))))
+      or are_single(given(brief, :forward(link)))
+      or are_single(given(brief, :backward(link))))
   claim is_held_to_one_row or are_several(times) or is_asked(brief, :recurrence(link))
 
   prove is_founded(brief, table)
@@ -86,9 +87,9 @@ pub proof fn no_pair_recurs_by_default(brief: Brief, table: Table, link: Relatio
 
 // A bound that's missing or disputed always has its question.
 proof fn asked_unless_given(brief: Brief, topic: Topic) {
-  require is_counted(brief, topic)
+  require is_counted(brief, topic) and matters(brief, topic)
 
-  spec said = brief.said(topic)
-  spec has_fewest = topic is :recurrence(_) or are_required(said) or are_optional(said)
-  claim is_asked(brief, topic) or (has_fewest and (are_single(said) or are_several(said)))
+  spec known = given(brief, topic)
+  spec has_fewest = topic is :recurrence(_) or are_required(known) or are_optional(known)
+  claim is_asked(brief, topic) or (has_fewest and (are_single(known) or are_several(known)))
 }

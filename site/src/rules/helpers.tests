@@ -133,6 +133,7 @@ pub table Awkward | text: Str {
 pub type Change =
   | restate(u8, Bound)
   | answer(u8, Bound)
+  | assume(u8, Bound)
   | withdraw(u8)
   | unmark(u8)
   | rename_thing(u8, Awkward)
@@ -153,6 +154,11 @@ pub fn worked_on(picks: Picks, changes: Changes) -> Brief {
         topic = nth(topics, n) else continue
         brief.answer(topic, bound.said_of(topic))
       }
+      // As in someone else's file, this may be one that the page would refuse.
+      :assume(n, bound) => {
+        topic = nth(topics, n) else continue
+        brief.put_assumption(Assumption { topic, quantity: bound.said_of(topic) })
+      }
       :withdraw(n) => brief.withdraw(nth(brief.answers, n) else continue)
       :unmark(n) => brief.remove_mark(nth(brief.marks, n)?.span else continue)
       :rename_thing(n, name) =>
@@ -162,6 +168,21 @@ pub fn worked_on(picks: Picks, changes: Changes) -> Brief {
         brief.rename(:property(before, Property { ..before, name: name.text }))
       }
     }
+  }
+
+  brief
+}
+
+// What to assume of each count in turn.
+pub type Guesses = List<Bound> where it.size <= 24
+
+// Most of its counts have an assumption or two, whatever was said of them.
+pub fn guessed_at(picks: Picks, changes: Changes, guesses: Guesses) -> Brief {
+  var brief = worked_on(picks, changes)
+  topics = outline.topics(brief)
+  for n, bound in guesses {
+    topic = nth(topics, u8(n)) else break
+    brief.put_assumption(Assumption { topic, quantity: bound.said_of(topic) })
   }
 
   brief

@@ -1,4 +1,5 @@
 // Which counts the client has to be asked about.
+import ./assumptions { given, matters }
 import ./brief { Brief, Mark }
 import ./meaning { Topic }
 import ./outline { is_counted }
@@ -10,26 +11,28 @@ pub data Question { key topic: Topic, tally: Tally, is_fewest_disputed: Bool }
 
 // Disputes come first.
 pub fn questions(brief: Brief) -> List<Question> {
-  // Every missing or conflicting quantity is asked about, and nothing else is.
+  // Every missing or conflicting quantity is asked about unless it's assumed, and nothing else is.
   claim every topic: Topic {
-    if is_counted(brief, topic) and is_open(topic, brief.said(topic)) {
+    if is_counted(brief, topic) and matters(brief, topic) and is_open(topic, given(brief, topic)) {
       any question in result { question.topic == topic }
     }
   }
 
   claim every question in result {
-    is_counted(brief, question.topic) and is_open(question.topic, brief.said(question.topic))
+    is_counted(brief, question.topic)
+      and matters(brief, question.topic)
+      and is_open(question.topic, given(brief, question.topic))
   }
 
-  // Each is asked once, and carries what has been said about its own count.
+  // Each is asked once, and carries what has been said or assumed about its own count.
   claim result.all_distinct(question => question.topic)
-  claim every question in result { question.tally == tally(brief.said(question.topic)) }
+  claim every question in result { question.tally == tally(given(brief, question.topic)) }
 
   var found = List<Question>()
-  topics = outline.topics(brief)
+  topics = outline.topics(brief).filter(topic => matters(brief, topic))
   for at, topic in topics {
     invariant every seen in topics[..at] {
-      if is_open(seen, brief.said(seen)) {
+      if is_open(seen, given(brief, seen)) {
         any question in found { question.topic == seen }
       }
     }
@@ -37,7 +40,7 @@ pub fn questions(brief: Brief) -> List<Question> {
     invariant found.all_distinct(question => question.topic)
     invariant every question in found { topics[..at].has(question.topic) }
 
-    said = brief.said(topic)
+    said = given(brief, topic)
     if unsettled(topic, said) is some(known) {
       found.push(Question { topic, tally: known, is_fewest_disputed: differ_on_fewest(said) })
     }

@@ -125,3 +125,12 @@ test "a mark that comes back when an answer is replaced is asked about if it dis
   expect asked(brief)[0] == "How many books can one member borrow? Can it be none?"
   expect offered(brief) == ["any number", "at least one"]
 }
+
+test "only what an assumption leaves missing is asked for" {
+  var brief = library([count(members, "any number")])
+  brief.put_assumption(helpers.assumption(books, "must"))
+  expect asked(brief) == ["Can one member borrow more than one book?"]
+  expect offered(brief) == ["at most one", "possibly several"]
+  brief.put_assumption(helpers.assumption(books, "several"))
+  expect asked(brief).is_empty()
+}

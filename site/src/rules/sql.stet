@@ -1,6 +1,7 @@
 // Writes a design as PostgreSQL. Each line cites its phrases, and what's still open stays a
 // comment.
 import unicode
+import ./assumptions { given, matters }
 import ./brief { Brief }
 import ./design
 import ./meaning { Concept, Topic }
@@ -74,7 +75,7 @@ fn column_line(brief: Brief, column: Column, name: Str) -> Line {
   claim result.code == definition(brief, column, name)
   claim if column.role is not :id(_)
       and (any topic in column.concept().topics() {
-        outline.makes_a_difference(brief, topic) and questions.is_open(topic, brief.said(topic))
+        matters(brief, topic) and questions.is_open(topic, given(brief, topic))
       }) {
     result.note.starts_with("OPEN: ")
   }
@@ -89,9 +90,7 @@ fn column_line(brief: Brief, column: Column, name: Str) -> Line {
   if column.is_unique == true { code.add(" UNIQUE") }
   is_open = column.concept()
     .topics()
-    .any(
-      topic => outline.applies(brief, topic) and not topic.is_settled_by(design.known(brief, topic))
-    )
+    .any(topic => matters(brief, topic) and not topic.is_settled_by(design.known(brief, topic)))
   cited = trace.citations(brief, column.concept())
   Line { code, note: if is_open { "OPEN: {cited}" } else { cited } }
 }
@@ -152,7 +151,7 @@ fn foreign_key(tables: [Table], titles: [Text], child: Size, column: Column, nam
 // The counts that no column can express, such as "up to three", or "at least one" in another table.
 fn unenforced(brief: Brief, tables: [Table]) -> List<Text> {
   outline.topics(brief).filter_map(topic => {
-    count = try quantity.combined(brief.said(topic))
+    count = try quantity.combined(given(brief, topic))
     has_limit =
       count.most is some(:up_to(limit)) and (limit > 1 or is_of_recurring_pair(brief, topic))
     needs_rows = count.says_required() and not is_one_column(tables, topic)
@@ -164,7 +163,7 @@ fn unenforced(brief: Brief, tables: [Table]) -> List<Text> {
 fn is_of_recurring_pair(brief: Brief, topic: Topic) -> Bool {
   topic is :property(property)
     and property.owner is :relationship(link)
-    and outline.applies(brief, :recurrence(link))
+    and matters(brief, :recurrence(link))
     and design.known(brief, :recurrence(link)).is_several != false
 }
 

@@ -304,7 +304,7 @@ test "each count that was given is kept by a constraint, or is listed for the ap
   database = sql_reader.read(script(brief, tables))
   var left_over = List<Text>()
   for topic in outline.topics(brief) {
-    said = quantity.combined(brief.said(topic)) else continue
+    said = quantity.combined(given(brief, topic)) else continue
     (fewest, is_single) = kept(tables, database, topic)
     expect fewest <= (said.least else 0)
     can_recur = topic is :property(property)
@@ -320,7 +320,7 @@ test "each count that was given is kept by a constraint, or is listed for the ap
   expect database.to_check == left_over
 }
 
-test "the database takes a pair twice just when the client has said that it may, or is asked" (
+test "the database takes a pair twice just when it's said or assumed that it may, or that's asked" (
   picks: Picks,
   changes: Changes,
 ) {
@@ -332,7 +332,7 @@ test "the database takes a pair twice just when the client has said that it may,
     question = "Can the same {link.from} {link.verb} the same {link.to} more than once?"
     is_held = has_one_row_each(table, database.tables[index])
     expect is_held == (not table.has_id() or is_said_to_come_once(brief, link))
-    said = brief.said(:recurrence(link))
+    said = given(brief, :recurrence(link))
     is_allowed = not said.is_empty() and said.all(it => it == quantity.more_than_once)
     expect database.to_ask.has(question) == not (is_held or is_allowed)
   }
@@ -341,7 +341,7 @@ test "the database takes a pair twice just when the client has said that it may,
 // "Only once" says so, and so does "only one" at either end, if nothing says otherwise.
 fn is_said_to_come_once(brief: Brief, link: Relationship) -> Bool {
   [Topic.forward(link), :backward(link), :recurrence(link)].any(topic => {
-    said = brief.said(topic)
+    said = given(brief, topic)
     said.any(it => it.most == :up_to(1)) and not said.any(it => it.says_several())
   })
 }
