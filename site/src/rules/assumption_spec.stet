@@ -3,6 +3,7 @@ import ./brief { Assumption, Brief }
 import ./meaning { Topic }
 import ./outline { is_counted }
 import ./quantity { Quantity, are_disputed, disagree }
+import ./schema { Column }
 
 // An end that's assumed to be single takes its pair's recurring out of the design, as that answer
 // would.
@@ -14,6 +15,11 @@ pub spec fn is_in_force(brief: Brief, assumed: Assumption) -> Bool {
 
 pub spec fn rests_on_assumption(brief: Brief, topic: Topic) -> Bool {
   any it in brief.assumptions { it.topic == topic and is_in_force(brief, it) }
+}
+
+pub spec fn column_rests_on_assumption(brief: Brief, column: Column) -> Bool {
+  column.role is not :id(_)
+    and any it in brief.assumptions { it.topic.concept() == column.concept() and is_in_force(brief, it) }
 }
 
 pub spec fn is_assumed_single(brief: Brief, end: Topic) -> Bool {

@@ -1,13 +1,14 @@
 // Which assumptions can be made, and which are in force. That's worked out afresh from what's said,
 // so one that's set aside comes back by itself, and nothing in a file can force one through.
 import ./assumption_spec {
-  gives_first_limit, gives_missing_bound, goes_against_client, is_assumed_single, is_in_force,
-  is_unopposed, rests_on_assumption,
+  column_rests_on_assumption, gives_first_limit, gives_missing_bound, goes_against_client,
+  is_assumed_single, is_in_force, is_unopposed, rests_on_assumption,
 }
 import ./brief { Assumption, Brief }
 import ./meaning { Topic }
 import ./outline { has_own_property, is_counted }
 import ./quantity { Quantity, are_disputed, are_single, disagree, tally }
+import ./schema { Column }
 
 // Why an assumption is refused, or set aside.
 pub type Objection = out_of_design | disputed | contradicted | needless | rivaled
@@ -43,6 +44,30 @@ pub fn matters(brief: Brief, topic: Topic) -> Bool {
   outline.has_details(brief, link)
     and tally(given(brief, :forward(link))).is_several != false
     and tally(given(brief, :backward(link))).is_several != false
+}
+
+// They come in the order that their counts are asked about.
+pub fn in_force(brief: Brief) -> List<Assumption> {
+  claim every it in result { brief.assumptions.has(it) and is_in_force(brief, it) }
+  claim every it in brief.assumptions {
+    if is_in_force(brief, it) { result.has(it) }
+  }
+
+  if brief.assumptions.is_empty() { return [] }
+  outline.topics(brief).flat_map(topic => in_force_on(brief, topic))
+}
+
+pub fn is_assumed(brief: Brief, topic: Topic) -> Bool {
+  claim result == rests_on_assumption(brief, topic)
+
+  brief.assumptions.any(it => it.topic == topic and objection(brief, it) is none)
+}
+
+// A column rests on all the counts of its property or relationship, unless it's an id.
+pub fn is_assumed_column(brief: Brief, column: Column) -> Bool {
+  claim result == column_rests_on_assumption(brief, column)
+
+  column.role is not :id(_) and column.concept().topics().any(topic => is_assumed(brief, topic))
 }
 
 pub fn in_force_on(brief: Brief, topic: Topic) -> List<Assumption> {

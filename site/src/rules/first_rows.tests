@@ -4,6 +4,7 @@ import ./helpers { Changes, Picks, count, marked }
 import ./meaning { Meaning, Relationship, Topic }
 import ./sql
 import ./sql_reader { Database }
+import ./brief { Brief }
 
 type Place = a | b | c | d | e
 type Need = one | also_one | none_or_one | at_most_one
@@ -22,9 +23,10 @@ fn pointing(pointers: Pointers) -> Database {
     meanings.push(count(topic, it.need.name.trim_prefix("also_").replace("_", " ")))
   }
 
-  brief = marked(meanings)
-  sql_reader.read(sql.script(brief, design.tables(brief)))
+  read_back(marked(meanings))
 }
+
+fn read_back(brief: Brief) -> Database { sql_reader.read(sql.script(brief, design.tables(brief))) }
 
 // One insert at a time, in one transaction. A key that's checked at once needs its row to be there.
 fn can_be_filled(database: Database) -> Bool {
@@ -55,25 +57,39 @@ fn needed_by(database: Database, name: Text) -> List<Text> {
   needed
 }
 
-fn expect_rings_deferred(database: Database) {
+// `unassumed` is the script of the same brief without its assumptions.
+fn expect_rings_deferred(database: Database, unassumed: Database) {
   expect can_be_filled(database)
   for table in database.tables {
     for column in table.columns {
       parent = column.references else continue
       is_on_ring = column.is_required and needed_by(database, parent).has(table.name)
       expect column.is_deferred == is_on_ring
-      expect column.key_note == if is_on_ring { "Rule: Ring of keys" } else { none }
+      expect column.key_note?.trim_suffix(". The ring rests on an assumption")
+        == if is_on_ring { "Rule: Ring of keys" } else { none }
     }
   }
+
+  expect unlabelled_rings(database) == unlabelled_rings(unassumed)
+}
+
+// Where each deferred key runs from and to, if it doesn't say that it rests on an assumption.
+fn unlabelled_rings(database: Database) -> List<(Text, Text?)> {
+  database.tables.flat_map(
+    table => table.columns
+      .filter(it => it.key_note == "Rule: Ring of keys")
+      .map(it => (table.name, it.references))
+  )
 }
 
 test "however keys point, each table takes a first row, and just the rings are deferred" (
   pointers: Pointers,
 ) {
-  expect_rings_deferred(pointing(pointers))
+  database = pointing(pointers)
+  expect_rings_deferred(database, database)
 }
 
 test "so it is among linking tables and tables of values" (picks: Picks, changes: Changes) {
   brief = helpers.worked_on(picks, changes)
-  expect_rings_deferred(sql_reader.read(sql.script(brief, design.tables(brief))))
+  expect_rings_deferred(read_back(brief), read_back(brief.without_assumptions()))
 }

@@ -1,7 +1,7 @@
 // Finds the required keys that lead from a table back to itself. No row on such a ring can be the
 // first, unless its key is checked only at the end of the transaction.
 import ./meaning { Concept }
-import ./schema { Column, Table }
+import ./schema { Column, Role, Table }
 
 // `home` is what the column's table stands for.
 pub fn is_deferred(tables: [Table], home: Concept, column: Column) -> Bool {
@@ -10,6 +10,12 @@ pub fn is_deferred(tables: [Table], home: Concept, column: Column) -> Bool {
 
   target = column.target() else return false
   column.is_required == true and needed_by(tables, target).has(home)
+}
+
+pub fn deferred_keys(tables: [Table]) -> List<Role> {
+  tables.flat_map(
+    table => table.columns.filter(it => is_deferred(tables, table.concept, it)).map(it => it.role)
+  )
 }
 
 // A table, and all those that a row of it can't do without.

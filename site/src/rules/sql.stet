@@ -1,6 +1,7 @@
-// Writes a design as PostgreSQL. Each line cites its phrases, and what's still open stays a
-// comment.
+// Writes a design as PostgreSQL. Each line cites its phrases, what's assumed is labelled, and
+// what's still open stays a comment.
 import unicode
+import ./assumption_spec { column_rests_on_assumption }
 import ./assumptions { given, matters }
 import ./brief { Brief }
 import ./design
@@ -31,10 +32,12 @@ data Line { code: Text, note: Text = "" }
 pub fn script(brief: Brief, tables: [Table]) -> Text {
   titles = names.of_tables(tables).map(name => quoted(name))
   var blocks = List.filled_by(tables.size, index => create_table(brief, tables, titles, index))
-  blocks.push(foreign_keys(tables, titles).join("\n"))
+  blocks.push(foreign_keys(brief, tables, titles).join("\n"))
   blocks.push(listing("The application has to check these itself:", unenforced(brief, tables)))
   asked = questions.questions(brief).map(question => wording.question(brief, question))
   blocks.push(listing("Still to ask the client:", asked))
+  assumed = assumptions.in_force(brief).map(it => wording.assumption(brief, it))
+  blocks.push(listing("Assumed, for the client to confirm:", assumed))
   blocks.filter(block => not block.is_empty()).join("\n\n") + "\n"
 }
 
@@ -48,9 +51,11 @@ fn create_table(brief: Brief, tables: [Table], titles: [Text], index: Size) -> T
 
   if table.has_unique_pair {
     pair = names.of_pair(table).map(name => quoted(name)).join(", ")
+    is_assumed =
+      table.concept is :relationship(link) and assumptions.is_assumed(brief, :recurrence(link))
     lines.push(Line {
       code: "UNIQUE ({pair})",
-      note: trace.citations_of_pair(brief, table.concept),
+      note: labelled(trace.citations_of_pair(brief, table.concept), is_assumed),
     })
   }
 
@@ -71,13 +76,18 @@ fn create_table(brief: Brief, tables: [Table], titles: [Text], index: Size) -> T
 }
 
 fn column_line(brief: Brief, column: Column, name: Str) -> Line {
-  // The column has the design's constraints and no others, and says so if it has an open question.
+  // The column has the design's constraints and no others, and says so if it has an open question
+  // or rests on an assumption.
   claim result.code == definition(brief, column, name)
   claim if column.role is not :id(_)
       and (any topic in column.concept().topics() {
         matters(brief, topic) and questions.is_open(topic, given(brief, topic))
       }) {
     result.note.starts_with("OPEN: ")
+  }
+
+  claim if column_rests_on_assumption(brief, column) {
+    result.note.starts_with("ASSUMED: ") or result.note.starts_with("OPEN: ASSUMED: ")
   }
 
   if column.role is :id(_) {
@@ -91,8 +101,13 @@ fn column_line(brief: Brief, column: Column, name: Str) -> Line {
   is_open = column.concept()
     .topics()
     .any(topic => matters(brief, topic) and not topic.is_settled_by(design.known(brief, topic)))
-  cited = trace.citations(brief, column.concept())
+  cited =
+    labelled(trace.citations(brief, column.concept()), assumptions.is_assumed_column(brief, column))
   Line { code, note: if is_open { "OPEN: {cited}" } else { cited } }
+}
+
+fn labelled(cited: Str, is_assumed: Bool) -> Text {
+  if is_assumed { "ASSUMED: {cited}" } else { cited }
 }
 
 spec fn definition(brief: Brief, column: Column, name: Str) -> [u8] {
@@ -111,13 +126,18 @@ fn source(brief: Brief, concept: Concept, rule: Rule?) -> Text {
 }
 
 // These come after all the tables, since two tables may point at each other.
-fn foreign_keys(tables: [Table], titles: [Text]) -> List<Text> {
+fn foreign_keys(brief: Brief, tables: [Table], titles: [Text]) -> List<Text> {
+  assumed = trace.keys_on_assumed_rings(brief, tables)
   var statements = List<Text>()
   for index, table in tables {
     for position, name in names.of_columns(table) {
-      if foreign_key(tables, titles, index, table.columns[position], name) is some(statement) {
-        statements.push(statement)
-      }
+      column = table.columns[position]
+      statement = foreign_key(tables, titles, index, column, name) else continue
+
+      // A deferred key's statement ends in a comment, which this continues.
+      statements.push(
+        if assumed.has(column.role) { "{statement}. {trace.assumed_ring_note}" } else { statement }
+      )
     }
   }
 
@@ -155,8 +175,16 @@ fn unenforced(brief: Brief, tables: [Table]) -> List<Text> {
     has_limit =
       count.most is some(:up_to(limit)) and (limit > 1 or is_of_recurring_pair(brief, topic))
     needs_rows = count.says_required() and not is_one_column(tables, topic)
-    if has_limit or needs_rows { wording.meaning(brief, :quantity(topic, count)) } else { none }
+    if not has_limit and not needs_rows { return none }
+    wording.meaning(brief, :quantity(topic, count)) + assumed_part(brief, topic)
   })
+}
+
+// Where the client gave some of a count, only the rest is called assumed.
+fn assumed_part(brief: Brief, topic: Topic) -> Text {
+  parts = assumptions.in_force_on(brief, topic).map(it => wording.count(topic, it.quantity))
+  if parts.is_empty() { return "" }
+  if brief.said(topic).is_empty() { " (ASSUMED)" } else { " (ASSUMED: {parts.join("; ")})" }
 }
 
 // One column allows one value in each row, but such a pair can have many rows.

@@ -1,4 +1,4 @@
-import ./helpers { Changes, Picks, borrowing, count, library, marked, phone }
+import ./helpers { Changes, Guesses, Picks, assumption, borrowing, count, library, marked, phone }
 import ./meaning { Meaning, Property, Relationship }
 import ./sql_reader
 
@@ -249,7 +249,13 @@ test "each table and column cites the sentences that name it, and its own rule" 
 
       if found.is_deferred {
         part = "{stored.name}.{found.name} DEFERRED"
-        parts.push(trace.Origin { part, concept: column.concept(), rule: :ring_of_keys })
+        is_assumed_ring = (found.key_note else "").ends_with("assumption")
+        parts.push(trace.Origin {
+          part,
+          concept: column.concept(),
+          rule: :ring_of_keys,
+          is_assumed_ring,
+        })
       }
     }
 
@@ -262,18 +268,19 @@ test "each table and column cites the sentences that name it, and its own rule" 
         is_unique_pair: true,
       }
 
-      expect unique.note == origin.phrases(brief)
+      expect unique.note.trim_prefix("ASSUMED: ") == origin.phrases(brief)
         and cites_only_once(unique.note, brief, table.concept)
       parts.push(origin)
     }
   }
 
   // The Trace tab lists the same parts.
-  expect trace.origins(tables) == parts
+  expect trace.origins(brief, tables) == parts
 }
 
 fn cites_only_once(note: Str, brief: Brief, concept: Concept) -> Bool {
   :relationship(link) = concept else return false
+  if assumptions.is_assumed(brief, :recurrence(link)) { return note == "ASSUMED: an assumption" }
   saying = brief.marks.filter(
     mark => mark.meaning == :quantity(:recurrence(link), quantity.only_once)
       and not brief.is_overruled(mark)
@@ -313,7 +320,10 @@ test "each count that was given is kept by a constraint, or is listed for the ap
     if said.most == :up_to(1) and not can_recur { expect is_single }
     if said.says_several() { expect not is_single }
     if fewest < (said.least else 0) or (said.most is some(:up_to(_)) and not is_single) {
-      left_over.push(wording.meaning(brief, :quantity(topic, said)))
+      parts = assumptions.in_force_on(brief, topic).map(it => wording.count(topic, it.quantity))
+      named = if brief.said(topic).is_empty() { "" } else { ": {parts.join("; ")}" }
+      label = if parts.is_empty() { "" } else { " (ASSUMED{named})" }
+      left_over.push(wording.meaning(brief, :quantity(topic, said)) + label)
     }
   }
 
@@ -383,4 +393,103 @@ fn has_one_row_each(table: Table, stored: sql_reader.Table) -> Bool {
     or pair.any(it => it.is_unique)
     or pair.all(it => it.is_key)
     or stored.uniques.any(unique => unique.columns == pair.map(it => it.name))
+}
+
+test "the script labels and lists what's assumed, and calls none of it the client's" {
+  var brief = library([count(:forward(borrowing), "up to five"), :property(phone, :text)])
+  brief.put_assumption(assumption(:property(phone), "one or more"))
+  brief.put_assumption(assumption(:forward(borrowing), "must"))
+  brief.put_assumption(assumption(:backward(borrowing), "at most one"))
+  expect written(brief) == """
+    -- “Some” (1)
+    CREATE TABLE member (
+      id SERIAL PRIMARY KEY   -- Rule: Own id
+    );
+
+    -- “Some” (2)
+    CREATE TABLE book (
+      id SERIAL PRIMARY KEY,  -- Rule: Own id
+      member_id INTEGER       -- OPEN: ASSUMED: “Some” (3), “Some” (4), an assumption
+    );
+
+    -- “Some” (5), an assumption. Rule: Several values
+    CREATE TABLE member_phone (
+      member_id INTEGER NOT NULL,      -- ASSUMED: “Some” (5), an assumption
+      phone TEXT NOT NULL,             -- ASSUMED: “Some” (5), an assumption
+      PRIMARY KEY (member_id, phone)
+    );
+
+    ALTER TABLE book ADD FOREIGN KEY (member_id) REFERENCES member (id);
+    ALTER TABLE member_phone ADD FOREIGN KEY (member_id) REFERENCES member (id);
+
+    -- The application has to check these itself:
+    -- 1. How many books can one member borrow? From one to five. (ASSUMED: at least one)
+    -- 2. How many phones can one member have? One or more. (ASSUMED)
+
+    -- Still to ask the client:
+    -- 1. For every book, must at least one member borrow that book?
+
+    -- Assumed, for the client to confirm:
+    -- 1. How many books can one member borrow? At least one.
+    -- 2. How many members can borrow the same book? At most one.
+    -- 3. How many phones can one member have? One or more.
+
+    """
+}
+
+test "a ring says that it rests on an assumption only if it would be none without" {
+  running = Relationship { from: "shop", verb: "be run by", to: "clerk" }
+  var brief = marked(
+    needing("clerk", "work in", "exactly one", "shop")
+      + needing("boss", "obey", "exactly one", "boss")
+      + [:relationship(running)]
+  )
+  brief.put_assumption(assumption(:forward(running), "one"))
+  brief.put_assumption(
+    assumption(:backward(Relationship { from: "boss", verb: "obey", to: "boss" }), "several")
+  )
+  expect alterations(brief).map(line => "{line.cut_text(deferred).1 else "not deferred"}")
+    == [". The ring rests on an assumption", ". The ring rests on an assumption", ""]
+}
+
+test "the client's 'only once' is still kept and cited while an end is assumed to be single" {
+  var brief = library([
+    :property(Property { owner: :relationship(borrowing), name: "grade" }, :text),
+    :quantity(:recurrence(borrowing), quantity.only_once),
+  ])
+  brief.put_assumption(assumption(:backward(borrowing), "one"))
+  book_id = sql_reader.read(written(brief)).tables[2].columns[2]
+  expect book_id.is_unique
+    and book_id.note == "OPEN: ASSUMED: “Some” (3), “Some” (5), an assumption"
+}
+
+test "just the assumptions in force are listed, and just what rests on one is labelled" (
+  picks: Picks,
+  changes: Changes,
+  guesses: Guesses,
+) {
+  brief = helpers.guessed_at(picks, changes, guesses)
+  tables = design.tables(brief)
+  database = sql_reader.read(script(brief, tables))
+  standing = brief.assumptions.filter(it => assumptions.objection(brief, it) is none)
+  stated = Set.of(standing.map(it => wording.meaning(brief, :quantity(it.topic, it.quantity))))
+  expect Set.of(database.assumed) == stated and database.assumed.size == stated.size
+  if standing.is_empty() {
+    expect written(brief) == written(brief.without_assumptions())
+  }
+
+  for index, table in tables {
+    stored = database.tables[index]
+    expect stored.note.contains("an assumption")
+      == standing.any(it => it.topic.concept() == table.concept)
+    for position, column in table.columns {
+      note = stored.columns[position].note
+      is_assumed =
+        column.role is not :id(_) and standing.any(it => it.topic.concept() == column.concept())
+      expect note.contains("ASSUMED") == is_assumed and note.contains("an assumption") == is_assumed
+      if note.contains("the client's") {
+        expect brief.answers.any(it => it.topic.concept() == column.concept())
+      }
+    }
+  }
 }

@@ -19,8 +19,13 @@ pub data Unique { columns: List<Text>, note: Text }
 
 pub data Table { name: Text, note: Text, columns: List<Column> = [], uniques: List<Unique> = [] }
 
-// `to_check` and `to_ask` are the numbered comments at the end.
-pub data Database { tables: List<Table> = [], to_check: List<Text> = [], to_ask: List<Text> = [] }
+// `to_check`, `to_ask` and `assumed` are the numbered comments at the end.
+pub data Database {
+  tables: List<Table> = [],
+  to_check: List<Text> = [],
+  to_ask: List<Text> = [],
+  assumed: List<Text> = [],
+}
 
 const some_keywords: List<Text> = ["order", "user", "group", "table"]
 const system_columns: List<Text> = ["tableoid", "xmin", "cmin", "xmax", "cmax", "ctid"]
@@ -32,6 +37,7 @@ pub fn read(script: Str) -> Database {
     match lines.first() else continue {
       "-- The application has to check these itself:" => database.to_check = numbered(lines[1..])
       "-- Still to ask the client:" => database.to_ask = numbered(lines[1..])
+      "-- Assumed, for the client to confirm:" => database.assumed = numbered(lines[1..])
       else => if block.starts_with("ALTER") {
         for line in lines { database.add_foreign_key(line) }
       } else {

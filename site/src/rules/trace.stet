@@ -1,16 +1,19 @@
 // Says where each table and column came from.
+import ./assumptions
 import ./brief { Brief, Mark }
+import ./design
 import ./meaning { Concept, Topic }
 import ./names
 import ./outline
 import ./rings
-import ./schema { Rule, Table }
+import ./schema { Role, Rule, Table }
 
 // `part` is a name such as "pupil" for a table, or "pupil.name" for a column. A constraint that has
 // a reason of its own is a part too, such as "team.coach_id DEFERRED".
-pub data Origin { key part: Text, concept: Concept, rule: Rule?, is_unique_pair: Bool = false }
+pub data Origin { key part: Text, concept: Concept, rule: Rule?, is_unique_pair: Bool = false, is_assumed_ring: Bool = false }
 
-pub fn origins(tables: [Table]) -> List<Origin> {
+pub fn origins(brief: Brief, tables: [Table]) -> List<Origin> {
+  assumed = keys_on_assumed_rings(brief, tables)
   var found = List<Origin>()
   for index, title in names.of_tables(tables) {
     table = tables[index]
@@ -20,7 +23,7 @@ pub fn origins(tables: [Table]) -> List<Origin> {
       found.push(Origin { part: "{title}.{name}", concept: column.concept(), rule: column.rule })
       if rings.is_deferred(tables, table.concept, column) {
         part = "{title}.{name} DEFERRED"
-        found.push(Origin { part, concept: column.concept(), rule: :ring_of_keys })
+        found.push(Origin { part, concept: column.concept(), rule: :ring_of_keys, is_assumed_ring: assumed.has(column.role) })
       }
     }
 
@@ -33,8 +36,19 @@ pub fn origins(tables: [Table]) -> List<Origin> {
   found
 }
 
+pub const assumed_ring_note = "The ring rests on an assumption"
+
+// The keys that are deferred only because of an assumption, which may be about another key.
+pub fn keys_on_assumed_rings(brief: Brief, tables: [Table]) -> List<Role> {
+  if brief.assumptions.is_empty() { return [] }
+  in_any_case = rings.deferred_keys(design.tables(brief.without_assumptions()))
+  rings.deferred_keys(tables).filter(role => not in_any_case.has(role))
+}
+
 pub fn Origin.phrases(self, brief: Brief) -> Text {
-  if @is_unique_pair { citations_of_pair(brief, @concept) } else { citations(brief, @concept) }
+  if @is_unique_pair { return citations_of_pair(brief, @concept) }
+  cited = citations(brief, @concept)
+  if @is_assumed_ring { "{cited}. {assumed_ring_note}" } else { cited }
 }
 
 // The marks that name a concept or count it.
@@ -64,5 +78,6 @@ pub fn citations_of_pair(brief: Brief, concept: Concept) -> Text {
 fn cite(brief: Brief, marks: [Mark], topics: [Topic]) -> Text {
   var cited = marks.filter(mark => not brief.is_overruled(mark)).map(mark => citation(brief, mark))
   if brief.answers.any(answer => topics.has(answer.topic)) { cited.push("the client's answer") }
+  if topics.any(topic => assumptions.is_assumed(brief, topic)) { cited.push("an assumption") }
   cited.join(", ")
 }

@@ -35,6 +35,10 @@ pub fn meaning(brief: Brief, meant: Meaning) -> Text {
   }
 }
 
+pub fn assumption(brief: Brief, assumed: Assumption) -> Text {
+  meaning(brief, :quantity(assumed.topic, assumed.quantity))
+}
+
 // Words that can stand by themselves as the answer to a count's question.
 pub fn count(topic: Topic, quantity: Quantity) -> Text {
   if topic is not :recurrence(_) { return quantity_words.describe(quantity) }

@@ -28,7 +28,7 @@ pub live relationships = outline.relationships(@brief)
 pub live topics = outline.topics(@brief)
 pub live tables = design.tables(@brief)
 pub live open_questions = questions.questions(@brief)
-pub live origins = trace.origins(@tables)
+pub live origins = trace.origins(@brief, @tables)
 pub live advice = mentor.advice(@brief)
 pub live diagram = picture.draw(@brief, @tables)
 pub live vocabulary = mentions.vocabulary(@brief)
