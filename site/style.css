@@ -10,6 +10,7 @@
   --paper: light-dark(#fffdf8, #282623);
   --line: light-dark(#5d6875, #97a3b0);
   --open: light-dark(#975a00, #f2bb5a);
+  --assumed: light-dark(#0b6b6b, #7fd8d2);
   --disputed: light-dark(#c0262d, #ff8f8a);
 }
 

@@ -1,5 +1,7 @@
 import test_tabs { css, open_tab }
-import ./page_helpers { columns, ends, mark_word, marked, select, table_names, word }
+import ./page_helpers { columns, ends, mark_word, marked, open_with, select, table_names, word }
+import ./rules/helpers { borrowing, phone }
+import ./rules/meaning { Property }
 
 with test_tabs
 
@@ -102,4 +104,25 @@ test "a property that's marked twice is one column, with the type that was chose
   tab.click("Mark it")
   expect columns(tab, "pupil") == ["id", "name", "instrument_id"]
   expect tab.texts(css("[data-table=pupil] .detail")).has("date")
+}
+
+test "an assumed count has an A, beside any flag for what's still open, and the key explains it" {
+  due_date = Property { owner: :relationship(borrowing), name: "due date" }
+  var brief = helpers.library([
+    :property(phone, :text),
+    :property(due_date, :date),
+    helpers.count(:property(due_date), "one"),
+    helpers.count(:forward(borrowing), "any number"),
+  ])
+  brief.put_assumption(helpers.assumption(:backward(borrowing), "any number"))
+  brief.put_assumption(helpers.assumption(:property(phone), "must"))
+  brief.put_assumption(helpers.assumption(:recurrence(borrowing), "at most one"))
+  tab = open_with(brief)
+  expect ends(tab, "members borrow books to member") == ["0..*", "1"]
+  expect ends(tab, "members borrow books to book") == ["0..* A", "1"]
+  expect tab.texts(css("[data-table=member] :is(.flag, .assumed)")) == ["?", "A"]
+  expect tab.texts(css("[data-table=member_book] .recurring text")) == ["A"]
+  expect tab.texts(css(".column:has(.assumed) .name"))
+    == ["phone", "member_id", "book_id", "(member_id, book_id)"]
+  expect tab.texts(css(".key li")).has("A assumed, not confirmed")
 }

@@ -18,16 +18,39 @@ import ./placement { Link }
 
 pub const heading_height = 30
 pub const row_height = 22
+pub const flag_width = 17
 
+// Whether a count has a question. It can be open and assumed at once, since it has two bounds.
 pub type Status = settled | open | disputed
 
-pub data Row { concept: Concept, keys: Text, name: Text, detail: Text, status: Status }
+pub data Row {
+  concept: Concept,
+  keys: Text,
+  name: Text,
+  detail: Text,
+  status: Status,
+  is_assumed: Bool,
+}
 
-// `status` is that of whether a pair can recur, and `unique` has the two keys of one that can't.
-pub data Card { key concept: Concept, name: Text, rows: List<Row>, status: Status, unique: Text? }
+// `status` and `is_assumed` are about whether a pair can recur, and `unique` has the two keys of
+// one that can't.
+pub data Card {
+  key concept: Concept,
+  name: Text,
+  rows: List<Row>,
+  status: Status,
+  is_assumed: Bool,
+  unique: Text?,
+}
 
 // How many rows there can be at one end of a line, for each row at the other.
-pub data End { label: Text, is_required: Bool?, is_several: Bool?, status: Status }
+pub data End {
+  label: Text,
+  is_required: Bool?,
+  is_several: Bool?,
+  status: Status,
+  is_assumed: Bool = false,
+}
 
 // A line starts at the table that has the foreign key. An undecided one has no key yet.
 pub data Line {
@@ -108,7 +131,15 @@ fn card(brief: Brief, table: Table, name: Str) -> Card {
   labels = names.of_columns(table)
   rows = List.filled_by(labels.size, i => row(brief, table, table.columns[i], labels[i]))
   unique = if table.has_unique_pair { "({names.of_pair(table).join(", ")})" } else { none }
-  Card { concept: table.concept, name, rows, status: recurring(brief, table.concept), unique }
+  is_assumed = assumptions.is_assumed_pair(brief, table.concept)
+  Card {
+    concept: table.concept,
+    name,
+    rows,
+    status: recurring(brief, table.concept),
+    is_assumed,
+    unique,
+  }
 }
 
 fn recurring(brief: Brief, concept: Concept) -> Status {
@@ -119,7 +150,16 @@ fn recurring(brief: Brief, concept: Concept) -> Status {
 // The UNIQUE over a pair is drawn as one more row, under the columns.
 pub fn Card.drawn_rows(self) -> List<Row> {
   name = @unique else return @rows
-  @rows + [Row { concept: @concept, keys: "", name, detail: "unique", status: :settled }]
+  @rows + [
+    Row {
+      concept: @concept,
+      keys: "",
+      name,
+      detail: "unique",
+      status: :settled,
+      is_assumed: @is_assumed,
+    },
+  ]
 }
 
 fn row(brief: Brief, table: Table, column: Column, name: Str) -> Row {
@@ -141,16 +181,26 @@ fn row(brief: Brief, table: Table, column: Column, name: Str) -> Row {
     name,
     detail: details.join(", "),
     status: state,
+    is_assumed: assumptions.is_assumed_column(brief, column),
   }
 }
 
 // The names are in a monospaced font, so their widths are known without measuring.
 fn extent(card: Card) -> Extent {
   rows = card.drawn_rows()
-  widths = rows.map(row => 72 + unicode.display_width(row.name) * 15 / 2 + row.detail.size * 6)
-  margins = if card.status == :settled { 30 } else { 48 }
+  widths = rows.map(
+    row => 72
+      + unicode.display_width(row.name) * 15 / 2
+      + row.detail.size * 6
+      + badge_room(row.is_assumed)
+  )
+  margins = badge_room(card.is_assumed) + if card.status == :settled { 30 } else { 48 }
   width = max(widths.max() else 0, margins + unicode.display_width(card.name) * 17 / 2)
   Extent { width: max(width, 130), height: heading_height + row_height * rows.size + 8 }
+}
+
+pub fn badge_room(is_assumed: Bool) -> Int {
+  if is_assumed { flag_width } else { 0 }
 }
 
 fn key_line(brief: Brief, table: Table, column: Column) -> Line? {
@@ -205,6 +255,7 @@ fn end(brief: Brief, topic: Topic) -> End {
     is_required: known.is_required,
     is_several: known.is_several,
     status: status(brief, topic),
+    is_assumed: assumptions.is_assumed(brief, topic),
   }
 }
 

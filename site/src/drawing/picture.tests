@@ -23,6 +23,7 @@ test "the diagram and the SQL have the same tables, columns and keys" (
       column = tables[index].columns[at]
       expect row.keys.contains("PK") == stored[at].is_key
       expect row.keys.contains("FK") == (stored[at].references is not none)
+      expect row.is_assumed == stored[at].note.contains("ASSUMED")
       expect details(row).has("unique") == stored[at].is_unique
       expect details(row).has("optional") == (column.is_required == false)
       expect details(row).has(stored[at].type_name.lower_ascii()) == (column.role is :value(_))

@@ -1,4 +1,5 @@
 // What a diagram has to show of a design. picture.stet is proved against this.
+import /site/src/rules/assumption_spec { column_rests_on_assumption, rests_on_assumption }
 import /site/src/rules/assumptions { given, matters }
 import /site/src/rules/brief { Brief }
 import /site/src/rules/design
@@ -19,6 +20,7 @@ pub spec fn shows_table(brief: Brief, card: Card, table: Table, name: Str) -> Bo
     and card.name == name
     and (card.unique is not none) == table.has_unique_pair
     and shows_recurring(brief, card)
+    and card.is_assumed == (table.concept is :relationship(link) and rests_on_assumption(brief, :recurrence(link)))
     and card.rows.size == table.columns.size
     and every i in 0..card.rows.size {
       shows_column(brief, card.rows[i], table, table.columns[i], names.of_columns(table)[i])
@@ -39,6 +41,7 @@ pub spec fn shows_column(brief: Brief, row: Row, table: Table, column: Column, n
   opaque
   row.concept == column.concept()
     and row.name == name
+    and row.is_assumed == column_rests_on_assumption(brief, column)
     and row.keys == (match (table.is_key(column), column.target()) {
       (true, some(_)) => "PK FK"
       (true, none) => "PK"
@@ -128,6 +131,7 @@ pub spec fn shows_count(brief: Brief, end: End, topic: Topic) -> Bool {
     and (end.is_several == true) == are_several(known)
     and (end.is_several == false) == are_single(known)
     and is_flagged_as_asked(brief, end.status, topic)
+    and end.is_assumed == rests_on_assumption(brief, topic)
     and if combined(known) is some(whole) { end.label == notation(whole) } else { end.label == "!" }
 }
 

@@ -5,7 +5,7 @@ import ./assumption_spec {
   is_assumed_single, is_in_force, is_unopposed, rests_on_assumption,
 }
 import ./brief { Assumption, Brief }
-import ./meaning { Topic }
+import ./meaning { Concept, Topic }
 import ./outline { has_own_property, is_counted }
 import ./quantity { Quantity, are_disputed, are_single, disagree, tally }
 import ./schema { Column }
@@ -61,6 +61,11 @@ pub fn is_assumed(brief: Brief, topic: Topic) -> Bool {
   claim result == rests_on_assumption(brief, topic)
 
   brief.assumptions.any(it => it.topic == topic and objection(brief, it) is none)
+}
+
+// Whether a table's pair is assumed to come only once, or more than once.
+pub fn is_assumed_pair(brief: Brief, concept: Concept) -> Bool {
+  concept is :relationship(link) and is_assumed(brief, :recurrence(link))
 }
 
 // A column rests on all the counts of its property or relationship, unless it's an id.

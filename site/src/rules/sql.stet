@@ -51,8 +51,7 @@ fn create_table(brief: Brief, tables: [Table], titles: [Text], index: Size) -> T
 
   if table.has_unique_pair {
     pair = names.of_pair(table).map(name => quoted(name)).join(", ")
-    is_assumed =
-      table.concept is :relationship(link) and assumptions.is_assumed(brief, :recurrence(link))
+    is_assumed = assumptions.is_assumed_pair(brief, table.concept)
     lines.push(Line {
       code: "UNIQUE ({pair})",
       note: labelled(trace.citations_of_pair(brief, table.concept), is_assumed),

@@ -17,3 +17,4 @@
 .key li { margin: 0; }
 .open { color: var(--open); }
 .disputed { color: var(--disputed); }
+.assumed { color: var(--assumed); }

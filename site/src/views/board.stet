@@ -28,6 +28,7 @@ pub view Key() {
     <li><b>"0..3"</b>" fewest and most"</li>
     <li><b>"*"</b>" several"</li>
     <li><b class="open">"?"</b>" not said"</li>
+    <li><b class="assumed">"A"</b>" assumed, not confirmed"</li>
     <li><b class="disputed">"!"</b>" sentences disagree"</li>
     <li><b class="open">"╌╌"</b>" no column until the client answers"</li>
   </ul>

@@ -3,6 +3,7 @@ text { fill: var(--foreground); }
 
 .open { --flag: var(--open); }
 .disputed { --flag: var(--disputed); }
+.assumed { --flag: var(--assumed); }
 
 .table-card { transition: transform 0.35s ease; animation: appear 0.5s; }
 .body { fill: var(--card); filter: drop-shadow(0 1px 2px #0002); }
@@ -18,6 +19,8 @@ text { fill: var(--foreground); }
 
 .disc { fill: var(--flag); }
 .flag { font-size: 11px; font-weight: 700; text-anchor: middle; fill: var(--card); }
+g.assumed path { fill: var(--card); stroke: var(--assumed); }
+g.assumed text { font-size: 10px; font-weight: 700; text-anchor: middle; fill: var(--assumed); }
 
 .connector { fill: none; stroke: var(--line); stroke-width: 1.4; stroke-linejoin: round; animation: appear 0.6s; }
 .undecided .wire { stroke-dasharray: 5 4; stroke: var(--open); }

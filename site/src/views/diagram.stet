@@ -1,6 +1,6 @@
 // Draws the tables as an entity-relationship diagram, in crow's foot notation.
 import /site/src/drawing/layout { Frame, Point }
-import /site/src/drawing/picture { Card, End, Line, Row, Status, heading_height, row_height }
+import /site/src/drawing/picture { Card, End, Line, Row, Status, badge_room, flag_width, heading_height, row_height }
 import /site/src/rules/meaning { Concept }
 import /site/src/rules/wording
 import /site/src/state/spotlight
@@ -56,10 +56,10 @@ view TableCard(card: Card, frame: Frame) {
       <path d="M0 {heading_height}V7Q0 0 7 0H{frame.width - 7}q7 0 7 7V{heading_height}Z"/>
       <text x="10" y="20">{card.name}</text>
     </Traceable>
-    if card.status != :settled and card.concept is :relationship(link) {
+    if (card.status != :settled or card.is_assumed) and card.concept is :relationship(link) {
       <Traceable class="recurring {card.status.name}" concept={card.concept}>
         <title>{wording.how_many(work.brief, :recurrence(link))}</title>
-        <Flag status={card.status} x={frame.width - 15} y={heading_height / 2}/>
+        <Flags status={card.status} is_assumed={card.is_assumed} x={frame.width - 15} y={heading_height / 2}/>
       </Traceable>
     }
     for index, row in card.drawn_rows() key index {
@@ -70,6 +70,8 @@ view TableCard(card: Card, frame: Frame) {
 }
 
 view ColumnRow(row: Row, top: Int, width: Int) {
+  flags_width = badge_room(row.is_assumed) + if row.status == :settled { 0 } else { flag_width }
+
   <Traceable
     concept={row.concept}
     class="column {row.status.name} ink-{row.concept.kind().name}"
@@ -78,13 +80,21 @@ view ColumnRow(row: Row, top: Int, width: Int) {
     <rect width={width} height={row_height}/>
     <text class="keys" x="8" y="14.5">{row.keys}</text>
     <text class="name" x="38" y="15">{row.name}</text>
-    <text class="detail" x={width - if row.status == :settled { 10 } else { 27 }} y="15">
+    <text class="detail" x={width - 10 - flags_width} y="15">
       {row.detail}
     </text>
-    if row.status != :settled {
-      <Flag status={row.status} x={width - 15} y={row_height / 2}/>
-    }
+    <Flags status={row.status} is_assumed={row.is_assumed} x={width - 15} y={row_height / 2}/>
   </Traceable>
+}
+
+view Flags(status: Status, is_assumed: Bool, x: Int, y: Int) {
+  if status != :settled { <Flag status={status} x={x - badge_room(is_assumed)} y={y}/> }
+  if is_assumed {
+    <g class="assumed" transform="translate({x} {y})">
+      <path d="M-6.5 -6.5h13v13h-13Z"/>
+      <text y="3.5">"A"</text>
+    </g>
+  }
 }
 
 view Flag(status: Status, x: Int, y: Int) {
@@ -128,7 +138,9 @@ view LineEnd(end: End, at: Point, toward: Point) {
       }
       if end.is_required == false { <circle class="optional" cx="16" r="4"/> }
     </g>
-    <text x={heading.label_x} y={heading.label_y}>{end.label}</text>
+    <text x={heading.label_x} y={heading.label_y} class.assumed={end.is_assumed}>
+      if end.is_assumed { "{end.label} A" } else { {end.label} }
+    </text>
   </g>
 }
 
