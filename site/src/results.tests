@@ -1,5 +1,6 @@
 import test_tabs { css, in_row, open_tab, role }
-import ./page_helpers { mark_word, paste_letter }
+import ./page_helpers { mark_word, open_with, paste_letter }
+import ./rules/helpers { phone }
 
 with test_tabs
 
@@ -59,4 +60,26 @@ test "there's no result until there's a table, and no email until there's a ques
   mark_word(tab, 1, "hats")
   tab.click("Result")
   expect tab.is_visible("1 table · 0 open questions") and tab.is_disabled("Copy as an email")
+}
+
+test "with only an assumption, the result counts it, isn't settled, and can be copied" {
+  var brief = helpers.marked([:thing("member"), :property(phone, :text)])
+  brief.put_assumption(helpers.assumption(:property(phone), "one"))
+  tab = open_with(brief)
+  tab.click("Result")
+  expect tab.is_visible("1 table · 0 open questions · 1 assumption")
+  expect tab.texts(css("dialog ol li")) == ["Each member has exactly one phone."]
+  expect tab.is_visible("There are none, apart from the assumptions below.")
+  tab.click("Copy as an email")
+  expect tab.copied() == """
+    Hello,
+
+    Thank you for your letter. Before we build anything, could you help us with these?
+
+    We've assumed the following. Please tell us if any is wrong.
+
+    1. Each member has exactly one phone.
+
+    Many thanks!
+    """
 }

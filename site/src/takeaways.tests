@@ -28,13 +28,13 @@ fn expect_takeaways(brief: Brief) {
   expect_cards(tab, drawn)
   expect_lines(tab, drawn)
   printed = tab.texts(css("dialog ol li"))
-  expect printed.size == asked.size
+  expect printed[asked.size..] == email.statements(brief).map(it => it.text(brief))
   for index, question in asked {
     expect printed[index].starts_with(wording.question(brief, question))
     expect printed[index].ends_with(email.background(brief, question) else "?")
   }
 
-  if asked.is_empty() { return }
+  if printed.is_empty() { return }
   tab.click("Copy as an email")
   expect tab.copied() == email.text(brief, asked)
 }

@@ -1,4 +1,4 @@
-import ./helpers { Changes, Picks, borrowing, count, library, phone }
+import ./helpers { Changes, Guesses, Picks, assumption, borrowing, count, library, phone }
 import ./meaning { Property, Relationship, Topic }
 
 const books = Topic.forward(borrowing)
@@ -15,7 +15,7 @@ test "the email has each question, and quotes just the statements that disagree"
 ) {
   brief = helpers.worked_on(picks, changes)
   (asked, written) = (questions.questions(brief), items(brief))
-  expect written.size == asked.size
+  expect (written.find(assumptions_heading) else written.size) == asked.size
   for index, question in asked {
     (first_line, reason) = written[index].cut('\n')
     expect first_line == "{index + 1}. {wording.question(brief, question)}"
@@ -94,4 +94,73 @@ test asked_after {
   :property(phone), "may"             => "Can one member have more than one phone?"
   :property(phone), "several"         => "Must every member have at least one phone?"
   :property(phone), "exactly one"     => ""
+}
+
+test "assumptions follow the questions, with an owner's 'exactly one's first and in the letter's order" {
+  paid = Property { ..phone, name: "paid" }
+  name = Property { ..phone, name: "name" }
+  hobby = Property { ..phone, name: "hobby" }
+  due_date = Property { owner: :relationship(borrowing), name: "due date" }
+  var brief = library([
+    :property(hobby, :text),
+    :property(phone, :text),
+    :property(due_date, :date),
+    :property(paid, :flag),
+    :property(name, :text),
+    count(books, "up to five"),
+  ])
+  for property in [name, due_date, paid, phone] {
+    brief.put_assumption(assumption(:property(property), "one"))
+  }
+
+  brief.put_assumption(assumption(:property(hobby), "one or more"))
+  brief.put_assumption(assumption(:recurrence(borrowing), "several"))
+  brief.put_assumption(assumption(books, "may"))
+  expect items(brief) == [
+    "1. How many members can borrow the same book? Can it be none?",
+    "We've assumed the following. Please tell us if any is wrong.",
+    "2. Each member has exactly one phone, exactly one value of “paid” and exactly one name.",
+    "3. Each member–book pair has exactly one due date, where members borrow books.",
+    "4. How many books can one member borrow? Possibly none.",
+    "5. How many hobbies can one member have? One or more.",
+    "6. Can the same member borrow the same book more than once? More than once.",
+  ]
+}
+
+test "two assumptions that a merge makes the same are stated once" {
+  mobile = Property { ..phone, name: "mobile" }
+  var brief = library([:property(phone, :text), :property(mobile, :text)])
+  for property in [phone, mobile] { brief.put_assumption(assumption(:property(property), "one")) }
+  brief.rename(:property(mobile, phone))
+  expect items(brief)[3..] == ["3. Each member has exactly one phone."]
+}
+
+test "a question leaves the email only for an assumption that's stated in it" (
+  picks: Picks,
+  changes: Changes,
+  guesses: Guesses,
+) {
+  brief = helpers.guessed_at(picks, changes, guesses)
+  (asked, written) = (questions.questions(brief), items(brief))
+  for index, paragraph in written.filter(it => it != assumptions_heading) {
+    expect paragraph.starts_with("{index + 1}. ")
+  }
+
+  stated = written[asked.size..]
+  for question in questions.questions(brief.without_assumptions()) {
+    expect asked.any(it => it.topic == question.topic)
+      or stated.any(paragraph => tells_of(brief, paragraph, question.topic))
+  }
+}
+
+fn tells_of(brief: Brief, paragraph: Str, topic: Topic) -> Bool {
+  paragraph.contains(wording.how_many(brief, topic)) or match topic {
+    :property(it) =>
+      paragraph.contains("Each {wording.owner(it.owner)} has") and paragraph.contains(it.name)
+    :recurrence(link) => [Topic.forward(link), :backward(link)].any(
+      end => paragraph.cut_text(wording.how_many(brief, end)).1
+        is some(" Exactly one." | " None or one." | " At most one.")
+    )
+    else => false
+  }
 }

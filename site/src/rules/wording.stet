@@ -62,6 +62,11 @@ fn unit(brief: Brief, property: Property) -> Unit {
   }
 }
 
+pub fn exactly_one_each(brief: Brief, holder: Owner, properties: [Property]) -> Text {
+  counted = properties.map(property => "exactly one {unit(brief, property).one}")
+  "Each {owner(holder)} has {english.listed(counted)}{setting(holder)}."
+}
+
 pub fn how_many(brief: Brief, topic: Topic) -> Text {
   match topic {
     :forward(link) => "How many {plural(link.to)} can one {link.from} {link.verb}?"

@@ -1,6 +1,7 @@
 // The briefs, which are saved in the browser, and all that's derived from the open one.
 import storage
 import extra/undo
+import /site/src/rules/assumptions
 import /site/src/rules/brief { Brief }
 import /site/src/drawing/picture
 import /site/src/rules/design
@@ -28,6 +29,7 @@ pub live relationships = outline.relationships(@brief)
 pub live topics = outline.topics(@brief)
 pub live tables = design.tables(@brief)
 pub live open_questions = questions.questions(@brief)
+pub live assumed = assumptions.in_force(@brief)
 pub live origins = trace.origins(@brief, @tables)
 pub live advice = mentor.advice(@brief)
 pub live diagram = picture.draw(@brief, @tables)

@@ -1,4 +1,4 @@
-// The result on one sheet: the diagram, and the questions to send to the client.
+// The result on one sheet: the diagram, and the questions and assumptions to send to the client.
 import icons { Icon }
 import widgets/dialog
 import widgets/toasts
@@ -9,16 +9,16 @@ import ./board { Key }
 import ./diagram { Diagram }
 
 pub view Handover(on.close) {
+  is_settled = work.open_questions.is_empty() and work.assumed.is_empty()
+
   <dialog.Dialog aria-label="Result" class="handover" on.close={on.close()}>
     <header>
       <hgroup>
         <h2>{work.brief.title}</h2>
-        <p>
-          "{work.tables.size.with_noun("table", "tables")} · {work.open_questions.size.with_noun("open question", "open questions")}"
-        </p>
+        <p>{summary()}</p>
       </hgroup>
       <div class="actions">
-        <button class="primary" disabled={work.open_questions.is_empty()} on.click={copy_email()}>
+        <button class="primary" disabled={is_settled} on.click={copy_email()}>
           <Icon name={icons.mail}/>"Copy as an email"
         </button>
         <button on.click={Window.print()}><Icon name={icons.printer}/>"Print"</button>
@@ -32,8 +32,10 @@ pub view Handover(on.close) {
       <figcaption><Key/></figcaption>
     </figure>
     <h3>"Questions for the client"</h3>
-    if work.open_questions.is_empty() {
+    if is_settled {
       <p>"There are none. Every quantity in what's been marked is settled."</p>
+    } else if work.open_questions.is_empty() {
+      <p>"There are none, apart from the assumptions below."</p>
     }
     <ol>
       for question in work.open_questions {
@@ -45,14 +47,30 @@ pub view Handover(on.close) {
         </li>
       }
     </ol>
+    if not work.assumed.is_empty() {
+      <h3>{email.assumptions_heading}</h3>
+      <ol class="stated" start={work.open_questions.size + 1}>
+        for index, statement in email.statements(work.brief) key index {
+          <li>{statement.text(work.brief)}</li>
+        }
+      </ol>
+    }
   </dialog.Dialog>
+}
+
+fn summary() -> Text {
+  tables = work.tables.size.with_noun("table", "tables")
+  counts = "{tables} · {work.open_questions.size.with_noun("open question", "open questions")}"
+  if work.assumed.is_empty() { return counts }
+  "{counts} · {work.assumed.size.with_noun("assumption", "assumptions")}"
 }
 
 action copy_email() {
   skip if running
 
   if await Clipboard.write(email.text(work.brief, work.open_questions)) {
-    toasts.show("The questions are ready to paste into an email.", kind: :success)
+    copied = if work.open_questions.is_empty() { "assumptions" } else { "questions" }
+    toasts.show("The {copied} are ready to paste into an email.", kind: :success)
   } else {
     toasts.show("This browser wouldn't copy them. Select them and copy by hand.", kind: :error)
   }
