@@ -1,6 +1,7 @@
 import json
-import test_tabs { BrowserTab, css, open_blank_tab }
+import test_tabs { BrowserTab, css, open_blank_tab, role }
 import ./rules/brief { Brief }
+import ./rules/sql_reader
 
 pub fn open_with(brief: Brief) -> BrowserTab {
   tab = open_blank_tab()
@@ -52,4 +53,12 @@ pub fn paste_letter(tab: BrowserTab, letter: Str) {
 pub fn choose(tab: BrowserTab, item: Str) {
   tab.click(css("#brief-menu"))
   tab.click(css("[role^=menuitem]", text: item))
+}
+
+// The SQL tab's script, as a database would read it.
+pub fn database(tab: BrowserTab) -> sql_reader.Database {
+  tab.click(role(:tab, "SQL"))
+  tab.click("Download")
+  tab.click(css("[role=tab]", showing: "Questions"))
+  sql_reader.read(tab.downloads().last()?.text() else panic("the script was downloaded"))
 }

@@ -1,6 +1,6 @@
 // Whether a pair that has properties can come more than once.
 import test_tabs { BrowserTab, css, in_row, open_tab, role }
-import ./page_helpers { columns, mark_word, marked, paste_letter, select, word }
+import ./page_helpers { columns, database, mark_word, marked, paste_letter, select, word }
 import ./rules/sql_reader
 
 with test_tabs
@@ -12,14 +12,6 @@ fn asked(tab: BrowserTab) -> List<Text> { tab.texts(css(".question h3")) }
 
 fn flags(tab: BrowserTab, table: Str) -> List<Text> {
   tab.texts(css("[data-table={table}] .recurring .flag"))
-}
-
-// The SQL tab's script, as a database would read it.
-fn database(tab: BrowserTab) -> sql_reader.Database {
-  tab.click(role(:tab, "SQL"))
-  tab.click("Download")
-  tab.click(css("[role=tab]", showing: "Questions"))
-  sql_reader.read(tab.downloads().last()?.text() else panic("the script was downloaded"))
 }
 
 // Each UNIQUE over several columns, with what it cites.
@@ -39,7 +31,7 @@ test "answering 'only once' adds a UNIQUE that keeps one grade, until the answer
   tab = open_tab("/")
   at_first = database(tab)
   expect at_first.to_ask == asked(tab) and uniques(at_first).is_empty()
-  expect tab.texts(css(".question:last-child button")) == ["only once", "more than once"]
+  expect tab.texts(css(".question:last-child .answers button")) == ["only once", "more than once"]
 
   tab.click(in_row(attending, "only once"))
   expect asked(tab) == at_first.to_ask[..6]

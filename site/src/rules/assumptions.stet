@@ -89,7 +89,7 @@ pub fn in_force_on(brief: Brief, topic: Topic) -> List<Assumption> {
 }
 
 // A merge can make two assumptions the same.
-fn once_each(listed: [Assumption]) -> List<Assumption> {
+pub fn once_each(listed: [Assumption]) -> List<Assumption> {
   claim result.all_distinct(it => it)
   claim every it in listed { result.has(it) }
   claim every it in result { listed.has(it) }

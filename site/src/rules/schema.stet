@@ -5,7 +5,7 @@ pub table Rule  | title: Str          | text: Str {
   own_id        | "Own id"            | "A thing's table gets an id, so that its rows can be told apart and pointed at."
   foreign_key   | "Foreign key"       | "Where each row has at most one partner, the row points at it. If that's so both ways, the side that must have one does the pointing."
   linking_table | "Linking table"     | "Where both sides can have several, the pairs go in a table of their own, once each."
-  pair_details  | "Details of a pair" | "A relationship that has properties gets a linking table to hold them, with an id. A pair is held to one row if it's said to come only once, or one side is said to have only one. The table is flagged for as long as that's an open question."
+  pair_details  | "Details of a pair" | "A relationship that has properties gets a linking table to hold them, with an id. A pair is held to one row if it's said or assumed that it comes only once, or that one side has only one. The table is flagged for as long as that's an open question."
   value_table   | "Several values"    | "A property that can have several values gets a table, with a row for each different value."
   one_column    | "One column"        | "Any other property is one column. It's flagged for as long as its count is an open question."
   ring_of_keys  | "Ring of keys"      | "Where required keys lead from a table back to itself, no row could be the first. So each key on the ring is checked at the end of the transaction, and stays required."

@@ -12,17 +12,4 @@
 }
 
 .evidence strong { color: var(--flag); }
-
-.answers {
-  display: flex;
-  flex-wrap: wrap;
-  align-items: center;
-  gap: 0.35rem;
-  margin-top: 0.35rem;
-  font-size: 0.85rem;
-  color: var(--muted-foreground);
-}
-
-form { display: flex; flex-flow: row wrap; align-items: end; gap: 0.5rem; margin-top: 0.4rem; }
-form :global(.field-pair) { flex: 0 1 24rem; }
-form p { flex-basis: 100%; margin: 0; }
+.refusal.refusal { margin-top: 0.35rem; font-size: 0.87rem; }

@@ -1,35 +1,53 @@
-// The questions for the client, each with buttons that record the answer.
+// The questions for the client, each with buttons that record the answer or an assumption.
 import icons { Icon }
-import /site/src/rules/draft { Bounds }
+import /site/src/rules/assumptions
+import /site/src/rules/brief { Assumption }
 import /site/src/rules/quantity { Quantity }
 import /site/src/rules/questions { Question }
 import /site/src/rules/wording
 import /site/src/state/spotlight
 import /site/src/state/work
-import ./fields { BoundsFields }
+import ./assumption_list { AssumptionList }
+import ./count_choices { CountButtons, CountForm, Source }
 
 pub view QuestionList() {
   if work.topics.is_empty() {
     <p class="nothing">"Questions appear here once you've marked a property or a relationship."</p>
-  } else if work.open_questions.is_empty() {
+  } else if work.open_questions.is_empty() and work.assumed.is_empty() {
     <p class="nothing success">
       <Icon name={icons.circle_check}/>"Every quantity in what you've marked is settled."
     </p>
+  } else if work.open_questions.is_empty() {
+    <p class="nothing">"No questions are left, but the client has yet to confirm what's assumed."</p>
   }
   <ol class="notes-list" tabindex="-1">
     for index, question in work.open_questions {
       <QuestionCard number={index + 1} question={question}/>
     }
   </ol>
+  <AssumptionList/>
 }
 
 view QuestionCard(number: Int, question: Question) {
-  var is_writing = false
+  var writing: Source? = none
+  var refused: Assumption? = none
 
-  fn record(quantity: Quantity) {
+  fn start_over() { (@writing, @refused) = (none, none) }
+
+  fn record(source: Source, quantity: Quantity) {
     topic = copy question.topic
-    @is_writing = false
-    work.change(brief => brief.answer(topic, quantity))
+    match source {
+      :answer => work.change(brief => brief.answer(topic, quantity))
+      :assumption => {
+        made = Assumption { topic, quantity }
+        work.change(brief => assumptions.assume(edit brief, made)) catch _ {
+          @refused = made
+          return
+        }
+      }
+    }
+
+    start_over()
   }
 
   is_disputed = question.tally.is_disputed
@@ -52,43 +70,27 @@ view QuestionCard(number: Int, question: Question) {
         } else {
           {evidence.join(" ")}
         }
+        for assumed in work.assumed.filter(it => it.topic == question.topic) key assumed {
+          " You've assumed “{wording.count(assumed.topic, assumed.quantity)}”."
+        }
       </p>
-      if @is_writing {
-        <OtherAnswer on.answer={record(value)} on.cancel={@is_writing = false}/>
+      if @writing is some(source) {
+        <CountForm source={source} on.choose={record(source, value)} on.cancel={start_over()}/>
       } else {
-        <div class="answers" role="group" aria-label="The client's answer">
-          "Client says"
-          for choice in questions.choices(work.brief, question) key choice {
-            <button class="small" on.click={record(choice)}>
-              {wording.count(question.topic, choice)}
-            </button>
-          }
-          if not is_about_recurring {
-            <button class="small ghost" on.click={@is_writing = true}>"Other…"</button>
-          }
-        </div>
+        for source in Source.all {
+          if is_disputed and source == :assumption { continue }
+          <CountButtons
+            source={source}
+            topic={question.topic}
+            offered={questions.choices(work.brief, question)}
+            on.choose={record(source, value)}
+            on.other={(@writing, @refused) = (source, none)}
+          />
+        }
+      }
+      if @refused is some(made) and assumptions.refusal(work.brief, made) is some(reason) {
+        <p class="refusal danger" role="alert">"That can't be assumed. {wording.objection(work.brief, made, reason)}"</p>
       }
     </div>
   </li>
-}
-
-view OtherAnswer(on.answer: Quantity, on.cancel) {
-  var bounds = Bounds {}
-  var problem = ""
-
-  fn submit() {
-    quantity = @bounds.quantity() catch refusal {
-      @problem = refusal.text
-      return
-    }
-
-    on.answer(quantity)
-  }
-
-  <form on.submit={submit()} on.keydown.escape={on.cancel()}>
-    <BoundsFields bounds={edit @bounds}/>
-    <button class="primary">"Record answer"</button>
-    <button type="button" class="ghost" on.click={on.cancel()}>"Cancel"</button>
-    if not @problem.is_empty() { <p class="danger" role="alert">{@problem}</p> }
-  </form>
 }

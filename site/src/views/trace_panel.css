@@ -16,3 +16,5 @@ blockquote small { margin-right: 0.4rem; font: 600 0.72rem var(--font-sans); col
 .rules { display: grid; grid-template-columns: max-content 1fr; gap: 0.3rem 0.8rem; margin: 0; font-size: 0.87rem; }
 dt { margin: 0; font-weight: 600; color: var(--foreground); }
 dd { margin: 0; color: var(--muted-foreground); }
+.assumption { margin-bottom: 0.5rem; padding-left: 0.7rem; border-left: 2px dashed var(--assumed); }
+.assumption p { margin: 0; }

@@ -2,6 +2,7 @@
 import fields
 import icons { Icon }
 import extra/data_table
+import /site/src/rules/assumptions
 import /site/src/rules/english
 import /site/src/rules/meaning { Concept }
 import /site/src/rules/pieces
@@ -12,6 +13,7 @@ import /site/src/rules/wording
 import /site/src/state/spotlight
 import /site/src/state/work
 import ./answer_list { AnswerText }
+import ./assumption_list { WhySetAside }
 
 data Entry { part: Text, phrases: Text, rule: Text }
 Entry is fields.Fields
@@ -108,6 +110,7 @@ view Story(concept: Concept) {
           <small>"Answer"</small><AnswerText answer={answer}/>
         </blockquote>
       }
+      <Assumed concept={concept}/>
     </section>
     <section>
       <h4>"So the design has"</h4>
@@ -118,6 +121,19 @@ view Story(concept: Concept) {
       <Rules rules={Rule.all.filter(rule => @origins.any(origin => origin.rule == rule))}/>
     </section>
   </div>
+}
+
+view Assumed(concept: Concept) {
+  live listed = assumptions.once_each(work.brief.assumptions.filter(it => it.topic.concept() == concept))
+
+  if @listed.is_empty() { return }
+  <h4>"You assumed"</h4>
+  for assumed in @listed key assumed {
+    <div class="assumption">
+      <p>{wording.assumption(work.brief, assumed)}</p>
+      <WhySetAside assumed={assumed}/>
+    </div>
+  }
 }
 
 // A sentence that has only this concept's marks.

@@ -1,0 +1,219 @@
+// Assuming a count openly, in place of asking about it.
+import test_tabs { BrowserTab, css, in_row, open_tab, role }
+import ./page_helpers {
+  choose, database, mark_word, marked, paste_letter, select, table_names, word,
+}
+import ./rules/sql_reader { Column, Database }
+
+with test_tabs
+
+const borrowers = "How many pupils can borrow the same instrument?"
+const classes = "Must every pupil attend at least one class?"
+const attending = "Can the same pupil attend the same class more than once?"
+
+fn asked(tab: BrowserTab) -> List<Text> { tab.texts(css(".question h3")) }
+
+fn in_force(tab: BrowserTab) -> List<Text> { tab.texts(css(".assumption:not(.aside) h3")) }
+
+fn reasons(tab: BrowserTab) -> List<Text> { tab.texts(css(".assumption .evidence")) }
+
+// The numbered lines of the email that Result copies.
+fn emailed(tab: BrowserTab) -> List<Text> {
+  tab.click("Result")
+  tab.click("Copy as an email")
+  tab.click("Close")
+  text = tab.copied() else panic("the email was copied")
+  text.lines().filter(line => not line.is_empty() and line[0].is_digit()).map(line => "{line}")
+}
+
+fn column(script: Database, table: Str, name: Str) -> Column {
+  script.tables.first_where(it => it.name == table)?.columns.first_where(it => it.name == name)
+    else panic("there's no {table}.{name}")
+}
+
+// Marks each phrase as the form suggests.
+fn open_marked(letter: Str, phrases: [(Int, Str)]) -> BrowserTab {
+  tab = open_tab("/")
+  paste_letter(tab, letter)
+  for (sentence, phrase) in phrases {
+    words = phrase.words().list()
+    select(tab, sentence, words[0], words[words.size - 1])
+    tab.click("Mark it")
+  }
+
+  tab
+}
+
+test "each question but a dispute offers the answer's choices as assumptions too" {
+  tab = open_tab("/")
+  expect tab.count(css(".question .guesses")) == 6 and tab.count(css(".disputed .guesses")) == 0
+  expect tab.texts(css(".guesses button"))
+    == tab.texts(css(".question:not(.disputed) .answers button"))
+}
+
+test "an assumption shapes the design, and is listed and traced apart from the client's words" {
+  tab = open_tab("/")
+  tab.click(in_row("{borrowers} Can it be none?", "Assume none or one"))
+  expect asked(tab).size == 6 and tab.count(css(".slip")) == 0
+  expect in_force(tab) == ["{borrowers} None or one."]
+  expect emailed(tab).last() == "7. {borrowers} None or one."
+  key = column(database(tab), "pupil", "instrument_id")
+  cited = "“may” (9), “borrow” (9), “at most one” (9), an assumption"
+  expect key.is_unique and not key.is_required and key.note == "ASSUMED: {cited}"
+
+  tab.reload()
+  tab.click(css("[data-table=pupil] .name", text: "instrument_id"))
+  expect tab.texts(css(".story h4")) == ["The client said", "You assumed", "So the design has"]
+  expect tab.texts(css("blockquote small")) == ["9"]
+  expect tab.texts(css(".story .assumption")) == ["{borrowers} None or one."]
+  tab.click("Trace everything")
+  expect tab.texts(css("tbody tr", showing: "pupil.instrument_id"))
+    == ["pupil.instrument_id {cited} Foreign key"]
+}
+
+test "one that disagrees with a sentence, or gives no missing bound, is refused" {
+  tab = open_tab("/")
+  tab.click(in_row(classes, "Assume other…"))
+  tab.type("Fewest", "At least…")
+  tab.type("Fewest, as a number", "4")
+  tab.click("Record assumption")
+  expect tab.texts(role(:alert))
+    == ["That can't be assumed. It disagrees with what's said. Sentence 4 says “up to three”."]
+  tab.type("Fewest", "Not said")
+  tab.type("Most", "Can be several")
+  tab.click("Record assumption")
+  expect tab.texts(role(:alert))
+    == ["That can't be assumed. It gives no bound that's missing from what the client said."]
+  expect asked(tab).size == 7 and tab.count(css(".assumption")) == 0 and tab.is_disabled("Undo")
+}
+
+test "a question that's half assumed asks for the rest, and says what's assumed" {
+  tab = open_tab("/")
+  tab.click(in_row("{borrowers} Can it be none?", "Assume other…"))
+  tab.type("Fewest", "Can be none")
+  tab.click("Record assumption")
+  expect asked(tab)[2] == "Can more than one pupil borrow the same instrument?"
+  expect tab.texts(css(".question .evidence"))[2]
+    == "Nothing that's marked says how many. You've assumed “possibly none”."
+}
+
+test "a mark that disagrees sets an assumption aside whole, until it's unmarked" {
+  set_time_limit(2m)
+  authors = "How many authors can write the same book?"
+  tab = open_marked("Authors write one or more books. Some books have several authors.", [
+    (1, "Authors"), (1, "books"), (1, "write"), (1, "one or more"),
+  ])
+  tab.click("Assume exactly one")
+  assumed = database(tab)
+  key = column(assumed, "book", "author_id")
+  expect key.is_required and key.note.starts_with("ASSUMED: ")
+  expect asked(tab).is_empty() and not tab.screen().contains("settled")
+  expect emailed(tab) == ["1. {authors} Exactly one."]
+
+  tab.click(word(2, "several"))
+  tab.type("It answers", authors)
+  tab.click("Mark it")
+  expect reasons(tab) == ["Set aside. It disagrees with what's said. Sentence 2 says “several”."]
+  expect table_names(tab) == ["author", "book", "author_book"]
+  expect asked(tab) == ["For every book, must at least one author write that book?"]
+
+  tab.click(marked(2, "several"))
+  tab.click("Remove mark")
+  expect database(tab) == assumed and reasons(tab).is_empty()
+}
+
+test "two that disagree after a merge are both set aside, until one is dropped" {
+  set_time_limit(2m)
+  phones = "How many phones can one teacher have?"
+  tab = open_marked("Teachers have a phone. Tutors have a phone.", [(1, "Teachers"), (1, "phone")])
+  tab.click(word(2, "Tutors"))
+  tab.type("Name", "tutor")
+  tab.click("Mark it")
+  mark_word(tab, 2, "phone")
+  tab.click(in_row("{phones} Can it be none?", "Assume exactly one"))
+  tab.click("Assume one or more")
+  tab.click(css("[role=tab]", showing: "Mentor"))
+  tab.click("Merge")
+  tab.click(css("[role=tab]", showing: "Questions"))
+  expect reasons(tab) == [
+    "Set aside. It disagrees with the assumption “one or more”.",
+    "Set aside. It disagrees with the assumption “exactly one”.",
+  ]
+  expect asked(tab) == ["{phones} Can it be none?"] and tab.count(css(".question.disputed")) == 0
+
+  tab.click(in_row("{phones} Exactly one.", "Drop"))
+  expect column(database(tab), "teacher_phone", "phone").note.starts_with("ASSUMED: ")
+  expect asked(tab).is_empty() and in_force(tab) == ["{phones} One or more."]
+}
+
+const members = "How many members can borrow the same book? Can it be none?"
+
+fn open_library() -> BrowserTab {
+  tab = open_marked(
+    "Members borrow books, each with a due date. Regulars take the same book again.",
+    [(1, "Members"), (1, "books"), (1, "borrow")],
+  )
+  select(tab, 1, "due", "date")
+  tab.type("Belongs to", "members borrow books")
+  tab.click("Mark it")
+  tab
+}
+
+test "a pair that comes more than once can't be assumed to have a single end" {
+  set_time_limit(2m)
+  tab = open_library()
+  mark_word(tab, 2, "again")
+  tab.click(in_row(members, "Assume exactly one"))
+  expect tab.has_text(role(:alert), "Sentence 2 says “again”.") and in_force(tab).is_empty()
+  tab.click(in_row(members, "Assume one or more"))
+  expect in_force(tab) == ["How many members can borrow the same book? One or more."]
+}
+
+test "an end that's assumed to be single doesn't keep 'again' from being marked" {
+  set_time_limit(2m)
+  tab = open_library()
+  tab.click(in_row(members, "Assume exactly one"))
+  expect asked(tab) == [
+    "How many books can one member borrow? Can it be none?",
+    "How many due dates can one member–book pair have, where members borrow books? Can it be none?",
+  ]
+  mark_word(tab, 2, "again")
+  expect reasons(tab) == ["Set aside. It disagrees with what's said. Sentence 2 says “again”."]
+  expect not column(database(tab), "member_book", "book_id").is_unique
+}
+
+test "an assumption can close a ring, travels in the file, and waits while its verb is unmarked" {
+  set_time_limit(2m)
+  tab = open_marked(
+    "Every employee works in exactly one department. Departments are run by employees.",
+    [(1, "employee"), (1, "department"), (1, "works in"), (2, "are run by"), (1, "exactly one")],
+  )
+  tab.click(
+    in_row("How many employees can one department be run by? Can it be none?", "Assume exactly one")
+  )
+  assumed = database(tab)
+  expect deferred(assumed) == ["department_id", "employee_id"]
+  expect column(assumed, "department", "employee_id").note
+    == "OPEN: ASSUMED: “are run by” (2), an assumption"
+
+  choose(tab, "Save as a file for a mentor")
+  other = open_tab("/", browser: "mentor")
+  other.add_file(
+    "staff.brief.json",
+    "application/json",
+    (tab.downloads().last()?.text() else "").bytes,
+  )
+  other.click("New brief")
+  other.type(css("input[type=file]"), "staff.brief.json")
+  expect database(other) == assumed
+
+  tab.click(marked(2, "are run by"))
+  tab.click("Remove mark")
+  expect reasons(tab) == ["Set aside. Its count is out of the design."]
+  expect emailed(tab) == ["1. How many employees can work in the same department? Can it be none?"]
+  expect deferred(database(tab)).is_empty()
+}
+
+fn deferred(script: Database) -> List<Text> {
+  script.tables.flat_map(table => table.columns.filter(it => it.is_deferred).map(it => it.name))
+}
