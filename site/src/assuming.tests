@@ -217,3 +217,48 @@ test "an assumption can close a ring, travels in the file, and waits while its v
 fn deferred(script: Database) -> List<Text> {
   script.tables.flat_map(table => table.columns.filter(it => it.is_deferred).map(it => it.name))
 }
+
+test "confirming turns an assumption into the client's answer, and leaves its column as it was" {
+  tab = open_tab("/")
+  tab.click(in_row("{borrowers} Can it be none?", "Assume none or one"))
+  assumed = column(database(tab), "pupil", "instrument_id")
+  tab.click("Confirm")
+  note = "“may” (9), “borrow” (9), “at most one” (9), the client's answer"
+  expect column(database(tab), "pupil", "instrument_id") == Column { ..assumed, note }
+  expect tab.texts(css(".slip li span")) == ["{borrowers} None or one."]
+  tab.click("Withdraw")
+  expect asked(tab).size == 7 and tab.count(css(".assumption")) == 0
+}
+
+test "another answer sets an assumption aside with no dispute, until it's withdrawn" {
+  tab = open_tab("/")
+  tab.click("Assume only once")
+  assumed = database(tab)
+  expect assumed.tables.flat_map(table => table.uniques)
+    == [sql_reader.Unique { columns: ["pupil_id", "class_id"], note: "ASSUMED: an assumption" }]
+  expect emailed(tab).last() == "7. {attending} Only once."
+
+  tab.click(in_row("{attending} Only once.", "more than once"))
+  expect database(tab).tables.all(table => table.uniques.is_empty())
+  expect tab.count(css(".question.disputed")) == 1 and emailed(tab).size == 6
+  expect reasons(tab)
+    == ["Set aside. It disagrees with what's said. The client answered “more than once”."]
+  expect tab.texts(css(".assumption button")) == ["Drop"] and tab.is_disabled("Confirm all")
+
+  tab.click("Withdraw")
+  expect database(tab) == assumed
+}
+
+test "another answer can be written in, and an assumption stays for the bound that it leaves" {
+  tab = open_tab("/")
+  tab.click(in_row("{borrowers} Can it be none?", "Assume none or one"))
+  expect tab.texts(css(".assumption .answers button"))
+    == ["exactly one", "one or more", "none, one or several", "Other…"]
+  tab.click(css(".assumption button", text: "Other…"))
+  tab.type("Most", "Only one")
+  tab.click("Record answer")
+  expect tab.texts(css(".slip li span")) == ["{borrowers} At most one."]
+  expect in_force(tab) == ["{borrowers} None or one."]
+  expect tab.texts(css(".assumption .answers button"))
+    == ["at least one", "possibly none", "Other…"]
+}

@@ -193,3 +193,14 @@ pub fn assume(edit brief: Brief, made: Assumption) {
   if refusal(brief, made) is some(reason) { fail reason }
   brief.put_assumption(made)
 }
+
+// One that's set aside can't be confirmed, since as an answer it might overrule the client.
+pub fn confirm(edit brief: Brief, assumed: Assumption) {
+  claim is_in_force(old brief, assumed) or identical(brief, old brief)
+
+  if in_force_on(brief, assumed.topic).has(assumed) { brief.turn_into_answer(assumed) }
+}
+
+pub fn confirm_all(edit brief: Brief) {
+  for assumed in in_force(brief) { brief.turn_into_answer(assumed) }
+}

@@ -116,3 +116,31 @@ test "no assumption makes or settles a dispute, or changes how a mark stands" (
     == questions.questions(plain).filter(it => it.tally.is_disputed)
   expect brief.marks.all(it => questions.standing(brief, it) == questions.standing(plain, it))
 }
+
+test "confirming one or all changes no table or question, and loses nothing that was said" (
+  picks: Picks,
+  changes: Changes,
+  guesses: Guesses,
+) {
+  brief = helpers.guessed_at(picks, changes, guesses)
+  for assumed in brief.assumptions {
+    var one = copy brief
+    confirm(edit one, assumed)
+    expect_confirmed(brief, one, in_force(brief).filter(it => it == assumed))
+  }
+
+  var all = copy brief
+  confirm_all(edit all)
+  expect_confirmed(brief, all, in_force(brief))
+  expect in_force(all).is_empty()
+}
+
+fn expect_confirmed(before: Brief, after: Brief, confirmed: [Assumption]) {
+  expect design.tables(after) == design.tables(before)
+  expect questions.questions(after) == questions.questions(before)
+  expect after.assumptions == before.assumptions.filter(it => not confirmed.has(it))
+  expect after.answers.map(it => (it.topic, it.quantity))
+    == before.answers.map(it => (it.topic, it.quantity))
+      + confirmed.map(it => (it.topic, it.quantity))
+  expect before.marks.all(mark => after.is_overruled(mark) == before.is_overruled(mark))
+}

@@ -251,6 +251,14 @@ pub fn Brief.drop_assumption(edit self, dropped: Assumption) {
   @assumptions.retain(other => other != dropped)
 }
 
+pub fn Brief.turn_into_answer(edit self, assumed: Assumption) {
+  claim identical(self, Brief { ..old self, answers: @answers, assumptions: (old @assumptions).filter(it => it != assumed) })
+  claim is_said(self, assumed.topic, assumed.quantity)
+
+  @drop_assumption(assumed)
+  @answer(assumed.topic, assumed.quantity)
+}
+
 pub fn Brief.without_assumptions(self) -> Brief { Brief { ..self, assumptions: [] } }
 
 pub fn Brief.add_comment(edit self, comment: Comment) {

@@ -1,6 +1,6 @@
 // Which counts the client has to be asked about.
 import ./assumptions { given, matters }
-import ./brief { Brief, Mark }
+import ./brief { Assumption, Brief, Mark }
 import ./meaning { Topic }
 import ./outline { is_counted }
 import ./quantity {
@@ -95,6 +95,13 @@ pub fn choices(brief: Brief, question: Question) -> List<Quantity> {
   }
 
   offered
+}
+
+// The answers to offer in place of an assumption that's in force.
+pub fn alternatives(brief: Brief, assumed: Assumption) -> List<Quantity> {
+  known = unsettled(assumed.topic, brief.said(assumed.topic)) else return []
+  unassumed = Question { topic: assumed.topic, tally: known, is_fewest_disputed: false }
+  choices(brief, unassumed).filter(choice => choice != assumed.quantity)
 }
 
 // How a mark stands in the design, which the letter shows.
