@@ -10,6 +10,7 @@ with test_tabs
 const borrowers = "How many pupils can borrow the same instrument?"
 const classes = "Must every pupil attend at least one class?"
 const attending = "Can the same pupil attend the same class more than once?"
+const for_properties = "Assume “exactly one” for the properties"
 
 fn asked(tab: BrowserTab) -> List<Text> { tab.texts(css(".question h3")) }
 
@@ -140,6 +141,8 @@ test "two that disagree after a merge are both set aside, until one is dropped" 
     "Set aside. It disagrees with the assumption “exactly one”.",
   ]
   expect asked(tab) == ["{phones} Can it be none?"] and tab.count(css(".question.disputed")) == 0
+  tab.click(for_properties)
+  expect tab.screen().contains("Nothing was assumed.") and reasons(tab).size == 2
 
   tab.click(in_row("{phones} Exactly one.", "Drop"))
   expect column(database(tab), "teacher_phone", "phone").note.starts_with("ASSUMED: ")
@@ -167,6 +170,12 @@ test "a pair that comes more than once can't be assumed to have a single end" {
   expect tab.has_text(role(:alert), "Sentence 2 says “again”.") and in_force(tab).is_empty()
   tab.click(in_row(members, "Assume one or more"))
   expect in_force(tab) == ["How many members can borrow the same book? One or more."]
+  tab.click(for_properties)
+  expect emailed(tab) == [
+    "1. How many books can one member borrow? Can it be none?",
+    "2. Each member–book pair has exactly one due date, where members borrow books.",
+    "3. How many members can borrow the same book? One or more.",
+  ]
 }
 
 test "an end that's assumed to be single doesn't keep 'again' from being marked" {
@@ -261,4 +270,74 @@ test "another answer can be written in, and an assumption stays for the bound th
   expect in_force(tab) == ["{borrowers} None or one."]
   expect tab.texts(css(".assumption .answers button"))
     == ["at least one", "possibly none", "Other…"]
+}
+
+test "one button assumes 'exactly one' for the example's properties, in one step of Undo" {
+  tab = open_tab("/")
+  tab.click(for_properties)
+  expect tab.is_visible("Assumed “exactly one” for 3 properties.")
+  script = database(tab)
+  for (table, name) in [
+    ("class", "title"), ("tutor", "email_address"), ("instrument", "serial_number"),
+  ] {
+    found = column(script, table, name)
+    expect found.is_required
+      and found.note.starts_with("ASSUMED: ")
+      and not found.note.contains("OPEN")
+  }
+
+  expect emailed(tab) == [
+    "1. How many teachers can one class be taught by?",
+    "2. {classes}",
+    "3. {borrowers} Can it be none?",
+    "4. {attending}",
+    "5. Each class has exactly one title.",
+    "6. Each tutor has exactly one email address.",
+    "7. Each instrument has exactly one serial number.",
+  ]
+  tab.click("Result")
+  expect tab.is_visible("7 tables · 4 open questions · 3 assumptions")
+  expect tab.attribute(css("ol.stated"), "start") == "5"
+  tab.click("Close")
+
+  tab.click("Undo")
+  expect asked(tab).size == 7 and tab.count(css(".assumption")) == 0 and tab.is_disabled("Undo")
+}
+
+test "the button skips what would be refused, and 'Confirm all' is one step too" {
+  set_time_limit(2m)
+  tab = open_marked(
+    "An invoice has a due date, a total and up to two references. It may have a note.",
+    [(1, "invoice"), (1, "due date"), (1, "total")],
+  )
+
+  // The form takes these two for things.
+  for (sentence, name) in [(1, "references"), (2, "note")] {
+    tab.click(word(sentence, name))
+    tab.click(role(:radio, "Property"))
+    tab.click("Mark it")
+  }
+
+  select(tab, 1, "up", "two")
+  tab.click("Mark it")
+  mark_word(tab, 2, "may")
+  tab.click(for_properties)
+  expect tab.is_visible("Assumed “exactly one” for 2 properties.")
+  expect emailed(tab) == [
+    "1. Must every invoice have at least one reference?",
+    "2. Can one invoice have more than one note?",
+    "3. Each invoice has exactly one due date and exactly one total.",
+  ]
+
+  assumed = database(tab)
+  tab.click("Confirm all")
+  expect tab.count(css(".slip li")) == 2 and tab.count(css(".assumption")) == 0
+  expect definitions(database(tab)) == definitions(assumed)
+  tab.click("Undo")
+  expect database(tab) == assumed
+}
+
+// Each table's name and columns, without their comments.
+fn definitions(script: Database) -> List<(Text, List<Column>)> {
+  script.tables.map(table => (table.name, table.columns.map(it => Column { ..it, note: "" })))
 }

@@ -47,7 +47,8 @@ fn expect_cards(tab: BrowserTab, drawn: Picture) {
     expect tab.texts(css("{within} .name")) == rows.map(row => row.name)
     expect written(tab, "{within} .keys") == rows.map(row => row.keys).filter(it => it != "")
     expect written(tab, "{within} .detail") == rows.map(row => row.detail).filter(it => it != "")
-    expect tab.count(css("{within} .assumed")) == ([card.is_assumed] + rows.map(row => row.is_assumed)).count(it => it)
+    expect tab.count(css("{within} .assumed"))
+      == ([card.is_assumed] + rows.map(row => row.is_assumed)).count(it => it)
     expect tab.texts(css("{within} .flag")).join("")
       == ([card.status] + rows.map(row => row.status))
         .map(status => match status {
@@ -75,7 +76,8 @@ fn expect_lines(tab: BrowserTab, drawn: Picture) {
 }
 
 fn expect_end(tab: BrowserTab, selector: Str, end: End) {
-  expect tab.texts(css("{selector}.{end.status.name} text")) == [if end.is_assumed { "{end.label} A" } else { end.label }]
+  expect tab.texts(css("{selector}.{end.status.name} text"))
+    == [if end.is_assumed { "{end.label} A" } else { end.label }]
   for (symbol, is_due) in [
     ("several", end.is_several == true),
     ("single", end.is_several == false),

@@ -20,7 +20,8 @@ pub spec fn shows_table(brief: Brief, card: Card, table: Table, name: Str) -> Bo
     and card.name == name
     and (card.unique is not none) == table.has_unique_pair
     and shows_recurring(brief, card)
-    and card.is_assumed == (table.concept is :relationship(link) and rests_on_assumption(brief, :recurrence(link)))
+    and card.is_assumed
+      == (table.concept is :relationship(link) and rests_on_assumption(brief, :recurrence(link)))
     and card.rows.size == table.columns.size
     and every i in 0..card.rows.size {
       shows_column(brief, card.rows[i], table, table.columns[i], names.of_columns(table)[i])

@@ -8,9 +8,10 @@ import ./schema { Column }
 // An end that's assumed to be single takes its pair's recurring out of the design, as that answer
 // would.
 pub spec fn is_in_force(brief: Brief, assumed: Assumption) -> Bool {
-  is_unopposed(brief, assumed) and if assumed.topic is :recurrence(link) {
-    not is_assumed_single(brief, :forward(link)) and not is_assumed_single(brief, :backward(link))
-  }
+  is_unopposed(brief, assumed)
+    and if assumed.topic is :recurrence(link) {
+      not is_assumed_single(brief, :forward(link)) and not is_assumed_single(brief, :backward(link))
+    }
 }
 
 pub spec fn rests_on_assumption(brief: Brief, topic: Topic) -> Bool {
@@ -18,8 +19,9 @@ pub spec fn rests_on_assumption(brief: Brief, topic: Topic) -> Bool {
 }
 
 pub spec fn column_rests_on_assumption(brief: Brief, column: Column) -> Bool {
-  column.role is not :id(_)
-    and any it in brief.assumptions { it.topic.concept() == column.concept() and is_in_force(brief, it) }
+  column.role is not :id(_) and any it in brief.assumptions {
+    it.topic.concept() == column.concept() and is_in_force(brief, it)
+  }
 }
 
 pub spec fn is_assumed_single(brief: Brief, end: Topic) -> Bool {

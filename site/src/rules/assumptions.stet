@@ -7,7 +7,7 @@ import ./assumption_spec {
 import ./brief { Assumption, Brief }
 import ./meaning { Concept, Topic }
 import ./outline { has_own_property, is_counted }
-import ./quantity { Quantity, are_disputed, are_single, disagree, tally }
+import ./quantity { Quantity, are_disputed, are_single, disagree, exactly_one, tally }
 import ./schema { Column }
 
 // Why an assumption is refused, or set aside.
@@ -192,6 +192,23 @@ pub fn assume(edit brief: Brief, made: Assumption) {
 
   if refusal(brief, made) is some(reason) { fail reason }
   brief.put_assumption(made)
+}
+
+// What the button for properties assumes. A property that has no question has no missing bound.
+pub fn for_properties(brief: Brief) -> List<Assumption> {
+  claim every made: Assumption {
+    result.has(made)
+      == (made.topic is :property(_)
+        and made.quantity == exactly_one
+        and refusal(brief, made) is none
+        and every it in brief.assumptions { it.topic != made.topic })
+  }
+
+  outline.properties(brief)
+    .map(property => Assumption { topic: :property(property), quantity: exactly_one })
+    .filter(
+      made => brief.assumptions.all(it => it.topic != made.topic) and refusal(brief, made) is none
+    )
 }
 
 // One that's set aside can't be confirmed, since as an answer it might overrule the client.

@@ -252,7 +252,12 @@ pub fn Brief.drop_assumption(edit self, dropped: Assumption) {
 }
 
 pub fn Brief.turn_into_answer(edit self, assumed: Assumption) {
-  claim identical(self, Brief { ..old self, answers: @answers, assumptions: (old @assumptions).filter(it => it != assumed) })
+  claim identical(self, Brief {
+    ..old self,
+    answers: @answers,
+    assumptions: (old @assumptions).filter(it => it != assumed),
+  })
+
   claim is_said(self, assumed.topic, assumed.quantity)
 
   @drop_assumption(assumed)

@@ -10,7 +10,13 @@ import ./schema { Role, Rule, Table }
 
 // `part` is a name such as "pupil" for a table, or "pupil.name" for a column. A constraint that has
 // a reason of its own is a part too, such as "team.coach_id DEFERRED".
-pub data Origin { key part: Text, concept: Concept, rule: Rule?, is_unique_pair: Bool = false, is_assumed_ring: Bool = false }
+pub data Origin {
+  key part: Text,
+  concept: Concept,
+  rule: Rule?,
+  is_unique_pair: Bool = false,
+  is_assumed_ring: Bool = false,
+}
 
 pub fn origins(brief: Brief, tables: [Table]) -> List<Origin> {
   assumed = keys_on_assumed_rings(brief, tables)
@@ -23,7 +29,12 @@ pub fn origins(brief: Brief, tables: [Table]) -> List<Origin> {
       found.push(Origin { part: "{title}.{name}", concept: column.concept(), rule: column.rule })
       if rings.is_deferred(tables, table.concept, column) {
         part = "{title}.{name} DEFERRED"
-        found.push(Origin { part, concept: column.concept(), rule: :ring_of_keys, is_assumed_ring: assumed.has(column.role) })
+        found.push(Origin {
+          part,
+          concept: column.concept(),
+          rule: :ring_of_keys,
+          is_assumed_ring: assumed.has(column.role),
+        })
       }
     }
 

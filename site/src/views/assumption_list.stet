@@ -13,7 +13,13 @@ pub view AssumptionList() {
   <section class="assumptions" aria-label="Your assumptions">
     <header>
       <h2>"Your assumptions"</h2>
-      <button class="small" disabled={work.assumed.is_empty()} on.click={work.change(brief => assumptions.confirm_all(edit brief))}>"Confirm all"</button>
+      <button
+        class="small"
+        disabled={work.assumed.is_empty()}
+        on.click={work.change(brief => assumptions.confirm_all(edit brief))}
+      >
+        "Confirm all"
+      </button>
     </header>
     <ul class="notes-list" tabindex="-1">
       // Those in force come first.
@@ -39,9 +45,16 @@ view AssumptionCard(assumed: Assumption) {
       if is_in_force { <Alternatives assumed={assumed}/> } else { <WhySetAside assumed={assumed}/> }
     </div>
     if is_in_force {
-      <button class="small" on.click={work.change(brief => assumptions.confirm(edit brief, assumed))}>"Confirm"</button>
+      <button
+        class="small"
+        on.click={work.change(brief => assumptions.confirm(edit brief, assumed))}
+      >
+        "Confirm"
+      </button>
     }
-    <button class="small ghost" on.click={work.change(brief => brief.drop_assumption(assumed))}>"Drop"</button>
+    <button class="small ghost" on.click={work.change(brief => brief.drop_assumption(assumed))}>
+      "Drop"
+    </button>
   </li>
 }
 
@@ -57,12 +70,20 @@ view Alternatives(assumed: Assumption) {
   if @is_writing {
     <CountForm source={:answer} on.choose={record(value)} on.cancel={@is_writing = false}/>
   } else {
-    <CountButtons source={:answer} topic={assumed.topic} offered={questions.alternatives(work.brief, assumed)} on.choose={record(value)} on.other={@is_writing = true}/>
+    <CountButtons
+      source={:answer}
+      topic={assumed.topic}
+      offered={questions.alternatives(work.brief, assumed)}
+      on.choose={record(value)}
+      on.other={@is_writing = true}
+    />
   }
 }
 
 pub view WhySetAside(assumed: Assumption) {
   reason = assumptions.objection(work.brief, assumed) else return
 
-  <p class="evidence"><strong>"Set aside. "</strong>{wording.objection(work.brief, assumed, reason)}</p>
+  <p class="evidence">
+    <strong>"Set aside. "</strong>{wording.objection(work.brief, assumed, reason)}
+  </p>
 }

@@ -5,14 +5,22 @@ import /site/src/rules/quantity { Quantity }
 import /site/src/rules/wording
 import ./fields { BoundsFields }
 
-pub table Source | lead: Str | label: Str | css_class: Literal {
-  answer | "Client says" | "The client's answer" | "answers"
-  assumption | "Or assume" | "Your assumption" | "guesses"
+pub table Source | lead: Str     | label: Str            | css_class: Literal {
+  answer         | "Client says" | "The client's answer" | "answers"
+  assumption     | "Or assume"   | "Your assumption"     | "guesses"
 }
 
-pub view CountButtons(source: Source, topic: Topic, offered: [Quantity], on.choose: Quantity, on.other) {
+pub view CountButtons(
+  source: Source,
+  topic: Topic,
+  offered: [Quantity],
+  on.choose: Quantity,
+  on.other,
+) {
   // The two rows have the same words, and a screen reader may reach a button without its row.
-  fn spoken(words: Str) -> Text? { if source == :assumption { "Assume {words}" } else { none } }
+  fn spoken(words: Str) -> Text? {
+    if source == :assumption { "Assume {words}" } else { none }
+  }
 
   <div class={source.css_class} role="group" aria-label={source.label}>
     {source.lead}
@@ -21,7 +29,9 @@ pub view CountButtons(source: Source, topic: Topic, offered: [Quantity], on.choo
       <button class="small" aria-label={spoken(words)} on.click={on.choose(choice)}>{words}</button>
     }
     if topic is not :recurrence(_) {
-      <button class="small ghost" aria-label={spoken("other…")} on.click={on.other()}>"Other…"</button>
+      <button class="small ghost" aria-label={spoken("other…")} on.click={on.other()}>
+        "Other…"
+      </button>
     }
   </div>
 }

@@ -1,6 +1,8 @@
 // Draws the tables as an entity-relationship diagram, in crow's foot notation.
 import /site/src/drawing/layout { Frame, Point }
-import /site/src/drawing/picture { Card, End, Line, Row, Status, badge_room, flag_width, heading_height, row_height }
+import /site/src/drawing/picture {
+  Card, End, Line, Row, Status, badge_room, flag_width, heading_height, row_height,
+}
 import /site/src/rules/meaning { Concept }
 import /site/src/rules/wording
 import /site/src/state/spotlight
@@ -59,7 +61,12 @@ view TableCard(card: Card, frame: Frame) {
     if (card.status != :settled or card.is_assumed) and card.concept is :relationship(link) {
       <Traceable class="recurring {card.status.name}" concept={card.concept}>
         <title>{wording.how_many(work.brief, :recurrence(link))}</title>
-        <Flags status={card.status} is_assumed={card.is_assumed} x={frame.width - 15} y={heading_height / 2}/>
+        <Flags
+          status={card.status}
+          is_assumed={card.is_assumed}
+          x={frame.width - 15}
+          y={heading_height / 2}
+        />
       </Traceable>
     }
     for index, row in card.drawn_rows() key index {
@@ -80,15 +87,15 @@ view ColumnRow(row: Row, top: Int, width: Int) {
     <rect width={width} height={row_height}/>
     <text class="keys" x="8" y="14.5">{row.keys}</text>
     <text class="name" x="38" y="15">{row.name}</text>
-    <text class="detail" x={width - 10 - flags_width} y="15">
-      {row.detail}
-    </text>
+    <text class="detail" x={width - 10 - flags_width} y="15">{row.detail}</text>
     <Flags status={row.status} is_assumed={row.is_assumed} x={width - 15} y={row_height / 2}/>
   </Traceable>
 }
 
 view Flags(status: Status, is_assumed: Bool, x: Int, y: Int) {
-  if status != :settled { <Flag status={status} x={x - badge_room(is_assumed)} y={y}/> }
+  if status != :settled {
+    <Flag status={status} x={x - badge_room(is_assumed)} y={y}/>
+  }
   if is_assumed {
     <g class="assumed" transform="translate({x} {y})">
       <path d="M-6.5 -6.5h13v13h-13Z"/>

@@ -13,3 +13,6 @@
 
 .evidence strong { color: var(--flag); }
 .refusal.refusal { margin-top: 0.35rem; font-size: 0.87rem; }
+
+.shortcut { display: flex; justify-content: end; margin-top: 0.3rem; }
+.shortcut button { border: 1px dashed var(--assumed); box-shadow: none; }

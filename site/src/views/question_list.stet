@@ -1,5 +1,6 @@
 // The questions for the client, each with buttons that record the answer or an assumption.
 import icons { Icon }
+import widgets/toasts
 import /site/src/rules/assumptions
 import /site/src/rules/brief { Assumption }
 import /site/src/rules/quantity { Quantity }
@@ -18,7 +19,16 @@ pub view QuestionList() {
       <Icon name={icons.circle_check}/>"Every quantity in what you've marked is settled."
     </p>
   } else if work.open_questions.is_empty() {
-    <p class="nothing">"No questions are left, but the client has yet to confirm what's assumed."</p>
+    <p class="nothing">
+      "No questions are left, but the client has yet to confirm what's assumed."
+    </p>
+  }
+  if work.open_questions.any(question => question.topic is :property(_)) {
+    <div class="shortcut">
+      <button class="small" on.click={assume_for_properties()}>
+        "Assume “exactly one” for the properties"
+      </button>
+    </div>
   }
   <ol class="notes-list" tabindex="-1">
     for index, question in work.open_questions {
@@ -26,6 +36,21 @@ pub view QuestionList() {
     }
   </ol>
   <AssumptionList/>
+}
+
+fn assume_for_properties() {
+  made = assumptions.for_properties(work.brief)
+  if made.is_empty() {
+    return toasts.show(
+      "Nothing was assumed. Each property that's asked about has an assumption already, or can't be “exactly one”."
+    )
+  }
+
+  work.change(brief => {
+    for it in made { brief.put_assumption(it) }
+  })
+
+  toasts.show("Assumed “exactly one” for {made.size.with_noun("property", "properties")}.")
 }
 
 view QuestionCard(number: Int, question: Question) {
@@ -89,7 +114,9 @@ view QuestionCard(number: Int, question: Question) {
         }
       }
       if @refused is some(made) and assumptions.refusal(work.brief, made) is some(reason) {
-        <p class="refusal danger" role="alert">"That can't be assumed. {wording.objection(work.brief, made, reason)}"</p>
+        <p class="refusal danger" role="alert">
+          "That can't be assumed. {wording.objection(work.brief, made, reason)}"
+        </p>
       }
     </div>
   </li>

@@ -124,7 +124,8 @@ view Story(concept: Concept) {
 }
 
 view Assumed(concept: Concept) {
-  live listed = assumptions.once_each(work.brief.assumptions.filter(it => it.topic.concept() == concept))
+  live listed =
+    assumptions.once_each(work.brief.assumptions.filter(it => it.topic.concept() == concept))
 
   if @listed.is_empty() { return }
   <h4>"You assumed"</h4>
