@@ -95,7 +95,20 @@ pub fn statements(brief: Brief) -> List<Statement> {
       == (brief.assumptions.has(it) and is_in_force(brief, it))
   }
 
-  assumed = assumptions.in_force(brief)
+  grouped(assumptions.in_force(brief))
+}
+
+fn grouped(assumed: [Assumption]) -> List<Statement> {
+  claim every it in assumed {
+    any statement in result { states(statement, it) }
+  }
+
+  claim every statement in result {
+    every it: Assumption {
+      if states(statement, it) { assumed.has(it) }
+    }
+  }
+
   singles = assumed.filter_map(property_of_exactly_one)
   owners(singles).map(owner => Statement.one_each(owner, singles.filter(it => it.owner == owner)))
     + assumed.filter(it => property_of_exactly_one(it) is none).map(it => Statement.other(it))
