@@ -31,7 +31,19 @@ An assumption is the developer's, and is never "said". It's **in force** while i
 - Every missing quantity reaches the client, as a question or as a stated assumption. Whatever rests on an assumption is labelled so.
 - Confirming changes no table, column or constraint. With no assumption in force, the design and the questions follow from what's said alone.
 
+### Proved of assumptions, for every brief
+
+- One is in force exactly as defined above. A new one is refused exactly when its count is out of the design or disputed, it disagrees with what's said, or it gives no missing bound, and then nothing changes. Otherwise it replaces just those on its count that are the same or disagree.
+- What the client said is required, optional, single or several stays so, and a pair that's said to recur isn't held to one row by an assumption. A count is disputed with the assumptions exactly when it is without them, and is then asked about as a dispute.
+- A count that the client left open has a question, or an assumption among the email's statements. For a pair's recurring, that may be "only one" at an end. The statements cover just the assumptions in force, and the email has each, numbered on from the questions.
+- A column that rests on an assumption says ASSUMED in the SQL. A row, a line's end or a pair is marked as assumed in the diagram's data exactly when it rests on one.
+- The button for properties picks just those that have no assumption and wouldn't be refused. A merge keeps every assumption, and moves it as it does an answer.
+
+Only tested: that confirming changes no table, column or constraint; the statements' words and order; which reason is given; the SQL's list of assumptions, and its labels on a pair's UNIQUE, a ring and the application's list; the citations; and all that the page shows of them.
+
 ### Proved of the design, for every brief
+
+Where this section and the next derive a table, a constraint, a flag or a question from what's "said" or "given", the assumptions in force count with it.
 
 - **Every table and column traces to a marked phrase.** Each one stands for a thing, a property or a relationship that has a mark, and every mark is on words that are in the letter.
 - **Each keeps the design rule that it cites,** of those that the Trace tab lists. So "Linking table" and "Several values" are keyed by their two columns, and "Details of a pair" by an id. The rules' English text is matched to these claims by hand, in site/src/rules/design_spec.stet.
@@ -88,4 +100,4 @@ The proofs are about calls that return. That deriving the diagram and the SQL ne
 
 site/src/rules has the rules, and site/src/drawing lays out the diagram. Neither knows about the page. The design and the diagram are proved against design_spec.stet and picture_spec.stet, rings.stet finds the keys to defer, and harms.stet has what must never happen under any design rule. site/src/state has what's saved and selected, and site/src/views draws it.
 
-The page uses Stet's look, panes, zoomable, data_table, code_view, undo, dialogs, menus, tabs, toasts, tooltips, shortcuts, floating panels, avatars, icons and file button. It leaves out the combobox, since its lists are short enough for a select. The glossary and the questions aren't data tables, since they're short lists of controls with nothing to sort.
+The page uses Stet's look, panes, zoomable, data_table, code_view, undo, dialogs, menus, tabs, toasts, tooltips, shortcuts, floating panels, avatars, icons and file button. It leaves out the combobox, since its lists are short enough for a select. The glossary, the questions and the assumptions aren't data tables, since they're short lists of controls with nothing to sort.
