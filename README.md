@@ -12,7 +12,7 @@ It's a web page with no server, written in Stet. Stet's pages are experimental, 
 
 The page opens on a half-done example. **New brief** takes a letter of your own, or one to practice on.
 
-1. **Mark.** Click a word or drag across a phrase, and say what it is. With the keyboard, use the arrows, Shift and Enter. The form suggests a meaning, which you accept or change.
+1. **Mark.** Click a word or drag across a phrase, and say what it is. With the keyboard, use the arrows, Shift and Enter. The form suggests a meaning, which you accept or change. If a property is how the client knows one from another, tick **Tells them apart**.
 2. **Merge.** Phrases with the same name are one thing. Plurals and common synonyms are matched as you mark them, and the **Glossary** merges or renames the rest.
 3. **Trace.** Click any part of the diagram to see its sentences and the design rule that made it. With the keyboard, use the **Trace** tab.
 4. **Review.** A built-in **Mentor** points out likely mistakes. A person can comment on any mark too: save the brief as a file from the menu under its title, and have them open it in **New brief**.
@@ -30,6 +30,12 @@ An assumption is the developer's, and is never "said". It's **in force** while i
 - An assumption never overrules or hides anything that the client said, and never settles or makes a dispute, even in someone else's file.
 - Every missing quantity reaches the client, as a question or as a stated assumption. Whatever rests on an assumption is labelled so.
 - Confirming changes no table, column or constraint. With no assumption in force, the design and the questions follow from what's said alone.
+
+A **tick** says that a property tells things apart, and makes its column NOT NULL and UNIQUE. It belongs to the property, so all of its marks show it, it goes with the last of them, and a merge is ticked if either side was. It starts off and is never suggested. These must always hold:
+
+- A property's column is UNIQUE only if that property is ticked, and the diagram and the SQL agree on which columns are unique.
+- With nothing ticked, the design and the questions follow from the marks, the answers and the assumptions alone.
+- A tick is no quantity, and is never "said". Quantities are never silently filled in, so **a ticked column is NOT NULL only once "at least one" is said or assumed.** While its fewest is unsaid, disputed or none, it's just UNIQUE, any question stays, and its form and its trace say why.
 
 ### Proved of assumptions, for every brief
 
@@ -82,6 +88,8 @@ The proofs are about calls that return. That deriving the diagram and the SQL ne
 - A property whose count is open is drawn as one column, flagged, under a stated design rule. It gets a table once it's said to have several values.
 - A property is counted in "values of “…”" if it's yes-or-no, or if its name has one of the words for, in, on, at, to, by, per, from or with. Any other name gets a plural by rule of thumb, so "date paid" and "notes about diet" still read badly, and so does a thing with such a name. A type goes with its property's last mark, so an answer that outlasts the mark is worded by the name alone.
 - A column keeps its type until another is picked in the form. If a merge in the Glossary or by the mentor brings two properties together, the one that's marked first in the letter gives the type.
+- A ticked property that has several values keeps its table of values, where the value is UNIQUE, so no two owners share one. A pair's ticked property doesn't say whether the pair can recur. A yes-or-no can be ticked like any other, though that leaves room for just two rows.
+- The box shows the tick of the property that the form names, until it's clicked, and is saved as shown. A property's only mark takes the tick along to a new name or owner. One of several marks leaves it behind. A tick that's out of the design is kept, and can still be cleared.
 - An answer overrules only the marks that it was chosen over, which are then struck out. Withdrawing it brings them back.
 - A new assumption has to give a bound that the client would be asked for: the fewest, or whether there can be more than one. So a limit alone can't be assumed once "several" is said. But "several" gives no limit, so "from one to five" stays in force if the client later says "one or more".
 - An end that's assumed to be single ends the question of whether its pair can recur, as that answer would, and sets aside any assumption about that. What the client says of recurring can still be marked, and is still cited. Their "more than once" counts against "only one" even while it's out of the design.
