@@ -27,6 +27,8 @@ pub type Brief {
   pub readonly marks: List<Mark> = [],
   pub readonly answers: List<Answer> = [],
   pub readonly assumptions: List<Assumption> = [],
+  // The properties that tell things apart.
+  pub readonly ticked: List<Property> = [],
   pub readonly comments: List<Comment> = [],
   // The ids of the mentor's remarks that have been dismissed.
   pub dismissed: List<Text> = [],
@@ -35,8 +37,15 @@ pub type Brief {
   claim every mark in @marks { mark.span.fits(@sentences) }
   claim every comment in @comments { comment.span.fits(@sentences) }
   claim every i in 1..@marks.size { @marks[i - 1].span.is_before(@marks[i].span) }
+  // A tick goes when its property's last mark does.
+  // allow(slow-guard): deriving the design already looks through the marks for each property.
+  claim every property in @ticked { is_named(@marks, property) }
 
 pub Brief is Json
+
+fn is_named(marks: [Mark], property: Property) -> Bool {
+  marks.any(mark => mark.meaning is :property(marked, _) and marked == property)
+}
 
 pub fn Brief.new(title: Str, text: Str) -> Brief { Brief { title, sentences: letter.split(text) } }
 
@@ -83,12 +92,16 @@ pub fn Brief.put_mark(edit self, span: Span, meaning: Meaning) {
 
 pub fn Brief.remove_mark(edit self, span: Span) {
   // What hung from the mark stays marked, and so do the answers about it.
-  claim identical(self, Brief { ..old self, marks: @marks })
+  claim identical(self, Brief { ..old self, marks: @marks, ticked: @ticked })
   claim every mark in old @marks { mark.span == span or @marks.has(mark) }
   claim every mark in @marks { (old @marks).has(mark) }
   claim @marks.size == old @marks.size - (if old @mark_at(span) is none { 0 } else { 1 })
+  claim every it: Property {
+    @ticked.has(it) == ((old @ticked).has(it) and is_named(@marks, it))
+  }
 
   if @marks.find_where(mark => mark.span == span) is some(index) { @marks.remove(index) }
+  @ticked = @ticked.filter(property => is_named(@marks, property))
 }
 
 // If this is a concept's only mark, all that was said about the concept follows it to its new name.
@@ -98,16 +111,23 @@ pub fn Brief.change_mark(edit self, span: Span, meaning: Meaning) {
   is_only_mark = before.concept() is some(concept) and @marks_of(concept).size == 1
   if is_only_mark and renaming.between(before, meaning) is some(change) { @rename(change) }
   @marks[index].meaning = meaning
+  @ticked = @ticked.filter(property => is_named(@marks, property))
 }
 
 pub fn Brief.rename(edit self, change: Renaming) {
-  // Merging synonyms never loses a mark, an answer, an assumption or a comment.
+  // Merging synonyms never loses a mark, an answer, an assumption, a tick or a comment.
   claim identical(self, Brief {
     ..old self,
     marks: @marks,
     answers: @answers,
     assumptions: @assumptions,
+    ticked: @ticked,
   })
+
+  // A property is ticked just if one of those that became it was.
+  claim every it: Property {
+    @ticked.has(it) == any before in old @ticked { change.of_property(before) == it }
+  }
 
   claim @assumptions.size == old @assumptions.size
   claim @marks.size == old @marks.size and @answers.size == old @answers.size
@@ -142,6 +162,7 @@ pub fn Brief.rename(edit self, change: Renaming) {
   })
 
   @assumptions = @assumptions.map(it => Assumption { ..it, topic: change.of_topic(it.topic) })
+  @ticked = @ticked.map(property => change.of_property(property))
 }
 
 fn renamed(mark: Mark, change: Renaming) -> Mark {
@@ -176,6 +197,18 @@ pub fn Brief.set_type(edit self, property: Property, value_type: ValueType) {
     is_chosen = mark.meaning is :property(marked, _) and marked == property
     Mark { ..mark, meaning: if is_chosen { :property(property, value_type) } else { mark.meaning } }
   })
+}
+
+// A merge can list a property twice, and unticking clears both.
+pub fn Brief.set_tick(edit self, property: Property, is_ticked: Bool) {
+  require is_named(@marks, property)
+
+  claim identical(self, Brief { ..old self, ticked: @ticked })
+  claim every it: Property {
+    @ticked.has(it) == if it == property { is_ticked } else { (old @ticked).has(it) }
+  }
+
+  if is_ticked { @ticked.push_unique(property) } else { @ticked.retain(it => it != property) }
 }
 
 // The answer wins over the marks that disagree with it, and replaces any earlier answer that

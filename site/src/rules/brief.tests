@@ -175,3 +175,47 @@ test "a file carries its assumptions, and one from before there were any still o
   expect json.try_decode<Brief>(json.encode(brief)) == brief
   expect json.try_decode<Brief>(json.encode(brief).replace(`"forward"`, `"recurrence"`)) is none
 }
+
+test "a tick stays while its property has a mark, and goes with the last however that goes" {
+  var brief = library([:property(phone, :text), :property(phone, :text)])
+  brief.set_tick(phone, true)
+  brief.remove_mark(at(0))
+  brief.remove_mark(at(3))
+  expect brief.ticked == [phone]
+
+  if each(true, false) { brief.remove_mark(at(4)) } else { brief.change_mark(at(4), :thing("x")) }
+  brief.put_mark(at(4), :property(phone, :text))
+  expect brief.ticked.is_empty()
+}
+
+test "a merge is ticked if either property was, and one unticking clears it" {
+  (is_kept_ticked, is_merged_ticked) = (each(true, false), each(true, false))
+  other = Property { ..phone, owner: :thing("reader") }
+  var brief = library([:thing("reader"), :property(phone, :text), :property(other, :text)])
+  brief.set_tick(phone, is_kept_ticked)
+  brief.set_tick(other, is_merged_ticked)
+  brief.rename(:thing("reader", "member"))
+  expect brief.ticked.has(phone) == (is_kept_ticked or is_merged_ticked)
+  brief.set_tick(phone, false)
+  expect brief.ticked.is_empty()
+}
+
+test "a pair's tick follows its relationship into a merge" {
+  lending = Relationship { from: "book", verb: "be lent to", to: "member" }
+  reference = Property { owner: :relationship(lending), name: "reference" }
+  var brief = library([:relationship(lending), :property(reference, :text)])
+  brief.set_tick(reference, true)
+  brief.rename(:relationship(lending, borrowing))
+  expect brief.ticked == [Property { ..reference, owner: :relationship(borrowing) }]
+}
+
+test "a file carries its ticks, an older one has none, and one on nothing marked is refused" {
+  var brief = library([:property(phone, :text)])
+  older = json.encode(brief).replace(`"ticked":[],`, "")
+  expect not older.contains("ticked") and json.try_decode<Brief>(older) == brief
+
+  brief.set_tick(phone, true)
+  file = json.encode(brief)
+  expect json.try_decode<Brief>(file)?.ticked == [phone].list()
+  expect json.try_decode<Brief>(file.replace(`"phone"}],"comments"`, `"fax"}],"comments"`)) is none
+}

@@ -103,7 +103,7 @@ fn Renaming.of_relationship(self, link: Relationship) -> Relationship {
   Relationship { from: @of_thing(link.from), verb: link.verb, to: @of_thing(link.to) }
 }
 
-fn Renaming.of_property(self, property: Property) -> Property {
+pub fn Renaming.of_property(self, property: Property) -> Property {
   if self is :property(before, after) and property == before { return after }
   owner: Owner = match property.owner {
     :thing(name) => :thing(@of_thing(name))
