@@ -215,7 +215,8 @@ fn value_table(brief: Brief, property: Property) -> Table {
   claim result.concept == :property(property) and has_role(result, :value(property))
 
   owner = Column { role: :owner(property), rule: :value_table, is_required: true }
-  value = Column { role: :value(property), rule: :value_table, is_required: true }
+  is_unique = brief.ticked.has(property)
+  value = Column { role: :value(property), rule: :value_table, is_required: true, is_unique }
   Table { concept: :property(property), rule: :value_table, columns: [owner, value] }
 }
 
@@ -239,6 +240,7 @@ fn value_columns(brief: Brief, owner: Owner, properties: [Property]) -> List<Col
       role: :value(it),
       rule: :one_column,
       is_required: is_needed(brief, :property(it)),
+      is_unique: brief.ticked.has(it),
     })
 }
 

@@ -129,3 +129,22 @@ test "every property and decided link is stored, and every key points at a table
     expect designed.count(table => table.concept == target and table.columns[0].role is :id(_)) == 1
   }
 }
+
+// A tick fills in no quantity, so the column is required only as was said.
+fn ticked_phone(said: Str, also_said: Str) -> Text {
+  counts = [said, also_said].filter(it => it != "").map(it => count(:property(phone), it))
+  var brief = marked([Meaning.thing("member"), :property(phone, :text)] + counts)
+  brief.set_tick(phone, true)
+  sketch(brief).join(" ")
+}
+
+test ticked_phone {
+  "one", ""         => "member(id! phone!=)"
+  "must", ""        => "member(id! phone!=)"
+  "one", "many"     => "member(id! phone!=)"
+  "", ""            => "member(id! phone?=)"
+  "at most one", "" => "member(id! phone?=)"
+  "must", "may"     => "member(id! phone?=)"
+  "none or one", "" => "member(id! phone=)"
+  "one or more", "" => "member(id!) member_phone(member_id! phone!=)"
+}

@@ -1,5 +1,5 @@
-// What a design has to be, in terms of the marks, the answers and the assumptions in force.
-// design.stet is proved against this, and shares none of its decisions with it.
+// What a design has to be, in terms of the marks, the ticks, the answers and the assumptions in
+// force. design.stet is proved against this, and shares none of its decisions with it.
 import ./assumptions { given, matters }
 import ./brief { Brief }
 import ./meaning { Concept, Property, Relationship, Topic }
@@ -124,10 +124,13 @@ pub spec fn is_founded_column(brief: Brief, home: Concept, column: Column) -> Bo
       and column.concept() == home
       and column.target() is none
       and column.rule == (if home is :thing(_) { :own_id } else { :pair_details })
-      and is_plain_and_required(column)
-    :owner(property) =>
-      is_in_value_table(home, column, property) and column.target() == property.owner.concept()
+      and column.is_required == true
+      and column.is_unique == false
+    :owner(property) => is_in_value_table(home, column, property)
+      and column.target() == property.owner.concept()
+      and column.is_unique == false
     :value(property) => column.target() is none
+      and column.is_unique == brief.ticked.has(property)
       and if are_several(given(brief, :property(property))) {
         is_in_value_table(home, column, property)
       } else {
@@ -144,22 +147,17 @@ pub spec fn is_founded_column(brief: Brief, home: Concept, column: Column) -> Bo
   }
 }
 
-spec fn is_plain_and_required(column: Column) -> Bool {
-  column.is_required == true and column.is_unique == false
-}
-
 spec fn is_in_value_table(home: Concept, column: Column, property: Property) -> Bool {
   home == :property(property)
     and column.concept() == home
     and column.rule == :value_table
-    and is_plain_and_required(column)
+    and column.is_required == true
 }
 
 spec fn is_one_column(brief: Brief, home: Concept, column: Column, property: Property) -> Bool {
   home == property.owner.concept()
     and column.concept() == :property(property)
     and column.rule == :one_column
-    and column.is_unique == false
     and requires_as_given(brief, column, :property(property))
 }
 

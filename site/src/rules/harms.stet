@@ -84,7 +84,7 @@ pub proof fn no_pair_recurs_by_default(brief: Brief, table: Table, link: Relatio
 
   spec times = given(brief, :recurrence(link))
   spec is_held_to_one_row = table.has_unique_pair
-    or any column in table.columns { column.is_unique == true }
+    or any column in table.columns { is_unique_key(column) }
   claim is_held_to_one_row
     == (are_single(times)
       or are_single(given(brief, :forward(link)))
@@ -94,7 +94,7 @@ pub proof fn no_pair_recurs_by_default(brief: Brief, table: Table, link: Relatio
   prove is_founded(brief, table)
   prove every column in table.columns { is_founded_column(brief, table.concept, column) }
   prove every column in table.columns {
-    if column.is_unique == true { has_single_end(brief, link) }
+    if is_unique_key(column) { has_single_end(brief, link) }
   } by {
     unique_only_at_a_single_end(brief, link, column)
   }
@@ -103,10 +103,15 @@ pub proof fn no_pair_recurs_by_default(brief: Brief, table: Table, link: Relatio
   prove table.has_unique_pair == (are_single(times) and not has_single_end(brief, link))
   prove has_role(table, :from_end(link)) and has_role(table, :to_end(link))
   prove if has_single_end(brief, link) {
-    any column in table.columns { column.is_unique == true }
+    any column in table.columns { is_unique_key(column) }
   }
 
   if not is_held_to_one_row { asked_unless_given(brief, :recurrence(link)) }
+}
+
+// A unique property doesn't stop a pair from coming again with another value.
+spec fn is_unique_key(column: Column) -> Bool {
+  column.role is not :value(_) and column.is_unique == true
 }
 
 spec fn has_single_end(brief: Brief, link: Relationship) -> Bool {
@@ -116,7 +121,7 @@ spec fn has_single_end(brief: Brief, link: Relationship) -> Bool {
 proof fn unique_only_at_a_single_end(brief: Brief, link: Relationship, column: Column) {
   require is_founded_column(brief, :relationship(link), column)
 
-  claim if column.is_unique == true { has_single_end(brief, link) }
+  claim if is_unique_key(column) { has_single_end(brief, link) }
 }
 
 // A bound that's missing or disputed always has its question.

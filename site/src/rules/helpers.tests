@@ -136,6 +136,7 @@ pub type Change =
   | assume(u8, Bound)
   | withdraw(u8)
   | unmark(u8)
+  | tick(u8)
   | rename_thing(u8, Awkward)
   | rename_property(u8, Awkward)
 
@@ -161,6 +162,7 @@ pub fn worked_on(picks: Picks, changes: Changes) -> Brief {
       }
       :withdraw(n) => brief.withdraw(nth(brief.answers, n) else continue)
       :unmark(n) => brief.remove_mark(nth(brief.marks, n)?.span else continue)
+      :tick(n) => brief.set_tick(nth(outline.properties(brief), n) else continue, true)
       :rename_thing(n, name) =>
         brief.rename(:thing(nth(outline.things(brief), n) else continue, name.text))
       :rename_property(n, name) => {

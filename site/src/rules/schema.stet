@@ -8,6 +8,7 @@ pub table Rule  | title: Str          | text: Str {
   pair_details  | "Details of a pair" | "A relationship that has properties gets a linking table to hold them, with an id. A pair is held to one row if it's said or assumed that it comes only once, or that one side has only one. The table is flagged for as long as that's an open question."
   value_table   | "Several values"    | "A property that can have several values gets a table, with a row for each different value."
   one_column    | "One column"        | "Any other property is one column. It's flagged for as long as its count is an open question."
+  tells_apart   | "Tells them apart"  | "A property that's ticked is how one is known from another, so no two may share a value, and its column is unique. It's required once it's said or assumed that each has one. Keys still point at the id."
   ring_of_keys  | "Ring of keys"      | "Where required keys lead from a table back to itself, no row could be the first. So each key on the ring is checked at the end of the transaction, and stays required."
 }
 
@@ -50,6 +51,9 @@ pub fn Column.target(self) -> Concept? {
     :to_end(link) => :thing(link.to)
   }
 }
+
+// A key can be unique too, but that follows from a count.
+pub fn Column.tells_apart(self) -> Bool { @role is :value(_) and @is_unique == true }
 
 pub fn Table.has_id(self) -> Bool {
   claim result == any column in @columns { column.role is :id(_) }

@@ -100,8 +100,9 @@ fn column_line(brief: Brief, column: Column, name: Str) -> Line {
   is_open = column.concept()
     .topics()
     .any(topic => matters(brief, topic) and not topic.is_settled_by(design.known(brief, topic)))
+  rule: Rule? = if column.tells_apart() { :tells_apart } else { none }
   cited =
-    labelled(trace.citations(brief, column.concept()), assumptions.is_assumed_column(brief, column))
+    labelled(source(brief, column.concept(), rule), assumptions.is_assumed_column(brief, column))
   Line { code, note: if is_open { "OPEN: {cited}" } else { cited } }
 }
 

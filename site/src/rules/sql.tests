@@ -247,6 +247,13 @@ test "each table and column cites the sentences that name it, and its own rule" 
         rule: column.rule,
       })
 
+      is_ticked = column.role is :value(property) and brief.ticked.has(property)
+      expect found.note.ends_with(". Rule: Tells them apart") == is_ticked
+      if is_ticked {
+        part = "{stored.name}.{found.name} UNIQUE"
+        parts.push(trace.Origin { part, concept: column.concept(), rule: :tells_apart })
+      }
+
       if found.is_deferred {
         part = "{stored.name}.{found.name} DEFERRED"
         is_assumed_ring = (found.key_note else "").ends_with("assumption")
@@ -492,4 +499,40 @@ test "just the assumptions in force are listed, and just what rests on one is la
       }
     }
   }
+}
+
+test "a ticked column is NOT NULL UNIQUE, and cites the rule" {
+  var brief = library([:property(phone, :text), count(:property(phone), "exactly one")])
+  brief.set_tick(phone, true)
+  expect written(brief).contains("""
+    CREATE TABLE member (
+      id SERIAL PRIMARY KEY,       -- Rule: Own id
+      phone TEXT NOT NULL UNIQUE   -- “Some” (4), “Some” (5). Rule: Tells them apart
+    );
+    """)
+}
+
+test "a tick makes its own column UNIQUE, and changes no other constraint and no question" (
+  picks: Picks,
+  changes: Changes,
+  guesses: Guesses,
+  ticks: u16,
+) {
+  var plain = helpers.guessed_at(picks, changes, guesses)
+  for property in copy plain.ticked { plain.set_tick(property, false) }
+  var ticked = copy plain
+  var expected = sql_reader.read(written(plain))
+  for index, table in design.tables(plain) {
+    for position, column in table.columns {
+      :value(property) = column.role else continue
+      edit stored = expected.tables[index].columns[position]
+      expect not stored.is_unique
+      if (ticks >> ((index + position) % 16)) & 1 == 0 { continue }
+      ticked.set_tick(property, true)
+      stored.is_unique = true
+      stored.note.add(". Rule: Tells them apart")
+    }
+  }
+
+  expect sql_reader.read(written(ticked)) == expected
 }

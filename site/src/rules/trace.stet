@@ -27,6 +27,11 @@ pub fn origins(brief: Brief, tables: [Table]) -> List<Origin> {
     for position, name in names.of_columns(table) {
       column = table.columns[position]
       found.push(Origin { part: "{title}.{name}", concept: column.concept(), rule: column.rule })
+      if column.tells_apart() {
+        part = "{title}.{name} UNIQUE"
+        found.push(Origin { part, concept: column.concept(), rule: :tells_apart })
+      }
+
       if rings.is_deferred(tables, table.concept, column) {
         part = "{title}.{name} DEFERRED"
         found.push(Origin {
