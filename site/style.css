@@ -81,7 +81,7 @@ mark.loose { background: none; text-decoration: underline wavy var(--disputed) 1
 .top-bar h1 svg { color: var(--primary-text); }
 
 .floating-panel.mark-panel { --popover-width: 26rem; max-width: calc(100vw - 20px); padding: 0; scroll-padding-bottom: 4rem; }
-.mark-panel :is(select, input) { min-width: 0; width: 100%; }
+.mark-panel :is(select, input:where(:not([type="checkbox"]))) { min-width: 0; width: 100%; }
 .field-pair, .field-trio { display: grid; grid-template-columns: repeat(2, minmax(0, 1fr)); gap: 0.5rem; }
 .field-trio { grid-template-columns: repeat(3, minmax(0, 1fr)); }
 .bound { display: flex; align-items: end; gap: 0.25rem; }

@@ -1,15 +1,9 @@
 import test_tabs { BrowserTab, css, open_blank_tab, open_tab, role }
-import ./page_helpers { choose, mark_word, marks, paste_letter, table_names }
+import ./page_helpers { choose, mark_word, marks, open_file, paste_letter, table_names }
 
 with test_tabs
 
 fn title(tab: BrowserTab) -> Text { tab.texts(css("#brief-menu")).join("") }
-
-fn open_file(tab: BrowserTab, bytes: [u8]) {
-  tab.add_file("from-mentor.json", "application/json", bytes)
-  tab.click("New brief")
-  tab.type(css("input[type=file]"), "from-mentor.json")
-}
 
 test "a pasted letter starts with nothing marked, and every panel says what to do" {
   tab = open_tab("/")

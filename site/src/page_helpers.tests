@@ -49,6 +49,12 @@ pub fn paste_letter(tab: BrowserTab, letter: Str) {
   tab.click("Start marking")
 }
 
+pub fn open_file(tab: BrowserTab, bytes: [u8]) {
+  tab.add_file("from-mentor.json", "application/json", bytes)
+  tab.click("New brief")
+  tab.type(css("input[type=file]"), "from-mentor.json")
+}
+
 // Picks an item from the menu of briefs.
 pub fn choose(tab: BrowserTab, item: Str) {
   tab.click(css("#brief-menu"))

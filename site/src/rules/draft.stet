@@ -40,6 +40,9 @@ pub data Draft {
   owner: Owner?,
   suggested_type: ValueType,
   picked_type: ValueType? = none,
+  // A ticked property's only mark takes the tick along, whatever it's renamed to.
+  carries_tick: Bool = false,
+  picked_tick: Bool? = none,
   from: Text?,
   // `suggested_verb` is as it's saved, such as "be taught by", and `verb` is what's in the field.
   suggested_verb: Text,
@@ -162,6 +165,13 @@ pub fn Draft.value_type(self, brief: Brief) -> ValueType {
   } else {
     brief.type_of(property)
   }
+}
+
+// Saving sets the tick of the whole property, so until it's clicked the box shows the one it has.
+pub fn Draft.is_ticked(self, brief: Brief) -> Bool {
+  if @picked_tick is some(picked) { return picked }
+  names = [@name, english.tidy(@name)]
+  @carries_tick or brief.ticked.any(it => @owner == it.owner and names.has(it.name))
 }
 
 fn Draft.tidy_name(self) -> Text {

@@ -42,16 +42,26 @@ pub fn draft(brief: Brief, span: Span) -> Draft {
     times: times.map(quantity => TimesChoice.of(quantity)) else :unsaid,
   }
 
-  if brief.mark_at(span) is some(mark) { guessed.show(mark.meaning) }
+  mark = brief.mark_at(span) else return guessed
+  guessed.show(mark.meaning)
+  guessed.carries_tick = mark.meaning is :property(it, _)
+    and brief.ticked.has(it)
+    and brief.marks_of(:property(it)).size == 1
   guessed
 }
 
 // What to save from the form. A mark that's left as it was isn't checked again, so that even a
-// loose one can be commented on.
+// loose one can be commented on, ticked or unticked.
 pub fn accepted(brief: Brief, span: Span, filled: Draft) -> Meaning {
   mark = brief.mark_at(span) else return filled.meaning(brief)
-  if filled != draft(brief, span) { return filled.meaning(brief) }
+  if (Draft { ..filled, picked_tick: none }) != draft(brief, span) { return filled.meaning(brief) }
   if mark.meaning is :property(it, _) { :property(it, brief.type_of(it)) } else { mark.meaning }
+}
+
+pub fn save(edit brief: Brief, span: Span, filled: Draft) {
+  (meant, is_ticked) = (accepted(brief, span, filled), filled.is_ticked(brief))
+  brief.put_mark(span, meant)
+  if meant is :property(property, _) { brief.set_tick(property, is_ticked) }
 }
 
 fn kind_of(phrase: Str) -> Kind {

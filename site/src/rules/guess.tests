@@ -1,5 +1,6 @@
 import ./draft { Problem }
 import ./helpers { Changes, Picks }
+import ./meaning { Property }
 import ./quantity { Quantity }
 import ./samples
 import ./wording
@@ -126,6 +127,43 @@ test "saving any mark's form as it opened changes no column's type" (types: List
     after.put_mark(mark.span, accepted(before, mark.span, draft(before, mark.span)))
     expect outline.properties(before).all(it => after.type_of(it) == before.type_of(it))
   }
+}
+
+test "a form that's saved as it opened changes no tick, and a new property starts with none" (
+  picks: Picks,
+  changes: Changes,
+) {
+  before = helpers.worked_on(picks, changes)
+  for mark in before.marks {
+    var after = copy before
+    save(edit after, mark.span, draft(before, mark.span))
+    expect after.ticked == before.ticked
+    expect not draft(before, Span { ..mark.span, first: 1, last: 1 }).is_ticked(before)
+  }
+}
+
+// The phone is ticked and the fax isn't. This changes the first mark of one, and leaves the box.
+fn ticks_after(marks_each: Int, changed: Str, owner: Str, name: Str) -> Text {
+  var brief = helpers.library(
+    ["phone", "fax"].flat_map(
+      it => List.filled(marks_each, Meaning.property(Property { ..helpers.phone, name: it }, :text))
+    )
+  )
+  brief.set_tick(helpers.phone, true)
+  span = brief.marks_of(:property(Property { ..helpers.phone, name: changed }))[0].span
+  save(edit brief, span, Draft { ..draft(brief, span), owner: :thing(owner), name })
+  brief.ticked.map(it => wording.concept(:property(it))).join(", ")
+}
+
+test ticks_after {
+  1, "phone", "member", "mobile" => "member’s mobile"
+  1, "phone", "member", "fax"    => "member’s fax"
+  1, "phone", "book", "phone"    => "book’s phone"
+  1, "fax", "member", " Phone"   => "member’s phone"
+  2, "phone", "member", "mobile" => "member’s phone"
+  2, "phone", "member", "fax"    => "member’s phone"
+  2, "phone", "book", "phone"    => "member’s phone"
+  2, "fax", "member", "phone"    => "member’s phone"
 }
 
 test "any quantity comes back from the form as it went in" (quantity: Quantity) {

@@ -5,7 +5,7 @@ import /site/src/rules/draft { Draft, TimesChoice }
 import /site/src/rules/english
 import /site/src/rules/guess
 import /site/src/rules/letter { Span }
-import /site/src/rules/meaning { Kind, Meaning, Owner, ValueType }
+import /site/src/rules/meaning { Kind, Owner, ValueType }
 import /site/src/rules/pieces
 import /site/src/rules/wording
 import /site/src/state/selection
@@ -74,14 +74,14 @@ view Heading(span: Span) {
   </header>
 }
 
-// Saves the mark, or removes it if there's no meaning, in one step with any comment.
-fn finish(span: Span, meaning: Meaning?) {
+// Saves the mark, or removes it if there's no draft, in one step with any comment.
+fn finish(span: Span, draft: Draft?) {
   comment = comments.take_written(span)
   work.change(brief => {
-    if meaning is some(meant) { brief.put_mark(span, meant) } else { brief.remove_mark(span) }
+    if draft is some(filled) { guess.save(edit brief, span, filled) } else { brief.remove_mark(span) }
     if comment is some(written) { brief.add_comment(written) }
   }) catch _ {
-    panic("a selection is free words or a whole mark")
+    panic("a selection is free words or a whole mark, and its draft has been accepted")
   }
 
   close()
@@ -93,12 +93,12 @@ view MarkForm(span: Span, edit draft: Draft) {
   live is_new = work.brief.is_free(span)
 
   fn save() {
-    meant = guess.accepted(work.brief, span, @draft) catch problem {
+    _ = guess.accepted(work.brief, span, @draft) catch problem {
       @refused = (@draft, problem.text)
       return
     }
 
-    finish(span, meant)
+    finish(span, @draft)
   }
 
   <form on.submit={save()}>
@@ -195,6 +195,14 @@ view PropertyFields(edit draft: Draft) {
     describe={owner => wording.concept(owner.concept())}
     chosen={edit @draft.owner}
   />
+  <label>
+    <input
+      type="checkbox"
+      checked={@draft.is_ticked(work.brief)}
+      on.change={@draft.picked_tick = checked}
+    />
+    "Tells them apart"
+  </label>
 }
 
 view RelationshipFields(edit draft: Draft) {
