@@ -96,6 +96,7 @@ mark.loose { background: none; text-decoration: underline wavy var(--disputed) 1
 .notes-list h3 { margin: 0; font-size: 0.98rem; font-weight: 600; line-height: 1.5rem; text-wrap: wrap; }
 .notes-list p { margin: 0; }
 .evidence { font-size: 0.87rem; color: var(--muted-foreground); }
+.shortfall { font-size: 0.87rem; color: var(--open); }
 .nothing { display: flex; justify-content: center; align-items: center; gap: 0.5rem; margin: 2rem 0; text-align: center; }
 .nothing:not(.success) { color: var(--muted-foreground); }
 

@@ -10,6 +10,8 @@ const box = "Tells them apart"
 
 fn asked(tab: BrowserTab) -> List<Text> { tab.texts(css(".question h3")) }
 
+fn shortfalls(tab: BrowserTab) -> List<Text> { tab.texts(css(".shortfall")) }
+
 // Clicks the box in a mark's form, and saves.
 fn toggle(tab: BrowserTab, sentence: Int, phrase: Str) {
   tab.click(marked(sentence, phrase))
@@ -184,7 +186,11 @@ test "a tick travels in the file, waits for its thing, and goes with its propert
   expect database(tab) == ticked and ticked.tables[0].columns[1].is_unique
 
   unmark(tab, "tool")
-  expect is_ticked(tab, 1, "code")
+  tab.click(marked(1, "code"))
+  expect tab.is_checked(box)
+  expect shortfalls(tab)
+    == ["This property is out of the design. Its tick is kept, and does nothing for now."]
+  tab.click("Close")
   mark_word(tab, 1, "tool")
   expect database(tab) == ticked
 
@@ -200,5 +206,48 @@ test "a tick that's out of the design can be cleared" {
   unmark(tab, "tool")
   toggle(tab, 1, "code")
   mark_word(tab, 1, "tool")
+  expect definitions(tab, "tool")[1] == "code TEXT NOT NULL"
+}
+
+test "a tick fills in no quantity, and the form and the trace say what it's waiting for" {
+  set_time_limit(2m)
+  question = "How many descriptions can one tool have? Can it be none?"
+  unsaid = "It's unique, but isn't required until that's said or assumed. Whether there can be none is still a question."
+  description = css("[data-table=tool] .name", text: "description")
+  tab = open_tools()
+  tab.click(marked(1, "description"))
+  expect shortfalls(tab).is_empty()
+  tab.click(box)
+  expect shortfalls(tab) == [unsaid]
+  tab.click("Save")
+  expect definitions(tab, "tool")[2] == "description TEXT UNIQUE" and asked(tab) == [question]
+  tab.click(description)
+  expect shortfalls(tab) == [unsaid]
+
+  tab.click(css("[role=tab]", showing: "Questions"))
+  tab.click(in_row(question, "none or one"))
+  expect definitions(tab, "tool")[2] == "description TEXT UNIQUE"
+  tab.click(description)
+  expect shortfalls(tab)
+    == ["It's unique, but isn't required, since the client said that there can be none."]
+
+  tab.click("Withdraw")
+  tab.click(css("[role=tab]", showing: "Questions"))
+  tab.click(in_row(question, "exactly one"))
+  expect definitions(tab, "tool")[2] == "description TEXT NOT NULL UNIQUE"
+  tab.click(description)
+  expect shortfalls(tab).is_empty()
+}
+
+test "a count follows a property that's being renamed, so the form finds nothing missing" {
+  set_time_limit(2m)
+  tab = open_tools()
+  tab.click(marked(1, "code"))
+  tab.click(box)
+  tab.type("Name", "barcode")
+  expect shortfalls(tab).is_empty()
+  tab.click("Save")
+  expect definitions(tab, "tool")[1] == "barcode TEXT NOT NULL UNIQUE"
+  tab.click("Undo")
   expect definitions(tab, "tool")[1] == "code TEXT NOT NULL"
 }

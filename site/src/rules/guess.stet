@@ -9,6 +9,7 @@ import ./mentions { Mention }
 import ./outline
 import ./quantity_words
 import ./synonyms
+import ./ticks { Shortfall }
 
 const common_verbs: List<Text> = [
   "be", "have", "own", "belong", "buy", "borrow", "attend", "teach", "contain", "include", "meet",
@@ -62,6 +63,15 @@ pub fn save(edit brief: Brief, span: Span, filled: Draft) {
   (meant, is_ticked) = (accepted(brief, span, filled), filled.is_ticked(brief))
   brief.put_mark(span, meant)
   if meant is :property(property, _) { brief.set_tick(property, is_ticked) }
+}
+
+// A count can follow the mark to a new name, so this goes by the brief as it would be saved.
+pub fn shortfall(brief: Brief, span: Span, filled: Draft) -> Shortfall? {
+  if not filled.is_ticked(brief) { return none }
+  var after = copy brief
+  save(edit after, span, filled) catch _ { return none }
+  :property(property, _) = try after.mark_at(span)?.meaning else return none
+  ticks.shortfall(after, property)
 }
 
 fn kind_of(phrase: Str) -> Kind {

@@ -118,7 +118,7 @@ view MarkForm(span: Span, edit draft: Draft) {
     </div>
     match @draft.kind {
       :thing => <ThingFields span={span} draft={edit @draft}/>
-      :property => <PropertyFields draft={edit @draft}/>
+      :property => <PropertyFields span={span} draft={edit @draft}/>
       :relationship => <RelationshipFields draft={edit @draft}/>
       :quantity => <QuantityFields draft={edit @draft}/>
     }
@@ -167,7 +167,7 @@ view ThingFields(span: Span, edit draft: Draft) {
   }
 }
 
-view PropertyFields(edit draft: Draft) {
+view PropertyFields(span: Span, edit draft: Draft) {
   live owners = work.things.map(thing => Owner.thing(thing))
     + work.relationships.map(link => Owner.relationship(link))
 
@@ -203,6 +203,9 @@ view PropertyFields(edit draft: Draft) {
     />
     "Tells them apart"
   </label>
+  if guess.shortfall(work.brief, span, @draft) is some(reason) {
+    <p class="shortfall" role="status">{reason.text}</p>
+  }
 }
 
 view RelationshipFields(edit draft: Draft) {

@@ -18,3 +18,4 @@ dt { margin: 0; font-weight: 600; color: var(--foreground); }
 dd { margin: 0; color: var(--muted-foreground); }
 .assumption { margin-bottom: 0.5rem; padding-left: 0.7rem; border-left: 2px dashed var(--assumed); }
 .assumption p { margin: 0; }
+.shortfall { margin: 0 0 0.6rem; }

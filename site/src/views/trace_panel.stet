@@ -8,6 +8,7 @@ import /site/src/rules/meaning { Concept }
 import /site/src/rules/pieces
 import /site/src/rules/questions
 import /site/src/rules/schema { Rule }
+import /site/src/rules/ticks
 import /site/src/rules/trace
 import /site/src/rules/wording
 import /site/src/state/spotlight
@@ -118,6 +119,9 @@ view Story(concept: Concept) {
         for origin in @origins { <code>{origin.part}</code>" " }
         if @origins.is_empty() { "No column yet. That waits for the client's answer." }
       </p>
+      if concept is :property(property) and ticks.shortfall(work.brief, property) is some(reason) {
+        <p class="shortfall">{reason.text}</p>
+      }
       <Rules rules={Rule.all.filter(rule => @origins.any(origin => origin.rule == rule))}/>
     </section>
   </div>
