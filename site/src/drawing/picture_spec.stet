@@ -42,6 +42,7 @@ pub spec fn shows_column(brief: Brief, row: Row, table: Table, column: Column, n
   opaque
   row.concept == column.concept()
     and row.name == name
+    and row.detail.ends_with("unique") == (column.is_unique == true)
     and row.is_assumed == column_rests_on_assumption(brief, column)
     and row.keys == (match (table.is_key(column), column.target()) {
       (true, some(_)) => "PK FK"

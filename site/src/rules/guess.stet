@@ -60,6 +60,11 @@ pub fn accepted(brief: Brief, span: Span, filled: Draft) -> Meaning {
 }
 
 pub fn save(edit brief: Brief, span: Span, filled: Draft) {
+  // The box is saved as it's shown.
+  claim if succeeds and accepted(old brief, span, filled) is :property(property, _) {
+    brief.ticked.has(property) == filled.is_ticked(old brief)
+  }
+
   (meant, is_ticked) = (accepted(brief, span, filled), filled.is_ticked(brief))
   brief.put_mark(span, meant)
   if meant is :property(property, _) { brief.set_tick(property, is_ticked) }

@@ -204,3 +204,25 @@ pub proof fn one_that_is_set_aside_does_nothing(brief: Brief, topic: Topic) {
   claim given(brief, topic) == brief.said(topic)
   claim matters(brief, topic) == outline.makes_a_difference(brief, topic)
 }
+
+// The database neither lets two rows share what tells them apart, nor turns a row away for sharing
+// anything else.
+pub proof fn just_the_ticked_properties_are_unique(brief: Brief, table: Table, column: Column) {
+  require design.tables(brief).has(table) and table.columns.has(column)
+
+  claim if column.role is :value(property) { column.is_unique == brief.ticked.has(property) }
+  claim if column.role is :id(_) | :owner(_) { column.is_unique == false }
+
+  prove is_founded_column(brief, table.concept, column)
+}
+
+// Ticked or not, a row is never turned away for lacking a value that nobody said or assumed it has.
+pub proof fn no_tick_fills_in_a_quantity(brief: Brief, table: Table, column: Column) {
+  require design.tables(brief).has(table) and table.columns.has(column)
+
+  claim if column.role is :value(property) and table.concept is not :property(_) {
+    (column.is_required == true) == are_required(given(brief, :property(property)))
+  }
+
+  prove is_founded_column(brief, table.concept, column)
+}

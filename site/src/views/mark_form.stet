@@ -78,7 +78,12 @@ view Heading(span: Span) {
 fn finish(span: Span, draft: Draft?) {
   comment = comments.take_written(span)
   work.change(brief => {
-    if draft is some(filled) { guess.save(edit brief, span, filled) } else { brief.remove_mark(span) }
+    if draft is some(filled) {
+      guess.save(edit brief, span, filled)
+    } else {
+      brief.remove_mark(span)
+    }
+
     if comment is some(written) { brief.add_comment(written) }
   }) catch _ {
     panic("a selection is free words or a whole mark, and its draft has been accepted")
