@@ -31,11 +31,19 @@ An assumption is the developer's, and is never "said". It's **in force** while i
 - Every missing quantity reaches the client, as a question or as a stated assumption. Whatever rests on an assumption is labelled so.
 - Confirming changes no table, column or constraint. With no assumption in force, the design and the questions follow from what's said alone.
 
-A **tick** says that a property tells things apart, and makes its column NOT NULL and UNIQUE. It belongs to the property, so all of its marks show it, it goes with the last of them, and a merge is ticked if either side was. It starts off and is never suggested. These must always hold:
+A **tick** says that a property tells things apart, and asks for its column to be NOT NULL and UNIQUE. It belongs to the property, so all of its marks show it, it goes with the last of them, and a merge is ticked if either side was. It starts off and is never suggested. These must always hold:
 
 - A property's column is UNIQUE only if that property is ticked, and the diagram and the SQL agree on which columns are unique.
 - With nothing ticked, the design and the questions follow from the marks, the answers and the assumptions alone.
-- A tick is no quantity, and is never "said". Quantities are never silently filled in, so **a ticked column is NOT NULL only once "at least one" is said or assumed.** While its fewest is unsaid, disputed or none, it's just UNIQUE, any question stays, and its form and its trace say why.
+- A tick is no quantity, and is never "said". Quantities are never silently filled in, so **a ticked property's one column is NOT NULL only once "at least one" is said or assumed.** While its fewest is unsaid, disputed or none, it's just UNIQUE, any question stays, and its form and its trace say why.
+
+### Proved of ticks, for every brief
+
+- A property's column is unique exactly when the property is ticked. Ticked or not, its one column is required exactly when that's said or assumed. A column's row in the diagram's data ends in "unique", and its line of SQL has UNIQUE, exactly when the design has it so.
+- Only a marked property has a tick. Ticking or unticking changes nothing else in the brief. Unmarking clears a tick just when it takes the last mark, and after a merge a property is ticked exactly when one of those that became it was. Saving the form gives its property the tick that the box has.
+- There's a reason to show exactly when a ticked property is out of the design or isn't required, and that reason is true.
+
+Only tested: that a tick changes no question and nothing else in the SQL; which tick the box opens with, and where it goes when a mark is changed; the trace, Undo and files; the reasons' words; and all that the page shows of ticks.
 
 ### Proved of assumptions, for every brief
 
@@ -66,7 +74,7 @@ Where this section and the next derive a table, a constraint, a flag or a questi
 
 | | Proved, for every brief | Only tested, on generated briefs and examples |
 |-|-|-|
-| The diagram | It has a card for each table, with a row for each column and its PK and FK. It has a line from each key to its table, a dashed one for each undecided relationship, and no other kind. Each end has the bounds that were said for that end, with "*" for several and "?" for what wasn't said, or else "!" for a dispute. An end or a property is flagged exactly when it has a question, and a table exactly when it's asked whether its pair can recur. A card has a UNIQUE over a pair exactly when its table does. | A row's type, "optional" and "unique", and the keys that a UNIQUE names. The layout, and the SVG that's drawn from all this. That its names and keys are the SQL's. |
+| The diagram | It has a card for each table, with a row for each column, its PK and FK, and whether it's unique. It has a line from each key to its table, a dashed one for each undecided relationship, and no other kind. Each end has the bounds that were said for that end, with "*" for several and "?" for what wasn't said, or else "!" for a dispute. An end or a property is flagged exactly when it has a question, and a table exactly when it's asked whether its pair can recur. A card has a UNIQUE over a pair exactly when its table does. | A row's type and "optional", and the keys that a UNIQUE names. The layout, and the SVG that's drawn from all this. That its names and keys are the SQL's. |
 | The email | It has every question that it's given, and a reason with each dispute. Each bound that's missing gets the words that ask for it. | That those words are the right English, that they ask for a fewest that's disputed, which properties are counted in values, that no two questions read alike, and which sentences the reason quotes. |
 | The SQL | A column's line has the design's NOT NULL and UNIQUE and no others, and says OPEN if it has a question, unless it's an id. A foreign key's statement names the table that the design points at. It's DEFERRABLE INITIALLY DEFERRED, and cites "Ring of keys", exactly when the key is required and required keys lead back from there to its own table. Names differ, and fit PostgreSQL's 63 bytes. A comment stays on its line. | Putting those lines together, the primary keys, the UNIQUE over a pair, the types, the citations, quoting, and the list of questions. That each undisputed count is kept by a constraint or listed for the application, and that every table can take a first row. |
 
@@ -74,7 +82,7 @@ The SQL's tests read the script back with a strict reader of their own. It hasn'
 
 The rest is only tested: that no column comes twice, splitting a letter, reading "at most one", which merges are offered and which marks they rename, saving a changed mark, that a column keeps its type, that a verb is saved as shown, that a half-typed comment waits, the statements listed under a question, the answers that are offered, the suggestions, the mentor, the Trace tab, and all else that the page draws and saves.
 
-The proofs are about calls that return. That deriving the diagram and the SQL never panics is only tested. A brief that's read from a file or from storage is checked as it's read, and is refused if a mark is outside its letter or overlaps another, or if it says anything of a pair's recurring but "only once" or "more than once".
+The proofs are about calls that return. That deriving the diagram and the SQL never panics is only tested. A brief that's read from a file or from storage is checked as it's read, and is refused if a mark is outside its letter or overlaps another, if it ticks a property that has no mark, or if it says anything of a pair's recurring but "only once" or "more than once".
 
 ## What was decided where the brief is silent
 
@@ -106,6 +114,6 @@ The proofs are about calls that return. That deriving the diagram and the SQL ne
 
 ## The code
 
-site/src/rules has the rules, and site/src/drawing lays out the diagram. Neither knows about the page. The design and the diagram are proved against design_spec.stet and picture_spec.stet, rings.stet finds the keys to defer, and harms.stet has what must never happen under any design rule. site/src/state has what's saved and selected, and site/src/views draws it.
+site/src/rules has the rules, and site/src/drawing lays out the diagram. Neither knows about the page. The design and the diagram are proved against design_spec.stet and picture_spec.stet, rings.stet finds the keys to defer, ticks.stet says why a tick falls short, and harms.stet has what must never happen under any design rule. site/src/state has what's saved and selected, and site/src/views draws it.
 
 The page uses Stet's look, panes, zoomable, data_table, code_view, undo, dialogs, menus, tabs, toasts, tooltips, shortcuts, floating panels, avatars, icons and file button. It leaves out the combobox, since its lists are short enough for a select. The glossary, the questions and the assumptions aren't data tables, since they're short lists of controls with nothing to sort.
