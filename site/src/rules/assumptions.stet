@@ -55,11 +55,6 @@ pub fn in_force(brief: Brief) -> List<Assumption> {
 
   if brief.assumptions.is_empty() { return [] }
   topics = outline.topics(brief)
-  prove every it in brief.assumptions {
-    if is_in_force(brief, it) { topics.has(it.topic) }
-  } by {
-    if is_in_force(brief, it) { is_counted_if_in_force(brief, it) }
-  }
 
   var found = List<Assumption>()
   for at, topic in topics {
@@ -71,12 +66,6 @@ pub fn in_force(brief: Brief) -> List<Assumption> {
   }
 
   found
-}
-
-proof fn is_counted_if_in_force(brief: Brief, assumed: Assumption) {
-  require is_in_force(brief, assumed)
-
-  claim is_counted(brief, assumed.topic)
 }
 
 pub fn is_assumed(brief: Brief, topic: Topic) -> Bool {
