@@ -103,7 +103,7 @@ The proofs are about calls that return. That deriving the diagram and the SQL ne
 - An end that's assumed to be single ends the question of whether its pair can recur, as that answer would, and sets aside any assumption about that. What the client says of recurring can still be marked, and is still cited. Their "more than once" counts against "only one" even while it's out of the design.
 - Two assumptions that a merge makes the same are listed, counted, confirmed and dropped as one.
 - The diagram puts "A" on a count if either of its bounds is assumed. The email states just the assumed part, and the application's list names that part. A key that's deferred only because of an assumption says so, even if its own count was said.
-- A required key to its own table is a ring too, and is deferred. A key that's optional, or whose count is open, is on no ring.
+- A required key to its own table is a ring too, and is deferred. It's the same ring if an assumption only turns the key round. A key that's optional, or whose count is open, is on no ring.
 - Unmarking a thing leaves what hung from it marked but out of the design, with a wavy line, until it's pointed at something else.
 - Two verbs from a thing to itself may run opposite ways, as "manages" and "reports to" do. So no merge is offered, and retyping such a verb leaves its quantities and properties loose, to be pointed at the right end.
 - A verb that's accepted as the form shows it is saved as shown. One that's typed is guessed at, and a first word that ends in "ed" and has more after it is taken for a participle. So typing "embed in" gives "be embed in", where "embeds in" gives "embed in".

@@ -1,6 +1,6 @@
 // Whether the tables of a script can be filled, judged from the script alone.
 import ./design
-import ./helpers { Changes, Picks, count, marked }
+import ./helpers { Changes, Link, Noun, Picks, count, marked }
 import ./meaning { Meaning, Relationship, Topic }
 import ./sql
 import ./sql_reader { Database }
@@ -70,16 +70,27 @@ fn expect_rings_deferred(database: Database, unassumed: Database) {
     }
   }
 
-  expect unlabelled_rings(database) == unlabelled_rings(unassumed)
+  // An assumption can also break a ring, by moving one of its keys to the other table.
+  deferred = keys(database, it => it.is_deferred)
+  expect unlabelled_rings(database) == unlabelled_rings(unassumed).filter(key => deferred.has(key))
 }
 
-// Where each deferred key runs from and to, if it doesn't say that it rests on an assumption.
-fn unlabelled_rings(database: Database) -> List<(Text, Text?)> {
-  database.tables.flat_map(
-    table => table.columns
-      .filter(it => it.key_note == "Rule: Ring of keys")
-      .map(it => (table.name, it.references))
-  )
+// The deferred keys that don't say that they rest on an assumption.
+fn unlabelled_rings(database: Database) -> List<(Text, Text?, Text)> {
+  keys(database, it => it.key_note == "Rule: Ring of keys")
+}
+
+// A key is known by where it runs from and to, and the first phrase that it cites.
+fn keys(database: Database, is_wanted: fn(sql_reader.Column) -> Bool) -> List<(Text, Text?, Text)> {
+  var found = List<(Text, Text?, Text)>()
+  for table in database.tables {
+    for it in table.columns.filter(is_wanted) {
+      cited = it.note.trim_prefix("OPEN: ").trim_prefix("ASSUMED: ").cut(',').0
+      found.push((table.name, it.references, cited))
+    }
+  }
+
+  found.sorted_by(key => key.2)
 }
 
 test "however keys point, each table takes a first row, and just the rings are deferred" (
@@ -92,4 +103,21 @@ test "however keys point, each table takes a first row, and just the rings are d
 test "so it is among linking tables and tables of values" (picks: Picks, changes: Changes) {
   brief = helpers.worked_on(picks, changes)
   expect_rings_deferred(read_back(brief), read_back(brief.without_assumptions()))
+}
+
+// The first relationship's key is turned round by assuming "exactly one" of its other end.
+fn notes_once_turned(other: Noun) -> Text {
+  seeing = Link { from: :dog, is_liking: false, to: other }
+  brief = helpers.worked_on(
+    [:link(seeing, none, :one), :link(Link { ..seeing, is_liking: true }, :one, none)],
+    [:assume(0, :one)],
+  )
+  database = read_back(brief)
+  expect_rings_deferred(database, read_back(brief.without_assumptions()))
+  database.tables.flat_map(table => table.columns.filter_map(it => it.key_note)).join("; ")
+}
+
+test notes_once_turned {
+  :dog => "Rule: Ring of keys; Rule: Ring of keys"
+  :cat => ""
 }

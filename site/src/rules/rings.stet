@@ -1,7 +1,7 @@
 // Finds the required keys that lead from a table back to itself. No row on such a ring can be the
 // first, unless its key is checked only at the end of the transaction.
 import ./meaning { Concept }
-import ./schema { Column, Role, Table }
+import ./schema { Column, Table }
 
 // `home` is what the column's table stands for.
 pub fn is_deferred(tables: [Table], home: Concept, column: Column) -> Bool {
@@ -12,9 +12,10 @@ pub fn is_deferred(tables: [Table], home: Concept, column: Column) -> Bool {
   column.is_required == true and needed_by(tables, target).has(home)
 }
 
-pub fn deferred_keys(tables: [Table]) -> List<Role> {
+// Each comes with what its table stands for.
+pub fn deferred_keys(tables: [Table]) -> List<(Concept, Column)> {
   tables.flat_map(
-    table => table.columns.filter(it => is_deferred(tables, table.concept, it)).map(it => it.role)
+    table => table.columns.filter(it => is_deferred(tables, table.concept, it)).map(it => (table.concept, it))
   )
 }
 

@@ -57,8 +57,13 @@ pub const assumed_ring_note = "The ring rests on an assumption"
 // The keys that are deferred only because of an assumption, which may be about another key.
 pub fn keys_on_assumed_rings(brief: Brief, tables: [Table]) -> List<Role> {
   if brief.assumptions.is_empty() { return [] }
+
+  // A key to its own table is still the same ring if an assumption turns it round.
   in_any_case = rings.deferred_keys(design.tables(brief.without_assumptions()))
-  rings.deferred_keys(tables).filter(role => not in_any_case.has(role))
+    .map(((home, column)) => (home, column.concept()))
+  rings.deferred_keys(tables)
+    .filter(((home, column)) => not in_any_case.has((home, column.concept())))
+    .map(((_, column)) => column.role)
 }
 
 pub fn Origin.phrases(self, brief: Brief) -> Text {
