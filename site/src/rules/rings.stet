@@ -15,7 +15,9 @@ pub fn is_deferred(tables: [Table], home: Concept, column: Column) -> Bool {
 // Each comes with what its table stands for.
 pub fn deferred_keys(tables: [Table]) -> List<(Concept, Column)> {
   tables.flat_map(
-    table => table.columns.filter(it => is_deferred(tables, table.concept, it)).map(it => (table.concept, it))
+    table => table.columns
+      .filter(it => is_deferred(tables, table.concept, it))
+      .map(it => (table.concept, it))
   )
 }
 
