@@ -39,17 +39,20 @@ A **tick** says that a property tells things apart, and asks for its column to b
 
 ### Proved of ticks, for every brief
 
-- A property's column is unique exactly when the property is ticked. Ticked or not, its one column is required exactly when that's said or assumed. A column's row in the diagram's data ends in "unique", and its line of SQL has UNIQUE, exactly when the design has it so.
-- Only a marked property has a tick. Ticking or unticking changes nothing else in the brief. Unmarking clears a tick just when it takes the last mark, and after a merge a property is ticked exactly when one of those that became it was. Saving the form gives its property the tick that the box has.
+- A property's column is unique exactly when the property is ticked. The diagram's data and the SQL mark the same columns as unique.
+- Ticked or not, a property that has one column is required exactly when "at least one" is said or assumed, and nothing says that there can be none.
+- Only a marked property has a tick, and unmarking clears it just when that takes the last mark. Ticking or unticking changes nothing else in the brief.
+- After a merge, a property is ticked exactly when one of those that became it was. Saving the form, though, always gives its property the tick that the box has.
 - There's a reason to show exactly when a ticked property is out of the design or isn't required, and that reason is true.
 
 Only tested: that a tick changes no question and nothing else in the SQL; which tick the box opens with, and where it goes when a mark is changed; the trace, Undo and files; the reasons' words; and all that the page shows of ticks.
 
 ### Proved of assumptions, for every brief
 
-- One is in force exactly as defined above. A new one is refused exactly when its count is out of the design or disputed, it disagrees with what's said, or it gives no missing bound, and then nothing changes. Otherwise it replaces just those on its count that are the same or disagree.
+- An assumption is in force exactly as defined above, except that one about a pair's recurring is also set aside while either end is assumed to be "only one".
+- A new one is refused exactly when its count is out of the design or disputed, it disagrees with what's said, or it gives no missing bound. A refusal changes nothing. One that's accepted replaces just those on its count that are the same or disagree.
 - What the client said is required, optional, single or several stays so, and a pair that's said to recur isn't held to one row by an assumption. A count is disputed with the assumptions exactly when it is without them, and is then asked about as a dispute.
-- A count that the client left open has a question, or an assumption among the email's statements. For a pair's recurring, that may be "only one" at an end. The statements cover just the assumptions in force, and the email has each, numbered on from the questions.
+- A count that the client left open has a question, or an assumption that the email states. Assuming "only one" at an end also covers whether that pair can recur. The email states just the assumptions in force, numbered on from the questions.
 - A column that rests on an assumption says ASSUMED in the SQL. A row, a line's end or a pair is marked as assumed in the diagram's data exactly when it rests on one.
 - The button for properties picks just those that have no assumption and wouldn't be refused. A merge keeps every assumption, and moves it as it does an answer.
 
@@ -57,28 +60,32 @@ Only tested: that confirming changes no table, column or constraint; the stateme
 
 ### Proved of the design, for every brief
 
-Where this section and the next derive a table, a constraint, a flag or a question from what's "said" or "given", the assumptions in force count with it.
+In this section and the next, the design and the questions treat an assumption in force as if it were said. A count's two bounds are its fewest and its most.
 
 - **Every table and column traces to a marked phrase.** Each one stands for a thing, a property or a relationship that has a mark, and every mark is on words that are in the letter.
 - **Each keeps the design rule that it cites,** of those that the Trace tab lists. So "Linking table" and "Several values" are keyed by their two columns, and "Details of a pair" by an id. The rules' English text is matched to these claims by hand, in site/src/rules/design_spec.stet.
 - **A many-to-many relationship always gets a linking table,** with a required key that points at each of its things. It's many-to-many when each end is said to have several, and neither is said to have only one.
 - **Nothing is left out.** Every thing gets one table, every property a column, and every decided relationship its keys. A relationship that has no key has a question. Every key points at a table that's there and has an id.
-- **Missing or conflicting quantities become questions.** Both ends of each relationship, and each property, are asked about exactly when nobody has given the fewest, or nobody has said whether there can be more than one, or two statements disagree. Whether a pair can recur is asked exactly when its relationship has a property, neither end is known to be single, and it's unsaid or disputed. Each is asked once, and records which of those is the matter.
-- **Two statements disagree exactly when** no count fits both, they give a different fewest or a different most, or one says one and the other several. "No limit" gives a most, and "several" doesn't.
+- **Missing or conflicting quantities become questions.** Both ends of each relationship, and each property, are asked about exactly when nobody has given the fewest, or nobody has said whether there can be more than one, or two statements disagree. Whether a pair can recur is asked exactly when its relationship has a property, neither end is known to be single, and it's unsaid or disputed. No count is asked about twice.
+- **Two statements disagree in just these ways:** no number fits both; they give a different fewest or a different most; or one says "one" and the other "several". "No limit" gives a most, and "several" doesn't.
 - **Quantities are never silently filled in.** A relationship becomes a plain foreign key only where "one" has been said and "several" hasn't. Such a key, or a property's one column, is required or optional only as was said, and a key is unique only as was said. A constraint that's left open has a question. The form leaves "Not said" unsaid.
-- **A pair with properties is held to one row just when what was said requires it:** "only once", or "only one" at either end, with nothing said against it. Any other such pair has been said to come more than once, or has a question.
-- **An answer settles what it answers.** Once it's recorded, it's there just once, and nothing that disagrees with it is still said. A marked quantity is set aside only by an answer on the same count that disagrees with it, even in a file from someone else, and only until that answer is withdrawn or replaced.
-- **Editing loses nothing by the way.** Merging keeps every mark, answer, comment and quantity. A count follows what it counts, and doesn't move from one thing to the other. That two relationships' ends can be matched is checked on every merge. Marking free words changes nothing else, unmarking takes just that mark, and a later message changes no earlier sentence. Saving, adding or deleting a brief leaves the others as they were, and Delete runs only once it's confirmed. That the page calls these on the right brief is only tested.
+- **A pair with properties is held to one row just when what was said requires it:** "only once", or "only one" at either end, with nothing said against it on that same count. Any other such pair has been said to come more than once, or has a question. An end and a pair's recurring are different counts, so the client's "only one" wins over their "more than once", and nobody is asked about that.
+- **An answer wins over what disagrees with it.** Once it's recorded, it's there just once, and nothing that disagrees with it is still said. A marked quantity is set aside only by an answer on the same count that disagrees with it, even in a file from someone else, and only until that answer is withdrawn or replaced.
+
+  An answer can settle more than it says, though. A mark or an earlier answer that disagrees with it on one bound is set aside whole, so "possibly none" can also end a dispute between "exactly one" and "several", with no further question. That's bug 1 in REVIEWS.md.
+- **Merging keeps every mark, answer, comment and quantity.** A count follows what it counts, so "books for each member" never becomes "members for each book". That two relationships join the same things is checked on every merge.
+- **Editing loses nothing by the way.** Adding a mark keeps the others, unmarking takes just that mark and perhaps its tick, and a later message changes no earlier sentence. Column types aren't covered: marking a property sets the type of all its marks, and unmarking after a merge can change it (bug 3 in REVIEWS.md).
+- **Saving, adding or deleting a brief leaves the others as they were,** and Delete runs only once it's confirmed. That the page does so to the brief that you're looking at is only tested.
 
 ### What's taken away
 
 | | Proved, for every brief | Only tested, on generated briefs and examples |
 |-|-|-|
 | The diagram | It has a card for each table, with a row for each column, its PK and FK, and whether it's unique. It has a line from each key to its table, a dashed one for each undecided relationship, and no other kind. Each end has the bounds that were said for that end, with "*" for several and "?" for what wasn't said, or else "!" for a dispute. An end or a property is flagged exactly when it has a question, and a table exactly when it's asked whether its pair can recur. A card has a UNIQUE over a pair exactly when its table does. | A row's type and "optional", and the keys that a UNIQUE names. The layout, and the SVG that's drawn from all this. That its names and keys are the SQL's. |
-| The email | It has every question that it's given, and a reason with each dispute. Each bound that's missing gets the words that ask for it. | That those words are the right English, that they ask for a fewest that's disputed, which properties are counted in values, that no two questions read alike, and which sentences the reason quotes. |
-| The SQL | A column's line has the design's NOT NULL and UNIQUE and no others, and says OPEN if it has a question, unless it's an id. A foreign key's statement names the table that the design points at. It's DEFERRABLE INITIALLY DEFERRED, and cites "Ring of keys", exactly when the key is required and required keys lead back from there to its own table. Names differ, and fit PostgreSQL's 63 bytes. A comment stays on its line. | Putting those lines together, the primary keys, the UNIQUE over a pair, the types, the citations, quoting, and the list of questions. That each undisputed count is kept by a constraint or listed for the application, and that every table can take a first row. |
+| The email | It has every question that it's given, and a reason with each dispute. Each bound that's missing gets the words that ask for it. | That those words are the right English, that they ask for a fewest that's disputed, which properties are counted in values, that no two questions read alike (which can fail: bug 4 in REVIEWS.md), and which sentences the reason quotes. |
+| The SQL | A column's line has the design's NOT NULL and UNIQUE and no others, and says OPEN if it has a question, unless it's an id. A foreign key's statement names the table that the design points at. It's DEFERRABLE INITIALLY DEFERRED, and cites "Ring of keys", exactly when the key is required and required keys lead back from there to its own table. No two tables share a name, nor do two columns of a table, and each name fits PostgreSQL's 63 bytes. A comment stays on its line. | Putting those lines together, the primary keys, the UNIQUE over a pair, the types, the citations, quoting, and the list of questions. That each undisputed count is kept by a constraint or listed for the application, and that every table can take a first row. |
 
-The SQL's tests read the script back with a strict reader of their own. It hasn't been run on PostgreSQL. A ring of two keys and a pair's UNIQUE were tried once by hand on SQLite, with the keys moved into the tables. That the page shows, copies and downloads these for the open brief is tested on generated briefs too.
+It isn't proved or tested that PostgreSQL accepts the script, since the tests read it back with a strict reader of their own. A review ran some scripts on PostgreSQL 15 by hand, and found that a table's name can clash with one that PostgreSQL makes up for a UNIQUE (bug 2 in REVIEWS.md). A ring of two keys and a pair's UNIQUE were tried once by hand on SQLite, with the keys moved into the tables. That the page shows, copies and downloads these for the open brief is tested on generated briefs too.
 
 The rest is only tested: that no column comes twice, splitting a letter, reading "at most one", which merges are offered and which marks they rename, saving a changed mark, that a column keeps its type, that a verb is saved as shown, that a half-typed comment waits, the statements listed under a question, the answers that are offered, the suggestions, the mentor, the Trace tab, and all else that the page draws and saves.
 
