@@ -1,7 +1,7 @@
 // Assuming a count openly, in place of asking about it.
 import test_tabs { BrowserTab, css, in_row, open_tab, role }
 import ./page_helpers {
-  choose, database, mark_word, marked, paste_letter, select, table_names, word,
+  choose, column, database, mark_word, marked, open_marked, paste_letter, select, table_names, word,
 }
 import ./rules/sql_reader { Column, Database }
 
@@ -25,24 +25,6 @@ fn emailed(tab: BrowserTab) -> List<Text> {
   tab.click("Close")
   text = tab.copied() else panic("the email was copied")
   text.lines().filter(line => not line.is_empty() and line[0].is_digit()).map(line => "{line}")
-}
-
-fn column(script: Database, table: Str, name: Str) -> Column {
-  script.tables.first_where(it => it.name == table)?.columns.first_where(it => it.name == name)
-    else panic("there's no {table}.{name}")
-}
-
-// Marks each phrase as the form suggests.
-fn open_marked(letter: Str, phrases: [(Int, Str)]) -> BrowserTab {
-  tab = open_tab("/")
-  paste_letter(tab, letter)
-  for (sentence, phrase) in phrases {
-    words = phrase.words().list()
-    select(tab, sentence, words[0], words[words.size - 1])
-    tab.click("Mark it")
-  }
-
-  tab
 }
 
 test "each question but a dispute offers the answer's choices as assumptions too" {

@@ -1,7 +1,7 @@
 import json
-import test_tabs { BrowserTab, css, open_blank_tab, role }
+import test_tabs { BrowserTab, css, open_blank_tab, open_tab, role }
 import ./rules/brief { Brief }
-import ./rules/sql_reader
+import ./rules/sql_reader { Column, Database }
 
 pub fn open_with(brief: Brief) -> BrowserTab {
   tab = open_blank_tab()
@@ -49,6 +49,19 @@ pub fn paste_letter(tab: BrowserTab, letter: Str) {
   tab.click("Start marking")
 }
 
+// Marks each phrase as the form suggests.
+pub fn open_marked(letter: Str, phrases: [(Int, Str)]) -> BrowserTab {
+  tab = open_tab("/")
+  paste_letter(tab, letter)
+  for (sentence, phrase) in phrases {
+    words = phrase.words().list()
+    select(tab, sentence, words[0], words[words.size - 1])
+    tab.click("Mark it")
+  }
+
+  tab
+}
+
 pub fn open_file(tab: BrowserTab, bytes: [u8]) {
   tab.add_file("from-mentor.json", "application/json", bytes)
   tab.click("New brief")
@@ -62,9 +75,14 @@ pub fn choose(tab: BrowserTab, item: Str) {
 }
 
 // The SQL tab's script, as a database would read it.
-pub fn database(tab: BrowserTab) -> sql_reader.Database {
+pub fn database(tab: BrowserTab) -> Database {
   tab.click(role(:tab, "SQL"))
   tab.click("Download")
   tab.click(css("[role=tab]", showing: "Questions"))
   sql_reader.read(tab.downloads().last()?.text() else panic("the script was downloaded"))
+}
+
+pub fn column(script: Database, table: Str, name: Str) -> Column {
+  script.tables.first_where(it => it.name == table)?.columns.first_where(it => it.name == name)
+    else panic("there's no {table}.{name}")
 }

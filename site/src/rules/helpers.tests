@@ -4,6 +4,7 @@ import ./meaning { Meaning, Owner, Property, Relationship, Topic, ValueType }
 import ./outline
 import ./quantity { Quantity, more_than_once, only_once }
 import ./quantity_words
+import ./samples
 
 pub const borrowing = Relationship { from: "member", verb: "borrow", to: "book" }
 pub const phone = Property { owner: :thing("member"), name: "phone" }
@@ -32,6 +33,17 @@ fn add_sentence(edit brief: Brief, meaning: Meaning) {
   index = brief.sentences.size
   brief.add_text("Some words here{index + 1}.")
   brief.add_mark(at(index), meaning) catch _ { panic("each sentence has room for a mark") }
+}
+
+// A letter with these phrases marked, each in the sentence that has its number.
+pub fn marked_letter(text: Str, phrases: [(Int, Str, Meaning)]) -> Brief {
+  var brief = Brief("Test", text)
+  for (number, phrase, meaning) in phrases {
+    span = samples.find(brief, number - 1, phrase) else panic("the phrase is in that sentence")
+    brief.add_mark(span, meaning) catch _ { panic("the phrases don't overlap") }
+  }
+
+  brief
 }
 
 // Members borrow books. That takes three sentences, so the fourth has the first of `more`.
