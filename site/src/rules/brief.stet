@@ -1,9 +1,9 @@
 // A client's letter, with all that has been marked in it.
 import json { Json }
 import ./letter { Sentence, Span }
-import ./meaning { Concept, Meaning, Property, Topic, ValueType }
+import ./meaning { Concept, Meaning, Property, Relationship, Topic, ValueType }
 import ./quantity { Quantity, disagree }
-import ./renaming { Renaming }
+import ./renaming { Renaming, count_opposite_ends }
 
 pub data Mark { span: Span, meaning: Meaning }
   where meaning is not :quantity(topic, quantity) or topic.admits(quantity)
@@ -154,6 +154,24 @@ pub fn Brief.rename(edit self, change: Renaming) {
     if old @is_overruled(mark) { @is_overruled(@marks[i]) }
   }
 
+  // Merging things keeps two relationships apart.
+  claim every a: Relationship {
+    every b: Relationship {
+      if change is :thing(_, _) and a != b and tells_of(old self, a) and tells_of(old self, b) {
+        change.of_relationship(a) != change.of_relationship(b)
+      }
+    }
+  }
+
+  // No merge takes a count to the other end, where it would be added to its opposite.
+  claim every a: Topic {
+    every b: Topic {
+      if count_opposite_ends(a, b) and has_end(old self, a) and has_end(old self, b) {
+        change.of_topic(a) != change.of_topic(b)
+      }
+    }
+  }
+
   @marks = @marks.map(mark => renamed(mark, change))
   @answers = @answers.map(answer => Answer {
     topic: change.of_topic(answer.topic),
@@ -163,6 +181,17 @@ pub fn Brief.rename(edit self, change: Renaming) {
 
   @assumptions = @assumptions.map(it => Assumption { ..it, topic: change.of_topic(it.topic) })
   @ticked = @ticked.map(property => change.of_property(property))
+}
+
+// Even what's out of the design comes along in a merge.
+spec fn tells_of(brief: Brief, link: Relationship) -> Bool {
+  (any mark in brief.marks { mark.meaning.subject().link() == link })
+    or (any answer in brief.answers { answer.topic.concept().link() == link })
+    or any assumed in brief.assumptions { assumed.topic.concept().link() == link }
+}
+
+spec fn has_end(brief: Brief, end: Topic) -> Bool {
+  end is :forward(link) | :backward(link) and tells_of(brief, link)
 }
 
 fn renamed(mark: Mark, change: Renaming) -> Mark {

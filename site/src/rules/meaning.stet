@@ -80,6 +80,15 @@ pub fn Concept.kind(self) -> Kind {
   }
 }
 
+// The relationship that a concept is, or is a property of.
+pub fn Concept.link(self) -> Relationship? {
+  match self {
+    :relationship(link) => link
+    :property(property) if property.owner is :relationship(link) => link
+    else => none
+  }
+}
+
 pub fn Concept.topics(self) -> List<Topic> {
   claim every topic: Topic { result.has(topic) == (topic.concept() == self) }
 

@@ -89,6 +89,11 @@ spec fn ends_of(topic: Topic) -> (Text, Text)? {
   }
 }
 
+// One counts the employees of each manager, say, and the other the managers of each employee.
+pub spec fn count_opposite_ends(a: Topic, b: Topic) -> Bool {
+  ends_of(a) is some((each, counted)) and each != counted and ends_of(b) == (counted, each)
+}
+
 // When "books are lent to members" joins "members borrow books", its two ends change places.
 fn Renaming.reverses(self, relationship: Relationship) -> Bool {
   self is :relationship(before, after) and relationship == before and before.from != after.from
@@ -98,7 +103,7 @@ fn Renaming.of_thing(self, name: Str) -> Text {
   if self is :thing(before, after) and name == before { after } else { name }
 }
 
-fn Renaming.of_relationship(self, link: Relationship) -> Relationship {
+pub fn Renaming.of_relationship(self, link: Relationship) -> Relationship {
   if self is :relationship(before, after) and link == before { return after }
   Relationship { from: @of_thing(link.from), verb: link.verb, to: @of_thing(link.to) }
 }
