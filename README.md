@@ -13,7 +13,7 @@ It's a web page with no server, written in Stet. Stet's pages are experimental, 
 The page opens on a half-done example. **New brief** takes a letter of your own, or one to practice on.
 
 1. **Mark.** Click a word or drag across a phrase, and say what it is. With the keyboard, use the arrows, Shift and Enter. The form suggests a meaning, which you accept or change. If a property is how the client knows one from another, tick **Tells them apart**.
-2. **Merge.** Phrases with the same name are one thing. Plurals and common synonyms are matched as you mark them, and the **Glossary** merges or renames the rest.
+2. **Merge.** Phrases with the same name are one thing. Plurals and common synonyms are matched as you mark them, and the **Glossary** merges or renames the rest. If merging two things would make two relationships one, the page asks first.
 3. **Trace.** Click any part of the diagram to see its sentences and the design rule that made it. With the keyboard, use the **Trace** tab.
 4. **Review.** A built-in **Mentor** points out likely mistakes. A person can comment on any mark too: save the brief as a file from the menu under its title, and have them open it in **New brief**.
 5. **Ask.** **Result** has the diagram and the questions, to print or to copy as an email. Record each answer under **Questions**, and the design follows. The **SQL** tab has it as PostgreSQL.
@@ -36,6 +36,18 @@ A **tick** says that a property tells things apart, and asks for its column to b
 - A property's column is UNIQUE only if that property is ticked, and the diagram and the SQL agree on which columns are unique.
 - With nothing ticked, the design and the questions follow from the marks, the answers and the assumptions alone.
 - A tick is no quantity, and is never "said". Quantities are never silently filled in, so **a ticked property's one column is NOT NULL only once "at least one" is said or assumed.** While its fewest is unsaid, disputed or none, it's just UNIQUE, any question stays, and its form and its trace say why.
+
+A **merge of things** can be asked for in the Glossary, by the mentor's button, or in the form of a thing's only mark. If it would make two relationships one, the page names both and asks first, and if they run opposite ways between the merged things, it refuses. This must always hold:
+
+- Merging things never joins two relationships unless that's agreed, and never moves a count to the other end.
+
+### Proved of merges, for every brief
+
+- A merge is refused exactly when it would join two relationships that run opposite ways, or would join any two and that isn't agreed. A refusal changes nothing. The page only calls a merge agreed after a yes in a dialog.
+- No merge makes "employees for each manager" and "managers for each employee" the same count, and a count follows what it counts.
+- A merge keeps every mark, answer, comment and quantity. That two merged relationships join the same things is checked on every merge.
+
+Only tested: that the dialog names the relationships, that its yes is for this merge of this brief, that other merges ask nothing, and Cancel and Undo.
 
 ### Proved of ticks, for every brief
 
@@ -73,7 +85,6 @@ In this section and the next, the design and the questions treat an assumption i
 - **An answer wins over what disagrees with it.** Once it's recorded, it's there just once, and nothing that disagrees with it is still said. A marked quantity is set aside only by an answer on the same count that disagrees with it, even in a file from someone else, and only until that answer is withdrawn or replaced.
 
   An answer can settle more than it says, though. A mark or an earlier answer that disagrees with it on one bound is set aside whole, so "possibly none" can also end a dispute between "exactly one" and "several", with no further question. That's bug 1 in REVIEWS.md.
-- **Merging keeps every mark, answer, comment and quantity.** A count follows what it counts, so "books for each member" never becomes "members for each book". That two relationships join the same things is checked on every merge.
 - **Editing loses nothing by the way.** Adding a mark keeps the others, unmarking takes just that mark and perhaps its tick, and a later message changes no earlier sentence. Column types aren't covered: marking a property sets the type of all its marks, and unmarking after a merge can change it (bug 3 in REVIEWS.md).
 - **Saving, adding or deleting a brief leaves the others as they were,** and Delete runs only once it's confirmed. That the page does so to the brief that you're looking at is only tested.
 
@@ -112,6 +123,7 @@ The proofs are about calls that return. That deriving the diagram and the SQL ne
 - The diagram puts "A" on a count if either of its bounds is assumed. The email states just the assumed part, and the application's list names that part. A key that's deferred only because of an assumption says so, even if its own count was said.
 - A required key to its own table is a ring too, and is deferred. It's the same ring if an assumption only turns the key round. A key that's optional, or whose count is open, is on no ring.
 - Unmarking a thing leaves what hung from it marked but out of the design, with a wavy line, until it's pointed at something else.
+- A relationship that's out of the design still counts in a merge of things while a mark, an answer or an assumption tells of it, since those would come along. The page says so when it names one.
 - Two verbs from a thing to itself may run opposite ways, as "manages" and "reports to" do. So no merge is offered, and retyping such a verb leaves its quantities and properties loose, to be pointed at the right end.
 - A verb that's accepted as the form shows it is saved as shown. One that's typed is guessed at, and a first word that ends in "ed" and has more after it is taken for a participle. So typing "embed in" gives "be embed in", where "embeds in" gives "embed in".
 - Sentences are only compared through their marks, though the mentor points out quantities that aren't marked, apart from words such as "once" and "again". It knows only English, by rules of thumb.

@@ -2,12 +2,17 @@ import widgets/dialog
 import widgets/shortcuts
 import widgets/toasts
 import widgets/tooltips
+import ./rules/brief { Brief }
 import ./state/work
+import ./views/merge_refusal { MergeRefusal }
 import ./views/workbench { Workbench }
 import ./views/top_bar { TopBar }
 
 // Deleting a brief can't be undone.
 claim before work.delete_brief() { dialog.confirm returned true }
+
+// However a merge is asked for, only the person can agree to its joining two relationships.
+claim before Brief.rename(is_agreed: is_agreed) { not is_agreed or dialog.confirm returned true }
 
 type Command = undo | redo
 
@@ -32,6 +37,7 @@ view Page() {
     // Each brief starts with its own scroll and zoom.
     <main><Workbench key={work.shelf.open}/></main>
     <dialog.ConfirmDialog/>
+    <MergeRefusal/>
     <toasts.ToastList/>
     <tooltips.Tooltips/>
   </div>

@@ -1,6 +1,8 @@
 // Merges of things that would make two relationships one.
 import test_tabs { BrowserTab, css, open_tab, role }
-import ./page_helpers { column, database, marked, open_marked, open_with, table_names }
+import ./page_helpers {
+  column, columns, database, mark_word, marked, open_marked, open_with, table_names,
+}
 import ./rules/helpers { count }
 import ./rules/meaning { Relationship }
 
@@ -68,6 +70,74 @@ test "a merge that would fold two keys into one asks first, and Cancel changes n
   expect database(tab) == before
 }
 
+test "going ahead joins them, however it was asked for, and one Undo parts them" {
+  set_time_limit(2m)
+  tab = open_parcels()
+  merge_recipient(tab, each(Way.all))
+  tab.click("Merge and join")
+  expect columns(tab, "parcel") == ["id", "customer_id"]
+  tab.click("Undo")
+  expect columns(tab, "parcel") == ["id", "customer_id", "recipient_id"]
+}
+
+test "after Cancel, the Glossary has the old name, and the form still has what was typed" {
+  tab = open_parcels()
+  merge_recipient(tab, :glossary_name)
+  tab.click("Cancel")
+  expect tab.value("Rename recipient") == "recipient"
+
+  tab.click(marked(2, "recipient"))
+  tab.click("Add a comment")
+  tab.type("Comment", "Also a customer?")
+  tab.type("Name", "customer")
+  tab.click("Save")
+  tab.click("Cancel")
+  expect tab.value("Name") == "customer" and tab.value("Comment") == "Also a customer?"
+  expect tab.count(css("mark.commented")) == 0
+}
+
+test "going ahead does nothing if another tab has changed the brief meanwhile" {
+  tab = open_parcels()
+  merge(tab, "recipient", "customer")
+  mark_word(open_tab("/"), 3, "Both")
+  tab.click("Merge and join")
+  expect table_names(tab).has("recipient") and table_names(tab).has("both")
+}
+
+test "the mentor's merge asks too, and the joined counts are compared" {
+  buying = Relationship { from: "visitor", verb: "buy", to: "ticket" }
+  patrons_buying = Relationship { ..buying, from: "patron" }
+  tab = open_with(
+    helpers.marked_letter("Visitors buy up to six tickets. Patrons buy any number of tickets.", [
+      (1, "Visitors", :thing("visitor")),
+      (1, "buy", :relationship(buying)),
+      (1, "up to six", count(:forward(buying), "up to six")),
+      (1, "tickets", :thing("ticket")),
+      (2, "Patrons", :thing("patron")),
+      (2, "buy", :relationship(patrons_buying)),
+      (2, "any number of", count(:forward(patrons_buying), "any number of")),
+    ])
+  )
+
+  tab.click(css("[role=tab]", showing: "Mentor"))
+  tab.click("Merge")
+  expect dialog_text(tab).contains("“visitors buy tickets” and “patrons buy tickets”")
+  tab.click("Merge and join")
+  tab.click(css("[role=tab]", showing: "Questions"))
+  expect tab.count(css(".connector")) == 1
+  expect tab.texts(css(".question.disputed h3")) == ["How many tickets can one visitor buy?"]
+  tab.click("Undo")
+  expect table_names(tab) == ["visitor", "ticket", "patron"]
+}
+
+test "a relationship that's out of the design is named as such" {
+  tab = open_parcels()
+  tab.click(marked(2, "has"))
+  tab.click("Remove mark")
+  merge(tab, "recipient", "customer")
+  expect dialog_text(tab).contains("customers” and “parcels have recipients” (out of the design")
+}
+
 test "with another verb, nothing is asked and both keys stay" {
   tab = open_parcels()
   tab.click(marked(2, "has"))
@@ -105,5 +175,5 @@ test "a merge is refused while two relationships run opposite ways between its t
   after = database(tab)
   key = column(after, "employee", "have_employee_id")
   expect not key.is_required and not key.is_deferred
-  expect after.to_ask.size == 2 and tab.count(css(".disputed")) == 0
+  expect after.to_ask.size == 2 and tab.count(css(".question.disputed")) == 0
 }

@@ -3,7 +3,7 @@ import json { Json }
 import ./letter { Sentence, Span }
 import ./meaning { Concept, Meaning, Property, Relationship, Topic, ValueType }
 import ./quantity { Quantity, disagree }
-import ./renaming { Renaming, count_opposite_ends }
+import ./renaming { Join, Renaming, count_opposite_ends }
 
 pub data Mark { span: Span, meaning: Meaning }
   where meaning is not :quantity(topic, quantity) or topic.admits(quantity)
@@ -19,7 +19,7 @@ pub data Assumption { topic: Topic, quantity: Quantity } where topic.admits(quan
 // A comment outlasts its mark, since it may be the very reason that the mark was removed.
 pub data Comment { span: Span, author: Text, text: Text }
 
-pub type Refusal = outside_letter | overlapping
+pub type Refusal = outside_letter | overlapping | joins_relationships
 
 pub type Brief {
   pub title: Text,
@@ -85,8 +85,13 @@ pub fn Brief.add_mark(edit self, span: Span, meaning: Meaning) {
 }
 
 // Marks a phrase, or changes the mark that it has.
-pub fn Brief.put_mark(edit self, span: Span, meaning: Meaning) {
-  if @mark_at(span) is none { @add_mark(span, meaning) } else { @change_mark(span, meaning) }
+pub fn Brief.put_mark(edit self, span: Span, meaning: Meaning, is_agreed: Bool = false) {
+  if @mark_at(span) is none {
+    @add_mark(span, meaning)
+  } else {
+    @change_mark(span, meaning, is_agreed: is_agreed)
+  }
+
   if meaning is :property(property, value_type) { @set_type(property, value_type) }
 }
 
@@ -104,17 +109,61 @@ pub fn Brief.remove_mark(edit self, span: Span) {
   @ticked = @ticked.filter(property => is_named(@marks, property))
 }
 
-// If this is a concept's only mark, all that was said about the concept follows it to its new name.
-pub fn Brief.change_mark(edit self, span: Span, meaning: Meaning) {
+pub fn Brief.change_mark(edit self, span: Span, meaning: Meaning, is_agreed: Bool = false) {
   index = @marks.find_where(mark => mark.span == span) else return
-  before = copy @marks[index].meaning
-  is_only_mark = before.concept() is some(concept) and @marks_of(concept).size == 1
-  if is_only_mark and renaming.between(before, meaning) is some(change) { @rename(change) }
+  if @renaming_by(span, meaning) is some(change) { @rename(change, is_agreed: is_agreed) }
   @marks[index].meaning = meaning
   @ticked = @ticked.filter(property => is_named(@marks, property))
 }
 
-pub fn Brief.rename(edit self, change: Renaming) {
+// If this is a concept's only mark, all that was said about the concept follows it to its new name.
+pub fn Brief.renaming_by(self, span: Span, meaning: Meaning) -> Renaming? {
+  before = try @mark_at(span)?.meaning
+  if @marks_of(try before.concept()).size == 1 { renaming.between(before, meaning) } else { none }
+}
+
+pub fn Brief.joins(self, change: Renaming) -> List<Join> {
+  claim every it in result {
+    tells_of(self, it.first)
+      and tells_of(self, it.second)
+      and change.would_join(it.first, it.second)
+  }
+
+  claim every first: Relationship {
+    every second: Relationship {
+      if tells_of(self, first) and tells_of(self, second) and change.would_join(first, second) {
+        result.has(Join { first, second }) or result.has(Join { first: second, second: first })
+      }
+    }
+  }
+
+  change.joins(@links())
+}
+
+fn Brief.links(self) -> List<Relationship> {
+  claim every link in result { tells_of(self, link) }
+  claim every link: Relationship {
+    if tells_of(self, link) { result.has(link) }
+  }
+
+  named = @marks.filter_map(mark => mark.meaning.subject().link())
+    + @answers.filter_map(answer => answer.topic.concept().link())
+    + @assumptions.filter_map(assumed => assumed.topic.concept().link())
+  var found = List<Relationship>()
+  for at, link in named {
+    invariant every seen in named[..at] { found.has(seen) }
+
+    found.push_unique(link)
+  }
+
+  found
+}
+
+// `is_agreed` says that the person has been shown its joins, and wants them.
+pub fn Brief.rename(edit self, change: Renaming, is_agreed: Bool = false) {
+  claim fails == any it in old @joins(change) { it.runs_opposite_ways() or not is_agreed }
+  claim if fails { identical(self, old self) }
+
   // Merging synonyms never loses a mark, an answer, an assumption, a tick or a comment.
   claim identical(self, Brief {
     ..old self,
@@ -126,39 +175,43 @@ pub fn Brief.rename(edit self, change: Renaming) {
 
   // A property is ticked just if one of those that became it was.
   claim every it: Property {
-    @ticked.has(it) == any before in old @ticked { change.of_property(before) == it }
+    fails or @ticked.has(it) == any before in old @ticked { change.of_property(before) == it }
   }
 
   claim @assumptions.size == old @assumptions.size
   claim @marks.size == old @marks.size and @answers.size == old @answers.size
   claim every i, mark in old @marks {
-    @marks[i].span == mark.span and @marks[i].meaning == change.of_meaning(mark.meaning)
+    fails or (@marks[i].span == mark.span and @marks[i].meaning == change.of_meaning(mark.meaning))
   }
 
   // Nor does it change a quantity, or bring back one that an answer set aside.
   claim every i, mark in old @marks {
-    if mark.meaning is :quantity(topic, quantity) {
+    if succeeds and mark.meaning is :quantity(topic, quantity) {
       @marks[i].meaning == :quantity(change.of_topic(topic), quantity)
     }
   }
 
   claim every i, answer in old @answers {
-    @answers[i].topic == change.of_topic(answer.topic) and @answers[i].quantity == answer.quantity
+    if succeeds {
+      @answers[i].topic == change.of_topic(answer.topic) and @answers[i].quantity == answer.quantity
+    }
   }
 
   claim every i, it in old @assumptions {
-    @assumptions[i].topic == change.of_topic(it.topic) and @assumptions[i].quantity == it.quantity
+    if succeeds {
+      @assumptions[i].topic == change.of_topic(it.topic) and @assumptions[i].quantity == it.quantity
+    }
   }
 
   claim every i, mark in old @marks {
     if old @is_overruled(mark) { @is_overruled(@marks[i]) }
   }
 
-  // Merging things keeps two relationships apart.
+  // Merging things keeps two relationships apart, unless that's agreed.
   claim every a: Relationship {
     every b: Relationship {
       if change is :thing(_, _) and a != b and tells_of(old self, a) and tells_of(old self, b) {
-        change.of_relationship(a) != change.of_relationship(b)
+        fails or is_agreed or change.of_relationship(a) != change.of_relationship(b)
       }
     }
   }
@@ -167,9 +220,13 @@ pub fn Brief.rename(edit self, change: Renaming) {
   claim every a: Topic {
     every b: Topic {
       if count_opposite_ends(a, b) and has_end(old self, a) and has_end(old self, b) {
-        change.of_topic(a) != change.of_topic(b)
+        fails or change.of_topic(a) != change.of_topic(b)
       }
     }
+  }
+
+  if @joins(change).any(it => it.runs_opposite_ways() or not is_agreed) {
+    fail Refusal.joins_relationships
   }
 
   @marks = @marks.map(mark => renamed(mark, change))

@@ -23,10 +23,28 @@ test "merging two things brings along their properties, links and answers" {
   ])
 
   brief.answer(:backward(reading), helpers.quantity("one"))
-  brief.rename(:thing("reader", "member"))
+  expect brief.rename(:thing("reader", "member")) fails :joins_relationships
+  brief.rename(:thing("reader", "member"), is_agreed: true)
   expect brief.marks_of(:thing("member")).size == 2 and brief.marks_of(:property(phone)).size == 1
   expect said(brief, :forward(borrowing)) == ["possibly several"]
   expect said(brief, :backward(borrowing)) == ["exactly one"]
+}
+
+test "what's left of an unmarked relationship isn't joined to another unasked, or turned round" {
+  reverse_way = Relationship { ..borrowing, from: "book", to: "member" }
+  topic = Topic.forward(reverse_way)
+  var brief = library([])
+  match each("quantity", "property", "answer", "assumption") {
+    "quantity" => brief = library([count(topic, "must")])
+    "property" =>
+      brief = library([:property(Property { ..phone, owner: :relationship(reverse_way) }, :text)])
+    "answer" => brief.answer(topic, helpers.quantity("must"))
+    else => brief.put_assumption(helpers.assumption(topic, "must"))
+  }
+
+  expect brief.joins(:thing("book", "member")) == [Join { first: borrowing, second: reverse_way }]
+  expect brief.rename(:thing("book", "member"), is_agreed: true) fails :joins_relationships
+  expect brief.change_mark(at(1), :thing("member"), is_agreed: true) fails :joins_relationships
 }
 
 test "merging a relationship into its reverse keeps each quantity at its own end" {

@@ -59,14 +59,14 @@ pub fn accepted(brief: Brief, span: Span, filled: Draft) -> Meaning {
   if mark.meaning is :property(it, _) { :property(it, brief.type_of(it)) } else { mark.meaning }
 }
 
-pub fn save(edit brief: Brief, span: Span, filled: Draft) {
+pub fn save(edit brief: Brief, span: Span, filled: Draft, is_agreed: Bool = false) {
   // The box is saved as it's shown.
   claim if succeeds and accepted(old brief, span, filled) is :property(property, _) {
     brief.ticked.has(property) == filled.is_ticked(old brief)
   }
 
   (meant, is_ticked) = (accepted(brief, span, filled), filled.is_ticked(brief))
-  brief.put_mark(span, meant)
+  brief.put_mark(span, meant, is_agreed: is_agreed)
   if meant is :property(property, _) { brief.set_tick(property, is_ticked) }
 }
 

@@ -175,11 +175,15 @@ pub fn worked_on(picks: Picks, changes: Changes) -> Brief {
       :withdraw(n) => brief.withdraw(nth(brief.answers, n) else continue)
       :unmark(n) => brief.remove_mark(nth(brief.marks, n)?.span else continue)
       :tick(n) => brief.set_tick(nth(outline.properties(brief), n) else continue, true)
-      :rename_thing(n, name) =>
-        brief.rename(:thing(nth(outline.things(brief), n) else continue, name.text))
+      :rename_thing(n, name) => {
+        before = nth(outline.things(brief), n) else continue
+        brief.rename(:thing(before, name.text), is_agreed: true) catch _ { continue }
+      }
       :rename_property(n, name) => {
         before = nth(outline.properties(brief), n) else continue
-        brief.rename(:property(before, Property { ..before, name: name.text }))
+        brief.rename(:property(before, Property { ..before, name: name.text })) catch _ {
+          panic("renaming a property joins no relationships")
+        }
       }
     }
   }

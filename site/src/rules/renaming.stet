@@ -12,6 +12,14 @@ pub type OldAndNew =
 pub type Renaming = OldAndNew
   where it is not :relationship(before, after) or can_merge(before, after)
 
+// Two relationships that a merge of things would make one.
+pub data Join { first: Relationship, second: Relationship }
+
+// Joining these would put each one's counts at the other's wrong end.
+pub fn Join.runs_opposite_ways(self) -> Bool {
+  @first.from == @second.to and @first.to == @second.from
+}
+
 // The renaming that takes one meaning to another, if they're the same concept under two names.
 // A relationship that can't be merged with the old one is new, and mustn't inherit its quantities.
 pub fn between(before: Meaning, after: Meaning) -> Renaming? {
@@ -35,6 +43,32 @@ fn join_same_things(a: Relationship, b: Relationship) -> Bool {
       or ends_of(:forward(a)) == ends_of(:backward(b)))
 
   (a.from == b.from and a.to == b.to) or (a.from == b.to and a.to == b.from)
+}
+
+// Each two of these that it would join, in their order.
+pub fn Renaming.joins(self, links: [Relationship]) -> List<Join> {
+  claim every it in result {
+    links.has(it.first) and links.has(it.second) and @would_join(it.first, it.second)
+  }
+
+  claim every later, second in links {
+    every first in links[..later] {
+      if @would_join(first, second) { result.has(Join { first, second }) }
+    }
+  }
+
+  var found = List<Join>()
+  for later, second in links {
+    firsts = links[..later].filter(first => @would_join(first, second))
+    found.append(firsts.map(first => Join { first, second }))
+  }
+
+  found
+}
+
+// A merge of relationships joins two as well, but that's just what it was asked for.
+pub fn Renaming.would_join(self, a: Relationship, b: Relationship) -> Bool {
+  self is :thing(_, _) and a != b and @of_relationship(a) == @of_relationship(b)
 }
 
 pub fn Renaming.of_meaning(self, meaning: Meaning) -> Meaning {

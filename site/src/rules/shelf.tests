@@ -16,7 +16,10 @@ test "a brief with any words and names is saved, read back and drawn" (
 ) {
   var brief = helpers.worked_on(picks, changes), shelf = Shelf()
   brief.add_text(message)
-  brief.rename(:thing("cat", name))
+  if not brief.joins(:thing("cat", name)).any(it => it.runs_opposite_ways()) {
+    brief.rename(:thing("cat", name), is_agreed: true)
+  }
+
   shelf.add(brief)
   expect json.try_decode<Shelf>(json.encode(shelf)) == shelf
 

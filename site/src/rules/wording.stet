@@ -3,12 +3,29 @@ import ./assumptions { Objection }
 import ./brief { Assumption, Brief, Mark }
 import ./english { capitalized, plural }
 import ./meaning { Concept, Meaning, Owner, Property, Relationship, Topic }
+import ./outline
 import ./quantity { Quantity, disagree }
 import ./quantity_words
 import ./questions { Question }
+import ./renaming { Join }
 
 pub fn relationship(link: Relationship) -> Text {
   "{plural(link.from)} {english.present(link.verb)} {plural(link.to)}"
+}
+
+// What a merge of things would do to these relationships.
+pub fn joining(brief: Brief, joins: [Join]) -> Text {
+  joins
+    .map(
+      it => "It would make {quoted(brief, it.first)} and {quoted(brief, it.second)} one relationship."
+    )
+    .join(" ")
+}
+
+// One that's out of the design isn't in the Glossary, so the person is told where to look.
+fn quoted(brief: Brief, link: Relationship) -> Text {
+  if outline.has_relationship(brief, link) { return "“{relationship(link)}”" }
+  "“{relationship(link)}” (out of the design, but still in a mark, an answer or an assumption)"
 }
 
 pub fn owner(holder: Owner) -> Text {

@@ -6,6 +6,7 @@ import /site/src/rules/meaning { Concept, Relationship }
 import /site/src/rules/renaming
 import /site/src/rules/trace
 import /site/src/rules/wording
+import /site/src/state/merging
 import /site/src/state/work
 
 pub view Glossary() {
@@ -23,7 +24,7 @@ view ThingEntry(name: Str) {
 
   fn rename(typed: Str) {
     wanted = english.tidy(typed)
-    if not wanted.is_empty() { work.change(brief => brief.rename(:thing(name, wanted))) }
+    if not wanted.is_empty() { merging.rename(:thing(name, wanted)) }
   }
 
   <li class="ink-thing">
@@ -43,17 +44,13 @@ view RelationshipEntry(link: Relationship) {
   live others =
     work.relationships.filter(other => other != link and renaming.can_merge(link, other))
 
-  fn merge_into(other: Relationship) {
-    work.change(brief => brief.rename(:relationship(link, other)))
-  }
-
   <li class="ink-relationship">
     <span class="term">{wording.relationship(link)}</span>
     <Phrases concept={:relationship(link)}/>
     <MergeMenu
       name={wording.relationship(link)}
       others={@others.map(wording.relationship)}
-      on.pick={merge_into(@others[value])}
+      on.pick={merging.rename(:relationship(link, @others[value]))}
     />
   </li>
 }

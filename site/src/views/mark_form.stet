@@ -8,6 +8,7 @@ import /site/src/rules/letter { Span }
 import /site/src/rules/meaning { Kind, Owner, ValueType }
 import /site/src/rules/pieces
 import /site/src/rules/wording
+import /site/src/state/merging
 import /site/src/state/selection
 import /site/src/state/work
 import ./comments
@@ -75,11 +76,11 @@ view Heading(span: Span) {
 }
 
 // Saves the mark, or removes it if there's no draft, in one step with any comment.
-fn finish(span: Span, draft: Draft?) {
+fn finish(span: Span, draft: Draft?, is_agreed: Bool = false) {
   comment = comments.take_written(span)
   work.change(brief => {
     if draft is some(filled) {
-      guess.save(edit brief, span, filled)
+      guess.save(edit brief, span, filled, is_agreed: is_agreed)
     } else {
       brief.remove_mark(span)
     }
@@ -97,13 +98,20 @@ view MarkForm(span: Span, edit draft: Draft) {
   var refused: (Draft, Text)? = none
   live is_new = work.brief.is_free(span)
 
-  fn save() {
-    _ = guess.accepted(work.brief, span, @draft) catch problem {
+  action save() {
+    skip if running
+
+    meant = guess.accepted(work.brief, span, @draft) catch problem {
       @refused = (@draft, problem.text)
       return
     }
 
-    finish(span, @draft)
+    joins = work.brief.renaming_by(span, meant).map(change => work.brief.joins(change)) else []
+    if joins.is_empty() {
+      finish(span, @draft)
+    } else if await merging.agree_to(joins) {
+      finish(span, @draft, is_agreed: true)
+    }
   }
 
   <form on.submit={save()}>

@@ -4,6 +4,7 @@ import icons { Icon }
 import /site/src/rules/brief { Comment }
 import /site/src/rules/letter { Span }
 import /site/src/rules/mentor { Advice }
+import /site/src/state/merging
 import /site/src/state/selection
 import /site/src/state/work
 
@@ -50,7 +51,7 @@ view AdviceEntry(advice: Advice) {
     </div>
     <span class="buttons">
       if advice.merge is some(merge) {
-        <button class="small" on.click={work.change(brief => brief.rename(merge))}>
+        <button class="small" on.click={merging.rename(merge)}>
           <Icon name={icons.merge}/>"Merge"
         </button>
       }
