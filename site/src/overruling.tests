@@ -1,0 +1,100 @@
+// An answer overrules only the bounds that it disagrees with.
+import test_tabs { BrowserTab, css, open_tab, role }
+import ./page_helpers { column, database, mark_word, open_with, table_names }
+import ./rules/helpers { count, phone }
+import ./rules/meaning { Meaning, Property }
+
+with test_tabs
+
+const first_card = ".question:first-child"
+
+fn asked(tab: BrowserTab) -> List<Text> { tab.texts(css(".question h3")) }
+
+fn offered(tab: BrowserTab) -> List<Text> {
+  tab.texts(css(".question.disputed .answers button:not(.ghost)"))
+}
+
+// The numbers of the sentences that the dispute quotes.
+fn quoted(tab: BrowserTab) -> List<Int> {
+  evidence = tab.texts(css(".question.disputed .evidence")).join("")
+  evidence.split_text("Sentence ").list().filter_map(part => part.cut(' ').0.to_int())
+}
+
+fn answer(tab: BrowserTab, words: Str) {
+  tab.click(css("{first_card} .answers button", text: words))
+}
+
+fn answer_only_that_there_can_be_none(tab: BrowserTab) {
+  answer(tab, "Other…")
+  tab.type("Fewest", "Can be none")
+  tab.click("Record answer")
+}
+
+// All is marked but "may".
+fn open_phones() -> BrowserTab {
+  named = Meaning.property(phone, :text)
+  open_with(
+    helpers.marked_letter(
+      "Each member has exactly one phone. Members give us several phones. A member may have a phone.",
+      [
+        (1, "member", :thing("member")),
+        (1, "exactly one", count(:property(phone), "exactly one")),
+        (1, "phone", named),
+        (2, "several", count(:property(phone), "several")),
+        (2, "phones", named),
+        (3, "phone", named),
+      ],
+    )
+  )
+}
+
+test "an answer about the fewest leaves the dispute about the most" {
+  tab = open_phones()
+  mark_word(tab, 3, "may")
+  answer(tab, "possibly none")
+  expect quoted(tab) == [1, 2] and offered(tab) == ["at most one", "possibly several"]
+  expect column(database(tab), "member", "phone").note.starts_with("OPEN: “exactly one” (1)")
+
+  answer(tab, "at most one")
+  expect asked(tab).is_empty() and not column(database(tab), "member", "phone").is_required
+}
+
+test "an answer about the most leaves the dispute about the fewest" {
+  tab = open_phones()
+  mark_word(tab, 3, "may")
+  answer(tab, "possibly several")
+  expect quoted(tab) == [1, 3] and offered(tab) == ["at least one", "possibly none"]
+}
+
+test "the other bound of an earlier answer stands, and goes on overruling" {
+  tab = open_phones()
+  answer(tab, "exactly one")
+  mark_word(tab, 3, "may")
+  answer(tab, "possibly none")
+  expect table_names(tab) == ["member"] and not column(database(tab), "member", "phone").is_required
+  expect tab.texts(css("mark.overruled")) == ["several"] and asked(tab).is_empty()
+
+  for _ in 0..2 { tab.click(css(".slip li:first-child button")) }
+  expect quoted(tab) == [1, 2, 3] and tab.count(css(".slip")) == 0
+}
+
+test "the example's teachers are still disputed once there can be none" {
+  tab = open_tab("/")
+  answer_only_that_there_can_be_none(tab)
+  expect quoted(tab) == [6, 11] and not table_names(tab).has("class_teacher")
+}
+
+test "a fewest above one still says 'several' when only the fewest is overruled" {
+  shirt = Property { owner: :thing("team"), name: "shirt" }
+  tab = open_with(
+    helpers.marked_letter("Each team has at least four shirts. A team has at most one shirt.", [
+      (1, "team", :thing("team")),
+      (1, "at least four", count(:property(shirt), "at least four")),
+      (1, "shirts", :property(shirt, :text)),
+      (2, "at most one", count(:property(shirt), "at most one")),
+    ])
+  )
+
+  answer_only_that_there_can_be_none(tab)
+  expect offered(tab) == ["possibly several", "at most one"]
+}
