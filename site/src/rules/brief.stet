@@ -2,7 +2,7 @@
 import json { Json }
 import ./letter { Sentence, Span }
 import ./meaning { Concept, Meaning, Property, Relationship, Topic, ValueType }
-import ./quantity { Quantity, disagree }
+import ./quantity { Quantity, disagree, keeps_other_bounds }
 import ./renaming { Join, Renaming, count_opposite_ends }
 
 pub data Mark { span: Span, meaning: Meaning }
@@ -312,6 +312,9 @@ pub fn Brief.answer(edit self, topic: Topic, quantity: Quantity) {
   claim every other: Quantity {
     if is_said(self, topic, other) { not disagree(other, quantity) }
   }
+
+  // It overrules no bound that it doesn't disagree with.
+  claim every before in old @said(topic) { keeps_other_bounds(@said(topic), before, quantity) }
 
   // It's there once, so that withdrawing it is the end of it.
   claim @answers.count(it => it.topic == topic and it.quantity == quantity) == 1

@@ -90,6 +90,18 @@ fn rules_out(a: Quantity, b: Quantity) -> Bool {
   (a.says_single() and b.says_several()) or not are_in_order(a.least, b.most)
 }
 
+// Each bound that was said before an answer is still said after it, unless the answer disagrees
+// with that very bound.
+pub spec fn keeps_other_bounds(after: [Quantity], before: Quantity, answer: Quantity) -> Bool {
+  (before.least is none
+      or disagree(Quantity { least: before.least }, answer)
+      or any q in after { q.least == before.least })
+    and (before.ceiling() is none
+      or disagree(Quantity { most: before.most }, answer)
+      or any q in after { q.most == before.most })
+    and (not before.says_several() or answer.says_single() or any q in after { q.says_several() })
+}
+
 // All that's known about one count. An answer is none if nothing gives it, or if it's disputed.
 pub data Tally { is_required: Bool?, is_several: Bool?, is_disputed: Bool }
 
