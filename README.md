@@ -23,7 +23,9 @@ Briefs are saved in the browser.
 
 ## The rules that it keeps
 
-What has been "said" is the client's answers, and every marked quantity that no answer has overruled. A mark counts while all that it hangs from is marked too.
+What has been "said" is each bound of the client's answers and of the marked quantities that no answer has overruled. A mark counts while all that it hangs from is marked too. This must always hold:
+
+- An answer overrules no bound that it doesn't disagree with. So "possibly none" leaves "at most one" of "exactly one", and "several" of "at least four". What's left is cited, can be disputed, and is what a dispute offers as an answer.
 
 An assumption is the developer's, and is never "said". It's **in force** while its count is in the design and undisputed, it gives a bound that nothing said gives, and it disagrees with nothing said and with no other assumption on that count. "Only one" at an end also disagrees with that pair's "more than once". Otherwise it's kept, does nothing, and is shown as set aside, with the reason. These must always hold:
 
@@ -82,9 +84,7 @@ In this section and the next, the design and the questions treat an assumption i
 - **Two statements disagree in just these ways:** no number fits both; they give a different fewest or a different most; or one says "one" and the other "several". "No limit" gives a most, and "several" doesn't.
 - **Quantities are never silently filled in.** A relationship becomes a plain foreign key only where "one" has been said and "several" hasn't. Such a key, or a property's one column, is required or optional only as was said, and a key is unique only as was said. A constraint that's left open has a question. The form leaves "Not said" unsaid.
 - **A pair with properties is held to one row just when what was said requires it:** "only once", or "only one" at either end, with nothing said against it on that same count. Any other such pair has been said to come more than once, or has a question. An end and a pair's recurring are different counts, so the client's "only one" wins over their "more than once", and nobody is asked about that.
-- **An answer wins over what disagrees with it.** Once it's recorded, it's there just once, and nothing that disagrees with it is still said. A marked quantity is set aside only by an answer on the same count that disagrees with it, even in a file from someone else, and only until that answer is withdrawn or replaced.
-
-  An answer can settle more than it says, though. A mark or an earlier answer that disagrees with it on one bound is set aside whole, so "possibly none" can also end a dispute between "exactly one" and "several", with no further question. That's bug 1 in REVIEWS.md.
+- **An answer wins over the bounds that disagree with it, and over no others.** Once it's recorded, it's there just once, and nothing that disagrees with it is still said. Every other bound of a mark or of an earlier answer is still said, and "several" is only lost to "one". A mark's bound is set aside only by an answer on the same count that disagrees with that bound, even in a file from someone else, and only while that answer does so.
 - **Editing loses nothing by the way.** Adding a mark keeps the others, unmarking takes just that mark and perhaps its tick, and a later message changes no earlier sentence. Column types aren't covered: marking a property sets the type of all its marks, and unmarking after a merge can change it (bug 3 in REVIEWS.md).
 - **Saving, adding or deleting a brief leaves the others as they were,** and Delete runs only once it's confirmed. That the page does so to the brief that you're looking at is only tested.
 
@@ -116,7 +116,7 @@ The proofs are about calls that return. That deriving the diagram and the SQL ne
 - A column keeps its type until another is picked in the form. If a merge in the Glossary or by the mentor brings two properties together, the one that's marked first in the letter gives the type.
 - A ticked property that has several values keeps its table of values, where the value is UNIQUE, so no two owners share one. A pair's ticked property doesn't say whether the pair can recur. A yes-or-no can be ticked like any other, though that leaves room for just two rows.
 - The box shows the tick of the property that the form names, until it's clicked, and is saved as shown. A property's only mark takes the tick along to a new name or owner. One of several marks leaves it behind. A tick that's out of the design is kept, and can still be cleared.
-- An answer overrules only the marks that it was chosen over, which are then struck out. Withdrawing it brings them back.
+- An answer overrules only the marks that it was chosen over, and withdrawing it brings their bounds back. A mark is struck out once nothing is left of it. An earlier answer that's partly overruled is cut down to what's left, and only Undo brings the rest back.
 - A new assumption has to give a bound that the client would be asked for: the fewest, or whether there can be more than one. So a limit alone can't be assumed once "several" is said. But "several" gives no limit, so "from one to five" stays in force if the client later says "one or more".
 - An end that's assumed to be single ends the question of whether its pair can recur, as that answer would, and sets aside any assumption about that. What the client says of recurring can still be marked, and is still cited. Their "more than once" counts against "only one" even while it's out of the design.
 - Two assumptions that a merge makes the same are listed, counted, confirmed and dropped as one.

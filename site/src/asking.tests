@@ -30,13 +30,13 @@ test "answering 'several' makes a linking table, and withdrawing the answer take
   tab = open_tab("/")
   tab.click(in_row(teachers, "possibly several"))
   expect columns(tab, "class_teacher") == ["class_id", "teacher_id"]
-  expect tab.texts(css("mark.overruled")) == ["exactly one"]
-    and tab.count(css("mark.disputed")) == 0
+  expect tab.count(css("mark.overruled")) == 0 and tab.count(css("mark.disputed")) == 0
   expect tab.texts(css(".slip li span")) == ["{teachers} Possibly several."]
-  expect asked(tab).has("Must every class be taught by at least one teacher?")
-  expect tab.texts(css(".question", showing: "at least one teacher"))
-    .join("")
-    .contains("teacher? Sentence 11 says “several”. The client answered “possibly several”.")
+
+  // Sentence 6 still says that a class has at least one.
+  expect asked(tab).size == 6
+  expect not asked(tab).has("Must every class be taught by at least one teacher?")
+  expect ends(tab, "classes are taught by teachers to class") == ["1..*", "1"]
 
   tab.click("Withdraw")
   expect not table_names(tab).has("class_teacher") and asked(tab)[0] == teachers
@@ -46,6 +46,18 @@ test "answering 'exactly one' makes a foreign key instead" {
   tab = open_tab("/")
   tab.click(in_row(teachers, "exactly one"))
   expect columns(tab, "class") == ["id", "title", "teacher_id"] and asked(tab).size == 6
+}
+
+test "an answer that leaves a gap is given as evidence under its question" {
+  tab = open_tab("/")
+  tab.click(marked(6, "exactly one"))
+  tab.type("Fewest", "Not said")
+  tab.click("Save")
+  tab.click(in_row("{teachers} Can it be none?", "possibly several"))
+  expect tab.texts(css("mark.overruled")) == ["exactly one"]
+  expect tab.texts(css(".question", showing: "at least one teacher"))
+    .join("")
+    .contains("teacher? Sentence 11 says “several”. The client answered “possibly several”.")
 }
 
 test "an answer that fills one bound keeps the letter's other one" {

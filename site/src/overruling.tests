@@ -84,6 +84,20 @@ test "the example's teachers are still disputed once there can be none" {
   expect quoted(tab) == [6, 11] and not table_names(tab).has("class_teacher")
 }
 
+test "a dispute says what's left of a sentence, until the answer is withdrawn" {
+  tab = open_phones()
+  answer_only_that_there_can_be_none(tab)
+  expect tab.texts(css(".question .evidence")) == [
+    "These disagree. Sentence 1 says “exactly one”. What's left of it is “at most one”. Sentence 2 says “several”.",
+  ]
+
+  tab.click("Withdraw")
+  answer(tab, "Other…")
+  tab.type("Fewest", "At least one")
+  tab.click("Record answer")
+  expect quoted(tab) == [1, 2] and offered(tab) == ["exactly one", "possibly several"]
+}
+
 test "a fewest above one still says 'several' when only the fewest is overruled" {
   shirt = Property { owner: :thing("team"), name: "shirt" }
   tab = open_with(

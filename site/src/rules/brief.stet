@@ -2,14 +2,15 @@
 import json { Json }
 import ./letter { Sentence, Span }
 import ./meaning { Concept, Meaning, Property, Relationship, Topic, ValueType }
-import ./quantity { Quantity, disagree, keeps_other_bounds }
+import ./quantity { Most, Quantity, disagree, keeps_other_bounds }
 import ./renaming { Join, Renaming, count_opposite_ends }
 
 pub data Mark { span: Span, meaning: Meaning }
   where meaning is not :quantity(topic, quantity) or topic.admits(quantity)
 
-// What the client said when asked. It sets aside only the marks that it was chosen over, so a mark
-// that's made or changed later can still raise a new question.
+// What the client said when asked, less any bound that a later answer overruled. It sets aside
+// bounds only of the marks that it was chosen over, so a mark that's made or changed later can
+// still raise a new question.
 pub data Answer { topic: Topic, quantity: Quantity, overrules: List<Mark> }
   where topic.admits(quantity)
 
@@ -184,7 +185,7 @@ pub fn Brief.rename(edit self, change: Renaming, is_agreed: Bool = false) {
     fails or (@marks[i].span == mark.span and @marks[i].meaning == change.of_meaning(mark.meaning))
   }
 
-  // Nor does it change a quantity, or bring back one that an answer set aside.
+  // Nor does it change a quantity, or bring back a bound that an answer set aside.
   claim every i, mark in old @marks {
     if succeeds and mark.meaning is :quantity(topic, quantity) {
       @marks[i].meaning == :quantity(change.of_topic(topic), quantity)
@@ -204,7 +205,9 @@ pub fn Brief.rename(edit self, change: Renaming, is_agreed: Bool = false) {
   }
 
   claim every i, mark in old @marks {
-    if old @is_overruled(mark) { @is_overruled(@marks[i]) }
+    every bound: Quantity {
+      if old @is_set_aside(mark, bound) { @is_set_aside(@marks[i], bound) }
+    }
   }
 
   // Merging things keeps two relationships apart, unless that's agreed.
@@ -297,13 +300,15 @@ pub fn Brief.set_tick(edit self, property: Property, is_ticked: Bool) {
   if is_ticked { @ticked.push_unique(property) } else { @ticked.retain(it => it != property) }
 }
 
-// The answer wins over the marks that disagree with it, and replaces any earlier answer that
-// disagrees or is the same.
+// The answer wins over each bound that disagrees with it, of a mark or of an earlier answer, and
+// replaces an earlier answer that's the same.
 pub fn Brief.answer(edit self, topic: Topic, quantity: Quantity) {
   claim identical(self, Brief { ..old self, answers: @answers })
   claim every mark in @marks {
-    if @is_overruled(mark) and not old @is_overruled(mark) {
-      mark.meaning is :quantity(counted, marked) and counted == topic and disagree(marked, quantity)
+    every bound: Quantity {
+      if @is_set_aside(mark, bound) and not old @is_set_aside(mark, bound) {
+        mark.quantity_of(topic) is not none and disagree(bound, quantity)
+      }
     }
   }
 
@@ -327,18 +332,74 @@ pub fn Brief.answer(edit self, topic: Topic, quantity: Quantity) {
   }
 
   claim every it in @answers {
-    (old @answers).has(it) or (it.topic == topic and it.quantity == quantity)
+    (old @answers).has(it)
+      or (it.topic == topic and it.quantity == quantity)
+      or any earlier in old @answers {
+        (it.topic, it.overrules) == (earlier.topic, earlier.overrules)
+          and (it.quantity == earlier.quantity.lower() or it.quantity == earlier.quantity.upper())
+      }
   }
 
-  overrules = @marks.filter(mark => mark.defies(topic, quantity))
-  @answers.retain(
-    earlier => earlier.topic != topic
-      or (earlier.quantity != quantity and not disagree(earlier.quantity, quantity))
-  )
+  overrules =
+    @marks.filter(mark => mark.quantity_of(topic) is some(marked) and disagree(marked, quantity))
+  spec earlier_brief = self
+  @answers = @answers.filter_map(earlier => earlier.left_by(topic, quantity))
+  prove @answers.count(it => it.topic == topic and it.quantity == quantity) == 0
   @answers.push(Answer { topic, quantity, overrules })
+
+  prove every earlier in earlier_brief.answers {
+    if earlier.topic == topic { keeps_other_bounds(@said(topic), earlier.quantity, quantity) }
+  }
+
+  prove every mark in @marks {
+    if earlier_brief.left_of(mark, topic) is some(left) {
+      keeps_other_bounds(@said(topic), left, quantity)
+    }
+  } by {
+    a_mark_keeps_its_other_bounds(earlier_brief, self, mark, topic, quantity)
+  }
 }
 
-// The marks that it overruled come back, since only the answer held them aside.
+proof fn a_mark_keeps_its_other_bounds(
+  before: Brief,
+  after: Brief,
+  mark: Mark,
+  topic: Topic,
+  answered: Quantity,
+) {
+  require after.marks.has(mark) and after.said(topic) returns _
+  require every bound: Quantity {
+    if after.is_set_aside(mark, bound) {
+      before.is_set_aside(mark, bound) or disagree(bound, answered)
+    }
+  }
+
+  claim if before.left_of(mark, topic) is some(left) {
+    keeps_other_bounds(after.said(topic), left, answered)
+  }
+
+  // Only "one" can take "several" away, since any other answer that overrules it says so itself.
+  if before.left_of(mark, topic) is some(left)
+      and left.says_several()
+      and not answered.says_single() {
+    prove not before.is_set_aside(mark, Quantity { most: :several })
+    prove not after.is_set_aside(mark, Quantity { most: :several })
+    if mark.quantity_of(topic) is some(marked) and after.is_set_aside(mark, marked.upper()) {
+      prove any it in after.answers { it.topic == topic and it.quantity.says_several() }
+    } else {
+      prove after.left_of(mark, topic) is some(still) and still.says_several()
+    }
+  }
+}
+
+fn Answer.left_by(self, topic: Topic, later: Quantity) -> Answer? {
+  if @topic != topic { return self }
+  if @quantity == later { return none }
+  left = @quantity.without(disagree(@quantity.lower(), later), disagree(@quantity.upper(), later))
+  Answer { ..self, quantity: try left }
+}
+
+// The bounds of marks that it overruled come back, since only the answer held them aside.
 pub fn Brief.withdraw(edit self, answer: Answer) {
   claim identical(self, Brief { ..old self, answers: (old @answers).filter(it => it != answer) })
 
@@ -410,39 +471,69 @@ pub fn Brief.answers_on(self, topic: Topic) -> List<Answer> {
 }
 
 // A brief can come from someone else's file, whose answers might list any mark at all.
-pub fn Brief.is_overruled(self, mark: Mark) -> Bool {
-  claim result == any answer in @answers { sets_aside(answer, mark) }
+pub fn Brief.is_set_aside(self, mark: Mark, bound: Quantity) -> Bool {
+  claim result == any answer in @answers { sets_aside(answer, mark, bound) }
 
-  @answers.any(answer => answer.overrules.has(mark) and mark.defies(answer.topic, answer.quantity))
+  @answers.any(
+    answer => answer.overrules.has(mark)
+      and mark.quantity_of(answer.topic) is not none
+      and disagree(bound, answer.quantity)
+  )
 }
 
-fn Mark.defies(self, topic: Topic, quantity: Quantity) -> Bool {
-  @quantity_of(topic) is some(marked) and disagree(marked, quantity)
-}
-
-pub spec fn sets_aside(answer: Answer, mark: Mark) -> Bool {
+spec fn sets_aside(answer: Answer, mark: Mark, bound: Quantity) -> Bool {
   answer.overrules.has(mark)
-    and mark.meaning is :quantity(counted, marked)
+    and mark.meaning is :quantity(counted, _)
     and counted == answer.topic
-    and disagree(marked, answer.quantity)
+    and disagree(bound, answer.quantity)
 }
 
-// Whether the client has answered this, or a mark says it that no answer has set aside.
+// What a mark still says of this count, if anything.
+pub fn Brief.left_of(self, mark: Mark, topic: Topic) -> Quantity? {
+  claim if mark.quantity_of(topic) is some(marked) {
+    loses_fewest = @is_set_aside(mark, Quantity { least: marked.least })
+    result?.least == (if loses_fewest { none } else { marked.least })
+      and result?.most
+        == if marked.most is not none {
+          if @is_set_aside(mark, Quantity { most: marked.most }) { none } else { marked.most }
+        } else if loses_fewest
+            and (marked.least else 0) > 1
+            and not @is_set_aside(mark, Quantity { most: :several }) {
+              some(Most.several)
+            } else {
+              none
+            }
+  } else {
+    result is none
+  }
+
+  marked = try mark.quantity_of(topic)
+  marked.without(@is_set_aside(mark, marked.lower()), @is_set_aside(mark, marked.upper()))
+}
+
+// Whether answers have left nothing of a marked quantity.
+pub fn Brief.is_overruled(self, mark: Mark) -> Bool {
+  mark.meaning is :quantity(topic, _) and @left_of(mark, topic) is none
+}
+
+// What's left of a mark, if answers have overruled just a part of it.
+pub fn Brief.remnant(self, mark: Mark) -> Quantity? {
+  :quantity(topic, marked) = mark.meaning else return none
+  left = try @left_of(mark, topic)
+  if left == marked { none } else { left }
+}
+
+// Whether the client has answered this, or it's what a mark still says.
 pub spec fn is_said(brief: Brief, topic: Topic, quantity: Quantity) -> Bool {
   (any answer in brief.answers { answer.topic == topic and answer.quantity == quantity })
-    or any mark in brief.marks {
-      mark.meaning == :quantity(topic, quantity)
-        and every answer in brief.answers { not sets_aside(answer, mark) }
-    }
+    or any mark in brief.marks { brief.left_of(mark, topic) == quantity }
 }
 
 // All that the letter and the client's answers say about one count.
 pub fn Brief.said(self, topic: Topic) -> List<Quantity> {
-  // No marked quantity is dropped unless an answer overruled it, and no answer is dropped.
+  // No marked bound is dropped unless an answer overruled it, and no answer is dropped.
   claim every mark in @marks {
-    if mark.meaning is :quantity(counted, quantity) and counted == topic {
-      result.has(quantity) or any answer in @answers { sets_aside(answer, mark) }
-    }
+    if @left_of(mark, topic) is some(left) { result.has(left) }
   }
 
   claim every answer in @answers { answer.topic != topic or result.has(answer.quantity) }
@@ -450,11 +541,6 @@ pub fn Brief.said(self, topic: Topic) -> List<Quantity> {
   // Nothing is made up, and what an answer overruled is left out.
   claim every quantity in result { is_said(self, topic, quantity) }
 
-  @marks.filter_map(mark => @standing_quantity(mark, topic))
+  @marks.filter_map(mark => @left_of(mark, topic))
     + @answers_on(topic).map(answer => answer.quantity)
-}
-
-fn Brief.standing_quantity(self, mark: Mark, topic: Topic) -> Quantity? {
-  quantity = try mark.quantity_of(topic)
-  if @is_overruled(mark) { none } else { quantity }
 }

@@ -113,6 +113,33 @@ test "an answer sets aside the marks that disagree, until it's withdrawn" {
   expect said(brief, books) == ["at most three", "at most five", "at least one"]
 }
 
+// What's left of a phrase after an answer, which is the same if it's a mark or an earlier answer.
+fn left(phrase: Str, answered: Str) -> List<Text> {
+  books = Topic.forward(borrowing)
+  var by_mark = library([count(books, phrase)]), by_answer = library([])
+  by_answer.answer(books, helpers.quantity(phrase))
+  by_mark.answer(books, helpers.quantity(answered))
+  by_answer.answer(books, helpers.quantity(answered))
+  expect said(by_mark, books) == said(by_answer, books)
+  said(by_mark, books).filter(it => it != describe(helpers.quantity(answered)))
+}
+
+test left {
+  "exactly one", "may"           => ["at most one"]
+  "exactly one", "several"       => ["at least one"]
+  "exactly one", "at least two"  => []
+  "any number", "at most one"    => ["possibly none"]
+  "any number", "must"           => ["no limit"]
+  "one or more", "may"           => ["possibly several"]
+  "at least four", "may"         => ["possibly several"]
+  "at least four", "up to three" => ["possibly several"]
+  "at least four", "at most one" => []
+  "two to six", "may"            => ["at most six"]
+  "two to six", "up to three"    => ["at least two"]
+  "exactly four", "three"        => []
+  "up to five", "must"           => ["at most five"]
+}
+
 test "an answer doesn't set aside a mark that was changed afterward" {
   books = Topic.forward(borrowing)
   var brief = library([count(books, "up to 3")])

@@ -23,8 +23,8 @@ test "the email has each question, and quotes just the statements that disagree"
     said = brief.said(question.topic)
     var quotes = List<Text>()
     for mark in brief.marks {
-      marked = mark.quantity_of(question.topic) else continue
-      if not brief.is_overruled(mark) and said.any(other => disagree(marked, other)) {
+      left = brief.left_of(mark, question.topic) else continue
+      if said.any(other => disagree(left, other)) {
         quotes.push("“{brief.sentences[mark.span.sentence].text()}”")
       }
     }

@@ -46,6 +46,23 @@ pub fn Quantity.ceiling(self) -> Most? {
   if @most == :several { none } else { @most }
 }
 
+// The two bounds, each as a phrase of its own. A fewest above one says "several" too.
+pub fn Quantity.lower(self) -> Quantity { Quantity { least: @least } }
+
+pub fn Quantity.upper(self) -> Quantity {
+  Quantity { most: if @most is none and @says_several() { :several } else { @most } }
+}
+
+// What's left when either bound is overruled, or none if nothing is.
+pub fn Quantity.without(self, loses_lower: Bool, loses_upper: Bool) -> Quantity? {
+  match (loses_lower, loses_upper) {
+    (false, false) => self
+    (false, true) if @least is not none => @lower()
+    (true, false) if @upper().most is not none => @upper()
+    else => none
+  }
+}
+
 pub spec fn allows(quantity: Quantity, count: Int) -> Bool {
   is_enough = count >= (quantity.least else 0)
   is_enough and not (quantity.most is some(:up_to(limit)) and count > limit)

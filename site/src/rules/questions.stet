@@ -108,16 +108,17 @@ pub fn alternatives(brief: Brief, assumed: Assumption) -> List<Quantity> {
 pub type Standing = sound | loose | overruled | disputed
 
 pub fn standing(brief: Brief, mark: Mark) -> Standing {
-  // A mark is shown as disputed just when it stands, and something else that's said disagrees.
+  // A mark is shown as disputed just when something else that's said disagrees with what's left of
+  // it.
   claim (result == :disputed)
-    == (mark.meaning is :quantity(topic, quantity)
+    == (mark.meaning is :quantity(topic, _)
       and is_counted(brief, topic)
-      and not brief.is_overruled(mark)
-      and any other in brief.said(topic) { disagree(quantity, other) })
+      and brief.left_of(mark, topic) is some(left)
+      and any other in brief.said(topic) { disagree(left, other) })
   claim (result == :overruled) == (brief.is_overruled(mark) and not outline.is_loose(brief, mark))
 
   if outline.is_loose(brief, mark) { return :loose }
-  :quantity(topic, quantity) = mark.meaning else return :sound
-  if brief.is_overruled(mark) { return :overruled }
-  if brief.said(topic).any(other => disagree(quantity, other)) { :disputed } else { :sound }
+  :quantity(topic, _) = mark.meaning else return :sound
+  left = brief.left_of(mark, topic) else return :overruled
+  if brief.said(topic).any(other => disagree(left, other)) { :disputed } else { :sound }
 }

@@ -80,7 +80,8 @@ test "a dispute's evidence is what the email quotes, and any other's is all that
     evidence = wording.evidence(brief, question.topic)
     if email.background(brief, question) is some(reason) {
       for index, sentence in brief.sentences {
-        expect evidence.has("Sentence {index + 1} says “Some”.") == reason.contains(sentence.text())
+        expect evidence.any(it => it.starts_with("Sentence {index + 1} says “Some”."))
+          == reason.contains(sentence.text())
       }
 
       for answer in brief.answers_on(question.topic) {
@@ -117,13 +118,13 @@ test "a client who gives just the bounds that the words ask for ends a dispute" 
 }
 
 test "a mark that comes back when an answer is replaced is asked about if it disagrees" {
-  var brief = library([count(books, "any number"), :thing("shelf")])
-  brief.answer(books, helpers.quantity("at most one"))
-  brief.put_mark(at(4), count(books, "must"))
+  var brief = library([count(books, "up to three"), :thing("shelf")])
+  brief.answer(books, helpers.quantity("at least five"))
+  brief.put_mark(at(4), count(books, "up to six"))
   expect not tally(brief.said(books)).is_disputed
-  brief.answer(books, helpers.quantity("no limit"))
-  expect asked(brief)[0] == "How many books can one member borrow? Can it be none?"
-  expect offered(brief) == ["any number", "at least one"]
+  brief.answer(books, helpers.quantity("must"))
+  expect asked(brief)[0] == "How many books can one member borrow?"
+  expect offered(brief) == ["at most three", "at most six"]
 }
 
 test "only what an assumption leaves missing is asked for" {

@@ -158,14 +158,20 @@ pub fn evidence(brief: Brief, topic: Topic) -> List<Text> {
 
 // The sentences and answers that give any of these quantities for a count.
 fn statements(brief: Brief, topic: Topic, shown: [Quantity]) -> List<Text> {
-  marks = brief.marks.filter(
-    mark => mark.quantity_of(topic) is some(marked)
-      and shown.has(marked)
-      and not brief.is_overruled(mark)
-  )
+  marks = brief.marks.filter(mark => brief.left_of(mark, topic) is some(left) and shown.has(left))
   answers = brief.answers_on(topic).filter(answer => shown.has(answer.quantity))
-  marks.map(mark => "Sentence {mark.span.number()} says “{brief.phrase(mark.span)}”.")
+  marks.map(mark => what_sentence_says(brief, mark))
     + answers.map(answer => "The client answered “{count(topic, answer.quantity)}”.")
+}
+
+fn what_sentence_says(brief: Brief, mark: Mark) -> Text {
+  says = "Sentence {mark.span.number()} says “{brief.phrase(mark.span)}”."
+  "{says} {remnant(brief, mark) else return says}"
+}
+
+// What's left of a mark that's partly overruled.
+pub fn remnant(brief: Brief, mark: Mark) -> Text? {
+  "What's left of it is “{quantity_words.describe(try brief.remnant(mark))}”."
 }
 
 // Why an assumption is refused, or set aside.
