@@ -116,7 +116,7 @@ The proofs are about calls that return. That deriving the diagram and the SQL ne
 - A column keeps its type until another is picked in the form. If a merge in the Glossary or by the mentor brings two properties together, the one that's marked first in the letter gives the type.
 - A ticked property that has several values keeps its table of values, where the value is UNIQUE, so no two owners share one. A pair's ticked property doesn't say whether the pair can recur. A yes-or-no can be ticked like any other, though that leaves room for just two rows.
 - The box shows the tick of the property that the form names, until it's clicked, and is saved as shown. A property's only mark takes the tick along to a new name or owner. One of several marks leaves it behind. A tick that's out of the design is kept, and can still be cleared.
-- An answer overrules only the marks that it was chosen over, and withdrawing it brings their bounds back. A mark is struck out once nothing is left of it. An earlier answer that's partly overruled is cut down to what's left, and only Undo brings the rest back.
+- An answer overrules only the marks that it was chosen over, and withdrawing it brings their bounds back. A mark that's partly overruled has what's left written after it, and it's struck out once nothing is. An earlier answer that's partly overruled is cut down to what's left, and only Undo brings the rest back.
 - A new assumption has to give a bound that the client would be asked for: the fewest, or whether there can be more than one. So a limit alone can't be assumed once "several" is said. But "several" gives no limit, so "from one to five" stays in force if the client later says "one or more".
 - An end that's assumed to be single ends the question of whether its pair can recur, as that answer would, and sets aside any assumption about that. What the client says of recurring can still be marked, and is still cited. Their "more than once" counts against "only one" even while it's out of the design.
 - Two assumptions that a merge makes the same are listed, counted, confirmed and dropped as one.

@@ -1,6 +1,6 @@
 // An answer overrules only the bounds that it disagrees with.
 import test_tabs { BrowserTab, css, open_tab, role }
-import ./page_helpers { column, database, mark_word, open_with, table_names }
+import ./page_helpers { column, database, mark_word, marked, open_file, open_with, table_names }
 import ./rules/helpers { count, phone }
 import ./rules/meaning { Meaning, Property }
 
@@ -96,6 +96,49 @@ test "a dispute says what's left of a sentence, until the answer is withdrawn" {
   tab.type("Fewest", "At least one")
   tab.click("Record answer")
   expect quoted(tab) == [1, 2] and offered(tab) == ["exactly one", "possibly several"]
+}
+
+test "the letter and the trace show what's left of a mark, and it's read aloud" {
+  tab = open_phones()
+  expect tab.count(css(".remnant")) == 0
+  answer_only_that_there_can_be_none(tab)
+  expect tab.texts(css("#sentence-0 mark.disputed + .remnant")) == ["still “at most one”"]
+  tab.click(marked(1, "exactly one"))
+  expect tab.has_text(
+    css("#letter [role=status]"),
+    "Exactly one. What's left of it is “at most one”.",
+  )
+  tab.click("Close")
+  tab.click(role(:tab, "Trace"))
+  tab.click("member.phone")
+  expect tab.texts(css("blockquote .remnant")) == ["still “at most one”"]
+
+  // The second answer takes the rest.
+  tab.click(css("[role=tab]", showing: "Questions"))
+  answer(tab, "possibly several")
+  expect tab.count(css(".remnant")) == 0 and tab.texts(css("mark.overruled")) == ["exactly one"]
+}
+
+// As the page wrote it when an answer set aside the whole of a mark.
+const earlier_brief = """
+  \{"title":"Old","sentences":[\{"words":[\{"before":"","text":"Members"},
+  \{"before":": ","text":"one"},\{"before":" ","text":"phone"}],"ending":".",
+  "starts_paragraph":true}],"marks":[
+  \{"span":\{"sentence":0,"first":0,"last":0},"meaning":\{"thing":"member"}},
+  \{"span":\{"sentence":0,"first":1,"last":1},"meaning":\{"quantity":[
+  \{"property":\{"owner":\{"thing":"member"},"name":"phone"}},\{"least":1,"most":\{"up_to":1}}]}},
+  \{"span":\{"sentence":0,"first":2,"last":2},"meaning":\{"property":[
+  \{"owner":\{"thing":"member"},"name":"phone"},"text"]}}],
+  "answers":[\{"topic":\{"property":\{"owner":\{"thing":"member"},"name":"phone"}},
+  "quantity":\{"least":0},"overrules":[
+  \{"span":\{"sentence":0,"first":1,"last":1},"meaning":\{"quantity":[
+  \{"property":\{"owner":\{"thing":"member"},"name":"phone"}},\{"least":1,"most":\{"up_to":1}}]}}]}]}
+  """
+
+test "a brief that was saved earlier opens, and its mark keeps the other bound" {
+  tab = open_tab("/")
+  open_file(tab, earlier_brief.bytes)
+  expect tab.texts(css(".remnant")) == ["still “at most one”"] and asked(tab).is_empty()
 }
 
 test "a fewest above one still says 'several' when only the fewest is overruled" {

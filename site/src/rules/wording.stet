@@ -165,13 +165,13 @@ fn statements(brief: Brief, topic: Topic, shown: [Quantity]) -> List<Text> {
 }
 
 fn what_sentence_says(brief: Brief, mark: Mark) -> Text {
-  says = "Sentence {mark.span.number()} says “{brief.phrase(mark.span)}”."
-  "{says} {remnant(brief, mark) else return says}"
+  with_remnant(brief, mark, "Sentence {mark.span.number()} says “{brief.phrase(mark.span)}”.")
 }
 
-// What's left of a mark that's partly overruled.
-pub fn remnant(brief: Brief, mark: Mark) -> Text? {
-  "What's left of it is “{quantity_words.describe(try brief.remnant(mark))}”."
+// Goes on from some words about a mark to what's left of it, if it's partly overruled.
+pub fn with_remnant(brief: Brief, mark: Mark, words: Str) -> Text {
+  left = brief.remnant(mark) else return words
+  "{words} What's left of it is “{quantity_words.describe(left)}”."
 }
 
 // Why an assumption is refused, or set aside.

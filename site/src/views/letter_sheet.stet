@@ -9,6 +9,7 @@ import /site/src/state/spotlight
 import /site/src/state/work
 import ./answer_list { AnswerList }
 import ./mark_form { MarkPanel }
+import ./remnant { Remnant }
 
 pub view LetterSheet() {
   <section
@@ -61,7 +62,8 @@ fn spoken_cursor() -> Text {
   span = selection.span else return ""
   if not span.fits(work.brief.sentences) { return "" }
   mark = work.brief.mark_at(span) else return work.brief.phrase(span)
-  "{work.brief.phrase(span)}. {mark.meaning.kind().label}: {wording.meaning(work.brief, mark.meaning)}"
+  spoken = "{work.brief.phrase(span)}. {mark.meaning.kind().label}: {wording.meaning(work.brief, mark.meaning)}"
+  wording.with_remnant(work.brief, mark, spoken)
 }
 
 view Guidance() {
@@ -136,6 +138,7 @@ view PieceText(piece: Piece, text: Str, is_selected: Bool, is_mention: Bool) {
     >
       {text}
     </mark>
+    <Remnant mark={mark}/>
   } else {
     <span
       role="presentation"

@@ -15,6 +15,7 @@ import /site/src/state/spotlight
 import /site/src/state/work
 import ./answer_list { AnswerText }
 import ./assumption_list { WhySetAside }
+import ./remnant { Remnant }
 
 data Entry { part: Text, phrases: Text, rule: Text }
 Entry is fields.Fields
@@ -153,6 +154,7 @@ view Quote(index: Size, concept: Concept) {
         <mark class="ink-{mark.meaning.kind().name} {questions.standing(work.brief, mark).name}">
           {work.brief.phrase(piece.span)}
         </mark>
+        <Remnant mark={mark}/>
       } else {
         {work.brief.phrase(piece.span)}
       }
