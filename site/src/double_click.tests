@@ -1,6 +1,9 @@
 // A double-click on a list's button acts once.
 import test_tabs { BrowserTab, css, in_row, open_tab, wait }
-import ./page_helpers { marked, open_marked }
+import ./page_helpers { marked, open_marked, open_with }
+import ./rules/brief { Brief, Comment }
+import ./rules/helpers { assumption, at, borrowing, phone }
+import ./rules/meaning { Property, Relationship }
 
 with test_tabs
 
@@ -64,4 +67,66 @@ test "separate clicks, taps and keys each withdraw an answer" {
   }
 
   expect answers(tab) == ["How many prices can one tool have? Exactly one."]
+}
+
+// Each list has a second row like its first, which moves up when that goes.
+fn crowded() -> Brief {
+  details = ["code", "fee", "title", "color"].map(name => Property { ..phone, name })
+  var brief = helpers.library(
+    [
+      :thing("reader"),
+      :thing("borrower"),
+      :relationship(Relationship { ..borrowing, verb: "hold" }),
+    ] + details.map(it => :property(it, :text))
+  )
+
+  for it in details[..2] { brief.answer(:property(it), helpers.quantity("one")) }
+  for it in details[2..] { brief.put_assumption(assumption(:property(it), "must")) }
+  for _ in 0..2 {
+    brief.add_comment(Comment { span: at(0), author: "Sam", text: "Why?" }) catch _ {
+      panic("the letter has a first word")
+    }
+  }
+
+  brief
+}
+
+// Where each list's buttons are, and the tab that shows it.
+table Place  | tab: Str    | selector: Str {
+  answer     | "Questions" | ".slip li:first-child"
+  question   | "Questions" | ".question:first-child .answers"
+  guess      | "Questions" | ".question:first-child .guesses"
+  shortcut   | "Questions" | ".shortcut"
+  heading    | "Questions" | ".assumptions header"
+  assumption | "Questions" | ".assumption:first-child"
+  comment    | "Mentor"    | ".comment:first-child"
+  advice     | "Mentor"    | ".advice:nth-child(1 of :has(.buttons > :nth-child(2)))"
+  term       | "Glossary"  | ".glossary > li:first-child"
+  origin     | "Trace"     | "tbody tr:first-child"
+}
+
+fn open_at(place: Place) -> BrowserTab {
+  tab = open_with(crowded())
+  tab.click(css("[role=tab]", showing: place.tab))
+  tab
+}
+
+// What's shown and what's saved afterward.
+fn outcome(place: Place, label: Str, is_double: Bool) -> (Text, Text?) {
+  tab = open_at(place)
+  button = css("{place.selector} button", text: label)
+  if is_double { tab.double_click(button) } else { tab.click(button) }
+  found = (tab.screen(), tab.stored(:local, "briefs"))
+  tab.close()
+  found
+}
+
+test "a double-click on any button of any list does just what one click does" {
+  set_time_limit(5m)
+  place = each(Place.all)
+  tab = open_at(place)
+  labels = tab.texts(css("{place.selector} button"))
+  tab.close()
+  expect not labels.is_empty()
+  expect labels.filter(label => outcome(place, label, true) != outcome(place, label, false)) == []
 }
