@@ -129,6 +129,7 @@ The proofs are about calls that return. That deriving the diagram and the SQL ne
 - Sentences are only compared through their marks, though the mentor points out quantities that aren't marked, apart from words such as "once" and "again". It knows only English, by rules of thumb.
 - A letter can't be edited once it's pasted, so that no mark loses its words. Later messages can be added to its end.
 - A comment that's typed and not saved waits in its phrase's form, until the page is reloaded or the brief is renamed.
+- A double-click on a list's button acts once, and so do two taps within half a second.
 - Tabs of one browser share the open brief. Undo starts afresh when another tab changes it.
 
 ## The code

@@ -3,6 +3,7 @@ import /site/src/rules/brief { Answer }
 import /site/src/rules/outline
 import /site/src/rules/wording
 import /site/src/state/work
+import ./list_button { ListButton }
 
 pub view AnswerList() {
   if work.brief.answers.is_empty() { return }
@@ -12,9 +13,9 @@ pub view AnswerList() {
       for index, answer in work.brief.answers key index {
         <li>
           <span><AnswerText answer={answer}/></span>
-          <button class="small ghost" on.click={work.change(brief => brief.withdraw(answer))}>
+          <ListButton class="small ghost" on.click={work.change(brief => brief.withdraw(answer))}>
             "Withdraw"
-          </button>
+          </ListButton>
         </li>
       }
     </ul>

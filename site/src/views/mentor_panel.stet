@@ -7,6 +7,7 @@ import /site/src/rules/mentor { Advice }
 import /site/src/state/merging
 import /site/src/state/selection
 import /site/src/state/work
+import ./list_button { ListButton }
 
 pub view MentorPanel() {
   <ul class="notes-list" tabindex="-1">
@@ -34,9 +35,9 @@ view CommentEntry(comment: Comment) {
       <Subject span={comment.span}/>
       <p><b>{comment.author}</b>" {comment.text}"</p>
     </div>
-    <button class="small ghost" on.click={work.change(brief => brief.resolve(comment))}>
+    <ListButton class="small ghost" on.click={work.change(brief => brief.resolve(comment))}>
       "Resolve"
-    </button>
+    </ListButton>
   </li>
 }
 

@@ -10,6 +10,7 @@ import /site/src/state/spotlight
 import /site/src/state/work
 import ./assumption_list { AssumptionList }
 import ./count_choices { CountButtons, CountForm, Source }
+import ./list_button { ListButton }
 
 pub view QuestionList() {
   if work.topics.is_empty() {
@@ -25,9 +26,9 @@ pub view QuestionList() {
   }
   if work.open_questions.any(question => question.topic is :property(_)) {
     <div class="shortcut">
-      <button class="small" on.click={assume_for_properties()}>
+      <ListButton class="small" on.click={assume_for_properties()}>
         "Assume “exactly one” for the properties"
-      </button>
+      </ListButton>
     </div>
   }
   <ol class="notes-list" tabindex="-1">
