@@ -1,6 +1,8 @@
 // Whether a pair that has properties can come more than once.
 import test_tabs { BrowserTab, css, in_row, open_tab, role }
-import ./page_helpers { columns, database, mark_word, marked, paste_letter, select, word }
+import ./page_helpers {
+  column, columns, database, mark_word, marked, open_marked, paste_letter, select, word,
+}
 import ./rules/sql_reader
 
 with test_tabs
@@ -43,7 +45,7 @@ test "answering 'only once' adds a UNIQUE that keeps one grade, until the answer
   answered = database(tab)
   expect uniques(answered) == ["pupil_class (pupil_id, class_id): the client's answer"]
   expect answered.to_check.size == 3
-  expect answered.to_check == at_first.to_check.filter(item => not item.contains("grade"))
+  expect answered.to_check == at_first.to_check
 
   tab.click("Withdraw")
   expect database(tab) == at_first and asked(tab) == at_first.to_ask
@@ -62,8 +64,9 @@ test "the UNIQUE traces to the answer, from the diagram and from the Trace tab" 
     == ["{unique} the client's answer Details of a pair"]
 }
 
-test "answering 'more than once' ends the question, and leaves one grade to the application" {
+test "answering 'more than once' ends the question, and the application never checks a grade" {
   tab = open_tab("/")
+  at_first = database(tab)
   tab.click(in_row(attending, "more than once"))
   expect asked(tab).size == 6 and not asked(tab).has(attending)
   expect tab.texts(css(".slip li span")) == ["{attending} More than once."]
@@ -74,8 +77,38 @@ test "answering 'more than once' ends the question, and leaves one grade to the 
     "How many classes can one pupil attend? At most three.",
     "How many pupils can attend the same class? At least four.",
     "How many phone numbers can one pupil have? One or more.",
-    "How many grades can one pupil–class pair have, where pupils attend classes? Exactly one.",
   ]
+  expect at_first.to_check == answered.to_check
+}
+
+fn open_loans() -> BrowserTab {
+  tab = open_marked("Members borrow books, each with a due date.", [
+    (1, "Members"), (1, "books"), (1, "borrow"),
+  ])
+
+  select(tab, 1, "due", "date")
+  tab.type("Belongs to", "members borrow books")
+  tab.click("Mark it")
+  tab
+}
+
+test "a pair that recurs has one due date each time, which its column keeps" {
+  due_dates =
+    "How many due dates can one member–book pair have each time, where members borrow books?"
+  tab = open_loans()
+  expect asked(tab)[2] == "{due_dates} Can it be none?"
+  tab.click(in_row(borrowing, "more than once"))
+  tab.click(in_row(asked(tab)[2], "exactly one"))
+  expect tab.texts(css(".slip li span"))[1] == "{due_dates} Exactly one."
+  script = database(tab)
+  expect column(script, "member_book", "due_date").is_required and script.to_check.is_empty()
+}
+
+test "a pair that comes only once has no 'each time'" {
+  tab = open_loans()
+  tab.click(in_row(borrowing, "only once"))
+  expect asked(tab)[2]
+    == "How many due dates can one member–book pair have, where members borrow books? Can it be none?"
 }
 
 // Every mark is as the form suggests it, apart from whose the due date is.
