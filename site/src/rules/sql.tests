@@ -1,3 +1,4 @@
+import ./email
 import ./helpers { Changes, Guesses, Picks, assumption, borrowing, count, library, marked, phone }
 import ./meaning { Meaning, Property, Relationship }
 import ./sql_reader
@@ -321,10 +322,7 @@ test "each count that was given is kept by a constraint, or is listed for the ap
     said = quantity.combined(given(brief, topic)) else continue
     (fewest, is_single) = kept(tables, database, topic)
     expect fewest <= (said.least else 0)
-    can_recur = topic is :property(property)
-      and property.owner is :relationship(link)
-      and not is_said_to_come_once(brief, link)
-    if said.most == :up_to(1) and not can_recur { expect is_single }
+    if said.most == :up_to(1) { expect is_single }
     if said.says_several() { expect not is_single }
     if fewest < (said.least else 0) or (said.most is some(:up_to(_)) and not is_single) {
       parts = assumptions.in_force_on(brief, topic).map(it => wording.count(topic, it.quantity))
@@ -347,11 +345,29 @@ test "the database takes a pair twice just when it's said or assumed that it may
   for index, table in tables {
     :relationship(link) = table.concept else continue
     question = "Can the same {link.from} {link.verb} the same {link.to} more than once?"
-    is_held = has_one_row_each(table, database.tables[index])
+    is_held = has_one_row_each(database.tables[index])
     expect is_held == (not table.has_id() or is_said_to_come_once(brief, link))
     said = given(brief, :recurrence(link))
     is_allowed = not said.is_empty() and said.all(it => it == quantity.more_than_once)
     expect database.to_ask.has(question) == not (is_held or is_allowed)
+  }
+}
+
+test "wherever a pair's property is counted, it's 'each time' just if the pair can come twice" (
+  picks: Picks,
+  changes: Changes,
+  guesses: Guesses,
+) {
+  brief = each(helpers.worked_on(picks, changes), helpers.guessed_at(picks, changes, guesses))
+  tables = design.tables(brief)
+  database = sql_reader.read(script(brief, tables))
+  lines = (script(brief, tables) + email.text(brief, questions.questions(brief))).lines()
+  for index, table in tables {
+    :relationship(link) = table.concept else continue
+    can_come_twice = not has_one_row_each(database.tables[index])
+    for line in lines.filter(it => it.contains(", where {wording.relationship(link)}")) {
+      expect line.contains(" each time, where") == can_come_twice
+    }
   }
 }
 
@@ -371,7 +387,7 @@ fn kept(tables: [Table], database: sql_reader.Database, topic: Topic) -> (Int, B
     :property(property) => (:value(property), :owner(property))
     :recurrence(link) => {
       at = schema.position(tables, :relationship(link))
-      return (0, has_one_row_each(tables[at], database.tables[at]))
+      return (0, has_one_row_each(database.tables[at]))
     }
   }
 
@@ -381,23 +397,19 @@ fn kept(tables: [Table], database: sql_reader.Database, topic: Topic) -> (Int, B
       return (0, columns[at].is_unique)
     }
 
+    // A column has one value for each row, and a pair has a row for each time that it comes.
     if table.columns.find_where(it => it.role == partner) is some(at) {
-      return (
-        if columns[at].is_required { 1 } else { 0 },
-        has_one_row_each(table, database.tables[index]),
-      )
+      return (if columns[at].is_required { 1 } else { 0 }, true)
     }
   }
 
   (0, false)
 }
 
-// A column has one value for each row. A thing is its row, but a pair is known by its foreign keys,
-// so the database has to stop those from coming again.
-fn has_one_row_each(table: Table, stored: sql_reader.Table) -> Bool {
+// A pair is known by its foreign keys, so the database has to stop those from coming again.
+fn has_one_row_each(stored: sql_reader.Table) -> Bool {
   pair = stored.columns.filter(it => it.references is not none)
-  table.concept is :thing(_)
-    or pair.any(it => it.is_unique)
+  pair.any(it => it.is_unique)
     or pair.all(it => it.is_key)
     or stored.uniques.any(unique => unique.columns == pair.map(it => it.name))
 }
