@@ -8,7 +8,8 @@ pub view ListButton(on.click, children: view(), ...button) {
   var last_tap: F64? = none
 
   fn press(event: PointerEvent) {
-    is_second_tap = event.touch and @last_tap is some(last) and event.time_stamp - last < double_tap_ms
+    is_second_tap =
+      event.touch and @last_tap is some(last) and event.time_stamp - last < double_tap_ms
     if event.click_count > 1 or is_second_tap { return }
     if event.touch { @last_tap = event.time_stamp }
     on.click()
