@@ -39,6 +39,10 @@ A **tick** says that a property tells things apart, and asks for its column to b
 - With nothing ticked, the design and the questions follow from the marks, the answers and the assumptions alone.
 - A tick is no quantity, and is never "said". Quantities are never silently filled in, so **a ticked property's one column is NOT NULL only once "at least one" is said or assumed.** While its fewest is unsaid, disputed or none, it's just UNIQUE, any question stays, and its form and its trace say why.
 
+A **pair's property** is counted for each time that the pair comes. Unless the pair is held to one row, its count says "each time" wherever it's put in words. What a column keeps isn't listed for the application. This must always hold:
+
+- The application is never told to check something that forbids a pair's recurring, where the client allowed it.
+
 A **merge of things** can be asked for in the Glossary, by the mentor's button, or in the form of a thing's only mark. If it would make two relationships one, the page names both and asks first, and if they run opposite ways between the merged things, it refuses. This must always hold:
 
 - Merging things never joins two relationships unless that's agreed, and never moves a count to the other end.
@@ -94,7 +98,7 @@ In this section and the next, the design and the questions treat an assumption i
 |-|-|-|
 | The diagram | It has a card for each table, with a row for each column, its PK and FK, and whether it's unique. It has a line from each key to its table, a dashed one for each undecided relationship, and no other kind. Each end has the bounds that were said for that end, with "*" for several and "?" for what wasn't said, or else "!" for a dispute. An end or a property is flagged exactly when it has a question, and a table exactly when it's asked whether its pair can recur. A card has a UNIQUE over a pair exactly when its table does. | A row's type and "optional", and the keys that a UNIQUE names. The layout, and the SVG that's drawn from all this. That its names and keys are the SQL's. |
 | The email | It has every question that it's given, and a reason with each dispute. Each bound that's missing gets the words that ask for it. | That those words are the right English, that they ask for a fewest that's disputed, which properties are counted in values, that no two questions read alike (which can fail: bug 4 in REVIEWS.md), and which sentences the reason quotes. |
-| The SQL | A column's line has the design's NOT NULL and UNIQUE and no others, and says OPEN if it has a question, unless it's an id. A foreign key's statement names the table that the design points at. It's DEFERRABLE INITIALLY DEFERRED, and cites "Ring of keys", exactly when the key is required and required keys lead back from there to its own table. No two tables share a name, nor do two columns of a table, and each name fits PostgreSQL's 63 bytes. A comment stays on its line. | Putting those lines together, the primary keys, the UNIQUE over a pair, the types, the citations, quoting, and the list of questions. That each undisputed count is kept by a constraint or listed for the application, and that every table can take a first row. |
+| The SQL | A column's line has the design's NOT NULL and UNIQUE and no others, and says OPEN if it has a question, unless it's an id. A foreign key's statement names the table that the design points at. It's DEFERRABLE INITIALLY DEFERRED, and cites "Ring of keys", exactly when the key is required and required keys lead back from there to its own table. No two tables share a name, nor do two columns of a table, and each name fits PostgreSQL's 63 bytes. A comment stays on its line. | Putting those lines together, the primary keys, the UNIQUE over a pair, the types, the citations, quoting, and the list of questions. That each undisputed count is either kept by a constraint or listed for the application, that a pair's property says "each time" there and in the email just when the pair can come twice, and that every table can take a first row. |
 
 It isn't proved or tested that PostgreSQL accepts the script, since the tests read it back with a strict reader of their own. A review ran some scripts on PostgreSQL 15 by hand, and found that a table's name can clash with one that PostgreSQL makes up for a UNIQUE (bug 2 in REVIEWS.md). A ring of two keys and a pair's UNIQUE were tried once by hand on SQLite, with the keys moved into the tables. That the page shows, copies and downloads these for the open brief is tested on generated briefs too.
 

@@ -155,7 +155,7 @@ test "a pair that comes more than once can't be assumed to have a single end" {
   tab.click(for_properties)
   expect emailed(tab) == [
     "1. How many books can one member borrow? Can it be none?",
-    "2. Each member–book pair has exactly one due date, where members borrow books.",
+    "2. Each member–book pair has exactly one due date each time, where members borrow books.",
     "3. How many members can borrow the same book? One or more.",
   ]
 }

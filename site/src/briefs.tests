@@ -116,7 +116,7 @@ test "a brief that an earlier page saved opens from storage or a file, and gains
     expect title(tab) == "Old" and marks(tab, 1) == ["Members", "borrow", "books", "due"]
     expect tab.texts(css(".question h3")) == [
       "How many members can borrow the same book? Can it be none?",
-      "How many dues can one member–book pair have, where members borrow books? Can it be none?",
+      "How many dues can one member–book pair have each time, where members borrow books? Can it be none?",
       "Can the same member borrow the same book more than once?",
     ]
   }

@@ -72,6 +72,13 @@ pub fn tables(brief: Brief) -> List<Table> {
 
 pub fn known(brief: Brief, topic: Topic) -> Tally { tally(given(brief, topic)) }
 
+// "Only once" holds a pair to one row, and so does "only one" at either end.
+pub fn is_held_to_one_row(brief: Brief, link: Relationship) -> Bool {
+  is_single(brief, :recurrence(link)) == true
+    or is_single(brief, :forward(link)) == true
+    or is_single(brief, :backward(link)) == true
+}
+
 // How a relationship is stored. While it's undecided, it's given no column at all.
 pub type Shape = undecided | linking_table | key_in_from | key_in_to
 

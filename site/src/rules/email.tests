@@ -56,8 +56,8 @@ test "a question about a pair's property says which relationship it means" {
   ])
 
   expect items(brief)[4..] == [
-    "5. How many dates can one member–book pair have, where members borrow books? Can it be none?",
-    "6. How many dates can one member–book pair have, where members reserve books? Can it be none?",
+    "5. How many dates can one member–book pair have each time, where members borrow books? Can it be none?",
+    "6. How many dates can one member–book pair have each time, where members reserve books? Can it be none?",
     "7. Can the same member borrow the same book more than once?",
     "8. Can the same member reserve the same book more than once?",
   ]
@@ -120,7 +120,7 @@ test "assumptions follow the questions, with an owner's 'exactly one's first and
     "1. How many members can borrow the same book? Can it be none?",
     "We've assumed the following. Please tell us if any is wrong.",
     "2. Each member has exactly one phone, exactly one value of “paid” and exactly one name.",
-    "3. Each member–book pair has exactly one due date, where members borrow books.",
+    "3. Each member–book pair has exactly one due date each time, where members borrow books.",
     "4. How many books can one member borrow? Possibly none.",
     "5. How many hobbies can one member have? One or more.",
     "6. Can the same member borrow the same book more than once? More than once.",

@@ -89,6 +89,9 @@ pub proof fn no_pair_recurs_by_default(brief: Brief, table: Table, link: Relatio
     == (are_single(times)
       or are_single(given(brief, :forward(link)))
       or are_single(given(brief, :backward(link))))
+
+  // The words of its properties' counts go by this.
+  claim is_held_to_one_row == design.is_held_to_one_row(brief, link)
   claim is_held_to_one_row or are_several(times) or is_asked(brief, :recurrence(link))
 
   prove is_founded(brief, table)

@@ -172,8 +172,7 @@ fn foreign_key(tables: [Table], titles: [Text], child: Size, column: Column, nam
 fn unenforced(brief: Brief, tables: [Table]) -> List<Text> {
   outline.topics(brief).filter_map(topic => {
     count = try quantity.combined(given(brief, topic))
-    has_limit =
-      count.most is some(:up_to(limit)) and (limit > 1 or is_of_recurring_pair(brief, topic))
+    has_limit = count.most is some(:up_to(limit)) and limit > 1
     needs_rows = count.says_required() and not is_one_column(tables, topic)
     if not has_limit and not needs_rows { return none }
     wording.meaning(brief, :quantity(topic, count)) + assumed_part(brief, topic)
@@ -185,14 +184,6 @@ fn assumed_part(brief: Brief, topic: Topic) -> Text {
   parts = assumptions.in_force_on(brief, topic).map(it => wording.count(topic, it.quantity))
   if parts.is_empty() { return "" }
   if brief.said(topic).is_empty() { " (ASSUMED)" } else { " (ASSUMED: {parts.join("; ")})" }
-}
-
-// One column allows one value in each row, but such a pair can have many rows.
-fn is_of_recurring_pair(brief: Brief, topic: Topic) -> Bool {
-  topic is :property(property)
-    and property.owner is :relationship(link)
-    and matters(brief, :recurrence(link))
-    and design.known(brief, :recurrence(link)).is_several != false
 }
 
 fn is_one_column(tables: [Table], topic: Topic) -> Bool {

@@ -90,17 +90,21 @@ test "a linking table that lets a pair recur doesn't cite the rule that has each
   expect not text.contains("Linking table")
 }
 
-test "one grade for each pair is listed for the application, since a pair can recur" {
+test "a pair's limit is listed for each time, and what its column keeps isn't listed" {
   grade = Property { owner: :relationship(borrowing), name: "grade" }
+  note = Property { ..grade, name: "note" }
   brief = library([
     count(:forward(borrowing), "any number of"),
     count(:backward(borrowing), "any number of"),
     :property(grade, :text),
     count(:property(grade), "one"),
+    :property(note, :text),
+    count(:property(note), "up to two"),
   ])
 
-  expect sql_reader.read(written(brief)).to_check
-    == ["How many grades can one member–book pair have, where members borrow books? Exactly one."]
+  expect sql_reader.read(written(brief)).to_check == [
+    "How many notes can one member–book pair have each time, where members borrow books? At most two.",
+  ]
 }
 
 test "a pair that comes only once has a UNIQUE, which cites just what says so while it applies" {

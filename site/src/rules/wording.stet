@@ -1,6 +1,7 @@
 // Puts concepts and questions into words that a client would follow.
 import ./assumptions { Objection }
 import ./brief { Assumption, Brief, Mark }
+import ./design
 import ./english { capitalized, plural }
 import ./meaning { Concept, Meaning, Owner, Property, Relationship, Topic }
 import ./outline
@@ -62,9 +63,12 @@ pub fn count(topic: Topic, quantity: Quantity) -> Text {
   if quantity.says_single() { "only once" } else { "more than once" }
 }
 
-// The same two things may be paired by more than one relationship.
-fn setting(holder: Owner) -> Text {
-  if holder is :relationship(link) { ", where {relationship(link)}" } else { "" }
+// A pair's property is counted for each time that the pair comes, and the same two things may be
+// paired by more than one relationship.
+fn setting(brief: Brief, holder: Owner) -> Text {
+  :relationship(link) = holder else return ""
+  times = if design.is_held_to_one_row(brief, link) { "" } else { " each time" }
+  "{times}, where {relationship(link)}"
 }
 
 // What a property's count is of. "Paids" and "reason for visits" couldn't be sent to a client.
@@ -81,7 +85,7 @@ fn unit(brief: Brief, property: Property) -> Unit {
 
 pub fn exactly_one_each(brief: Brief, holder: Owner, properties: [Property]) -> Text {
   counted = properties.map(property => "exactly one {unit(brief, property).one}")
-  "Each {owner(holder)} has {english.listed(counted)}{setting(holder)}."
+  "Each {owner(holder)} has {english.listed(counted)}{setting(brief, holder)}."
 }
 
 pub fn how_many(brief: Brief, topic: Topic) -> Text {
@@ -89,7 +93,7 @@ pub fn how_many(brief: Brief, topic: Topic) -> Text {
     :forward(link) => "How many {plural(link.to)} can one {link.from} {link.verb}?"
     :backward(link) => "How many {plural(link.from)} can {link.verb} the same {link.to}?"
     :property(it) =>
-      "How many {unit(brief, it).many} can one {owner(it.owner)} have{setting(it.owner)}?"
+      "How many {unit(brief, it).many} can one {owner(it.owner)} have{setting(brief, it.owner)}?"
     :recurrence(_) => can_be_several(brief, topic)
   }
 }
@@ -98,8 +102,7 @@ fn can_be_several(brief: Brief, topic: Topic) -> Text {
   match topic {
     :forward(link) => "Can one {link.from} {link.verb} more than one {link.to}?"
     :backward(link) => "Can more than one {link.from} {link.verb} the same {link.to}?"
-    :property(it) =>
-      "Can one {owner(it.owner)} have more than one {unit(brief, it).one}{setting(it.owner)}?"
+    :property(it) => "Can one {owner(it.owner)} have more than one {unit(brief, it).one}{setting(brief, it.owner)}?"
     :recurrence(link) => "Can the same {link.from} {link.verb} the same {link.to} more than once?"
   }
 }
@@ -111,8 +114,7 @@ fn must_there_be_one(brief: Brief, topic: Topic) -> Text {
     :forward(link) => "Must every {link.from} {link.verb} at least one {link.to}?"
     :backward(link) =>
       "For every {link.to}, must at least one {link.from} {link.verb} that {link.to}?"
-    :property(it) =>
-      "Must every {owner(it.owner)} have at least one {unit(brief, it).one}{setting(it.owner)}?"
+    :property(it) => "Must every {owner(it.owner)} have at least one {unit(brief, it).one}{setting(brief, it.owner)}?"
     :recurrence(_) => panic("the times that a pair comes have no fewest")
   }
 }

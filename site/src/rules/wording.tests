@@ -45,7 +45,7 @@ test "the email and the SQL count a property in values just when its type or its
     (name, plural(name))
   }
 
-  ending = if is_of_a_pair { ", where members borrow books?" } else { "?" }
+  ending = if is_of_a_pair { " each time, where members borrow books?" } else { "?" }
   written = email.text(brief, questions.questions(brief)) + sql.script(brief, design.tables(brief))
   counts = written.lines().filter(line => line.contains(" have") and line.contains("?"))
   expect not bounds.is_empty() or counts.size == 2
