@@ -1,3 +1,5 @@
+import json
+import ./draft { Bounds }
 import ./helpers { at, borrowing, count, library, phone }
 import ./samples
 
@@ -94,4 +96,62 @@ test "two links from a thing to itself aren't offered a merge, since they may ru
     :relationship(Relationship { ..sponsoring, verb: "report to" }),
   ])
   expect advice(brief).all(it => it.merge is none)
+}
+
+table Lead  | text: Str {
+  bare      | ""
+  up_to     | "up to "
+  at_least  | "at least "
+  longest   | "no more than "
+  two_ended | "between 1 and "
+}
+
+// A letter that was pasted while a comma still ended a word keeps its numbers in pieces.
+fn with_sentence(text: Str, is_in_pieces: Bool) -> Brief {
+  var brief = library([])
+  brief.add_text(text)
+  if not is_in_pieces { return brief }
+  var file = json.encode(brief)
+  for word in brief.sentences[3].words {
+    pieces = word.text.replace(",", `"},{"before":",","text":"`)
+    file = file.replace("\"text\":\"{word.text}\"", "\"text\":\"{pieces}\"")
+  }
+
+  json.try_decode<Brief>(file) else panic("only the last sentence's words have changed")
+}
+
+// The words that the mentor points at in the last sentence, and the bounds that the form suggests.
+fn pointed_at(brief: Brief) -> List<(Text, Bounds)> {
+  advice(brief)
+    .filter(it => it.span.sentence == 3)
+    .map(it => (brief.phrase(it.span), guess.draft(brief, it.span).bounds))
+}
+
+test "a limit is pointed at and suggested the same with commas in it as without" (
+  n: u32,
+  lead: Lead,
+  is_in_pieces: Bool,
+) {
+  limit = Int(n) + 1000
+  phrase = "{lead.text}{limit.with_commas()}"
+  expect pointed_at(with_sentence("We seat {phrase}, they say.", is_in_pieces))
+    == [(phrase, Bounds.of(helpers.quantity("{lead.text}{limit}")))]
+}
+
+const unreadable_numbers: List<Text> = [
+  "1,5", "0,500", "1,0000", "1,00,000", "1,000.50", "2.5", "1 000", "1/2", "10:30", "2 million",
+  "two hundred", "twenty five", "twenty-five", "a hundred and five", "one thousand two hundred",
+  "two dozen", "99,999,999,999,999,999,999",
+]
+
+test "no part of a number that can't be read is pointed at, or given bounds by the form" {
+  (number, lead) = (each(unreadable_numbers), each(Lead.bare, Lead.up_to))
+  brief = with_sentence("Seat {lead.text}{number}.", each(true, false))
+  expect pointed_at(brief) == []
+  size = brief.sentences[3].words.size
+  for last in 0..size {
+    for first in 0..=last {
+      expect guess.draft(brief, Span { sentence: 3, first, last }).bounds == Bounds {}
+    }
+  }
 }
