@@ -131,6 +131,7 @@ The proofs are about calls that return. That deriving the diagram and the SQL ne
 - Two verbs from a thing to itself may run opposite ways, as "manages" and "reports to" do. So no merge is offered, and retyping such a verb leaves its quantities and properties loose, to be pointed at the right end.
 - A verb that's accepted as the form shows it is saved as shown. One that's typed is guessed at, and a first word that ends in "ed" and has more after it is taken for a participle. So typing "embed in" gives "be embed in", where "embeds in" gives "embed in".
 - Sentences are only compared through their marks, though the mentor points out quantities that aren't marked, apart from words such as "once" and "again". It knows only English, by rules of thumb.
+- A number is read if it's a word from zero to twelve, or digits, with or without commas between its thousands. Others, such as "two hundred", "1 000" and "1,5", get no suggestion, and the mentor points at no part of them. A letter keeps the words that it was saved with, so an older one may have "1,000" as two, which are still read together.
 - A letter can't be edited once it's pasted, so that no mark loses its words. Later messages can be added to its end.
 - A comment that's typed and not saved waits in its phrase's form, until the page is reloaded or the brief is renamed.
 - A double-click on a list's button acts once, and so do two taps within half a second.

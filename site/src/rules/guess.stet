@@ -39,7 +39,9 @@ pub fn draft(brief: Brief, span: Span) -> Draft {
     } else {
       recurrence_for(brief, nearby, span)
     },
-    bounds: quantity_words.read(phrase).map(quantity => Bounds.of(quantity)) else Bounds {},
+    bounds: quantity_words.read_at(brief.sentences[span.sentence], span)
+        .map(quantity => Bounds.of(quantity))
+      else Bounds {},
     times: times.map(quantity => TimesChoice.of(quantity)) else :unsaid,
   }
 

@@ -110,7 +110,7 @@ fn read_sentence(text: Str, starts_paragraph: Bool = false) -> Sentence {
   var words = List<Word>(), gap = ""
   for index, c in chars {
     is_in_word = gap.is_empty() and not words.is_empty()
-    joins = is_in_word and is_joiner(c) and chars.get(index + 1) is some(next) and is_wordy(next)
+    joins = is_in_word and is_joiner(chars, index)
     if not is_wordy(c) and not joins {
       gap.push_char(c)
     } else if is_in_word {
@@ -125,5 +125,13 @@ fn read_sentence(text: Str, starts_paragraph: Bool = false) -> Sentence {
 
 fn is_wordy(c: Char) -> Bool { unicode.is_word_char(c) }
 
-// These stay inside a word, as in "e-mail", "owner's" and "2.5".
-fn is_joiner(c: Char) -> Bool { c is '-' | '\'' | '’' | '.' }
+// These stay inside a word, as in "e-mail", "owner's", "2.5" and "1,000".
+fn is_joiner(chars: [Char], at: Size) -> Bool {
+  after = chars[at + 1..]
+  match chars[at] {
+    '-' | '\'' | '’' | '.' => after.first() is some(next) and is_wordy(next)
+    ',' => chars[at - 1].is_digit()
+      and (after.find_where(c => not c.is_digit()) else after.size) == 3
+    else => false
+  }
+}

@@ -45,6 +45,11 @@ test "punctuation is kept apart from the words" {
   expect sentence.phrase(3, 5) == "or phone/fax"
 }
 
+test "a comma stays inside a word only between a number's thousands" {
+  expect split("Seat 1,000, 12,500,000 or 1,2 and a,100")[0].words.map(word => word.text)
+    == ["Seat", "1,000", "12,500,000", "or", "1", "2", "and", "a", "100"]
+}
+
 test "a blank letter has no sentences" { expect split(" \r\n\n\t").is_empty() }
 
 test "nothing but white space is ever lost or changed" (letter: Text) {

@@ -6,6 +6,7 @@ import ./guess
 import ./letter { Span }
 import ./meaning { Property, Relationship, Topic }
 import ./mentions
+import ./numbers
 import ./outline
 import ./quantity { Quantity, disagree }
 import ./quantity_words
@@ -118,7 +119,7 @@ fn on_quantity(brief: Brief, span: Span, topic: Topic, marked: Quantity) -> Text
   reading = if topic is :recurrence(_) {
     quantity_words.read_times(phrase)
   } else {
-    quantity_words.read(phrase)
+    quantity_words.read_at(brief.sentences[span.sentence], span)
   }
 
   if reading is some(written) and disagree(written, marked) {
@@ -142,13 +143,16 @@ fn on_sentence(brief: Brief, terms: Map<Text, Text>, sentence: Size) -> List<Adv
   [Advice { span, text: "Nothing in this sentence is marked. Does it say anything new?" }]
 }
 
+// A number counts as one word, so no phrase starts or ends inside it.
 fn unmarked_quantities(brief: Brief, sentence: Size) -> List<Span> {
-  size = brief.sentences[sentence].words.size
+  written = brief.sentences[sentence]
+  breaks =
+    List.filled_by(written.words.size + 1, at => at).filter(at => not numbers.runs_on(written, at))
   var found = List<Span>()
-  for first in 0..size {
+  for index, first in breaks {
     if found.last() is some(previous) and first <= previous.last { continue }
-    for last in reverse first..min(first + longest_quantity, size) {
-      span = Span { sentence, first, last }
+    for end in reverse breaks[index + 1..].first_items(longest_quantity) {
+      span = Span { sentence, first, last: end - 1 }
       if quantity_words.read(brief.phrase(span)) is not none and brief.is_free(span) {
         found.push(span)
         break

@@ -155,3 +155,15 @@ test "no part of a number that can't be read is pointed at, or given bounds by t
     }
   }
 }
+
+test "numbers that are only near each other are each pointed at" {
+  brief = with_sentence("Seat up to two 10 kg cats, 3, 400 or more, and in 2024 500.", false)
+  expect pointed_at(brief).map(it => it.0) == ["up to two", "10", "3", "400 or more", "2024", "500"]
+}
+
+test "a saved mark on part of a number stays on its words, and the mentor gives no reading of it" {
+  var brief = with_sentence("Seat up to 1,000.", true)
+  brief.add_mark(Span { sentence: 3, first: 1, last: 3 }, count(:forward(borrowing), "up to 1,000"))
+  opened = json.decode<Brief>(json.encode(brief))
+  expect opened.phrase(opened.marks[3].span) == "up to 1" and pointed_at(opened) == []
+}

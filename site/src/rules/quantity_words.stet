@@ -1,24 +1,30 @@
 // Reads a quantity from the client's words, and puts one into words again.
+import ./letter { Sentence, Span }
+import ./numbers { spelled }
 import ./quantity { Limit, Most, Quantity, are_in_order }
 
-const number_names: List<Text> = [
-  "zero", "one", "two", "three", "four", "five", "six", "seven", "eight", "nine", "ten", "eleven",
-  "twelve",
-]
+// What these words of a sentence say, if that can be told.
+pub fn read_at(sentence: Sentence, span: Span) -> Quantity? {
+  if numbers.is_cut_by(sentence, span) {
+    none
+  } else {
+    read(sentence.phrase(span.first, span.last))
+  }
+}
 
 // Returns none for words that it doesn't know, so that the person has to say what they mean.
 pub fn read(phrase: Str) -> Quantity? {
-  var shape = List<Text>(), numbers = List<Size>()
+  var shape = List<Text>(), found = List<Size>()
   for word in phrase.lower_ascii().words() {
-    if number(word) is some(n) {
-      numbers.push(n)
+    if numbers.read(word) is some(n) {
+      found.push(n)
       shape.push("#")
     } else {
       shape.push(word)
     }
   }
 
-  match numbers {
+  match found {
     [] => without_number(shape.join(" "))
     [n] => with_number(shape.join(" "), n)
     [low, high] => with_numbers(shape.join(" "), low, high)
@@ -33,10 +39,6 @@ pub fn read_times(phrase: Str) -> Quantity? {
     "more than once" | "again" | "several times" | "many times" => quantity.more_than_once
     else => none
   }
-}
-
-fn number(word: Str) -> Size? {
-  Size.of(try (number_names.find_where(name => name == word) else word.to_int()))
 }
 
 fn without_number(shape: Str) -> Quantity? {
@@ -78,8 +80,6 @@ fn between(least: Size, n: Int) -> Quantity? {
   most = Most.up_to(try Limit.of(n))
   if are_in_order(least, most) { Quantity { least, most } } else { none }
 }
-
-fn spelled(n: Int) -> Text { number_names.get(n) else "{n}" }
 
 // Words that can stand by themselves as the answer to "How many?".
 pub fn describe(quantity: Quantity) -> Text {
