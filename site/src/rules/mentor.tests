@@ -167,3 +167,45 @@ test "a saved mark on part of a number stays on its words, and the mentor gives 
   opened = json.decode<Brief>(json.encode(brief))
   expect opened.phrase(opened.marks[3].span) == "up to 1" and pointed_at(opened) == []
 }
+
+table Neighbor | text: Str | denies: Bool {
+  no           | "no"      | true
+  not_word     | "NOT"     | true
+  never_word   | "Never"   | true
+  cannot       | "cannot"  | true
+  nobody       | "nobody"  | true
+  none_word    | "none"    | true
+  plain_quote  | "can't"   | true
+  curly_quote  | "doesn’t" | true
+  note         | "note"    | false
+  want         | "want"    | false
+  nothing      | "nothing" | false
+  can          | "can"     | false
+}
+
+type Neighbors = List<Neighbor> where it.size <= 3
+
+test "'more than one' and 'more than once' are read just when no earlier word denies them" (
+  before: Neighbors,
+  after: Neighbors,
+  is_of_times: Bool,
+) {
+  (phrase, topic) = if is_of_times {
+    ("more than once", Topic.recurrence(borrowing))
+  } else {
+    (each("more than one", "More than 1"), Topic.forward(borrowing))
+  }
+
+  var brief = library([:property(Property { owner: :relationship(borrowing), name: "due" }, :date)])
+  brief.add_text("No, not this sentence.")
+  brief.add_text((before.map(it => it.text) + [phrase] + after.map(it => it.text)).join(" "))
+  span = Span { sentence: 5, first: before.size, last: before.size + 2 }
+  is_read = not before.any(it => it.denies)
+  suggested = guess.draft(brief, span)
+  expect suggested.kind == :quantity
+  expect (suggested.bounds != Bounds {} or suggested.times != :unsaid) == is_read
+  expect (suggested.topic == :recurrence(borrowing)) == is_of_times
+
+  brief.add_mark(span, count(topic, "at most one"))
+  expect advice(brief).any(it => it.span == span) == is_read
+}
