@@ -132,6 +132,7 @@ The proofs are about calls that return. That deriving the diagram and the SQL ne
 - A verb that's accepted as the form shows it is saved as shown. One that's typed is guessed at, and a first word that ends in "ed" and has more after it is taken for a participle. So typing "embed in" gives "be embed in", where "embeds in" gives "embed in".
 - Sentences are only compared through their marks, though the mentor points out quantities that aren't marked, apart from words such as "once" and "again". It knows only English, by rules of thumb.
 - A number is read if it's a word from zero to twelve, or digits, with or without commas between its thousands. Others, such as "two hundred", "1 000" and "1,5", get no suggestion, and the mentor points at no part of them. A letter keeps the words that it was saved with, so an older one may have "1,000" as two, which are still read together.
+- "More than one" (or "1") and "more than once" get no suggested bounds, and no reading from the mentor, if an earlier word of their sentence is no, not, never, cannot, nobody or none, or ends in "n't". The mentor still points out an unmarked "more than one". That's the whole rule: it doesn't ask what the word denies, so "Members who aren't children have more than one locker" gets no suggestion either. It misses other denials, such as "forbidden" and "no-one", and other phrases, so "can't have several" still suggests several.
 - A letter can't be edited once it's pasted, so that no mark loses its words. Later messages can be added to its end.
 - A comment that's typed and not saved waits in its phrase's form, until the page is reloaded or the brief is renamed.
 - A double-click on a list's button acts once, and so do two taps within half a second.

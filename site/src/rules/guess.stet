@@ -22,7 +22,7 @@ pub fn draft(brief: Brief, span: Span) -> Draft {
   nearby = mentions.in_sentence(brief, terms, span.sentence)
   before = thing_before(brief, terms, span)
   (noun, verb) = (english.noun(phrase), english.verb(phrase))
-  times = quantity_words.read_times(phrase)
+  sentence = brief.sentences[span.sentence]
   known =
     terms.get(noun) else outline.things(brief).first_where(thing => synonyms.are_alike(thing, noun))
   var guessed = Draft {
@@ -34,15 +34,15 @@ pub fn draft(brief: Brief, span: Span) -> Draft {
     suggested_verb: verb,
     verb: english.present(verb),
     to: nearby.first_where(mention => mention.span.first > span.last)?.thing,
-    topic: if times is none {
+    topic: if quantity_words.read_times(phrase) is none {
       topic_for(brief, nearby, span)
     } else {
       recurrence_for(brief, nearby, span)
     },
-    bounds: quantity_words.read_at(brief.sentences[span.sentence], span)
-        .map(quantity => Bounds.of(quantity))
+    bounds: quantity_words.read_at(sentence, span).map(quantity => Bounds.of(quantity))
       else Bounds {},
-    times: times.map(quantity => TimesChoice.of(quantity)) else :unsaid,
+    times: quantity_words.read_times_at(sentence, span).map(quantity => TimesChoice.of(quantity))
+      else :unsaid,
   }
 
   mark = brief.mark_at(span) else return guessed

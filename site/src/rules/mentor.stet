@@ -115,18 +115,18 @@ fn on_relationship(brief: Brief, span: Span, link: Relationship) -> Advice? {
 }
 
 fn on_quantity(brief: Brief, span: Span, topic: Topic, marked: Quantity) -> Text? {
-  phrase = brief.phrase(span)
+  sentence = brief.sentences[span.sentence]
   reading = if topic is :recurrence(_) {
-    quantity_words.read_times(phrase)
+    quantity_words.read_times_at(sentence, span)
   } else {
-    quantity_words.read_at(brief.sentences[span.sentence], span)
+    quantity_words.read_at(sentence, span)
   }
 
   if reading is some(written) and disagree(written, marked) {
     return "You've marked this as “{wording.count(topic, marked)}”, but I read it as “{wording.count(topic, written)}”."
   }
 
-  words = brief.sentences[span.sentence].words.map(word => word.text.lower_ascii())
+  words = sentence.words.map(word => word.text.lower_ascii())
   hedge = try words.first_where(word => hedges.has(word))
   "The sentence says “{hedge}”, so there are exceptions, and the tables have to hold those too. Ask about them."
 }

@@ -3,13 +3,28 @@ import ./letter { Sentence, Span }
 import ./numbers { spelled }
 import ./quantity { Limit, Most, Quantity, are_in_order }
 
-// What these words of a sentence say, if that can be told.
+// What these words say where they stand in their sentence, if that can be told.
 pub fn read_at(sentence: Sentence, span: Span) -> Quantity? {
-  if numbers.is_cut_by(sentence, span) {
-    none
-  } else {
-    read(sentence.phrase(span.first, span.last))
-  }
+  if numbers.is_cut_by(sentence, span) or is_denied(sentence, span) { return none }
+  read(sentence.phrase(span.first, span.last))
+}
+
+pub fn read_times_at(sentence: Sentence, span: Span) -> Quantity? {
+  if is_denied(sentence, span) { none } else { read_times(sentence.phrase(span.first, span.last)) }
+}
+
+// "Can't have more than one" means the opposite of its last three words. The denial may be of
+// something else, though, so they aren't read either way.
+fn is_denied(sentence: Sentence, span: Span) -> Bool {
+  phrase = sentence.phrase(span.first, span.last).lower_ascii()
+  phrase is "more than one" | "more than 1" | "more than once"
+    and sentence.words[..span.first].any(word => is_denial(word.text.lower_ascii()))
+}
+
+fn is_denial(word: Str) -> Bool {
+  word is "no" | "not" | "never" | "cannot" | "nobody" | "none"
+    or word.ends_with("n't")
+    or word.ends_with("n’t")
 }
 
 // Returns none for words that it doesn't know, so that the person has to say what they mean.
