@@ -513,6 +513,11 @@ pub fn Brief.left_of(self, mark: Mark, topic: Topic) -> Quantity? {
 
 // Whether answers have left nothing of a marked quantity.
 pub fn Brief.is_overruled(self, mark: Mark) -> Bool {
+  claim result
+    == (mark.meaning is :quantity(topic, marked)
+      and (any answer in @answers { sets_aside(answer, mark, marked) })
+      and (@left_of(mark, topic) else Quantity {}) == Quantity {})
+
   mark.meaning is :quantity(topic, _) and @left_of(mark, topic) is none
 }
 
