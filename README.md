@@ -49,7 +49,7 @@ A **merge of things** can be asked for in the Glossary, by the mentor's button, 
 
 ### Proved of merges, for every brief
 
-- A merge is refused exactly when it would join two relationships that run opposite ways, or would join any two and that isn't agreed. A refusal changes nothing. The page only calls a merge agreed after a yes in a dialog.
+- A merge of things is refused exactly when it would join two relationships that run opposite ways, or would join any two and that isn't agreed. A refusal changes nothing. No code on the page passes a merge as agreed without a yes in a dialog.
 - No merge makes "employees for each manager" and "managers for each employee" the same count, and a count follows what it counts.
 - A merge keeps every mark, answer, comment and quantity. That two merged relationships join the same things is checked on every merge.
 
@@ -88,8 +88,8 @@ In this section and the next, the design and the questions treat an assumption i
 - **Two statements disagree in just these ways:** no number fits both; they give a different fewest or a different most; or one says "one" and the other "several". "No limit" gives a most, and "several" doesn't.
 - **Quantities are never silently filled in.** A relationship becomes a plain foreign key only where "one" has been said and "several" hasn't. Such a key, or a property's one column, is required or optional only as was said, and a key is unique only as was said. A constraint that's left open has a question. The form leaves "Not said" unsaid.
 - **A pair with properties is held to one row just when what was said requires it:** "only once", or "only one" at either end, with nothing said against it on that same count. Any other such pair has been said to come more than once, or has a question. An end and a pair's recurring are different counts, so the client's "only one" wins over their "more than once", and nobody is asked about that.
-- **An answer wins over the bounds that disagree with it, and over no others.** Once it's recorded, it's there just once, and nothing that disagrees with it is still said. Every other bound of a mark or of an earlier answer is still said, and "several" is only lost to "one". A mark's bound is set aside only by an answer on the same count that disagrees with that bound, even in a file from someone else, and only while that answer does so.
-- **Editing loses nothing by the way.** Adding a mark keeps the others, unmarking takes just that mark and perhaps its tick, and a later message changes no earlier sentence. Column types aren't covered: marking a property sets the type of all its marks, and unmarking after a merge can change it (bug 3 in REVIEWS.md).
+- **An answer wins over the bounds that disagree with it, and over no others.** Once it's recorded, it's there just once, and nothing that disagrees with it is still said. Every other bound of a mark or of an earlier answer is still said, and "several" is only lost to an answer of "one". A mark's bound is set aside only by an answer on the same count that disagrees with that bound, even in a file from someone else, and only until that answer is withdrawn or overruled in its turn.
+- **Editing loses nothing by the way.** Adding a mark keeps the others, unmarking takes just that mark and perhaps its tick, and a later message changes no earlier sentence. Column types aren't covered: marking a property sets the type of all its marks, and unmarking after a merge can change it (see Known limits).
 - **Saving, adding or deleting a brief leaves the others as they were,** and Delete runs only once it's confirmed. That the page does so to the brief that you're looking at is only tested.
 
 ### What's taken away
@@ -97,12 +97,12 @@ In this section and the next, the design and the questions treat an assumption i
 | | Proved, for every brief | Only tested, on generated briefs and examples |
 |-|-|-|
 | The diagram | It has a card for each table, with a row for each column, its PK and FK, and whether it's unique. It has a line from each key to its table, a dashed one for each undecided relationship, and no other kind. Each end has the bounds that were said for that end, with "*" for several and "?" for what wasn't said, or else "!" for a dispute. An end or a property is flagged exactly when it has a question, and a table exactly when it's asked whether its pair can recur. A card has a UNIQUE over a pair exactly when its table does. | A row's type and "optional", and the keys that a UNIQUE names. The layout, and the SVG that's drawn from all this. That its names and keys are the SQL's. |
-| The email | It has every question that it's given, and a reason with each dispute. Each bound that's missing gets the words that ask for it. | That those words are the right English, that they ask for a fewest that's disputed, which properties are counted in values, that no two questions read alike (which can fail: bug 4 in REVIEWS.md), and which sentences the reason quotes. |
+| The email | It has every question that it's given, and a reason with each dispute. Each bound that's missing gets the words that ask for it. | That those words are the right English, that they ask for a fewest that's disputed, which properties are counted in values, that no two questions read alike (but see Known limits), and which sentences the reason quotes. |
 | The SQL | A column's line has the design's NOT NULL and UNIQUE and no others, and says OPEN if it has a question, unless it's an id. A foreign key's statement names the table that the design points at. It's DEFERRABLE INITIALLY DEFERRED, and cites "Ring of keys", exactly when the key is required and required keys lead back from there to its own table. No two tables share a name, nor do two columns of a table, and each name fits PostgreSQL's 63 bytes. A comment stays on its line. | Putting those lines together, the primary keys, the UNIQUE over a pair, the types, the citations, quoting, and the list of questions. That each undisputed count is either kept by a constraint or listed for the application, that a pair's property says "each time" there and in the email just when the pair can come twice, and that every table can take a first row. |
 
-It isn't proved or tested that PostgreSQL accepts the script, since the tests read it back with a strict reader of their own. A review ran some scripts on PostgreSQL 15 by hand, and found that a table's name can clash with one that PostgreSQL makes up for a UNIQUE (bug 2 in REVIEWS.md). A ring of two keys and a pair's UNIQUE were tried once by hand on SQLite, with the keys moved into the tables. That the page shows, copies and downloads these for the open brief is tested on generated briefs too.
+It isn't proved or tested that PostgreSQL accepts the script, since the tests read it back with a strict reader of their own. Some scripts were run on PostgreSQL 15 by hand, and Known limits has the names that it refused. A ring of two keys and a pair's UNIQUE were tried once by hand on SQLite, with the keys moved into the tables. That the page shows, copies and downloads these for the open brief is tested on generated briefs too.
 
-The rest is only tested: that no column comes twice, splitting a letter, reading "at most one", which merges are offered and which marks they rename, saving a changed mark, that a column keeps its type, that a verb is saved as shown, that a half-typed comment waits, the statements listed under a question, the answers that are offered, the suggestions, the mentor, the Trace tab, and all else that the page draws and saves.
+The rest is only tested: that no column comes twice, splitting a letter, reading "at most one", numbers and denials, which merges are offered and which marks they rename, saving a changed mark, that a column keeps its type, that a verb is saved as shown, that a half-typed comment waits, the statements listed under a question, the answers that are offered, how what's left of a mark is shown and cited, that a double-click acts once, the suggestions, the mentor, the Trace tab, and all else that the page draws and saves.
 
 The proofs are about calls that return. That deriving the diagram and the SQL never panics is only tested. A brief that's read from a file or from storage is checked as it's read, and is refused if a mark is outside its letter or overlaps another, if it ticks a property that has no mark, or if it says anything of a pair's recurring but "only once" or "more than once".
 
@@ -118,7 +118,7 @@ The proofs are about calls that return. That deriving the diagram and the SQL ne
 - A property whose count is open is drawn as one column, flagged, under a stated design rule. It gets a table once it's said to have several values.
 - A property is counted in "values of “…”" if it's yes-or-no, or if its name has one of the words for, in, on, at, to, by, per, from or with. Any other name gets a plural by rule of thumb, so "date paid" and "notes about diet" still read badly, and so does a thing with such a name. A type goes with its property's last mark, so an answer that outlasts the mark is worded by the name alone.
 - A column keeps its type until another is picked in the form. If a merge in the Glossary or by the mentor brings two properties together, the one that's marked first in the letter gives the type.
-- A ticked property that has several values keeps its table of values, where the value is UNIQUE, so no two owners share one. A pair's ticked property doesn't say whether the pair can recur. A yes-or-no can be ticked like any other, though that leaves room for just two rows.
+- A ticked property that has several values keeps its table of values, where the value is UNIQUE, so no two owners share one. A pair's ticked property doesn't say whether the pair can recur.
 - The box shows the tick of the property that the form names, until it's clicked, and is saved as shown. A property's only mark takes the tick along to a new name or owner. One of several marks leaves it behind. A tick that's out of the design is kept, and can still be cleared.
 - An answer overrules only the marks that it was chosen over, and withdrawing it brings their bounds back. A mark that's partly overruled has what's left written after it, and it's struck out once nothing is. An earlier answer that's partly overruled is cut down to what's left, and only Undo brings the rest back.
 - A new assumption has to give a bound that the client would be asked for: the fewest, or whether there can be more than one. So a limit alone can't be assumed once "several" is said. But "several" gives no limit, so "from one to five" stays in force if the client later says "one or more".
@@ -132,11 +132,30 @@ The proofs are about calls that return. That deriving the diagram and the SQL ne
 - A verb that's accepted as the form shows it is saved as shown. One that's typed is guessed at, and a first word that ends in "ed" and has more after it is taken for a participle. So typing "embed in" gives "be embed in", where "embeds in" gives "embed in".
 - Sentences are only compared through their marks, though the mentor points out quantities that aren't marked, apart from words such as "once" and "again". It knows only English, by rules of thumb.
 - A number is read if it's a word from zero to twelve, or digits, with or without commas between its thousands. Others, such as "two hundred", "1 000" and "1,5", get no suggestion, and the mentor points at no part of them. A letter keeps the words that it was saved with, so an older one may have "1,000" as two, which are still read together.
-- "More than one" (or "1") and "more than once" get no suggested bounds, and no reading from the mentor, if an earlier word of their sentence is no, not, never, cannot, nobody or none, or ends in "n't". The mentor still points out an unmarked "more than one". That's the whole rule: it doesn't ask what the word denies, so "Members who aren't children have more than one locker" gets no suggestion either. It misses other denials, such as "forbidden" and "no-one", and other phrases, so "can't have several" still suggests several.
+- "More than one" (or "1") and "more than once" get no suggested bounds, and no reading from the mentor, if an earlier word of their sentence is no, not, never, cannot, nobody or none, or ends in "n't". The mentor still points out an unmarked "more than one".
 - A letter can't be edited once it's pasted, so that no mark loses its words. Later messages can be added to its end.
 - A comment that's typed and not saved waits in its phrase's form, until the page is reloaded or the brief is renamed.
 - A double-click on a list's button acts once, and so do two taps within half a second.
 - Tabs of one browser share the open brief. Undo starts afresh when another tab changes it.
+
+## Known limits
+
+In the design and the SQL:
+
+- **"Only one" at an end beats "again".** If a member borrows at most one book, member_id is UNIQUE, so there's room for one loan on record, even if the client also says that loans recur. Only the wavy line and the mentor mention it, and the pair's properties aren't counted "each time".
+- **Several values all have to differ.** Three scores of 7, 7 and 8 don't fit a table of values, and nobody is asked whether one can repeat.
+- **A tick alone leaves its column free to be empty,** since it's no quantity. And a ticked yes-or-no has room for just two rows with a value, which nothing warns of.
+- **PostgreSQL can refuse a name.** It calls a UNIQUE on guest.room "guest_room_key", which clashes with the table for a guest's several room keys. A thing named after one of its own tables, such as "pg class", fails too. Rename the property or the thing.
+- **A merged column can change its type.** It has the type of its first mark, so unmarking that one can bring back another's. Pick the type again in the form.
+- **Two questions can read alike,** as when a book has both a property "author" and a relationship "have" to authors. The mentor queries that property.
+
+In working on a brief:
+
+- **Only Undo takes a merge back,** and a reload ends Undo. "Keep it apart" makes a new thing of one phrase, and leaves the properties and relationships with the merged one.
+- **The rule for denials is simple.** It doesn't ask what's denied, so "Members who aren't children have more than one locker" gets no suggestion either. It misses other words, such as "forbidden" and "no-one", and other phrases, so "can't have several" still suggests several.
+- **Other rules of thumb can mislead.** "Lens" and "lenses" become two things, len and lense, with no remark. Of three verbs between the same things, the mentor compares the later two only with the first.
+- **Storage that can't be read costs every brief.** The page says so and shows the example. The next change saves over it, and the old text stays in the browser under "briefs.unread", which the page can't open.
+- **A tab that misses another's save can overwrite it.** That has only been seen in the simulated browser.
 
 ## The code
 
