@@ -173,8 +173,7 @@ test "an end that's assumed to be single doesn't keep 'again' from being marked"
   expect not column(database(tab), "member_book", "book_id").is_unique
 }
 
-test "an assumption can close a ring, travels in the file, and waits while its verb is unmarked" {
-  set_time_limit(2m)
+fn open_assumed_ring() -> BrowserTab {
   tab = open_marked(
     "Every employee works in exactly one department. Departments are run by employees.",
     [(1, "employee"), (1, "department"), (1, "works in"), (2, "are run by"), (1, "exactly one")],
@@ -182,6 +181,12 @@ test "an assumption can close a ring, travels in the file, and waits while its v
   tab.click(
     in_row("How many employees can one department be run by? Can it be none?", "Assume exactly one")
   )
+  tab
+}
+
+test "an assumption can close a ring, travels in the file, and waits while its verb is unmarked" {
+  set_time_limit(2m)
+  tab = open_assumed_ring()
   assumed = database(tab)
   expect deferred(assumed) == ["department_id", "employee_id"]
   expect column(assumed, "department", "employee_id").note
@@ -203,6 +208,33 @@ test "an assumption can close a ring, travels in the file, and waits while its v
   expect reasons(tab) == ["Set aside. Its count is out of the design."]
   expect emailed(tab) == ["1. How many employees can work in the same department? Can it be none?"]
   expect deferred(database(tab)).is_empty()
+}
+
+test "the trace and the SQL say that a ring rests on an assumption, until that's confirmed" {
+  set_time_limit(2m)
+  note = ". The ring rests on an assumption"
+  tab = open_assumed_ring()
+  expect key_notes(database(tab)) == ["Rule: Ring of keys{note}", "Rule: Ring of keys{note}"]
+  tab.click(role(:tab, "Trace"))
+  expect tab.texts(css("tbody tr", showing: "DEFERRED")) == [
+    "employee.department_id DEFERRED “works in” (1), “exactly one” (1){note} Ring of keys",
+    "department.employee_id DEFERRED “are run by” (2), an assumption{note} Ring of keys",
+  ]
+
+  tab.click(css("[role=tab]", showing: "Questions"))
+  tab.click("Confirm")
+  confirmed = database(tab)
+  expect deferred(confirmed) == ["department_id", "employee_id"]
+  expect key_notes(confirmed) == ["Rule: Ring of keys", "Rule: Ring of keys"]
+  tab.click(role(:tab, "Trace"))
+  expect tab.texts(css("tbody tr", showing: "DEFERRED")) == [
+    "employee.department_id DEFERRED “works in” (1), “exactly one” (1) Ring of keys",
+    "department.employee_id DEFERRED “are run by” (2), the client's answer Ring of keys",
+  ]
+}
+
+fn key_notes(script: Database) -> List<Text> {
+  script.tables.flat_map(table => table.columns.filter_map(it => it.key_note))
 }
 
 fn deferred(script: Database) -> List<Text> {

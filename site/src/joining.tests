@@ -1,7 +1,7 @@
 // Merges of things that would make two relationships one.
 import test_tabs { BrowserTab, css, open_tab, role }
 import ./page_helpers {
-  column, columns, database, mark_word, marked, open_marked, open_with, table_names,
+  column, columns, database, mark_word, marked, open_marked, open_with, table_names, word,
 }
 import ./rules/helpers { count }
 import ./rules/meaning { Relationship }
@@ -130,6 +130,32 @@ test "the mentor's merge asks too, and the joined counts are compared" {
   expect table_names(tab) == ["visitor", "ticket", "patron"]
 }
 
+test "a merge that joins two pairs of relationships asks once, and is one step of Undo" {
+  set_time_limit(2m)
+  tab = open_marked(
+    "Visitors buy tickets. Patrons buy tickets. Visitors rate films. Patrons rate films.",
+    [(1, "Visitors"), (1, "tickets"), (3, "films")],
+  )
+  tab.click(word(2, "Patrons"))
+  tab.click("Keep it apart")
+  tab.click("Mark it")
+  for (sentence, verb) in [(1, "buy"), (2, "buy"), (3, "rate"), (4, "rate")] {
+    tab.click(word(sentence, verb))
+    tab.click(role(:radio, "Relationship"))
+    tab.click("Mark it")
+  }
+
+  expect tab.is_visible("Questions 8")
+  merge(tab, "patron", "visitor")
+  expect tab.texts(css("dialog p")) == [
+    "It would make “visitors buy tickets” and “patrons buy tickets” one relationship. It would make “visitors rate films” and “patrons rate films” one relationship. Giving one of them another verb keeps them apart.",
+  ]
+  tab.click("Merge and join")
+  expect dialog_text(tab) == "" and tab.is_visible("Questions 4")
+  tab.click("Undo")
+  expect tab.is_visible("Questions 8")
+}
+
 test "a relationship that's out of the design is named as such" {
   tab = open_parcels()
   tab.click(marked(2, "has"))
@@ -176,4 +202,17 @@ test "a merge is refused while two relationships run opposite ways between its t
   key = column(after, "employee", "have_employee_id")
   expect not key.is_required and not key.is_deferred
   expect after.to_ask.size == 2 and tab.count(css(".question.disputed")) == 0
+}
+
+test "it's refused in the form too, which stays open with what was typed" {
+  set_time_limit(2m)
+  tab = open_managers()
+  before = database(tab)
+  tab.click(marked(1, "manager"))
+  tab.type("Name", "employee")
+  tab.click("Save")
+  expect dialog_text(tab).contains("These things can't be merged yet")
+  expect dialog_text(tab).contains("“managers have employees” and “employees have managers”")
+  tab.click(css("dialog button", text: "Close"))
+  expect tab.value("Name") == "employee" and database(tab) == before
 }

@@ -78,6 +78,55 @@ test "the other bound of an earlier answer stands, and goes on overruling" {
   expect quoted(tab) == [1, 2, 3] and tab.count(css(".slip")) == 0
 }
 
+test "an answer that was cut down stays so when the later one is withdrawn, until Undo" {
+  phones = "How many phones can one member have?"
+  tab = open_phones()
+  answer(tab, "exactly one")
+  mark_word(tab, 3, "may")
+  answer(tab, "possibly none")
+  tab.click(css(".slip li:last-child button"))
+  expect tab.texts(css(".slip li span")) == ["{phones} At most one."]
+  expect tab.texts(css("mark.overruled")) == ["several"] and tab.count(css(".remnant")) == 0
+  expect quoted(tab) == [1, 3] and offered(tab) == ["exactly one", "possibly none"]
+  expect not tab.has_text(css(".question.disputed .evidence"), "The client answered")
+
+  for _ in 0..2 { tab.click("Undo") }
+  expect tab.texts(css(".slip li span")) == ["{phones} Exactly one."]
+  expect tab.texts(css(".question.disputed .evidence")) == [
+    "These disagree. Sentence 1 says “exactly one”. Sentence 3 says “may”. The client answered “exactly one”.",
+  ]
+}
+
+test "the email, a tick and the SQL all go by what's left of a mark" {
+  set_time_limit(2m)
+  tab = open_phones()
+  mark_word(tab, 3, "may")
+  answer(tab, "possibly none")
+  tab.click("Result")
+  tab.click("Copy as an email")
+  tab.click("Close")
+  expect tab.copied() == """
+    Hello,
+
+    Thank you for your letter. Before we build anything, could you help us with these?
+
+    1. How many phones can one member have?
+       We may have misunderstood, since you told us “Each member has exactly one phone.” and “Members give us several phones.”
+
+    Many thanks!
+    """
+
+  tab.click(marked(1, "phone"))
+  tab.click("Tells them apart")
+  expect tab.texts(css(".shortfall"))
+    == ["It's unique, but isn't required, since the client said that there can be none."]
+  tab.click("Save")
+  answer(tab, "possibly several")
+  stored = column(database(tab), "member_phone", "phone")
+  expect asked(tab).is_empty() and stored.is_required and stored.is_unique
+  expect not tab.downloads()[0].text().contains("exactly one")
+}
+
 test "the example's teachers are still disputed once there can be none" {
   tab = open_tab("/")
   answer_only_that_there_can_be_none(tab)

@@ -111,6 +111,37 @@ test "a pair that comes only once has no 'each time'" {
     == "How many due dates can one member–book pair have, where members borrow books? Can it be none?"
 }
 
+test "a pair's several values hang from its id, and lose 'each time' while it's assumed to come once" {
+  set_time_limit(2m)
+  tab = open_marked("Members borrow books, each with up to two reminders.", [
+    (1, "Members"), (1, "books"), (1, "borrow"),
+  ])
+  tab.click(word(1, "reminders"))
+  tab.click(role(:radio, "Property"))
+  tab.type("Belongs to", "members borrow books")
+  tab.click("Mark it")
+  select(tab, 1, "up", "two")
+  tab.click("Mark it")
+
+  limit = "How many reminders can one member–book pair have each time, where members borrow books? At most two."
+  question =
+    "Must every member–book pair have at least one reminder each time, where members borrow books?"
+  script = database(tab)
+  expect script.tables[3].columns.map(it => (it.name, it.is_key))
+    == [("member_book_id", true), ("reminder", true)]
+  expect column(script, "member_book_reminder", "member_book_id").references == "member_book"
+  expect script.to_check == [limit] and asked(tab)[2] == question
+
+  tab.click("Assume only once")
+  assumed = database(tab)
+  expect assumed.to_check == [limit.replace(" each time", "")]
+  expect asked(tab)[2] == question.replace(" each time", "")
+  expect uniques(assumed) == ["member_book (member_id, book_id): ASSUMED: an assumption"]
+
+  tab.click("Drop")
+  expect asked(tab)[2] == question
+}
+
 // Every mark is as the form suggests it, apart from whose the due date is.
 fn open_library() -> BrowserTab {
   tab = open_tab("/")
