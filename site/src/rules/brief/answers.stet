@@ -1,0 +1,192 @@
+// The client's answers, what they overrule, and what's still said afterward.
+part of brief
+
+// All that the letter and the client's answers say about one count.
+pub fn Brief.said(self, topic: Topic) -> List<Quantity> {
+  // No marked bound is dropped unless an answer overruled it, and no answer is dropped.
+  claim every mark in @marks {
+    if @left_of(mark, topic) is some(left) { result.has(left) }
+  }
+
+  claim every answer in @answers { answer.topic != topic or result.has(answer.quantity) }
+
+  // Nothing is made up, and what an answer overruled is left out.
+  claim every quantity in result { is_said(self, topic, quantity) }
+
+  @marks.filter_map(mark => @left_of(mark, topic))
+    + @answers_on(topic).map(answer => answer.quantity)
+}
+
+// Whether the client has answered this, or it's what a mark still says.
+pub spec fn is_said(brief: Brief, topic: Topic, quantity: Quantity) -> Bool {
+  (any answer in brief.answers { answer.topic == topic and answer.quantity == quantity })
+    or any mark in brief.marks { brief.left_of(mark, topic) == quantity }
+}
+
+pub fn Brief.answers_on(self, topic: Topic) -> List<Answer> {
+  @answers.filter(answer => answer.topic == topic)
+}
+
+// What a mark still says of this count, if anything.
+pub fn Brief.left_of(self, mark: Mark, topic: Topic) -> Quantity? {
+  claim if mark.quantity_of(topic) is some(marked) {
+    loses_fewest = @is_set_aside(mark, Quantity { least: marked.least })
+    result?.least == (if loses_fewest { none } else { marked.least })
+      and result?.most
+        == if marked.most is not none {
+          if @is_set_aside(mark, Quantity { most: marked.most }) { none } else { marked.most }
+        } else if loses_fewest
+            and (marked.least else 0) > 1
+            and not @is_set_aside(mark, Quantity { most: :several }) {
+              some(Most.several)
+            } else {
+              none
+            }
+  } else {
+    result is none
+  }
+
+  marked = try mark.quantity_of(topic)
+  marked.without(@is_set_aside(mark, marked.lower()), @is_set_aside(mark, marked.upper()))
+}
+
+// A brief can come from someone else's file, whose answers might list any mark at all.
+pub fn Brief.is_set_aside(self, mark: Mark, bound: Quantity) -> Bool {
+  claim result == any answer in @answers { sets_aside(answer, mark, bound) }
+
+  @answers.any(
+    answer => answer.overrules.has(mark)
+      and mark.quantity_of(answer.topic) is not none
+      and disagree(bound, answer.quantity)
+  )
+}
+
+spec fn sets_aside(answer: Answer, mark: Mark, bound: Quantity) -> Bool {
+  answer.overrules.has(mark)
+    and mark.meaning is :quantity(counted, _)
+    and counted == answer.topic
+    and disagree(bound, answer.quantity)
+}
+
+// Whether answers have left nothing of a marked quantity.
+pub fn Brief.is_overruled(self, mark: Mark) -> Bool {
+  claim result
+    == (mark.meaning is :quantity(topic, marked)
+      and (any answer in @answers { sets_aside(answer, mark, marked) })
+      and (@left_of(mark, topic) else Quantity {}) == Quantity {})
+
+  mark.meaning is :quantity(topic, _) and @left_of(mark, topic) is none
+}
+
+// What's left of a mark, if answers have overruled just a part of it.
+pub fn Brief.remnant(self, mark: Mark) -> Quantity? {
+  :quantity(topic, marked) = mark.meaning else return none
+  left = try @left_of(mark, topic)
+  if left == marked { none } else { left }
+}
+
+// The answer wins over each bound that disagrees with it, of a mark or of an earlier answer, and
+// replaces an earlier answer that's the same.
+pub fn Brief.answer(edit self, topic: Topic, quantity: Quantity) {
+  claim identical(self, Brief { ..old self, answers: @answers })
+  claim every mark in @marks {
+    every bound: Quantity {
+      if @is_set_aside(mark, bound) and not old @is_set_aside(mark, bound) {
+        mark.quantity_of(topic) is not none and disagree(bound, quantity)
+      }
+    }
+  }
+
+  // The answer is now among what's said, and nothing that's left disagrees with it.
+  claim is_said(self, topic, quantity)
+  claim every other: Quantity {
+    if is_said(self, topic, other) { not disagree(other, quantity) }
+  }
+
+  // It overrules no bound that it doesn't disagree with.
+  claim every before in old @said(topic) { keeps_other_bounds(@said(topic), before, quantity) }
+
+  // It's there once, so that withdrawing it is the end of it.
+  claim @answers.count(it => it.topic == topic and it.quantity == quantity) == 1
+
+  // No other answer is lost, and none is made up.
+  claim every earlier in old @answers {
+    @answers.has(earlier)
+      or (earlier.topic == topic
+        and (earlier.quantity == quantity or disagree(earlier.quantity, quantity)))
+  }
+
+  claim every it in @answers {
+    (old @answers).has(it)
+      or (it.topic == topic and it.quantity == quantity)
+      or any earlier in old @answers {
+        (it.topic, it.overrules) == (earlier.topic, earlier.overrules)
+          and (it.quantity == earlier.quantity.lower() or it.quantity == earlier.quantity.upper())
+      }
+  }
+
+  overrules =
+    @marks.filter(mark => mark.quantity_of(topic) is some(marked) and disagree(marked, quantity))
+  spec earlier_brief = self
+  @answers = @answers.filter_map(earlier => earlier.left_by(topic, quantity))
+  prove @answers.count(it => it.topic == topic and it.quantity == quantity) == 0
+  @answers.push(Answer { topic, quantity, overrules })
+
+  prove every earlier in earlier_brief.answers {
+    if earlier.topic == topic { keeps_other_bounds(@said(topic), earlier.quantity, quantity) }
+  }
+
+  prove every mark in @marks {
+    if earlier_brief.left_of(mark, topic) is some(left) {
+      keeps_other_bounds(@said(topic), left, quantity)
+    }
+  } by {
+    a_mark_keeps_its_other_bounds(earlier_brief, self, mark, topic, quantity)
+  }
+}
+
+fn Answer.left_by(self, topic: Topic, later: Quantity) -> Answer? {
+  if @topic != topic { return self }
+  if @quantity == later { return none }
+  left = @quantity.without(disagree(@quantity.lower(), later), disagree(@quantity.upper(), later))
+  Answer { ..self, quantity: try left }
+}
+
+proof fn a_mark_keeps_its_other_bounds(
+  before: Brief,
+  after: Brief,
+  mark: Mark,
+  topic: Topic,
+  answered: Quantity,
+) {
+  require after.marks.has(mark) and after.said(topic) returns _
+  require every bound: Quantity {
+    if after.is_set_aside(mark, bound) {
+      before.is_set_aside(mark, bound) or disagree(bound, answered)
+    }
+  }
+
+  claim if before.left_of(mark, topic) is some(left) {
+    keeps_other_bounds(after.said(topic), left, answered)
+  }
+
+  // Only "one" can take "several" away, since any other answer that overrules it says so itself.
+  if before.left_of(mark, topic) is some(left)
+      and left.says_several()
+      and not answered.says_single() {
+    prove not before.is_set_aside(mark, Quantity { most: :several })
+    prove not after.is_set_aside(mark, Quantity { most: :several })
+    if mark.quantity_of(topic) is some(marked) and after.is_set_aside(mark, marked.upper()) {
+      prove any it in after.answers { it.topic == topic and it.quantity.says_several() }
+    } else {
+      prove after.left_of(mark, topic) is some(still) and still.says_several()
+    }
+  }
+}
+
+// The bounds of marks that it overruled come back, since only the answer held them aside.
+pub fn Brief.withdraw(edit self, answer: Answer) {
+  claim identical(self, Brief { ..old self, answers: (old @answers).filter(it => it != answer) })
+
+  @answers.retain(other => other != answer)
+}
