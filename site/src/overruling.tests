@@ -168,7 +168,7 @@ test "the letter and the trace show what's left of a mark, and it's read aloud" 
   expect tab.count(css(".remnant")) == 0 and tab.texts(css("mark.overruled")) == ["exactly one"]
 }
 
-// As the page wrote it when an answer set aside the whole of a mark.
+// As the page wrote it when an answer overruled the whole of a mark.
 const earlier_brief = """
   \{"title":"Old","sentences":[\{"words":[\{"before":"","text":"Members"},
   \{"before":": ","text":"one"},\{"before":" ","text":"phone"}],"ending":".",

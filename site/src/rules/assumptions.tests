@@ -142,6 +142,5 @@ fn expect_confirmed(before: Brief, after: Brief, confirmed: [Assumption]) {
   expect after.answers.map(it => (it.topic, it.quantity))
     == before.answers.map(it => (it.topic, it.quantity))
       + confirmed.map(it => (it.topic, it.quantity))
-  expect before.marks.all(mark => after.is_overruled(mark) == before.is_overruled(mark))
-  expect before.marks.all(mark => after.remnant(mark) == before.remnant(mark))
+  expect before.marks.all(mark => after.overruling(mark) == before.overruling(mark))
 }

@@ -11,7 +11,7 @@ part brief/marks, brief/merges, brief/properties, brief/answers, brief/assumed, 
 pub data Mark { span: Span, meaning: Meaning }
   where meaning is not :quantity(topic, quantity) or topic.admits(quantity)
 
-// What the client said when asked, less any bound that a later answer overruled. It sets aside
+// What the client said when asked, less any bound that a later answer overruled. It overrules
 // bounds only of the marks that it was chosen over, so a mark that's made or changed later can
 // still raise a new question.
 pub data Answer { topic: Topic, quantity: Quantity, overrules: List<Mark> }

@@ -23,7 +23,7 @@ test "the email has each question, and quotes just the statements that disagree"
     said = brief.said(question.topic)
     var quotes = List<Text>()
     for mark in brief.marks {
-      left = brief.left_of(mark, question.topic) else continue
+      left = brief.said_by(mark, question.topic) else continue
       if said.any(other => disagree(left, other)) {
         quotes.push("“{brief.sentences[mark.span.sentence].text()}”")
       }

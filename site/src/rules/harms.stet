@@ -132,8 +132,8 @@ proof fn asked_unless_given(brief: Brief, topic: Topic) {
   require is_counted(brief, topic) and matters(brief, topic)
 
   spec known = given(brief, topic)
-  spec has_fewest = topic is :recurrence(_) or are_required(known) or are_optional(known)
-  claim is_asked(brief, topic) or (has_fewest and (are_single(known) or are_several(known)))
+  spec has_least = topic is :recurrence(_) or are_required(known) or are_optional(known)
+  claim is_asked(brief, topic) or (has_least and (are_single(known) or are_several(known)))
 }
 
 // Whatever is assumed, and by whom, the design goes by each bound that the client gave.

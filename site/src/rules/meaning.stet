@@ -128,6 +128,6 @@ pub fn Topic.admits(self, quantity: Quantity) -> Bool {
 }
 
 pub fn Topic.is_settled_by(self, known: Tally) -> Bool {
-  lacks_fewest = known.is_required is none and self is not :recurrence(_)
-  not known.is_disputed and not lacks_fewest and known.is_several is not none
+  lacks_least = known.is_required is none and self is not :recurrence(_)
+  not known.is_disputed and not lacks_least and known.is_several is not none
 }

@@ -5,7 +5,8 @@ pub type Limit = Int where it >= 1
 // `several` means more than one, and leaves open whether there's a limit.
 pub type Most = up_to(Limit) | several | unlimited
 
-// A phrase often gives only one bound. The other is then none, and is never assumed.
+// A count's two bounds, which the page labels Fewest and Most. A phrase often gives only one. The
+// other is then none, and is never assumed.
 pub data Quantity { least: Size? = none, most: Most? = none } where are_in_order(least, most)
 
 pub const exactly_one = Quantity { least: 1, most: :up_to(1) }
@@ -13,7 +14,7 @@ pub const only_once = Quantity { most: :up_to(1) }
 pub const more_than_once = Quantity { most: :several }
 
 pub fn are_in_order(least: Size?, most: Most?) -> Bool {
-  not (least is some(fewest) and most is some(:up_to(limit)) and fewest > limit)
+  not (least is some(number) and most is some(:up_to(limit)) and number > limit)
 }
 
 pub fn Quantity.says_required(self) -> Bool {
@@ -35,30 +36,30 @@ pub fn Quantity.says_single(self) -> Bool {
 }
 
 pub fn Quantity.says_several(self) -> Bool {
-  // Leaving out the upper bound isn't a way of saying that there can be several.
+  // Leaving out the most isn't a way of saying that there can be several.
   claim result == (not @says_single() and (@most is not none or not allows(self, 1)))
 
   (@least is some(least) and least >= 2) or (@most is some(most) and most != :up_to(1))
 }
 
-// The upper bound, if the phrase commits itself to one.
+// The most, if the phrase commits itself to one. "Several" doesn't.
 pub fn Quantity.ceiling(self) -> Most? {
   if @most == :several { none } else { @most }
 }
 
-// The two bounds, each as a phrase of its own. A fewest above one says "several" too.
-pub fn Quantity.lower(self) -> Quantity { Quantity { least: @least } }
+// The two bounds, each as a phrase of its own. A least above one says "several" too.
+pub fn Quantity.least_alone(self) -> Quantity { Quantity { least: @least } }
 
-pub fn Quantity.upper(self) -> Quantity {
+pub fn Quantity.most_alone(self) -> Quantity {
   Quantity { most: if @most is none and @says_several() { :several } else { @most } }
 }
 
-// What's left when either bound is overruled, or none if nothing is.
-pub fn Quantity.without(self, loses_lower: Bool, loses_upper: Bool) -> Quantity? {
-  match (loses_lower, loses_upper) {
+// What's left without the bounds that are overruled, or none if nothing is.
+pub fn Quantity.without(self, is_overruled: fn(Quantity) -> Bool) -> Quantity? {
+  match (is_overruled(@least_alone()), is_overruled(@most_alone())) {
     (false, false) => self
-    (false, true) if @least is not none => @lower()
-    (true, false) if @upper().most is not none => @upper()
+    (false, true) if @least is not none => @least_alone()
+    (true, false) if @most_alone().most is not none => @most_alone()
     else => none
   }
 }
@@ -70,8 +71,8 @@ pub spec fn allows(quantity: Quantity, count: Int) -> Bool {
 
 pub fn disagree(a: Quantity, b: Quantity) -> Bool {
   // Two phrases that are let through can both be true, and point to the same design.
-  spec fewest = max(a.least else 0, b.least else 0)
-  claim result or (allows(a, fewest) and allows(b, fewest))
+  spec least = max(a.least else 0, b.least else 0)
+  claim result or (allows(a, least) and allows(b, least))
   claim result or not (a.says_single() and b.says_several())
   claim result or not (a.says_optional() and b.says_required())
   claim result or not (a.most is some(:up_to(x)) and b.most is some(:up_to(y)) and x != y)
@@ -79,13 +80,13 @@ pub fn disagree(a: Quantity, b: Quantity) -> Bool {
 
   // These are the only ways to disagree.
   claim result
-    == (not (allows(a, fewest) and allows(b, fewest))
+    == (not (allows(a, least) and allows(b, least))
       or give_different_bounds(a, b)
       or (a.says_single() and b.says_several())
       or (a.says_several() and b.says_single()))
 
   // Nobody is troubled over "may" and "at most one", or over a phrase that repeats part of another.
-  claim if a.most is none and b.least is none and allows(b, fewest) { not result }
+  claim if a.most is none and b.least is none and allows(b, least) { not result }
   claim if (a.least is none or a.least == b.least) and (a.most is none or a.most == b.most) {
     not result
   }

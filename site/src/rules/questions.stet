@@ -7,7 +7,7 @@ import ./quantity {
   Most, Quantity, Tally, are_disputed, disagree, more_than_once, only_once, tally,
 }
 
-pub data Question { key topic: Topic, tally: Tally, is_fewest_disputed: Bool }
+pub data Question { key topic: Topic, tally: Tally, is_least_disputed: Bool }
 
 // Disputes come first.
 pub fn questions(brief: Brief) -> List<Question> {
@@ -42,7 +42,7 @@ pub fn questions(brief: Brief) -> List<Question> {
 
     said = given(brief, topic)
     if unsettled(topic, said) is some(known) {
-      found.push(Question { topic, tally: known, is_fewest_disputed: differ_on_fewest(said) })
+      found.push(Question { topic, tally: known, is_least_disputed: differ_on_least(said) })
     }
   }
 
@@ -57,7 +57,7 @@ fn unsettled(topic: Topic, said: [Quantity]) -> Tally? {
   if topic.is_settled_by(known) { none } else { known }
 }
 
-fn differ_on_fewest(said: [Quantity]) -> Bool {
+fn differ_on_least(said: [Quantity]) -> Bool {
   leasts = said.filter_map(quantity => quantity.least)
   leasts.any(least => least != leasts[0])
 }
@@ -65,9 +65,9 @@ fn differ_on_fewest(said: [Quantity]) -> Bool {
 // No fewest is asked for of the times that a pair comes.
 pub spec fn is_open(topic: Topic, said: [Quantity]) -> Bool {
   opaque
-  lacks_fewest = every q in said { not q.says_required() and not q.says_optional() }
+  lacks_least = every q in said { not q.says_required() and not q.says_optional() }
   lacks_most = every q in said { not q.says_several() and not q.says_single() }
-  (lacks_fewest and topic is not :recurrence(_)) or lacks_most or are_disputed(said)
+  (lacks_least and topic is not :recurrence(_)) or lacks_most or are_disputed(said)
 }
 
 // The answers to offer. They're the sides of a dispute, or else the ways to fill in what's missing.
@@ -100,7 +100,7 @@ pub fn choices(brief: Brief, question: Question) -> List<Quantity> {
 // The answers to offer in place of an assumption that's in force.
 pub fn alternatives(brief: Brief, assumed: Assumption) -> List<Quantity> {
   known = unsettled(assumed.topic, brief.said(assumed.topic)) else return []
-  unassumed = Question { topic: assumed.topic, tally: known, is_fewest_disputed: false }
+  unassumed = Question { topic: assumed.topic, tally: known, is_least_disputed: false }
   choices(brief, unassumed).filter(choice => choice != assumed.quantity)
 }
 
@@ -113,12 +113,13 @@ pub fn standing(brief: Brief, mark: Mark) -> Standing {
   claim (result == :disputed)
     == (mark.meaning is :quantity(topic, _)
       and is_counted(brief, topic)
-      and brief.left_of(mark, topic) is some(left)
+      and brief.said_by(mark, topic) is some(left)
       and any other in brief.said(topic) { disagree(left, other) })
-  claim (result == :overruled) == (brief.is_overruled(mark) and not outline.is_loose(brief, mark))
+  claim (result == :overruled)
+    == (brief.overruling(mark) == :wholly and not outline.is_loose(brief, mark))
 
   if outline.is_loose(brief, mark) { return :loose }
   :quantity(topic, _) = mark.meaning else return :sound
-  left = brief.left_of(mark, topic) else return :overruled
+  left = brief.said_by(mark, topic) else return :overruled
   if brief.said(topic).any(other => disagree(left, other)) { :disputed } else { :sound }
 }

@@ -112,7 +112,7 @@ test "a client who gives just the bounds that the words ask for ends a dispute" 
       },
     })
 
-    // A mark that a replaced answer had set aside comes back, and may start a dispute of its own.
+    // A mark that a replaced answer had overruled comes back, and may start a dispute of its own.
     expect not tally(brief.said(question.topic).filter(it => before.has(it))).is_disputed
   }
 }

@@ -295,7 +295,7 @@ fn cites_only_once(note: Str, brief: Brief, concept: Concept) -> Bool {
   if assumptions.is_assumed(brief, :recurrence(link)) { return note == "ASSUMED: an assumption" }
   saying = brief.marks.filter(
     mark => mark.meaning == :quantity(:recurrence(link), quantity.only_once)
-      and not brief.is_overruled(mark)
+      and brief.overruling(mark) != :wholly
   )
   cited = saying.map(mark => "“Some” ({mark.span.sentence + 1})")
     + brief.answers_on(:recurrence(link)).map(_ => "the client's answer")
@@ -306,7 +306,7 @@ fn cites(note: Str, brief: Brief, concept: Concept) -> Bool {
   naming = brief.marks_of(concept)
   counting = brief.marks.filter(
     mark => concept.topics().any(topic => mark.quantity_of(topic) is not none)
-      and not brief.is_overruled(mark)
+      and brief.overruling(mark) != :wholly
       and not outline.is_loose(brief, mark)
   )
   not naming.is_empty()

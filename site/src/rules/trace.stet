@@ -97,7 +97,8 @@ pub fn citations_of_pair(brief: Brief, concept: Concept) -> Text {
 }
 
 fn cite(brief: Brief, marks: [Mark], topics: [Topic]) -> Text {
-  var cited = marks.filter(mark => not brief.is_overruled(mark)).map(mark => citation(brief, mark))
+  var cited =
+    marks.filter(mark => brief.overruling(mark) != :wholly).map(mark => citation(brief, mark))
   if brief.answers.any(answer => topics.has(answer.topic)) { cited.push("the client's answer") }
   if topics.any(topic => assumptions.is_assumed(brief, topic)) { cited.push("an assumption") }
   cited.join(", ")

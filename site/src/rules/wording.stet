@@ -143,7 +143,7 @@ pub fn question(brief: Brief, asked: Question) -> Text {
 
   if known.is_required is none {
     "{how_many(brief, asked.topic)} Can it be none?"
-  } else if asked.is_fewest_disputed {
+  } else if asked.is_least_disputed {
     "{how_many(brief, asked.topic)} What's the fewest?"
   } else {
     how_many(brief, asked.topic)
@@ -160,7 +160,7 @@ pub fn evidence(brief: Brief, topic: Topic) -> List<Text> {
 
 // The sentences and answers that give any of these quantities for a count.
 fn statements(brief: Brief, topic: Topic, shown: [Quantity]) -> List<Text> {
-  marks = brief.marks.filter(mark => brief.left_of(mark, topic) is some(left) and shown.has(left))
+  marks = brief.marks.filter(mark => brief.said_by(mark, topic) is some(left) and shown.has(left))
   answers = brief.answers_on(topic).filter(answer => shown.has(answer.quantity))
   marks.map(mark => what_sentence_says(brief, mark))
     + answers.map(answer => "The client answered “{count(topic, answer.quantity)}”.")
@@ -172,7 +172,7 @@ fn what_sentence_says(brief: Brief, mark: Mark) -> Text {
 
 // Goes on from some words about a mark to what's left of it, if it's partly overruled.
 pub fn with_remnant(brief: Brief, mark: Mark, words: Str) -> Text {
-  left = brief.remnant(mark) else return words
+  :partly(left) = brief.overruling(mark) else return words
   "{words} What's left of it is “{quantity_words.describe(left)}”."
 }
 

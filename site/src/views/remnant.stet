@@ -4,7 +4,7 @@ import /site/src/rules/quantity_words
 import /site/src/state/work
 
 pub view Remnant(mark: Mark) {
-  left = work.brief.remnant(mark) else return
+  :partly(left) = work.brief.overruling(mark) else return
 
   <small class="remnant">"still “{quantity_words.describe(left)}”"</small>
 }

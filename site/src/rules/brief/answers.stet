@@ -5,7 +5,7 @@ part of brief
 pub fn Brief.said(self, topic: Topic) -> List<Quantity> {
   // No marked bound is dropped unless an answer overruled it, and no answer is dropped.
   claim every mark in @marks {
-    if @left_of(mark, topic) is some(left) { result.has(left) }
+    if @said_by(mark, topic) is some(left) { result.has(left) }
   }
 
   claim every answer in @answers { answer.topic != topic or result.has(answer.quantity) }
@@ -13,14 +13,14 @@ pub fn Brief.said(self, topic: Topic) -> List<Quantity> {
   // Nothing is made up, and what an answer overruled is left out.
   claim every quantity in result { is_said(self, topic, quantity) }
 
-  @marks.filter_map(mark => @left_of(mark, topic))
+  @marks.filter_map(mark => @said_by(mark, topic))
     + @answers_on(topic).map(answer => answer.quantity)
 }
 
 // Whether the client has answered this, or it's what a mark still says.
 pub spec fn is_said(brief: Brief, topic: Topic, quantity: Quantity) -> Bool {
   (any answer in brief.answers { answer.topic == topic and answer.quantity == quantity })
-    or any mark in brief.marks { brief.left_of(mark, topic) == quantity }
+    or any mark in brief.marks { brief.said_by(mark, topic) == quantity }
 }
 
 pub fn Brief.answers_on(self, topic: Topic) -> List<Answer> {
@@ -28,16 +28,16 @@ pub fn Brief.answers_on(self, topic: Topic) -> List<Answer> {
 }
 
 // What a mark still says of this count, if anything.
-pub fn Brief.left_of(self, mark: Mark, topic: Topic) -> Quantity? {
+pub fn Brief.said_by(self, mark: Mark, topic: Topic) -> Quantity? {
   claim if mark.quantity_of(topic) is some(marked) {
-    loses_fewest = @is_set_aside(mark, Quantity { least: marked.least })
-    result?.least == (if loses_fewest { none } else { marked.least })
+    loses_least = @is_bound_overruled(mark, Quantity { least: marked.least })
+    result?.least == (if loses_least { none } else { marked.least })
       and result?.most
         == if marked.most is not none {
-          if @is_set_aside(mark, Quantity { most: marked.most }) { none } else { marked.most }
-        } else if loses_fewest
+          if @is_bound_overruled(mark, Quantity { most: marked.most }) { none } else { marked.most }
+        } else if loses_least
             and (marked.least else 0) > 1
-            and not @is_set_aside(mark, Quantity { most: :several }) {
+            and not @is_bound_overruled(mark, Quantity { most: :several }) {
               some(Most.several)
             } else {
               none
@@ -47,12 +47,12 @@ pub fn Brief.left_of(self, mark: Mark, topic: Topic) -> Quantity? {
   }
 
   marked = try mark.quantity_of(topic)
-  marked.without(@is_set_aside(mark, marked.lower()), @is_set_aside(mark, marked.upper()))
+  marked.without(bound => @is_bound_overruled(mark, bound))
 }
 
 // A brief can come from someone else's file, whose answers might list any mark at all.
-pub fn Brief.is_set_aside(self, mark: Mark, bound: Quantity) -> Bool {
-  claim result == any answer in @answers { sets_aside(answer, mark, bound) }
+fn Brief.is_bound_overruled(self, mark: Mark, bound: Quantity) -> Bool {
+  claim result == any answer in @answers { answer_overrules(answer, mark, bound) }
 
   @answers.any(
     answer => answer.overrules.has(mark)
@@ -61,28 +61,25 @@ pub fn Brief.is_set_aside(self, mark: Mark, bound: Quantity) -> Bool {
   )
 }
 
-spec fn sets_aside(answer: Answer, mark: Mark, bound: Quantity) -> Bool {
+spec fn answer_overrules(answer: Answer, mark: Mark, bound: Quantity) -> Bool {
   answer.overrules.has(mark)
     and mark.meaning is :quantity(counted, _)
     and counted == answer.topic
     and disagree(bound, answer.quantity)
 }
 
-// Whether answers have left nothing of a marked quantity.
-pub fn Brief.is_overruled(self, mark: Mark) -> Bool {
-  claim result
+// How much of a mark the answers have overruled.
+pub type Overruling = not_at_all | partly(left: Quantity) | wholly
+
+pub fn Brief.overruling(self, mark: Mark) -> Overruling {
+  claim (result == :wholly)
     == (mark.meaning is :quantity(topic, marked)
-      and (any answer in @answers { sets_aside(answer, mark, marked) })
-      and (@left_of(mark, topic) else Quantity {}) == Quantity {})
+      and (any answer in @answers { answer_overrules(answer, mark, marked) })
+      and (@said_by(mark, topic) else Quantity {}) == Quantity {})
 
-  mark.meaning is :quantity(topic, _) and @left_of(mark, topic) is none
-}
-
-// What's left of a mark, if answers have overruled just a part of it.
-pub fn Brief.remnant(self, mark: Mark) -> Quantity? {
-  :quantity(topic, marked) = mark.meaning else return none
-  left = try @left_of(mark, topic)
-  if left == marked { none } else { left }
+  :quantity(topic, marked) = mark.meaning else return :not_at_all
+  left = @said_by(mark, topic) else return :wholly
+  if left == marked { :not_at_all } else { :partly(left) }
 }
 
 // The answer wins over each bound that disagrees with it, of a mark or of an earlier answer, and
@@ -91,7 +88,7 @@ pub fn Brief.answer(edit self, topic: Topic, quantity: Quantity) {
   claim identical(self, Brief { ..old self, answers: @answers })
   claim every mark in @marks {
     every bound: Quantity {
-      if @is_set_aside(mark, bound) and not old @is_set_aside(mark, bound) {
+      if @is_bound_overruled(mark, bound) and not old @is_bound_overruled(mark, bound) {
         mark.quantity_of(topic) is not none and disagree(bound, quantity)
       }
     }
@@ -121,14 +118,15 @@ pub fn Brief.answer(edit self, topic: Topic, quantity: Quantity) {
       or (it.topic == topic and it.quantity == quantity)
       or any earlier in old @answers {
         (it.topic, it.overrules) == (earlier.topic, earlier.overrules)
-          and (it.quantity == earlier.quantity.lower() or it.quantity == earlier.quantity.upper())
+          and (it.quantity == earlier.quantity.least_alone()
+            or it.quantity == earlier.quantity.most_alone())
       }
   }
 
   overrules =
     @marks.filter(mark => mark.quantity_of(topic) is some(marked) and disagree(marked, quantity))
   spec earlier_brief = self
-  @answers = @answers.filter_map(earlier => earlier.left_by(topic, quantity))
+  @answers = @answers.filter_map(earlier => earlier.cut_down_by(topic, quantity))
   prove @answers.count(it => it.topic == topic and it.quantity == quantity) == 0
   @answers.push(Answer { topic, quantity, overrules })
 
@@ -137,7 +135,7 @@ pub fn Brief.answer(edit self, topic: Topic, quantity: Quantity) {
   }
 
   prove every mark in @marks {
-    if earlier_brief.left_of(mark, topic) is some(left) {
+    if earlier_brief.said_by(mark, topic) is some(left) {
       keeps_other_bounds(@said(topic), left, quantity)
     }
   } by {
@@ -145,11 +143,11 @@ pub fn Brief.answer(edit self, topic: Topic, quantity: Quantity) {
   }
 }
 
-fn Answer.left_by(self, topic: Topic, later: Quantity) -> Answer? {
+// What a later answer leaves of this one, if anything.
+fn Answer.cut_down_by(self, topic: Topic, later: Quantity) -> Answer? {
   if @topic != topic { return self }
   if @quantity == later { return none }
-  left = @quantity.without(disagree(@quantity.lower(), later), disagree(@quantity.upper(), later))
-  Answer { ..self, quantity: try left }
+  Answer { ..self, quantity: try @quantity.without(bound => disagree(bound, later)) }
 }
 
 proof fn a_mark_keeps_its_other_bounds(
@@ -161,30 +159,31 @@ proof fn a_mark_keeps_its_other_bounds(
 ) {
   require after.marks.has(mark) and after.said(topic) returns _
   require every bound: Quantity {
-    if after.is_set_aside(mark, bound) {
-      before.is_set_aside(mark, bound) or disagree(bound, answered)
+    if after.is_bound_overruled(mark, bound) {
+      before.is_bound_overruled(mark, bound) or disagree(bound, answered)
     }
   }
 
-  claim if before.left_of(mark, topic) is some(left) {
+  claim if before.said_by(mark, topic) is some(left) {
     keeps_other_bounds(after.said(topic), left, answered)
   }
 
   // Only "one" can take "several" away, since any other answer that overrules it says so itself.
-  if before.left_of(mark, topic) is some(left)
+  if before.said_by(mark, topic) is some(left)
       and left.says_several()
       and not answered.says_single() {
-    prove not before.is_set_aside(mark, Quantity { most: :several })
-    prove not after.is_set_aside(mark, Quantity { most: :several })
-    if mark.quantity_of(topic) is some(marked) and after.is_set_aside(mark, marked.upper()) {
+    prove not before.is_bound_overruled(mark, Quantity { most: :several })
+    prove not after.is_bound_overruled(mark, Quantity { most: :several })
+    if mark.quantity_of(topic) is some(marked)
+        and after.is_bound_overruled(mark, marked.most_alone()) {
       prove any it in after.answers { it.topic == topic and it.quantity.says_several() }
     } else {
-      prove after.left_of(mark, topic) is some(still) and still.says_several()
+      prove after.said_by(mark, topic) is some(still) and still.says_several()
     }
   }
 }
 
-// The bounds of marks that it overruled come back, since only the answer held them aside.
+// The bounds of marks that it overruled come back, since an answer never changes a mark.
 pub fn Brief.withdraw(edit self, answer: Answer) {
   claim identical(self, Brief { ..old self, answers: (old @answers).filter(it => it != answer) })
 

@@ -1,7 +1,7 @@
 import ../helpers { at, borrowing, count, library }
 import ../quantity_words { describe }
 
-test "an answer sets aside the marks that disagree, until it's withdrawn" {
+test "an answer overrules the marks that disagree, until it's withdrawn" {
   books = Topic.forward(borrowing)
   var brief = library([count(books, "up to 3"), count(books, "up to 5"), count(books, "must")])
   brief.answer(books, helpers.quantity("up to 5"))
@@ -37,7 +37,7 @@ test left {
   "up to five", "must"           => ["at most five"]
 }
 
-test "an answer doesn't set aside a mark that was changed afterward" {
+test "an answer doesn't overrule a mark that was changed afterward" {
   books = Topic.forward(borrowing)
   var brief = library([count(books, "up to 3")])
   brief.answer(books, helpers.quantity("up to 5"))
@@ -65,7 +65,7 @@ test "an answer that's given again is one answer, and is withdrawn at once" {
   expect said(brief, books) == ["at most three", "at most four"]
 }
 
-test "an answer from a file can't set aside a mark that agrees with it, or is on another count" {
+test "an answer from a file can't overrule a mark that agrees with it, or is on another count" {
   (books, members) = (Topic.forward(borrowing), Topic.backward(borrowing))
   var brief = library([count(books, "may"), count(members, "several"), count(books, "many")])
   brief.answers.push(Answer {

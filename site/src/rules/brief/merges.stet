@@ -26,7 +26,7 @@ pub fn Brief.rename(edit self, change: Renaming, is_agreed: Bool = false) {
     fails or (@marks[i].span == mark.span and @marks[i].meaning == change.of_meaning(mark.meaning))
   }
 
-  // Nor does it change a quantity, or bring back a bound that an answer set aside.
+  // Nor does it change a quantity, or bring back a bound that an answer overruled.
   claim every i, mark in old @marks {
     if succeeds and mark.meaning is :quantity(topic, quantity) {
       @marks[i].meaning == :quantity(change.of_topic(topic), quantity)
@@ -47,7 +47,7 @@ pub fn Brief.rename(edit self, change: Renaming, is_agreed: Bool = false) {
 
   claim every i, mark in old @marks {
     every bound: Quantity {
-      if old @is_set_aside(mark, bound) { @is_set_aside(@marks[i], bound) }
+      if old @is_bound_overruled(mark, bound) { @is_bound_overruled(@marks[i], bound) }
     }
   }
 
