@@ -28,7 +28,7 @@ fn expect_takeaways(brief: Brief) {
   expect_cards(tab, drawn)
   expect_lines(tab, drawn)
   printed = tab.texts(css("dialog ol li"))
-  expect printed[asked.size..] == email.statements(brief).map(it => it.text(brief))
+  expect printed[asked.size..] == email.notices(brief).map(it => it.text(brief))
   for index, question in asked {
     expect printed[index].starts_with(wording.question(brief, question))
     expect printed[index].ends_with(email.background(brief, question) else "?")

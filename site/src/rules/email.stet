@@ -2,10 +2,10 @@
 // sentences, since the client has never seen them numbered.
 import ./assumption_spec { is_in_force }
 import ./assumptions
-import ./brief { Assumption, Brief }
+import ./brief { Assumption, Brief, Statement }
 import ./english
 import ./meaning { Owner, Property }
-import ./quantity { disagree, exactly_one }
+import ./quantity { exactly_one, sides_of_dispute }
 import ./questions { Question }
 import ./wording
 
@@ -14,31 +14,29 @@ const greeting =
 
 pub const assumptions_heading = "We've assumed the following. Please tell us if any is wrong."
 
-// Properties of one owner that are assumed "exactly one" share a statement.
-pub type Statement = one_each(Owner, List<Property>) | other(Assumption)
+// What the client is told has been assumed. Properties of one owner that are assumed "exactly one"
+// share a notice.
+pub type Notice = one_each(Owner, List<Property>) | other(Assumption)
 
 // Why the client is asked, which only needs saying when two statements disagree.
 pub fn background(brief: Brief, question: Question) -> Text? {
   claim (result is not none) == question.tally.is_disputed
 
   if not question.tally.is_disputed { return none }
-  var statements = List<Text>()
-  for mark in brief.marks {
-    if mark.quantity_of(question.topic) is none or questions.standing(brief, mark) != :disputed {
-      continue
-    }
-
-    statements.push_unique("“{brief.sentences[mark.span.sentence].text()}”")
+  sides = sides_of_dispute(brief.said(question.topic))
+  var quotes = List<Text>()
+  for side in brief.statements_giving(question.topic, sides) {
+    quotes.push_unique("“{clients_words(brief, side)}”")
   }
 
-  said = brief.said(question.topic)
-  for answer in brief.answers_on(question.topic) {
-    if said.any(other => disagree(answer.quantity, other)) {
-      statements.push_unique("“{wording.count(answer.topic, answer.quantity)}”")
-    }
-  }
+  "We may have misunderstood, since you told us {english.listed(quotes)}"
+}
 
-  "We may have misunderstood, since you told us {english.listed(statements)}"
+fn clients_words(brief: Brief, statement: Statement) -> Text {
+  match statement {
+    :mark(mark) => brief.sentences[mark.span.sentence].text()
+    :answer(answer) => wording.count(answer.topic, answer.quantity)
+  }
 }
 
 pub fn text(brief: Brief, asked: [Question]) -> Text {
@@ -59,25 +57,25 @@ pub fn text(brief: Brief, asked: [Question]) -> Text {
 }
 
 fn closing(brief: Brief, questions_before: Size) -> Text {
-  claim every index, it in statements(brief) {
-    result.contains(stated_item(brief, questions_before, index, it))
+  claim every index, it in notices(brief) {
+    result.contains(notice_item(brief, questions_before, index, it))
   }
 
-  stated = statements(brief)
+  stated = notices(brief)
   var written = if stated.is_empty() { "" } else { "{assumptions_heading}\n\n" }
-  for index, statement in stated {
+  for index, notice in stated {
     invariant every i in 0..index {
-      written.contains(stated_item(brief, questions_before, i, stated[i]))
+      written.contains(notice_item(brief, questions_before, i, stated[i]))
     }
 
-    written.add(stated_item(brief, questions_before, index, statement))
+    written.add(notice_item(brief, questions_before, index, notice))
   }
 
   written + "Many thanks!"
 }
 
-fn stated_item(brief: Brief, questions_before: Size, index: Size, statement: Statement) -> Text {
-  "{questions_before + index + 1}. {statement.text(brief)}\n\n"
+fn notice_item(brief: Brief, questions_before: Size, index: Size, notice: Notice) -> Text {
+  "{questions_before + index + 1}. {notice.text(brief)}\n\n"
 }
 
 fn item(brief: Brief, index: Size, question: Question) -> Text {
@@ -88,30 +86,30 @@ fn item(brief: Brief, index: Size, question: Question) -> Text {
   if background(brief, question) is some(reason) { "{asked}   {reason}\n\n" } else { "{asked}\n" }
 }
 
-pub fn statements(brief: Brief) -> List<Statement> {
+pub fn notices(brief: Brief) -> List<Notice> {
   // The client is told of every assumption that's in force, and of no other.
   claim every it: Assumption {
-    (any statement in result { states(statement, it) })
+    (any notice in result { states(notice, it) })
       == (brief.assumptions.has(it) and is_in_force(brief, it))
   }
 
   grouped(assumptions.in_force(brief))
 }
 
-fn grouped(assumed: [Assumption]) -> List<Statement> {
+fn grouped(assumed: [Assumption]) -> List<Notice> {
   claim every it in assumed {
-    any statement in result { states(statement, it) }
+    any notice in result { states(notice, it) }
   }
 
-  claim every statement in result {
+  claim every notice in result {
     every it: Assumption {
-      if states(statement, it) { assumed.has(it) }
+      if states(notice, it) { assumed.has(it) }
     }
   }
 
   singles = assumed.filter_map(property_of_exactly_one)
-  owners(singles).map(owner => Statement.one_each(owner, singles.filter(it => it.owner == owner)))
-    + assumed.filter(it => property_of_exactly_one(it) is none).map(it => Statement.other(it))
+  owners(singles).map(owner => Notice.one_each(owner, singles.filter(it => it.owner == owner)))
+    + assumed.filter(it => property_of_exactly_one(it) is none).map(it => Notice.other(it))
 }
 
 fn property_of_exactly_one(assumed: Assumption) -> Property? {
@@ -130,8 +128,8 @@ fn owners(properties: [Property]) -> List<Owner> {
   found
 }
 
-pub spec fn states(statement: Statement, assumed: Assumption) -> Bool {
-  match statement {
+pub spec fn states(notice: Notice, assumed: Assumption) -> Bool {
+  match notice {
     :one_each(owner, properties) => assumed.topic is :property(property)
       and property.owner == owner
       and properties.has(property)
@@ -140,7 +138,7 @@ pub spec fn states(statement: Statement, assumed: Assumption) -> Bool {
   }
 }
 
-pub fn Statement.text(self, brief: Brief) -> Text {
+pub fn Notice.text(self, brief: Brief) -> Text {
   match self {
     :one_each(owner, properties) => wording.exactly_one_each(brief, owner, properties)
     :other(assumed) => wording.assumption(brief, assumed)

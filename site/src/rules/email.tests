@@ -1,5 +1,6 @@
 import ./helpers { Changes, Guesses, Picks, assumption, borrowing, count, library, phone }
 import ./meaning { Property, Relationship, Topic }
+import ./quantity { disagree }
 
 const books = Topic.forward(borrowing)
 

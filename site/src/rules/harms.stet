@@ -170,13 +170,13 @@ pub proof fn no_assumption_settles_a_dispute(brief: Brief, topic: Topic) {
 }
 
 spec fn is_stated(brief: Brief, assumed: Assumption) -> Bool {
-  any statement in email.statements(brief) { email.states(statement, assumed) }
+  any notice in email.notices(brief) { email.states(notice, assumed) }
 }
 
 // "Only one" at an end tells the client that its pair comes only once, too.
 pub proof fn no_missing_quantity_is_kept_from_the_client(brief: Brief, topic: Topic) {
   require is_counted(brief, topic) and is_open(topic, brief.said(topic))
-  require can_be_worked_out(brief, topic) and email.statements(brief) returns _
+  require can_be_worked_out(brief, topic) and email.notices(brief) returns _
 
   claim is_asked(brief, topic) or any it in brief.assumptions {
     is_stated(brief, it)

@@ -108,6 +108,21 @@ fn rules_out(a: Quantity, b: Quantity) -> Bool {
   (a.says_single() and b.says_several()) or not are_in_order(a.least, b.most)
 }
 
+// A statement is a side of a dispute if another that's said of the same count disagrees with it.
+pub fn Quantity.is_side_in(self, said: [Quantity]) -> Bool {
+  said.any(other => disagree(self, other))
+}
+
+// Each comes once, in the order that it was first said. There are none if there's no dispute.
+pub fn sides_of_dispute(said: [Quantity]) -> List<Quantity> {
+  var sides = List<Quantity>()
+  for quantity in said {
+    if quantity.is_side_in(said) { sides.push_unique(quantity) }
+  }
+
+  sides
+}
+
 // Each bound that was said before an answer is still said after it, unless the answer disagrees
 // with that very bound.
 pub spec fn keeps_other_bounds(after: [Quantity], before: Quantity, answer: Quantity) -> Bool {
@@ -133,7 +148,7 @@ pub fn tally(said: [Quantity]) -> Tally {
   Tally {
     is_required: verdict(said.any(q => q.says_required()), said.any(q => q.says_optional())),
     is_several: verdict(said.any(q => q.says_several()), said.any(q => q.says_single())),
-    is_disputed: said.any(a => said.any(b => disagree(a, b))),
+    is_disputed: said.any(q => q.is_side_in(said)),
   }
 }
 

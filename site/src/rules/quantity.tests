@@ -40,6 +40,12 @@ test "a majority doesn't settle a dispute" {
   expect tally(said(["one", "one", "several"])).is_several is none
 }
 
+test "a dispute's sides come once each, and leave out what agrees with them all" {
+  sides = sides_of_dispute(said(["up to five", "may", "up to three", "up to five"]))
+  expect sides.map(describe) == ["at most five", "at most three"]
+  expect sides_of_dispute(said(["may", "up to five"])).is_empty()
+}
+
 test "phrases that agree are combined, and a limit is kept over 'several'" {
   expect combined(said(["several", "must", "up to five"])).map(describe) == "from one to five"
   expect combined(said(["one", "several"])) is none

@@ -4,7 +4,7 @@ import ./brief { Assumption, Brief, Mark }
 import ./meaning { Topic }
 import ./outline { is_counted }
 import ./quantity {
-  Most, Quantity, Tally, are_disputed, disagree, more_than_once, only_once, tally,
+  Most, Quantity, Tally, are_disputed, disagree, more_than_once, only_once, sides_of_dispute, tally,
 }
 
 pub data Question { key topic: Topic, tally: Tally, is_least_disputed: Bool }
@@ -73,15 +73,7 @@ pub spec fn is_open(topic: Topic, said: [Quantity]) -> Bool {
 // The answers to offer. They're the sides of a dispute, or else the ways to fill in what's missing.
 pub fn choices(brief: Brief, question: Question) -> List<Quantity> {
   if question.topic is :recurrence(_) { return [only_once, more_than_once] }
-  var offered = List<Quantity>()
-  if question.tally.is_disputed {
-    said = brief.said(question.topic)
-    for quantity in said {
-      if said.any(other => disagree(quantity, other)) { offered.push_unique(quantity) }
-    }
-
-    return offered
-  }
+  if question.tally.is_disputed { return sides_of_dispute(brief.said(question.topic)) }
 
   leasts: List<Size?> = if question.tally.is_required is none { [1, 0] } else { [none] }
   mosts: List<Most?> = if question.tally.is_several is none {
@@ -90,6 +82,7 @@ pub fn choices(brief: Brief, question: Question) -> List<Quantity> {
     [none]
   }
 
+  var offered = List<Quantity>()
   for most in mosts {
     for least in leasts { offered.push(Quantity { least, most }) }
   }
@@ -121,5 +114,5 @@ pub fn standing(brief: Brief, mark: Mark) -> Standing {
   if outline.is_loose(brief, mark) { return :loose }
   :quantity(topic, _) = mark.meaning else return :sound
   left = brief.said_by(mark, topic) else return :overruled
-  if brief.said(topic).any(other => disagree(left, other)) { :disputed } else { :sound }
+  if left.is_side_in(brief.said(topic)) { :disputed } else { :sound }
 }

@@ -1,11 +1,11 @@
 // Puts concepts and questions into words that a client would follow.
 import ./assumptions { Objection }
-import ./brief { Assumption, Brief, Mark }
+import ./brief { Assumption, Brief, Mark, Statement }
 import ./design
 import ./english { capitalized, plural }
 import ./meaning { Concept, Meaning, Owner, Property, Relationship, Topic }
 import ./outline
-import ./quantity { Quantity, disagree }
+import ./quantity { Quantity, disagree, sides_of_dispute }
 import ./quantity_words
 import ./questions { Question }
 import ./renaming { Join }
@@ -154,20 +154,17 @@ pub fn question(brief: Brief, asked: Question) -> Text {
 // just the statements that disagree.
 pub fn evidence(brief: Brief, topic: Topic) -> List<Text> {
   said = brief.said(topic)
-  sides = said.filter(one => said.any(other => disagree(one, other)))
-  statements(brief, topic, if sides.is_empty() { said } else { sides })
+  sides = sides_of_dispute(said)
+  brief.statements_giving(topic, if sides.is_empty() { said } else { sides })
+    .map(statement => reported(brief, statement))
 }
 
-// The sentences and answers that give any of these quantities for a count.
-fn statements(brief: Brief, topic: Topic, shown: [Quantity]) -> List<Text> {
-  marks = brief.marks.filter(mark => brief.said_by(mark, topic) is some(left) and shown.has(left))
-  answers = brief.answers_on(topic).filter(answer => shown.has(answer.quantity))
-  marks.map(mark => what_sentence_says(brief, mark))
-    + answers.map(answer => "The client answered “{count(topic, answer.quantity)}”.")
-}
-
-fn what_sentence_says(brief: Brief, mark: Mark) -> Text {
-  with_remnant(brief, mark, "Sentence {mark.span.number()} says “{brief.phrase(mark.span)}”.")
+fn reported(brief: Brief, statement: Statement) -> Text {
+  match statement {
+    :mark(mark) =>
+      with_remnant(brief, mark, "Sentence {mark.span.number()} says “{brief.phrase(mark.span)}”.")
+    :answer(answer) => "The client answered “{count(answer.topic, answer.quantity)}”."
+  }
 }
 
 // Goes on from some words about a mark to what's left of it, if it's partly overruled.
@@ -185,7 +182,8 @@ pub fn objection(brief: Brief, assumed: Assumption, reason: Objection) -> Text {
     :contradicted => {
       topic = assumptions.contradicted_on(brief, assumed) else panic("something contradicts it")
       against = brief.said(topic).filter(said => disagree(said, assumed.quantity))
-      "It disagrees with what's said. {statements(brief, topic, against).join(" ")}"
+      reports = brief.statements_giving(topic, against).map(it => reported(brief, it))
+      "It disagrees with what's said. {reports.join(" ")}"
     }
     :rivaled => {
       rival = brief.assumptions.first_where(it => it.rivals(assumed)) else panic("it has a rival")

@@ -50,8 +50,8 @@ pub view Handover(on.close) {
     if not work.assumed.is_empty() {
       <h3>{email.assumptions_heading}</h3>
       <ol class="stated" start={work.open_questions.size + 1}>
-        for index, statement in email.statements(work.brief) key index {
-          <li>{statement.text(work.brief)}</li>
+        for index, notice in email.notices(work.brief) key index {
+          <li>{notice.text(work.brief)}</li>
         }
       </ol>
     }

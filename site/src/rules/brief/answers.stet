@@ -23,6 +23,16 @@ pub spec fn is_said(brief: Brief, topic: Topic, quantity: Quantity) -> Bool {
     or any mark in brief.marks { brief.said_by(mark, topic) == quantity }
 }
 
+// Where the client said something of a count.
+pub type Statement = mark(Mark) | answer(Answer)
+
+// Those that give any of these quantities for a count, with the marks first.
+pub fn Brief.statements_giving(self, topic: Topic, wanted: [Quantity]) -> List<Statement> {
+  marks = @marks.filter(mark => @said_by(mark, topic) is some(left) and wanted.has(left))
+  answers = @answers_on(topic).filter(answer => wanted.has(answer.quantity))
+  marks.map(mark => Statement.mark(mark)) + answers.map(answer => Statement.answer(answer))
+}
+
 pub fn Brief.answers_on(self, topic: Topic) -> List<Answer> {
   @answers.filter(answer => answer.topic == topic)
 }
