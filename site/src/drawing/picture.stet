@@ -1,6 +1,6 @@
 // Turns a design into the cards and lines of its diagram.
 import unicode
-import /site/src/rules/assumptions { given, matters }
+import /site/src/rules/assumptions { given, matters_with_assumptions }
 import /site/src/rules/brief { Brief }
 import /site/src/rules/design
 import /site/src/rules/meaning { Concept, Relationship, Topic }
@@ -144,7 +144,11 @@ fn card(brief: Brief, table: Table, name: Str) -> Card {
 
 fn recurring(brief: Brief, concept: Concept) -> Status {
   :relationship(link) = concept else return :settled
-  if matters(brief, :recurrence(link)) { status(brief, :recurrence(link)) } else { :settled }
+  if matters_with_assumptions(brief, :recurrence(link)) {
+    status(brief, :recurrence(link))
+  } else {
+    :settled
+  }
 }
 
 // The UNIQUE over a pair is drawn as one more row, under the columns.

@@ -1,6 +1,6 @@
 // What a diagram has to show of a design. picture.stet is proved against this.
 import /site/src/rules/assumption_spec { column_rests_on_assumption, rests_on_assumption }
-import /site/src/rules/assumptions { given, matters }
+import /site/src/rules/assumptions { given, matters_with_assumptions }
 import /site/src/rules/brief { Brief }
 import /site/src/rules/design
 import /site/src/rules/meaning { Relationship, Topic }
@@ -30,7 +30,7 @@ pub spec fn shows_table(brief: Brief, card: Card, table: Table, name: Str) -> Bo
 
 // A table is flagged just when the client is asked whether its pair can recur.
 spec fn shows_recurring(brief: Brief, card: Card) -> Bool {
-  if card.concept is :relationship(link) and matters(brief, :recurrence(link)) {
+  if card.concept is :relationship(link) and matters_with_assumptions(brief, :recurrence(link)) {
     is_flagged_as_asked(brief, card.status, :recurrence(link))
   } else {
     card.status == :settled

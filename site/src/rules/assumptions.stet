@@ -31,8 +31,8 @@ pub fn given(brief: Brief, topic: Topic) -> List<Quantity> {
   brief.said(topic) + in_force_on(brief, topic).map(it => it.quantity)
 }
 
-// Whether a count that's in the design still makes a difference to it, with what's assumed.
-pub fn matters(brief: Brief, topic: Topic) -> Bool {
+// This decides what's built and asked about, where an assumption in force is as good as said.
+pub fn matters_with_assumptions(brief: Brief, topic: Topic) -> Bool {
   claim result
     == if topic is :recurrence(link) {
       has_own_property(brief, link)
@@ -40,10 +40,7 @@ pub fn matters(brief: Brief, topic: Topic) -> Bool {
         and not are_single(given(brief, :backward(link)))
     }
 
-  :recurrence(link) = topic else return true
-  outline.has_details(brief, link)
-    and tally(given(brief, :forward(link))).is_several != false
-    and tally(given(brief, :backward(link))).is_several != false
+  outline.matters_by(brief, topic, end => given(brief, end))
 }
 
 // They come in the order that their counts are asked about.

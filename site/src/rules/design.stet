@@ -1,5 +1,5 @@
 // Derives the tables from a brief's marks.
-import ./assumptions { given, matters }
+import ./assumptions { given, matters_with_assumptions }
 import ./brief { Brief }
 import ./design_spec {
   has_column, has_role, holds_keys, holds_values, home_of, is_founded, is_founded_column,
@@ -187,8 +187,8 @@ fn details_table(brief: Brief, link: Relationship, properties: [Property]) -> Ta
     + pair(brief, link, :pair_details)
     + value_columns(brief, :relationship(link), properties)
 
-  has_unique_pair =
-    matters(brief, :recurrence(link)) and is_single(brief, :recurrence(link)) == true
+  has_unique_pair = matters_with_assumptions(brief, :recurrence(link))
+    and is_single(brief, :recurrence(link)) == true
   Table { concept: :relationship(link), rule: :pair_details, columns, has_unique_pair }
 }
 

@@ -1,6 +1,6 @@
 // What a design has to be, in terms of the marks, the ticks, the answers and the assumptions in
 // force. design.stet is proved against this, and shares none of its decisions with it.
-import ./assumptions { given, matters }
+import ./assumptions { given, matters_with_assumptions }
 import ./brief { Brief }
 import ./meaning { Concept, Property, Relationship, Topic }
 import ./outline { has_own_property, is_in_design }
@@ -81,7 +81,7 @@ pub spec fn is_founded(brief: Brief, table: Table) -> Bool {
 
 spec fn is_given_as_once(brief: Brief, concept: Concept) -> Bool {
   concept is :relationship(link)
-    and matters(brief, :recurrence(link))
+    and matters_with_assumptions(brief, :recurrence(link))
     and are_single(given(brief, :recurrence(link)))
 }
 

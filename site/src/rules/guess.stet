@@ -136,7 +136,8 @@ fn topic_for(brief: Brief, nearby: [Mention], span: Span) -> Topic? {
 }
 
 fn recurrence_for(brief: Brief, nearby: [Mention], span: Span) -> Topic? {
-  links = outline.relationships(brief).filter(link => outline.applies(brief, :recurrence(link)))
+  links =
+    outline.relationships(brief).filter(link => outline.matters_as_said(brief, :recurrence(link)))
   :recurrence(try links.max_by(link => closeness(brief, nearby, span, link)))
 }
 

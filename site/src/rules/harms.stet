@@ -1,6 +1,6 @@
 // What must never happen to someone who builds from the design, whatever the design rules say.
 import ./assumption_spec { is_in_force, rests_on_assumption }
-import ./assumptions { given, matters }
+import ./assumptions { given, matters_with_assumptions }
 import ./brief { Assumption, Brief }
 import ./design
 import ./design_spec { has_column, has_role, is_founded, is_founded_column }
@@ -22,7 +22,7 @@ spec fn is_asked(brief: Brief, topic: Topic) -> Bool {
 // The prover can't tell that these lists fit in memory, and the claims are about calls that return.
 spec fn can_be_worked_out(brief: Brief, topic: Topic) -> Bool {
   (given(brief, topic) returns _)
-    and (matters(brief, topic) returns _)
+    and (matters_with_assumptions(brief, topic) returns _)
     and if topic is :recurrence(link) {
       (given(brief, :forward(link)) returns _) and (given(brief, :backward(link)) returns _)
     }
@@ -102,7 +102,7 @@ pub proof fn no_pair_recurs_by_default(brief: Brief, table: Table, link: Relatio
     unique_only_at_a_single_end(brief, link, column)
   }
 
-  prove matters(brief, :recurrence(link)) == not has_single_end(brief, link)
+  prove matters_with_assumptions(brief, :recurrence(link)) == not has_single_end(brief, link)
   prove table.has_unique_pair == (are_single(times) and not has_single_end(brief, link))
   prove has_role(table, :from_end(link)) and has_role(table, :to_end(link))
   prove if has_single_end(brief, link) {
@@ -129,7 +129,7 @@ proof fn unique_only_at_a_single_end(brief: Brief, link: Relationship, column: C
 
 // A bound that's missing or disputed always has its question.
 proof fn asked_unless_given(brief: Brief, topic: Topic) {
-  require is_counted(brief, topic) and matters(brief, topic)
+  require is_counted(brief, topic) and matters_with_assumptions(brief, topic)
 
   spec known = given(brief, topic)
   spec has_least = topic is :recurrence(_) or are_required(known) or are_optional(known)
@@ -154,7 +154,8 @@ pub proof fn no_assumption_stops_a_pair_recurring(brief: Brief, link: Relationsh
   require is_counted(brief, :recurrence(link))
   require any times in brief.said(:recurrence(link)) { times.says_several() }
 
-  claim matters(brief, :recurrence(link)) and not are_single(given(brief, :recurrence(link)))
+  claim matters_with_assumptions(brief, :recurrence(link))
+    and not are_single(given(brief, :recurrence(link)))
 }
 
 pub proof fn no_assumption_settles_a_dispute(brief: Brief, topic: Topic) {
@@ -190,7 +191,7 @@ pub proof fn no_missing_quantity_is_kept_from_the_client(brief: Brief, topic: To
     if is_in_force(brief, it) { is_stated(brief, it) }
   }
 
-  if matters(brief, topic) {
+  if matters_with_assumptions(brief, topic) {
     prove rests_on_assumption(brief, topic) or is_asked(brief, topic)
   } else if topic is :recurrence(link) {
     prove any it in brief.assumptions {
@@ -205,7 +206,7 @@ pub proof fn one_that_is_set_aside_does_nothing(brief: Brief, topic: Topic) {
   require every it in brief.assumptions { not is_in_force(brief, it) }
 
   claim given(brief, topic) == brief.said(topic)
-  claim matters(brief, topic) == outline.makes_a_difference(brief, topic)
+  claim matters_with_assumptions(brief, topic) == outline.makes_a_difference(brief, topic)
 }
 
 // The database neither lets two rows share what tells them apart, nor turns a row away for sharing

@@ -1,7 +1,7 @@
 // What a brief's marks add up to, with synonyms counted once.
 import ./brief { Brief, Mark }
 import ./meaning { Concept, Meaning, Owner, Property, Relationship, Topic }
-import ./quantity { are_single, tally }
+import ./quantity { Quantity, are_single, tally }
 
 pub spec fn is_marked(brief: Brief, concept: Concept) -> Bool {
   any mark in brief.marks {
@@ -97,14 +97,20 @@ pub fn has_details(brief: Brief, link: Relationship) -> Bool {
   brief.marks.any(mark => mark.meaning is :property(it, _) and it.owner == :relationship(link))
 }
 
-// Whether a count applies, given that its concept is in the design.
-pub fn applies(brief: Brief, topic: Topic) -> Bool {
-  claim result == makes_a_difference(brief, topic)
-
+// Whether a count makes a difference to the design, given that its concept is in it. Only a pair's
+// recurring may not, and `known` gives the quantities to judge that by at each end.
+pub fn matters_by(brief: Brief, topic: Topic, known: fn(Topic) -> List<Quantity>) -> Bool {
   :recurrence(link) = topic else return true
   has_details(brief, link)
-    and tally(brief.said(:forward(link))).is_several != false
-    and tally(brief.said(:backward(link))).is_several != false
+    and tally(known(:forward(link))).is_several != false
+    and tally(known(:backward(link))).is_several != false
+}
+
+// This decides what can be marked and cited, so that no assumption hides what the client said.
+pub fn matters_as_said(brief: Brief, topic: Topic) -> Bool {
+  claim result == makes_a_difference(brief, topic)
+
+  matters_by(brief, topic, end => brief.said(end))
 }
 
 pub fn has_topic(brief: Brief, topic: Topic) -> Bool {
@@ -112,7 +118,7 @@ pub fn has_topic(brief: Brief, topic: Topic) -> Bool {
 
   match topic {
     :forward(link) | :backward(link) => has_relationship(brief, link)
-    :recurrence(link) => applies(brief, topic) and has_relationship(brief, link)
+    :recurrence(link) => matters_as_said(brief, topic) and has_relationship(brief, link)
     :property(property) => has_property(brief, property)
   }
 }
@@ -230,7 +236,7 @@ fn recurrences(brief: Brief, links: [Relationship]) -> List<Topic> {
     topic is :recurrence(link) and links.has(link) and makes_a_difference(brief, topic)
   }
 
-  links.map(link => Topic.recurrence(link)).filter(topic => applies(brief, topic))
+  links.map(link => Topic.recurrence(link)).filter(topic => matters_as_said(brief, topic))
 }
 
 fn ends(links: [Relationship]) -> List<Topic> {

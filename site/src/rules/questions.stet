@@ -1,5 +1,5 @@
 // Which counts the client has to be asked about.
-import ./assumptions { given, matters }
+import ./assumptions { given, matters_with_assumptions }
 import ./brief { Assumption, Brief, Mark }
 import ./meaning { Topic }
 import ./outline { is_counted }
@@ -13,14 +13,16 @@ pub data Question { key topic: Topic, tally: Tally, is_least_disputed: Bool }
 pub fn questions(brief: Brief) -> List<Question> {
   // Every missing or conflicting quantity is asked about unless it's assumed, and nothing else is.
   claim every topic: Topic {
-    if is_counted(brief, topic) and matters(brief, topic) and is_open(topic, given(brief, topic)) {
+    if is_counted(brief, topic)
+        and matters_with_assumptions(brief, topic)
+        and is_open(topic, given(brief, topic)) {
       any question in result { question.topic == topic }
     }
   }
 
   claim every question in result {
     is_counted(brief, question.topic)
-      and matters(brief, question.topic)
+      and matters_with_assumptions(brief, question.topic)
       and is_open(question.topic, given(brief, question.topic))
   }
 
@@ -29,7 +31,7 @@ pub fn questions(brief: Brief) -> List<Question> {
   claim every question in result { question.tally == tally(given(brief, question.topic)) }
 
   var found = List<Question>()
-  topics = outline.topics(brief).filter(topic => matters(brief, topic))
+  topics = outline.topics(brief).filter(topic => matters_with_assumptions(brief, topic))
   for at, topic in topics {
     invariant every seen in topics[..at] {
       if is_open(seen, given(brief, seen)) {

@@ -2,7 +2,7 @@
 // what's still open stays a comment.
 import unicode
 import ./assumption_spec { column_rests_on_assumption }
-import ./assumptions { given, matters }
+import ./assumptions { given, matters_with_assumptions }
 import ./brief { Brief }
 import ./design
 import ./meaning { Concept, Topic }
@@ -80,7 +80,7 @@ fn column_line(brief: Brief, column: Column, name: Str) -> Line {
   claim result.code == definition(brief, column, name)
   claim if column.role is not :id(_)
       and (any topic in column.concept().topics() {
-        matters(brief, topic) and questions.is_open(topic, given(brief, topic))
+        matters_with_assumptions(brief, topic) and questions.is_open(topic, given(brief, topic))
       }) {
     result.note.starts_with("OPEN: ")
   }
@@ -99,7 +99,10 @@ fn column_line(brief: Brief, column: Column, name: Str) -> Line {
   if column.is_unique == true { code.add(" UNIQUE") }
   is_open = column.concept()
     .topics()
-    .any(topic => matters(brief, topic) and not topic.is_settled_by(design.known(brief, topic)))
+    .any(
+      topic => matters_with_assumptions(brief, topic)
+        and not topic.is_settled_by(design.known(brief, topic))
+    )
   rule: Rule? = if column.tells_apart() { :tells_apart } else { none }
   cited =
     labelled(source(brief, column.concept(), rule), assumptions.is_assumed_column(brief, column))

@@ -83,7 +83,7 @@ pub fn citation(brief: Brief, mark: Mark) -> Text {
 
 // The phrases that a concept rests on, as in "“attend” (4), “at least four” (5)".
 pub fn citations(brief: Brief, concept: Concept) -> Text {
-  topics = concept.topics().filter(topic => outline.applies(brief, topic))
+  topics = concept.topics().filter(topic => outline.matters_as_said(brief, topic))
   marks = marks_about(brief, concept)
     .filter(mark => mark.meaning is not :quantity(topic, _) or topics.has(topic))
   cite(brief, marks, topics)
