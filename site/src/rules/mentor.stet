@@ -2,7 +2,6 @@
 // These are rules of thumb. None of them changes the design unless the person agrees.
 import ./brief { Brief, Mark }
 import ./english { plural }
-import ./guess
 import ./letter { Span }
 import ./meaning { Property, Relationship, Topic }
 import ./mentions
@@ -11,6 +10,7 @@ import ./outline
 import ./quantity { Quantity, disagree }
 import ./quantity_words
 import ./renaming { Renaming }
+import ./suggest
 import ./synonyms
 import ./wording
 
@@ -78,7 +78,7 @@ fn on_thing(brief: Brief, span: Span, name: Str) -> Advice? {
 fn on_bare_thing(brief: Brief, name: Str) -> Text? {
   has_properties = outline.properties(brief).any(property => property.owner == :thing(name))
   links = outline.relationships(brief)
-  if not has_properties and guess.value_type_of(name) is not none {
+  if not has_properties and suggest.value_type_of(name) is not none {
     return "This sounds like a detail of something else. Would it be better as a property?"
   }
 

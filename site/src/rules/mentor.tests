@@ -124,7 +124,7 @@ fn with_sentence(text: Str, is_in_pieces: Bool) -> Brief {
 fn pointed_at(brief: Brief) -> List<(Text, Bounds)> {
   advice(brief)
     .filter(it => it.span.sentence == 3)
-    .map(it => (brief.phrase(it.span), guess.draft(brief, it.span).bounds))
+    .map(it => (brief.phrase(it.span), suggest.draft(brief, it.span).bounds))
 }
 
 test "a limit is pointed at and suggested the same with commas in it as without" (
@@ -151,7 +151,7 @@ test "no part of a number that can't be read is pointed at, or given bounds by t
   size = brief.sentences[3].words.size
   for last in 0..size {
     for first in 0..=last {
-      expect guess.draft(brief, Span { sentence: 3, first, last }).bounds == Bounds {}
+      expect suggest.draft(brief, Span { sentence: 3, first, last }).bounds == Bounds {}
     }
   }
 }
@@ -201,7 +201,7 @@ test "'more than one' and 'more than once' are read just when no earlier word de
   brief.add_text((before.map(it => it.text) + [phrase] + after.map(it => it.text)).join(" "))
   span = Span { sentence: 5, first: before.size, last: before.size + 2 }
   is_read = not before.any(it => it.denies)
-  suggested = guess.draft(brief, span)
+  suggested = suggest.draft(brief, span)
   expect suggested.kind == :quantity
   expect (suggested.bounds != Bounds {} or suggested.times != :unsaid) == is_read
   expect (suggested.topic == :recurrence(borrowing)) == is_of_times

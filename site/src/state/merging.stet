@@ -12,15 +12,22 @@ pub fn close_refusal() { @refusal = none }
 pub action rename(change: Renaming) {
   skip if running
 
-  joins = work.brief.joins(change)
-  if not joins.is_empty() and not await agree_to(joins) { return }
-  work.change(brief => brief.rename(change, is_agreed: not joins.is_empty())) catch _ {
-    panic("its joins have been agreed to")
-  }
+  await ask_first(change, is_agreed => {
+    work.change(brief => brief.rename(change, is_agreed: is_agreed)) catch _ {
+      panic("its joins have been agreed to")
+    }
+  })
+}
+
+// Calls `go_ahead` at once if the change joins no relationships, and otherwise only after a yes.
+// It's told which, and has to pass that on to the brief.
+pub fn ask_first(change: Renaming?, go_ahead: fn(Bool)) {
+  joins = change.map(it => work.brief.joins(it)) else []
+  if joins.is_empty() { go_ahead(false) } else if await agree_to(joins) { go_ahead(true) }
 }
 
 // Returns true if the merge that has these joins may go ahead.
-pub fn agree_to(joins: [Join]) -> Bool {
+fn agree_to(joins: [Join]) -> Bool {
   asked_about = copy work.brief
   opposed = joins.filter(it => it.runs_opposite_ways())
   if not opposed.is_empty() {

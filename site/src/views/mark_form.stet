@@ -3,10 +3,11 @@ import icons { Icon }
 import widgets/floating
 import /site/src/rules/draft { Draft, TimesChoice }
 import /site/src/rules/english
-import /site/src/rules/guess
 import /site/src/rules/letter { Span }
 import /site/src/rules/meaning { Kind, Owner, ValueType }
 import /site/src/rules/pieces
+import /site/src/rules/saving
+import /site/src/rules/suggest
 import /site/src/rules/wording
 import /site/src/state/merging
 import /site/src/state/selection
@@ -15,7 +16,7 @@ import ./comments
 import ./fields { BoundsFields, Choice }
 
 pub view MarkPanel(span: Span) {
-  var draft = guess.draft(work.brief, span)
+  var draft = suggest.draft(work.brief, span)
 
   if not span.fits(work.brief.sentences) { return }
   <floating.Panel
@@ -80,7 +81,7 @@ fn finish(span: Span, draft: Draft?, is_agreed: Bool = false) {
   comment = comments.take_written(span)
   work.change(brief => {
     if draft is some(filled) {
-      guess.save(edit brief, span, filled, is_agreed: is_agreed)
+      saving.save(edit brief, span, filled, is_agreed: is_agreed)
     } else {
       brief.remove_mark(span)
     }
@@ -101,17 +102,13 @@ view MarkForm(span: Span, edit draft: Draft) {
   action save() {
     skip if running
 
-    meant = guess.accepted(work.brief, span, @draft) catch problem {
+    meant = saving.accepted(work.brief, span, @draft) catch problem {
       @refused = (@draft, problem.text)
       return
     }
 
-    joins = work.brief.renaming_by(span, meant).map(change => work.brief.joins(change)) else []
-    if joins.is_empty() {
-      finish(span, @draft)
-    } else if await merging.agree_to(joins) {
-      finish(span, @draft, is_agreed: true)
-    }
+    change = work.brief.renaming_by(span, meant)
+    await merging.ask_first(change, is_agreed => finish(span, @draft, is_agreed: is_agreed))
   }
 
   <form on.submit={save()}>
@@ -216,7 +213,7 @@ view PropertyFields(span: Span, edit draft: Draft) {
     />
     "Tells them apart"
   </label>
-  if guess.shortfall(work.brief, span, @draft) is some(reason) {
+  if saving.shortfall(work.brief, span, @draft) is some(reason) {
     <p class="shortfall" role="status">{reason.text}</p>
   }
 }

@@ -4,12 +4,11 @@ import ./brief { Brief }
 import ./draft { Bounds, Draft, TimesChoice }
 import ./english
 import ./letter { Span }
-import ./meaning { Kind, Meaning, Owner, Relationship, Topic, ValueType }
+import ./meaning { Kind, Owner, Relationship, Topic, ValueType }
 import ./mentions { Mention }
 import ./outline
 import ./quantity_words
 import ./synonyms
-import ./ticks { Shortfall }
 
 const common_verbs: List<Text> = [
   "be", "have", "own", "belong", "buy", "borrow", "attend", "teach", "contain", "include", "meet",
@@ -25,7 +24,7 @@ pub fn draft(brief: Brief, span: Span) -> Draft {
   sentence = brief.sentences[span.sentence]
   known =
     terms.get(noun) else outline.things(brief).first_where(thing => synonyms.are_alike(thing, noun))
-  var guessed = Draft {
+  var suggested = Draft {
     kind: if known is not none { :thing } else { kind_of(phrase) },
     name: known else noun,
     owner: before.map(thing => Owner.thing(thing)),
@@ -45,40 +44,12 @@ pub fn draft(brief: Brief, span: Span) -> Draft {
       else :unsaid,
   }
 
-  mark = brief.mark_at(span) else return guessed
-  guessed.show(mark.meaning)
-  guessed.carries_tick = mark.meaning is :property(it, _)
+  mark = brief.mark_at(span) else return suggested
+  suggested.show(mark.meaning)
+  suggested.carries_tick = mark.meaning is :property(it, _)
     and brief.ticked.has(it)
     and brief.marks_of(:property(it)).size == 1
-  guessed
-}
-
-// What to save from the form. A mark that's left as it was isn't checked again, so that even a
-// loose one can be commented on, ticked or unticked.
-pub fn accepted(brief: Brief, span: Span, filled: Draft) -> Meaning {
-  mark = brief.mark_at(span) else return filled.meaning(brief)
-  if (Draft { ..filled, picked_tick: none }) != draft(brief, span) { return filled.meaning(brief) }
-  if mark.meaning is :property(it, _) { :property(it, brief.type_of(it)) } else { mark.meaning }
-}
-
-pub fn save(edit brief: Brief, span: Span, filled: Draft, is_agreed: Bool = false) {
-  // The box is saved as it's shown.
-  claim if succeeds and accepted(old brief, span, filled) is :property(property, _) {
-    brief.ticked.has(property) == filled.is_ticked(old brief)
-  }
-
-  (meant, is_ticked) = (accepted(brief, span, filled), filled.is_ticked(brief))
-  brief.put_mark(span, meant, is_agreed: is_agreed)
-  if meant is :property(property, _) { brief.set_tick(property, is_ticked) }
-}
-
-// A count can follow the mark to a new name, so this goes by the brief as it would be saved.
-pub fn shortfall(brief: Brief, span: Span, filled: Draft) -> Shortfall? {
-  if not filled.is_ticked(brief) { return none }
-  var after = copy brief
-  save(edit after, span, filled) catch _ { return none }
-  :property(property, _) = try after.mark_at(span)?.meaning else return none
-  ticks.shortfall(after, property)
+  suggested
 }
 
 fn kind_of(phrase: Str) -> Kind {
