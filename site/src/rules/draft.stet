@@ -34,19 +34,19 @@ pub data Bounds {
   most_number: Int? = none,
 }
 
+// A field that's saved as the form shows it, which follows from `initial` until it's changed.
+pub data Field<T> { initial: T, changed: T? = none }
+
 pub data Draft {
   kind: Kind,
   name: Text,
   owner: Owner?,
-  suggested_type: ValueType,
-  picked_type: ValueType? = none,
-  // A ticked property's only mark takes the tick along, whatever it's renamed to.
-  carries_tick: Bool = false,
-  picked_tick: Bool? = none,
+  value_type: Field<ValueType>,
+  // It starts on for a ticked property's only mark, which takes the tick along to any new name.
+  tick: Field<Bool> = Field { initial: false },
   from: Text?,
-  // `suggested_verb` is as it's saved, such as "be taught by", and `verb` is what's in the field.
-  suggested_verb: Text,
-  verb: Text,
+  // It starts as it's saved, such as "be taught by", and is changed to whatever is typed.
+  verb: Field<Text>,
   to: Text?,
   topic: Topic?,
   bounds: Bounds,
@@ -135,11 +135,8 @@ pub fn Draft.show(edit self, meaning: Meaning) {
   @kind = meaning.kind()
   match meaning {
     :thing(name) => @name = name
-    :property(it, value_type) => (@name, @owner, @suggested_type) = (it.name, it.owner, value_type)
-    :relationship(link) => {
-      (@from, @to) = (link.from, link.to)
-      (@suggested_verb, @verb) = (link.verb, english.present(link.verb))
-    }
+    :property(it, initial) => (@name, @owner, @value_type) = (it.name, it.owner, Field { initial })
+    :relationship(link) => (@from, @verb, @to) = (link.from, Field { initial: link.verb }, link.to)
     :quantity(topic, quantity) if topic is :recurrence(_) =>
       (@topic, @times) = (topic, TimesChoice.of(quantity))
     :quantity(topic, quantity) => (@topic, @bounds) = (topic, Bounds.of(quantity))
@@ -149,7 +146,7 @@ pub fn Draft.show(edit self, meaning: Meaning) {
 pub fn Draft.meaning(self, brief: Brief) -> Meaning {
   match @kind {
     :thing => :thing(@tidy_name())
-    :property => :property(@property(brief), @value_type(brief))
+    :property => :property(@property(brief), @shown_type(brief))
     :relationship => :relationship(@relationship(brief))
     :quantity if @topic is some(:recurrence(_)) => :quantity(@counted(brief), @times.quantity())
     :quantity => :quantity(@counted(brief), @bounds.quantity())
@@ -157,21 +154,32 @@ pub fn Draft.meaning(self, brief: Brief) -> Meaning {
 }
 
 // Saving sets the type of the whole column, so one that it already has comes before a suggestion.
-pub fn Draft.value_type(self, brief: Brief) -> ValueType {
-  if @picked_type is some(picked) { return picked }
-  property = Property { owner: @owner else return @suggested_type, name: english.tidy(@name) }
-  if brief.marks_of(:property(property)).is_empty() {
-    @suggested_type
-  } else {
-    brief.type_of(property)
-  }
+pub fn Draft.shown_type(self, brief: Brief) -> ValueType {
+  @value_type.changed else @type_of_column(brief) else @value_type.initial
+}
+
+fn Draft.type_of_column(self, brief: Brief) -> ValueType? {
+  property = Property { owner: try @owner, name: english.tidy(@name) }
+  if brief.marks_of(:property(property)).is_empty() { none } else { brief.type_of(property) }
 }
 
 // Saving sets the tick of the whole property, so until it's clicked the box shows the one it has.
-pub fn Draft.is_ticked(self, brief: Brief) -> Bool {
-  if @picked_tick is some(picked) { return picked }
+pub fn Draft.shown_tick(self, brief: Brief) -> Bool {
+  @tick.changed else (@tick.initial or @names_ticked_property(brief))
+}
+
+// A changed form is saved under the tidy name. One that's left as it opened keeps its mark's own
+// name, which needn't be tidy if it came in a file, and mustn't lose its tick for that.
+fn Draft.names_ticked_property(self, brief: Brief) -> Bool {
   names = [@name, english.tidy(@name)]
-  @carries_tick or brief.ticked.any(it => @owner == it.owner and names.has(it.name))
+  brief.ticked.any(it => @owner == it.owner and names.has(it.name))
+}
+
+pub fn Draft.shown_verb(self) -> Text { @verb.changed else english.present(@verb.initial) }
+
+// Typing back what was shown leaves the form as it opened.
+pub fn Draft.type_verb(edit self, typed: Str) {
+  @verb.changed = if typed == english.present(@verb.initial) { none } else { typed }
 }
 
 fn Draft.tidy_name(self) -> Text {
@@ -190,8 +198,8 @@ fn Draft.property(self, brief: Brief) -> Property {
 
 fn Draft.relationship(self, brief: Brief) -> Relationship {
   // Only a verb that's typed is guessed at, since a second guess can change the first.
-  is_as_shown = english.tidy(@verb) == english.tidy(english.present(@suggested_verb))
-  verb = if is_as_shown { @suggested_verb } else { english.verb(@verb) }
+  is_as_shown = english.tidy(@shown_verb()) == english.tidy(english.present(@verb.initial))
+  verb = if is_as_shown { @verb.initial } else { english.verb(@shown_verb()) }
   if verb.is_empty() { fail Problem { text: "Give it a verb." } }
   Relationship { from: marked_thing(brief, @from), verb, to: marked_thing(brief, @to) }
 }

@@ -1,7 +1,7 @@
 // Suggests what a phrase means, from the words around it. It's only ever shown in the form, and the
 // person has to accept it before it becomes a mark.
 import ./brief { Brief }
-import ./draft { Bounds, Draft, TimesChoice }
+import ./draft { Bounds, Draft, Field, TimesChoice }
 import ./english
 import ./letter { Span }
 import ./meaning { Kind, Owner, Relationship, Topic, ValueType }
@@ -28,10 +28,9 @@ pub fn draft(brief: Brief, span: Span) -> Draft {
     kind: if known is not none { :thing } else { kind_of(phrase) },
     name: known else noun,
     owner: before.map(thing => Owner.thing(thing)),
-    suggested_type: value_type_of(noun) else :text,
+    value_type: Field { initial: value_type_of(noun) else :text },
     from: before,
-    suggested_verb: verb,
-    verb: english.present(verb),
+    verb: Field { initial: verb },
     to: nearby.first_where(mention => mention.span.first > span.last)?.thing,
     topic: if quantity_words.read_times(phrase) is none {
       topic_for(brief, nearby, span)
@@ -46,7 +45,7 @@ pub fn draft(brief: Brief, span: Span) -> Draft {
 
   mark = brief.mark_at(span) else return suggested
   suggested.show(mark.meaning)
-  suggested.carries_tick = mark.meaning is :property(it, _)
+  suggested.tick.initial = mark.meaning is :property(it, _)
     and brief.ticked.has(it)
     and brief.marks_of(:property(it)).size == 1
   suggested

@@ -192,7 +192,7 @@ view PropertyFields(span: Span, edit draft: Draft) {
     <label>"Name" <input autocomplete="off" value={edit @draft.name}/></label>
     <label>
       "Type"
-      <select value={@draft.value_type(work.brief)} on.change={@draft.picked_type = value}>
+      <select value={@draft.shown_type(work.brief)} on.change={@draft.value_type.changed = value}>
         for choice in ValueType.all {
           <option value={choice.name}>{choice.label}</option>
         }
@@ -208,8 +208,8 @@ view PropertyFields(span: Span, edit draft: Draft) {
   <label>
     <input
       type="checkbox"
-      checked={@draft.is_ticked(work.brief)}
-      on.change={@draft.picked_tick = checked}
+      checked={@draft.shown_tick(work.brief)}
+      on.change={@draft.tick.changed = checked}
     />
     "Tells them apart"
   </label>
@@ -227,7 +227,7 @@ view RelationshipFields(edit draft: Draft) {
       describe={thing => english.plural(thing)}
       chosen={edit @draft.from}
     />
-    <label>"Verb" <input autocomplete="off" value={edit @draft.verb}/></label>
+    <label>"Verb" <input autocomplete="off" value={@draft.shown_verb()} on.input={@draft.type_verb(value)}/></label>
     <Choice
       label="To"
       items={work.things}
