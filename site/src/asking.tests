@@ -1,13 +1,12 @@
 import test_tabs { BrowserTab, css, in_row, open_tab, role }
-import ./page_helpers { columns, ends, marked, open_with, table_names, word }
+import ./page_helpers {
+  answers, asked, columns, drawn_column, ends, marked_phrase, open_with, table_names, teachers,
+  unmark, word,
+}
 import ./rules/helpers
 import ./rules/meaning { Property, ValueType }
 
 with test_tabs
-
-const teachers = "How many teachers can one class be taught by?"
-
-fn asked(tab: BrowserTab) -> List<Text> { tab.texts(css(".question h3")) }
 
 test "the worked example asks about its dispute first, and then about each gap" {
   tab = open_tab("/")
@@ -31,7 +30,7 @@ test "answering 'several' makes a linking table, and withdrawing the answer take
   tab.click(in_row(teachers, "possibly several"))
   expect columns(tab, "class_teacher") == ["class_id", "teacher_id"]
   expect tab.count(css("mark.overruled")) == 0 and tab.count(css("mark.disputed")) == 0
-  expect tab.texts(css(".slip li span")) == ["{teachers} Possibly several."]
+  expect answers(tab) == ["{teachers} Possibly several."]
 
   // Sentence 6 still says that a class has at least one.
   expect asked(tab).size == 6
@@ -50,7 +49,7 @@ test "answering 'exactly one' makes a foreign key instead" {
 
 test "an answer that leaves a gap is given as evidence under its question" {
   tab = open_tab("/")
-  tab.click(marked(6, "exactly one"))
+  tab.click(marked_phrase(6, "exactly one"))
   tab.type("Fewest", "Not said")
   tab.click("Save")
   tab.click(in_row("{teachers} Can it be none?", "possibly several"))
@@ -91,8 +90,7 @@ test "answering everything leaves no flag in the diagram" {
 
 test "unmarking a thing shows what hung from it as loose, and drops its questions" {
   tab = open_tab("/")
-  tab.click(marked(8, "instruments"))
-  tab.click("Remove mark")
+  unmark(tab, 8, "instruments")
   expect tab.texts(css("mark.loose")) == ["serial numbers", "may", "borrow", "at most one"]
   expect asked(tab).size == 5
 }
@@ -129,8 +127,8 @@ test "so it is in the answers, the trace, the form and what's read aloud" {
   paid = "How many values of “paid” can one appointment have?"
   tab = open_appointments()
   tab.click(in_row(asked(tab)[1], "exactly one"))
-  expect tab.texts(css(".slip li span")) == ["{paid} Exactly one."]
-  tab.click(css("[data-table=appointment] .name", text: "paid"))
+  expect answers(tab) == ["{paid} Exactly one."]
+  tab.click(drawn_column("appointment", "paid"))
   expect tab.texts(css("blockquote")).last() == "Answer{paid} Exactly one."
 
   tab.click(word(3, "words"))
@@ -141,7 +139,6 @@ test "so it is in the answers, the trace, the form and what's read aloud" {
   expect tab.texts(css("#letter [role=status]")) == ["words. Quantity: {paid} At most one."]
 
   // A property's type goes with its last mark, and its answer is still listed.
-  tab.click(marked(3, "Some"))
-  tab.click("Remove mark")
+  unmark(tab, 3, "Some")
   expect tab.has_text(css(".slip li"), "Exactly one. This is no longer in the design.")
 }

@@ -1,7 +1,8 @@
 // Assuming a count openly, in place of asking about it.
 import test_tabs { BrowserTab, css, in_row, open_tab, role }
 import ./page_helpers {
-  choose, column, database, mark_word, marked, open_marked, paste_letter, select, table_names, word,
+  answers, asked, attending, choose, database, drawn_column, mark_word, open_file, open_loans,
+  open_marked, select, sql_column, table_names, unmark, word,
 }
 import ./rules/sql_reader { Column, Database }
 
@@ -9,10 +10,7 @@ with test_tabs
 
 const borrowers = "How many pupils can borrow the same instrument?"
 const classes = "Must every pupil attend at least one class?"
-const attending = "Can the same pupil attend the same class more than once?"
 const for_properties = "Assume “exactly one” for the properties"
-
-fn asked(tab: BrowserTab) -> List<Text> { tab.texts(css(".question h3")) }
 
 fn in_force(tab: BrowserTab) -> List<Text> { tab.texts(css(".assumption:not(.aside) h3")) }
 
@@ -40,12 +38,12 @@ test "an assumption shapes the design, and is listed and traced apart from the c
   expect asked(tab).size == 6 and tab.count(css(".slip")) == 0
   expect in_force(tab) == ["{borrowers} None or one."]
   expect emailed(tab).last() == "7. {borrowers} None or one."
-  key = column(database(tab), "pupil", "instrument_id")
+  key = sql_column(database(tab), "pupil", "instrument_id")
   cited = "“may” (9), “borrow” (9), “at most one” (9), an assumption"
   expect key.is_unique and not key.is_required and key.note == "ASSUMED: {cited}"
 
   tab.reload()
-  tab.click(css("[data-table=pupil] .name", text: "instrument_id"))
+  tab.click(drawn_column("pupil", "instrument_id"))
   expect tab.texts(css(".story h4")) == ["The client said", "You assumed", "So the design has"]
   expect tab.texts(css("blockquote small")) == ["9"]
   expect tab.texts(css(".story .assumption")) == ["{borrowers} None or one."]
@@ -88,7 +86,7 @@ test "a mark that disagrees sets an assumption aside whole, until it's unmarked"
   ])
   tab.click("Assume exactly one")
   assumed = database(tab)
-  key = column(assumed, "book", "author_id")
+  key = sql_column(assumed, "book", "author_id")
   expect key.is_required and key.note.starts_with("ASSUMED: ")
   expect asked(tab).is_empty() and not tab.screen().contains("settled")
   expect emailed(tab) == ["1. {authors} Exactly one."]
@@ -100,8 +98,7 @@ test "a mark that disagrees sets an assumption aside whole, until it's unmarked"
   expect table_names(tab) == ["author", "book", "author_book"]
   expect asked(tab) == ["For every book, must at least one author write that book?"]
 
-  tab.click(marked(2, "several"))
-  tab.click("Remove mark")
+  unmark(tab, 2, "several")
   expect database(tab) == assumed and reasons(tab).is_empty()
 }
 
@@ -127,26 +124,16 @@ test "two that disagree after a merge are both set aside, until one is dropped" 
   expect tab.screen().contains("Nothing was assumed.") and reasons(tab).size == 2
 
   tab.click(in_row("{phones} Exactly one.", "Drop"))
-  expect column(database(tab), "teacher_phone", "phone").note.starts_with("ASSUMED: ")
+  expect sql_column(database(tab), "teacher_phone", "phone").note.starts_with("ASSUMED: ")
   expect asked(tab).is_empty() and in_force(tab) == ["{phones} One or more."]
 }
 
+const regulars = "Members borrow books, each with a due date. Regulars take the same book again."
 const members = "How many members can borrow the same book? Can it be none?"
-
-fn open_library() -> BrowserTab {
-  tab = open_marked(
-    "Members borrow books, each with a due date. Regulars take the same book again.",
-    [(1, "Members"), (1, "books"), (1, "borrow")],
-  )
-  select(tab, 1, "due", "date")
-  tab.type("Belongs to", "members borrow books")
-  tab.click("Mark it")
-  tab
-}
 
 test "a pair that comes more than once can't be assumed to have a single end" {
   set_time_limit(2m)
-  tab = open_library()
+  tab = open_loans(regulars)
   mark_word(tab, 2, "again")
   tab.click(in_row(members, "Assume exactly one"))
   expect tab.has_text(role(:alert), "Sentence 2 says “again”.") and in_force(tab).is_empty()
@@ -162,7 +149,7 @@ test "a pair that comes more than once can't be assumed to have a single end" {
 
 test "an end that's assumed to be single doesn't keep 'again' from being marked" {
   set_time_limit(2m)
-  tab = open_library()
+  tab = open_loans(regulars)
   tab.click(in_row(members, "Assume exactly one"))
   expect asked(tab) == [
     "How many books can one member borrow? Can it be none?",
@@ -170,7 +157,7 @@ test "an end that's assumed to be single doesn't keep 'again' from being marked"
   ]
   mark_word(tab, 2, "again")
   expect reasons(tab) == ["Set aside. It disagrees with what's said. Sentence 2 says “again”."]
-  expect not column(database(tab), "member_book", "book_id").is_unique
+  expect not sql_column(database(tab), "member_book", "book_id").is_unique
 }
 
 fn open_assumed_ring() -> BrowserTab {
@@ -189,22 +176,15 @@ test "an assumption can close a ring, travels in the file, and waits while its v
   tab = open_assumed_ring()
   assumed = database(tab)
   expect deferred(assumed) == ["department_id", "employee_id"]
-  expect column(assumed, "department", "employee_id").note
+  expect sql_column(assumed, "department", "employee_id").note
     == "OPEN: ASSUMED: “are run by” (2), an assumption"
 
   choose(tab, "Save as a file for a mentor")
   other = open_tab("/", browser: "mentor")
-  other.add_file(
-    "staff.brief.json",
-    "application/json",
-    (tab.downloads().last()?.text() else "").bytes,
-  )
-  other.click("New brief")
-  other.type(css("input[type=file]"), "staff.brief.json")
+  open_file(other, (tab.downloads().last()?.text() else "").bytes)
   expect database(other) == assumed
 
-  tab.click(marked(2, "are run by"))
-  tab.click("Remove mark")
+  unmark(tab, 2, "are run by")
   expect reasons(tab) == ["Set aside. Its count is out of the design."]
   expect emailed(tab) == ["1. How many employees can work in the same department? Can it be none?"]
   expect deferred(database(tab)).is_empty()
@@ -244,11 +224,11 @@ fn deferred(script: Database) -> List<Text> {
 test "confirming turns an assumption into the client's answer, and leaves its column as it was" {
   tab = open_tab("/")
   tab.click(in_row("{borrowers} Can it be none?", "Assume none or one"))
-  assumed = column(database(tab), "pupil", "instrument_id")
+  assumed = sql_column(database(tab), "pupil", "instrument_id")
   tab.click("Confirm")
   note = "“may” (9), “borrow” (9), “at most one” (9), the client's answer"
-  expect column(database(tab), "pupil", "instrument_id") == Column { ..assumed, note }
-  expect tab.texts(css(".slip li span")) == ["{borrowers} None or one."]
+  expect sql_column(database(tab), "pupil", "instrument_id") == Column { ..assumed, note }
+  expect answers(tab) == ["{borrowers} None or one."]
   tab.click("Withdraw")
   expect asked(tab).size == 7 and tab.count(css(".assumption")) == 0
 }
@@ -280,7 +260,7 @@ test "another answer can be written in, and an assumption stays for the bound th
   tab.click(css(".assumption button", text: "Other…"))
   tab.type("Most", "Only one")
   tab.click("Record answer")
-  expect tab.texts(css(".slip li span")) == ["{borrowers} At most one."]
+  expect answers(tab) == ["{borrowers} At most one."]
   expect in_force(tab) == ["{borrowers} None or one."]
   expect tab.texts(css(".assumption .answers button"))
     == ["at least one", "possibly none", "Other…"]
@@ -294,7 +274,7 @@ test "one button assumes 'exactly one' for the example's properties, in one step
   for (table, name) in [
     ("class", "title"), ("tutor", "email_address"), ("instrument", "serial_number"),
   ] {
-    found = column(script, table, name)
+    found = sql_column(script, table, name)
     expect found.is_required
       and found.note.starts_with("ASSUMED: ")
       and not found.note.contains("OPEN")
@@ -346,12 +326,12 @@ test "the button skips what would be refused, and 'Confirm all' is one step too"
   assumed = database(tab)
   tab.click("Confirm all")
   expect tab.count(css(".slip li")) == 2 and tab.count(css(".assumption")) == 0
-  expect definitions(database(tab)) == definitions(assumed)
+  expect without_notes(database(tab)) == without_notes(assumed)
   tab.click("Undo")
   expect database(tab) == assumed
 }
 
 // Each table's name and columns, without their comments.
-fn definitions(script: Database) -> List<(Text, List<Column>)> {
+fn without_notes(script: Database) -> List<(Text, List<Column>)> {
   script.tables.map(table => (table.name, table.columns.map(it => Column { ..it, note: "" })))
 }

@@ -1,5 +1,5 @@
 import test_tabs { BrowserTab, css, open_blank_tab, open_tab, role }
-import ./page_helpers { choose, mark_word, marks, open_file, paste_letter, table_names }
+import ./page_helpers { asked, choose, mark_word, marks, open_file, paste_letter, table_names }
 
 with test_tabs
 
@@ -92,7 +92,7 @@ test "a saved file opens in a mentor's browser with all its marks and comments" 
 }
 
 // As the page wrote it before it asked whether a pair can recur.
-const earlier_brief = """
+const brief_with_old_pair = """
   \{"title":"Old","sentences":[\{"words":[\{"before":"","text":"Members"},
   \{"before":" ","text":"borrow"},\{"before":" ","text":"books"},\{"before":", ","text":"due"},
   \{"before":" ","text":"soon"}],"ending":".","starts_paragraph":true}],"marks":[
@@ -108,13 +108,13 @@ const earlier_brief = """
 
 test "a brief that an earlier page saved opens from storage or a file, and gains its question" {
   stored = open_blank_tab()
-  stored.store(:local, "briefs", "\{\"briefs\":[{earlier_brief}],\"open\":0}")
+  stored.store(:local, "briefs", "\{\"briefs\":[{brief_with_old_pair}],\"open\":0}")
   stored.visit("/")
   mentor = open_tab("/", browser: "mentor")
-  open_file(mentor, earlier_brief.bytes)
+  open_file(mentor, brief_with_old_pair.bytes)
   for tab in [stored, mentor] {
     expect title(tab) == "Old" and marks(tab, 1) == ["Members", "borrow", "books", "due"]
-    expect tab.texts(css(".question h3")) == [
+    expect asked(tab) == [
       "How many members can borrow the same book? Can it be none?",
       "How many dues can one member–book pair have each time, where members borrow books? Can it be none?",
       "Can the same member borrow the same book more than once?",

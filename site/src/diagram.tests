@@ -1,5 +1,7 @@
 import test_tabs { css, open_tab }
-import ./page_helpers { columns, ends, mark_word, marked, open_with, select, table_names, word }
+import ./page_helpers {
+  columns, ends, mark_word, marked_phrase, open_with, select, table_names, word,
+}
 import ./rules/helpers { borrowing, phone }
 import ./rules/meaning { Property }
 
@@ -53,7 +55,7 @@ test "marking a sentence grows a table, a column, a dashed line and then a forei
 
 test "a key that's in the second thing's table keeps its counts the right way round" {
   tab = open_tab("/")
-  tab.click(marked(9, "at most one"))
+  tab.click(marked_phrase(9, "at most one"))
   tab.type("It answers", "How many pupils can borrow the same instrument?")
   tab.click("Save")
   expect columns(tab, "instrument") == ["id", "serial_number", "pupil_id"]
@@ -65,7 +67,7 @@ test "a thing that's marked as the same as another gets no table of its own" {
   tab.click(word(14, "Marguerite"))
   tab.click(css(".same-as button", text: "teacher"))
   tab.click("Mark it")
-  expect table_names(tab).size == 7 and tab.is_visible(marked(14, "Marguerite"))
+  expect table_names(tab).size == 7 and tab.is_visible(marked_phrase(14, "Marguerite"))
 }
 
 test "each symbol and arrow agrees with its count and its verb" {

@@ -1,6 +1,6 @@
 // A double-click on a list's button acts once.
 import test_tabs { BrowserTab, css, in_row, open_tab, wait }
-import ./page_helpers { marked, open_marked, open_with }
+import ./page_helpers { answers, marked_phrase, open_marked, open_with }
 import ./rules/brief { Brief, Comment }
 import ./rules/helpers { assumption, at, borrowing, phone }
 import ./rules/meaning { Property, Relationship }
@@ -9,10 +9,8 @@ with test_tabs
 
 const first_withdraw = css(".slip li:first-child button")
 
-fn answers(tab: BrowserTab) -> List<Text> { tab.texts(css(".slip li span")) }
-
 // Its three properties have been answered in order.
-fn open_tools() -> BrowserTab {
+fn open_answered_tools() -> BrowserTab {
   tab = open_marked("Each tool has a code, a name and a price.", [
     (1, "tool"), (1, "code"), (1, "name"), (1, "price"),
   ])
@@ -25,7 +23,7 @@ fn open_tools() -> BrowserTab {
 }
 
 test "a double-click or a double tap on Withdraw takes just its own answer" {
-  tab = open_tools()
+  tab = open_answered_tools()
   if each(true, false) {
     tab.double_click(first_withdraw)
   } else {
@@ -42,7 +40,7 @@ test "a double-click or a double tap on Withdraw takes just its own answer" {
 
 test "a double-click on Resolve takes just its own comment" {
   tab = open_tab("/")
-  tab.click(marked(3, "name"))
+  tab.click(marked_phrase(3, "name"))
   tab.click("Add a comment")
   tab.type("Comment", "First or last?")
   tab.click("Save")
@@ -52,7 +50,7 @@ test "a double-click on Resolve takes just its own comment" {
 }
 
 test "separate clicks, taps and keys each withdraw an answer" {
-  tab = open_tools()
+  tab = open_answered_tools()
   way = each("click", "tap", "enter")
   tab.focus(first_withdraw)
   for _ in 0..2 {

@@ -1,19 +1,8 @@
 // Whole sessions, from a fresh letter to its result.
 import test_tabs { BrowserTab, css, in_row, open_tab }
-import ./page_helpers { columns, ends, mark_word, table_names }
+import ./page_helpers { accept, columns, ends, mark_word, table_names }
 
 with test_tabs
-
-// Selects words by their positions in a sentence, since some words come twice.
-fn pick(tab: BrowserTab, sentence: Int, first: Int, last: Int) {
-  tab.click(css("#word-{sentence - 1}-{first}"))
-  for _ in first..last { tab.click("Add the word after") }
-}
-
-fn accept(tab: BrowserTab, sentence: Int, first: Int, last: Int) {
-  pick(tab, sentence, first, last)
-  tab.click("Mark it")
-}
 
 fn mark_vet_surgery(tab: BrowserTab) {
   tab.click("New brief")

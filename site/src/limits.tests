@@ -4,14 +4,14 @@ import ./page_helpers { columns, open_marked, select }
 
 with test_tabs
 
-fn open_mentor(letter: Str, phrases: [Str]) -> BrowserTab {
+fn open_mentor_on(letter: Str, phrases: [Str]) -> BrowserTab {
   tab = open_marked(letter, phrases.map(phrase => (1, phrase)))
   tab.click(css("[role=tab]", showing: "Mentor"))
   tab
 }
 
 test "a number with commas between its thousands is pointed at and read whole" {
-  tab = open_mentor("Each event has up to 1,000 guests.", ["event", "guests", "has"])
+  tab = open_mentor_on("Each event has up to 1,000 guests.", ["event", "guests", "has"])
   tab.click("“up to 1,000”")
   expect tab.value("Most, as a number") == "1000"
   tab.click("Mark it")
@@ -19,7 +19,7 @@ test "a number with commas between its thousands is pointed at and read whole" {
 }
 
 test "after \"can't\", \"more than one\" gets no bounds from the form, and no reading from the mentor" {
-  tab = open_mentor("A member can't have more than one locker.", ["member", "locker", "have"])
+  tab = open_mentor_on("A member can't have more than one locker.", ["member", "locker", "have"])
   tab.click("“more than one”")
   expect tab.is_checked(role(:radio, "Quantity"))
   expect tab.value("Fewest") == "unsaid" and tab.value("Most") == "unsaid"
@@ -29,7 +29,7 @@ test "after \"can't\", \"more than one\" gets no bounds from the form, and no re
 }
 
 fn suggested_most(letter: Str, first: Str) -> Text {
-  tab = open_mentor(letter, [])
+  tab = open_mentor_on(letter, [])
   select(tab, 1, first, "one")
   tab.value("Most")
 }

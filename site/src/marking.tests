@@ -1,5 +1,5 @@
 import test_tabs { BrowserTab, css, open_blank_tab, open_tab, role }
-import ./page_helpers { mark_word, marked, marks, paste_letter, select, word }
+import ./page_helpers { asked, mark_word, marked_phrase, marks, paste_letter, select, unmark, word }
 
 with test_tabs
 
@@ -71,7 +71,7 @@ test "a form that's half filled is refused with the reason, and Escape leaves no
 
 test "a mark is reopened as it was saved, and its removal can be undone and redone" {
   tab = open_tab("/")
-  tab.click(marked(4, "up to three"))
+  tab.click(marked_phrase(4, "up to three"))
   expect tab.value("Fewest") == "unsaid" and tab.value("Most, as a number") == "3"
   tab.click("Remove mark")
   expect not marks(tab, 4).has("up to three")
@@ -83,8 +83,7 @@ test "a mark is reopened as it was saved, and its removal can be undone and redo
 
 test "Undo closes a form whose words it has just marked again" {
   tab = open_tab("/")
-  tab.click(marked(4, "up to three"))
-  tab.click("Remove mark")
+  unmark(tab, 4, "up to three")
   tab.click(word(4, "three"))
   tab.click("Undo")
   expect phrase(tab).is_empty()
@@ -111,15 +110,15 @@ test "a verb that's accepted as the form shows it is saved as shown" {
   tab.click(role(:radio, "Relationship"))
   expect tab.value("Verb") == "embed in"
   tab.click("Mark it")
-  expect tab.texts(css(".question h3"))[0] == question
+  expect asked(tab)[0] == question
 
-  tab.click(marked(1, "embeds in"))
+  tab.click(marked_phrase(1, "embeds in"))
   tab.click("Save")
-  expect tab.texts(css(".question h3"))[0] == question
+  expect asked(tab)[0] == question
 
   // It also stays while another field is changed.
-  tab.click(marked(1, "embeds in"))
+  tab.click(marked_phrase(1, "embeds in"))
   tab.type("To", "videos")
   tab.click("Save")
-  expect tab.texts(css(".question h3"))[0] == question.replace("pages", "videos")
+  expect asked(tab)[0] == question.replace("pages", "videos")
 }

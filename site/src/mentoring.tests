@@ -1,5 +1,7 @@
 import test_tabs { BrowserTab, css, in_row, open_tab, role }
-import ./page_helpers { choose, columns, mark_word, marked, marks, paste_letter, table_names, word }
+import ./page_helpers {
+  choose, columns, mark_word, marked_phrase, marks, paste_letter, table_names, unmark, word,
+}
 
 with test_tabs
 
@@ -41,14 +43,14 @@ fn write_comment(tab: BrowserTab, text: Str) {
 
 test "a comment is kept with its author, shown at its mark, and resolved" {
   tab = open_mentor()
-  tab.click(marked(5, "title"))
+  tab.click(marked_phrase(5, "title"))
   write_comment(tab, "Are titles unique?")
   tab.type("Your name", "Sam")
   tab.click("Save")
   expect tab.texts(css(".comment p"))[1] == "Sam Are titles unique?" and tab.is_visible("Mentor 5")
   expect tab.texts(css("mark.commented")) == ["title", "at least four"]
 
-  tab.click(marked(5, "title"))
+  tab.click(marked_phrase(5, "title"))
   expect tab.texts(css(".remark")) == ["Sam Are titles unique?"]
   tab.click(in_row("“title”", "Resolve"))
   expect tab.texts(css("mark.commented")) == ["at least four"]
@@ -56,7 +58,7 @@ test "a comment is kept with its author, shown at its mark, and resolved" {
 
 test "a blank comment isn't kept, and saving an unchanged mark leaves nothing to undo" {
   tab = open_mentor()
-  tab.click(marked(5, "title"))
+  tab.click(marked_phrase(5, "title"))
   write_comment(tab, "  ")
   tab.click("Save")
   expect tab.count(css(".comment")) == 1 and tab.is_disabled("Undo")
@@ -64,7 +66,7 @@ test "a blank comment isn't kept, and saving an unchanged mark leaves nothing to
 
 test "a comment outlasts its mark, and then leads to the mark that took its place" {
   tab = open_mentor()
-  tab.click(marked(5, "at least four"))
+  tab.click(marked_phrase(5, "at least four"))
   write_comment(tab, "Agreed.")
   tab.click("Remove mark")
   expect tab.texts(css(".comment p"))[1] == "Anonymous Agreed."
@@ -79,9 +81,8 @@ test "a comment outlasts its mark, and then leads to the mark that took its plac
 
 test "a loose mark can be commented on without being mended" {
   tab = open_mentor()
-  tab.click(marked(7, "tutors"))
-  tab.click("Remove mark")
-  tab.click(marked(7, "email address"))
+  unmark(tab, 7, "tutors")
+  tab.click(marked_phrase(7, "email address"))
   write_comment(tab, "Whose?")
   tab.click("Save")
   expect tab.count(css("mark.loose.commented")) == 1
@@ -114,7 +115,7 @@ fn interrupt(tab: BrowserTab, interruption: Interruption) {
   match interruption {
     :escape => tab.press("escape")
     :other_mark => {
-      tab.click(marked(3, "pupil"))
+      tab.click(marked_phrase(3, "pupil"))
       expect tab.is_visible("Add a comment")
       tab.click("Close")
     }
@@ -138,15 +139,15 @@ test "whatever interrupts a comment, it waits at its own mark until it's saved" 
   set_time_limit(3m)
   tab = open_tab("/")
   mark_word(tab, 2, "register")
-  tab.click(marked(5, "title"))
+  tab.click(marked_phrase(5, "title"))
   write_comment(tab, "Are titles unique?")
   interrupt(tab, each(Interruption.all))
   expect tab.texts(css("mark.commented")) == ["at least four"]
 
-  tab.click(marked(5, "title"))
+  tab.click(marked_phrase(5, "title"))
   expect tab.value("Comment") == "Are titles unique?"
   tab.click("Save")
-  tab.click(marked(5, "title"))
+  tab.click(marked_phrase(5, "title"))
   expect tab.texts(css(".remark")) == ["Anonymous Are titles unique?"]
   expect tab.is_visible("Add a comment")
 }

@@ -1,14 +1,14 @@
 // An answer overrules only the bounds that it disagrees with.
 import test_tabs { BrowserTab, css, open_tab, role }
-import ./page_helpers { column, database, mark_word, marked, open_file, open_with, table_names }
+import ./page_helpers {
+  answers, asked, database, mark_word, marked_phrase, open_file, open_with, sql_column, table_names,
+}
 import ./rules/helpers { count, phone }
 import ./rules/meaning { Meaning, Property }
 
 with test_tabs
 
 const first_card = ".question:first-child"
-
-fn asked(tab: BrowserTab) -> List<Text> { tab.texts(css(".question h3")) }
 
 fn offered(tab: BrowserTab) -> List<Text> {
   tab.texts(css(".question.disputed .answers button:not(.ghost)"))
@@ -53,10 +53,10 @@ test "an answer about the fewest leaves the dispute about the most" {
   mark_word(tab, 3, "may")
   answer(tab, "possibly none")
   expect quoted(tab) == [1, 2] and offered(tab) == ["at most one", "possibly several"]
-  expect column(database(tab), "member", "phone").note.starts_with("OPEN: “exactly one” (1)")
+  expect sql_column(database(tab), "member", "phone").note.starts_with("OPEN: “exactly one” (1)")
 
   answer(tab, "at most one")
-  expect asked(tab).is_empty() and not column(database(tab), "member", "phone").is_required
+  expect asked(tab).is_empty() and not sql_column(database(tab), "member", "phone").is_required
 }
 
 test "an answer about the most leaves the dispute about the fewest" {
@@ -71,7 +71,8 @@ test "the other bound of an earlier answer stands, and goes on overruling" {
   answer(tab, "exactly one")
   mark_word(tab, 3, "may")
   answer(tab, "possibly none")
-  expect table_names(tab) == ["member"] and not column(database(tab), "member", "phone").is_required
+  expect table_names(tab) == ["member"]
+    and not sql_column(database(tab), "member", "phone").is_required
   expect tab.texts(css("mark.overruled")) == ["several"] and asked(tab).is_empty()
 
   for _ in 0..2 { tab.click(css(".slip li:first-child button")) }
@@ -85,13 +86,13 @@ test "an answer that was cut down stays so when the later one is withdrawn, unti
   mark_word(tab, 3, "may")
   answer(tab, "possibly none")
   tab.click(css(".slip li:last-child button"))
-  expect tab.texts(css(".slip li span")) == ["{phones} At most one."]
+  expect answers(tab) == ["{phones} At most one."]
   expect tab.texts(css("mark.overruled")) == ["several"] and tab.count(css(".remnant")) == 0
   expect quoted(tab) == [1, 3] and offered(tab) == ["exactly one", "possibly none"]
   expect not tab.has_text(css(".question.disputed .evidence"), "The client answered")
 
   for _ in 0..2 { tab.click("Undo") }
-  expect tab.texts(css(".slip li span")) == ["{phones} Exactly one."]
+  expect answers(tab) == ["{phones} Exactly one."]
   expect tab.texts(css(".question.disputed .evidence")) == [
     "These disagree. Sentence 1 says “exactly one”. Sentence 3 says “may”. The client answered “exactly one”.",
   ]
@@ -116,13 +117,13 @@ test "the email, a tick and the SQL all go by what's left of a mark" {
     Many thanks!
     """
 
-  tab.click(marked(1, "phone"))
+  tab.click(marked_phrase(1, "phone"))
   tab.click("Tells them apart")
   expect tab.texts(css(".shortfall"))
     == ["It's unique, but isn't required, since the client said that there can be none."]
   tab.click("Save")
   answer(tab, "possibly several")
-  stored = column(database(tab), "member_phone", "phone")
+  stored = sql_column(database(tab), "member_phone", "phone")
   expect asked(tab).is_empty() and stored.is_required and stored.is_unique
   expect not tab.downloads()[0].text().contains("exactly one")
 }
@@ -152,7 +153,7 @@ test "the letter and the trace show what's left of a mark, and it's read aloud" 
   expect tab.count(css(".remnant")) == 0
   answer_only_that_there_can_be_none(tab)
   expect tab.texts(css("#sentence-0 mark.disputed + .remnant")) == ["still “at most one”"]
-  tab.click(marked(1, "exactly one"))
+  tab.click(marked_phrase(1, "exactly one"))
   expect tab.has_text(
     css("#letter [role=status]"),
     "Exactly one. What's left of it is “at most one”.",
@@ -169,7 +170,7 @@ test "the letter and the trace show what's left of a mark, and it's read aloud" 
 }
 
 // As the page wrote it when an answer overruled the whole of a mark.
-const earlier_brief = """
+const brief_with_old_answer = """
   \{"title":"Old","sentences":[\{"words":[\{"before":"","text":"Members"},
   \{"before":": ","text":"one"},\{"before":" ","text":"phone"}],"ending":".",
   "starts_paragraph":true}],"marks":[
@@ -186,7 +187,7 @@ const earlier_brief = """
 
 test "a brief that was saved earlier opens, and its mark keeps the other bound" {
   tab = open_tab("/")
-  open_file(tab, earlier_brief.bytes)
+  open_file(tab, brief_with_old_answer.bytes)
   expect tab.texts(css(".remnant")) == ["still “at most one”"] and asked(tab).is_empty()
 }
 

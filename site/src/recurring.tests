@@ -1,16 +1,14 @@
 // Whether a pair that has properties can come more than once.
 import test_tabs { BrowserTab, css, in_row, open_tab, role }
 import ./page_helpers {
-  column, columns, database, mark_word, marked, open_marked, paste_letter, select, word,
+  answers, asked, attending, columns, database, drawn_column, mark_word, marked_phrase, open_loans,
+  open_marked, select, sql_column, unmark, word,
 }
 import ./rules/sql_reader
 
 with test_tabs
 
-const attending = "Can the same pupil attend the same class more than once?"
-const borrowing = "Can the same member borrow the same book more than once?"
-
-fn asked(tab: BrowserTab) -> List<Text> { tab.texts(css(".question h3")) }
+const borrowing_again = "Can the same member borrow the same book more than once?"
 
 fn flags(tab: BrowserTab, table: Str) -> List<Text> {
   tab.texts(css("[data-table={table}] .recurring .flag"))
@@ -37,7 +35,7 @@ test "answering 'only once' adds a UNIQUE that keeps one grade, until the answer
 
   tab.click(in_row(attending, "only once"))
   expect asked(tab) == at_first.to_ask[..6]
-  expect tab.texts(css(".slip li span")) == ["{attending} Only once."]
+  expect answers(tab) == ["{attending} Only once."]
   expect columns(tab, "pupil_class")
     == ["id", "pupil_id", "class_id", "grade", "(pupil_id, class_id)"]
   expect tab.texts(css("[data-table=pupil_class] .detail")).last() == "unique"
@@ -56,7 +54,7 @@ test "the UNIQUE traces to the answer, from the diagram and from the Trace tab" 
   unique = "pupil_class UNIQUE (pupil_id, class_id)"
   tab = open_tab("/")
   tab.click(in_row(attending, "only once"))
-  tab.click(css("[data-table=pupil_class] .name", text: "(pupil_id, class_id)"))
+  tab.click(drawn_column("pupil_class", "(pupil_id, class_id)"))
   expect tab.texts(css("blockquote")).last() == "Answer{attending} Only once."
   expect tab.texts(css(".parts code")).last() == unique
   tab.click("Trace everything")
@@ -69,7 +67,7 @@ test "answering 'more than once' ends the question, and the application never ch
   at_first = database(tab)
   tab.click(in_row(attending, "more than once"))
   expect asked(tab).size == 6 and not asked(tab).has(attending)
-  expect tab.texts(css(".slip li span")) == ["{attending} More than once."]
+  expect answers(tab) == ["{attending} More than once."]
   expect columns(tab, "pupil_class").size == 4 and flags(tab, "pupil_class").is_empty()
   answered = database(tab)
   expect uniques(answered).is_empty()
@@ -81,32 +79,21 @@ test "answering 'more than once' ends the question, and the application never ch
   expect at_first.to_check == answered.to_check
 }
 
-fn open_loans() -> BrowserTab {
-  tab = open_marked("Members borrow books, each with a due date.", [
-    (1, "Members"), (1, "books"), (1, "borrow"),
-  ])
-
-  select(tab, 1, "due", "date")
-  tab.type("Belongs to", "members borrow books")
-  tab.click("Mark it")
-  tab
-}
-
 test "a pair that recurs has one due date each time, which its column keeps" {
   due_dates =
     "How many due dates can one member–book pair have each time, where members borrow books?"
-  tab = open_loans()
+  tab = open_loans("Members borrow books, each with a due date.")
   expect asked(tab)[2] == "{due_dates} Can it be none?"
-  tab.click(in_row(borrowing, "more than once"))
+  tab.click(in_row(borrowing_again, "more than once"))
   tab.click(in_row(asked(tab)[2], "exactly one"))
-  expect tab.texts(css(".slip li span"))[1] == "{due_dates} Exactly one."
+  expect answers(tab)[1] == "{due_dates} Exactly one."
   script = database(tab)
-  expect column(script, "member_book", "due_date").is_required and script.to_check.is_empty()
+  expect sql_column(script, "member_book", "due_date").is_required and script.to_check.is_empty()
 }
 
 test "a pair that comes only once has no 'each time'" {
-  tab = open_loans()
-  tab.click(in_row(borrowing, "only once"))
+  tab = open_loans("Members borrow books, each with a due date.")
+  tab.click(in_row(borrowing_again, "only once"))
   expect asked(tab)[2]
     == "How many due dates can one member–book pair have, where members borrow books? Can it be none?"
 }
@@ -129,7 +116,7 @@ test "a pair's several values hang from its id, and lose 'each time' while it's 
   script = database(tab)
   expect script.tables[3].columns.map(it => (it.name, it.is_key))
     == [("member_book_id", true), ("reminder", true)]
-  expect column(script, "member_book_reminder", "member_book_id").references == "member_book"
+  expect sql_column(script, "member_book_reminder", "member_book_id").references == "member_book"
   expect script.to_check == [limit] and asked(tab)[2] == question
 
   tab.click("Assume only once")
@@ -143,19 +130,11 @@ test "a pair's several values hang from its id, and lose 'each time' while it's 
 }
 
 // Every mark is as the form suggests it, apart from whose the due date is.
-fn open_library() -> BrowserTab {
-  tab = open_tab("/")
-  paste_letter(
-    tab,
-    "Members borrow many books, each with a due date. A book goes to many members. A member gets a book only once. Regulars take the same book again.",
+fn open_disputed_loans() -> BrowserTab {
+  tab = open_loans(
+    "Members borrow many books, each with a due date. A book goes to many members. A member gets a book only once. Regulars take the same book again."
   )
-  for (sentence, text) in [(1, "Members"), (1, "books"), (1, "borrow"), (1, "many"), (2, "many")] {
-    mark_word(tab, sentence, text)
-  }
-
-  select(tab, 1, "due", "date")
-  tab.type("Belongs to", "members borrow books")
-  tab.click("Mark it")
+  for sentence in [1, 2] { mark_word(tab, sentence, "many") }
   select(tab, 3, "only", "once")
   tab.click("Mark it")
   mark_word(tab, 4, "again")
@@ -164,14 +143,14 @@ fn open_library() -> BrowserTab {
 
 test "'only once' and 'again' are a dispute, which an answer settles" {
   set_time_limit(2m)
-  tab = open_library()
-  expect tab.texts(css(".question.disputed h3")) == [borrowing]
+  tab = open_disputed_loans()
+  expect tab.texts(css(".question.disputed h3")) == [borrowing_again]
   expect tab.texts(css(".question.disputed .evidence"))
     == ["These disagree. Sentence 3 says “only once”. Sentence 4 says “again”."]
   expect flags(tab, "member_book") == ["!"] and uniques(database(tab)).is_empty()
 
-  tab.click(in_row(borrowing, "only once"))
-  expect tab.texts(css("mark.overruled")) == ["again"] and not asked(tab).has(borrowing)
+  tab.click(in_row(borrowing_again, "only once"))
+  expect tab.texts(css("mark.overruled")) == ["again"] and not asked(tab).has(borrowing_again)
   expect uniques(database(tab))
     == ["member_book (member_id, book_id): “only once” (3), the client's answer"]
 }
@@ -188,7 +167,7 @@ test "any phrase can say how often a pair comes, and the form fills in neither a
   tab.click("Mark it")
   expect uniques(database(tab)) == ["pupil_class (pupil_id, class_id): “term” (4)"]
 
-  tab.click(marked(4, "term"))
+  tab.click(marked_phrase(4, "term"))
   expect tab.value("How often") == "once"
   tab.type("How often", "More than once")
   tab.click("Save")
@@ -196,21 +175,19 @@ test "any phrase can say how often a pair comes, and the form fills in neither a
 }
 
 fn expect_out_of_the_design(tab: BrowserTab) {
-  expect not asked(tab).has(borrowing) and flags(tab, "member_book").is_empty()
+  expect not asked(tab).has(borrowing_again) and flags(tab, "member_book").is_empty()
   expect uniques(database(tab)).is_empty()
   expect tab.texts(css(".sheet mark.loose")) == ["only once", "again"]
-  expect tab.texts(css(".slip li span"))
-    == ["{borrowing} Only once. This is no longer in the design."]
+  expect answers(tab) == ["{borrowing_again} Only once. This is no longer in the design."]
 }
 
 test "what was said about recurring waits while there's no property, or an end is single" {
   set_time_limit(2m)
-  tab = open_library()
-  tab.click(in_row(borrowing, "only once"))
+  tab = open_disputed_loans()
+  tab.click(in_row(borrowing_again, "only once"))
   answered = database(tab)
 
-  tab.click(marked(1, "due date"))
-  tab.click("Remove mark")
+  unmark(tab, 1, "due date")
   expect tab.texts(css("[data-table=member_book] .keys")) == ["PK FK", "PK FK"]
   expect_out_of_the_design(tab)
   expect database(tab).tables[2].note == "“borrow” (1), “many” (1), “many” (2). Rule: Linking table"
@@ -220,14 +197,14 @@ test "what was said about recurring waits while there's no property, or an end i
   expect columns(tab, "member_book")
     == ["id", "member_id", "book_id", "due_date", "(member_id, book_id)"]
 
-  tab.click(marked(2, "many"))
+  tab.click(marked_phrase(2, "many"))
   tab.type("Most", "Only one")
   tab.click("Save")
   expect database(tab).tables[2].columns.filter(it => it.is_unique).map(it => it.name)
     == ["book_id"]
   expect_out_of_the_design(tab)
-  tab.click(css("[data-table=member_book] .name", text: "book_id"))
+  tab.click(drawn_column("member_book", "book_id"))
   expect tab.texts(css("blockquote .loose")) == ["only once", "again"]
   expect tab.texts(css("blockquote")).last()
-    == "Answer{borrowing} Only once. This is no longer in the design."
+    == "Answer{borrowing_again} Only once. This is no longer in the design."
 }

@@ -1,10 +1,8 @@
 import test_tabs { css, in_row, open_tab, role }
-import ./page_helpers { mark_word, open_with, paste_letter }
+import ./page_helpers { mark_word, open_with, paste_letter, teachers }
 import ./rules/helpers { phone }
 
 with test_tabs
-
-const teachers = "How many teachers can one class be taught by?"
 
 test "the SQL follows the client's answers, and is what's downloaded" {
   tab = open_tab("/")

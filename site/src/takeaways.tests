@@ -1,7 +1,7 @@
 // What the page hands over for a generated brief, read back and compared with the proved rules.
 import test_tabs { BrowserTab, css, role }
 import ./drawing/picture { End, Picture }
-import ./page_helpers { open_with }
+import ./page_helpers { asked, open_with }
 import ./rules/brief { Brief }
 import ./rules/design
 import ./rules/email
@@ -13,10 +13,10 @@ import ./rules/wording
 with test_tabs
 
 fn expect_takeaways(brief: Brief) {
-  (tables, asked) = (design.tables(brief), questions.questions(brief))
+  (tables, unanswered) = (design.tables(brief), questions.questions(brief))
   tab = open_with(brief)
-  expect tab.texts(css(".question h3")) == asked.map(it => wording.question(brief, it))
-  expect tab.count(css(".question.disputed")) == asked.count(it => it.tally.is_disputed)
+  expect asked(tab) == unanswered.map(it => wording.question(brief, it))
+  expect tab.count(css(".question.disputed")) == unanswered.count(it => it.tally.is_disputed)
   if tables.is_empty() { return }
 
   tab.click(role(:tab, "SQL"))
@@ -28,15 +28,15 @@ fn expect_takeaways(brief: Brief) {
   expect_cards(tab, drawn)
   expect_lines(tab, drawn)
   printed = tab.texts(css("dialog ol li"))
-  expect printed[asked.size..] == email.notices(brief).map(it => it.text(brief))
-  for index, question in asked {
+  expect printed[unanswered.size..] == email.notices(brief).map(it => it.text(brief))
+  for index, question in unanswered {
     expect printed[index].starts_with(wording.question(brief, question))
     expect printed[index].ends_with(email.background(brief, question) else "?")
   }
 
   if printed.is_empty() { return }
   tab.click("Copy as an email")
-  expect tab.copied() == email.text(brief, asked)
+  expect tab.copied() == email.text(brief, unanswered)
 }
 
 fn expect_cards(tab: BrowserTab, drawn: Picture) {

@@ -1,33 +1,32 @@
 // The property that tells things apart.
 import test_tabs { BrowserTab, css, in_row, open_tab, role }
 import ./page_helpers {
-  choose, database, mark_word, marked, open_file, paste_letter, select, table_names, word,
+  accept, asked, choose, database, drawn_column, mark_word, marked_phrase, merge, open_file,
+  paste_letter, table_names, unmark, word,
 }
 
 with test_tabs
 
 const box = "Tells them apart"
 
-fn asked(tab: BrowserTab) -> List<Text> { tab.texts(css(".question h3")) }
-
 fn shortfalls(tab: BrowserTab) -> List<Text> { tab.texts(css(".shortfall")) }
 
 // Clicks the box in a mark's form, and saves.
 fn toggle(tab: BrowserTab, sentence: Int, phrase: Str) {
-  tab.click(marked(sentence, phrase))
+  tab.click(marked_phrase(sentence, phrase))
   tab.click(box)
   tab.click("Save")
 }
 
 fn is_ticked(tab: BrowserTab, sentence: Int, phrase: Str) -> Bool {
-  tab.click(marked(sentence, phrase))
+  tab.click(marked_phrase(sentence, phrase))
   found = tab.is_checked(box)
   tab.click("Close")
   found
 }
 
 // A table's columns and its UNIQUEs over several, as the SQL has them.
-fn definitions(tab: BrowserTab, name: Str) -> List<Text> {
+fn defined_in_sql(tab: BrowserTab, name: Str) -> List<Text> {
   table = database(tab).tables.first_where(it => it.name == name) else return []
   table.columns.map(it => {
     constraints = if it.is_key { " KEY" } else if it.is_required { " NOT NULL" } else { "" }
@@ -35,14 +34,7 @@ fn definitions(tab: BrowserTab, name: Str) -> List<Text> {
   }) + table.uniques.map(it => "UNIQUE ({it.columns.join(", ")})")
 }
 
-// Marks the words from one position to another with what the form suggests.
-fn accept(tab: BrowserTab, sentence: Int, first: Int, last: Int) {
-  tab.click(css("#word-{sentence - 1}-{first}"))
-  for _ in first..last { tab.click("Add the word after") }
-  tab.click("Mark it")
-}
-
-fn open_tools() -> BrowserTab {
+fn open_tool_with_code() -> BrowserTab {
   tab = open_tab("/")
   paste_letter(
     tab,
@@ -55,13 +47,13 @@ fn open_tools() -> BrowserTab {
 
 test "ticking a tool's code makes it unique, in one step of Undo" {
   set_time_limit(2m)
-  tab = open_tools()
+  tab = open_tool_with_code()
   at_first = database(tab)
   expect not is_ticked(tab, 1, "code")
-  expect definitions(tab, "tool") == ["id SERIAL KEY", "code TEXT NOT NULL", "description TEXT"]
+  expect defined_in_sql(tab, "tool") == ["id SERIAL KEY", "code TEXT NOT NULL", "description TEXT"]
 
   toggle(tab, 1, "code")
-  expect definitions(tab, "tool")
+  expect defined_in_sql(tab, "tool")
     == ["id SERIAL KEY", "code TEXT NOT NULL UNIQUE", "description TEXT"]
   expect tab.texts(css("[data-table=tool] .detail")).filter(it => it != "")
     == ["text, unique", "text"]
@@ -79,13 +71,14 @@ test "an instrument's serial number is unique and traced, and keys still point a
   others = asked(tab).filter(it => it != question)
   tab.click(in_row(question, "exactly one"))
   toggle(tab, 8, "serial numbers")
-  expect definitions(tab, "instrument") == ["id SERIAL KEY", "serial_number TEXT NOT NULL UNIQUE"]
+  expect defined_in_sql(tab, "instrument")
+    == ["id SERIAL KEY", "serial_number TEXT NOT NULL UNIQUE"]
   expect tab.downloads()[0]
     .text()
     .contains("ALTER TABLE pupil ADD FOREIGN KEY (instrument_id) REFERENCES instrument (id);")
   expect asked(tab) == others and others.size == 6
 
-  tab.click(css("[data-table=instrument] .name", text: "serial_number"))
+  tab.click(drawn_column("instrument", "serial_number"))
   expect tab.texts(css("blockquote small")) == ["8", "Answer"]
   expect tab.texts(css(".parts code"))
     == ["instrument.serial_number", "instrument.serial_number UNIQUE"]
@@ -111,12 +104,12 @@ test "two ticks are each unique by themselves, and any of a property's marks cle
     "card_number TEXT NOT NULL UNIQUE",
     "email_address TEXT NOT NULL UNIQUE",
   ]
-  expect definitions(tab, "member") == both
+  expect defined_in_sql(tab, "member") == both
 
   accept(tab, 2, 5, 6)
-  expect definitions(tab, "member") == both and is_ticked(tab, 2, "card number")
+  expect defined_in_sql(tab, "member") == both and is_ticked(tab, 2, "card number")
   toggle(tab, 2, "card number")
-  expect definitions(tab, "member") == [both[0], "card_number TEXT NOT NULL", both[2]]
+  expect defined_in_sql(tab, "member") == [both[0], "card_number TEXT NOT NULL", both[2]]
   expect not is_ticked(tab, 1, "card number")
 }
 
@@ -134,7 +127,7 @@ test "a pair's property is ticked as it's marked, and doesn't say whether the pa
   tab.type("Belongs to", "guests book rooms")
   tab.click("Mark it")
   accept(tab, 1, 7, 8)
-  expect definitions(tab, "guest_room") == [
+  expect defined_in_sql(tab, "guest_room") == [
     "id SERIAL KEY",
     "guest_id INTEGER NOT NULL",
     "room_id INTEGER NOT NULL",
@@ -159,24 +152,17 @@ test "a merge is ticked if either property was, whichever way it goes" {
   }
 
   toggle(tab, 2, "staff number")
-  expect definitions(tab, "teacher") == ["id SERIAL KEY", "staff_number TEXT NOT NULL"]
-  expect definitions(tab, "tutor") == ["id SERIAL KEY", "staff_number TEXT NOT NULL UNIQUE"]
+  expect defined_in_sql(tab, "teacher") == ["id SERIAL KEY", "staff_number TEXT NOT NULL"]
+  expect defined_in_sql(tab, "tutor") == ["id SERIAL KEY", "staff_number TEXT NOT NULL UNIQUE"]
 
-  tab.click(role(:tab, "Glossary"))
-  tab.click("Merge {merged} into")
-  tab.click(role(:menuitem, kept))
+  merge(tab, merged, kept)
   expect table_names(tab) == [kept]
-  expect definitions(tab, kept) == ["id SERIAL KEY", "staff_number TEXT NOT NULL UNIQUE"]
-}
-
-fn unmark(tab: BrowserTab, phrase: Str) {
-  tab.click(marked(1, phrase))
-  tab.click("Remove mark")
+  expect defined_in_sql(tab, kept) == ["id SERIAL KEY", "staff_number TEXT NOT NULL UNIQUE"]
 }
 
 test "a tick travels in the file, waits for its thing, and goes with its property's last mark" {
   set_time_limit(2m)
-  junior = open_tools()
+  junior = open_tool_with_code()
   toggle(junior, 1, "code")
   choose(junior, "Save as a file for a mentor")
   tab = open_tab("/", browser: "mentor")
@@ -185,8 +171,8 @@ test "a tick travels in the file, waits for its thing, and goes with its propert
   ticked = database(junior)
   expect database(tab) == ticked and ticked.tables[0].columns[1].is_unique
 
-  unmark(tab, "tool")
-  tab.click(marked(1, "code"))
+  unmark(tab, 1, "tool")
+  tab.click(marked_phrase(1, "code"))
   expect tab.is_checked(box)
   expect shortfalls(tab)
     == ["This property is out of the design. Its tick is kept, and does nothing for now."]
@@ -194,39 +180,39 @@ test "a tick travels in the file, waits for its thing, and goes with its propert
   mark_word(tab, 1, "tool")
   expect database(tab) == ticked
 
-  unmark(tab, "code")
+  unmark(tab, 1, "code")
   mark_word(tab, 1, "code")
-  expect not is_ticked(tab, 1, "code") and definitions(tab, "tool")[1] == "code TEXT NOT NULL"
+  expect not is_ticked(tab, 1, "code") and defined_in_sql(tab, "tool")[1] == "code TEXT NOT NULL"
 }
 
 test "a tick that's out of the design can be cleared" {
   set_time_limit(2m)
-  tab = open_tools()
+  tab = open_tool_with_code()
   toggle(tab, 1, "code")
-  unmark(tab, "tool")
+  unmark(tab, 1, "tool")
   toggle(tab, 1, "code")
   mark_word(tab, 1, "tool")
-  expect definitions(tab, "tool")[1] == "code TEXT NOT NULL"
+  expect defined_in_sql(tab, "tool")[1] == "code TEXT NOT NULL"
 }
 
 test "a tick fills in no quantity, and the form and the trace say what it's waiting for" {
   set_time_limit(2m)
   question = "How many descriptions can one tool have? Can it be none?"
   unsaid = "It's unique, but isn't required until that's said or assumed. Whether there can be none is still a question."
-  description = css("[data-table=tool] .name", text: "description")
-  tab = open_tools()
-  tab.click(marked(1, "description"))
+  description = drawn_column("tool", "description")
+  tab = open_tool_with_code()
+  tab.click(marked_phrase(1, "description"))
   expect shortfalls(tab).is_empty()
   tab.click(box)
   expect shortfalls(tab) == [unsaid]
   tab.click("Save")
-  expect definitions(tab, "tool")[2] == "description TEXT UNIQUE" and asked(tab) == [question]
+  expect defined_in_sql(tab, "tool")[2] == "description TEXT UNIQUE" and asked(tab) == [question]
   tab.click(description)
   expect shortfalls(tab) == [unsaid]
 
   tab.click(css("[role=tab]", showing: "Questions"))
   tab.click(in_row(question, "none or one"))
-  expect definitions(tab, "tool")[2] == "description TEXT UNIQUE"
+  expect defined_in_sql(tab, "tool")[2] == "description TEXT UNIQUE"
   tab.click(description)
   expect shortfalls(tab)
     == ["It's unique, but isn't required, since the client said that there can be none."]
@@ -234,20 +220,20 @@ test "a tick fills in no quantity, and the form and the trace say what it's wait
   tab.click("Withdraw")
   tab.click(css("[role=tab]", showing: "Questions"))
   tab.click(in_row(question, "exactly one"))
-  expect definitions(tab, "tool")[2] == "description TEXT NOT NULL UNIQUE"
+  expect defined_in_sql(tab, "tool")[2] == "description TEXT NOT NULL UNIQUE"
   tab.click(description)
   expect shortfalls(tab).is_empty()
 }
 
 test "a count follows a property that's being renamed, so the form finds nothing missing" {
   set_time_limit(2m)
-  tab = open_tools()
-  tab.click(marked(1, "code"))
+  tab = open_tool_with_code()
+  tab.click(marked_phrase(1, "code"))
   tab.click(box)
   tab.type("Name", "barcode")
   expect shortfalls(tab).is_empty()
   tab.click("Save")
-  expect definitions(tab, "tool")[1] == "barcode TEXT NOT NULL UNIQUE"
+  expect defined_in_sql(tab, "tool")[1] == "barcode TEXT NOT NULL UNIQUE"
   tab.click("Undo")
-  expect definitions(tab, "tool")[1] == "code TEXT NOT NULL"
+  expect defined_in_sql(tab, "tool")[1] == "code TEXT NOT NULL"
 }

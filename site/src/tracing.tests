@@ -1,14 +1,12 @@
-import test_tabs { BrowserTab, css, in_row, open_tab, role }
+import test_tabs { css, in_row, open_tab, role }
 import ./drawing/picture
-import ./page_helpers { marked, open_with }
+import ./page_helpers { drawn_column, marked_phrase, open_with, unmark }
 import ./rules/design
 import ./rules/english
 import ./rules/helpers { Link, Pick }
 import ./rules/wording
 
 with test_tabs
-
-fn column(table: Str, name: Str) -> Text { css("[data-table={table}] .name", text: name) }
 
 test "every table and column in the diagram is listed with its phrases and its rule" {
   tab = open_tab("/")
@@ -28,7 +26,7 @@ test "every table and column in the diagram is listed with its phrases and its r
 
 test "clicking a column quotes its sentences, and lights them up in the letter" {
   tab = open_tab("/")
-  tab.click(column("pupil_class", "class_id"))
+  tab.click(drawn_column("pupil_class", "class_id"))
   expect tab.texts(css("blockquote small")) == ["4", "5"]
   expect tab.texts(css(".parts code"))
     == ["pupil_class", "pupil_class.id", "pupil_class.pupil_id", "pupil_class.class_id"]
@@ -41,9 +39,8 @@ test "clicking a column quotes its sentences, and lights them up in the letter" 
 
 test "a linking table cites the rule of each pair once, when it has no details to hold" {
   tab = open_tab("/")
-  tab.click(marked(4, "grade"))
-  tab.click("Remove mark")
-  tab.click(column("pupil_class", "class_id"))
+  unmark(tab, 4, "grade")
+  tab.click(drawn_column("pupil_class", "class_id"))
   expect tab.texts(css(".rules dt")) == ["Linking table"]
   expect tab.texts(css("[data-table=pupil_class] .keys")) == ["PK FK", "PK FK"]
 }
@@ -56,16 +53,16 @@ test "a key on a ring cites the rule that defers it" {
     :link(Link { ..seeing, from: :vet }, :one, none),
   ]))
 
-  tab.click(column("cat", "dog_id"))
+  tab.click(drawn_column("cat", "dog_id"))
   expect tab.texts(css(".parts code")) == ["cat.dog_id", "cat.dog_id DEFERRED"]
   expect tab.texts(css(".rules dt")) == ["Foreign key", "Ring of keys"]
-  tab.click(column("vet", "dog_id"))
+  tab.click(drawn_column("vet", "dog_id"))
   expect tab.texts(css(".rules dt")) == ["Foreign key"]
 }
 
 test "pointing at a mark lights up what it became" {
   tab = open_tab("/")
-  tab.hover(marked(9, "borrow"))
+  tab.hover(marked_phrase(9, "borrow"))
   expect tab.texts(css(".column.lit .name")) == ["instrument_id"]
   expect tab.attribute(css(".connector.lit"), "data-line") == "pupil to instrument"
 }
@@ -85,19 +82,17 @@ test "a trace cites the client's answer in place of the phrase that it overruled
 
 test "the trace of a column goes when its mark is removed" {
   tab = open_tab("/")
-  tab.click(column("class", "title"))
+  tab.click(drawn_column("class", "title"))
   expect tab.is_visible("Class’s title")
-  tab.click(marked(5, "title"))
-  tab.click("Remove mark")
+  unmark(tab, 5, "title")
   expect not tab.is_visible("Class’s title") and tab.is_visible("The design rules")
 }
 
 test "the trace of a column goes when its table's mark is removed" {
   tab = open_tab("/")
-  tab.click(column("instrument", "serial_number"))
+  tab.click(drawn_column("instrument", "serial_number"))
   expect tab.is_visible("Instrument’s serial number")
-  tab.click(marked(8, "instruments"))
-  tab.click("Remove mark")
+  unmark(tab, 8, "instruments")
   expect not tab.is_visible("Instrument’s serial number") and tab.is_visible("The design rules")
 }
 

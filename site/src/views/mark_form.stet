@@ -227,7 +227,10 @@ view RelationshipFields(edit draft: Draft) {
       describe={thing => english.plural(thing)}
       chosen={edit @draft.from}
     />
-    <label>"Verb" <input autocomplete="off" value={@draft.shown_verb()} on.input={@draft.type_verb(value)}/></label>
+    <label>
+      "Verb"
+      <input autocomplete="off" value={@draft.shown_verb()} on.input={@draft.type_verb(value)}/>
+    </label>
     <Choice
       label="To"
       items={work.things}

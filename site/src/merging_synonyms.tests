@@ -1,13 +1,12 @@
+// Renaming, and the merges that go ahead without asking.
 import test_tabs { BrowserTab, css, open_tab, role }
-import ./page_helpers { columns, ends, marked, select, table_names, word }
+import ./page_helpers { columns, ends, marked_phrase, merge, select, table_names, unmark, word }
 
 with test_tabs
 
 test "merging one thing into another moves its columns, and can be undone" {
   tab = open_tab("/")
-  tab.click(role(:tab, "Glossary"))
-  tab.click("Merge tutor into")
-  tab.click(role(:menuitem, "teacher"))
+  merge(tab, "tutor", "teacher")
   expect not table_names(tab).has("tutor") and columns(tab, "teacher") == ["id", "email_address"]
   expect tab.texts(css(".glossary .evidence"))[2] == "“teacher” (6), “tutors” (7)"
 
@@ -28,14 +27,13 @@ test "renaming a thing renames its table and keys, but a blank name is turned do
 
 test "a known synonym is merged as it's marked, unless it's kept apart" {
   tab = open_tab("/")
-  tab.click(marked(7, "tutors"))
-  tab.click("Remove mark")
+  unmark(tab, 7, "tutors")
   tab.click(word(7, "tutors"))
   expect tab.value("Name") == "teacher" and tab.is_visible("This is merged with “teacher”.")
   tab.click("Mark it")
   expect not table_names(tab).has("tutor")
 
-  tab.click(marked(7, "tutors"))
+  tab.click(marked_phrase(7, "tutors"))
   tab.click("Keep it apart")
   tab.click("Save")
   expect columns(tab, "tutor") == ["id", "email_address"] and table_names(tab).has("teacher")
@@ -46,9 +44,7 @@ test "two relationships between the same things are merged into one line" {
   select(tab, 11, "are", "by")
   tab.click("Mark it")
   expect ends(tab, "class to teacher") == ["0..*", "!", "?", "?"]
-  tab.click(role(:tab, "Glossary"))
-  tab.click("Merge classes are shared by teachers into")
-  tab.click(role(:menuitem, "classes are taught by teachers"))
+  merge(tab, "classes are shared by teachers", "classes are taught by teachers")
   expect ends(tab, "class to teacher") == ["0..*", "!"]
 }
 
@@ -76,7 +72,7 @@ test "marking a property again keeps its column's type, unless another is picked
   tab.click("Mark it")
   expect teacher_types(tab) == ["date"]
 
-  tab.click(marked(10, "name"))
+  tab.click(marked_phrase(10, "name"))
   tab.type("Type", "text")
   tab.click("Save")
   expect teacher_types(tab) == ["text"]
@@ -85,12 +81,10 @@ test "marking a property again keeps its column's type, unless another is picked
 test "commenting on a property that was merged doesn't change its column's type" {
   tab = open_tab("/")
   give_teachers_a_date(tab)
-  tab.click(role(:tab, "Glossary"))
-  tab.click("Merge tutor into")
-  tab.click(role(:menuitem, "teacher"))
+  merge(tab, "tutor", "teacher")
   expect teacher_types(tab) == ["date"]
 
-  tab.click(marked(7, "email address"))
+  tab.click(marked_phrase(7, "email address"))
   tab.click("Add a comment")
   tab.type("Comment", "Is this a date?")
   tab.click("Save")

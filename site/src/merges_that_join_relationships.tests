@@ -1,18 +1,13 @@
-// Merges of things that would make two relationships one.
+// Merges of things that would make two relationships one, and so ask first or are refused.
 import test_tabs { BrowserTab, css, open_tab, role }
 import ./page_helpers {
-  column, columns, database, mark_word, marked, open_marked, open_with, table_names, word,
+  columns, database, mark_word, marked_phrase, merge, open_marked, open_with, sql_column,
+  table_names, unmark, word,
 }
 import ./rules/helpers { count }
 import ./rules/meaning { Relationship }
 
 with test_tabs
-
-fn merge(tab: BrowserTab, merged: Str, kept: Str) {
-  tab.click(role(:tab, "Glossary"))
-  tab.click("Merge {merged} into")
-  tab.click(role(:menuitem, kept))
-}
 
 fn dialog_text(tab: BrowserTab) -> Text { tab.texts(css("dialog")).join(" ") }
 
@@ -52,7 +47,7 @@ fn merge_recipient(tab: BrowserTab, way: Way) {
       tab.press("enter")
     }
     :form => {
-      tab.click(marked(2, "recipient"))
+      tab.click(marked_phrase(2, "recipient"))
       tab.type("Name", "customer")
       tab.click("Save")
     }
@@ -86,7 +81,7 @@ test "after Cancel, the Glossary has the old name, and the form still has what w
   tab.click("Cancel")
   expect tab.value("Rename recipient") == "recipient"
 
-  tab.click(marked(2, "recipient"))
+  tab.click(marked_phrase(2, "recipient"))
   tab.click("Add a comment")
   tab.type("Comment", "Also a customer?")
   tab.type("Name", "customer")
@@ -158,21 +153,20 @@ test "a merge that joins two pairs of relationships asks once, and is one step o
 
 test "a relationship that's out of the design is named as such" {
   tab = open_parcels()
-  tab.click(marked(2, "has"))
-  tab.click("Remove mark")
+  unmark(tab, 2, "has")
   merge(tab, "recipient", "customer")
   expect dialog_text(tab).contains("customers” and “parcels have recipients” (out of the design")
 }
 
 test "with another verb, nothing is asked and both keys stay" {
   tab = open_parcels()
-  tab.click(marked(2, "has"))
+  tab.click(marked_phrase(2, "has"))
   tab.type("Verb", "go to")
   tab.click("Save")
   merge(tab, "recipient", "customer")
   script = database(tab)
-  expect column(script, "parcel", "have_customer_id").is_required
-  expect column(script, "parcel", "go_to_customer_id").is_required
+  expect sql_column(script, "parcel", "have_customer_id").is_required
+  expect sql_column(script, "parcel", "go_to_customer_id").is_required
 }
 
 fn open_managers() -> BrowserTab {
@@ -199,7 +193,7 @@ test "a merge is refused while two relationships run opposite ways between its t
   merge(tab, "manager", "employee")
   expect dialog_text(tab) == ""
   after = database(tab)
-  key = column(after, "employee", "have_employee_id")
+  key = sql_column(after, "employee", "have_employee_id")
   expect not key.is_required and not key.is_deferred
   expect after.to_ask.size == 2 and tab.count(css(".question.disputed")) == 0
 }
@@ -208,7 +202,7 @@ test "it's refused in the form too, which stays open with what was typed" {
   set_time_limit(2m)
   tab = open_managers()
   before = database(tab)
-  tab.click(marked(1, "manager"))
+  tab.click(marked_phrase(1, "manager"))
   tab.type("Name", "employee")
   tab.click("Save")
   expect dialog_text(tab).contains("These things can't be merged yet")
