@@ -1,10 +1,8 @@
 // Whether the tables of a script can be filled, judged from the script alone.
-import ./design
 import ./helpers { Changes, Link, Noun, Picks, count, marked }
 import ./meaning { Meaning, Relationship, Topic }
-import ./sql
+import ./sql { read_back }
 import ./sql_reader { Database }
-import ./brief { Brief }
 
 type Place = a | b | c | d | e
 type Need = one | also_one | none_or_one | at_most_one
@@ -25,8 +23,6 @@ fn pointing(pointers: Pointers) -> Database {
 
   read_back(marked(meanings))
 }
-
-fn read_back(brief: Brief) -> Database { sql_reader.read(sql.script(brief, design.tables(brief))) }
 
 // One insert at a time, in one transaction. A key that's checked at once needs its row to be there.
 fn can_be_filled(database: Database) -> Bool {

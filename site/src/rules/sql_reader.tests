@@ -49,6 +49,14 @@ pub fn read(script: Str) -> Database {
   database
 }
 
+// A pair is known by its foreign keys, so the database has to stop those from coming again.
+pub fn Table.has_one_row_each(self) -> Bool {
+  pair = @columns.filter(it => it.references is not none)
+  pair.any(it => it.is_unique)
+    or pair.all(it => it.is_key)
+    or @uniques.any(unique => unique.columns == pair.map(it => it.name))
+}
+
 fn numbered(lines: [Str]) -> List<Text> {
   List.filled_by(lines.size, i => "{between(lines[i], "-- {i + 1}. ", "")}")
 }
