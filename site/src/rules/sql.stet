@@ -11,7 +11,7 @@ import ./outline
 import ./quantity
 import ./questions
 import ./rings
-import ./schema { Column, Rule, Table }
+import ./schema { Column, Role, Rule, Table }
 import ./trace
 import ./wording
 
@@ -131,26 +131,31 @@ fn source(brief: Brief, concept: Concept, rule: Rule?) -> Text {
 // These come after all the tables, since two tables may point at each other.
 fn foreign_keys(brief: Brief, tables: [Table], titles: [Text]) -> List<Text> {
   assumed = trace.keys_on_assumed_rings(brief, tables)
-  var statements = List<Text>()
+  var alterations = List<Text>()
   for index, table in tables {
     for position, name in names.of_columns(table) {
       column = table.columns[position]
-      statement = foreign_key(tables, titles, index, column, name) else continue
-
-      // A deferred key's statement ends in a comment, which this continues.
-      statements.push(
-        if assumed.has(column.role) { "{statement}. {trace.assumed_ring_note}" } else { statement }
-      )
+      is_assumed = assumed.has(column.role)
+      alterations.push(foreign_key(tables, titles, index, column, name, is_assumed) else continue)
     }
   }
 
-  statements
+  alterations
 }
 
-fn foreign_key(tables: [Table], titles: [Text], child: Size, column: Column, name: Str) -> Text? {
+// `is_assumed` says that the key would be on no ring without the assumptions.
+fn foreign_key(
+  tables: [Table],
+  titles: [Text],
+  child: Size,
+  column: Column,
+  name: Str,
+  is_assumed: Bool,
+) -> Text? {
   // A key refers to the table that the design points it at, and is deferred just if it's on a ring.
+  spec label = if is_assumed { ". The ring rests on an assumption" } else { "" }
   spec ending = if rings.is_on_ring(tables, tables[child].concept, column) {
-    " DEFERRABLE INITIALLY DEFERRED;  -- Rule: {Rule.ring_of_keys.title}"
+    " DEFERRABLE INITIALLY DEFERRED;  -- Rule: {Rule.ring_of_keys.title}{label}"
   } else {
     ";"
   }
@@ -164,11 +169,9 @@ fn foreign_key(tables: [Table], titles: [Text], child: Size, column: Column, nam
 
   parent = titles[schema.position(tables, try column.target())]
   code = "ALTER TABLE {titles[child]} ADD FOREIGN KEY ({quoted(name)}) REFERENCES {parent} (id)"
-  if rings.is_deferred(tables, tables[child].concept, column) {
-    "{code} DEFERRABLE INITIALLY DEFERRED;  -- Rule: {Rule.ring_of_keys.title}"
-  } else {
-    "{code};"
-  }
+  if not rings.is_deferred(tables, tables[child].concept, column) { return "{code};" }
+  note = trace.ring_note("Rule: {Rule.ring_of_keys.title}", is_assumed)
+  "{code} DEFERRABLE INITIALLY DEFERRED;  -- {note}"
 }
 
 // The counts that no column can express, such as "up to three", or "at least one" in another table.
@@ -176,7 +179,7 @@ fn unenforced(brief: Brief, tables: [Table]) -> List<Text> {
   outline.topics(brief).filter_map(topic => {
     count = try quantity.combined(given(brief, topic))
     has_limit = count.most is some(:up_to(limit)) and limit > 1
-    needs_rows = count.says_required() and not is_one_column(tables, topic)
+    needs_rows = count.says_required() and not is_in_owners_row(tables, topic)
     if not has_limit and not needs_rows { return none }
     wording.meaning(brief, :quantity(topic, count)) + assumed_part(brief, topic)
   })
@@ -189,15 +192,17 @@ fn assumed_part(brief: Brief, topic: Topic) -> Text {
   if brief.said(topic).is_empty() { " (ASSUMED)" } else { " (ASSUMED: {parts.join("; ")})" }
 }
 
-fn is_one_column(tables: [Table], topic: Topic) -> Bool {
-  role: schema.Role = match topic {
-    :forward(link) => :to_end(link)
-    :backward(link) => :from_end(link)
-    :property(property) => :value(property)
+// NOT NULL keeps "at least one" only if the column is in the very row that has to have one. In a
+// linking table or a table of values, nothing makes there be a row at all.
+fn is_in_owners_row(tables: [Table], topic: Topic) -> Bool {
+  (owner, role): (Concept, Role) = match topic {
+    :forward(link) => (:thing(link.from), :to_end(link))
+    :backward(link) => (:thing(link.to), :from_end(link))
+    :property(property) => (property.owner.concept(), :value(property))
     :recurrence(_) => return false
   }
 
-  tables.any(table => table.concept != topic.concept() and table.columns.any(it => it.role == role))
+  tables.any(table => table.concept == owner and table.columns.any(it => it.role == role))
 }
 
 fn listing(heading: Str, items: [Text]) -> Text {

@@ -8,51 +8,58 @@ import ./outline
 import ./rings
 import ./schema { Role, Rule, Table }
 
-// `part` is a name such as "pupil" for a table, or "pupil.name" for a column. A constraint that has
-// a reason of its own is a part too, such as "team.coach_id DEFERRED".
-pub data Origin {
-  key part: Text,
-  concept: Concept,
-  rule: Rule?,
-  is_unique_pair: Bool = false,
-  is_assumed_ring: Bool = false,
-}
+// A constraint that has a reason of its own is a part of the design, as a table or a column is.
+pub type PartKind = table | column | unique_column | unique_pair | deferred_key(is_assumed: Bool)
+
+// `part` is a name such as "pupil", "pupil.name" or "team.coach_id DEFERRED".
+pub data Origin { key part: Text, kind: PartKind, concept: Concept, rule: Rule? }
 
 pub fn origins(brief: Brief, tables: [Table]) -> List<Origin> {
   assumed = keys_on_assumed_rings(brief, tables)
   var found = List<Origin>()
   for index, title in names.of_tables(tables) {
     table = tables[index]
-    found.push(Origin { part: title, concept: table.concept, rule: table.rule })
+    found.push(Origin { part: title, kind: :table, concept: table.concept, rule: table.rule })
     for position, name in names.of_columns(table) {
       column = table.columns[position]
-      found.push(Origin { part: "{title}.{name}", concept: column.concept(), rule: column.rule })
+      (part, concept) = ("{title}.{name}", column.concept())
+      found.push(Origin { part, kind: :column, concept, rule: column.rule })
       if column.tells_apart() {
-        part = "{title}.{name} UNIQUE"
-        found.push(Origin { part, concept: column.concept(), rule: :tells_apart })
+        found.push(Origin {
+          part: "{part} UNIQUE",
+          kind: :unique_column,
+          concept,
+          rule: :tells_apart,
+        })
       }
 
       if rings.is_deferred(tables, table.concept, column) {
-        part = "{title}.{name} DEFERRED"
-        found.push(Origin {
-          part,
-          concept: column.concept(),
-          rule: :ring_of_keys,
-          is_assumed_ring: assumed.has(column.role),
-        })
+        kind = PartKind.deferred_key(assumed.has(column.role))
+        found.push(Origin { part: "{part} DEFERRED", kind, concept, rule: :ring_of_keys })
       }
     }
 
     if table.has_unique_pair {
       part = "{title} UNIQUE ({names.of_pair(table).join(", ")})"
-      found.push(Origin { part, concept: table.concept, rule: table.rule, is_unique_pair: true })
+      found.push(Origin { part, kind: :unique_pair, concept: table.concept, rule: table.rule })
     }
   }
 
   found
 }
 
-pub const assumed_ring_note = "The ring rests on an assumption"
+pub fn Origin.phrases(self, brief: Brief) -> Text {
+  match @kind {
+    :table | :column | :unique_column => citations(brief, @concept)
+    :unique_pair => citations_of_pair(brief, @concept)
+    :deferred_key(is_assumed) => ring_note(citations(brief, @concept), is_assumed)
+  }
+}
+
+// What the Trace tab or the SQL says of a deferred key.
+pub fn ring_note(cited: Str, is_assumed: Bool) -> Text {
+  if is_assumed { "{cited}. The ring rests on an assumption" } else { cited }
+}
 
 // The keys that are deferred only because of an assumption, which may be about another key.
 pub fn keys_on_assumed_rings(brief: Brief, tables: [Table]) -> List<Role> {
@@ -64,12 +71,6 @@ pub fn keys_on_assumed_rings(brief: Brief, tables: [Table]) -> List<Role> {
   rings.deferred_keys(tables)
     .filter(((home, column)) => not in_any_case.has((home, column.concept())))
     .map(((_, column)) => column.role)
-}
-
-pub fn Origin.phrases(self, brief: Brief) -> Text {
-  if @is_unique_pair { return citations_of_pair(brief, @concept) }
-  cited = citations(brief, @concept)
-  if @is_assumed_ring { "{cited}. {assumed_ring_note}" } else { cited }
 }
 
 // The marks that name a concept or count it.

@@ -14,7 +14,7 @@ test "each table and column cites the sentences that name it, and its own rule" 
     stored = database.tables[index]
     expect cites(stored.note, brief, table.concept)
     expect stored.note.cut_text(". Rule: ").1 == table.rule?.title
-    parts.push(Origin { part: stored.name, concept: table.concept, rule: table.rule })
+    parts.push(Origin { part: stored.name, kind: :table, concept: table.concept, rule: table.rule })
     for position, column in table.columns {
       found = stored.columns[position]
       expect if column.role is :id(_) {
@@ -25,6 +25,7 @@ test "each table and column cites the sentences that name it, and its own rule" 
 
       parts.push(Origin {
         part: "{stored.name}.{found.name}",
+        kind: :column,
         concept: column.concept(),
         rule: column.rule,
       })
@@ -33,19 +34,24 @@ test "each table and column cites the sentences that name it, and its own rule" 
       expect found.note.ends_with(". Rule: Tells them apart") == is_ticked
       if is_ticked {
         part = "{stored.name}.{found.name} UNIQUE"
-        parts.push(Origin { part, concept: column.concept(), rule: :tells_apart })
+        parts.push(Origin {
+          part,
+          kind: :unique_column,
+          concept: column.concept(),
+          rule: :tells_apart,
+        })
       }
 
       if found.is_deferred {
         part = "{stored.name}.{found.name} DEFERRED"
-        is_assumed_ring = (found.key_note else "").ends_with("assumption")
-        parts.push(Origin { part, concept: column.concept(), rule: :ring_of_keys, is_assumed_ring })
+        kind = PartKind.deferred_key((found.key_note else "").ends_with("assumption"))
+        parts.push(Origin { part, kind, concept: column.concept(), rule: :ring_of_keys })
       }
     }
 
     for unique in stored.uniques {
       part = "{stored.name} UNIQUE ({unique.columns.join(", ")})"
-      origin = Origin { part, concept: table.concept, rule: :pair_details, is_unique_pair: true }
+      origin = Origin { part, kind: :unique_pair, concept: table.concept, rule: :pair_details }
 
       expect unique.note.trim_prefix("ASSUMED: ") == origin.phrases(brief)
         and cites_only_once(unique.note, brief, table.concept)
