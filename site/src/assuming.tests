@@ -27,8 +27,9 @@ fn emailed(tab: BrowserTab) -> List<Text> {
 
 test "each question but a dispute offers the answer's choices as assumptions too" {
   tab = open_tab("/")
-  expect tab.count(css(".question .guesses")) == 6 and tab.count(css(".disputed .guesses")) == 0
-  expect tab.texts(css(".guesses button"))
+  expect tab.count(css(".question .assumption-choices")) == 6
+    and tab.count(css(".disputed .assumption-choices")) == 0
+  expect tab.texts(css(".assumption-choices button"))
     == tab.texts(css(".question:not(.disputed) .answers button"))
 }
 

@@ -93,7 +93,7 @@ fn crowded() -> Brief {
 table Place  | tab: Str    | selector: Str {
   answer     | "Questions" | ".slip li:first-child"
   question   | "Questions" | ".question:first-child .answers"
-  guess      | "Questions" | ".question:first-child .guesses"
+  assume     | "Questions" | ".question:first-child .assumption-choices"
   shortcut   | "Questions" | ".shortcut"
   heading    | "Questions" | ".assumptions header"
   assumption | "Questions" | ".assumption:first-child"

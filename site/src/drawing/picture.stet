@@ -66,7 +66,7 @@ pub data Line {
 
 pub data Picture { size: Extent, cards: List<(Card, Frame)>, lines: List<(Line, List<Point>)> }
 
-const exactly_one = End { label: "1", is_required: true, is_several: false, status: :settled }
+const end_at_one_row = End { label: "1", is_required: true, is_several: false, status: :settled }
 
 pub fn draw(brief: Brief, tables: [Table]) -> Picture {
   // Each table has a card, under its whole name.
@@ -217,8 +217,8 @@ fn key_line(brief: Brief, table: Table, column: Column) -> Line? {
     concept: column.concept(),
     from: table.concept,
     to: target,
-    start: exactly_one,
-    end: exactly_one,
+    start: end_at_one_row,
+    end: end_at_one_row,
   }
 
   match column.role {

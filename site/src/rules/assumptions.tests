@@ -1,5 +1,5 @@
 import ./design
-import ./helpers { Changes, Guesses, Picks, assumption, at, borrowing, count, library, phone }
+import ./helpers { AssumedBounds, Changes, Picks, assumption, at, borrowing, count, library, phone }
 import ./meaning { Property }
 import ./quantity { more_than_once, only_once }
 import ./questions
@@ -93,9 +93,9 @@ test "two that disagree after a merge are both set aside" {
 test "those in force shape the design and the questions as answers would, and no others do" (
   picks: Picks,
   changes: Changes,
-  guesses: Guesses,
+  bounds: AssumedBounds,
 ) {
-  brief = helpers.guessed_at(picks, changes, guesses)
+  brief = helpers.assumed_on(picks, changes, bounds)
   var answered = brief.without_assumptions()
   for it in brief.assumptions {
     if objection(brief, it) is none { answered.answer(it.topic, it.quantity) }
@@ -108,9 +108,9 @@ test "those in force shape the design and the questions as answers would, and no
 test "no assumption makes or settles a dispute, or changes how a mark stands" (
   picks: Picks,
   changes: Changes,
-  guesses: Guesses,
+  bounds: AssumedBounds,
 ) {
-  brief = helpers.guessed_at(picks, changes, guesses)
+  brief = helpers.assumed_on(picks, changes, bounds)
   plain = brief.without_assumptions()
   expect questions.questions(brief).filter(it => it.tally.is_disputed)
     == questions.questions(plain).filter(it => it.tally.is_disputed)
@@ -120,9 +120,9 @@ test "no assumption makes or settles a dispute, or changes how a mark stands" (
 test "confirming one or all changes no table or question, and loses nothing that was said" (
   picks: Picks,
   changes: Changes,
-  guesses: Guesses,
+  bounds: AssumedBounds,
 ) {
-  brief = helpers.guessed_at(picks, changes, guesses)
+  brief = helpers.assumed_on(picks, changes, bounds)
   for assumed in brief.assumptions {
     var one = copy brief
     confirm(edit one, assumed)

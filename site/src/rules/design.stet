@@ -12,7 +12,7 @@ import ./schema { Column, Rule, Table }
 
 pub fn tables(brief: Brief) -> List<Table> {
   // Every table and column traces to a marked phrase, keeps the rule that it cites, and rests on
-  // no unstated guess about a quantity.
+  // no quantity that nobody said or assumed.
   claim every table in result { is_founded(brief, table) }
 
   // A many-to-many relationship always gets a linking table, and so does one with properties.

@@ -70,7 +70,7 @@ pub spec fn is_linking_table(table: Table, link: Relationship) -> Bool {
 }
 
 // The table and its columns stand for what's marked, keep the rules that they cite, and rest on no
-// unstated guess about a quantity.
+// quantity that nobody said or assumed.
 pub spec fn is_founded(brief: Brief, table: Table) -> Bool {
   opaque
   is_in_design(brief, table.concept)

@@ -1,4 +1,4 @@
-import ./helpers { Changes, Guesses, Picks, assumption, borrowing, count, library, phone }
+import ./helpers { AssumedBounds, Changes, Picks, assumption, borrowing, count, library, phone }
 import ./meaning { Property, Relationship, Topic }
 import ./quantity { disagree }
 
@@ -139,9 +139,9 @@ test "two assumptions that a merge makes the same are stated once" {
 test "a question leaves the email only for an assumption that's stated in it" (
   picks: Picks,
   changes: Changes,
-  guesses: Guesses,
+  bounds: AssumedBounds,
 ) {
-  brief = helpers.guessed_at(picks, changes, guesses)
+  brief = helpers.assumed_on(picks, changes, bounds)
   (asked, written) = (questions.questions(brief), items(brief))
   for index, paragraph in written.filter(it => it != assumptions_heading) {
     expect paragraph.starts_with("{index + 1}. ")

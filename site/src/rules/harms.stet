@@ -148,8 +148,8 @@ pub proof fn no_assumption_overrules_the_client(brief: Brief, topic: Topic) {
   claim if are_disputed(said) { known == said }
 }
 
-// Nor can a guess at one of its ends hold a pair to one row, once the client has said that it
-// recurs.
+// Nor can an assumption about one of its ends hold a pair to one row, once the client has said that
+// it recurs.
 pub proof fn no_assumption_stops_a_pair_recurring(brief: Brief, link: Relationship) {
   require is_counted(brief, :recurrence(link))
   require any times in brief.said(:recurrence(link)) { times.says_several() }
@@ -202,7 +202,7 @@ pub proof fn no_missing_quantity_is_kept_from_the_client(brief: Brief, topic: To
   }
 }
 
-pub proof fn one_that_is_set_aside_does_nothing(brief: Brief, topic: Topic) {
+pub proof fn with_none_in_force_only_what_is_said_counts(brief: Brief, topic: Topic) {
   require every it in brief.assumptions { not is_in_force(brief, it) }
 
   claim given(brief, topic) == brief.said(topic)

@@ -192,13 +192,13 @@ pub fn worked_on(picks: Picks, changes: Changes) -> Brief {
 }
 
 // What to assume of each count in turn.
-pub type Guesses = List<Bound> where it.size <= 24
+pub type AssumedBounds = List<Bound> where it.size <= 24
 
 // Most of its counts have an assumption or two, whatever was said of them.
-pub fn guessed_at(picks: Picks, changes: Changes, guesses: Guesses) -> Brief {
+pub fn assumed_on(picks: Picks, changes: Changes, bounds: AssumedBounds) -> Brief {
   var brief = worked_on(picks, changes)
   topics = outline.topics(brief)
-  for n, bound in guesses {
+  for n, bound in bounds {
     topic = nth(topics, u8(n)) else break
     brief.put_assumption(Assumption { topic, quantity: bound.said_of(topic) })
   }

@@ -1,4 +1,6 @@
-import ./helpers { Changes, Guesses, Picks, assumption, borrowing, count, library, marked, phone }
+import ./helpers {
+  AssumedBounds, Changes, Picks, assumption, borrowing, count, library, marked, phone,
+}
 import ./meaning { Property }
 import ./sql_reader
 
@@ -209,9 +211,9 @@ test "the script labels and lists what's assumed, and calls none of it the clien
 test "just the assumptions in force are listed, and just what rests on one is labelled" (
   picks: Picks,
   changes: Changes,
-  guesses: Guesses,
+  bounds: AssumedBounds,
 ) {
-  brief = helpers.guessed_at(picks, changes, guesses)
+  brief = helpers.assumed_on(picks, changes, bounds)
   tables = design.tables(brief)
   database = read_back(brief)
   standing = brief.assumptions.filter(it => assumptions.objection(brief, it) is none)

@@ -3,7 +3,7 @@ import ./assumptions { given }
 import ./brief { Brief }
 import ./design
 import ./email
-import ./helpers { Changes, Guesses, Picks, assumption, borrowing, count, library, marked }
+import ./helpers { AssumedBounds, Changes, Picks, assumption, borrowing, count, library, marked }
 import ./meaning { Property, Relationship, Topic }
 import ./quantity
 import ./questions
@@ -107,9 +107,9 @@ fn is_said_to_come_once(brief: Brief, link: Relationship) -> Bool {
 test "wherever a pair's property is counted, it's 'each time' just if the pair can come twice" (
   picks: Picks,
   changes: Changes,
-  guesses: Guesses,
+  bounds: AssumedBounds,
 ) {
-  brief = each(helpers.worked_on(picks, changes), helpers.guessed_at(picks, changes, guesses))
+  brief = each(helpers.worked_on(picks, changes), helpers.assumed_on(picks, changes, bounds))
   tables = design.tables(brief)
   database = read_back(brief)
   lines = (written(brief) + email.text(brief, questions.questions(brief))).lines()

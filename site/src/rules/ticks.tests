@@ -1,4 +1,4 @@
-import ./helpers { Changes, Guesses, Picks, assumption, count, library, phone }
+import ./helpers { AssumedBounds, Changes, Picks, assumption, count, library, phone }
 import ./meaning { Meaning }
 import ./sql { read_back, written }
 
@@ -38,10 +38,10 @@ test "a ticked column is NOT NULL UNIQUE, and cites the rule" {
 test "a tick makes its own column UNIQUE, and changes no other constraint and no question" (
   picks: Picks,
   changes: Changes,
-  guesses: Guesses,
+  bounds: AssumedBounds,
   ticks: u16,
 ) {
-  var plain = helpers.guessed_at(picks, changes, guesses)
+  var plain = helpers.assumed_on(picks, changes, bounds)
   for property in copy plain.ticked { plain.set_tick(property, false) }
   var ticked = copy plain
   var expected = read_back(plain)

@@ -1,4 +1,4 @@
-.answers, .guesses {
+.answers, .assumption-choices {
   display: flex;
   flex-wrap: wrap;
   align-items: center;
@@ -8,7 +8,7 @@
   color: var(--muted-foreground);
 }
 
-.guesses button:not(.ghost) { border: 1px dashed var(--assumed); box-shadow: none; }
+.assumption-choices button:not(.ghost) { border: 1px dashed var(--assumed); box-shadow: none; }
 
 form { display: flex; flex-flow: row wrap; align-items: end; gap: 0.5rem; margin-top: 0.4rem; }
 form :global(.field-pair) { flex: 0 1 24rem; }

@@ -7,7 +7,7 @@ import ./fields { BoundsFields }
 
 pub table Source | lead: Str     | label: Str            | css_class: Literal {
   answer         | "Client says" | "The client's answer" | "answers"
-  assumption     | "Or assume"   | "Your assumption"     | "guesses"
+  assumption     | "Or assume"   | "Your assumption"     | "assumption-choices"
 }
 
 pub view CountButtons(
