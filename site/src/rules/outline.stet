@@ -1,6 +1,6 @@
 // What a brief's marks add up to, with synonyms counted once.
 import ./brief { Brief, Mark }
-import ./meaning { Concept, Meaning, Owner, Property, Relationship, Topic }
+import ./meaning { Concept, Owner, Property, Relationship, Topic }
 import ./quantity { Quantity, are_single, tally }
 
 pub spec fn is_marked(brief: Brief, concept: Concept) -> Bool {

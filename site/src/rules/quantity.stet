@@ -70,15 +70,13 @@ pub spec fn allows(quantity: Quantity, count: Int) -> Bool {
 }
 
 pub fn disagree(a: Quantity, b: Quantity) -> Bool {
-  // Two phrases that are let through can both be true, and point to the same design.
-  spec least = max(a.least else 0, b.least else 0)
-  claim result or (allows(a, least) and allows(b, least))
-  claim result or not (a.says_single() and b.says_several())
+  // Two phrases that are let through point to the same design.
   claim result or not (a.says_optional() and b.says_required())
   claim result or not (a.most is some(:up_to(x)) and b.most is some(:up_to(y)) and x != y)
   claim if a == b { not result }
 
-  // These are the only ways to disagree.
+  // These are the only ways to disagree. The first is that no number fits both.
+  spec least = max(a.least else 0, b.least else 0)
   claim result
     == (not (allows(a, least) and allows(b, least))
       or give_different_bounds(a, b)

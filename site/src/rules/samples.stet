@@ -1,7 +1,7 @@
 // The worked example that a first visit opens on, and some letters to practice on.
 import ./brief { Brief, Comment }
 import ./letter { Span }
-import ./meaning { Meaning, Owner, Property, Relationship, Topic, ValueType }
+import ./meaning { Meaning, Property, Relationship, Topic }
 import ./quantity_words
 
 const music_school = """
