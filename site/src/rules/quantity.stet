@@ -14,7 +14,7 @@ pub const only_once = Quantity { most: :up_to(1) }
 pub const more_than_once = Quantity { most: :several }
 
 pub fn are_in_order(least: Size?, most: Most?) -> Bool {
-  not (least is some(number) and most is some(:up_to(limit)) and number > limit)
+  not (least is some(fewest) and most is some(:up_to(limit)) and fewest > limit)
 }
 
 pub fn Quantity.says_required(self) -> Bool {

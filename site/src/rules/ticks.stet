@@ -35,6 +35,10 @@ pub fn shortfall(brief: Brief, property: Property) -> Shortfall? {
   if not brief.ticked.has(property) { return none }
   if not outline.has_property(brief, property) { return :out_of_design }
   said = tally(brief.said(:property(property)))
+  prove if given(brief, :property(property)) returns all {
+    said.is_disputed or not are_disputed(all)
+  }
+
   match design.known(brief, :property(property)).is_required {
     some(true) => none
     some(false) => if said.is_required == false { :said_optional } else { :assumed_optional }
