@@ -1,8 +1,33 @@
 // Whole sessions, from a fresh letter to its result.
 import test_tabs { BrowserTab, css, in_row, open_tab }
-import ./page_helpers { accept, columns, ends, mark_word, table_names }
+import ./page_helpers { accept, asked, columns, ends, mark_word, open_marked, table_names }
 
 with test_tabs
+
+test "the example in README.md runs as shown" {
+  set_time_limit(2m)
+  tab = open_marked(
+    "Members borrow up to five books. A book goes to many members. Each member has exactly one phone. Some members give us several phones.",
+    [
+      (1, "Members"), (1, "books"), (1, "borrow"), (1, "up to five"), (2, "many"), (3, "phone"),
+      (3, "exactly one"), (4, "phones"), (4, "several"),
+    ],
+  )
+  expect sketch(tab) == ["member (id, phone)", "book (id)", "member_book (member_id, book_id)"]
+  expect asked(tab) == [
+    "How many phones can one member have?",
+    "Must every member borrow at least one book?",
+    "For every book, must at least one member borrow that book?",
+  ]
+  expect tab.texts(css("mark.disputed")) == ["exactly one", "several"]
+
+  tab.click(in_row(asked(tab)[0], "possibly several"))
+  expect columns(tab, "member") == ["id"] and columns(tab, "member_phone") == ["member_id", "phone"]
+}
+
+fn sketch(tab: BrowserTab) -> List<Text> {
+  table_names(tab).map(name => "{name} ({columns(tab, name).join(", ")})")
+}
 
 fn mark_vet_surgery(tab: BrowserTab) {
   tab.click("New brief")
